@@ -1,0 +1,75 @@
+// A file that needs another keeps it for as long as it's kept itself. Needs may form chains and
+// rings. Here a file is just a position, and a higher rank means that it's kept longer.
+
+pub data Keeper {
+  source: Size,  // The highest-ranked file that needs this one, directly or not, or else itself.
+  via: Size? = none,  // The next file on the way to the source.
+}
+
+pub spec fn links_fit(needs: [List<Size>]) -> Bool {
+  every needed in needs {
+    every at in needed { at < needs.size }
+  }
+}
+
+// Nothing that this file needs would go before it.
+pub spec fn is_settled(needs: [List<Size>], ranks: [Int], keepers: [Keeper], at: Int) -> Bool {
+  every needed in needs[at] { ranks[keepers[needed].source] >= ranks[keepers[at].source] }
+}
+
+// This file keeps its own rank, unless one that needs it is kept at least as long as it's told to
+// be.
+pub spec fn is_justified(needs: [List<Size>], ranks: [Int], keepers: [Keeper], at: Int) -> Bool {
+  keeper = keepers[at]
+  if keeper.via is some(via) {
+    via < needs.size
+      and needs[via].has(at)
+      and ranks[at] < ranks[keeper.source] <= ranks[keepers[via].source]
+  } else {
+    keeper.source == at
+  }
+}
+
+spec fn is_underway(needs: [List<Size>], ranks: [Int], keepers: [Keeper], pending: [Size]) -> Bool {
+  keepers.size == needs.size
+    and every keeper in keepers { keeper.source < needs.size }
+    and every at in pending { at < needs.size }
+    and every at in 0..needs.size { is_justified(needs, ranks, keepers, at) }
+}
+
+pub fn find_keepers(needs: [List<Size>], ranks: [Int]) -> List<Keeper> {
+  require ranks.size == needs.size
+  proved require links_fit(needs)
+  claim result.size == needs.size and every keeper in result { keeper.source < needs.size }
+  claim every at in 0..needs.size { is_settled(needs, ranks, result, at) }
+  claim every at in 0..needs.size { is_justified(needs, ranks, result, at) }
+
+  var keepers = List.filled_by(needs.size, at => Keeper { source: at })
+  var pending = List.filled_by(needs.size, at => at)
+
+  // With the highest rank on top, no file is raised twice, so long chains take linear time.
+  pending.sort_by(at => ranks[at])
+  while pending.pop() is some(at) {
+    invariant is_underway(needs, ranks, keepers, pending)
+    invariant every other in 0..needs.size {
+      pending.has(other) or is_settled(needs, ranks, keepers, other)
+    }
+
+    source = keepers[at].source
+    for done, needed in needs[at] {
+      invariant is_underway(needs, ranks, keepers, pending) and keepers[at].source == source
+      invariant every other in 0..needs.size {
+        other == at or pending.has(other) or is_settled(needs, ranks, keepers, other)
+      }
+
+      invariant every seen in needs[at][..done] { ranks[keepers[seen].source] >= ranks[source] }
+
+      if ranks[keepers[needed].source] < ranks[source] {
+        keepers[needed] = Keeper { source, via: at }
+        pending.push(needed)
+      }
+    }
+  }
+
+  keepers
+}
