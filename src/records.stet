@@ -1,6 +1,7 @@
 // A town's files, and how long its table says that each has to be kept.
 import time { Date }
-import ./terms { Length, Term, has_passed }
+import unicode
+import ./terms { Length, Term, has_passed, later }
 
 pub table Trigger | phrase: Str {
   opened          | "opened"
@@ -17,6 +18,11 @@ pub type Period =
 // A row of a town's table. A series can have several.
 pub data Rule { series: Text, title: Text, period: Period }
 
+// A hold is in force through the day on which it's released.
+pub data Hold { reason: Text, released: Date? = none }
+
+pub fn Hold.term(self) -> Term { :through(@released else return :undated) }
+
 pub data File {
   id: Text,
   title: Text = "",
@@ -25,11 +31,16 @@ pub data File {
   closed: Date? = none,
   permit_ends: Date? = none,
   cases: List<Size> = [],  // The positions of its related cases among its town's files.
+  needs: List<Size> = [],  // The same for the files that have to be kept as long as it is.
+  holds: List<Frozen<Hold>> = [],
 }
+
+// Numbers that differ only in case name the same file.
+pub fn File.key(self) -> Text { unicode.name_key(@id) }
 
 pub data Town { name: Text, files: List<File> }
   where every file in files {
-    every case in file.cases { case < files.size }
+    (every case in file.cases { case < files.size }) and every at in file.needs { at < files.size }
   }
 
 // A file may be destroyed on this day as far as this period goes.
@@ -91,4 +102,21 @@ pub fn Town.scheduled_term(self, at: Size) -> Term {
   }
 
   latest(@files[at].rules.map(rule => @period_term(at, rule.period)))
+}
+
+pub spec fn is_held(file: File, day: Date) -> Bool {
+  any hold in file.holds { not (hold.released is some(released) and released < day) }
+}
+
+// How long the table and the holds keep a file, before any decision or need.
+pub fn Town.required_term(self, at: Size) -> Term {
+  require at < @files.size
+  claim every day: Date {
+    result.is_over(day)
+      == (all_periods_have_run(self, @files[at], day) and not is_held(@files[at], day))
+  }
+
+  scheduled = @scheduled_term(at)
+  longest = @files[at].holds.max_by(hold => hold.term().rank()) else return scheduled
+  later(scheduled, longest.term())
 }

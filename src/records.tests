@@ -1,6 +1,6 @@
 import ./helpers { date, rule_for, years_after }
 
-fn term_of_first(take files: List<File>) -> Term { Town { name: "Ashby", files }.scheduled_term(0) }
+fn term_of_first(take files: List<File>) -> Term { Town { name: "Ashby", files }.required_term(0) }
 
 test "the period that ends latest wins, even if it's the shortest" {
   var file = File {
@@ -33,4 +33,24 @@ test "a file with no period stays, and so does a permanent one" {
   expect term_of_first([File { id: "A" }]) == :undated
   expect term_of_first([File { id: "A", rules: [rule_for(:unlisted)] }]) == :undated
   expect term_of_first([File { id: "A", rules: [rule_for(:permanent)] }]) == :forever
+}
+
+fn term_under(holds: [Date?]) -> Term {
+  file = File {
+    id: "A",
+    rules: [years_after(1, :closed)],
+    closed: date("2010-01-01"),
+    holds: holds.map(released => Frozen.of(Hold { reason: "Audit", released })),
+  }
+
+  term_of_first([file])
+}
+
+test "a file stays until the last of its holds is released" {
+  expect term_under([date("2020-01-01"), none]) == :undated
+  expect term_under([date("2021-01-01"), date("2020-01-01")]) == :through(date("2021-01-01"))
+}
+
+test "an old hold doesn't shorten a period" {
+  expect term_under([date("2010-06-01")]) == :through(date("2011-01-01"))
 }
