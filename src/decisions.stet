@@ -1,0 +1,67 @@
+// What the officer has decided about one town's files. Nothing is ever removed from this record.
+import json { Json }
+import time { Date }
+import ./records { File }
+import ./terms { Term, later }
+
+pub type Choice = approve | extend(through: Date) | keep_permanently
+
+// `title` is the file's title at the time, in case its number is later given to another file.
+pub data Decision { on: Date, title: Text, choice: Choice, taken_back: Date? = none }
+
+// The decisions are filed under `File.key`, the oldest first.
+pub data Ledger { decisions: Map<Text, List<Decision>> = Map() }
+
+pub Ledger is Json { is_saved = true }
+
+// Returns the decisions about a file that haven't been taken back.
+pub fn Ledger.standing(self, file: File) -> List<Decision> {
+  history = @decisions.get(file.key()) else return []
+  history.filter(decision => decision.taken_back is none)
+}
+
+pub fn Ledger.record(edit self, file: File, choice: Choice, today: Date) {
+  @decisions.get_or_insert(file.key(), []).push(Decision { on: today, title: file.title, choice })
+}
+
+// Takes back the latest decision that still stands, and returns it.
+pub fn Ledger.take_back(edit self, file: File, today: Date) -> Choice? {
+  edit history = @decisions.get(file.key()) else return none
+  edit decision = history.last_where(each => each.taken_back is none) else return none
+  decision.taken_back = today
+  decision.choice
+}
+
+pub spec fn is_retained(standing: [Decision], day: Date) -> Bool {
+  any decision in standing {
+    decision.choice is :keep_permanently or (decision.choice is :extend(last) and day <= last)
+  }
+}
+
+// A decision can lengthen the term that's required, but never shorten it.
+pub fn lengthen(required: Term, standing: [Decision]) -> Term {
+  claim every day: Date {
+    result.is_over(day) == (required.is_over(day) and not is_retained(standing, day))
+  }
+
+  var term = required
+  for done, decision in standing {
+    invariant every day: Date {
+      term.is_over(day) == (required.is_over(day) and not is_retained(standing[..done], day))
+    }
+
+    match decision.choice {
+      :approve => {}
+      :extend(last) => term = later(term, :through(last))
+      :keep_permanently => term = :forever
+    }
+  }
+
+  term
+}
+
+// An approval counts only if the file was due on that day, by the facts as they're known now. So
+// after a later hold, extension or correction, the file comes back for a new decision.
+pub fn Decision.approves(self, file: File, term: Term) -> Bool {
+  @choice is :approve and @title == file.title and term.is_over(@on)
+}
