@@ -1,0 +1,117 @@
+// Puts a town's periods, holds, needs and decisions together, and says where each file stands.
+import time { Date }
+import ./decisions { Ledger, is_retained, lengthen }
+import ./needs { find_keepers }
+import ./records { File, Town, all_periods_have_run, is_held }
+import ./terms { Term }
+
+// How long a file is kept. `own` leaves out the files that need it.
+pub data Dating {
+  own: Term,
+  term: Term,
+  kept_for: Size?,  // The file that needs it, if that's why `term` is later than `own`.
+}
+
+pub type Verdict =
+  | stays
+  | due
+  | waits_for(Size)  // It's approved, but this file needs it and can't be listed yet.
+  | ready
+
+pub type Review {
+  pub readonly town: Frozen<Town>,
+  pub readonly ledger: Ledger,
+  pub readonly today: Date,
+  pub readonly datings: List<Dating>,
+  pub readonly verdicts: List<Verdict>,
+} where datings.size == town.files.size and verdicts.size == town.files.size
+  claim are_dated(@town.value, @ledger, @datings)
+  claim are_judged(@town.value, @ledger, @today, @datings, @verdicts)
+
+// Nothing about the file itself keeps it on this day.
+pub spec fn is_free(town: Town, ledger: Ledger, file: File, day: Date) -> Bool {
+  all_periods_have_run(town, file, day)
+    and not is_held(file, day)
+    and not is_retained(ledger.standing(file), day)
+}
+
+pub spec fn are_dated(town: Town, ledger: Ledger, datings: [Dating]) -> Bool {
+  datings.size == town.files.size and every at, file in town.files {
+    dating = datings[at]
+    (every day: Date { dating.own.is_over(day) == is_free(town, ledger, file, day) })
+      and (every needed in file.needs { datings[needed].term.rank() >= dating.term.rank() })
+      and if dating.kept_for is some(other) {
+        other < datings.size
+          and town.files[other].needs.has(at)
+          and dating.own.rank() < dating.term.rank() <= datings[other].term.rank()
+      } else {
+        dating.term == dating.own
+      }
+  }
+}
+
+pub spec fn are_judged(
+  town: Town,
+  ledger: Ledger,
+  today: Date,
+  datings: [Dating],
+  verdicts: [Verdict],
+) -> Bool {
+  datings.size == town.files.size
+    and verdicts.size == town.files.size
+    and every at, file in town.files {
+      term = datings[at].term
+      verdict = verdicts[at]
+      (verdict is :stays) == (not term.is_over(today))
+        and (verdict is :ready | :waits_for(_)) == is_approved(ledger, file, term, today)
+        and (every needed in file.needs {
+          if verdicts[needed] is :ready { verdict is :ready }
+        })
+        and if verdict is :waits_for(other) {
+          other < verdicts.size
+            and town.files[other].needs.has(at)
+            and verdicts[other] is not :ready
+        }
+    }
+}
+
+fn is_approved(ledger: Ledger, file: File, term: Term, today: Date) -> Bool {
+  term.is_over(today) and ledger.standing(file).any(decision => decision.approves(file, term))
+}
+
+fn date_files(town: Town, ledger: Ledger) -> List<Dating> {
+  claim are_dated(town, ledger, result)
+
+  own = List.filled_by(town.files.size, at => {
+    lengthen(town.required_term(at), ledger.standing(town.files[at]))
+  })
+
+  keepers = find_keepers(town.files.map(file => file.needs), own.map(term => term.rank()))
+  List.filled_by(own.size, at => {
+    Dating { own: own[at], term: own[keepers[at].source], kept_for: keepers[at].via }
+  })
+}
+
+fn judge_files(town: Town, ledger: Ledger, today: Date, datings: [Dating]) -> List<Verdict> {
+  require datings.size == town.files.size
+  claim are_judged(town, ledger, today, datings, result)
+
+  approved = List.filled_by(datings.size, at => {
+    is_approved(ledger, town.files[at], datings[at].term, today)
+  })
+
+  // A file that isn't approved outranks those that are, and so holds back all that it needs.
+  ranks = approved.map(is_cleared => if is_cleared { 0 } else { 1 })
+  keepers = find_keepers(town.files.map(file => file.needs), ranks)
+  List.filled_by(datings.size, at => {
+    if not datings[at].term.is_over(today) { return Verdict.stays }
+    if not approved[at] { return :due }
+    if keepers[at].via is some(other) { :waits_for(other) } else { :ready }
+  })
+}
+
+pub fn Review.new(town: Frozen<Town>, take ledger: Ledger, today: Date) -> Review {
+  datings = date_files(town.value, ledger)
+  verdicts = judge_files(town.value, ledger, today, datings)
+  Review { town, ledger, today, datings, verdicts }
+}
