@@ -1,0 +1,55 @@
+// Reads a town's table of how long each series of files must be kept.
+import csv
+import ./cells { BadRow, Mistakes, Source, key, tidy }
+import ./records { Period, Rule, Trigger }
+import ./terms { Length, Unit }
+
+data Row is csv.Csv { series: Text, title: Text, keep: Text, after: Text }
+
+pub type Schedule { by_series: Map<Text, List<Frozen<Rule>>> }
+
+pub fn Schedule.read(source: Source, edit mistakes: Mistakes) -> Schedule {
+  var by_series = Map<Text, List<Frozen<Rule>>>()
+  for (number, row) in cells.read_rows<Row>(source, edit mistakes) {
+    rule = read_rule(row) catch bad {
+      mistakes.add_at(source, number, bad.why)
+      continue
+    }
+
+    by_series.get_or_insert(key(rule.series), []).push(Frozen.of(rule))
+  }
+
+  Schedule { by_series }
+}
+
+pub fn Schedule.has(self, series: Str) -> Bool { @by_series.has(key(series)) }
+
+// A series that isn't in the table gets a rule that keeps its files until it is.
+pub fn Schedule.rules_for(self, series: Str) -> List<Frozen<Rule>> {
+  @by_series.get(key(series)) else return [Frozen.of(Rule { series, title: "", period: :unlisted })]
+}
+
+fn read_rule(row: Row) -> Rule {
+  series = tidy(row.series)
+  if series.is_empty() { fail BadRow { why: "series is blank" } }
+  Rule { series, title: tidy(row.title), period: read_period(key(row.keep), key(row.after)) }
+}
+
+fn read_period(keep: Str, after: Str) -> Period {
+  if keep == "permanent" { return :permanent }
+  length = read_length(keep) else fail BadRow {
+    why: "keep is \"{keep}\", and not a length like 7 years, 6 months or 90 days, or permanent",
+  }
+
+  trigger = Trigger.all.first_where(each => each.phrase == after) else fail BadRow {
+    why: "after is \"{after}\", and not one of: {Trigger.all.map(each => each.phrase).join(", ")}",
+  }
+
+  :after(length, trigger)
+}
+
+fn read_length(text: Str) -> Length? {
+  (digits, some(word)) = text.cut(' ') else return none
+  unit = try Unit.all.first_where(each => word == each.name or word == each.singular)
+  Length { count: try Size.of(try digits.parse_digits(10)), unit }
+}

@@ -1,0 +1,56 @@
+import ./helpers { years_after }
+
+const headings = "series,title,keep,after\n"
+
+fn read(text: Str) -> (Schedule, List<Text>) {
+  var mistakes = Mistakes {}
+  schedule = Schedule.read(Source { name: "Ashby.csv", text }, edit mistakes)
+  (schedule, mistakes.lines)
+}
+
+fn periods(schedule: Schedule, series: Str) -> List<Period> {
+  schedule.rules_for(series).map(rule => rule.period)
+}
+
+test "a series has a period for each of its rows" {
+  (schedule, mistakes) = read(
+    headings + "B-1,Permits,10 years,opened\nM,Minutes,Permanent,\nb-1,Permits,1 year,permit ends"
+  )
+
+  expect mistakes.is_empty()
+  expect periods(schedule, "B-1")
+    == [years_after(10, :opened).period, years_after(1, :permit_ends).period]
+  expect periods(schedule, "m") == [:permanent] and periods(schedule, "X") == [:unlisted]
+}
+
+test "a table may be as a spreadsheet saves it" {
+  (schedule, mistakes) = read(
+    "\u{feff}After, Keep ,Notes,Title,Series\r\n Case  Closes,6 Months,x,\"Photos,\nmaps\",E \r\n,,,,\r\n"
+  )
+
+  expect mistakes.is_empty() and schedule.rules_for("E")[0].title == "Photos, maps"
+  expect periods(schedule, "E") == [:after(Length { count: 6, unit: :months }, :case_closes)]
+}
+
+test "a length that isn't plain is a mistake" {
+  keep =
+    each("", "7", "-7 years", "1.5 years", "7 yrs", "7 years 6 months", "99999999999999999999 days")
+  [mistake] = read(headings + "A,T,{keep},closed").1 else panic("it has one mistake")
+  expect mistake.starts_with("Ashby.csv, row 2: keep is \"{keep}\"")
+}
+
+test "every bad row is reported" {
+  expect read(headings + ",T,1 day,closed\n\nA,T,1 day,audit").1 == [
+    "Ashby.csv, row 2: series is blank",
+    "Ashby.csv, row 4: after is \"audit\", and not one of: opened, closed, permit ends, case closes",
+  ]
+}
+
+test "a missing column or a broken row is a mistake" {
+  expect read("series,title,keep\n").1 == ["Ashby.csv: there's no column called after"]
+  expect not read(each("", headings + "A,T,1 day", headings + "A,\"T,1 day,closed")).1.is_empty()
+}
+
+test "a cell can't send commands to the terminal" {
+  expect read(headings + "A,\x1b[2J,permanent,").0.rules_for("A")[0].title == "\u{fffd}[2J"
+}
