@@ -1,0 +1,96 @@
+import ./helpers
+
+const periods = "series,title,keep,after\nP,Permits,5 years,permit ends\nC,Cases,2 years,closed"
+const file_headings = "town,file,title,series,opened,closed,permit_ends,cases,needs\n"
+const hold_headings = "town,files,series,reason,released\n"
+
+const files = """
+  Ashby,P-1,Elm St,P; C,2001-01-01,2002-02-02,2003-03-03,c-1,P-2;C-1
+  ashby ,P-2,Oak St,p,,,,,
+  Ashby,C-1,Appeal,C,,,,,
+  Brook,P-1,Mill Rd,P,,,,,
+  """
+
+fn read(file_rows: Str, hold_rows: Str = "") -> List<Town> {
+  schedule = Source { name: "table", text: periods }
+  read_towns(
+    [("Ashby", schedule), ("Brook", schedule)],
+    Source { name: "inventory", text: file_headings + file_rows },
+    Source { name: "holds", text: hold_headings + hold_rows },
+  )
+}
+
+fn mistakes_in(file_rows: Str, hold_rows: Str = "") -> List<Text> {
+  _ = read(file_rows, hold_rows) catch mistakes { return mistakes.lines }
+  []
+}
+
+fn held_by(hold_rows: Str) -> List<Text> {
+  read(files, hold_rows).flat_map(town => {
+    town.files.filter(file => not file.holds.is_empty()).map(file => "{town.name} {file.id}")
+  })
+}
+
+test "a file gets its dates, its links and the rules of all its series" {
+  towns = read(files)
+  expect towns.map(town => town.files.size) == [3, 1]
+  file = towns[0].files[0]
+  expect file.rules.map(rule => rule.title) == ["Permits", "Cases"]
+  expect file.opened == helpers.date("2001-01-01") and file.closed == helpers.date("2002-02-02")
+  expect file.permit_ends == helpers.date("2003-03-03")
+  expect file.cases == [2] and file.needs == [1, 2]
+}
+
+test "a hold covers files, series or a whole town, and no other town" {
+  expect held_by("Ashby,p-2; P-1,,Audit,") == ["Ashby P-1", "Ashby P-2"]
+  expect held_by("Ashby,,p,Audit,") == ["Ashby P-1", "Ashby P-2"]
+  expect held_by("Ashby,P-2,C,Audit,") == ["Ashby P-1", "Ashby P-2", "Ashby C-1"]
+  expect held_by("Brook,,,Audit,") == ["Brook P-1"]
+}
+
+test "a hold on a case covers the files that name it" {
+  file = read(files, "Ashby,C-1,,Lawsuit,2020-01-01")[0].files[0]
+  expect file.holds.map(hold => hold.value)
+    == [Hold { reason: "Lawsuit (through case C-1)", released: helpers.date("2020-01-01") }]
+}
+
+test "each bad row of the inventory is reported" {
+  rows = """
+    Ashby,A,,P,,,,,
+    Ashby,a,,P,,,,,
+    Ashy,B,,P,,,,,
+    Ashby,,Untitled,P,,,,,
+    Ashby,B;C,,P,,,,,
+    Ashby,D,,P,,3/4/2019,,,
+    Ashby,E,,P,2020-01-01,2002-01-01,,,
+    Ashby,F,,P,,,,Z,
+    Brook,G,,P,,,,,A
+    """
+
+  expect mistakes_in(rows) == [
+    "inventory, row 3: Ashby already has a file a",
+    "inventory, row 4: the town \"Ashy\" has no table in schedules/",
+    "inventory, row 5: file is blank",
+    "inventory, row 6: a file's number can't contain a semicolon",
+    "inventory, row 7: closed is \"3/4/2019\", and not a date like 2019-06-30",
+    "inventory, row 8: E was closed before it was opened",
+    "inventory, row 9: cases names Z, which isn't among Ashby's files",
+    "inventory, row 10: needs names A, which isn't among Brook's files",
+  ]
+}
+
+test "a hold that can't be placed is a mistake, and isn't skipped" {
+  expect mistakes_in(files, "Ashby,P-9,,x,\nAshby,,Q,x,\n,P-1,,x,\nAshby,P-1,,x,no") == [
+    "holds, row 2: files names P-9, which isn't among Ashby's files",
+    "holds, row 3: Q isn't in Ashby's table",
+    "holds, row 4: the town \"\" has no table in schedules/",
+    "holds, row 5: released is \"no\", and not a date like 2019-06-30",
+  ]
+}
+
+test "damaged rows are read or refused, without a panic" (position: u16, char: Char?) {
+  var chars = files.char_list()
+  at = Int(position) % chars.size
+  if char is some(new) { chars[at] = new } else { chars.truncate(at) }
+  _ = mistakes_in(chars.map(each => "{each}").join(""), "Ashby,C-1,P,Audit,")
+}
