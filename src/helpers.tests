@@ -1,6 +1,8 @@
 // What the tests of several modules share.
 import time { Date }
-import ./records { Period, Rule, Trigger }
+import ./cells { Source }
+import ./inventory
+import ./records { Period, Rule, Town, Trigger }
 import ./terms { Length }
 
 pub fn date(text: Str) -> Date { Date.parse(text) else panic("{text} isn't a date") }
@@ -11,4 +13,27 @@ pub fn years_after(count: Size, trigger: Trigger) -> Frozen<Rule> {
 
 pub fn rule_for(period: Period) -> Frozen<Rule> {
   Frozen.of(Rule { series: "S-1", title: "Sample", period })
+}
+
+pub const periods = """
+  series,title,keep,after
+  P,Permits,5 years,permit ends
+  P,Permits,2 years,closed
+  C,Cases,2 years,closed
+  E,Evidence,3 years,case closes
+  M,Minutes,permanent,
+  """
+
+pub const file_headings = "town,file,title,series,opened,closed,permit_ends,cases,needs\n"
+pub const hold_headings = "town,files,series,reason,released\n"
+
+// Reads rows for the town of Ashby, whose table is `periods`.
+pub fn ashby(file_rows: Str, hold_rows: Str = "") -> Frozen<Town> {
+  towns = inventory.read_towns(
+    [("Ashby", Source { name: "table", text: periods })],
+    Source { name: "inventory", text: file_headings + file_rows },
+    Source { name: "holds", text: hold_headings + hold_rows },
+  )
+
+  Frozen.of(towns[0])
 }

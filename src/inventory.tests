@@ -1,8 +1,6 @@
-import ./helpers
+import ./helpers { file_headings, hold_headings }
 
 const periods = "series,title,keep,after\nP,Permits,5 years,permit ends\nC,Cases,2 years,closed"
-const file_headings = "town,file,title,series,opened,closed,permit_ends,cases,needs\n"
-const hold_headings = "town,files,series,reason,released\n"
 
 const files = """
   Ashby,P-1,Elm St,P; C,2001-01-01,2002-02-02,2003-03-03,c-1,P-2;C-1

@@ -1,0 +1,162 @@
+// Puts the chain of dates behind a file into words.
+import time { Date }
+import ./decisions { Decision }
+import ./records { File, Rule, term_from }
+import ./review { Review }
+import ./terms { Term }
+
+// One reason to keep a file. `depth` is above 0 for a reason that belongs to a file that needs it.
+pub data Reason { term: Term, text: Text, depth: Size = 0 }
+
+pub fn term_text(term: Term) -> Text {
+  match term {
+    :through(last) => "{last}"
+    :undated => "no end yet"
+    :forever => "forever"
+  }
+}
+
+pub fn earliest_text(term: Term) -> Text {
+  if term is :undated { return "unknown" }
+  "{term.first_free_day() else return "never"}"
+}
+
+pub fn name(file: File) -> Text {
+  if file.title.is_empty() { file.id } else { "{file.id} ({file.title})" }
+}
+
+fn start_text(start: Date?) -> Text { "{start else return "date missing"}" }
+
+fn rule_reasons(review: Review, at: Size, rule: Rule) -> List<Reason> {
+  file = review.town.files[at]
+  series = if rule.title.is_empty() { rule.series } else { "{rule.series} {rule.title}" }
+  why = match rule.period {
+    :permanent => "permanent"
+    :unlisted => "not in {review.town.name}'s table"
+    :after(length, :opened) => "{length} after opening ({start_text(file.opened)})"
+    :after(length, :closed) => "{length} after closing ({start_text(file.closed)})"
+    :after(length, :permit_ends) =>
+      "{length} after the permit ends ({start_text(file.permit_ends)})"
+    :after(length, :case_closes) if file.cases.is_empty() =>
+      "{length} after a case closes (none is linked)"
+    :after(length, :case_closes) => return file.cases.map(position => {
+      case = review.town.files[position]
+      text = "{series}: {length} after case {case.id} closes ({start_text(case.closed)})"
+      Reason { term: term_from(case.closed, length), text }
+    })
+  }
+
+  [Reason { term: review.town.period_term(at, rule.period), text: "{series}: {why}" }]
+}
+
+fn decision_reason(decision: Decision) -> Reason? {
+  match decision.choice {
+    :approve => none
+    :extend(last) => Reason { term: :through(last), text: "Extended on {decision.on}" }
+    :keep_permanently => Reason { term: :forever, text: "Kept permanently, decided {decision.on}" }
+  }
+}
+
+// Returns the file's periods, holds and decisions.
+pub fn own_reasons(review: Review, at: Size) -> List<Reason> {
+  file = review.town.files[at]
+  var reasons = file.rules.flat_map(rule => rule_reasons(review, at, rule.value))
+  if file.rules.is_empty() {
+    reasons.push(Reason { term: :undated, text: "It has no series" })
+  }
+
+  for hold in file.holds {
+    state = if hold.released is some(day) { "release on {day}" } else { "not released" }
+    reasons.push(Reason { term: hold.term(), text: "Hold, {state}: {hold.reason}" })
+  }
+
+  reasons + review.ledger.standing(file).filter_map(decision => decision_reason(decision))
+}
+
+pub fn need_reason(review: Review, other: Size, depth: Size = 0) -> Reason {
+  text = "Needed by {name(review.town.files[other])}"
+  Reason { term: review.datings[other].term, text, depth }
+}
+
+// Follows the needs that set a file's date, up to the period, hold or decision at their end.
+fn chain_from(review: Review, first: Size) -> List<Reason> {
+  var chain: List<Reason> = [need_reason(review, first)], at = first
+  while review.datings[at].kept_for is some(next) {
+    chain.push(need_reason(review, next, depth: 1))
+    at = next
+  }
+
+  ruling = own_reasons(review, at).filter(reason => reason.term == review.datings[at].own)
+  chain + ruling.map(reason => Reason { ..reason, depth: 1 })
+}
+
+// Returns every reason, with those that end latest first.
+pub fn reasons(review: Review, at: Size) -> List<Reason> {
+  kept_for = review.datings[at].kept_for
+  var others = own_reasons(review, at)
+  for other, file in review.town.files {
+    if file.needs.has(at) and other != at and kept_for != other {
+      others.push(need_reason(review, other))
+    }
+  }
+
+  others.sort_by(reason => -reason.term.rank())
+  chain_from(review, kept_for else return others) + others
+}
+
+pub table Status | label: Str {
+  due            | "Due"
+  ready          | "Approved"
+  waiting        | "Approved, waits"
+  held           | "On hold"
+  permanent      | "Permanent"
+  undated        | "Date missing"
+  unscheduled    | "No period"
+  needed         | "Needed"
+  extended       | "Extended"
+  running        | "Not yet due"
+}
+
+pub fn status(review: Review, at: Size) -> Status {
+  match review.verdicts[at] {
+    :due => :due
+    :ready => :ready
+    :waits_for(_) => :waiting
+    :stays => why_it_stays(review, at)
+  }
+}
+
+fn why_it_stays(review: Review, at: Size) -> Status {
+  file = review.town.files[at]
+  own = review.datings[at].own
+  if file.holds.any(hold => not hold.term().is_over(review.today)) { return :held }
+  if own.is_over(review.today) { return :needed }
+  match own {
+    :forever => :permanent
+    :undated if file.rules.is_empty() or file.rules.any(rule => rule.period is :unlisted) =>
+      :unscheduled
+    :undated => :undated
+    :through(_) => if own == review.town.required_term(at) { :running } else { :extended }
+  }
+}
+
+// Says in a sentence what happens to the file next.
+pub fn outlook(review: Review, at: Size) -> Text {
+  term = review.datings[at].term
+  match review.verdicts[at] {
+    :ready => "Approved, and ready for {review.town.name}'s list."
+    :waits_for(other) =>
+      "Approved, but it can't be listed before {review.town.files[other].id}, which needs it."
+    :due => if review.ledger.standing(review.town.files[at]).any(each => each.choice is :approve) {
+      "Due since {earliest_text(term)}. Its facts changed after it was approved, so decide again."
+    } else {
+      "Due since {earliest_text(term)}."
+    }
+    :stays if term is :undated => "It stays, and has no destruction date yet."
+    :stays => if term.first_free_day() is some(first) {
+      "It comes due on {first}."
+    } else {
+      "It's kept forever."
+    }
+  }
+}
