@@ -1,4 +1,5 @@
 // What the tests of several modules share.
+import io
 import time { Date }
 import ./cells { Source }
 import ./inventory
@@ -36,4 +37,15 @@ pub fn ashby(file_rows: Str, hold_rows: Str = "") -> Frozen<Town> {
   )
 
   Frozen.of(towns[0])
+}
+
+pub const sample_files: [(Str, [u8])] = embed "../sample/"
+
+// Copies the sample to the folder "office".
+pub fn write_sample() {
+  io.make_folders("office/schedules")
+  top: Path = "office"
+  for (name, contents) in sample_files {
+    io.save(top.inside(name) else panic("the sample's names are plain"), contents)
+  }
 }

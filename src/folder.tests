@@ -1,0 +1,36 @@
+import system { FakeDisk }
+import ./helpers { write_sample }
+
+with Fs, Disk, FileInfo, FileControl = FakeDisk.new()
+
+fn mistakes() -> List<Text> {
+  _ = load_towns("office") catch found { return found.lines }
+  []
+}
+
+test "each table in schedules/ is a town, and a spreadsheet's lock files aren't" {
+  write_sample()
+  for name in ["~$Ashby.csv", ".~lock.Ashby.csv", "notes.txt"] {
+    io.save("office/schedules/{name}", "junk")
+  }
+
+  expect load_towns("office").map(town => town.name) == ["Ashby", "Brookfield"]
+}
+
+test "a missing holds.csv isn't read as no holds" {
+  write_sample()
+  io.remove("office/holds.csv")
+  expect mistakes() == ["holds.csv: no such file or folder"]
+}
+
+test "a table in another encoding is refused" {
+  write_sample()
+  io.save("office/inventory.csv", [0xe9])
+  expect mistakes() == ["inventory.csv: save it as CSV in UTF-8"]
+}
+
+test "a town can't have two tables" {
+  write_sample()
+  io.copy_file("office/schedules/Ashby.csv", "office/schedules/ashby.CSV")
+  expect mistakes() == ["schedules/ashby.CSV: ashby has two tables"]
+}

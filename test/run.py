@@ -1,0 +1,14 @@
+#!/usr/bin/env python3
+"""Goes through a day's work in the built program."""
+from driver import FILE_HEADINGS, HOLD_HEADINGS, Running, write
+
+write("office/schedules/Ashby.csv", "series,title,keep,after\nF,Invoices,7 years,closed\n")
+write("office/holds.csv", HOLD_HEADINGS + "Ashby,F-3,,Audit,\n")
+write(
+    "office/inventory.csv",
+    FILE_HEADINGS + "".join(f"Ashby,F-{n},Invoices,F,,200{n}-12-31,,,\n" for n in (1, 2, 3)),
+)
+
+program = Running("office")
+program.press("\x1b[B", "Due since 2010-01-01.")
+program.quit()
