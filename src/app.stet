@@ -1,4 +1,6 @@
 // The state of the interface, and what the officer can do with it.
+import time { Date }
+import ./decisions { Choice }
 import ./office { Office, Place }
 import ./review { Verdict }
 
@@ -14,7 +16,9 @@ table tab_for(verdict: Verdict) -> Tab {
   :stays                  => :staying
 }
 
-pub type Dialog = reasons(Place)
+pub type Dialog = reasons(Place) | extend(Place) | extend_to_date(Place)
+
+pub type Notice = done(Text) | problem(Text)
 
 pub type App {
   pub readonly office: Office,
@@ -22,6 +26,8 @@ pub type App {
   pub readonly rows: List<Place> = [],
   pub selected: Size = 0,
   pub dialog: Dialog? = none,
+  pub typed_date: Text = "",
+  pub notice: Notice? = none,
   counts: Map<Tab, Int> = Map(),
 }
 
@@ -56,3 +62,39 @@ pub fn App.open_tab(edit self, tab: Tab) {
   rows.sort_by_int(place => @office.reviews[place.town].datings[place.at].term.rank())
   (@rows, @selected) = (rows, 0)
 }
+
+fn choice_text(choice: Choice) -> Text {
+  match choice {
+    :approve => "approved for destruction"
+    :extend(last) => "extended through {last}"
+    :keep_permanently => "kept permanently"
+  }
+}
+
+// The file keeps its row until the tab is opened again, so that a slip is easy to take back.
+pub fn App.decide(edit self, place: Place, choice: Choice) {
+  @dialog = none
+  @office.decide(place, choice) catch refused { return @refuse(refused.why) }
+  @notice = :done("{@office.file(place).id} is {choice_text(choice)}.")
+  _ = @recount()
+  if @selected + 1 < @rows.size { @selected += 1 }
+}
+
+pub fn App.extend_by_years(edit self, place: Place, years: Int) {
+  last = @office.extension_start(place).plus_months(years * 12)
+    else return @refuse("That's past the year 9999.")
+  @decide(place, :extend(last))
+}
+
+pub fn App.extend_to_typed_date(edit self, place: Place) {
+  last = Date.parse(@typed_date.trim()) else return @refuse("Write the date like 2035-06-30.")
+  @decide(place, :extend(last))
+}
+
+pub fn App.take_back(edit self, place: Place) {
+  choice = @office.take_back(place) catch refused { return @refuse(refused.why) }
+  @notice = :done("Taken back: {@office.file(place).id} {choice_text(choice)}.")
+  _ = @recount()
+}
+
+fn App.refuse(edit self, why: Str) { @notice = :problem(why) }

@@ -1,6 +1,8 @@
 // Where things are kept in the officer's folder, and how they're read and written.
 import io
+import json
 import ./cells { Mistakes, Source }
+import ./decisions { Ledger }
 import ./inventory
 import ./records { Town }
 
@@ -43,4 +45,36 @@ pub fn load_towns(folder: Path) -> List<Town> {
   holds = read_source("{folder}/holds.csv", "holds.csv", edit mistakes)
   if not mistakes.lines.is_empty() { fail mistakes }
   inventory.read_towns(schedules, files, holds)
+}
+
+// Returns each town's decisions, in the same order.
+pub fn load_ledgers(folder: Path, towns: [Town]) -> List<Ledger> {
+  var mistakes = Mistakes {}, ledgers = List.filled(towns.size, Ledger {})
+  names = io.list_names("{folder}/decisions") catch e {
+    if e.reason is not :missing { mistakes.add("decisions/", "{e.reason}") }
+    List<Text>()
+  }
+
+  for name in names {
+    if town_named_by(name, ".json") is none { continue }
+
+    // If a town's table was renamed, its files would otherwise come back as if never decided.
+    at = towns.find_where(town => name == "{town.name}.json") else {
+      mistakes.add("decisions/{name}", "no table in schedules/ has this name")
+      continue
+    }
+
+    ledgers[at] = json.decode_saved<Ledger>(io.read("{folder}/decisions/{name}")) catch e {
+      mistakes.add("decisions/{name}", "{e}")
+      continue
+    }
+  }
+
+  if not mistakes.lines.is_empty() { fail mistakes }
+  ledgers
+}
+
+pub fn save_ledger(folder: Path, town: Town, ledger: Ledger) {
+  io.make_folders("{folder}/decisions")
+  io.save("{folder}/decisions/{town.name}.json", json.encode(ledger))
 }

@@ -34,3 +34,18 @@ test "a town can't have two tables" {
   io.copy_file("office/schedules/Ashby.csv", "office/schedules/ashby.CSV")
   expect mistakes() == ["schedules/ashby.CSV: ashby has two tables"]
 }
+
+fn ledger_mistakes() -> List<Text> {
+  _ = load_ledgers("office", load_towns("office")) catch found { return found.lines }
+  []
+}
+
+test "decisions that can't be read, or have lost their town, aren't taken for none" {
+  write_sample()
+  io.make_folders("office/decisions")
+  io.save("office/decisions/Ashby.json", each("", "\{", `{"newer":1}`))
+  io.save("office/decisions/Brook.json", "\{}")
+  [damaged, lost] = ledger_mistakes() else panic("both are reported")
+  expect damaged.starts_with("decisions/Ashby.json: ")
+  expect lost == "decisions/Brook.json: no table in schedules/ has this name"
+}

@@ -39,7 +39,14 @@ fn stop(message: Str) -> u8 {
 fn main() -> u8 {
   options = cli.read<Options>("keep-or-destroy") catch e { return cli.report(e) }
   local = zone.local(system.time_zone()) catch e { return stop("can't tell today's date: {e}") }
-  opened = Office.open(options.folder.path(), local.to_local(Clock.now()).date) catch mistakes {
+  path = options.folder.path()
+
+  // Two copies would save over each other's decisions.
+  _lock = io.lock("{path}/", 0s) catch e {
+    return stop(if e.reason is :busy { "another copy has that folder open" } else { "{e}" })
+  }
+
+  opened = Office.open(path, local.to_local(Clock.now()).date) catch mistakes {
     for line in mistakes.lines { io.print_error(line) }
     return stop(
       "nothing was loaded, because of {mistakes.lines.size.with_noun("mistake", "mistakes")}"

@@ -1,6 +1,8 @@
 // These tests run the real main on a simulated machine, where today is 2027-03-01.
 import extra/tui
-import server/scenarios { HostProcess, becomes_true, run_command, start_command, write_file }
+import server/scenarios {
+  HostProcess, becomes_true, power_loss, run_command, start_command, write_file,
+}
 import ./helpers { sample_files }
 
 fn with_sample(scene: fn()) {
@@ -60,5 +62,37 @@ test "it says so if there's no terminal" with scenarios {
   with_sample(() => {
     result = run_command("office")
     expect result.exit_code == 1 and result.stderr.contains("can't use the terminal")
+  })
+}
+
+test "a second copy is refused, and can't lose the first one's decisions" with scenarios {
+  with_sample(() => {
+    first = start()
+    second = start_command("office", has_terminal: true)
+    first.type_text("a")
+    second.type_text("p")
+    expect second.wait_for_exit(2s) == 1
+    expect second.terminal_output().contains("another copy has that folder open")
+    first.type_text("q")
+    expect first.wait_for_exit(2s) == 0
+    expect shows(start(), "Due 9   Approved 1")
+  })
+}
+
+test "a decision that was confirmed survives any crash" with scenarios {
+  with_sample(() => {
+    first = start()
+    first.type_text("p")
+    expect shows(first, "EX-4 is kept permanently.")
+    var was_confirmed = false
+    simulate(() => {
+      first.type_text("a")
+      was_confirmed = shows(first, "BP-104 is approved")
+    })
+
+    power_loss()
+    second = start()
+    expect shows(second, "Due 8   Approved 1   Staying 11")
+      or not was_confirmed and shows(second, "Due 9   Approved 0   Staying 11")
   })
 }

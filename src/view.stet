@@ -27,6 +27,12 @@ table color_of(status: Status) -> tui.Color {
 }
 
 pub fn show(edit app: App) {
+  // A notice lasts until the next key, though not one such as Ctrl-L, which only redraws.
+  ui.intercept_keys(event => {
+    if event is :key(_, :plain) { app.notice = none }
+    false
+  })
+
   ui.row(() => {
     ui.label(" Keep or Destroy", style: strong)
     ui.spacer()
@@ -35,11 +41,21 @@ pub fn show(edit app: App) {
 
   tab_bar(edit app)
   file_list(edit app)
+  notice_line(app)
   if ui.is_pressed(:char('q'), help: "quit") { ui.quit() }
   if app.dialog is none { ui.key_help() } else { ui.label("") }
 
   match app.dialog else return {
     :reasons(place) => reasons_dialog(edit app, place)
+    :extend(place) => extend_dialog(edit app, place)
+    :extend_to_date(place) => date_dialog(edit app, place)
+  }
+}
+
+fn notice_line(app: App) {
+  match app.notice else return ui.label("") {
+    :done(text) => ui.text(text, style: Style { color: :green })
+    :problem(text) => ui.text(text, style: Style { color: :red, bold: true })
   }
 }
 
@@ -70,6 +86,10 @@ fn file_list(edit app: App) {
     reasoning(app.office.reviews[place.town], place.at, max_reasons: 20)
   })
 
+  if ui.is_pressed(:char('a'), help: "approve") { app.decide(place, :approve) }
+  if ui.is_pressed(:char('e'), help: "extend") { app.dialog = :extend(place) }
+  if ui.is_pressed(:char('p'), help: "permanent") { app.decide(place, :keep_permanently) }
+  if ui.is_pressed(:char('u'), help: "undo") { app.take_back(place) }
   if ui.is_pressed(:enter, help: "why") { app.dialog = :reasons(place) }
 }
 
@@ -125,6 +145,35 @@ fn reasons_dialog(edit app: App, place: Place) {
     })
 
     if ui.is_pressed(:escape, help: "close") or ui.is_pressed(:enter) { app.dialog = none }
+    ui.key_help()
+  })
+}
+
+fn extend_dialog(edit app: App, place: Place) {
+  ui.dialog("extend", "Extend {app.office.file(place).id}", () => {
+    ui.text(
+      "Press 1 to 9 to keep it for that many years after {app.office.extension_start(place)}."
+    )
+    for at, digit in "123456789".char_list() {
+      if ui.is_pressed(:char(digit)) { app.extend_by_years(place, at + 1) }
+    }
+
+    if ui.is_pressed(:char('d'), help: "type a date") {
+      (app.dialog, app.typed_date) = (:extend_to_date(place), "")
+    }
+
+    if ui.is_pressed(:escape, help: "cancel") { app.dialog = none }
+    ui.key_help()
+  })
+}
+
+fn date_dialog(edit app: App, place: Place) {
+  ui.dialog("date", "Keep {app.office.file(place).id} through", () => {
+    if ui.text_input("last day", edit app.typed_date, placeholder: "YYYY-MM-DD, then Enter") {
+      app.extend_to_typed_date(place)
+    }
+
+    if ui.is_pressed(:escape, help: "cancel") { app.dialog = none }
     ui.key_help()
   })
 }

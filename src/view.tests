@@ -5,6 +5,7 @@ import ./office { Office }
 
 with Fs, Disk, FileInfo, FileControl = FakeDisk.new()
 
+const up = "\x1b[A"
 const down = "\x1b[B"
 const right = "\x1b[C"
 const escape = "\x1b"
@@ -46,4 +47,45 @@ test "the files that stay have their own tab" {
   expect screen.press(right).contains("Nothing is approved.")
   expect screen.press(right).contains("It comes due on 2030-05-01.")
   expect screen.ids() == "K-20 AP-2025 BP-131 BP-150 IN-90 LC-9 EX-9 AP-2017 M-1 CM-1998"
+}
+
+test "a decided file keeps its row, and the selection moves on" {
+  var screen = open_sample()
+  shown = screen.press("a")
+  expect shown.contains("2018-10-24 Approved") and shown.contains("Due 9   Approved 1")
+  expect shown.contains("EX-4 is approved for destruction.") and screen.app.selected == 1
+  expect not screen.press(down).contains("EX-4 is approved")
+  _ = screen.press(right)
+  expect screen.ids() == "EX-4"
+}
+
+test "keeping a file permanently keeps what it needs, until that's taken back" {
+  var screen = open_sample()
+  expect screen.press(down + "p").contains("never      Needed")
+  expect screen.press("a").contains("IN-77 wasn't changed: it isn't due (needed).")
+  expect screen.press("u").contains("IN-77 has no decision to take back.")
+  shown = screen.press(up + "u")
+  expect shown.contains("Taken back: BP-104 kept permanently.") and shown.contains("Due 10")
+}
+
+test "an extension is a number of years, which add up, or a date" {
+  var screen = open_sample()
+  expect screen.press("e2").contains("EX-4 is extended through 2029-03-01.")
+  expect screen.press(up + "e1").contains("EX-4 is extended through 2030-03-01.")
+  expect screen.press(up + "ed2029-12-31\r").contains("it's already kept through 2030-03-01.")
+  expect screen.press("ed2020-01-01\r").contains("2020-01-01 has passed.")
+  expect screen.press("ed2040-6-30\r").contains("Write the date like 2035-06-30.")
+  expect screen.press("\x152040-06-30\r").contains("2040-07-01 Extended")
+}
+
+test "no key in a dialog decides a file" {
+  var screen = open_sample()
+  expect screen.press(each("e", "ed", "\r") + "ap" + escape).contains("Due 10")
+}
+
+test "a decision that can't be saved isn't shown as made" {
+  var screen = open_sample()
+  Fs.free_bytes = 0
+  shown = screen.press("p")
+  expect shown.contains("Not saved") and shown.contains("Due 10") and screen.app.selected == 0
 }

@@ -11,4 +11,10 @@ write(
 
 program = Running("office")
 program.press("\x1b[B", "Due since 2010-01-01.")
+program.press("p", "F-2 is kept permanently.")
+program.press("\x1b[Aa", "F-1 is approved for destruction.")
+program.quit()
+
+program = Running("office")
+program.press("\x1b[C", "Due 0 Approved 1 Staying 2")
 program.quit()
