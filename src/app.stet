@@ -16,7 +16,7 @@ table tab_for(verdict: Verdict) -> Tab {
   :stays                  => :staying
 }
 
-pub type Dialog = reasons(Place) | extend(Place) | extend_to_date(Place)
+pub type Dialog = reasons(Place) | extend(Place) | extend_to_date(Place) | mistakes(List<Text>)
 
 pub type Notice = done(Text) | problem(Text)
 
@@ -61,6 +61,29 @@ pub fn App.open_tab(edit self, tab: Tab) {
   var rows = @recount()
   rows.sort_by_int(place => @office.reviews[place.town].datings[place.at].term.rank())
   (@rows, @selected) = (rows, 0)
+}
+
+// Returns false if the tables have mistakes, and then shows those.
+fn App.load_again(edit self) -> Bool {
+  @office.reload() catch mistakes {
+    @dialog = :mistakes(mistakes.lines)
+    return false
+  }
+
+  @dialog = none
+  @open_tab(@tab)
+  true
+}
+
+pub fn App.reload(edit self) {
+  if @load_again() { @notice = :done("The tables were loaded again.") }
+}
+
+// The rows stay put, so that a key that's pressed at midnight can't land on another file.
+pub fn App.set_date(edit self, today: Date) {
+  if today == @office.today { return }
+  @office.move_to(today)
+  _ = @recount()
 }
 
 fn choice_text(choice: Choice) -> Text {

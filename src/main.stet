@@ -6,6 +6,7 @@ import io
 import screen_io { ScreenIo }
 import system
 import terminal
+import time
 import zone
 import extra/term_ui as ui
 import ./app { App }
@@ -21,10 +22,17 @@ Options is cli.Cli { folder as "FOLDER" }
 // How long the program has to finish after a signal such as SIGTERM.
 const time_to_stop = 5s
 
+const date_check_interval = 1m
+
+fn today(local: zone.Zone) -> time.Date { local.to_local(Clock.now()).date }
+
 // `ui.run` would undo an event that panics, and then the screen could differ from what was saved.
-fn run_on_screen(edit app: App) -> ui.Ending {
+fn run_on_screen(edit app: App, local: zone.Zone) -> ui.Ending {
   (ending, received) = terminal.full_screen(time_to_stop, screen => with ScreenIo = screen.io() {
-    ui.run_without_undo((edit provider) => with ui.View = edit provider { view.show(edit app) })
+    ui.run_without_undo((edit provider) => with ui.View = edit provider {
+      view.show(edit app)
+      if ui.every("date", date_check_interval) { app.set_date(today(local)) }
+    })
   })
 
   // If a signal stopped the program, it exits by that signal once main has returned.
@@ -46,7 +54,7 @@ fn main() -> u8 {
     return stop(if e.reason is :busy { "another copy has that folder open" } else { "{e}" })
   }
 
-  opened = Office.open(path, local.to_local(Clock.now()).date) catch mistakes {
+  opened = Office.open(path, today(local)) catch mistakes {
     for line in mistakes.lines { io.print_error(line) }
     return stop(
       "nothing was loaded, because of {mistakes.lines.size.with_noun("mistake", "mistakes")}"
@@ -54,7 +62,7 @@ fn main() -> u8 {
   }
 
   var app = App.new(opened)
-  ending = run_on_screen(edit app) catch e { return stop("can't use the terminal: {e}") }
+  ending = run_on_screen(edit app, local) catch e { return stop("can't use the terminal: {e}") }
   match ending {
     :quit => 0
     :interrupted => 130  // as a shell reports Ctrl-C

@@ -1,7 +1,7 @@
 // These tests run the real main on a simulated machine, where today is 2027-03-01.
 import extra/tui
 import server/scenarios {
-  HostProcess, becomes_true, power_loss, run_command, start_command, write_file,
+  HostProcess, becomes_true, move_clock, wait, power_loss, run_command, start_command, write_file,
 }
 import ./helpers { sample_files }
 
@@ -94,5 +94,16 @@ test "a decision that was confirmed survives any crash" with scenarios {
     second = start()
     expect shows(second, "Due 8   Approved 1   Staying 11")
       or not was_confirmed and shows(second, "Due 9   Approved 0   Staying 11")
+  })
+}
+
+test "a file comes due while the program is left open" with scenarios {
+  with_sample(() => {
+    write_file("office/holds.csv", "{helpers.hold_headings}Brookfield,,,Audit,2027-03-01")
+    running = start()
+    expect shows(running, "Due 6 ")
+    move_clock(24h)
+    wait(1m)
+    expect shows(running, "2027-03-02") and shows(running, "Due 11 ")
   })
 }

@@ -26,6 +26,14 @@ pub fn Office.open(path: Path, today: Date) -> Office {
   Office { path, today, reviews }
 }
 
+// Reads the folder again, and changes nothing if it has mistakes. Old Places no longer apply.
+pub fn Office.reload(edit self) { self = Office.open(@path, @today) }
+
+pub fn Office.move_to(edit self, today: Date) {
+  @today = today
+  @reviews = @reviews.map(review => Review.new(review.town, review.ledger, today))
+}
+
 pub fn Office.file(self, place: Place) -> read File { @reviews[place.town].town.files[place.at] }
 
 fn Office.commit(edit self, town: Size, take ledger: Ledger) {

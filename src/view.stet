@@ -42,6 +42,7 @@ pub fn show(edit app: App) {
   tab_bar(edit app)
   file_list(edit app)
   notice_line(app)
+  if ui.is_pressed(:char('r'), help: "reload") { app.reload() }
   if ui.is_pressed(:char('q'), help: "quit") { ui.quit() }
   if app.dialog is none { ui.key_help() } else { ui.label("") }
 
@@ -49,6 +50,7 @@ pub fn show(edit app: App) {
     :reasons(place) => reasons_dialog(edit app, place)
     :extend(place) => extend_dialog(edit app, place)
     :extend_to_date(place) => date_dialog(edit app, place)
+    :mistakes(lines) => mistakes_dialog(edit app, lines)
   }
 }
 
@@ -176,4 +178,22 @@ fn date_dialog(edit app: App, place: Place) {
     if ui.is_pressed(:escape, help: "cancel") { app.dialog = none }
     ui.key_help()
   })
+}
+
+fn mistakes_dialog(edit app: App, lines: [Text]) {
+  ui.dialog(
+    "mistakes",
+    "The tables weren't loaded",
+    width: :percent(96),
+    height: :percent(70),
+    () => {
+      ui.text(
+        "Mend these and reload. Until then, the screen shows the tables as they were.",
+        style: strong,
+      )
+      ui.scroll_list("lines", lines.size, at => ui.text(lines[at]))
+      if ui.is_pressed(:escape, help: "close") or ui.is_pressed(:enter) { app.dialog = none }
+      ui.key_help()
+    },
+  )
 }

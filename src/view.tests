@@ -1,4 +1,5 @@
 // These tests type into the view with no terminal, on a copy of the sample.
+import io
 import system { FakeDisk }
 import ./helpers { date, write_sample }
 import ./office { Office }
@@ -88,4 +89,20 @@ test "a decision that can't be saved isn't shown as made" {
   Fs.free_bytes = 0
   shown = screen.press("p")
   expect shown.contains("Not saved") and shown.contains("Due 10") and screen.app.selected == 0
+}
+
+fn add_row(table_name: Str, row: Str) { io.append_lines("office/{table_name}.csv", "{row}\n") }
+
+test "a new hold takes an approved file back when the tables are reloaded" {
+  var screen = open_sample()
+  _ = screen.press("a")
+  add_row("holds", "Ashby,LC-4,,New appeal,")
+  expect screen.press("r").contains("Due 8   Approved 0   Staying 12")
+}
+
+test "a reload that finds mistakes shows them, and keeps the old tables" {
+  var screen = open_sample()
+  add_row("holds", "Ashby,LC4,,New appeal,")
+  expect screen.press("r").contains("holds.csv, row 5: files names LC4")
+  expect screen.press(escape).contains("Due 10")
 }
