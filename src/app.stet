@@ -4,15 +4,17 @@ import ./decisions { Choice }
 import ./office { Office, Place }
 import ./review { Verdict }
 
-pub table Tab | title: Str | if_empty: Str {
-  due         | "Due"      | "Nothing is waiting for a decision."
-  approved    | "Approved" | "Nothing is approved."
-  staying     | "Staying"  | "Nothing is staying."
+pub table Tab | title: Str   | if_empty: Str {
+  due         | "Due"        | "Nothing is waiting for a decision."
+  approved    | "Approved"   | "Nothing is approved."
+  staying     | "Staying"    | "Nothing is staying."
+  signed_off  | "Signed off" | "No town has signed a list yet."
 }
 
 table tab_for(verdict: Verdict) -> Tab {
   :due                    => :due
   :ready or :waits_for(_) => :approved
+  :signed_off             => :signed_off
   :stays                  => :staying
 }
 

@@ -9,8 +9,23 @@ pub type Choice = approve | extend(through: Date) | keep_permanently
 // `title` is the file's title at the time, in case its number is later given to another file.
 pub data Decision { on: Date, title: Text, choice: Choice, taken_back: Date? = none }
 
-// The decisions are filed under `File.key`, the oldest first.
-pub data Ledger { decisions: Map<Text, List<Decision>> = Map() }
+// A file as a list names it. One with the same number and another title is another file.
+pub data Entry { key: Text, title: Text }
+
+pub fn Entry.of(file: File) -> Entry { Entry { key: file.key(), title: file.title } }
+
+pub type ListState = unsigned | withdrawn(on: Date) | signed(on: Date)
+
+pub data DisposalList {
+  number: Size,
+  written: Date,
+  files: List<Entry>,
+  state: ListState = :unsigned,
+}
+
+// The decisions are filed under `File.key`. They and the lists have the oldest first, and only the
+// last list can be unsigned.
+pub data Ledger { decisions: Map<Text, List<Decision>> = Map(), lists: List<DisposalList> = [] }
 
 pub Ledger is Json { is_saved = true }
 
@@ -30,6 +45,33 @@ pub fn Ledger.take_back(edit self, file: File, today: Date) -> Choice? {
   edit decision = history.last_where(each => each.taken_back is none) else return none
   decision.taken_back = today
   decision.choice
+}
+
+pub fn Ledger.unsigned_list(self) -> read DisposalList? {
+  last = try @lists.last()
+  if last.state is :unsigned { last } else { none }
+}
+
+// Does nothing if there's no unsigned list.
+pub fn Ledger.close_list(edit self, state: ListState) {
+  if edit @lists.last() is some(last) and last.state is :unsigned { last.state = state }
+}
+
+pub spec fn is_signed_off(ledger: Ledger, file: File) -> Bool {
+  any list in ledger.lists { list.state is :signed(_) and list.files.has(Entry.of(file)) }
+}
+
+pub fn Ledger.signed_off(self) -> Set<Entry> {
+  claim every entry: Entry {
+    result.has(entry) == any list in @lists { list.state is :signed(_) and list.files.has(entry) }
+  }
+
+  var entries = Set<Entry>()
+  for list in @lists {
+    if list.state is :signed(_) { entries.extend(list.files) }
+  }
+
+  entries
 }
 
 pub spec fn is_retained(standing: [Decision], day: Date) -> Bool {

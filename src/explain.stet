@@ -1,6 +1,6 @@
 // Puts the chain of dates behind a file into words.
 import time { Date }
-import ./decisions { Decision }
+import ./decisions { Decision, Entry }
 import ./records { File, Rule, term_from }
 import ./review { Review }
 import ./terms { Term }
@@ -105,6 +105,7 @@ pub fn reasons(review: Review, at: Size) -> List<Reason> {
 }
 
 pub table Status | label: Str {
+  signed_off     | "Signed off"
   due            | "Due"
   ready          | "Approved"
   waiting        | "Approved, waits"
@@ -119,6 +120,7 @@ pub table Status | label: Str {
 
 pub fn status(review: Review, at: Size) -> Status {
   match review.verdicts[at] {
+    :signed_off => :signed_off
     :due => :due
     :ready => :ready
     :waits_for(_) => :waiting
@@ -140,10 +142,22 @@ fn why_it_stays(review: Review, at: Size) -> Status {
   }
 }
 
+fn signing_text(review: Review, at: Size) -> Text {
+  entry = Entry.of(review.town.files[at])
+  for list in review.ledger.lists {
+    if list.state is :signed(on) and list.files.has(entry) {
+      return "Signed off for destruction on {on}, in {review.town.name}'s list {list.number}."
+    }
+  }
+
+  panic("a file that's signed off is on a signed list")
+}
+
 // Says in a sentence what happens to the file next.
 pub fn outlook(review: Review, at: Size) -> Text {
   term = review.datings[at].term
   match review.verdicts[at] {
+    :signed_off => signing_text(review, at)
     :ready => "Approved, and ready for {review.town.name}'s list."
     :waits_for(other) =>
       "Approved, but it can't be listed before {review.town.files[other].id}, which needs it."

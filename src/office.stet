@@ -51,7 +51,7 @@ fn objection(review: Review, at: Size, choice: Choice) -> Text? {
     :approve => match review.verdicts[at] {
       :due => none
       :stays => "it isn't due ({explain.status(review, at).label.lower_ascii()})"
-      :ready | :waits_for(_) => "it's already approved"
+      :ready | :waits_for(_) | :signed_off => "it's already approved"
     }
     _ if own is :forever => "it's already kept permanently"
     :extend(last) if last < review.today => "{last} has passed"
@@ -60,7 +60,14 @@ fn objection(review: Review, at: Size, choice: Choice) -> Text? {
   }
 }
 
+fn Office.refuse_if_signed_off(self, place: Place) {
+  if @reviews[place.town].verdicts[place.at] is :signed_off {
+    fail Refused { why: "{@file(place).id} wasn't changed: its town has signed for it." }
+  }
+}
+
 pub fn Office.decide(edit self, place: Place, choice: Choice) {
+  @refuse_if_signed_off(place)
   file = @file(place)
   if objection(@reviews[place.town], place.at, choice) is some(why) {
     fail Refused { why: "{file.id} wasn't changed: {why}." }
@@ -73,6 +80,7 @@ pub fn Office.decide(edit self, place: Place, choice: Choice) {
 
 // Takes back the latest decision about a file, and returns it.
 pub fn Office.take_back(edit self, place: Place) -> Choice {
+  @refuse_if_signed_off(place)
   file = @file(place)
   var ledger = @reviews[place.town].ledger
   choice = ledger.take_back(file, @today)

@@ -1,6 +1,6 @@
 // Puts a town's periods, holds, needs and decisions together, and says where each file stands.
 import time { Date }
-import ./decisions { Ledger, is_retained, lengthen }
+import ./decisions { Entry, Ledger, is_retained, is_signed_off, lengthen }
 import ./needs { find_keepers }
 import ./records { File, Town, all_periods_have_run, is_held }
 import ./terms { Term }
@@ -17,6 +17,7 @@ pub type Verdict =
   | due
   | waits_for(Size)  // It's approved, but this file needs it and can't be listed yet.
   | ready
+  | signed_off  // Its town has signed for its destruction, so it's no longer kept.
 
 pub type Review {
   pub readonly town: Frozen<Town>,
@@ -62,15 +63,18 @@ pub spec fn are_judged(
     and every at, file in town.files {
       term = datings[at].term
       verdict = verdicts[at]
-      (verdict is :stays) == (not term.is_over(today))
-        and (verdict is :ready | :waits_for(_)) == is_approved(ledger, file, term, today)
+      is_kept = not is_signed_off(ledger, file)
+      (verdict is not :signed_off) == is_kept
+        and (verdict is :stays) == (is_kept and not term.is_over(today))
+        and (verdict is :ready | :waits_for(_))
+          == (is_kept and is_approved(ledger, file, term, today))
         and (every needed in file.needs {
-          if verdicts[needed] is :ready { verdict is :ready }
+          if verdicts[needed] is :ready { verdict is :ready | :signed_off }
         })
         and if verdict is :waits_for(other) {
           other < verdicts.size
             and town.files[other].needs.has(at)
-            and verdicts[other] is not :ready
+            and verdicts[other] is :stays | :due | :waits_for(_)
         }
     }
 }
@@ -102,9 +106,14 @@ fn judge_files(town: Town, ledger: Ledger, today: Date, datings: [Dating]) -> Li
 
   // A file that isn't approved outranks those that are, and so holds back all that it needs.
   ranks = approved.map(is_cleared => if is_cleared { 0 } else { 1 })
-  keepers = find_keepers(town.files.map(file => file.needs), ranks)
+  signed_off = ledger.signed_off()
+  gone = town.files.map(file => signed_off.has(Entry.of(file)))
+  live_needs =
+    List.filled_by(gone.size, at => if gone[at] { List<Size>() } else { town.files[at].needs })
+  keepers = find_keepers(live_needs, ranks)
   List.filled_by(datings.size, at => {
-    if not datings[at].term.is_over(today) { return Verdict.stays }
+    if gone[at] { return Verdict.signed_off }
+    if not datings[at].term.is_over(today) { return :stays }
     if not approved[at] { return :due }
     if keepers[at].via is some(other) { :waits_for(other) } else { :ready }
   })

@@ -19,7 +19,7 @@ const file_columns = [
 ]
 
 table color_of(status: Status) -> tui.Color {
-  :due or :running                   => :usual
+  :due or :running or :signed_off    => :usual
   :ready or :waiting                 => :green
   :held                              => :red
   :undated or :unscheduled           => :yellow

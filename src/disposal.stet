@@ -1,0 +1,74 @@
+// Chooses the files for a town's list, and checks a list again before it's acted on.
+import ./decisions { DisposalList, Entry, is_signed_off }
+import ./review { Review, is_free }
+
+// Destroying exactly these files today would break none of the rules.
+pub spec fn is_safe(review: Review, listed: [Int]) -> Bool {
+  town = review.town.value
+  every at in listed {
+    0 <= at < town.files.size
+      and is_free(town, review.ledger, town.files[at], review.today)
+      and (any decision in review.ledger.standing(town.files[at]) { decision.choice is :approve })
+      and not is_signed_off(review.ledger, town.files[at])
+      and every other, file in town.files {
+        if file.needs.has(at) { listed.has(other) or is_signed_off(review.ledger, file) }
+      }
+  }
+}
+
+pub fn ready_files(review: Review) -> List<Size> {
+  claim is_safe(review, result)
+  claim every at, verdict in review.verdicts { result.has(at) == (verdict is :ready) }
+
+  var ready = List<Size>()
+  for at, verdict in review.verdicts {
+    invariant every other in ready { other < at and review.verdicts[other] is :ready }
+    invariant every other in 0..at {
+      if review.verdicts[other] is :ready { ready.has(other) }
+    }
+
+    if verdict is :ready { ready.push(at) }
+  }
+
+  ready
+}
+
+// Why a list that was written earlier can no longer be acted on.
+pub type Obstacle =
+  | missing(Entry)
+  | not_ready(Size)
+  | needed(file: Size, by: Size)  // The file that needs it isn't on the list.
+
+pub spec fn named_by(review: Review, list: DisposalList) -> [Int] {
+  files = review.town.files
+  range_list(0, files.size)
+    .filter(at => 0 <= at < files.size and list.files.has(Entry.of(files[at])))
+}
+
+pub fn find_obstacle(review: Review, list: DisposalList) -> Obstacle? {
+  claim if result is none { is_safe(review, named_by(review, list)) }
+  claim if result is none {
+    every entry in list.files {
+      any file in review.town.files { Entry.of(file) == entry }
+    }
+  }
+
+  entries = review.town.files.map(file => Entry.of(file))
+  present = Set.of(entries)
+  if list.files.first_where(entry => not present.has(entry)) is some(entry) {
+    return :missing(entry)
+  }
+
+  named = Set.of(list.files)
+  for at, file in review.town.files {
+    if named.has(entries[at]) {
+      if review.verdicts[at] is not :ready { return :not_ready(at) }
+    } else if review.verdicts[at] is not :signed_off {
+      if file.needs.first_where(needed => named.has(entries[needed])) is some(needed) {
+        return :needed(file: needed, by: at)
+      }
+    }
+  }
+
+  none
+}
