@@ -1,11 +1,14 @@
 // All the towns that the officer serves, as they stand today. Each change is saved before it's
 // shown.
+import io
 import time { Date }
-import ./decisions { Choice, Ledger }
+import ./decisions { Choice, DisposalList, Entry, Ledger }
+import ./disposal { Obstacle }
 import ./explain
 import ./folder
 import ./records { File }
 import ./review { Review }
+import ./sheet
 
 // A file's position: which town, and which of its files.
 pub data Place { town: Size, at: Size }
@@ -93,4 +96,84 @@ pub fn Office.take_back(edit self, place: Place) -> Choice {
 pub fn Office.extension_start(self, place: Place) -> Date {
   own = @reviews[place.town].datings[place.at].own
   if own is :through(end) and @today < end { end } else { @today }
+}
+
+// A hold may have been added since the folder was read, so work on a list starts by reading it
+// again. Returns the town's new position.
+fn Office.reload_town(edit self, name: Str) -> Size {
+  @reload()
+  @reviews.find_where(review => review.town.name == name)
+    else fail Refused { why: "{name} no longer has a table." }
+}
+
+fn list_failure(error: io.Error) -> Refused {
+  Refused { why: "The list wasn't written: {error.reason}. Write it again once that's mended." }
+}
+
+// Withdraws the town's unsigned list, if it has one, and writes a new one of the files that are
+// ready. Returns that list, or none if no file is ready.
+pub fn Office.write_list(edit self, name: Str) -> DisposalList? {
+  at = @reload_town(name)
+  review = @reviews[at]
+  town = review.town
+  ready = disposal.ready_files(review)
+  var ledger = review.ledger
+  if review.ledger.unsigned_list() is some(earlier) {
+    folder.remove_list(@path, town.value, earlier.number) catch e { fail list_failure(e) }
+    ledger.close_list(:withdrawn(@today))
+  } else if ready.is_empty() {
+    fail Refused { why: "{name} has no file that's ready to be listed." }
+  }
+
+  if ready.is_empty() {
+    @commit(at, ledger)
+    return none
+  }
+
+  latest = ledger.lists.last()?.number else 0
+  number = folder.free_list_number(@path, town.value, latest) catch e { fail list_failure(e) }
+  list = DisposalList {
+    number,
+    written: @today,
+    files: ready.map(file => Entry.of(town.files[file])),
+  }
+
+  text = sheet.text(review, number, ready)
+  ledger.lists.push(list)
+
+  // The list is recorded first, so that after a crash no two sheets can have the same number.
+  @commit(at, ledger)
+  folder.save_list(@path, town.value, number, text) catch e { fail list_failure(e) }
+  list
+}
+
+fn obstacle_text(review: Review, obstacle: Obstacle) -> Text {
+  files = review.town.files
+  match obstacle {
+    :missing(entry) => "the inventory no longer has {entry.key} with the title \"{entry.title}\""
+    :not_ready(at) =>
+      "{files[at].id} may no longer go ({explain.status(review, at).label.lower_ascii()})"
+    :needed(at, by) => "{files[at].id} is needed by {files[by].id}, which isn't on it"
+  }
+}
+
+// Says why a town's unsigned list must no longer be acted on, if that's so.
+pub fn recall_warning(review: Review) -> Text? {
+  list = try review.ledger.unsigned_list()
+  obstacle = try disposal.find_obstacle(review, list)
+  "Recall {review.town.name}'s list {list.number}: {obstacle_text(review, obstacle)}."
+}
+
+// Records that the town has signed this list, if every file on it may still be destroyed.
+pub fn Office.sign_list(edit self, name: Str, number: Size) {
+  at = @reload_town(name)
+  review = @reviews[at]
+  if review.ledger.unsigned_list()?.number != number {
+    fail Refused { why: "{name}'s list {number} isn't waiting for a signature." }
+  }
+
+  if recall_warning(review) is some(warning) { fail Refused { why: "Destroy nothing. {warning}" } }
+  var ledger = review.ledger
+  ledger.close_list(:signed(@today))
+  @commit(at, ledger)
 }

@@ -1,0 +1,130 @@
+import system { FakeDisk }
+import ./cells
+import ./helpers { date, write_sample }
+
+with Fs, Disk, FileInfo, FileControl = FakeDisk.new()
+
+fn Office.place_of(self, id: Str) -> Place {
+  at = @reviews[0].town.files.find_where(file => file.id == id) else panic("Ashby has {id}")
+  Place { town: 0, at }
+}
+
+fn open_sample(approved: [Str]) -> Office {
+  write_sample()
+  var office = Office.open("office", date("2027-03-01"))
+  for id in approved { office.decide(office.place_of(id), :approve) }
+  office
+}
+
+fn Office.listed(edit self) -> List<Text> {
+  list = @write_list("Ashby") else return []
+  list.files.map(entry => entry.key)
+}
+
+fn hold(id: Str) {
+  io.append_lines("office/holds.csv", "Ashby,{id},,Lawsuit,\n")
+}
+
+test "a town's list has its approved files, their dates and room to sign" {
+  var office = open_sample(["IN-77", "BP-104"])
+  expect office.listed() == ["bp-104", "in-77"]
+  expect io.read_text("office/lists/Ashby-1.txt") == """
+    RECORDS DESTRUCTION LIST 1
+
+    Town:      Ashby
+    Prepared:  2027-03-01
+
+      1. BP-104 (Garage, 12 Elm St)
+         Due since 2019-04-03. Approved on 2027-03-01.
+         Kept through 2019-04-02: B-1 Building permits: 6 years after the permit
+                                  ends (2013-04-02)
+         Kept through 2015-01-20: B-1 Building permits: 3 years after closing
+                                  (2012-01-20)
+
+      2. IN-77 (Foundation check, 12 Elm St)
+         Due since 2019-04-03. Approved on 2027-03-01.
+         Kept through 2019-04-02: Needed by BP-104 (Garage, 12 Elm St)
+         Kept through 2016-06-14: B-2 Inspections: 5 years after closing
+                                  (2011-06-14)
+
+    On behalf of Ashby, I authorize the destruction of the 2 files on list 1.
+    Some files may need others, so if any has to stay, I will return the whole
+    list unsigned.
+
+
+    For the town     ____________________________________  Date ________________
+
+
+    Records officer  ____________________________________  Date ________________
+
+    """
+}
+
+test "a hold that was added since the last reload keeps a file off the list" {
+  var office = open_sample(["IN-77", "BP-104", "AP-2016"])
+  hold("BP-104")
+  expect office.listed() == ["ap-2016"]
+}
+
+test "no list is written or signed while the tables have a mistake" {
+  var office = open_sample(["AP-2016"])
+  _ = office.listed()
+  hold("AP2016")
+  expect office.listed() fails cells.Mistakes { .. }
+  expect office.sign_list("Ashby", 1) fails cells.Mistakes { .. }
+}
+
+test "a hold that comes while a list is out stops it from being signed" {
+  var office = open_sample(["AP-2016", "EX-4"])
+  _ = office.listed()
+  hold("EX-4")
+  expect office.sign_list("Ashby", 1) fails Refused {
+    why: "Destroy nothing. Recall Ashby's list 1: EX-4 may no longer go (on hold).",
+  }
+
+  expect office.listed() == ["ap-2016"] and io.list_names("office/lists") == ["Ashby-2.txt"]
+  expect io.read_text("office/lists/Ashby-2.txt").contains("This replaces list 1")
+  expect office.sign_list("Ashby", 1) fails Refused { .. }
+  office.sign_list("Ashby", 2)
+}
+
+test "a list with nothing left on it is just withdrawn" {
+  var office = open_sample(["EX-4"])
+  _ = office.listed()
+  _ = office.take_back(office.place_of("EX-4"))
+  expect office.listed().is_empty() and io.list_names("office/lists").is_empty()
+  expect recall_warning(office.reviews[0]) is none
+}
+
+test "signing covers only the files on the list, and is final for them" {
+  var office = open_sample(["EX-4"])
+  _ = office.listed()
+  office.decide(office.place_of("LC-4"), :approve)
+  office.sign_list("Ashby", 1)
+  expect office.take_back(office.place_of("EX-4")) fails Refused { .. }
+  expect office.decide(office.place_of("EX-4"), :keep_permanently) fails Refused { .. }
+  expect office.listed() == ["lc-4"]
+  expect io.list_names("office/lists") == ["Ashby-1.txt", "Ashby-2.txt"]
+}
+
+test "a list that the decisions don't know of isn't written over" {
+  var office = open_sample(["EX-4"])
+  io.make_folders("office/lists")
+  io.save("office/lists/Ashby-1.txt", "from before the backup")
+  expect office.write_list("Ashby")?.number == 2
+}
+
+test "whenever the power fails, a sheet on the disk is the list that's recorded" {
+  var office = open_sample(["EX-4"])
+  _ = office.listed()
+  office.decide(office.place_of("LC-4"), :approve)
+  Disk.power_loss_after = each(0..24)
+  _ = office.listed() catch _ {}
+  Disk.restart(each(0..4))
+
+  again = Office.open("office", date("2027-03-01"))
+  list = again.reviews[0].ledger.unsigned_list() else panic("the old list or the new one is there")
+  expect list.files.size == list.number
+  sheets = io.list_names("office/lists").filter(name => name.ends_with(".txt"))
+  expect sheets.all(name => name == "Ashby-{list.number}.txt")
+}

@@ -1,0 +1,57 @@
+// The list that a town receives to sign, as plain text to print.
+import unicode
+import unicode/wrapping
+import ./explain
+import ./review { Review }
+
+const page_width = 76
+
+// The first line starts with `lead`, and the rest line up under the text.
+fn add_wrapped(edit page: Text, lead: Str, text: Str) {
+  width = F64(page_width - lead.size)
+  for at, line in wrapping.at_spaces(text, width, word => F64(unicode.display_width(word))) {
+    page.add("{if at == 0 { "{lead}" } else { " ".repeat(lead.size) }}{line}\n")
+  }
+}
+
+fn add_file(edit page: Text, review: Review, at: Size, line_number: Int) {
+  file = review.town.files[at]
+  dating = review.datings[at]
+  approval = review.ledger.standing(file).last_where(each => each.approves(file, dating.term))
+    else panic("a listed file is approved")
+  lead = "{line_number}. ".pad_start(5)
+  indent = " ".repeat(lead.size)
+  add_wrapped(edit page, lead, explain.name(file))
+  page.add("{indent}Due since {explain.earliest_text(dating.term)}. Approved on {approval.on}.\n")
+
+  var reasons = explain.own_reasons(review, at)
+  if dating.kept_for is some(other) { reasons.push(explain.need_reason(review, other)) }
+  for reason in reasons.sorted_by(each => -each.term.rank()) {
+    add_wrapped(edit page, "{indent}Kept through {explain.term_text(reason.term)}: ", reason.text)
+  }
+
+  page.add("\n")
+}
+
+pub fn text(review: Review, number: Size, listed: [Size]) -> Text {
+  town = review.town.name
+  var page = "RECORDS DESTRUCTION LIST {number}\n\nTown:      {town}\nPrepared:  {review.today}\n\n"
+  if review.ledger.lists.last() is some(last) and last.state is not :signed(_) {
+    page.add("This replaces list {last.number}, which must not be acted on.\n\n")
+  }
+
+  for done, at in listed { add_file(edit page, review, at, done + 1) }
+
+  count = listed.size.with_noun("file", "files")
+  add_wrapped(
+    edit page,
+    "",
+    "On behalf of {town}, I authorize the destruction of the {count} on list {number}. Some files may need others, so if any has to stay, I will return the whole list unsigned.",
+  )
+
+  for signer in ["For the town", "Records officer"] {
+    page.add("\n\n{signer.pad_end(16)} {"_".repeat(36)}  Date {"_".repeat(16)}\n")
+  }
+
+  page
+}
