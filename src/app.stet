@@ -1,7 +1,9 @@
 // The state of the interface, and what the officer can do with it.
 import time { Date }
+import ./cells { Mistakes }
 import ./decisions { Choice }
-import ./office { Office, Place }
+import ./folder
+import ./office { Office, Place, Refused, recall_warning }
 import ./review { Verdict }
 
 pub table Tab | title: Str   | if_empty: Str {
@@ -9,6 +11,7 @@ pub table Tab | title: Str   | if_empty: Str {
   approved    | "Approved"   | "Nothing is approved."
   staying     | "Staying"    | "Nothing is staying."
   signed_off  | "Signed off" | "No town has signed a list yet."
+  lists       | "Lists"      | ""  // This has a row for each town, and not for each file.
 }
 
 table tab_for(verdict: Verdict) -> Tab {
@@ -18,7 +21,13 @@ table tab_for(verdict: Verdict) -> Tab {
   :stays                  => :staying
 }
 
-pub type Dialog = reasons(Place) | extend(Place) | extend_to_date(Place) | mistakes(List<Text>)
+pub type Dialog =
+  | reasons(Place)
+  | extend(Place)
+  | extend_to_date(Place)
+  | mistakes(List<Text>)
+  | replace_list(town: Size)
+  | sign_list(town: Size)
 
 pub type Notice = done(Text) | problem(Text)
 
@@ -26,6 +35,8 @@ pub type App {
   pub readonly office: Office,
   pub readonly tab: Tab = :due,
   pub readonly rows: List<Place> = [],
+  pub readonly recalls: Map<Size, Text> = Map(),  // By town, for lists that are out of date.
+  pub selected_town: Size = 0,
   pub selected: Size = 0,
   pub dialog: Dialog? = none,
   pub typed_date: Text = "",
@@ -47,7 +58,9 @@ pub fn App.current(self) -> Place? { @rows.get(@selected) }
 fn App.recount(edit self) -> List<Place> {
   var places = List<Place>()
   @counts = Map()
+  @recalls = Map()
   for town, review in @office.reviews {
+    if recall_warning(review) is some(warning) { @recalls[town] = warning }
     for at, verdict in review.verdicts {
       tab = tab_for(verdict)
       @counts.increment(tab)
@@ -65,20 +78,59 @@ pub fn App.open_tab(edit self, tab: Tab) {
   (@rows, @selected) = (rows, 0)
 }
 
-// Returns false if the tables have mistakes, and then shows those.
-fn App.load_again(edit self) -> Bool {
-  @office.reload() catch mistakes {
-    @dialog = :mistakes(mistakes.lines)
-    return false
+// Runs work that reads the folder again, and shows the message that it returns, or else its
+// failure.
+fn App.after_reload(edit self, work: fn(edit Office) -> Text fails Mistakes | Refused) {
+  @dialog = none
+  {
+    @notice = :done(work(edit @office))
+  } catch e {
+    match e {
+      Mistakes(mistakes) => @dialog = :mistakes(mistakes.lines)
+      Refused(refused) => @refuse(refused.why)
+    }
   }
 
-  @dialog = none
   @open_tab(@tab)
-  true
 }
 
 pub fn App.reload(edit self) {
-  if @load_again() { @notice = :done("The tables were loaded again.") }
+  @after_reload((edit current) => {
+    current.reload()
+    "The tables were loaded again."
+  })
+}
+
+// A list that's out with its town is replaced only after a question.
+pub fn App.ask_to_write_list(edit self, town: Size) {
+  if @office.reviews[town].ledger.unsigned_list() is none { return @write_list(town) }
+  @dialog = :replace_list(town)
+}
+
+pub fn App.write_list(edit self, town: Size) {
+  name = @office.reviews[town].town.name
+  @after_reload((edit current) => {
+    list = current.write_list(name)
+      else return "The list is withdrawn, and no file is ready for another."
+    "Wrote lists/{folder.list_name(name, list.number)}, with {list.files.size.with_noun("file", "files")}."
+  })
+}
+
+pub fn App.ask_to_sign_list(edit self, town: Size) {
+  review = @office.reviews[town]
+  if review.ledger.unsigned_list() is none {
+    return @refuse("{review.town.name} has no list that's waiting for a signature.")
+  }
+
+  @dialog = :sign_list(town)
+}
+
+pub fn App.sign_list(edit self, town: Size, number: Size) {
+  name = @office.reviews[town].town.name
+  @after_reload((edit current) => {
+    current.sign_list(name, number)
+    "The files on {name}'s list {number} may now be destroyed."
+  })
 }
 
 // The rows stay put, so that a key that's pressed at midnight can't land on another file.

@@ -79,21 +79,21 @@ pub fn save_ledger(folder: Path, town: Town, ledger: Ledger) {
   io.save("{folder}/decisions/{town.name}.json", json.encode(ledger))
 }
 
-pub fn list_name(town: Town, number: Size) -> Text { "{town.name}-{number}.txt" }
+pub fn list_name(town: Str, number: Size) -> Text { "{town}-{number}.txt" }
 
 // Skips the numbers of lists that are already there, as they would be after decisions were restored
 // from a backup.
 pub fn free_list_number(folder: Path, town: Town, after: Size) -> Size {
   var number = after + 1
-  while io.exists("{folder}/lists/{list_name(town, number)}") { number += 1 }
+  while io.exists("{folder}/lists/{list_name(town.name, number)}") { number += 1 }
   number
 }
 
 pub fn save_list(folder: Path, town: Town, number: Size, text: Str) {
   io.make_folders("{folder}/lists")
-  io.save("{folder}/lists/{list_name(town, number)}", text)
+  io.save("{folder}/lists/{list_name(town.name, number)}", text)
 }
 
 pub fn remove_list(folder: Path, town: Town, number: Size) {
-  io.remove("{folder}/lists/{list_name(town, number)}")
+  io.remove("{folder}/lists/{list_name(town.name, number)}")
 }

@@ -1,14 +1,19 @@
 // What the screen shows, and what each key does. The view runs again after every key, so it changes
 // the state only inside a handler.
+part lists_view
+
 import extra/term_ui as ui
 import extra/tui { Style }
 import ./app { App, Tab }
+import ./decisions { DisposalList }
 import ./explain { Reason, Status }
+import ./folder
 import ./office { Place }
 import ./review { Review }
 
 const muted = Style { dim: true }
 const strong = Style { bold: true }
+const alarm = Style { color: :red, bold: true }
 
 const file_columns = [
   ui.TableColumn { title: "Town", width: :percent(14) },
@@ -40,7 +45,9 @@ pub fn show(edit app: App) {
   })
 
   tab_bar(edit app)
-  file_list(edit app)
+  ui.separator()
+  if app.tab is :lists { town_list(edit app) } else { file_list(edit app) }
+  recall_line(app)
   notice_line(app)
   if ui.is_pressed(:char('r'), help: "reload") { app.reload() }
   if ui.is_pressed(:char('q'), help: "quit") { ui.quit() }
@@ -51,25 +58,27 @@ pub fn show(edit app: App) {
     :extend(place) => extend_dialog(edit app, place)
     :extend_to_date(place) => date_dialog(edit app, place)
     :mistakes(lines) => mistakes_dialog(edit app, lines)
+    :replace_list(town) => replace_dialog(edit app, town)
+    :sign_list(town) => sign_dialog(edit app, town)
   }
 }
 
 fn notice_line(app: App) {
   match app.notice else return ui.label("") {
     :done(text) => ui.text(text, style: Style { color: :green })
-    :problem(text) => ui.text(text, style: Style { color: :red, bold: true })
+    :problem(text) => ui.text(text, style: alarm)
   }
 }
 
 fn tab_bar(edit app: App) {
   var chosen: Size = Int(app.tab)
-  titles = Tab.all.map(tab => "{tab.title} {app.count(tab)}")
+  titles =
+    Tab.all.map(tab => if tab is :lists { "{tab.title}" } else { "{tab.title} {app.count(tab)}" })
   ui.tabs("tabs", titles.map(title => title[..]), edit chosen, takes_focus: false)
   if chosen != Int(app.tab) { app.open_tab(Tab.all[chosen]) }
 }
 
 fn file_list(edit app: App) {
-  ui.separator()
   if app.rows.is_empty() {
     ui.label(" {app.tab.if_empty}", style: muted)
     return ui.spacer()

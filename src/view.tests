@@ -106,3 +106,30 @@ test "a reload that finds mistakes shows them, and keeps the old tables" {
   expect screen.press("r").contains("holds.csv, row 5: files names LC4")
   expect screen.press(escape).contains("Due 10")
 }
+
+const to_lists = "\x1b[C\x1b[C\x1b[C\x1b[C"
+const left = "\x1b[D"
+
+test "a list is written, and then signed only after y" {
+  var screen = open_sample()
+  _ = screen.press("a")
+  expect screen.press(to_lists + "s").contains("Ashby has no list that's waiting")
+  expect screen.press("w").contains("Wrote lists/Ashby-1.txt, with 1 file.")
+  expect screen.press("s").contains("Has Ashby signed list 1")
+  expect screen.press("\r" + escape).contains("Signed off 0")
+  expect screen.press("sy").contains("The files on Ashby's list 1 may now be destroyed.")
+  expect screen.press(down + "w").contains("Brookfield has no file that's ready to be listed.")
+  expect screen.press(left).contains("Signed off for destruction on 2027-03-01, in Ashby's list 1.")
+}
+
+test "a list that has gone out of date is flagged until it's replaced" {
+  var screen = open_sample()
+  _ = screen.press("aa" + to_lists + "w")
+  add_row("holds", "Ashby,EX-4,,New appeal,")
+  warning = "Recall Ashby's list 1: EX-4 may no longer go (on hold)."
+  expect screen.press("r" + left).contains(warning)
+  expect screen.press(right + "sy").contains("Destroy nothing.")
+  expect screen.press("w" + escape).contains(warning)
+  shown = screen.press("wy")
+  expect shown.contains("Wrote lists/Ashby-2.txt") and not shown.contains("Recall")
+}

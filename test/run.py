@@ -17,4 +17,10 @@ program.quit()
 
 program = Running("office")
 program.press("\x1b[C", "Due 0 Approved 1 Staying 2")
+program.press("\x1b[C" * 3 + "w", "Wrote lists/Ashby-1.txt, with 1 file.")
+program.press("sy", "may now be destroyed")
 program.quit()
+
+with open("office/lists/Ashby-1.txt") as file:
+    sheet = file.read()
+assert "F-1" in sheet and "F-2" not in sheet and "F-3" not in sheet, sheet
