@@ -1,9 +1,11 @@
 // The state of the interface, and what the officer can do with it.
 import time { Date }
+import unicode
 import ./cells { Mistakes }
 import ./decisions { Choice }
 import ./folder
 import ./office { Office, Place, Refused, recall_warning }
+import ./records { File }
 import ./review { Verdict }
 
 pub table Tab | title: Str   | if_empty: Str {
@@ -22,6 +24,8 @@ table tab_for(verdict: Verdict) -> Tab {
 }
 
 pub type Dialog =
+  | help
+  | find
   | reasons(Place)
   | extend(Place)
   | extend_to_date(Place)
@@ -39,7 +43,9 @@ pub type App {
   pub selected_town: Size = 0,
   pub selected: Size = 0,
   pub dialog: Dialog? = none,
-  pub typed_date: Text = "",
+  pub typed: Text = "",  // What's in the input of the dialog that's open.
+  pub readonly search: Text = "",
+  pub readonly only_town: Text? = none,
   pub notice: Notice? = none,
   counts: Map<Tab, Int> = Map(),
 }
@@ -54,14 +60,48 @@ pub fn App.count(self, tab: Tab) -> Int { @counts.get(tab) else 0 }
 
 pub fn App.current(self) -> Place? { @rows.get(@selected) }
 
-// Sorts the files into tabs, and returns those of the tab that's open.
+fn matches(file: File, search_key: Str) -> Bool {
+  file.key().contains(search_key)
+    or unicode.name_key(file.title).contains(search_key)
+    or file.rules.any(rule => unicode.name_key(rule.series) == search_key)
+}
+
+pub fn App.is_filtered(self) -> Bool { not @search.is_empty() or @only_town is not none }
+
+pub fn App.find(edit self, search: Str) {
+  (@search, @dialog) = (cells.tidy(search), none)
+  @open_tab(@tab)
+
+  // The officer needn't know which tab her file is in.
+  if @rows.is_empty() and Tab.all.first_where(tab => @count(tab) > 0) is some(tab) {
+    @open_tab(tab)
+  }
+}
+
+// Goes through the towns one at a time, and then back to all of them.
+pub fn App.next_town(edit self) {
+  shown = @office.reviews.find_where(review => @only_town == review.town.name)
+  next = if shown is some(town) { town + 1 } else { 0 }
+  @only_town = @office.reviews.get(next)?.town.name
+  @open_tab(@tab)
+}
+
+pub fn App.show_all(edit self) {
+  (@search, @only_town) = ("", none)
+  @open_tab(@tab)
+}
+
+// Sorts the files that pass the filter into tabs, and returns those of the tab that's open.
 fn App.recount(edit self) -> List<Place> {
+  search_key = unicode.name_key(@search)
   var places = List<Place>()
   @counts = Map()
   @recalls = Map()
   for town, review in @office.reviews {
     if recall_warning(review) is some(warning) { @recalls[town] = warning }
+    if @only_town is some(name) and name != review.town.name { continue }
     for at, verdict in review.verdicts {
+      if not search_key.is_empty() and not matches(review.town.files[at], search_key) { continue }
       tab = tab_for(verdict)
       @counts.increment(tab)
       if tab == @tab { places.push(Place { town, at }) }
@@ -164,7 +204,7 @@ pub fn App.extend_by_years(edit self, place: Place, years: Int) {
 }
 
 pub fn App.extend_to_typed_date(edit self, place: Place) {
-  last = Date.parse(@typed_date.trim()) else return @refuse("Write the date like 2035-06-30.")
+  last = Date.parse(@typed.trim()) else return @refuse("Write the date like 2035-06-30.")
   @decide(place, :extend(last))
 }
 

@@ -23,6 +23,22 @@ const file_columns = [
   ui.TableColumn { title: "Status", width: :fixed(15) },
 ]
 
+const key_guide: [(Str, Str)] = [
+  ("← →  ↑ ↓", "Change the tab, and choose a row"),
+  ("Enter", "Show all of a file's reasons"),
+  ("a", "Approve the file's destruction"),
+  ("e", "Extend its period"),
+  ("p", "Keep it permanently"),
+  ("u", "Take back the latest decision about it"),
+  ("w", "In Lists: write the town's list to sign"),
+  ("s", "In Lists: record that the town has signed"),
+  ("/", "Find files by number, title or series"),
+  ("t", "Show one town at a time"),
+  ("Esc", "Show all files again"),
+  ("r", "Reload the tables, the inventory and the holds"),
+  ("q", "Quit. Every decision is already saved"),
+]
+
 table color_of(status: Status) -> tui.Color {
   :due or :running or :signed_off    => :usual
   :ready or :waiting                 => :green
@@ -40,8 +56,8 @@ pub fn show(edit app: App) {
 
   ui.row(() => {
     ui.label(" Keep or Destroy", style: strong)
-    ui.spacer()
-    ui.label("{app.office.today} ", style: muted)
+    ui.label(filter_text(app), style: Style { color: :yellow }, width: :fill)
+    ui.label(" {app.office.today} ", style: muted)
   })
 
   tab_bar(edit app)
@@ -49,11 +65,17 @@ pub fn show(edit app: App) {
   if app.tab is :lists { town_list(edit app) } else { file_list(edit app) }
   recall_line(app)
   notice_line(app)
-  if ui.is_pressed(:char('r'), help: "reload") { app.reload() }
+  if ui.is_pressed(:char('/'), help: "find") { (app.dialog, app.typed) = (:find, "") }
+  if ui.is_pressed(:char('t')) { app.next_town() }
+  if app.is_filtered() and ui.is_pressed(:escape) { app.show_all() }
+  if ui.is_pressed(:char('r')) { app.reload() }
+  if ui.is_pressed(:char('?'), help: "keys") { app.dialog = :help }
   if ui.is_pressed(:char('q'), help: "quit") { ui.quit() }
   if app.dialog is none { ui.key_help() } else { ui.label("") }
 
   match app.dialog else return {
+    :help => help_dialog(edit app)
+    :find => find_dialog(edit app)
     :reasons(place) => reasons_dialog(edit app, place)
     :extend(place) => extend_dialog(edit app, place)
     :extend_to_date(place) => date_dialog(edit app, place)
@@ -61,6 +83,12 @@ pub fn show(edit app: App) {
     :replace_list(town) => replace_dialog(edit app, town)
     :sign_list(town) => sign_dialog(edit app, town)
   }
+}
+
+fn filter_text(app: App) -> Text {
+  if not app.is_filtered() { return "" }
+  search = if app.search.is_empty() { "" } else { ", matching \"{app.search}\"" }
+  "   {app.only_town else "All towns"}{search} (Esc shows all)"
 }
 
 fn notice_line(app: App) {
@@ -80,7 +108,10 @@ fn tab_bar(edit app: App) {
 
 fn file_list(edit app: App) {
   if app.rows.is_empty() {
-    ui.label(" {app.tab.if_empty}", style: muted)
+    ui.label(
+      if app.is_filtered() { "Nothing here matches." } else { app.tab.if_empty },
+      style: muted,
+    )
     return ui.spacer()
   }
 
@@ -170,7 +201,7 @@ fn extend_dialog(edit app: App, place: Place) {
     }
 
     if ui.is_pressed(:char('d'), help: "type a date") {
-      (app.dialog, app.typed_date) = (:extend_to_date(place), "")
+      (app.dialog, app.typed) = (:extend_to_date(place), "")
     }
 
     if ui.is_pressed(:escape, help: "cancel") { app.dialog = none }
@@ -180,7 +211,7 @@ fn extend_dialog(edit app: App, place: Place) {
 
 fn date_dialog(edit app: App, place: Place) {
   ui.dialog("date", "Keep {app.office.file(place).id} through", () => {
-    if ui.text_input("last day", edit app.typed_date, placeholder: "YYYY-MM-DD, then Enter") {
+    if ui.text_input("last day", edit app.typed, placeholder: "YYYY-MM-DD, then Enter") {
       app.extend_to_typed_date(place)
     }
 
@@ -205,4 +236,29 @@ fn mistakes_dialog(edit app: App, lines: [Text]) {
       ui.key_help()
     },
   )
+}
+
+fn find_dialog(edit app: App) {
+  ui.dialog("find", "Find", () => {
+    if ui.text_input("search", edit app.typed, placeholder: "Number, title or series, then Enter") {
+      app.find(app.typed)
+    }
+
+    if ui.is_pressed(:escape, help: "cancel") { app.dialog = none }
+    ui.key_help()
+  })
+}
+
+fn help_dialog(edit app: App) {
+  ui.dialog("help", "Keys", width: :fixed(64), () => {
+    for (keys, meaning) in key_guide {
+      ui.row(() => {
+        ui.label(keys, style: strong, width: :fixed(11))
+        ui.label(meaning)
+      })
+    }
+
+    if ui.is_pressed(:escape, help: "close") or ui.is_pressed(:enter) { app.dialog = none }
+    ui.key_help()
+  })
 }

@@ -133,3 +133,60 @@ test "a list that has gone out of date is flagged until it's replaced" {
   shown = screen.press("wy")
   expect shown.contains("Wrote lists/Ashby-2.txt") and not shown.contains("Recall")
 }
+
+test "a search finds a file by number, title or series, in whichever tab it is" {
+  var screen = open_sample()
+  _ = screen.press("/elm st\r")
+  expect screen.ids() == "BP-104 IN-77"
+  _ = screen.press("/f-1\r")
+  expect screen.ids() == "AP-2016"
+  expect screen.press("/cm-19\r").contains("It's kept forever.") and screen.app.tab == :staying
+  expect screen.press("/zebra\r").contains("Nothing here matches.")
+  expect screen.press(escape).contains("Due 10")
+}
+
+test "t goes through the towns" {
+  var screen = open_sample()
+  _ = screen.press("t")
+  expect screen.ids() == "EX-4 BP-104 IN-77 AP-2016 LC-4"
+  expect screen.press("t").contains("Brookfield (Esc shows all)")
+  expect screen.press("t").contains("Due 10")
+}
+
+test "the keys fit on the last line, and ? has the rest" {
+  var screen = open_sample()
+  expect screen.press("").lines()[23].contains("a approve") and screen.press("").contains("q quit")
+  expect screen.press("?").contains("Reload the tables")
+}
+
+test "no keys, on a screen of any size, list a file that has to stay" (
+  choices: List<u8>,
+  columns: u8,
+  rows: u8,
+) {
+  var screen = open_sample()
+  screen.session.resize((Int(columns), Int(rows)))
+  _ = screen.press("")
+  for choice in choices.first_items(30) {
+    events = screen.session.active_events()
+    screen.session.send_event(events[choice % events.size])
+    _ = screen.press("")
+  }
+
+  // Random keys seldom get as far as a list, so finish by trying to approve and list everything.
+  _ = screen.press(escape + escape)
+  for tab in [Tab.staying, Tab.due] {
+    screen.app.open_tab(tab)
+    _ = screen.press("a".repeat(10))
+  }
+
+  for town in 0..2 { screen.app.write_list(town) }
+  must_stay = [
+    "bp-131", "bp-150", "in-90", "lc-9", "ex-9", "ap-2017", "ap-2025", "cm-1998", "k-20", "m-1",
+  ]
+  for review in screen.app.office.reviews {
+    for list in review.ledger.lists {
+      expect not list.files.any(entry => must_stay.has(entry.key[..]))
+    }
+  }
+}
