@@ -47,9 +47,11 @@ test "a town's list has its approved files, their dates and room to sign" {
          Kept through 2016-06-14: B-2 Inspections: 5 years after closing
                                   (2011-06-14)
 
-    On behalf of Ashby, I authorize the destruction of the 2 files on list 1.
-    Some files may need others, so if any has to stay, I will return the whole
-    list unsigned.
+    List 1 ends here, with 2 files.
+
+    On behalf of Ashby, I authorize the destruction of the files above. Some
+    files may need others, so if any has to stay, I will return the whole list
+    unsigned.
 
 
     For the town     ____________________________________  Date ________________

@@ -42,11 +42,11 @@ pub fn text(review: Review, number: Size, listed: [Size]) -> Text {
 
   for done, at in listed { add_file(edit page, review, at, done + 1) }
 
-  count = listed.size.with_noun("file", "files")
+  page.add("List {number} ends here, with {listed.size.with_noun("file", "files")}.\n\n")
   add_wrapped(
     edit page,
     "",
-    "On behalf of {town}, I authorize the destruction of the {count} on list {number}. Some files may need others, so if any has to stay, I will return the whole list unsigned.",
+    "On behalf of {town}, I authorize the destruction of the files above. Some files may need others, so if any has to stay, I will return the whole list unsigned.",
   )
 
   for signer in ["For the town", "Records officer"] {
