@@ -87,7 +87,8 @@ fn chain_from(review: Review, first: Size) -> List<Reason> {
   }
 
   ruling = own_reasons(review, at).filter(reason => reason.term == review.datings[at].own)
-  chain + ruling.map(reason => Reason { ..reason, depth: 1 })
+  id = review.town.files[at].id
+  chain + ruling.map(reason => Reason { term: reason.term, text: "{id}: {reason.text}", depth: 1 })
 }
 
 // Returns every reason, with those that end latest first.

@@ -40,7 +40,7 @@ test "a chain of needs is followed to the reason at its end" {
   expect lines(review_of(rows, "Ashby,C,,Lawsuit,"), 0) == [
     "no end yet Needed by B (Plan)",
     "no end yet > Needed by C (Appeal)",
-    "no end yet > Hold, not released: Lawsuit",
+    "no end yet > C: Hold, not released: Lawsuit",
     "2006-01-01 Needed by D (Letter)",
     "2003-01-01 C Cases: 2 years after closing (2001-01-01)",
   ]
@@ -69,4 +69,15 @@ test "a file that stays says why" {
 
   // The reason that's shown first is always the one that sets the date.
   for at, dating in review.datings { expect reasons(review, at)[0].term == dating.term }
+}
+
+test "an approval that can't be acted on says why" {
+  town = ashby("Ashby,A,,C,,2001-01-01,,,B\nAshby,B,,C,,2001-01-01,,,")
+  var ledger = Ledger {}
+  ledger.record(town.files[0], :approve, date("2002-01-01"))
+  ledger.record(town.files[1], :approve, today)
+  review = Review.new(town, ledger, today)
+  expect outlook(review, 0).ends_with("Its facts changed after it was approved, so decide again.")
+  expect outlook(review, 1) == "Approved, but it can't be listed before A, which needs it."
+  expect status(review, 1) == :waiting
 }

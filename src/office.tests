@@ -130,3 +130,19 @@ test "whenever the power fails, a sheet on the disk is the list that's recorded"
   sheets = io.list_names("office/lists").filter(name => name.ends_with(".txt"))
   expect sheets.all(name => name == "Ashby-{list.number}.txt")
 }
+
+test "a recall names the file that has changed in the inventory" {
+  var office = open_sample(["AP-2016"])
+  _ = office.listed()
+  before = io.read_text("office/inventory.csv")
+  io.save("office/inventory.csv", before + "Ashby,AU-1,Audit,F-1,,2001-01-01,,,AP-2016\n")
+  office.reload()
+  office.decide(office.place_of("AU-1"), :approve)
+  expect recall_warning(office.reviews[0])
+    == "Recall Ashby's list 1: AP-2016 is needed by AU-1, which isn't on it."
+
+  io.save("office/inventory.csv", before.replace("Invoices for 2016", "Deeds"))
+  office.reload()
+  expect recall_warning(office.reviews[0]) is some(warning)
+    and warning.ends_with("no longer has ap-2016 with the title \"Invoices for 2016\".")
+}

@@ -10,6 +10,10 @@ import ./explain { Reason, Status }
 import ./folder
 import ./office { Place }
 import ./review { Review }
+import ./terms { Term }
+
+// Laying out a chain of thousands for a small panel would slow every key.
+const reasons_in_panel = 30
 
 const muted = Style { dim: true }
 const strong = Style { bold: true }
@@ -124,10 +128,7 @@ fn file_list(edit app: App) {
   )
 
   place = app.current() else return
-  ui.panel(explain.name(app.office.file(place)), height: :percent(40), padding: (1, 0), () => {
-    reasoning(app.office.reviews[place.town], place.at, max_reasons: 20)
-  })
-
+  reasons_panel(app.office.reviews[place.town], place.at)
   if ui.is_pressed(:char('a'), help: "approve") { app.decide(place, :approve) }
   if ui.is_pressed(:char('e'), help: "extend") { app.dialog = :extend(place) }
   if ui.is_pressed(:char('p'), help: "permanent") { app.decide(place, :keep_permanently) }
@@ -149,22 +150,27 @@ fn file_cell(app: App, place: Place, column: Size) {
   }
 }
 
-// The reasons that set the date come first, so they're the last to be cut off.
-fn reasoning(review: Review, at: Size, max_reasons: Size) {
+fn reasons_heading(review: Review, at: Size) {
   color = color_of(explain.status(review, at))
   ui.text(explain.outlook(review, at), style: Style { bold: true, color })
   ui.label("  Keep through  Because", style: muted)
-  reasons = explain.reasons(review, at)
-  for reason in reasons.first_items(max_reasons) {
-    reason_row(reason, is_ruling: reason.term == review.datings[at].term)
-  }
-
-  if reasons.size > max_reasons {
-    ui.label("  and {reasons.size - max_reasons} more", style: muted)
-  }
 }
 
-fn reason_row(reason: Reason, is_ruling: Bool) {
+// The reasons that set the date come first, so they're the last to be cut off.
+fn reasons_panel(review: Review, at: Size) {
+  ui.panel(explain.name(review.town.files[at]), height: :percent(40), padding: (1, 0), () => {
+    reasons_heading(review, at)
+    reasons = explain.reasons(review, at)
+    for reason in reasons.first_items(reasons_in_panel) {
+      reason_row(reason, review.datings[at].term)
+    }
+
+    if reasons.size > reasons_in_panel { ui.label("  Enter shows the rest.", style: muted) }
+  })
+}
+
+fn reason_row(reason: Reason, ruling: Term) {
+  is_ruling = reason.term == ruling
   style = Style { bold: is_ruling }
   ui.row(() => {
     if reason.depth > 0 {
@@ -181,9 +187,11 @@ fn reason_row(reason: Reason, is_ruling: Bool) {
 fn reasons_dialog(edit app: App, place: Place) {
   review = app.office.reviews[place.town]
   ui.dialog("reasons", review.town.name, width: :percent(96), height: :percent(90), () => {
-    ui.scroll("all reasons", () => {
-      ui.text(explain.name(review.town.files[place.at]))
-      reasoning(review, place.at, max_reasons: 500)
+    ui.text(explain.name(review.town.files[place.at]))
+    reasons_heading(review, place.at)
+    reasons = explain.reasons(review, place.at)
+    ui.scroll_list("all reasons", reasons.size, row => {
+      reason_row(reasons[row], review.datings[place.at].term)
     })
 
     if ui.is_pressed(:escape, help: "close") or ui.is_pressed(:enter) { app.dialog = none }
