@@ -17,3 +17,19 @@ The spec is silent on these. Each says what the program does until the owner dec
 5. Nothing is listed unless I approved it, and nothing that I extended or kept permanently is listed against that decision.
 6. A decision that the screen confirmed is never lost.
 7. A mistake in my tables is shown to me, and never read as permission to destroy.
+
+## Other rules
+- An approval counts only if the file was due on the day it was given, by the facts as they now stand. So a hold or an extension that ends after it sends the file back to Due. If that hold's row is deleted, or the extension is taken back, the approval counts again.
+- Only a file that's due can be approved. Any file that isn't signed off or already permanent can be extended or kept permanently.
+- An extension by years adds to the file's own last day, or runs from today if that has passed or isn't known. An extension to a date that has passed, or that adds nothing, is refused.
+- A decided file keeps its row until the tab is opened again. Tabs list the earliest date first.
+- A decision that's taken back stays in decisions/, with the date.
+- A period that would end on a day that its month lacks ends on that month's last day. One that would end after 9999 never ends.
+- A file with no series, or one that isn't in its town's table, stays. That isn't a mistake that stops loading.
+- Mistakes that stop loading include a missing holds.csv, a repeated file number, a file that closed before it opened, and a link or a hold that names an unknown file, series or town. So before a destroyed file's row is removed, remove the links and holds that name it.
+- Towns, file numbers, series and headings are compared without regard to case or spare spaces.
+- Decisions follow a file's number, and have no effect once that leaves the inventory. Approvals and signatures also need the same title, so a retitled file has to be decided again.
+- To rename a town, rename its file in decisions/ too. Decisions that have no town stop loading.
+- A town has at most one unsigned list. Replacing it removes its file from lists/ and uses a new number. If it goes out of date, its file stays as written, and every tab says to recall it.
+- A list is signed whole, and that can't be undone. Signing changes no file's date, so a signed-off file that's still in the inventory goes on counting toward the dates of those that it needs.
+- Only one copy of the program can have a folder open. Today is the computer's local date.
