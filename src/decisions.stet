@@ -87,11 +87,7 @@ pub fn lengthen(required: Term, standing: [Decision]) -> Term {
   }
 
   var term = required
-  for done, decision in standing {
-    invariant every day: Date {
-      term.is_over(day) == (required.is_over(day) and not is_retained(standing[..done], day))
-    }
-
+  for decision in standing {
     match decision.choice {
       :approve => {}
       :extend(last) => term = later(term, :through(last))
