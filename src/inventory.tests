@@ -23,8 +23,8 @@ fn mistakes_in(file_rows: Str, hold_rows: Str = "") -> List<Text> {
   []
 }
 
-fn held_by(hold_rows: Str) -> List<Text> {
-  read(files, hold_rows).flat_map(town => {
+fn held_by(hold_rows: Str, file_rows: Str = files) -> List<Text> {
+  read(file_rows, hold_rows).flat_map(town => {
     town.files.filter(file => not file.holds.is_empty()).map(file => "{town.name} {file.id}")
   })
 }
@@ -50,6 +50,41 @@ test "a hold on a case covers the files that name it" {
   file = read(files, "Ashby,C-1,,Lawsuit,2020-01-01")[0].files[0]
   expect file.holds.map(hold => hold.value)
     == [Hold { reason: "Lawsuit (through case C-1)", released: helpers.date("2020-01-01") }]
+}
+
+test "a hold on any one of a file's series covers it" {
+  rows = "Ashby,A,,{each("P;C", "C;P", "X; p ;C", "C;C;P")},,,,,\nAshby,B,,C,,,,,"
+  expect held_by("Ashby,,P,Audit,", rows) == ["Ashby A"]
+}
+
+test "a hold on several series covers the files of each" {
+  rows = "Ashby,A,,P,,,,,\nAshby,B,,C,,,,,\nAshby,C,,X,,,,,"
+  expect held_by("Ashby,,P;C,Audit,", rows) == ["Ashby A", "Ashby B"]
+}
+
+test "a hold on any one of a file's cases covers it, by number or by series" {
+  rows = """
+    Ashby,A,,P,,,,{each("B;C;D", "C;B;D", "C;D; b")},
+    Ashby,B,,C,,,,,
+    Ashby,C,,P,,,,,
+    Ashby,D,,P,,,,,
+    Ashby,E,,P,,,,B,
+    """
+
+  hold = each("Ashby,B,,Lawsuit,", "Ashby,,C,Lawsuit,")
+  expect held_by(hold, rows) == ["Ashby A", "Ashby B", "Ashby E"]
+}
+
+test "a hold on a file doesn't pass to its case, or through it to a third file" {
+  rows = "Ashby,A,,C,,,,,\nAshby,B,,C,,,,A,\nAshby,C,,C,,,,B,"
+  expect held_by("Ashby,C,,Audit,", rows) == ["Ashby C"]
+  expect held_by("Ashby,A,,Audit,", rows) == ["Ashby A", "Ashby B"]
+}
+
+test "a released hold doesn't hide one that's in force" {
+  var rows: List<Text> = ["Ashby,P-1,,Old audit,2020-01-01", "Ashby,C-1,,Lawsuit,"]
+  if each(false, true) { rows.reverse() }
+  expect read(files, rows.join("\n"))[0].files[0].holds.any(hold => hold.released is none)
 }
 
 test "each bad row of the inventory is reported" {
@@ -84,6 +119,24 @@ test "a hold that can't be placed is a mistake, and isn't skipped" {
     "holds, row 4: the town \"\" has no table in schedules/",
     "holds, row 5: released is \"no\", and not a date like 2019-06-30",
   ]
+}
+
+test "a table of holds that's broken isn't read as having fewer" {
+  text = each(
+    "",
+    "town,files,reason,released\nAshby,P-1,Audit,",
+    "town,files,series,reason,released,Files\nAshby,P-1,,Audit,,P-2",
+    "town,files,series,reason,released,notes\rAshby,P-1,,Audit,,\r",
+    "town,files,series,reason,released\nAshby,P-1,,\"Audit,\nAshby,P-2,,Lawsuit,",
+    "town,files,series,reason,released\nAshby,P-1,P-2,,Audit,",
+    "town,files,series,reason,released\nAshby,P-1,,Audit,2019-02-30",
+  )
+
+  expect read_towns(
+    [("Ashby", Source { name: "table", text: periods })],
+    Source { name: "inventory", text: file_headings + "Ashby,P-1,,P,,,,,\nAshby,P-2,,P,,,,," },
+    Source { name: "holds", text },
+  ) fails Mistakes { .. }
 }
 
 test "damaged rows are read or refused, without a panic" (position: u16, char: Char?) {
