@@ -29,18 +29,54 @@ pub data Ledger { decisions: Map<Text, List<Decision>> = Map(), lists: List<Disp
 
 pub Ledger is Json { is_saved = true }
 
+// All that was ever decided under a key, including what was taken back.
+pub spec fn history_of(ledger: Ledger, key: Str) -> [Decision] {
+  if ledger.decisions.get(key) is some(history) { history } else { [] }
+}
+
+// The lists are the same, and so are the decisions about every other file.
+pub spec fn differ_only_in(before: Ledger, after: Ledger, file: File) -> Bool {
+  after.lists == before.lists and every key: Text {
+    key == file.key() or history_of(after, key) == history_of(before, key)
+  }
+}
+
 // Returns the decisions about a file that haven't been taken back.
 pub fn Ledger.standing(self, file: File) -> List<Decision> {
+  claim every decision: Decision {
+    result.has(decision)
+      == (history_of(self, file.key()).has(decision) and decision.taken_back is none)
+  }
+
   history = @decisions.get(file.key()) else return []
   history.filter(decision => decision.taken_back is none)
 }
 
 pub fn Ledger.record(edit self, file: File, choice: Choice, today: Date) {
+  spec made = Decision { on: today, title: file.title, choice }
+  claim history_of(self, file.key()) == history_of(old self, file.key()) + [made]
+  claim differ_only_in(old self, self, file)
+
+  // It's found again by the file's number, whatever else about the file has changed.
+  claim every changed: File {
+    if changed.id == file.id { @standing(changed).has(made) }
+  }
+
   @decisions.get_or_insert(file.key(), []).push(Decision { on: today, title: file.title, choice })
 }
 
 // Takes back the latest decision that still stands, and returns it.
 pub fn Ledger.take_back(edit self, file: File, today: Date) -> Choice? {
+  spec before = history_of(old self, file.key())
+  claim differ_only_in(old self, self, file)
+  claim if before.find_last_where(each => each.taken_back is none) is some(at) {
+    result == before[at].choice
+      and history_of(self, file.key())
+        == before.with_item_at(at, Decision { ..before[at], taken_back: today })
+  } else {
+    result is none and history_of(self, file.key()) == before
+  }
+
   edit history = @decisions.get(file.key()) else return none
   edit decision = history.last_where(each => each.taken_back is none) else return none
   decision.taken_back = today
