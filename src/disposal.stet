@@ -1,18 +1,39 @@
 // Chooses the files for a town's list, and checks a list again before it's acted on.
-import ./decisions { DisposalList, Entry, is_signed_off }
+import ./decisions { DisposalList, Entry, Ledger, is_signed_off }
+import ./records { File, Town }
 import ./review { Review, is_free }
+
+// The officer approved this very file and hasn't taken that back, and no period, hold or extension
+// of its own ran past the day on which she did.
+spec fn is_authorized(town: Town, ledger: Ledger, file: File) -> Bool {
+  any decision in ledger.standing(file) {
+    decision.choice is :approve
+      and decision.title == file.title
+      and is_free(town, ledger, file, decision.on)
+  }
+}
+
+// This file could be destroyed today, if no other needed it.
+spec fn may_go(review: Review, at: Int) -> Bool {
+  town = review.town.value
+  0 <= at < town.files.size
+    and is_free(town, review.ledger, town.files[at], review.today)
+    and is_authorized(town, review.ledger, town.files[at])
+    and not is_signed_off(review.ledger, town.files[at])
+}
 
 // Destroying exactly these files today would break none of the rules.
 pub spec fn is_safe(review: Review, listed: [Int]) -> Bool {
-  town = review.town.value
   every at in listed {
-    0 <= at < town.files.size
-      and is_free(town, review.ledger, town.files[at], review.today)
-      and (any decision in review.ledger.standing(town.files[at]) { decision.choice is :approve })
-      and not is_signed_off(review.ledger, town.files[at])
-      and every other, file in town.files {
-        if file.needs.has(at) { listed.has(other) or is_signed_off(review.ledger, file) }
-      }
+    may_go(review, at) and every other, file in review.town.files {
+      if file.needs.has(at) { listed.has(other) or is_signed_off(review.ledger, file) }
+    }
+  }
+}
+
+proof fn ready_files_may_go(review: Review) {
+  claim every at, verdict in review.verdicts {
+    if verdict is :ready { may_go(review, at) }
   }
 }
 
@@ -20,6 +41,7 @@ pub fn ready_files(review: Review) -> List<Size> {
   claim is_safe(review, result)
   claim every at, verdict in review.verdicts { result.has(at) == (verdict is :ready) }
 
+  proof ready_files_may_go(review)
   var ready = List<Size>()
   for at, verdict in review.verdicts {
     invariant every other in ready { other < at and review.verdicts[other] is :ready }
@@ -70,5 +92,7 @@ pub fn find_obstacle(review: Review, list: DisposalList) -> Obstacle? {
     }
   }
 
+  proof ready_files_may_go(review)
+  prove every at in named_by(review, list) { review.verdicts[at] is :ready }
   none
 }

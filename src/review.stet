@@ -51,6 +51,13 @@ pub spec fn are_dated(town: Town, ledger: Ledger, datings: [Dating]) -> Bool {
   }
 }
 
+// An approval stands that was given for a file with this title, after its term had ended.
+pub spec fn was_approved_when_due(ledger: Ledger, file: File, term: Term) -> Bool {
+  any decision in ledger.standing(file) {
+    decision.choice is :approve and decision.title == file.title and term.is_over(decision.on)
+  }
+}
+
 pub spec fn are_judged(
   town: Town,
   ledger: Ledger,
@@ -67,7 +74,7 @@ pub spec fn are_judged(
       (verdict is not :signed_off) == is_kept
         and (verdict is :stays) == (is_kept and not term.is_over(today))
         and (verdict is :ready | :waits_for(_))
-          == (is_kept and is_approved(ledger, file, term, today))
+          == (is_kept and term.is_over(today) and was_approved_when_due(ledger, file, term))
         and (every needed in file.needs {
           if verdicts[needed] is :ready { verdict is :ready | :signed_off }
         })
@@ -80,6 +87,8 @@ pub spec fn are_judged(
 }
 
 fn is_approved(ledger: Ledger, file: File, term: Term, today: Date) -> Bool {
+  claim result == (term.is_over(today) and was_approved_when_due(ledger, file, term))
+
   term.is_over(today) and ledger.standing(file).any(decision => decision.approves(file, term))
 }
 
