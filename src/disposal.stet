@@ -67,6 +67,21 @@ pub spec fn named_by(review: Review, list: DisposalList) -> [Int] {
     .filter(at => 0 <= at < files.size and list.files.has(Entry.of(files[at])))
 }
 
+spec fn is_real(review: Review, list: DisposalList, obstacle: Obstacle) -> Bool {
+  files = review.town.files
+  match obstacle {
+    :missing(entry) => list.files.has(entry) and every file in files { Entry.of(file) != entry }
+    :not_ready(at) =>
+      at < files.size and list.files.has(Entry.of(files[at])) and review.verdicts[at] is not :ready
+    :needed(at, by) => at < files.size
+      and by < files.size
+      and files[by].needs.has(at)
+      and list.files.has(Entry.of(files[at]))
+      and not list.files.has(Entry.of(files[by]))
+      and not is_signed_off(review.ledger, files[by])
+  }
+}
+
 pub fn find_obstacle(review: Review, list: DisposalList) -> Obstacle? {
   claim if result is none { is_safe(review, named_by(review, list)) }
   claim if result is none {
@@ -74,6 +89,9 @@ pub fn find_obstacle(review: Review, list: DisposalList) -> Obstacle? {
       any file in review.town.files { Entry.of(file) == entry }
     }
   }
+
+  // A list is refused only for a reason that's true.
+  claim if result is some(obstacle) { is_real(review, list, obstacle) }
 
   entries = review.town.files.map(file => Entry.of(file))
   present = Set.of(entries)

@@ -30,11 +30,33 @@ pub spec fn is_justified(needs: [List<Size>], ranks: [Int], keepers: [Keeper], a
   }
 }
 
+// No file outside the group needs one that's in it.
+pub spec fn is_closed(needs: [List<Size>], group: [Int]) -> Bool {
+  every at, needed in needs {
+    every other in needed {
+      if group.has(other) { group.has(at) }
+    }
+  }
+}
+
+// A file's source really does need it, through some chain. `is_justified` alone would let the files
+// in a ring keep each other for no reason.
+pub spec fn are_grounded(needs: [List<Size>], keepers: [Keeper]) -> Bool {
+  every group: List<Int> {
+    if is_closed(needs, group) {
+      every at, keeper in keepers {
+        if group.has(at) { group.has(keeper.source) }
+      }
+    }
+  }
+}
+
 spec fn is_underway(needs: [List<Size>], ranks: [Int], keepers: [Keeper], pending: [Size]) -> Bool {
   keepers.size == needs.size
     and every keeper in keepers { keeper.source < needs.size }
     and every at in pending { at < needs.size }
     and every at in 0..needs.size { is_justified(needs, ranks, keepers, at) }
+    and are_grounded(needs, keepers)
 }
 
 pub fn find_keepers(needs: [List<Size>], ranks: [Int]) -> List<Keeper> {
@@ -43,6 +65,7 @@ pub fn find_keepers(needs: [List<Size>], ranks: [Int]) -> List<Keeper> {
   claim result.size == needs.size and every keeper in result { keeper.source < needs.size }
   claim every at in 0..needs.size { is_settled(needs, ranks, result, at) }
   claim every at in 0..needs.size { is_justified(needs, ranks, result, at) }
+  claim are_grounded(needs, result)
 
   var keepers = List.filled_by(needs.size, at => Keeper { source: at })
   var pending = List.filled_by(needs.size, at => at)

@@ -28,6 +28,8 @@ pub type Review {
 } where datings.size == town.files.size and verdicts.size == town.files.size
   claim are_dated(@town.value, @ledger, @datings)
   claim are_judged(@town.value, @ledger, @today, @datings, @verdicts)
+  claim none_is_overkept(@town.value, @ledger, @datings)
+  claim none_waits_in_vain(@town.value, @verdicts)
 
 // Nothing about the file itself keeps it on this day.
 pub spec fn is_free(town: Town, ledger: Ledger, file: File, day: Date) -> Bool {
@@ -86,6 +88,52 @@ pub spec fn are_judged(
     }
 }
 
+// Some files are all free on a day, and no other file needs any of them. Then they're all due on
+// that day, even if they need each other in a ring.
+pub spec fn none_is_overkept(town: Town, ledger: Ledger, datings: [Dating]) -> Bool {
+  every group: List<Int> {
+    every day: Date {
+      if is_free_together(town, ledger, group, day) {
+        every at, dating in datings {
+          if group.has(at) { dating.term.is_over(day) }
+        }
+      }
+    }
+  }
+}
+
+spec fn is_free_together(town: Town, ledger: Ledger, group: [Int], day: Date) -> Bool {
+  every at, file in town.files {
+    if group.has(at) {
+      is_free(town, ledger, file, day)
+    } else {
+      every needed in file.needs { not group.has(needed) }
+    }
+  }
+}
+
+// Some files are all approved, and no other file that's still kept needs any of them. Then they're
+// all ready.
+pub spec fn none_waits_in_vain(town: Town, verdicts: [Verdict]) -> Bool {
+  every group: List<Int> {
+    if is_approved_together(town, verdicts, group) {
+      every at, verdict in verdicts {
+        if group.has(at) { verdict is :ready }
+      }
+    }
+  }
+}
+
+spec fn is_approved_together(town: Town, verdicts: [Verdict], group: [Int]) -> Bool {
+  verdicts.size == town.files.size and every at, file in town.files {
+    if group.has(at) {
+      verdicts[at] is :ready | :waits_for(_)
+    } else {
+      verdicts[at] is :signed_off or every needed in file.needs { not group.has(needed) }
+    }
+  }
+}
+
 fn is_approved(ledger: Ledger, file: File, term: Term, today: Date) -> Bool {
   claim result == (term.is_over(today) and was_approved_when_due(ledger, file, term))
 
@@ -94,6 +142,7 @@ fn is_approved(ledger: Ledger, file: File, term: Term, today: Date) -> Bool {
 
 fn date_files(town: Town, ledger: Ledger) -> List<Dating> {
   claim are_dated(town, ledger, result)
+  claim none_is_overkept(town, ledger, result)
 
   own = List.filled_by(town.files.size, at => {
     lengthen(town.required_term(at), ledger.standing(town.files[at]))
@@ -108,6 +157,7 @@ fn date_files(town: Town, ledger: Ledger) -> List<Dating> {
 fn judge_files(town: Town, ledger: Ledger, today: Date, datings: [Dating]) -> List<Verdict> {
   require datings.size == town.files.size
   claim are_judged(town, ledger, today, datings, result)
+  claim none_waits_in_vain(town, result)
 
   approved = List.filled_by(datings.size, at => {
     is_approved(ledger, town.files[at], datings[at].term, today)
