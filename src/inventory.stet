@@ -1,5 +1,8 @@
 // Reads the inventory and the holds, and links them to each town's table.
+part inventory_rules
+
 import csv
+import time { Date }
 import ./cells { BadRow, Mistakes, Source, date, items, key, read_rows, tidy }
 import ./records { File, Hold, Town }
 import ./schedule { Schedule }
@@ -27,12 +30,32 @@ type Draft {
   by_series: Map<Text, List<Size>> = Map(),
   by_case: Map<Size, List<Size>> = Map(),
 }
+  claim every at, file in @files { @by_number.get(file.key()) == at }
+  claim every number, at in @by_number { at < @files.size and @files[at].key() == number }
+
+  // A file is found under each of its series, and under each of its cases.
+  claim every at, file in @files {
+    (every rule in file.rules { is_filed(@by_series, key(rule.series), at) })
+      and every case in file.cases { is_filed(@by_case, case, at) }
+  }
 
 type Drafts { by_name: Map<Text, Draft> = Map() }
+  claim every town, draft in @by_name { key(draft.name) == town }
 
 // `schedules` has each town's name and table. One mistake refuses everything, since a row that was
 // skipped could be the hold or the need that protects a file.
 pub fn read_towns(schedules: [(Text, Source)], inventory: Source, holds: Source) -> List<Town> {
+  // No hold is skipped, and none misses a file that it covers.
+  claim if succeeds {
+    any read_rows<HoldRow>(source, _) returned rows {
+      source == holds and every numbered in rows {
+        any town in result {
+          key(town.name) == key(numbered.1.town) and is_in_place(numbered.1, town.files)
+        }
+      }
+    }
+  }
+
   var drafts = Drafts {}, mistakes = Mistakes {}
   for (name, source) in schedules {
     if drafts.by_name.has(key(name)) { mistakes.add(source.name, "{name} has two tables") }
@@ -56,12 +79,35 @@ pub fn read_towns(schedules: [(Text, Source)], inventory: Source, holds: Source)
     }
   }
 
-  for (number, row) in read_rows<HoldRow>(holds, edit mistakes) {
-    drafts.named(row.town).add_hold(row) catch bad { mistakes.add_at(holds, number, bad.why) }
-  }
-
+  drafts.add_holds(holds, read_rows<HoldRow>(holds, edit mistakes), edit mistakes)
   if not mistakes.lines.is_empty() { fail mistakes }
   drafts.by_name.map((_, draft) => Town { name: draft.name, files: draft.files })
+}
+
+fn Drafts.add_holds(edit self, source: Source, rows: [(Size, HoldRow)], edit mistakes: Mistakes) {
+  claim if mistakes.lines.is_empty() {
+    (old mistakes).lines.is_empty() and have_in_place(self, rows)
+  }
+
+  for done, (number, row) in rows {
+    invariant if mistakes.lines.is_empty() {
+      (old mistakes).lines.is_empty() and have_in_place(self, rows[..done])
+    }
+
+    spec before = @by_name
+    @named(row.town).add_hold(row) catch bad {
+      mistakes.add_at(source, number, bad.why)
+      prove mistakes.lines.size > 0
+      continue
+    }
+
+    prove @by_name.get(key(row.town)) is some(draft) and is_in_place(row, draft.files)
+    prove every numbered in rows[..done] {
+      if before.get(key(numbered.1.town)) is some(was) and is_in_place(numbered.1, was.files) {
+        @by_name.get(key(numbered.1.town)) is some(draft) and is_in_place(numbered.1, draft.files)
+      }
+    }
+  }
 }
 
 fn Drafts.named(self, town: Str) -> edit Draft fails BadRow {
@@ -84,6 +130,10 @@ fn Draft.add_file(edit self, row: FileRow) -> Size {
 }
 
 fn Draft.positions(self, column: Str, cell: Str) -> List<Size> {
+  claim if succeeds {
+    leads_to_all(cell, @by_number, result) and result.is_empty() == items(cell).is_empty()
+  }
+
   var found = Set<Size>()
   for id in items(cell) {
     at = @by_number.get(key(id))
@@ -92,6 +142,15 @@ fn Draft.positions(self, column: Str, cell: Str) -> List<Size> {
   }
 
   found.keys()
+}
+
+fn file_under<K: Key + Copy + Owned>(edit index: Map<K, List<Size>>, keys: [K], at: Size) {
+  claim every under in keys { is_filed(index, under, at) }
+  claim every under, found in old index {
+    every other in found { is_filed(index, under, other) }
+  }
+
+  for under in keys { index.get_or_insert(under, []).push(at) }
 }
 
 fn Draft.fill_in(edit self, at: Size, row: FileRow) {
@@ -110,36 +169,127 @@ fn Draft.fill_in(edit self, at: Size, row: FileRow) {
     fail BadRow { why: "{file.id} was closed before it was opened" }
   }
 
-  for name in series { @by_series.get_or_insert(key(name), []).push(at) }
-  for case in file.cases { @by_case.get_or_insert(case, []).push(at) }
+  file_under(edit @by_series, series.map(name => key(name)), at)
+  file_under(edit @by_case, file.cases, at)
   @files[at] = file
 }
 
-// A hold that names no file and no series covers the whole town.
 fn Draft.named_by(self, row: HoldRow) -> Set<Size> {
+  claim if succeeds {
+    every at, file in @files {
+      if is_named(row, file) { result.has(at) }
+    }
+  }
+
   var named = Set.of(@positions("files", row.files))
   series = items(row.series)
   if named.is_empty() and series.is_empty() {
-    for at in 0..@files.size { named.add(at) }
+    for at in 0..@files.size {
+      invariant every earlier in 0..at { named.has(earlier) }
+
+      named.add(at)
+    }
   }
 
-  for name in series {
+  prove every at, file in @files {
+    if any id in items(row.files) { key(id) == file.key() } { named.has(at) }
+  }
+
+  spec by_number = named
+  for done, name in series {
+    invariant every at in by_number { named.has(at) }
+    invariant every earlier in series[..done] {
+      every at in 0..@files.size {
+        if is_filed(@by_series, key(earlier), at) { named.has(at) }
+      }
+    }
+
     if not @schedule.has(name) { fail BadRow { why: "{name} isn't in {@name}'s table" } }
     if @by_series.get(key(name)) is some(members) { named.extend(members) }
+  }
+
+  prove every at, file in @files {
+    every name in series {
+      if any rule in file.rules { key(rule.series) == key(name) } { named.has(at) }
+    }
   }
 
   named
 }
 
+fn place_hold(edit files: List<File>, at: Size, hold: Frozen<Hold>) {
+  require at < files.size
+  claim only_gain_holds(old files, files) and has_hold(files[at], hold.released)
+
+  files[at].holds.push(hold)
+}
+
 fn Draft.add_hold(edit self, row: HoldRow) {
+  claim only_gain_holds(old @files, @files)
+  claim if succeeds { is_in_place(row, @files) }
+  claim every other: HoldRow {
+    if is_in_place(other, old @files) { is_in_place(other, @files) }
+  } by {
+    holds_cover_the_same(other, old @files, @files)
+  }
+
   hold = Frozen.of(Hold { reason: tidy(row.reason), released: date("released", row.released) })
   named = @named_by(row)
   for at in named {
-    @files[at].holds.push(hold)
-    for related in @by_case.get(at) else continue {
+    invariant only_gain_holds(old @files, @files)
+    invariant every done in named {
+      _rest.has(done)
+        or (has_hold(@files[done], hold.released) and every related, file in @files {
+          if is_filed(@by_case, done, related) {
+            named.has(related) or has_hold(file, hold.released)
+          }
+        })
+    }
+
+    place_hold(edit @files, at, hold)
+    spec before = @files
+    cases = @by_case.get(at) else continue
+    for done, related in cases {
+      invariant only_gain_holds(before, @files)
+      invariant every earlier in cases[..done] {
+        named.has(earlier) or (earlier < @files.size and has_hold(@files[earlier], hold.released))
+      }
+
       if named.has(related) { continue }
       reason = "{hold.reason} (through case {@files[at].id})"
-      @files[related].holds.push(Frozen.of(Hold { reason, released: hold.released }))
+      place_hold(edit @files, related, Frozen.of(Hold { reason, released: hold.released }))
     }
+  }
+
+  prove every at, file in old @files {
+    if is_named(row, file) { named.has(at) }
+  }
+
+  prove every at, file in @files {
+    if named.has(at) { has_hold(file, hold.released) }
+  }
+
+  prove every at, file in old @files {
+    every case in file.cases {
+      if named.has(case) { has_hold(@files[at], hold.released) }
+    }
+  }
+
+  prove every at, file in old @files {
+    every case in file.cases {
+      if case < @files.size and is_named(row, (old @files)[case]) {
+        has_hold(@files[at], hold.released)
+      }
+    }
+  }
+
+  prove hold.released == Date.parse(tidy(row.released))
+  prove every at, file in old @files {
+    if covers(row, old @files, file) { has_hold(@files[at], hold.released) }
+  }
+
+  proof holds_cover_the_same(row, old @files, @files)
+  prove every file in @files {
+    if covers(row, @files, file) { has_hold(file, hold.released) }
   }
 }

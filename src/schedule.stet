@@ -7,6 +7,9 @@ import ./terms { Length, Unit }
 data Row is csv.Csv { series: Text, title: Text, keep: Text, after: Text }
 
 pub type Schedule { by_series: Map<Text, List<Frozen<Rule>>> }
+  claim every series, rules in @by_series {
+    rules.size > 0 and every rule in rules { key(rule.series) == series }
+  }
 
 pub fn Schedule.read(source: Source, edit mistakes: Mistakes) -> Schedule {
   var by_series = Map<Text, List<Frozen<Rule>>>()
@@ -26,6 +29,8 @@ pub fn Schedule.has(self, series: Str) -> Bool { @by_series.has(key(series)) }
 
 // A series that isn't in the table gets a rule that keeps its files until it is.
 pub fn Schedule.rules_for(self, series: Str) -> List<Frozen<Rule>> {
+  claim result.size > 0 and every rule in result { key(rule.series) == key(series) }
+
   @by_series.get(key(series)) else return [Frozen.of(Rule { series, title: "", period: :unlisted })]
 }
 

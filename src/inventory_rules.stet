@@ -1,0 +1,57 @@
+// What the rows of the inventory and the holds mean, for the claims about reading them.
+part of inventory
+
+// A hold that names no file and no series covers the whole town.
+spec fn is_named(row: HoldRow, file: File) -> Bool {
+  opaque
+  (items(row.files).is_empty() and items(row.series).is_empty())
+    or (any id in items(row.files) { key(id) == file.key() })
+    or any name in items(row.series) {
+      any rule in file.rules { key(rule.series) == key(name) }
+    }
+}
+
+// A hold on a case also covers the files that name that case.
+spec fn covers(row: HoldRow, files: [File], file: File) -> Bool {
+  is_named(row, file) or any case in file.cases { case < files.size and is_named(row, files[case]) }
+}
+
+spec fn has_hold(file: File, released: Date?) -> Bool {
+  any hold in file.holds { hold.released == released }
+}
+
+// Every file that the row covers has a hold that ends when the row says.
+spec fn is_in_place(row: HoldRow, files: [File]) -> Bool {
+  opaque
+  every file in files {
+    if covers(row, files, file) { has_hold(file, Date.parse(tidy(row.released))) }
+  }
+}
+
+spec fn have_in_place(drafts: Drafts, rows: [(Size, HoldRow)]) -> Bool {
+  every numbered in rows {
+    drafts.by_name.get(key(numbered.1.town)) is some(draft) and is_in_place(numbered.1, draft.files)
+  }
+}
+
+spec fn only_gain_holds(before: [File], after: [File]) -> Bool {
+  after.size == before.size and every at, file in before {
+    after[at] == File { ..file, holds: after[at].holds }
+      and every hold in file.holds { after[at].holds.has(hold) }
+  }
+}
+
+spec fn is_filed<K: Key + Owned>(index: Map<K, List<Size>>, under: K, at: Int) -> Bool {
+  index.get(under) is some(found) and any each in found { each == at }
+}
+
+spec fn leads_to_all(cell: Str, by_number: Map<Text, Size>, positions: [Size]) -> Bool {
+  every id in items(cell) { by_number.get(key(id)) is some(at) and positions.has(at) }
+}
+
+proof fn holds_cover_the_same(row: HoldRow, before: [File], after: [File]) {
+  require only_gain_holds(before, after)
+  claim every at, file in after { is_named(row, file) == is_named(row, before[at]) }
+  claim every at, file in after { covers(row, after, file) == covers(row, before, before[at]) }
+  claim if is_in_place(row, before) { is_in_place(row, after) }
+}
