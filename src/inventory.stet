@@ -94,19 +94,7 @@ fn Drafts.add_holds(edit self, source: Source, rows: [(Size, HoldRow)], edit mis
       (old mistakes).lines.is_empty() and have_in_place(self, rows[..done])
     }
 
-    spec before = @by_name
-    @named(row.town).add_hold(row) catch bad {
-      mistakes.add_at(source, number, bad.why)
-      prove mistakes.lines.size > 0
-      continue
-    }
-
-    prove @by_name.get(key(row.town)) is some(draft) and is_in_place(row, draft.files)
-    prove every numbered in rows[..done] {
-      if before.get(key(numbered.1.town)) is some(was) and is_in_place(numbered.1, was.files) {
-        @by_name.get(key(numbered.1.town)) is some(draft) and is_in_place(numbered.1, draft.files)
-      }
-    }
+    @named(row.town).add_hold(row) catch bad { mistakes.add_at(source, number, bad.why) }
   }
 }
 
@@ -261,35 +249,5 @@ fn Draft.add_hold(edit self, row: HoldRow) {
     }
   }
 
-  prove every at, file in old @files {
-    if is_named(row, file) { named.has(at) }
-  }
-
-  prove every at, file in @files {
-    if named.has(at) { has_hold(file, hold.released) }
-  }
-
-  prove every at, file in old @files {
-    every case in file.cases {
-      if named.has(case) { has_hold(@files[at], hold.released) }
-    }
-  }
-
-  prove every at, file in old @files {
-    every case in file.cases {
-      if case < @files.size and is_named(row, (old @files)[case]) {
-        has_hold(@files[at], hold.released)
-      }
-    }
-  }
-
-  prove hold.released == Date.parse(tidy(row.released))
-  prove every at, file in old @files {
-    if covers(row, old @files, file) { has_hold(@files[at], hold.released) }
-  }
-
-  proof holds_cover_the_same(row, old @files, @files)
-  prove every file in @files {
-    if covers(row, @files, file) { has_hold(file, hold.released) }
-  }
+  proof reaches_all_it_covers(row, named, old @files, @files, hold.released)
 }

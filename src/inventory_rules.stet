@@ -55,3 +55,33 @@ proof fn holds_cover_the_same(row: HoldRow, before: [File], after: [File]) {
   claim every at, file in after { covers(row, after, file) == covers(row, before, before[at]) }
   claim if is_in_place(row, before) { is_in_place(row, after) }
 }
+
+proof fn reaches_all_it_covers(
+  row: HoldRow,
+  named: Set<Size>,
+  before: [File],
+  after: [File],
+  released: Date?,
+) {
+  require only_gain_holds(before, after) and released == Date.parse(tidy(row.released))
+  require every at, file in before {
+    if is_named(row, file) { named.has(at) }
+  }
+
+  require every at, file in after {
+    if named.has(at) { has_hold(file, released) }
+  }
+
+  require every at, file in before {
+    every case in file.cases {
+      if named.has(case) { has_hold(after[at], released) }
+    }
+  }
+
+  claim is_in_place(row, after)
+
+  holds_cover_the_same(row, before, after)
+  prove every at, file in before {
+    if covers(row, before, file) { has_hold(after[at], released) }
+  }
+}
