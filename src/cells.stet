@@ -33,6 +33,11 @@ pub fn items(cell: Str) -> List<Text> {
 }
 
 pub fn date(column: Str, cell: Str) -> Date? {
+  claim if succeeds { result == Date.parse(tidy(cell)) }
+
+  // A date that's mistyped isn't taken for one that's missing.
+  claim fails == (not tidy(cell).is_empty() and Date.parse(tidy(cell)) is none)
+
   text = tidy(cell)
   if text.is_empty() { return none }
   Date.parse(text)

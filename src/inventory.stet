@@ -32,6 +32,10 @@ type Draft {
 }
   claim every at, file in @files { @by_number.get(file.key()) == at }
   claim every number, at in @by_number { at < @files.size and @files[at].key() == number }
+  claim every file in @files {
+    (every case in file.cases { case < @files.size })
+      and every at in file.needs { at < @files.size }
+  }
 
   // A file is found under each of its series, and under each of its cases.
   claim every at, file in @files {
@@ -63,25 +67,42 @@ pub fn read_towns(schedules: [(Text, Source)], inventory: Source, holds: Source)
     drafts.by_name[key(name)] = Draft { name, schedule }
   }
 
-  // A link may point to a later row, so every file gets its position first.
-  var placed = List<(Size, FileRow, Size)>()
-  for (number, row) in read_rows<FileRow>(inventory, edit mistakes) {
-    {
-      placed.push((number, row, drafts.named(row.town).add_file(row)))
-    } catch bad {
-      mistakes.add_at(inventory, number, bad.why)
-    }
-  }
-
-  for (number, row, at) in placed {
-    drafts.named(row.town).fill_in(at, row) catch bad {
-      mistakes.add_at(inventory, number, bad.why)
-    }
-  }
-
+  drafts.add_files(inventory, read_rows<FileRow>(inventory, edit mistakes), edit mistakes)
   drafts.add_holds(holds, read_rows<HoldRow>(holds, edit mistakes), edit mistakes)
   if not mistakes.lines.is_empty() { fail mistakes }
   drafts.by_name.map((_, draft) => Town { name: draft.name, files: draft.files })
+}
+
+fn Drafts.add_files(edit self, source: Source, rows: [(Size, FileRow)], edit mistakes: Mistakes) {
+  // Unless a mistake is reported, as many files are filled in as there are rows.
+  claim if mistakes.lines.is_empty() {
+    (old mistakes).lines.is_empty()
+      and Draft.fill_in never failed
+      and Draft.fill_in.calls.size == rows.size
+  }
+
+  // A link may point to a later row, so every file gets its position first.
+  var placed = List<(Size, FileRow, Size)>()
+  for done, (number, row) in rows {
+    invariant if mistakes.lines.is_empty() {
+      (old mistakes).lines.is_empty() and placed.size == done
+    }
+
+    {
+      placed.push((number, row, @named(row.town).add_file(row)))
+    } catch bad {
+      mistakes.add_at(source, number, bad.why)
+    }
+  }
+
+  spec was_clean = mistakes.lines.is_empty()
+  for done, (number, row, at) in placed {
+    invariant if mistakes.lines.is_empty() {
+      was_clean and Draft.fill_in never failed and Draft.fill_in.calls.size == done
+    }
+
+    @named(row.town).fill_in(at, row) catch bad { mistakes.add_at(source, number, bad.why) }
+  }
 }
 
 fn Drafts.add_holds(edit self, source: Source, rows: [(Size, HoldRow)], edit mistakes: Mistakes) {
@@ -118,12 +139,19 @@ fn Draft.add_file(edit self, row: FileRow) -> Size {
 }
 
 fn Draft.positions(self, column: Str, cell: Str) -> List<Size> {
-  claim if succeeds {
-    leads_to_all(cell, @by_number, result) and result.is_empty() == items(cell).is_empty()
-  }
+  claim if succeeds { are_links_of(cell, @by_number, result) }
 
   var found = Set<Size>()
-  for id in items(cell) {
+  ids = items(cell)
+  for done, id in ids {
+    invariant every earlier in ids[..done] {
+      @by_number.get(key(earlier)) is some(at) and found.has(at)
+    }
+
+    invariant every at in found {
+      any earlier in ids[..done] { @by_number.get(key(earlier)) == at }
+    }
+
     at = @by_number.get(key(id))
       else fail BadRow { why: "{column} names {id}, which isn't among {@name}'s files" }
     found.add(at)
@@ -142,6 +170,10 @@ fn file_under<K: Key + Copy + Owned>(edit index: Map<K, List<Size>>, keys: [K], 
 }
 
 fn Draft.fill_in(edit self, at: Size, row: FileRow) {
+  claim if succeeds { has_facts_of(row, @by_number, @files[at]) }
+  claim if succeeds { has_rules_of(row, @schedule, @files[at]) }
+  claim every other, file in old @files { other == at or @files[other] == file }
+
   series = items(row.series)
   file = File {
     ..@files[at],

@@ -1,6 +1,29 @@
 // What the rows of the inventory and the holds mean, for the claims about reading them.
 part of inventory
 
+// These are the positions of the files that the cell names, and of no others.
+spec fn are_links_of(cell: Str, by_number: Map<Text, Size>, positions: [Size]) -> Bool {
+  (every id in items(cell) { by_number.get(key(id)) is some(at) and positions.has(at) })
+    and every at in positions {
+      any id in items(cell) { by_number.get(key(id)) == at }
+    }
+}
+
+// A date that's blank stays missing.
+spec fn has_facts_of(row: FileRow, by_number: Map<Text, Size>, file: File) -> Bool {
+  file.opened == Date.parse(tidy(row.opened))
+    and file.closed == Date.parse(tidy(row.closed))
+    and file.permit_ends == Date.parse(tidy(row.permit_ends))
+    and are_links_of(row.cases, by_number, file.cases)
+    and are_links_of(row.needs, by_number, file.needs)
+}
+
+spec fn has_rules_of(row: FileRow, schedule: Schedule, file: File) -> Bool {
+  every name in items(row.series) {
+    every rule in schedule.rules_for(name) { file.rules.has(rule) }
+  }
+}
+
 // A hold that names no file and no series covers the whole town.
 spec fn is_named(row: HoldRow, file: File) -> Bool {
   opaque
@@ -43,10 +66,6 @@ spec fn only_gain_holds(before: [File], after: [File]) -> Bool {
 
 spec fn is_filed<K: Key + Owned>(index: Map<K, List<Size>>, under: K, at: Int) -> Bool {
   index.get(under) is some(found) and any each in found { each == at }
-}
-
-spec fn leads_to_all(cell: Str, by_number: Map<Text, Size>, positions: [Size]) -> Bool {
-  every id in items(cell) { by_number.get(key(id)) is some(at) and positions.has(at) }
 }
 
 proof fn holds_cover_the_same(row: HoldRow, before: [File], after: [File]) {

@@ -11,9 +11,28 @@ pub type Schedule { by_series: Map<Text, List<Frozen<Rule>>> }
     rules.size > 0 and every rule in rules { key(rule.series) == series }
   }
 
+spec fn has_row(by_series: Map<Text, List<Frozen<Rule>>>, row: Row) -> Bool {
+  read_rule(row) returns rule
+    and by_series.get(key(rule.series)) is some(rules)
+    and any each in rules { each.value == rule }
+}
+
 pub fn Schedule.read(source: Source, edit mistakes: Mistakes) -> Schedule {
+  // Unless a mistake is reported, every row's period is among those of its series.
+  claim any cells.read_rows<Row>(read, _) returned rows {
+    read == source
+      and if mistakes.lines.is_empty() {
+        every numbered in rows { has_row(result.by_series, numbered.1) }
+      }
+  }
+
   var by_series = Map<Text, List<Frozen<Rule>>>()
-  for (number, row) in cells.read_rows<Row>(source, edit mistakes) {
+  rows = cells.read_rows<Row>(source, edit mistakes)
+  for done, (number, row) in rows {
+    invariant if mistakes.lines.is_empty() {
+      every numbered in rows[..done] { has_row(by_series, numbered.1) }
+    }
+
     rule = read_rule(row) catch bad {
       mistakes.add_at(source, number, bad.why)
       continue
@@ -30,6 +49,11 @@ pub fn Schedule.has(self, series: Str) -> Bool { @by_series.has(key(series)) }
 // A series that isn't in the table gets a rule that keeps its files until it is.
 pub fn Schedule.rules_for(self, series: Str) -> List<Frozen<Rule>> {
   claim result.size > 0 and every rule in result { key(rule.series) == key(series) }
+  claim if @by_series.get(key(series)) is some(rules) {
+    result == rules
+  } else {
+    every rule in result { rule.period is :unlisted }
+  }
 
   @by_series.get(key(series)) else return [Frozen.of(Rule { series, title: "", period: :unlisted })]
 }
