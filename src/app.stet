@@ -190,6 +190,9 @@ fn choice_text(choice: Choice) -> Text {
 
 // The file keeps its row until the tab is opened again, so that a slip is easy to take back.
 pub fn App.decide(edit self, place: Place, choice: Choice) {
+  // The screen confirms only a decision that was saved.
+  claim if @notice is some(:done(_)) { Office.decide(place: place, choice: choice) returned _ }
+
   @dialog = none
   @office.decide(place, choice) catch refused { return @refuse(refused.why) }
   @notice = :done("{@office.file(place).id} is {choice_text(choice)}.")

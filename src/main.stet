@@ -10,8 +10,22 @@ import time
 import zone
 import extra/term_ui as ui
 import ./app { App }
+import ./folder
 import ./office { Office }
 import ./view
+
+// The rules about what's saved are on Office.commit and Office.write_list, so nothing may go round
+// those. The officer's own tables are never written.
+claim never uses files except [
+  files.read,
+  io.lock,
+  folder.save_ledger,
+  folder.save_list,
+  folder.remove_list,
+]
+
+claim never uses folder.save_ledger except [Office.commit]
+claim never uses folder.save_list except [Office.write_list]
 
 // Reviews the files that have come due. FOLDER has inventory.csv, holds.csv and a table for each
 // town in schedules/.

@@ -1,9 +1,11 @@
 // All the towns that the officer serves, as they stand today. Each change is saved before it's
 // shown.
+part office_rules
+
 import io
 import time { Date }
-import ./decisions { Choice, DisposalList, Entry, Ledger }
-import ./disposal { Obstacle }
+import ./decisions { Choice, Decision, DisposalList, Entry, Ledger, history_of }
+import ./disposal { Obstacle, is_safe, named_by }
 import ./explain
 import ./folder
 import ./records { File }
@@ -17,6 +19,7 @@ pub data Place { town: Size, at: Size }
 pub data Refused { why: Text }
 
 pub type Office { path: Path, pub readonly today: Date, pub readonly reviews: List<Review> }
+  claim every review in @reviews { review.today == @today }
 
 pub fn Office.open(path: Path, today: Date) -> Office {
   towns = folder.load_towns(path)
@@ -40,6 +43,16 @@ pub fn Office.move_to(edit self, today: Date) {
 pub fn Office.file(self, place: Place) -> read File { @reviews[place.town].town.files[place.at] }
 
 fn Office.commit(edit self, town: Size, take ledger: Ledger) {
+  proved require town < @reviews.size and may_follow(@reviews[town], ledger)
+  claim if succeeds {
+    identical(@reviews[town].ledger, old ledger)
+      and any folder.save_ledger(_, records, saved) returned _ {
+        records.name == @reviews[town].town.name and identical(saved, old ledger)
+      }
+  }
+
+  claim if fails { identical(self, old self) }
+
   records = @reviews[town].town
   folder.save_ledger(@path, records.value, ledger) catch e {
     fail Refused { why: "Not saved: {e.reason}." }
@@ -70,6 +83,14 @@ fn Office.refuse_if_signed_off(self, place: Place) {
 }
 
 pub fn Office.decide(edit self, place: Place, choice: Choice) {
+  // If it returns, the decision stands in what was saved.
+  claim if succeeds {
+    any folder.save_ledger(_, _, saved) returned _ {
+      saved.standing((old self).file(place))
+        .any(each => each.choice == choice and each.on == @today)
+    }
+  }
+
   @refuse_if_signed_off(place)
   file = @file(place)
   if objection(@reviews[place.town], place.at, choice) is some(why) {
@@ -110,9 +131,30 @@ fn list_failure(error: io.Error) -> Refused {
   Refused { why: "The list wasn't written: {error.reason}. Write it again once that's mended." }
 }
 
+fn new_list(review: Review, ready: [Size], number: Size) -> DisposalList {
+  proved require ready == disposal.ready_files(review)
+  claim is_new_list(review, result)
+
+  files = ready.map(at => Entry.of(review.town.files[at]))
+  DisposalList { number, written: review.today, files }
+}
+
 // Withdraws the town's unsigned list, if it has one, and writes a new one of the files that are
 // ready. Returns that list, or none if no file is ready.
 pub fn Office.write_list(edit self, name: Str) -> DisposalList? {
+  // The list and its sheet come from tables that were read for the purpose.
+  claim before Office.commit(office, _, _) {
+    last Office.open returned fresh and identical(office, fresh)
+  }
+
+  claim before sheet.text(review, _, _) {
+    last Office.open returned fresh and any each in fresh.reviews { identical(each, review) }
+  }
+
+  claim before folder.save_list(_, _, _, text) {
+    Office.commit returned _ and last sheet.text returned text
+  }
+
   at = @reload_town(name)
   review = @reviews[at]
   town = review.town
@@ -132,14 +174,11 @@ pub fn Office.write_list(edit self, name: Str) -> DisposalList? {
 
   latest = ledger.lists.last()?.number else 0
   number = folder.free_list_number(@path, town.value, latest) catch e { fail list_failure(e) }
-  list = DisposalList {
-    number,
-    written: @today,
-    files: ready.map(file => Entry.of(town.files[file])),
-  }
-
+  list = new_list(review, ready, number)
   text = sheet.text(review, number, ready)
+  prove are_next_lists(review, ledger.lists)
   ledger.lists.push(list)
+  prove are_next_lists(review, ledger.lists)
 
   // The list is recorded first, so that after a crash no two sheets can have the same number.
   @commit(at, ledger)
@@ -159,6 +198,10 @@ fn obstacle_text(review: Review, obstacle: Obstacle) -> Text {
 
 // Says why a town's unsigned list must no longer be acted on, if that's so.
 pub fn recall_warning(review: Review) -> Text? {
+  claim if result is none and review.ledger.lists.last() is some(list) and list.state is :unsigned {
+    is_safe(review, named_by(review, list))
+  }
+
   list = try review.ledger.unsigned_list()
   obstacle = try disposal.find_obstacle(review, list)
   "Recall {review.town.name}'s list {list.number}: {obstacle_text(review, obstacle)}."
@@ -166,6 +209,20 @@ pub fn recall_warning(review: Review) -> Text? {
 
 // Records that the town has signed this list, if every file on it may still be destroyed.
 pub fn Office.sign_list(edit self, name: Str, number: Size) {
+  claim before Office.commit(office, _, _) {
+    last Office.open returned fresh and identical(office, fresh)
+  }
+
+  claim before Office.commit(office, town, ledger) {
+    town < office.reviews.size
+      and office.reviews[town].town.name == name
+      and ledger.lists.last() is some(list)
+      and list.number == number
+      and list.state is :signed(_)
+  }
+
+  claim if succeeds { Office.commit returned _ }
+
   at = @reload_town(name)
   review = @reviews[at]
   if review.ledger.unsigned_list()?.number != number {

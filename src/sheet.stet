@@ -1,6 +1,7 @@
 // The list that a town receives to sign, as plain text to print.
 import unicode
 import unicode/wrapping
+import ./disposal { is_safe }
 import ./explain
 import ./review { Review }
 
@@ -34,6 +35,9 @@ fn add_file(edit page: Text, review: Review, at: Size, line_number: Int) {
 }
 
 pub fn text(review: Review, number: Size, listed: [Size]) -> Text {
+  proved require is_safe(review, listed)
+  claim before add_file(_, _, at, _) { listed.has(at) }
+
   town = review.town.name
   var page = "RECORDS DESTRUCTION LIST {number}\n\nTown:      {town}\nPrepared:  {review.today}\n\n"
   if review.ledger.lists.last() is some(last) and last.state is not :signed(_) {
