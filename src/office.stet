@@ -61,17 +61,24 @@ fn Office.commit(edit self, town: Size, take ledger: Ledger) {
   @reviews[town] = Review.new(records, ledger, @today)
 }
 
+// The file is kept at least through this day, even if an open hold or a missing date hides its end.
+fn last_known_day(review: Review, at: Size) -> Date? {
+  explain.own_reasons(review, at)
+    .filter_map(reason => if reason.term is :through(last) { last } else { none })
+    .max()
+}
+
 fn objection(review: Review, at: Size, choice: Choice) -> Text? {
-  own = review.datings[at].own
   match choice {
     :approve => match review.verdicts[at] {
       :due => none
       :stays => "it isn't due ({explain.status(review, at).label.lower_ascii()})"
       :ready | :waits_for(_) | :signed_off => "it's already approved"
     }
-    _ if own is :forever => "it's already kept permanently"
+    _ if review.datings[at].own is :forever => "it's already kept permanently"
     :extend(last) if last < review.today => "{last} has passed"
-    :extend(last) if own is :through(end) and last <= end => "it's already kept through {end}"
+    :extend(last) if last_known_day(review, at) is some(end) and last <= end =>
+      "it's already kept through {end}"
     :extend(_) | :keep_permanently => none
   }
 }

@@ -146,3 +146,20 @@ test "a recall names the file that has changed in the inventory" {
   expect recall_warning(office.reviews[0]) is some(warning)
     and warning.ends_with("no longer has ap-2016 with the title \"Invoices for 2016\".")
 }
+
+test "an extension that adds nothing is refused, even if the file has no end yet" {
+  var office = open_sample([])
+  hold("EX-4")
+  hold("AP-2025")
+  office.reload()
+  office.decide(office.place_of("EX-4"), :extend(date("2030-01-01")))
+  expect office.decide(
+    office.place_of("EX-4"),
+    :extend(date(each("2029-01-01", "2030-01-01"))),
+  ) fails Refused { why: "EX-4 wasn't changed: it's already kept through 2030-01-01." }
+  expect office.decide(office.place_of("AP-2025"), :extend(date("2030-01-01"))) fails Refused {
+    why: "AP-2025 wasn't changed: it's already kept through 2032-12-31.",
+  }
+
+  office.decide(office.place_of("EX-4"), :extend(date("2030-01-02")))
+}
