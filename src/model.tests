@@ -1,212 +1,438 @@
-// Compares the office, from its CSV files to the sheet that it writes, with a plain model of the
-// spec. The model counts in whole years: every event is on June 30, and today is always March 1.
+// Compares the office, from its CSV files to the sheets that it writes, with a plain model of the
+// spec. The model has its own calendar, in which a day is a number such as 20270301.
 import io
 import system { FakeDisk }
 import time { Date }
 import ./decisions { Choice }
-import ./helpers { file_headings, hold_headings, periods }
-import ./office { Office, Place }
+import ./helpers { file_headings, hold_headings }
+import ./office { Office, Place, recall_warning }
+import ./review { Review }
+import ./terms { Term }
 
 with Fs, Disk, FileInfo, FileControl = FakeDisk.new()
 
 const file_count = 4
-const no_end = 9999
+const unknown = 100_000_000
+const forever = unknown + 1
+
+fn days_in(year: Int, month: Int) -> Int {
+  is_leap = year % 4 == 0 and (year % 100 != 0 or year % 400 == 0)
+  [31, if is_leap { 29 } else { 28 }, 31, 30, 31, 30, 31, 31, 30, 31, 30, 31][month - 1]
+}
+
+fn months_after(start: Int, count: Int) -> Int {
+  if start == unknown { return unknown }
+  months = start / 10_000 * 12 + start / 100 % 100 - 1 + count
+  (year, month) = (months / 12, months % 12 + 1)
+  year * 10_000 + month * 100 + min(start % 100, days_in(year, month))
+}
+
+fn days_after(start: Int, count: Int) -> Int {
+  if start == unknown { return unknown }
+  var day = start
+  for _ in 0..count {
+    is_last = day % 100 == days_in(day / 10_000, day / 100 % 100)
+    day = if is_last { months_after(day - day % 100 + 1, 1) } else { day + 1 }
+  }
+
+  day
+}
+
+fn as_date(day: Int) -> Date {
+  Date.of(day / 10_000, day / 100 % 100, day % 100) else panic("{day} is a date")
+}
+
+fn cell(day: Int) -> Text {
+  if day == unknown { "" } else { "{as_date(day)}" }
+}
 
 type Id = Int where 0 <= it < file_count
+type TownName = ashby | brook
+type Series = c | p | e | m
 
-table When | year: Int | cell: Str {
-  long_ago | 2001      | "2001-06-30"
-  earlier  | 2010      | "2010-06-30"
-  lately   | 2024      | "2024-06-30"
-  missing  | no_end    | ""
+// From the last three, some periods end on the test's first day or the next.
+table When | day: Int {
+  long_ago | 2001_06_30
+  earlier  | 2010_12_31
+  missing  | unknown
+  leap_day | 2024_02_29
+  august   | 2025_08_31
+  december | 2026_12_01
 }
 
-table Series | cell: Str {
-  cases      | "C"
-  permits    | "P"
-  evidence   | "E"
-  both       | "C;E"
-  minutes    | "M"
+// The towns have the same series and file numbers, so that mixing them up shows.
+const ashby_periods = """
+  series,title,keep,after
+  C,,18 months,closed
+  P,,5 years,permit ends
+  P,,2 years,closed
+  E,,3 years,case closes
+  M,,permanent,
+  """
+
+const brook_periods = """
+  series,title,keep,after
+  C,,3 years,closed
+  P,,90 days,permit ends
+  E,,1 month,case closes
+  E,,45 days,opened
+  """
+
+type Row {
+  series: Series,
+  second_series: Series?,
+  lacks_opened: Bool,
+  closed: When,
+  permit_ends: When,
+  case: Id?,
+  second_case: Id?,
+  needs: Id?,
 }
 
-type Row { series: Series, closed: When, permit_ends: When, case: Id?, needs: Id? }
+type Decided = approved(on: Int, title: Text) | kept_through(Int)
 
-type Step =
-  | approve(Id)
-  | approve_all
-  | extend(Id)
-  | keep(Id)
-  | take_back(Id)
-  | hold(Id)
-  | need(Id, Id)
-  | release_holds
-  | next_year
-  | write_list
-  | sign_list
-
-type Decided = approved_in(Int) | kept_through(Int)
-
-type Model {
-  rows: [Row; file_count],
-  needs: List<(Id, Id)>,
-  year: Int = 2027,
-  holds: List<(Id, Int)> = [],  // Each has the year of its release.
-  decided: List<List<Decided>> = List.filled(file_count, List<Decided>()),
-  unsigned: List<Int> = [],
-  gone: List<Int> = [],
+type File {
+  title: Text = "Box",
+  is_present: Bool = true,
+  series: List<Series>,
+  opened: Int,
+  closed: Int,
+  permit_ends: Int,
+  cases: List<Id>,
+  needs: List<Id>,
+  decided: List<Decided> = [],
+  signed_titles: List<Text> = [],
 }
 
-fn Model.own_end(self, id: Int) -> Int {
-  row = @rows[id]
-  case_closed = if row.case is some(case) { @rows[case].closed.year } else { no_end }
-  var end = match row.series {
-    :cases => row.closed.year + 2
-    :permits => max(row.permit_ends.year + 5, row.closed.year + 2)
-    :evidence => case_closed + 3
-    :both => max(row.closed.year + 2, case_closed + 3)
-    :minutes => no_end
+fn File.of(row: Row) -> File {
+  File {
+    series: [some(row.series), row.second_series].filter_map(each => each),
+    opened: if row.lacks_opened { unknown } else { 1999_01_31 },
+    closed: row.closed.day,
+    permit_ends: row.permit_ends.day,
+    cases: [row.case, row.second_case].filter_map(each => each),
+    needs: [row.needs].filter_map(each => each),
   }
-
-  for (held, released) in @holds {
-    if held == id or row.case == held { end = max(end, released) }
-  }
-
-  for decision in @decided[id] {
-    if decision is :kept_through(year) { end = max(end, year) }
-  }
-
-  end
 }
 
-fn Model.end(self, id: Int) -> Int {
-  var ends = List.filled_by(file_count, at => @own_end(at))
+// With no files and no series, it's on the whole town.
+type Hold { files: List<Id> = [], series: List<Series> = [], released: Int = unknown }
+
+type Town {
+  name: TownName,
+  files: List<File>,
+  holds: List<Hold> = [],
+  unsigned: List<(Int, Text)> = [],  // The number and title of each file on the list that's out.
+}
+
+fn Town.ids(self) -> List<Int> {
+  List.filled_by(file_count, id => Int(id)).filter(id => @files[id].is_present)
+}
+
+fn Town.period_ends(self, id: Int, series: Series) -> List<Int> {
+  file = @files[id]
+  var closings = file.cases.map(case => @files[case].closed)
+  if closings.is_empty() { closings.push(unknown) }
+  match (@name, series) {
+    (:ashby, :c) => [months_after(file.closed, 18)]
+    (:ashby, :p) => [months_after(file.permit_ends, 60), months_after(file.closed, 24)]
+    (:ashby, :e) => closings.map(closed => months_after(closed, 36))
+    (:ashby, :m) => [forever]
+    (:brook, :c) => [months_after(file.closed, 36)]
+    (:brook, :p) => [days_after(file.permit_ends, 90)]
+    (:brook, :e) => closings.map(closed => months_after(closed, 1)) + [days_after(file.opened, 45)]
+    (:brook, :m) => [unknown]
+  }
+}
+
+fn Town.is_named(self, hold: Hold, id: Int) -> Bool {
+  (hold.files.is_empty() and hold.series.is_empty())
+    or hold.files.any(held => held == id)
+    or hold.series.any(series => @files[id].series.has(series))
+}
+
+fn Town.hold_ends(self, id: Int) -> List<Int> {
+  @holds
+    .filter(hold => @is_named(hold, id) or @files[id].cases.any(case => @is_named(hold, case)))
+    .map(hold => hold.released)
+}
+
+// The last day of each of the file's periods, holds and extensions.
+fn Town.own_ends(self, id: Int) -> List<Int> {
+  file = @files[id]
+  file.series.flat_map(series => @period_ends(id, series))
+    + @hold_ends(id)
+    + file.decided.filter_map(each => if each is :kept_through(day) { day } else { none })
+}
+
+fn Town.ends(self) -> List<Int> {
+  var ends = List.filled_by(file_count, id => @own_ends(id).max() else unknown)
   for _ in 0..file_count {
-    for (from, to) in @needs { ends[to] = max(ends[to], ends[from]) }
+    for from in @ids() {
+      for to in @files[from].needs { ends[to] = max(ends[to], ends[from]) }
+    }
   }
 
-  ends[id]
+  ends
 }
 
-fn Model.is_approved(self, id: Int) -> Bool {
-  @decided[id].any(decision => decision is :approved_in(year) and @end(id) < year)
-}
+fn File.is_gone(self) -> Bool { @signed_titles.has(@title) }
 
-fn Model.is_due(self, id: Int) -> Bool {
-  @end(id) < @year and not @is_approved(id) and not @gone.has(id)
+type Stage = stays | due | approved | gone
+
+fn File.stage(self, end: Int, today: Int) -> Stage {
+  if @is_gone() { return :gone }
+  if today <= end { return :stays }
+  is_approved = @decided.any(each => each is :approved(on, title) and end < on and title == @title)
+  if is_approved { :approved } else { :due }
 }
 
 // Returns the most of these files that could be destroyed together.
-fn Model.may_go(self, candidates: [Int]) -> List<Int> {
-  var going = candidates.filter(id => @is_approved(id) and not @gone.has(id))
+fn Town.may_go(self, candidates: [Int], today: Int) -> List<Int> {
+  ends = @ends()
+  var going = candidates.filter(id => @files[id].stage(ends[id], today) is :approved)
   for _ in 0..file_count {
-    for (from, to) in @needs {
-      if not going.has(from) and not @gone.has(from) { going.retain(id => id != to) }
+    for from in @ids() {
+      if going.has(from) or @files[from].is_gone() { continue }
+      for to in @files[from].needs { going.retain(id => id != to) }
     }
   }
 
   going
 }
 
-fn Model.write_tables(self) {
-  var files = copy file_headings, holds = copy hold_headings
-  for id, row in @rows {
-    needs = @needs.filter(((from, _)) => from == id).map(((_, to)) => "F{to}").join(";")
-    case = if row.case is some(case) { "F{case}" } else { "" }
-    files.add(
-      "Ashby,F{id},,{row.series.cell},,{row.closed.cell},{row.permit_ends.cell},{case},{needs}\n"
-    )
+fn Town.must_recall(self, today: Int) -> Bool {
+  listed = @unsigned.map(((id, _)) => id)
+  @unsigned.any(((id, title)) => not @files[id].is_present or @files[id].title != title)
+    or @may_go(listed, today) != listed
+}
+
+fn Town.accepts(self, id: Int, decision: Decided, today: Int) -> Bool {
+  stage = @files[id].stage(@ends()[id], today)
+  :kept_through(last) = decision else return stage is :due
+  stage is not :gone and @own_ends(id).all(end => end < last or end == unknown)
+}
+
+// The links and holds that name a file have to go with it.
+fn Town.remove(edit self, id: Id) {
+  @files[id].is_present = false
+  for edit file in @files {
+    file.cases.retain(case => case != id)
+    file.needs.retain(needed => needed != id)
   }
 
-  for (id, released) in @holds {
-    holds.add("Ashby,F{id},,Audit,{if released == no_end { "" } else { "{released}-06-30" }}\n")
-  }
-
-  io.make_folders("office/schedules")
-  io.save("office/schedules/Ashby.csv", periods, durable: false)
-  io.save("office/inventory.csv", files, durable: false)
-  io.save("office/holds.csv", holds, durable: false)
+  @holds.retain(hold => not hold.files.has(id))
 }
 
-fn day(year: Int, month: Int, day_of_month: Int) -> Date {
-  Date.of(year, month, day_of_month) else panic("it's a date")
+fn numbers(ids: [Id]) -> Text { ids.map(id => "F{id}").join(";") }
+
+fn names(series: [Series]) -> Text { series.map(each => each.name).join(";") }
+
+type World {
+  towns: List<Town>,
+  today: Int = 2027_02_28,
+  is_reversed: Bool = false,  // Whether the tables have their rows in the opposite order.
 }
 
-fn decide(edit model: Model, edit real: Office, id: Int, choice: Choice) {
-  real.decide(Place { town: 0, at: id }, choice) catch _ {}
-  if model.gone.has(id) { return }
-  match choice {
-    :approve => if model.is_due(id) { model.decided[id].push(:approved_in(model.year)) }
-    :extend(last) => if not model.is_kept_through(id, last.year) {
-      model.decided[id].push(:kept_through(last.year))
-    }
-    :keep_permanently => if not model.is_permanent(id) {
-      model.decided[id].push(:kept_through(no_end))
+fn World.write_tables(self) {
+  var files = List<Text>(), holds = List<Text>()
+  for id in 0..file_count {
+    for town in @towns {
+      file = town.files[id]
+      if not file.is_present { continue }
+      dates = [file.opened, file.closed, file.permit_ends].map(day => cell(day)).join(",")
+      links = "{numbers(file.cases)},{numbers(file.needs)}"
+      files.push("{town.name},F{id},{file.title},{names(file.series)},{dates},{links}\n")
     }
   }
-}
 
-fn Model.is_permanent(self, id: Int) -> Bool {
-  @rows[id].series is :minutes or @decided[id].has(:kept_through(no_end))
-}
-
-fn Model.is_kept_through(self, id: Int, year: Int) -> Bool {
-  @is_permanent(id) or year <= @own_end(id) < no_end
-}
-
-fn take_step(edit model: Model, edit real: Office, step: Step) {
-  match step {
-    :approve(id) => decide(edit model, edit real, id, :approve)
-    :approve_all => for id in 0..file_count { decide(edit model, edit real, id, :approve) }
-    :extend(id) => decide(edit model, edit real, id, :extend(day(model.year, 6, 30)))
-    :keep(id) => decide(edit model, edit real, id, :keep_permanently)
-    :take_back(id) => {
-      _ = real.take_back(Place { town: 0, at: id }) catch _ {}
-      if not model.gone.has(id) { _ = model.decided[id].pop() }
+  for town in @towns {
+    for hold in town.holds {
+      holds.push("{town.name},{numbers(hold.files)},{names(hold.series)},,{cell(hold.released)}\n")
     }
-    :hold(id) => model.holds.push((id, no_end))
-    :need(from, to) => model.needs.push((from, to))
-    :release_holds => for edit hold in model.holds { hold.1 = min(hold.1, model.year) }
-    :next_year => model.year += 1
-    :write_list => {
-      model.unsigned = model.may_go(List.filled_by(file_count, id => id))
-      list = real.write_list("Ashby") catch _ { none }
-      sheet = if list is some(written) {
-        io.read_text("office/lists/Ashby-{written.number}.txt")
-      } else {
-        ""
+  }
+
+  if @is_reversed {
+    files.reverse()
+    holds.reverse()
+  }
+
+  io.save("office/inventory.csv", file_headings + files.join(""), durable: false)
+  io.save("office/holds.csv", hold_headings + holds.join(""), durable: false)
+}
+
+fn position(review: Review, id: Int) -> Size {
+  review.town.files.find_where(file => file.id == "F{id}") else panic("F{id} was loaded")
+}
+
+fn as_term(end: Int) -> Term {
+  if end == forever { :forever } else if end == unknown { :undated } else { :through(as_date(end)) }
+}
+
+fn World.compare(self, real: Office) {
+  for at, town in @towns {
+    review = real.reviews[at]
+    (ends, ready) = (town.ends(), town.may_go(town.ids(), @today))
+    expect review.town.files.size == town.ids().size
+    expect (recall_warning(review) is not none) == town.must_recall(@today)
+    for id in town.ids() {
+      found = position(review, id)
+      expect review.datings[found].term == as_term(ends[id])
+
+      // A missing date or an open hold would hide a second hold that was lost.
+      expect Set.of(review.town.files[found].holds.map(hold => hold.term().rank()))
+        == Set.of(town.hold_ends(id).map(end => as_term(end).rank()))
+      stage: Stage = match review.verdicts[found] {
+        :stays => :stays
+        :due => :due
+        :ready | :waits_for(_) => :approved
+        :signed_off => :gone
       }
 
-      for id in 0..file_count { expect sheet.contains(". F{id}\n") == model.unsigned.has(id) }
+      expect stage == town.files[id].stage(ends[id], @today)
+      expect (review.verdicts[found] is :ready) == ready.has(id)
     }
+  }
+}
+
+type Span = a_day | a_month | a_year
+
+fn Span.after(self, start: Int) -> Int {
+  match self {
+    :a_day => days_after(start, 1)
+    :a_month => months_after(start, 1)
+    :a_year => months_after(start, 12)
+  }
+}
+
+// What the officer does in the program.
+type Action =
+  | approve(Id)
+  | approve_all
+  | extend(Id, Span)
+  | keep(Id)
+  | take_back(Id)
+  | write_list
+  | sign_list
+
+// What she does to a town's rows in the tables.
+type Edit =
+  | hold_files(Id, Id?)
+  | hold_series(Series, Series?, Id?)
+  | hold_town
+  | release_holds
+  | delete_hold
+  | need(Id, Id)
+  | close(Id, When)
+  | retitle(Id)
+  | remove(Id)
+  | put_back(Id)
+
+type Step = act(TownName, Action) | change(TownName, Edit) | wait(Span) | reverse_rows
+
+fn Town.change(edit self, change: Edit, today: Int) {
+  match change {
+    :hold_files(first, second) => @add_hold([first, second else first], [])
+    :hold_series(first, second, file) =>
+      @add_hold([file].filter_map(id => id), [first, second else first])
+    :hold_town => @add_hold([], [])
+    :release_holds => for edit hold in @holds { hold.released = min(hold.released, today) }
+    :delete_hold => _ = @holds.pop()
+    :need(from, to) => if @files[to].is_present { @files[from].needs.push(to) }
+    :close(id, when) => @files[id].closed = when.day
+    :retitle(id) => @files[id].title = if @files[id].title == "Box" { "Crate" } else { "Box" }
+    :remove(id) => @remove(id)
+    :put_back(id) => @files[id].is_present = true
+  }
+}
+
+// A hold on a file or a series that the town lacks is a mistake, which inventory.tests covers.
+fn Town.add_hold(edit self, files: [Id], series: [Series]) {
+  if files.any(id => not @files[id].is_present) or (@name is :brook and series.has(:m)) { return }
+  @holds.push(Hold { files, series })
+}
+
+fn Town.place(self, real: Office, id: Int) -> Place {
+  Place { town: Int(@name), at: position(real.reviews[Int(@name)], id) }
+}
+
+fn Town.decide(edit self, edit real: Office, id: Int, decision: Decided, today: Int) {
+  if not @files[id].is_present { return }
+  choice: Choice = match decision {
+    :approved(_, _) => :approve
+    :kept_through(last) => if last == forever { :keep_permanently } else { :extend(as_date(last)) }
+  }
+
+  var is_accepted = true
+  real.decide(@place(real, id), choice) catch _ { is_accepted = false }
+  expect is_accepted == @accepts(id, decision, today)
+  if is_accepted { @files[id].decided.push(decision) }
+}
+
+fn Town.write_list(edit self, edit real: Office, today: Int) {
+  @unsigned = @may_go(@ids(), today).map(id => (id, @files[id].title))
+  list = real.write_list(@name.name) catch _ { none }
+  sheet = if list is some(written) {
+    io.read_text("office/lists/{@name}-{written.number}.txt")
+  } else {
+    ""
+  }
+
+  printed = sheet.lines().filter_map(line => line.cut_text(". F").1).map(rest => "{rest}")
+  expect printed.sorted() == @unsigned.map(((id, title)) => "{id} ({title})")
+}
+
+fn Town.act(edit self, edit real: Office, action: Action, today: Int) {
+  match action {
+    :approve(id) => @decide(edit real, id, :approved(today, @files[id].title), today)
+    :approve_all => for id in 0..file_count { @act(edit real, :approve(id), today) }
+    :extend(id, span) => @decide(edit real, id, :kept_through(span.after(today)), today)
+    :keep(id) => @decide(edit real, id, :kept_through(forever), today)
+    :take_back(id) => if @files[id].is_present {
+      _ = real.take_back(@place(real, id)) catch _ {}
+      if not @files[id].is_gone() { _ = @files[id].decided.pop() }
+    }
+    :write_list => @write_list(edit real, today)
     :sign_list => {
-      real.sign_list("Ashby", real.reviews[0].ledger.unsigned_list()?.number else 0) catch _ {}
-      if model.may_go(model.unsigned) == model.unsigned {
-        model.gone.append(replace(edit model.unsigned, []))
-      }
+      number = real.reviews[Int(@name)].ledger.unsigned_list()?.number else 0
+      real.sign_list(@name.name, number) catch _ {}
+      if @must_recall(today) { return }
+      for (id, title) in replace(edit @unsigned, []) { @files[id].signed_titles.push(title) }
     }
   }
 }
 
-test "the office agrees with a plain model" (rows: [Row; file_count], steps: List<Step>) {
-  var model = Model { rows, needs: [] }
-  for id, row in rows {
-    if row.needs is some(needed) { model.needs.push((id, needed)) }
-  }
-
-  model.write_tables()
-  var real = Office.open("office", day(model.year, 3, 1))
-  start: List<Step> = [:approve_all, :write_list]
-  for step in start + steps.first_items(25) + [:sign_list, :write_list] {
-    take_step(edit model, edit real, step)
-    model.write_tables()
-    real = Office.open("office", day(model.year, 3, 1))
-    review = real.reviews[0]
-    for id, verdict in review.verdicts {
-      end = model.end(id)
-      expect review.datings[id].term.first_free_day()
-        == if end < no_end { day(end, 7, 1) } else { none }
-      expect (verdict is :due) == model.is_due(id)
-        and (verdict is :signed_off) == model.gone.has(id)
+fn World.take_step(edit self, edit real: Office, step: Step) {
+  match step {
+    :act(town, action) => @towns[Int(town)].act(edit real, action, @today)
+    :change(town, change) => @towns[Int(town)].change(change, @today)
+    :reverse_rows => @is_reversed = not @is_reversed
+    :wait(span) => {
+      @today = span.after(@today)
+      real.move_to(as_date(@today))
     }
   }
+
+  // The office has to be right both as the step left it, and as it's read back from the disk.
+  if step is :change(_, _) | :reverse_rows { @write_tables() } else { @compare(real) }
+  real.reload()
+  @compare(real)
+}
+
+fn in_each_town(actions: [Action]) -> List<Step> {
+  actions.flat_map(action => TownName.all.map(town => Step.act(town, action)))
+}
+
+test "the office agrees with a plain model" (rows: [[Row; file_count]; 2], steps: List<Step>) {
+  set_time_limit(120s)
+  io.make_folders("office/schedules")
+  io.save("office/schedules/ashby.csv", ashby_periods)
+  io.save("office/schedules/brook.csv", brook_periods)
+  towns = TownName.all.map(name => Town { name, files: rows[Int(name)].map(row => File.of(row)) })
+  var world = World { towns }
+  world.write_tables()
+  var real = Office.open("office", as_date(world.today))
+  start = in_each_town([:approve_all, :write_list])
+  finish = in_each_town([:sign_list, :approve_all, :write_list])
+  for step in start + steps.first_items(25) + finish { world.take_step(edit real, step) }
 }
