@@ -49,3 +49,10 @@ test "decisions that can't be read, or have lost their town, aren't taken for no
   expect damaged.starts_with("decisions/Ashby.json: ")
   expect lost == "decisions/Brook.json: no table in schedules/ has this name"
 }
+
+test "a folder of decisions that can't be opened isn't taken for an empty one" {
+  write_sample()
+  io.save("office/decisions", "a file in its place")
+  [mistake] = ledger_mistakes() else panic("it's reported")
+  expect mistake.starts_with("decisions/: ")
+}

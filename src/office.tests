@@ -163,3 +163,14 @@ test "an extension that adds nothing is refused, even if the file has no end yet
 
   office.decide(office.place_of("EX-4"), :extend(date("2030-01-02")))
 }
+
+test "no list is written or signed for a town that has left the tables" {
+  var office = open_sample(["EX-4"])
+  io.remove("office/schedules/Brookfield.csv")
+  io.save("office/inventory.csv", helpers.file_headings)
+  io.save("office/holds.csv", helpers.hold_headings)
+  expect office.write_list("Brookfield") fails Refused { why: "Brookfield no longer has a table." }
+  expect office.sign_list("Brookfield", 1) fails Refused {
+    why: "Brookfield no longer has a table.",
+  }
+}
