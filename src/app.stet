@@ -194,7 +194,7 @@ pub fn App.decide(edit self, place: Place, choice: Choice) {
   claim if @notice is some(:done(_)) { Office.decide(place: place, choice: choice) returned _ }
 
   @dialog = none
-  @office.decide(place, choice) catch refused { return @refuse(refused.why) }
+  @office.decide(place, choice) catch refused { return @show_failure(refused) }
   @notice = :done("{@office.file(place).id} is {choice_text(choice)}.")
   _ = @recount()
   if @selected + 1 < @rows.size { @selected += 1 }
@@ -212,8 +212,14 @@ pub fn App.extend_to_typed_date(edit self, place: Place) {
 }
 
 pub fn App.take_back(edit self, place: Place) {
-  choice = @office.take_back(place) catch refused { return @refuse(refused.why) }
+  choice = @office.take_back(place) catch refused { return @show_failure(refused) }
   @notice = :done("Taken back: {@office.file(place).id} {choice_text(choice)}.")
+  _ = @recount()
+}
+
+// A change whose save failed late has still been made, so the counts may have changed.
+fn App.show_failure(edit self, refused: Refused) {
+  @refuse(refused.why)
   _ = @recount()
 }
 

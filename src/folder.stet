@@ -79,6 +79,15 @@ pub fn save_ledger(folder: Path, town: Town, ledger: Ledger) {
   io.save("{folder}/decisions/{town.name}.json", json.encode(ledger))
 }
 
+// Says whether this is the ledger that would now be loaded for the town.
+pub fn has_ledger(folder: Path, town: Town, ledger: Ledger) -> Bool {
+  saved = io.read("{folder}/decisions/{town.name}.json") catch io.Error { reason: :missing, .. } {
+    return false
+  }
+
+  saved == json.encode(ledger).bytes
+}
+
 pub fn list_name(town: Str, number: Size) -> Text { "{town}-{number}.txt" }
 
 // Skips the numbers of lists that are already there, as they would be after decisions were restored

@@ -15,7 +15,7 @@ import ./sheet
 // A file's position: which town, and which of its files.
 pub data Place { town: Size, at: Size }
 
-// Why something that the officer asked for wasn't done.
+// Why something that the officer asked for wasn't done, or can't be relied on.
 pub data Refused { why: Text }
 
 pub type Office { path: Path, pub readonly today: Date, pub readonly reviews: List<Review> }
@@ -51,11 +51,19 @@ fn Office.commit(edit self, town: Size, take ledger: Ledger) {
       }
   }
 
-  claim if fails { identical(self, old self) }
+  claim if fails and not folder.has_ledger returned true { identical(self, old self) }
 
   records = @reviews[town].town
   folder.save_ledger(@path, records.value, ledger) catch e {
-    fail Refused { why: "Not saved: {e.reason}." }
+    // A save can fail after it has replaced the file. The next list would act on that change, so
+    // the screen mustn't deny it.
+    is_made = folder.has_ledger(@path, records.value, ledger) catch _ {
+      fail Refused { why: "It may not have been saved: {e.reason}. Reload to find out." }
+    }
+
+    if not is_made { fail Refused { why: "Not saved: {e.reason}." } }
+    @reviews[town] = Review.new(records, ledger, @today)
+    fail Refused { why: "The change was made, but may not survive a power cut: {e.reason}." }
   }
 
   @reviews[town] = Review.new(records, ledger, @today)

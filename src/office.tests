@@ -174,3 +174,24 @@ test "no list is written or signed for a town that has left the tables" {
     why: "Brookfield no longer has a table.",
   }
 }
+
+test "an approval that's reported as not saved doesn't get its file listed" {
+  var office = open_sample(["EX-4"])
+  Fs.syncs_before_failure = each(0..4)
+  var is_denied = false
+  office.decide(office.place_of("LC-4"), :approve) catch e {
+    is_denied = e.why.starts_with("Not saved")
+  }
+
+  Fs.syncs_before_failure = none
+  expect office.reviews[0].verdicts[office.place_of("LC-4").at]
+    == if is_denied { :due } else { :ready }
+  expect office.listed() == if is_denied { ["ex-4"] } else { ["lc-4", "ex-4"] }
+}
+
+test "a failed save that can't be read back isn't reported as made or as not made" {
+  var office = open_sample(["EX-4"])
+  Fs.denied = ["office/decisions/Ashby.json"]
+  expect office.decide(office.place_of("LC-4"), :approve) fails Refused { why }
+    and why.starts_with("It may not have been saved")
+}

@@ -91,6 +91,16 @@ test "a decision that can't be saved isn't shown as made" {
   expect shown.contains("Not saved") and shown.contains("Due 10") and screen.app.selected == 0
 }
 
+test "after a save that fails late, the screen shows what's on the disk" {
+  var screen = open_sample()
+  _ = screen.press("a")
+  (keys, counts) = each(("a", "Due 8   Approved 2"), (up + "u", "Due 10   Approved 0"))
+  Fs.syncs_before_failure = 2
+  shown = screen.press(keys)
+  expect shown.contains("may not survive a power cut") and shown.contains(counts)
+  expect screen.press("r").contains(counts)
+}
+
 fn add_row(table_name: Str, row: Str) { io.append_lines("office/{table_name}.csv", "{row}\n") }
 
 test "a new hold takes an approved file back when the tables are reloaded" {
