@@ -140,6 +140,7 @@ fn Draft.add_file(edit self, row: FileRow) -> Size {
 
 fn Draft.positions(self, column: Str, cell: Str) -> List<Size> {
   claim if succeeds { are_links_of(cell, @by_number, result) }
+  claim if succeeds { result.is_empty() == items(cell).is_empty() }
 
   var found = Set<Size>()
   ids = items(cell)

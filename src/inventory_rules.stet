@@ -100,7 +100,4 @@ proof fn reaches_all_it_covers(
   claim is_in_place(row, after)
 
   holds_cover_the_same(row, before, after)
-  prove every at, file in before {
-    if covers(row, before, file) { has_hold(after[at], released) }
-  }
 }

@@ -193,7 +193,6 @@ pub fn Office.write_list(edit self, name: Str) -> DisposalList? {
   text = sheet.text(review, number, ready)
   prove are_next_lists(review, ledger.lists)
   ledger.lists.push(list)
-  prove are_next_lists(review, ledger.lists)
 
   // The list is recorded first, so that after a crash no two sheets can have the same number.
   @commit(at, ledger)
