@@ -8,6 +8,7 @@ The spec is silent on these. Each says what the program does until the owner dec
 3. **Can links cross towns?** No. Towns sign separately, so one town's list can't count on another's. A link to a file that the town doesn't have is refused. Use a hold in the other town.
 4. **May a file go on the last day of its period?** No, the day after. The same goes for the day that a hold is released.
 5. **Do periods wait for the end of a calendar or fiscal year?** No. They run from the trigger's own date.
+6. **Does a hold pass along a chain of cases?** No, only one step. If A is held, B names A as its case and C names B, then B is held and C isn't. To protect C, name it or B in the hold, or have B need it.
 
 ## Rules that must always hold
 1. A file under a hold is never listed for destruction.
@@ -21,8 +22,9 @@ The spec is silent on these. Each says what the program does until the owner dec
 ## Other rules
 - An approval counts only if the file was due on the day it was given, by the facts as they now stand. So a hold or an extension that ends after it sends the file back to Due. If that hold's row is deleted, or the extension is taken back, the approval counts again.
 - Only a file that's due can be approved. Any file that isn't signed off or already permanent can be extended or kept permanently.
-- An extension by years adds to the file's own last day, or runs from today if that has passed or isn't known. An extension to a date that has passed, or that adds nothing, is refused.
+- An extension by years adds to the file's own last day, or runs from today if that has passed or isn't known. An extension to a date that has passed is refused. So is one that doesn't outlast the file's periods, holds and extensions whose ends are known.
 - A decided file keeps its row until the tab is opened again. Tabs list the earliest date first.
+- If the disk reports an error after a change has reached it, the change stands, and the screen warns that it may not survive a power cut. "Not saved" means that the change wasn't made.
 - A decision that's taken back stays in decisions/, with the date.
 - A period that would end on a day that its month lacks ends on that month's last day. One that would end after 9999 never ends.
 - A file with no series, or one that isn't in its town's table, stays. That isn't a mistake that stops loading.

@@ -47,10 +47,27 @@ You keep three kinds of table, as CSV in UTF-8. sample/ has one of each. Every c
 If a table has mistakes, each is shown with its row, and nothing is loaded. The program writes `decisions/` and `lists/` beside the tables, so back those up with them.
 
 ## What's proved
-These hold for any files, holds, links and decisions, once they've been read:
-- The files that are chosen for a list have no hold in force, have run all their periods, have no missing trigger date, are approved, and aren't extended or kept permanently. Any file that needs one of them is on the list too, or was already signed for.
-- If a list passes the check before signing, all of that is still true of the files that it names.
+These hold for any input, whenever the work finishes without a panic.
+
+**Reading the tables,** from the point where they've been split into rows:
+- Every hold reaches each file that it names by number, series or town, and each file that has one of those among its cases. It ends on the day that its row gives. If a hold can't be placed, nothing is loaded.
+- A file gets the dates, cases and needs in its row, and every period that the town's table has for each of its series. A blank date stays missing, and one that isn't a date is a mistake.
+
+**Dates and lists,** for any files, holds, links and decisions:
+- The files that are chosen for a list have no hold in force, have run all their periods, have no missing trigger date, and aren't extended or kept permanently. Each was approved under its present title, after its periods, holds and extensions had ended. Any file that needs one of them is on the list too, or was already signed for.
+- A list is recorded as signed only if all of that is still true of the files that it names. Both writing and signing work from tables that have just been read again. If the check before signing finds an obstacle, that obstacle is real.
 - A file's own date is exactly the day after the last of its periods, holds and extensions ends. Its date is never earlier than that of a file that needs it, and is put off only if a file that needs it is kept at least as long.
+- Files that need each other in a ring come due once nothing else keeps them, and are chosen together once they're all approved and no other kept file needs them.
+
+**Decisions:**
+- A decision that was recorded counts, under the file's number, until it's taken back. Taking back undoes just that file's latest decision.
+- The screen confirms an approval, an extension or permanent keeping only after a save that includes it has succeeded.
+- No save drops or alters a decision, except to mark it as taken back, and none changes a signed list. The program writes only through its functions for decisions and lists.
 
 ## What's only tested
-Reading the tables, which includes finding the files that a hold covers and the rows for a series. Finding a file's decisions, and when an approval lapses. That files which need each other in a ring come due and get listed, and that a sound list passes its check. The wording of the reasons, the printed list, the screen and its keys. Saving, through crashes and power cuts. One test compares the whole path from CSV to the printed list with a plain model, and another runs a town of 100,000 files, where a decision takes about 0.1 s.
+- **Before the proofs start:** finding the tables and decisions in the folder and giving each town its own; splitting CSV into rows, and a cell at its semicolons; matching names whatever their case and spaces; and reading a period such as `7 years`.
+- **Between them:** that each row of the inventory is paired with its own file, and that a hold covers no more than it should.
+- **After they stop:** the words on the printed list, and that it has every file that was chosen; the wording of the reasons; the screen and its keys; and that what's saved reads back, through crashes, power cuts and a failing disk.
+- **Refusals:** which decisions are refused, and that good tables and fair decisions are accepted.
+
+One test compares the whole path from CSV to the printed list with a plain model. It has two towns, periods in days, months and years, every kind of hold, and files that are retitled, removed or put back. Another runs a town of 100,000 files, where a decision takes about 0.1 s.
