@@ -60,7 +60,7 @@ These hold for any input, whenever the work finishes without a panic.
 - Files that need each other in a ring come due once nothing else keeps them, and are chosen together once they're all approved and no other kept file needs them.
 
 **Decisions:**
-- A decision that was recorded counts, under the file's number, until it's taken back. Taking back undoes just that file's latest decision.
+- A decision that was recorded is always found under its file's number, until it's taken back. Taking back undoes just that file's latest decision.
 - The screen confirms an approval, an extension or permanent keeping only after a save that includes it has succeeded.
 - No save drops or alters a decision, except to mark it as taken back, and none changes a signed list. The program writes only through its functions for decisions and lists.
 
