@@ -54,3 +54,14 @@ test "a missing column or a broken row is a mistake" {
 test "a cell can't send commands to the terminal" {
   expect read(headings + "A,\x1b[2J,permanent,").0.rules_for("A")[0].title == "\u{fffd}[2J"
 }
+
+test "a period for two series at once is a mistake, and isn't dropped" {
+  expect read(headings + "P,Permits,1 year,closed\nP; C,Grants,30 years,closed").1
+    == ["Ashby.csv, row 3: series has a semicolon, so give each series a row of its own"]
+}
+
+test "a period whose series only looks like another row's is a mistake, and isn't dropped" {
+  [mistake] = read(headings + "GS 1,Permits,1 year,closed\nGS\u{a0}1,Permits,30 years,closed").1
+    else panic("it has one mistake")
+  expect mistake.starts_with("Ashby.csv, row 3: GS\u{a0}1 looks like an earlier row's series")
+}
