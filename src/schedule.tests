@@ -65,3 +65,54 @@ test "a period whose series only looks like another row's is a mistake, and isn'
     else panic("it has one mistake")
   expect mistake.starts_with("Ashby.csv, row 3: GS\u{a0}1 looks like an earlier row's series")
 }
+
+// Ways to write the series "GS B-1" that the officer would take for the same.
+table Before | text: Str {
+  nothing    | ""
+  space      | " "
+  zero_width | "\u{200b}"
+  direction  | "\u{200e}"
+  order_mark | "\u{feff}"
+  control    | "\x01"
+  semicolon  | ";"
+  another    | "X; "
+}
+
+table Gap  | text: Str {
+  space    | " "
+  several  | " \t "
+  no_break | "\u{a0}"
+  thin     | "\u{2009}"
+  line     | "\n"
+}
+
+table Dash  | text: Str {
+  hyphen    | "-"
+  no_break  | "\u{2011}"
+  en_dash   | "\u{2013}"
+  minus     | "\u{2212}"
+  with_soft | "-\u{ad}"
+}
+
+test "a period reaches the series that it appears to name, or a mistake is shown" (
+  before: Before,
+  gap: Gap,
+  dash: Dash,
+  is_first: Bool,
+) {
+  var rows: List<Text> = [
+    "GS B-1,,1 year,closed",
+    "\"{before.text}gs{gap.text}B{dash.text}1\",,permanent,",
+  ]
+  if is_first { rows.reverse() }
+  (schedule, mistakes) = read(headings + rows.join("\n"))
+  is_plain = before is :nothing | :space and gap is :space | :several | :line and dash is :hyphen
+  expect periods(schedule, "GS B-1").has(:permanent) == is_plain
+  expect mistakes.is_empty() == is_plain
+}
+
+test "series that a person can tell apart are kept apart" {
+  names = ["B-1", "B1", "B 1", "B.1", "B-I", "B-l", "1 11", "11 1", "C\u{a0}1", "C\u{2013}1"]
+  (schedule, mistakes) = read(headings + names.map(name => "{name},,permanent,\n").join(""))
+  expect mistakes.is_empty() and names.all(name => periods(schedule, name) == [:permanent])
+}
