@@ -30,6 +30,7 @@ The spec is silent on these. Each says what the program does until the owner dec
 - A file with no series, or one that isn't in its town's table, stays. That isn't a mistake that stops loading.
 - Mistakes that stop loading include a missing holds.csv, a repeated file number, a file that closed before it opened, and a link or a hold that names an unknown file, series or town. So before a destroyed file's row is removed, remove the links and holds that name it.
 - Towns, file numbers, series and headings are compared without regard to case or spare spaces.
+- In a town's table, a series with a semicolon is a mistake. So are two series that differ only in their kind of space or dash, or in a hidden character.
 - Decisions follow a file's number, and have no effect once that leaves the inventory. Approvals and signatures also need the same title, so a retitled file has to be decided again.
 - To rename a town, rename its file in decisions/ too. Decisions that have no town stop loading.
 - A town has at most one unsigned list. Replacing it removes its file from lists/ and uses a new number. If it goes out of date, its file stays as written, and every tab says to recall it.

@@ -29,7 +29,7 @@ Ashby      IN-77       Foundation check, 12 Elm St   2019-04-03 Due
 The arrows change the tab and the row. Enter shows all of a file's reasons, `/` finds files, `t` shows one town, `r` reloads the tables, `?` lists the keys and `q` quits.
 
 ## The folder
-You keep three kinds of table, as CSV in UTF-8. sample/ has one of each. Every column below has to be there, in any order, and others are ignored. Dates are like 2019-06-30, and semicolons separate several values in a cell.
+You keep three kinds of table, as CSV in UTF-8. sample/ has one of each. Every column below has to be there, in any order, and others are ignored. Dates are like 2019-06-30, and in the inventory and the holds, semicolons separate several values in a cell.
 
 | Table | Column | What it has |
 |-|-|-|

@@ -27,6 +27,19 @@ pub fn tidy(cell: Str) -> Text {
 
 pub fn key(cell: Str) -> Text { unicode.name_key(tidy(cell)) }
 
+// Like `key`, but also the same for names that a spreadsheet shows alike. Saved decisions are filed
+// by key, so this can't take its place.
+pub fn appearance(cell: Str) -> Text {
+  var shown = ""
+  for char in tidy(cell).chars {
+    if unicode.is_default_ignorable(char) or char == '\u{fffd}' { continue }
+    is_dash = unicode.category(char) is :dash_punctuation or char == '\u{2212}'
+    shown.push_char(if is_dash { '-' } else { char })
+  }
+
+  unicode.name_key(unicode.words(shown).join(" "))
+}
+
 // Splits a cell such as "P-1; P-2".
 pub fn items(cell: Str) -> List<Text> {
   cell.split(';').map(item => tidy(item)).filter(item => not item.is_empty())

@@ -26,7 +26,7 @@ pub fn Schedule.read(source: Source, edit mistakes: Mistakes) -> Schedule {
       }
   }
 
-  var by_series = Map<Text, List<Frozen<Rule>>>()
+  var by_series = Map<Text, List<Frozen<Rule>>>(), by_appearance = Map<Text, Text>()
   rows = cells.read_rows<Row>(source, edit mistakes)
   for done, (number, row) in rows {
     invariant if mistakes.lines.is_empty() {
@@ -38,7 +38,14 @@ pub fn Schedule.read(source: Source, edit mistakes: Mistakes) -> Schedule {
       continue
     }
 
-    by_series.get_or_insert(key(rule.series), []).push(Frozen.of(rule))
+    // Otherwise the files of one spelling would go without the periods of the other.
+    series = key(rule.series)
+    if by_appearance.get_or_insert(cells.appearance(series), series) != series {
+      why = "{rule.series} looks like an earlier row's series, but has another kind of space or dash, or a hidden character"
+      mistakes.add_at(source, number, why)
+    }
+
+    by_series.get_or_insert(series, []).push(Frozen.of(rule))
   }
 
   Schedule { by_series }
@@ -61,6 +68,10 @@ pub fn Schedule.rules_for(self, series: Str) -> List<Frozen<Rule>> {
 fn read_rule(row: Row) -> Rule {
   series = tidy(row.series)
   if series.is_empty() { fail BadRow { why: "series is blank" } }
+  if series.has(';') {
+    fail BadRow { why: "series has a semicolon, so give each series a row of its own" }
+  }
+
   Rule { series, title: tidy(row.title), period: read_period(key(row.keep), key(row.after)) }
 }
 
