@@ -200,3 +200,25 @@ test "no keys, on a screen of any size, list a file that has to stay" (
     }
   }
 }
+
+fn with_ex_4_signed() -> Screen {
+  var screen = open_sample()
+  expect screen.press("a" + to_lists + "wsy" + left).contains("Signed off for destruction")
+  screen
+}
+
+test "a hold that comes after the signature says to keep the file" {
+  var screen = with_ex_4_signed()
+  add_row("holds", "Ashby,EX-4,,New appeal,")
+  shown = screen.press("r")
+  expect shown.contains("Signed, keep it") and shown.contains("Don't destroy it.")
+  expect not shown.contains("Signed off for destruction")
+}
+
+test "a new file with the number and title of a destroyed one isn't cleared by its signature" {
+  var screen = with_ex_4_signed()
+  before = io.read_text("office/inventory.csv")
+  io.save("office/inventory.csv", before.replace("2012-02-01,2012-02-01,,LC-4", "2027-03-01,,,"))
+  shown = screen.press("r")
+  expect shown.contains("Signed, keep it") and shown.contains("give it a new title")
+}
