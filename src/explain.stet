@@ -1,8 +1,8 @@
 // Puts the chain of dates behind a file into words.
 import time { Date }
-import ./decisions { Decision, Entry }
-import ./records { File, Rule, term_from }
-import ./review { Review }
+import ./decisions { Decision, Entry, is_signed_off }
+import ./records { File, Rule, all_periods_have_run, term_from }
+import ./review { Review, is_free }
 import ./terms { Term }
 
 // One reason to keep a file. `depth` is above 0 for a reason that belongs to a file that needs it.
@@ -119,7 +119,26 @@ pub table Status | label: Str {
   running        | "Not yet due"
 }
 
+// Its periods had run when its town signed, nothing of its own keeps it today, and the town has
+// also signed for every file that needs it.
+spec fn is_cleared(review: Review, at: Int) -> Bool {
+  (town, ledger) = (review.town.value, review.ledger)
+  file = town.files[at]
+  is_free(town, ledger, file, review.today)
+    and (any list in ledger.lists {
+      list.state is :signed(on)
+        and list.files.has(Entry.of(file))
+        and all_periods_have_run(town, file, on)
+    })
+    and every other in town.files {
+      if other.needs.has(at) { is_signed_off(ledger, other) }
+    }
+}
+
 pub fn status(review: Review, at: Size) -> Status {
+  // This status tells the officer that she may destroy the file.
+  claim if result is :signed_off { is_cleared(review, at) }
+
   match review.verdicts[at] {
     :signed_off => :signed_off
     :due => :due
