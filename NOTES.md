@@ -35,4 +35,5 @@ The spec is silent on these. Each says what the program does until the owner dec
 - To rename a town, rename its file in decisions/ too. Decisions that have no town stop loading.
 - A town has at most one unsigned list. Replacing it removes its file from lists/ and uses a new number. If it goes out of date, its file stays as written, and every tab says to recall it.
 - A list is signed whole, and that can't be undone. Signing changes no file's date, so a signed-off file that's still in the inventory goes on counting toward the dates of those that it needs.
+- A signed-off file reads "Signed, keep it" while a hold, a period, a decision or another file keeps it, and also if its periods hadn't run on the day of the signature. The program doesn't know whether it has been destroyed yet.
 - Only one copy of the program can have a folder open. Today is the computer's local date.

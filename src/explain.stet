@@ -107,6 +107,7 @@ pub fn reasons(review: Review, at: Size) -> List<Reason> {
 
 pub table Status | label: Str {
   signed_off     | "Signed off"
+  signed_kept    | "Signed, keep it"
   due            | "Due"
   ready          | "Approved"
   waiting        | "Approved, waits"
@@ -117,6 +118,40 @@ pub table Status | label: Str {
   needed         | "Needed"
   extended       | "Extended"
   running        | "Not yet due"
+}
+
+data Signing { on: Date, list: Size }
+
+fn Signing.of(review: Review, at: Size) -> Signing {
+  claim any list in review.ledger.lists {
+    list.state == :signed(result.on) and list.files.has(Entry.of(review.town.files[at]))
+  }
+
+  entry = Entry.of(review.town.files[at])
+  for list in review.ledger.lists {
+    if list.state is :signed(on) and list.files.has(entry) {
+      return Signing { on, list: list.number }
+    }
+  }
+
+  panic("a file that's signed off is on a signed list")
+}
+
+// Its dates or its table have changed since, or it's another file with the same number and title.
+fn Signing.was_too_soon(self, review: Review, at: Size) -> Bool {
+  not review.town.scheduled_term(at).is_over(@on)
+}
+
+// A file may still exist after its town has signed, so whatever keeps it now has to show.
+fn is_kept_after_signing(review: Review, at: Size) -> Bool {
+  claim result or is_cleared(review, at)
+
+  for other, file in review.town.files {
+    if file.needs.has(at) and review.verdicts[other] is not :signed_off { return true }
+  }
+
+  not review.datings[at].term.is_over(review.today)
+    or Signing.of(review, at).was_too_soon(review, at)
 }
 
 // Its periods had run when its town signed, nothing of its own keeps it today, and the town has
@@ -140,7 +175,7 @@ pub fn status(review: Review, at: Size) -> Status {
   claim if result is :signed_off { is_cleared(review, at) }
 
   match review.verdicts[at] {
-    :signed_off => :signed_off
+    :signed_off => if is_kept_after_signing(review, at) { :signed_kept } else { :signed_off }
     :due => :due
     :ready => :ready
     :waits_for(_) => :waiting
@@ -163,14 +198,14 @@ fn why_it_stays(review: Review, at: Size) -> Status {
 }
 
 fn signing_text(review: Review, at: Size) -> Text {
-  entry = Entry.of(review.town.files[at])
-  for list in review.ledger.lists {
-    if list.state is :signed(on) and list.files.has(entry) {
-      return "Signed off for destruction on {on}, in {review.town.name}'s list {list.number}."
-    }
+  signing = Signing.of(review, at)
+  when = "on {signing.on}, in {review.town.name}'s list {signing.list}"
+  if status(review, at) is :signed_off { return "Signed off for destruction {when}." }
+  if signing.was_too_soon(review, at) {
+    "Don't destroy it. It was signed for {when}, but by these dates it wasn't due then. If it's a new file with an old number, give it a new title."
+  } else {
+    "Don't destroy it. It was signed for {when}, but it has to be kept now."
   }
-
-  panic("a file that's signed off is on a signed list")
 }
 
 // Says in a sentence what happens to the file next.

@@ -1,4 +1,4 @@
-import ./decisions { Ledger }
+import ./decisions { DisposalList, Ledger }
 import ./helpers { ashby, date }
 
 const today = date("2027-01-07")
@@ -80,4 +80,21 @@ test "an approval that can't be acted on says why" {
   expect outlook(review, 0).ends_with("Its facts changed after it was approved, so decide again.")
   expect outlook(review, 1) == "Approved, but it can't be listed before A, which needs it."
   expect status(review, 1) == :waiting
+}
+
+test "a signed file is to be kept while it's held or needed, and not once that has ended" {
+  signed = "Ashby,A,,C,,2001-01-01,,,\n"
+  (other, hold, expected) = each(
+    ("", "", Status.signed_off),
+    ("", "Ashby,,,Audit,2027-01-07", Status.signed_kept),
+    ("", "Ashby,,,Audit,2027-01-06", Status.signed_off),
+    ("Ashby,B,,C,,2001-01-01,,,A", "", Status.signed_kept),
+    ("Ashby,C,,C,,2001-01-01,,,A", "", Status.signed_off),
+    ("Ashby,C,,C,,2001-01-01,,,A", "Ashby,C,,Audit,", Status.signed_kept),
+  )
+
+  files = ["a", "c"].map(key => Entry { key, title: "" })
+  on = date("2020-01-01")
+  ledger = Ledger { lists: [DisposalList { number: 1, written: on, files, state: :signed(on) }] }
+  expect status(Review.new(ashby(signed + other, hold), ledger, today), 0) == expected
 }

@@ -46,7 +46,7 @@ const key_guide: [(Str, Str)] = [
 table color_of(status: Status) -> tui.Color {
   :due or :running or :signed_off    => :usual
   :ready or :waiting                 => :green
-  :held                              => :red
+  :held or :signed_kept              => :red
   :undated or :unscheduled           => :yellow
   :permanent or :needed or :extended => :cyan
 }

@@ -220,5 +220,5 @@ test "a new file with the number and title of a destroyed one isn't cleared by i
   before = io.read_text("office/inventory.csv")
   io.save("office/inventory.csv", before.replace("2012-02-01,2012-02-01,,LC-4", "2027-03-01,,,"))
   shown = screen.press("r")
-  expect shown.contains("Signed, keep it") and shown.contains("give it a new title")
+  expect shown.contains("Signed, keep it") and shown.contains("a new file with an old number")
 }

@@ -37,6 +37,7 @@ timed("explain", lambda: program.press("\r", "escape close"))
 timed("scroll", lambda: program.press("\x1b[F", f"F-{HELD}: Hold, not released: Audit"))
 timed("write", lambda: program.press("\r\x1b[C\x1b[Cw", "Wrote lists/Ashby-1.txt"))
 timed("sign", lambda: program.press("sy", "may now be destroyed"))
+timed("signed", lambda: program.press("/\r\x1b[C", "Signed off for destruction"))
 program.quit()
 
 with open("office/lists/Ashby-1.txt") as file:
