@@ -195,3 +195,13 @@ test "a failed save that can't be read back isn't reported as made or as not mad
   expect office.decide(office.place_of("LC-4"), :approve) fails Refused { why }
     and why.starts_with("It may not have been saved")
 }
+
+test "a sheet cancels the list that the town has, even if the one between was never sent" {
+  var office = open_sample(["AP-2016", "EX-4"])
+  _ = office.listed()
+  hold("EX-4")
+  _ = office.listed()
+  _ = office.listed()
+  expect io.read_text("office/lists/Ashby-3.txt")
+    .contains("This replaces lists 1, 2, which must not be acted on.")
+}
