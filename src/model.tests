@@ -123,6 +123,8 @@ type Town {
   files: List<File>,
   holds: List<Hold> = [],
   unsigned: List<(Int, Text)> = [],  // The number and title of each file on the list that's out.
+  // The numbers of the lists that the town may have, and hasn't signed.
+  unanswered: List<Int> = [],
 }
 
 fn Town.ids(self) -> List<Int> {
@@ -380,6 +382,11 @@ fn Town.write_list(edit self, edit real: Office, today: Int) {
 
   printed = sheet.lines().filter_map(line => line.cut_text(". F").1).map(rest => "{rest}")
   expect printed.sorted() == @unsigned.map(((id, title)) => "{id} ({title})")
+
+  written = list else return
+  replaced = sheet.cut_text("This replaces").1?.cut_text("which").0 else ""
+  expect replaced.words().filter_map(word => word.trim_suffix(",").to_int()) == @unanswered
+  @unanswered.push(written.number)
 }
 
 fn Town.act(edit self, edit real: Office, action: Action, today: Int) {
@@ -396,7 +403,8 @@ fn Town.act(edit self, edit real: Office, action: Action, today: Int) {
     :sign_list => {
       number = real.reviews[Int(@name)].ledger.unsigned_list()?.number else 0
       real.sign_list(@name.name, number) catch _ {}
-      if @must_recall(today) { return }
+      if @must_recall(today) or @unsigned.is_empty() { return }
+      @unanswered.clear()
       for (id, title) in replace(edit @unsigned, []) { @files[id].signed_titles.push(title) }
     }
   }
@@ -433,6 +441,6 @@ test "the office agrees with a plain model" (rows: [[Row; file_count]; 2], steps
   world.write_tables()
   var real = Office.open("office", as_date(world.today))
   start = in_each_town([:approve_all, :write_list])
-  finish = in_each_town([:sign_list, :approve_all, :write_list])
+  finish = in_each_town([:sign_list, :approve_all, :write_list, :write_list, :write_list])
   for step in start + steps.first_items(25) + finish { world.take_step(edit real, step) }
 }
