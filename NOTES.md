@@ -33,7 +33,7 @@ The spec is silent on these. Each says what the program does until the owner dec
 - In a town's table, a series with a semicolon is a mistake. So are two series that differ only in their kind of space or dash, or in a hidden character.
 - Decisions follow a file's number, and have no effect once that leaves the inventory. Approvals and signatures also need the same title, so a retitled file has to be decided again.
 - To rename a town, rename its file in decisions/ too. Decisions that have no town stop loading.
-- A town has at most one unsigned list. Replacing it removes its file from lists/ and uses a new number. If it goes out of date, its file stays as written, and every tab says to recall it.
+- A town has at most one unsigned list. Replacing it removes its file from lists/ and uses a new number, and the new sheet cancels every list since the town last signed. If it goes out of date, its file stays as written, and every tab says to recall it.
 - A list is signed whole, and that can't be undone. Signing changes no file's date, so a signed-off file that's still in the inventory goes on counting toward the dates of those that it needs.
 - A signed-off file reads "Signed, keep it" while a hold, a period, a decision or another file keeps it, and also if its periods hadn't run on the day of the signature. The program doesn't know whether it has been destroyed yet.
 - Only one copy of the program can have a folder open. Today is the computer's local date.

@@ -1,6 +1,7 @@
 // The list that a town receives to sign, as plain text to print.
 import unicode
 import unicode/wrapping
+import ./decisions { DisposalList }
 import ./disposal { is_safe }
 import ./explain
 import ./review { Review }
@@ -34,16 +35,32 @@ fn add_file(edit page: Text, review: Review, at: Size, line_number: Int) {
   page.add("\n")
 }
 
+// Not every sheet gets sent, so the town may have any of the lists since it last signed.
+fn add_replaced(edit page: Text, lists: [DisposalList]) {
+  first = if lists.find_last_where(list => list.state is :signed(_)) is some(at) {
+    at + 1
+  } else {
+    0
+  }
+
+  numbers = lists[first..].map(list => "{list.number}")
+  if numbers.is_empty() { return }
+  noun = if numbers.size == 1 { "list" } else { "lists" }
+  add_wrapped(
+    edit page,
+    "",
+    "This replaces {noun} {numbers.join(", ")}, which must not be acted on.",
+  )
+  page.add("\n")
+}
+
 pub fn text(review: Review, number: Size, listed: [Size]) -> Text {
   proved require is_safe(review, listed)
   claim before add_file(_, _, at, _) { listed.has(at) }
 
   town = review.town.name
   var page = "RECORDS DESTRUCTION LIST {number}\n\nTown:      {town}\nPrepared:  {review.today}\n\n"
-  if review.ledger.lists.last() is some(last) and last.state is not :signed(_) {
-    page.add("This replaces list {last.number}, which must not be acted on.\n\n")
-  }
-
+  add_replaced(edit page, review.ledger.lists)
   for done, at in listed { add_file(edit page, review, at, done + 1) }
 
   page.add("List {number} ends here, with {listed.size.with_noun("file", "files")}.\n\n")
