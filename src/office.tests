@@ -205,3 +205,18 @@ test "a sheet cancels the list that the town has, even if the one between was ne
   expect io.read_text("office/lists/Ashby-3.txt")
     .contains("This replaces lists 1, 2, which must not be acted on.")
 }
+
+test "a decision doesn't overwrite decisions that were restored while the program was open" {
+  var office = open_sample([])
+  office.decide(office.place_of("EX-4"), :keep_permanently)
+  io.rename("office/decisions/Ashby.json", "backup.json")
+  office.reload()
+  io.copy_file("backup.json", "office/decisions/Ashby.json")
+  expect office.decide(office.place_of("LC-4"), :approve) fails Refused {
+    why: "Not saved: decisions/Ashby.json has changed since it was loaded. Reload first.",
+  }
+
+  office.reload()
+  expect office.reviews[0].verdicts[office.place_of("EX-4").at] is :stays
+  office.decide(office.place_of("LC-4"), :approve)
+}
