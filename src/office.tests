@@ -220,3 +220,44 @@ test "a decision doesn't overwrite decisions that were restored while the progra
   expect office.reviews[0].verdicts[office.place_of("EX-4").at] is :stays
   office.decide(office.place_of("LC-4"), :approve)
 }
+
+type Work = approve | keep | take_back | write_list | sign_list | reload
+type DueFile = Int where 0 <= it < 3
+
+fn Office.attempt(edit self, work: Work, file: DueFile) {
+  place = @place_of(["EX-4", "LC-4", "AP-2016"][file])
+  match work {
+    :approve => @decide(place, :approve)
+    :keep => @decide(place, :keep_permanently)
+    :take_back => _ = @take_back(place)
+    :write_list => _ = @listed()
+    :sign_list => @sign_list("Ashby", @reviews[0].ledger.lists.last()?.number else 0)
+    :reload => @reload()
+  }
+}
+
+fn saved_ledger() -> Ledger { Office.open("office", date("2027-03-01")).reviews[0].ledger }
+
+test "two computers that share the folder can't undo each other's saves" (
+  steps: List<(Bool, Work, DueFile)>,
+) {
+  first = open_sample(["EX-4"])
+  var offices = [first, first], before = saved_ledger()
+  for (is_second, work, file) in steps.first_items(12) {
+    offices[if is_second { 1 } else { 0 }].attempt(work, file) catch _ {}
+    after = saved_ledger()
+    for key, history in before.decisions {
+      for at, was in history {
+        expect after.decisions.get(key)?.get(at) is some(now)
+          and Decision { ..now, taken_back: was.taken_back } == was
+          and (was.taken_back is none or now == was)
+      }
+    }
+
+    for at, was in before.lists {
+      expect after.lists.get(at) is some(now) and (was.state is :unsigned or now == was)
+    }
+
+    before = after
+  }
+}
