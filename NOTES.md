@@ -25,6 +25,7 @@ The spec is silent on these. Each says what the program does until the owner dec
 - An extension by years adds to the file's own last day, or runs from today if that has passed or isn't known. An extension to a date that has passed is refused. So is one that doesn't outlast the file's periods, holds and extensions whose ends are known.
 - A decided file keeps its row until the tab is opened again. Tabs list the earliest date first.
 - If the disk reports an error after a change has reached it, the change stands, and the screen warns that it may not survive a power cut. "Not saved" means that the change wasn't made.
+- Nothing is saved over a town's decisions if their file has changed since it was loaded, or can't be read. Reload first.
 - A decision that's taken back stays in decisions/, with the date.
 - A period that would end on a day that its month lacks ends on that month's last day. One that would end after 9999 never ends.
 - A file with no series, or one that isn't in its town's table, stays. That isn't a mistake that stops loading.

@@ -74,18 +74,29 @@ pub fn load_ledgers(folder: Path, towns: [Town]) -> List<Ledger> {
   ledgers
 }
 
+fn ledger_path(folder: Path, town: Town) -> Path { "{folder}/decisions/{town.name}.json" }
+
 pub fn save_ledger(folder: Path, town: Town, ledger: Ledger) {
   io.make_folders("{folder}/decisions")
-  io.save("{folder}/decisions/{town.name}.json", json.encode(ledger))
+  io.save(ledger_path(folder, town), json.encode(ledger))
 }
 
 // Says whether this is the ledger that would now be loaded for the town.
 pub fn has_ledger(folder: Path, town: Town, ledger: Ledger) -> Bool {
-  saved = io.read("{folder}/decisions/{town.name}.json") catch io.Error { reason: :missing, .. } {
+  saved = io.read(ledger_path(folder, town)) catch io.Error { reason: :missing, .. } {
     return false
   }
 
   saved == json.encode(ledger).bytes
+}
+
+// Says whether the town's file holds anything but this ledger. A file that's missing holds nothing.
+pub fn has_other_ledger(folder: Path, town: Town, ledger: Ledger) -> Bool {
+  saved = io.read(ledger_path(folder, town)) catch io.Error { reason: :missing, .. } {
+    return false
+  }
+
+  (json.decode_saved<Ledger>(saved) catch _ { return true }) != ledger
 }
 
 pub fn list_name(town: Str, number: Size) -> Text { "{town}-{number}.txt" }

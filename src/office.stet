@@ -53,7 +53,24 @@ fn Office.commit(edit self, town: Size, take ledger: Ledger) {
 
   claim if fails and not folder.has_ledger returned true { identical(self, old self) }
 
+  // `may_follow` is about the ledger in memory, so the one on the disk has to be the same.
+  claim before folder.save_ledger(_, records, _) {
+    any folder.has_other_ledger(_, checked, loaded) returned false {
+      checked.name == records.name and identical(loaded, (old self).reviews[town].ledger)
+    }
+  }
+
   records = @reviews[town].town
+  is_stale = folder.has_other_ledger(@path, records.value, @reviews[town].ledger) catch e {
+    fail Refused { why: "Not saved: {e.reason}." }
+  }
+
+  if is_stale {
+    fail Refused {
+      why: "Not saved: decisions/{records.name}.json has changed since it was loaded. Reload first.",
+    }
+  }
+
   folder.save_ledger(@path, records.value, ledger) catch e {
     // A save can fail after it has replaced the file. The next list would act on that change, so
     // the screen mustn't deny it.

@@ -191,7 +191,7 @@ test "an approval that's reported as not saved doesn't get its file listed" {
 
 test "a failed save that can't be read back isn't reported as made or as not made" {
   var office = open_sample(["EX-4"])
-  Fs.denied = ["office/decisions/Ashby.json"]
+  Disk.power_loss_after = 2
   expect office.decide(office.place_of("LC-4"), :approve) fails Refused { why }
     and why.starts_with("It may not have been saved")
 }
@@ -219,6 +219,26 @@ test "a decision doesn't overwrite decisions that were restored while the progra
   office.reload()
   expect office.reviews[0].verdicts[office.place_of("EX-4").at] is :stays
   office.decide(office.place_of("LC-4"), :approve)
+}
+
+test "decisions that can't be read aren't written over" {
+  var office = open_sample(["EX-4"])
+  if each(false, true) {
+    Fs.denied = ["office/decisions/Ashby.json"]
+  } else {
+    io.save("office/decisions/Ashby.json", `{"newer":1}`)
+  }
+
+  expect office.decide(office.place_of("LC-4"), :approve) fails Refused { why }
+    and why.starts_with("Not saved")
+}
+
+test "decisions whose file has gone are saved again with the next one" {
+  var office = open_sample(["EX-4"])
+  io.remove_tree("office/decisions")
+  office.decide(office.place_of("LC-4"), :approve)
+  office.reload()
+  expect office.listed() == ["lc-4", "ex-4"]
 }
 
 type Work = approve | keep | take_back | write_list | sign_list | reload
