@@ -281,3 +281,10 @@ test "two computers that share the folder can't undo each other's saves" (
     before = after
   }
 }
+
+test "a list that's recorded without its sheet isn't reported as made" {
+  var office = open_sample(["EX-4"])
+  Fs.syncs_before_failure = 2
+  expect office.listed() fails Refused { why } and why.contains("Write it again")
+  expect office.reviews[0].ledger.lists.size == 1 and not io.exists("office/lists/Ashby-1.txt")
+}
