@@ -288,3 +288,17 @@ test "a list that's recorded without its sheet isn't reported as made" {
   expect office.listed() fails Refused { why } and why.contains("Write it again")
   expect office.reviews[0].ledger.lists.size == 1 and not io.exists("office/lists/Ashby-1.txt")
 }
+
+test "wherever the disk fails, a list is left with its sheet or I'm told to write it again" {
+  var office = open_sample(["EX-4"])
+  if each(false, true) { _ = office.listed() }
+  if each(false, true) { _ = office.take_back(office.place_of("EX-4")) }
+  Fs.failing_changes = [each(0..20)]
+  var why = ""
+  _ = office.listed() catch Refused(refused) { why = refused.why }
+  Fs.failing_changes = []
+
+  if saved_ledger().unsigned_list() is some(list) {
+    expect io.exists("office/lists/Ashby-{list.number}.txt") or why.contains("Write it again")
+  }
+}
