@@ -163,6 +163,11 @@ fn list_failure(error: io.Error) -> Refused {
   Refused { why: "The list wasn't written: {error.reason}. Write it again once that's mended." }
 }
 
+// While a list is being recorded, the old sheet has gone and the new one isn't written yet.
+fn record_failure(refused: Refused) -> Refused {
+  Refused { why: "There's no sheet to send. {refused.why} Write it again once that's mended." }
+}
+
 fn new_list(review: Review, ready: [Size], number: Size) -> DisposalList {
   proved require ready == disposal.ready_files(review)
   claim is_new_list(review, result)
@@ -200,7 +205,7 @@ pub fn Office.write_list(edit self, name: Str) -> DisposalList? {
   }
 
   if ready.is_empty() {
-    @commit(at, ledger)
+    @commit(at, ledger) catch e { fail record_failure(e) }
     return none
   }
 
@@ -212,7 +217,7 @@ pub fn Office.write_list(edit self, name: Str) -> DisposalList? {
   ledger.lists.push(list)
 
   // The list is recorded first, so that after a crash no two sheets can have the same number.
-  @commit(at, ledger)
+  @commit(at, ledger) catch e { fail record_failure(e) }
   folder.save_list(@path, town.value, number, text) catch e { fail list_failure(e) }
   list
 }
