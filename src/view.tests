@@ -222,3 +222,10 @@ test "a new file with the number and title of a destroyed one isn't cleared by i
   shown = screen.press("r")
   expect shown.contains("Signed, keep it") and shown.contains("a new file with an old number")
 }
+
+test "a file that comes due overnight joins the queue" {
+  var screen = open_sample()
+  _ = screen.press("/K-\r")
+  screen.app.set_date(date("2030-05-01"))
+  expect screen.press("").contains("Due 2 ") and screen.ids() == "K-12 K-20"
+}
