@@ -229,3 +229,17 @@ test "a file that comes due overnight joins the queue" {
   screen.app.set_date(date("2030-05-01"))
   expect screen.press("").contains("Due 2 ") and screen.ids() == "K-12 K-20"
 }
+
+test "whatever the date becomes, a tab has all its files, and no row moves" {
+  tab = each(Tab.all)
+  var screen = open_sample()
+  _ = screen.press("aa")
+  screen.app.open_tab(tab)
+  _ = screen.press(down)
+  (before, selected) = (screen.app.rows, screen.app.current())
+  screen.app.set_date(date(each("2015-01-01", "2022-01-01", "2027-03-02", "2040-01-01")))
+  var reopened = copy screen.app
+  reopened.open_tab(tab)
+  expect screen.app.rows == before + reopened.rows.filter(place => not before.has(place))
+  expect selected is none or screen.app.current() == selected
+}
