@@ -23,7 +23,7 @@ The spec is silent on these. Each says what the program does until the owner dec
 - An approval counts only if the file was due on the day it was given, by the facts as they now stand. So a hold or an extension that ends after it sends the file back to Due. If that hold's row is deleted, or the extension is taken back, the approval counts again.
 - Only a file that's due can be approved. Any file that isn't signed off or already permanent can be extended or kept permanently.
 - An extension by years adds to the file's own last day, or runs from today if that has passed or isn't known. An extension to a date that has passed is refused. So is one that doesn't outlast the file's periods, holds and extensions whose ends are known.
-- A decided file keeps its row until the tab is opened again. Tabs list the earliest date first.
+- A decided file keeps its row until the tab is opened again. Tabs list the earliest date first, and a file that comes due while the program is open is added at the end.
 - If the disk reports an error after a change has reached it, the change stands, and the screen warns that it may not survive a power cut. "Not saved" means that the change wasn't made.
 - Nothing is saved over a town's decisions if their file has changed since it was loaded, or can't be read. Reload first.
 - A decision that's taken back stays in decisions/, with the date.

@@ -111,11 +111,17 @@ fn App.recount(edit self) -> List<Place> {
   places
 }
 
+// Gives a row to each file of the open tab that has none, the earliest date first.
+fn App.add_missing_rows(edit self) {
+  shown = Set.of(@rows)
+  var added = @recount().filter(place => not shown.has(place))
+  added.sort_by_int(place => @office.reviews[place.town].datings[place.at].term.rank())
+  @rows.append(added)
+}
+
 pub fn App.open_tab(edit self, tab: Tab) {
-  @tab = tab
-  var rows = @recount()
-  rows.sort_by_int(place => @office.reviews[place.town].datings[place.at].term.rank())
-  (@rows, @selected) = (rows, 0)
+  (@tab, @rows, @selected) = (tab, [], 0)
+  @add_missing_rows()
 }
 
 // Runs work that reads the folder again, and shows the message that it returns, or else its
@@ -177,7 +183,7 @@ pub fn App.sign_list(edit self, town: Size, number: Size) {
 pub fn App.set_date(edit self, today: Date) {
   if today == @office.today { return }
   @office.move_to(today)
-  _ = @recount()
+  @add_missing_rows()
 }
 
 fn choice_text(choice: Choice) -> Text {
