@@ -26,6 +26,7 @@ claim never uses files except [
 
 claim never uses folder.save_ledger except [Office.commit]
 claim never uses folder.save_list except [Office.write_list]
+claim never uses folder.remove_list except [Office.write_list]
 
 // Reviews the files that have come due. FOLDER has inventory.csv, holds.csv and a table for each
 // town in schedules/.

@@ -192,6 +192,23 @@ pub fn Office.write_list(edit self, name: Str) -> DisposalList? {
     Office.commit returned _ and last sheet.text returned text
   }
 
+  // The only sheet that's removed is that of the town's unsigned list.
+  claim before folder.remove_list(_, records, removed) {
+    last Office.open returned fresh and any each in fresh.reviews {
+      each.town.name == records.name
+        and each.ledger.lists.last() is some(list)
+        and list.state is :unsigned
+        and list.number == removed
+    }
+  }
+
+  // Only `sign_list` records a signature.
+  claim before Office.commit(office, changed, saved) {
+    changed < office.reviews.size and every list in saved.lists {
+      if list.state is :signed(_) { office.reviews[changed].ledger.lists.has(list) }
+    }
+  }
+
   at = @reload_town(name)
   review = @reviews[at]
   town = review.town

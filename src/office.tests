@@ -302,3 +302,13 @@ test "wherever the disk fails, a list is left with its sheet or I'm told to writ
     expect io.exists("office/lists/Ashby-{list.number}.txt") or why.contains("Write it again")
   }
 }
+
+test "replacing a list removes its own sheet, and not one that was signed" {
+  var office = open_sample(["EX-4"])
+  _ = office.listed()
+  office.sign_list("Ashby", 1)
+  office.decide(office.place_of("LC-4"), :approve)
+  _ = office.listed()
+  _ = office.listed()
+  expect io.list_names("office/lists") == ["Ashby-1.txt", "Ashby-3.txt"]
+}
