@@ -218,6 +218,8 @@ pub fn App.extend_to_typed_date(edit self, place: Place) {
 }
 
 pub fn App.take_back(edit self, place: Place) {
+  claim if @notice is some(:done(_)) { Office.take_back(place: place) returned _ }
+
   choice = @office.take_back(place) catch refused { return @show_failure(refused) }
   @notice = :done("Taken back: {@office.file(place).id} {choice_text(choice)}.")
   _ = @recount()

@@ -4,7 +4,7 @@ part office_rules
 
 import io
 import time { Date }
-import ./decisions { Choice, Decision, DisposalList, Entry, Ledger, history_of }
+import ./decisions { Choice, Decision, DisposalList, Entry, Ledger, differ_only_in, history_of }
 import ./disposal { Obstacle, is_safe, named_by }
 import ./explain
 import ./folder
@@ -123,6 +123,16 @@ pub fn Office.decide(edit self, place: Place, choice: Choice) {
     }
   }
 
+  // It adds that decision, and takes none back.
+  claim before Office.commit(office, town, saved) {
+    decided = office.file(place)
+    was = office.reviews[place.town].ledger
+    made = Decision { on: office.today, title: decided.title, choice }
+    town == place.town
+      and differ_only_in(was, saved, decided)
+      and history_of(saved, decided.key()) == history_of(was, decided.key()) + [made]
+  }
+
   @refuse_if_signed_off(place)
   file = @file(place)
   if objection(@reviews[place.town], place.at, choice) is some(why) {
@@ -136,6 +146,8 @@ pub fn Office.decide(edit self, place: Place, choice: Choice) {
 
 // Takes back the latest decision about a file, and returns it.
 pub fn Office.take_back(edit self, place: Place) -> Choice {
+  claim if succeeds { Office.commit returned _ }
+
   @refuse_if_signed_off(place)
   file = @file(place)
   var ledger = @reviews[place.town].ledger

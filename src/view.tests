@@ -243,3 +243,17 @@ test "whatever the date becomes, a tab has all its files, and no row moves" {
   expect screen.app.rows == before + reopened.rows.filter(place => not before.has(place))
   expect selected is none or screen.app.current() == selected
 }
+
+test "an approval isn't shown as taken back if that can't be saved" {
+  var screen = open_sample()
+  _ = screen.press("a" + up)
+  Fs.free_bytes = 0
+  shown = screen.press("u")
+  expect shown.contains("Not saved") and shown.contains("Approved 1")
+}
+
+test "each digit extends a file by that many years" {
+  years = each(1..10)
+  var screen = open_sample()
+  expect screen.press("e{years}").contains("EX-4 is extended through {2027 + years}-03-01.")
+}
