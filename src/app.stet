@@ -172,6 +172,11 @@ pub fn App.ask_to_sign_list(edit self, town: Size) {
 }
 
 pub fn App.sign_list(edit self, town: Size, number: Size) {
+  // The screen releases files for destruction only if the signature was accepted.
+  claim if @notice is some(:done(_)) and @dialog is none {
+    Office.sign_list(number: number) returned _
+  }
+
   name = @office.reviews[town].town.name
   @after_reload((edit current) => {
     current.sign_list(name, number)

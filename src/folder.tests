@@ -56,3 +56,30 @@ test "a folder of decisions that can't be opened isn't taken for an empty one" {
   [mistake] = ledger_mistakes() else panic("it's reported")
   expect mistake.starts_with("decisions/: ")
 }
+
+test "each of many towns gets back its own decisions and lists" {
+  write_sample()
+  for name in ["Ash", "Ashby-1", "St. Mary's", "Évry"] {
+    io.save("office/schedules/{name}.csv", helpers.periods)
+  }
+
+  towns = load_towns("office")
+  today = helpers.date("2027-03-01")
+  ledgers = towns.map(town => {
+    file = records.File { id: "Ä-1", title: town.name }
+    files = [decisions.Entry.of(file)]
+    var ledger = Ledger {
+      lists: [decisions.DisposalList { number: 1, written: today, files, state: :signed(today) }],
+    }
+
+    for choice in [decisions.Choice.approve, :extend(today), :keep_permanently] {
+      ledger.record(file, choice, today)
+    }
+
+    _ = ledger.take_back(file, today)
+    ledger
+  })
+
+  for at, town in towns { save_ledger("office", town, ledgers[at]) }
+  expect load_ledgers("office", towns) == ledgers
+}

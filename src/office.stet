@@ -22,6 +22,16 @@ pub type Office { path: Path, pub readonly today: Date, pub readonly reviews: Li
   claim every review in @reviews { review.today == @today }
 
 pub fn Office.open(path: Path, today: Date) -> Office {
+  // Every town that's read is reviewed, with the decisions that were loaded for it.
+  claim if succeeds {
+    last folder.load_towns returned read
+      and last folder.load_ledgers returned loaded
+      and result.reviews.size == read.size
+      and every at, review in result.reviews {
+        identical(review.town.value, read[at]) and identical(review.ledger, loaded[at])
+      }
+  }
+
   towns = folder.load_towns(path)
   ledgers = folder.load_ledgers(path, towns)
   var reviews = List<Review>()
