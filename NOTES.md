@@ -29,11 +29,11 @@ The spec is silent on these. Each says what the program does until the owner dec
 - A decision that's taken back stays in decisions/, with the date.
 - A period that would end on a day that its month lacks ends on that month's last day. One that would end after 9999 never ends.
 - A file with no series, or one that isn't in its town's table, stays. That isn't a mistake that stops loading.
-- Mistakes that stop loading include a missing holds.csv, a repeated file number, a file that closed before it opened, and a link or a hold that names an unknown file, series or town. So before a destroyed file's row is removed, remove the links and holds that name it.
+- Mistakes that stop loading include a missing holds.csv, a repeated file number, a file that closed before it opened, and a link or a hold that names an unknown file, series or town. So keep a destroyed file's row for as long as a file that's still kept names it. Without its link to a case, that file can come due too soon, or lose a hold.
 - Towns, file numbers, series and headings are compared without regard to case or spare spaces.
 - In a town's table, a series with a semicolon is a mistake. So are two series that differ only in their kind of space or dash, or in a hidden character.
 - Decisions follow a file's number, and have no effect once that leaves the inventory. Approvals and signatures also need the same title, so a retitled file has to be decided again.
-- To rename a town, rename its file in decisions/ too. Decisions that have no town stop loading.
+- To rename a town, rename its files in decisions/ and lists/ too. Decisions that have no town stop loading.
 - A town has at most one unsigned list. Replacing it removes its file from lists/ and uses a new number, and the new sheet cancels every list since the town last signed. If it goes out of date, its file stays as written, and every tab says to recall it.
 - A list is signed whole, and that can't be undone. Signing changes no file's date, so a signed-off file that's still in the inventory goes on counting toward the dates of those that it needs.
 - A signed-off file reads "Signed, keep it" while a hold, a period, a decision or another file keeps it, and also if its periods hadn't run on the day of the signature. The program doesn't know whether it has been destroyed yet.
