@@ -9,6 +9,11 @@ The spec is silent on these. Each says what the program does until the owner dec
 4. **May a file go on the last day of its period?** No, the day after. The same goes for the day that a hold is released.
 5. **Do periods wait for the end of a calendar or fiscal year?** No. They run from the trigger's own date.
 6. **Does a hold pass along a chain of cases?** No, only one step. If A is held, B names A as its case and C names B, then B is held and C isn't. To protect C, name it or B in the hold, or have B need it.
+7. **Is a new file with the number and title of a signed-off one the same file?** Yes. If its periods hadn't run when the town signed, it reads "Signed, keep it", but it never joins the queue until it's retitled, and the files that it needs wait only for its date and not for its approval. The alternative is to let such a signature lapse, which would also bring destroyed files back whenever a table is lengthened.
+8. **Is a missing file in decisions/ a mistake?** No, it's read as a town with no decisions, so if it's lost, files that were kept permanently come due again. The alternative is to refuse to load when lists/ or a record of the towns shows that there was one.
+9. **Should unlikely dates be refused?** No. A placeholder such as 0001-01-01 or 1899-12-30 counts as a real trigger date, and makes its file due. An approval that a wrong clock dated in the future counts too, and outlasts any hold that ends before then. The alternative is an earliest date for the tables, and a warning about the clock.
+10. **Is a series that no file has a mistake in a town's table?** No. So if one of a series' rows has it mistyped, as B-l for B-1, its files go without that period. The alternative is to warn of unused series.
+11. **Should `u` undo the last key?** No, it takes back the selected file's latest decision. The selection moves on after a decision, so `p` and then `u` acts on the next file, and the screen names it.
 
 ## Rules that must always hold
 1. A file under a hold is never listed for destruction.

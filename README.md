@@ -25,6 +25,7 @@ Ashby      IN-77       Foundation check, 12 Elm St   2019-04-03 Due
 1. In **Due**, press `a` to approve a file, `e` to extend it or `p` to keep it permanently. `u` takes back the selected file's latest decision. Each is saved at once.
 2. In **Lists**, choose a town and press `w`. Print the list, such as `lists/Ashby-1.txt`, and send it.
 3. When it comes back signed, press `s` **before you destroy anything**. The tables are read again, and the list is refused if a file on it may no longer go. Then `w` replaces it.
+4. Destroy only what reads "Signed off" after `r`. If a hold or anything else has come to keep a file since, it reads "Signed, keep it".
 
 The arrows change the tab and the row. Enter shows all of a file's reasons, `/` finds files, `t` shows one town, `r` reloads the tables, `?` lists the keys and `q` quits.
 
@@ -51,23 +52,25 @@ These hold for any input, whenever the work finishes without a panic.
 
 **Reading the tables,** from the point where they've been split into rows:
 - Every hold reaches each file that it names by number, series or town, and each file that has one of those among its cases. It ends on the day that its row gives. If a hold can't be placed, nothing is loaded.
-- A file gets the dates, cases and needs in its row, and every period that the town's table has for each of its series. A blank date stays missing, and one that isn't a date is a mistake.
+- As its row is read, a file gets the dates, cases and needs in it, and every period that the town's table has for each of its series. A blank date stays missing, and one that isn't a date is a mistake.
 
 **Dates and lists,** for any files, holds, links and decisions:
 - The files that are chosen for a list have no hold in force, have run all their periods, have no missing trigger date, and aren't extended or kept permanently. Each was approved under its present title, after its periods, holds and extensions had ended. Any file that needs one of them is on the list too, or was already signed for.
 - A list is recorded as signed only if all of that is still true of the files that it names. Both writing and signing work from tables that have just been read again. If the check before signing finds an obstacle, that obstacle is real.
+- Writing a list signs nothing, and removes no sheet but that of an unsigned list. The screen releases a list's files only after its signature was accepted and saved.
+- A file's status is "Signed off" only if its periods had run when its town signed, no period, hold or decision keeps it today, and every file that needs it was signed for too.
 - A file's own date is exactly the day after the last of its periods, holds and extensions ends. Its date is never earlier than that of a file that needs it, and is put off only if a file that needs it is kept at least as long.
 - Files that need each other in a ring come due once nothing else keeps them, and are chosen together once they're all approved and no other kept file needs them.
 
 **Decisions:**
-- A decision that was recorded is always found under its file's number, until it's taken back. Taking back undoes just that file's latest decision.
-- The screen confirms an approval, an extension or permanent keeping only after a save that includes it has succeeded.
-- No save drops or alters a decision, except to mark it as taken back, and none changes a signed list. The program writes only through its functions for decisions and lists.
+- A decision that was recorded is always found under its file's number, until it's taken back. A new decision takes none back, and taking back undoes just that file's latest.
+- The screen confirms an approval, an extension or permanent keeping only after a save that includes it has succeeded, and an undo only after a save has succeeded.
+- No save drops or alters a decision that was loaded, except to mark it as taken back, and none changes a signed list. Each comes after a check that the file on the disk hasn't changed. The program writes only through its functions for decisions and lists.
 
 ## What's only tested
-- **Before the proofs start:** finding the tables and decisions in the folder and giving each town its own; splitting CSV into rows, and a cell at its semicolons; matching names whatever their case and spaces; and reading a period such as `7 years`.
-- **Between them:** that each row of the inventory is paired with its own file, and that a hold covers no more than it should.
-- **After they stop:** the words on the printed list, and that it has every file that was chosen; the wording of the reasons; the screen and its keys; and that what's saved reads back, through crashes, power cuts and a failing disk.
+- **Before the proofs start:** finding the tables and decisions in the folder and giving each town its own; splitting CSV into rows, and a cell at its semicolons; matching names whatever their case and spaces, and refusing series that only look alike; and reading a period such as `7 years`.
+- **Between them:** that each row of the inventory is paired with its own file, that the file reaches its town as it was read, and that a hold covers no more than it should.
+- **After they stop:** the words on the printed list, and that it has every file that was chosen; the wording of the reasons; the screen and its keys; that the check before a save notices a change, which it can't if that comes during the save; and that what's saved reads back, through crashes, power cuts and a failing disk.
 - **Refusals:** which decisions are refused, and that good tables and fair decisions are accepted.
 
 One test compares the whole path from CSV to the printed list with a plain model. It has two towns, periods in days, months and years, every kind of hold, and files that are retitled, removed or put back. Another runs a town of 100,000 files, where a decision takes about 0.1 s.
