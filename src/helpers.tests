@@ -49,3 +49,22 @@ pub fn write_sample() {
     io.save(top.inside(name) else panic("the sample's names are plain"), contents)
   }
 }
+
+// The row of a file in the town of Ash. F files are kept for 7 years after closing, and L for 1.
+pub fn ash_row(id: Str, closed: Str, needs: Str = "", cases: Str = "", series: Str = "F") -> Text {
+  "Ash,{id},Box,{series},,{closed},,{cases},{needs}\n"
+}
+
+pub const three_files =
+  ash_row("F1", "2001-01-01") + ash_row("F2", "2002-01-01") + ash_row("F3", "2003-01-01")
+
+// Writes Ash's tables to the folder "office".
+pub fn write_ash(file_rows: Str, hold_rows: Str = "") {
+  io.make_folders("office/schedules")
+  io.save(
+    "office/schedules/Ash.csv",
+    "series,title,keep,after\nF,,7 years,closed\nL,,1 year,closed",
+  )
+  io.save("office/inventory.csv", file_headings + file_rows)
+  io.save("office/holds.csv", hold_headings + hold_rows)
+}

@@ -1,7 +1,7 @@
 // These tests type into the view with no terminal, on a copy of the sample.
 import io
 import system { FakeDisk }
-import ./helpers { date, write_sample }
+import ./helpers { date, three_files, write_ash, write_sample }
 import ./office { Office }
 
 with Fs, Disk, FileInfo, FileControl = FakeDisk.new()
@@ -13,10 +13,14 @@ const escape = "\x1b"
 
 type Screen { app: App, session: ui.Session }
 
+fn open_folder(today: Str = "2027-03-01") -> Screen {
+  app = App.new(Office.open("office", date(today)))
+  Screen { app, session: ui.Session.new((80, 24)) }
+}
+
 fn open_sample() -> Screen {
   write_sample()
-  app = App.new(Office.open("office", date("2027-03-01")))
-  Screen { app, session: ui.Session.new((80, 24)) }
+  open_folder()
 }
 
 // Types the keys, and returns what the screen then shows.
@@ -256,4 +260,22 @@ test "each digit extends a file by that many years" {
   years = each(1..10)
   var screen = open_sample()
   expect screen.press("e{years}").contains("EX-4 is extended through {2027 + years}-03-01.")
+}
+
+// In the order of the inventory, whichever tab is open.
+fn Screen.statuses(self) -> List<Status> {
+  review = @app.office.reviews[0]
+  List.filled_by(review.verdicts.size, at => explain.status(review, at))
+}
+
+test "u straight after a decision takes back that one, and not the next row's" {
+  write_ash(three_files)
+  var screen = open_folder()
+  expect screen.press(down + "p" + up + up + "au").contains("Taken back: F1 approved")
+  expect screen.statuses() == [:due, :permanent, :due] and screen.app.selected == 0
+  expect open_folder().statuses() == [:due, :permanent, :due]
+  expect screen.press("u").contains("F1 has no decision to take back.")
+  expect screen.statuses() == [:due, :permanent, :due]
+  _ = screen.press(down + "u")
+  expect screen.statuses() == [:due, :due, :due]
 }
