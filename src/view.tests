@@ -279,3 +279,52 @@ test "u straight after a decision takes back that one, and not the next row's" {
   _ = screen.press(down + "u")
   expect screen.statuses() == [:due, :due, :due]
 }
+
+// The keys, and what each is meant to do.
+table Press           | keys: Str        | is_decision: Bool {
+  approve             | "a"              | true
+  keep                | "p"              | true
+  extend              | "e1"             | true
+  extend_to_date      | "ed2050-01-01\r" | true
+  undo                | "u"              | false
+  undo_on_a_full_disk | "u"              | false
+  go_up               | "\x1b[A"         | false
+  go_down             | "\x1b[B"         | false
+  cancel_extension    | "e\x1b"          | false
+  unused_key          | "x"              | false
+  unused_control_key  | "\x18"           | false
+  click_first_row     | "\x1b[<0;20;5M"  | false
+  redraw              | "\x0c"           | false
+}
+
+fn Screen.decision_counts(self) -> List<Int> {
+  review = @app.office.reviews[0]
+  review.town.files.map(file => review.ledger.standing(file).size)
+}
+
+test "u acts on the file that the last key decided, or else on the selected one" {
+  write_ash(three_files)
+  var screen = open_folder(), just_decided: Size? = none
+
+  // The rows below have decisions to lose.
+  _ = screen.press(down + "e1p" + up + up)
+  for press in [each(Press.all), each(Press.all), :undo, :undo] {
+    selected = screen.app.selected
+    var expected = screen.decision_counts()
+    Fs.free_bytes = if press is :undo_on_a_full_disk { 0 } else { 1_000_000 }
+    _ = screen.press(press.keys)
+    is_made = press.is_decision and screen.app.notice is some(:done(_))
+    if is_made { expected[selected] += 1 }
+    if press is :undo | :undo_on_a_full_disk {
+      target = just_decided else selected
+      expect screen.app.selected == target
+      if press is :undo and expected[target] > 0 { expected[target] -= 1 }
+    }
+
+    expect screen.decision_counts() == expected
+    is_idle = press is :redraw or (press is :click_first_row and selected == 0)
+    if not is_idle {
+      just_decided = if is_made { selected } else { none }
+    }
+  }
+}
