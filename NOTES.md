@@ -13,7 +13,6 @@ The spec is silent on these. Each says what the program does until the owner dec
 8. **Is a missing file in decisions/ a mistake?** No, it's read as a town with no decisions, so if it's lost, files that were kept permanently come due again. The alternative is to refuse to load when lists/ or a record of the towns shows that there was one.
 9. **Should unlikely dates be refused?** No. A placeholder such as 0001-01-01 or 1899-12-30 counts as a real trigger date, and makes its file due. An approval that a wrong clock dated in the future counts too, and outlasts any hold that ends before then. The alternative is an earliest date for the tables, and a warning about the clock.
 10. **Is a series that no file has a mistake in a town's table?** No. So if one of a series' rows has it mistyped, as B-l for B-1, its files go without that period. The alternative is to warn of unused series.
-11. **Should `u` undo the last key?** No, it takes back the selected file's latest decision. The selection moves on after a decision, so `p` and then `u` acts on the next file, and the screen names it.
 
 ## Rules that must always hold
 1. A file under a hold is never listed for destruction.
@@ -23,6 +22,7 @@ The spec is silent on these. Each says what the program does until the owner dec
 5. Nothing is listed unless I approved it, and nothing that I extended or kept permanently is listed against that decision.
 6. A decision that the screen confirmed is never lost.
 7. A mistake in my tables is shown to me, and never read as permission to destroy.
+8. Undoing another file's decision never silently ends an extension or a permanent keeping.
 
 ## Other rules
 - An approval counts only if the file was due on the day it was given, by the facts as they now stand. So a hold or an extension that ends after it sends the file back to Due. If that hold's row is deleted, or the extension is taken back, the approval counts again.
@@ -31,6 +31,7 @@ The spec is silent on these. Each says what the program does until the owner dec
 - A decided file keeps its row until the tab is opened again. Tabs list the earliest date first, and a file that comes due while the program is open is added at the end.
 - If the disk reports an error after a change has reached it, the change stands, and the screen warns that it may not survive a power cut. "Not saved" means that the change wasn't made.
 - Nothing is saved over a town's decisions if their file has changed since it was loaded, or can't be read. Reload first.
+- For `u`, choosing another row or tab with the mouse counts as a key since the decision, and Ctrl-L and Ctrl-Z don't.
 - A decision that's taken back stays in decisions/, with the date.
 - A period that would end on a day that its month lacks ends on that month's last day. One that would end after 9999 never ends.
 - A file with no series, or one that isn't in its town's table, stays. That isn't a mistake that stops loading.

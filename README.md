@@ -22,7 +22,7 @@ Ashby      IN-77       Foundation check, 12 Elm St   2019-04-03 Due
 ```
 
 ## A day's work
-1. In **Due**, press `a` to approve a file, `e` to extend it or `p` to keep it permanently. `u` takes back the selected file's latest decision. Each is saved at once.
+1. In **Due**, press `a` to approve a file, `e` to extend it or `p` to keep it permanently. Each is saved at once. Straight after a decision, `u` takes that one back and selects its file again. At any other time it takes back the selected file's latest decision.
 2. In **Lists**, choose a town and press `w`. Print the list, such as `lists/Ashby-1.txt`, and send it.
 3. When it comes back signed, press `s` **before you destroy anything**. The tables are read again, and the list is refused if a file on it may no longer go. Then `w` replaces it.
 4. Destroy only what reads "Signed off" after `r`. If a hold or anything else has come to keep a file since, it reads "Signed, keep it".

@@ -41,7 +41,8 @@ pub type App {
   pub readonly rows: List<Place> = [],
   pub readonly recalls: Map<Size, Text> = Map(),  // By town, for lists that are out of date.
   pub selected_town: Size = 0,
-  pub selected: Size = 0,
+  pub readonly selected: Size = 0,
+  pub just_decided: Size? = none,  // The row that the last key made a decision about.
   pub dialog: Dialog? = none,
   pub typed: Text = "",  // What's in the input of the dialog that's open.
   pub readonly search: Text = "",
@@ -59,6 +60,10 @@ pub fn App.new(take office: Office) -> App {
 pub fn App.count(self, tab: Tab) -> Int { @counts.get(tab) else 0 }
 
 pub fn App.current(self) -> Place? { @rows.get(@selected) }
+
+pub fn App.select(edit self, row: Size) {
+  if row != @selected { (@selected, @just_decided) = (row, none) }
+}
 
 fn matches(file: File, search_key: Str) -> Bool {
   file.key().contains(search_key)
@@ -120,7 +125,7 @@ fn App.add_missing_rows(edit self) {
 }
 
 pub fn App.open_tab(edit self, tab: Tab) {
-  (@tab, @rows, @selected) = (tab, [], 0)
+  (@tab, @rows, @selected, @just_decided) = (tab, [], 0, none)
   @add_missing_rows()
 }
 
@@ -208,6 +213,7 @@ pub fn App.decide(edit self, place: Place, choice: Choice) {
   @office.decide(place, choice) catch refused { return @show_failure(refused) }
   @notice = :done("{@office.file(place).id} is {choice_text(choice)}.")
   _ = @recount()
+  @just_decided = @selected
   if @selected + 1 < @rows.size { @selected += 1 }
 }
 
@@ -222,7 +228,13 @@ pub fn App.extend_to_typed_date(edit self, place: Place) {
   @decide(place, :extend(last))
 }
 
-pub fn App.take_back(edit self, place: Place) {
+// The selection goes back first, so that if the save fails, another try is about the same file.
+pub fn App.undo(edit self) {
+  if @just_decided.take() is some(row) { @selected = row }
+  @take_back(@rows[@selected])
+}
+
+fn App.take_back(edit self, place: Place) {
   claim if @notice is some(:done(_)) { Office.take_back(place: place) returned _ }
 
   choice = @office.take_back(place) catch refused { return @show_failure(refused) }

@@ -33,7 +33,7 @@ const key_guide: [(Str, Str)] = [
   ("a", "Approve the file's destruction"),
   ("e", "Extend its period"),
   ("p", "Keep it permanently"),
-  ("u", "Take back the latest decision about it"),
+  ("u", "Undo the decision just made, or this file's last"),
   ("w", "In Lists: write the town's list to sign"),
   ("s", "In Lists: record that the town has signed"),
   ("/", "Find files by number, title or series"),
@@ -51,10 +51,20 @@ table color_of(status: Status) -> tui.Color {
   :permanent or :needed or :extended => :cyan
 }
 
+// Ctrl-L and Ctrl-Z are for the terminal, and leave the screen as it was.
+fn ends_quick_undo(event: tui.Event) -> Bool {
+  match event {
+    :key(:char('u'), :plain) | :key(:char('l' | 'z'), :ctrl) => false
+    :key(_, _) => true
+    else => false
+  }
+}
+
 pub fn show(edit app: App) {
   // A notice lasts until the next key, though not one such as Ctrl-L, which only redraws.
   ui.intercept_keys(event => {
     if event is :key(_, :plain) { app.notice = none }
+    if ends_quick_undo(event) { app.just_decided = none }
     false
   })
 
@@ -119,20 +129,17 @@ fn file_list(edit app: App) {
     return ui.spacer()
   }
 
-  app.selected = ui.table_list(
-    app.tab.name,
-    file_columns,
-    app.rows.size,
-    app.selected,
-    (row, column) => { file_cell(app, app.rows[row], column) },
-  )
+  chosen = ui.table_list(app.tab.name, file_columns, app.rows.size, app.selected, (row, column) => {
+    file_cell(app, app.rows[row], column)
+  })
 
+  app.select(chosen)
   place = app.current() else return
   reasons_panel(app.office.reviews[place.town], place.at)
   if ui.is_pressed(:char('a'), help: "approve") { app.decide(place, :approve) }
   if ui.is_pressed(:char('e'), help: "extend") { app.dialog = :extend(place) }
   if ui.is_pressed(:char('p'), help: "permanent") { app.decide(place, :keep_permanently) }
-  if ui.is_pressed(:char('u'), help: "undo") { app.take_back(place) }
+  if ui.is_pressed(:char('u'), help: "undo") { app.undo() }
   if ui.is_pressed(:enter, help: "why") { app.dialog = :reasons(place) }
 }
 
