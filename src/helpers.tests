@@ -58,6 +58,13 @@ pub fn ash_row(id: Str, closed: Str, needs: Str = "", cases: Str = "", series: S
 pub const three_files =
   ash_row("F1", "2001-01-01") + ash_row("F2", "2002-01-01") + ash_row("F3", "2003-01-01")
 
+// X1 names C2 as its case, and C2 names C1.
+pub fn chain_of_cases(cases_of_c1: Str = "") -> Text {
+  ash_row("C1", "2001-01-01", cases: cases_of_c1, series: "L")
+    + ash_row("C2", "2001-01-01", cases: "C1", series: "L")
+    + ash_row("X1", "2001-01-01", cases: "C2")
+}
+
 // Writes Ash's tables to the folder "office".
 pub fn write_ash(file_rows: Str, hold_rows: Str = "") {
   io.make_folders("office/schedules")

@@ -1,7 +1,7 @@
 // These tests type into the view with no terminal, on a copy of the sample.
 import io
 import system { FakeDisk }
-import ./helpers { date, three_files, write_ash, write_sample }
+import ./helpers { chain_of_cases, date, three_files, write_ash, write_sample }
 import ./office { Office }
 
 with Fs, Disk, FileInfo, FileControl = FakeDisk.new()
@@ -327,4 +327,30 @@ test "u acts on the file that the last key decided, or else on the selected one"
       just_decided = if is_made { selected } else { none }
     }
   }
+}
+
+fn Screen.earliest_dates(self) -> List<Text> {
+  @app.office.reviews[0].datings.map(dating => explain.earliest_text(dating.term))
+}
+
+test "a hold passes along a chain of cases, and says which case it came through" {
+  write_ash(chain_of_cases(), "Ash,C1,,Lawsuit,")
+  var screen = open_folder()
+  expect screen.statuses() == [:held, :held, :held]
+  expect screen.press("/X1\r").contains("Hold, not released: Lawsuit (through case C2)")
+
+  write_ash(chain_of_cases(), "Ash,C1,,Lawsuit,2020-06-30")
+  _ = screen.press("r")
+  expect screen.statuses() == [:due, :due, :due]
+  expect screen.earliest_dates() == ["2020-07-01", "2020-07-01", "2020-07-01"]
+}
+
+test "a hold reaches a file's own case only around a ring" {
+  write_ash(chain_of_cases(), "Ash,C2,,Lawsuit,")
+  var screen = open_folder()
+  expect screen.statuses() == [:due, :held, :held] and screen.earliest_dates()[0] == "2002-01-02"
+
+  write_ash(chain_of_cases(cases_of_c1: "X1"), "Ash,C2,,Lawsuit,")
+  _ = screen.press("r")
+  expect screen.statuses() == [:held, :held, :held]
 }
