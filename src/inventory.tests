@@ -75,10 +75,15 @@ test "a hold on any one of a file's cases covers it, by number or by series" {
   expect held_by(hold, rows) == ["Ashby A", "Ashby B", "Ashby E"]
 }
 
-test "a hold on a file doesn't pass to its case, or through it to a third file" {
+test "a hold on a file doesn't pass to its case, but does along a chain of those that name it" {
   rows = "Ashby,A,,C,,,,,\nAshby,B,,C,,,,A,\nAshby,C,,C,,,,B,"
   expect held_by("Ashby,C,,Audit,", rows) == ["Ashby C"]
-  expect held_by("Ashby,A,,Audit,", rows) == ["Ashby A", "Ashby B"]
+  expect held_by("Ashby,A,,Audit,", rows) == ["Ashby A", "Ashby B", "Ashby C"]
+}
+
+test "a file that's only needed by a held one doesn't pass the hold on" {
+  rows = "Ashby,A,,C,,,,,B\nAshby,B,,C,,,,,\nAshby,C,,C,,,,B,"
+  expect held_by("Ashby,A,,Audit,", rows) == ["Ashby A"]
 }
 
 test "a released hold doesn't hide one that's in force" {

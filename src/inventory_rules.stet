@@ -34,9 +34,18 @@ spec fn is_named(row: HoldRow, file: File) -> Bool {
     }
 }
 
-// A hold on a case also covers the files that name that case.
-spec fn covers(row: HoldRow, files: [File], file: File) -> Bool {
-  is_named(row, file) or any case in file.cases { case < files.size and is_named(row, files[case]) }
+// The group has every file that the hold names, and every file that has a case in the group.
+spec fn encloses(row: HoldRow, files: [File], group: [Int]) -> Bool {
+  every at, file in files {
+    if is_named(row, file) or any case in file.cases { group.has(case) } { group.has(at) }
+  }
+}
+
+// The hold names this file, or one that its chain of cases leads to, so no such group can omit it.
+spec fn covers(row: HoldRow, files: [File], at: Int) -> Bool {
+  every group: List<Int> {
+    if encloses(row, files, group) { group.has(at) }
+  }
 }
 
 spec fn has_hold(file: File, released: Date?) -> Bool {
@@ -46,8 +55,8 @@ spec fn has_hold(file: File, released: Date?) -> Bool {
 // Every file that the row covers has a hold that ends when the row says.
 spec fn is_in_place(row: HoldRow, files: [File]) -> Bool {
   opaque
-  every file in files {
-    if covers(row, files, file) { has_hold(file, Date.parse(tidy(row.released))) }
+  every at, file in files {
+    if covers(row, files, at) { has_hold(file, Date.parse(tidy(row.released))) }
   }
 }
 
@@ -71,7 +80,7 @@ spec fn is_filed<K: Key + Owned>(index: Map<K, List<Size>>, under: K, at: Int) -
 proof fn holds_cover_the_same(row: HoldRow, before: [File], after: [File]) {
   require only_gain_holds(before, after)
   claim every at, file in after { is_named(row, file) == is_named(row, before[at]) }
-  claim every at, file in after { covers(row, after, file) == covers(row, before, before[at]) }
+  claim every at in 0..after.size { covers(row, after, at) == covers(row, before, at) }
   claim if is_in_place(row, before) { is_in_place(row, after) }
 }
 

@@ -153,10 +153,14 @@ fn Town.is_named(self, hold: Hold, id: Int) -> Bool {
     or hold.series.any(series => @files[id].series.has(series))
 }
 
+// Looks along chains of up to `steps` cases.
+fn Town.is_covered(self, hold: Hold, id: Int, steps: Int) -> Bool {
+  @is_named(hold, id)
+    or (steps > 0 and @files[id].cases.any(case => @is_covered(hold, case, steps - 1)))
+}
+
 fn Town.hold_ends(self, id: Int) -> List<Int> {
-  @holds
-    .filter(hold => @is_named(hold, id) or @files[id].cases.any(case => @is_named(hold, case)))
-    .map(hold => hold.released)
+  @holds.filter(hold => @is_covered(hold, id, file_count)).map(hold => hold.released)
 }
 
 // The last day of each of the file's periods, holds and extensions.
