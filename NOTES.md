@@ -8,14 +8,13 @@ The spec is silent on these. Each says what the program does until the owner dec
 3. **Can links cross towns?** No. Towns sign separately, so one town's list can't count on another's. A link to a file that the town doesn't have is refused. Use a hold in the other town.
 4. **May a file go on the last day of its period?** No, the day after. The same goes for the day that a hold is released.
 5. **Do periods wait for the end of a calendar or fiscal year?** No. They run from the trigger's own date.
-6. **Does a hold pass along a chain of cases?** No, only one step. If A is held, B names A as its case and C names B, then B is held and C isn't. To protect C, name it or B in the hold, or have B need it.
 7. **Is a new file with the number and title of a signed-off one the same file?** Yes. If its periods hadn't run when the town signed, it reads "Signed, keep it", but it never joins the queue until it's retitled, and the files that it needs wait only for its date and not for its approval. The alternative is to let such a signature lapse, which would also bring destroyed files back whenever a table is lengthened.
 8. **Is a missing file in decisions/ a mistake?** No, it's read as a town with no decisions, so if it's lost, files that were kept permanently come due again. The alternative is to refuse to load when lists/ or a record of the towns shows that there was one.
 9. **Should unlikely dates be refused?** No. A placeholder such as 0001-01-01 or 1899-12-30 counts as a real trigger date, and makes its file due. An approval that a wrong clock dated in the future counts too, and outlasts any hold that ends before then. The alternative is an earliest date for the tables, and a warning about the clock.
 10. **Is a series that no file has a mistake in a town's table?** No. So if one of a series' rows has it mistyped, as B-l for B-1, its files go without that period. The alternative is to warn of unused series.
 
 ## Rules that must always hold
-1. A file under a hold is never listed for destruction.
+1. A file under a hold is never listed for destruction, and a hold on a case covers every file whose chain of cases leads to it.
 2. A file that's needed by a file still being kept is never listed, however long the chain between them.
 3. A file with a missing trigger date stays.
 4. When several periods apply, the one ending latest wins. A file comes due the day after, and no sooner or later.
@@ -26,6 +25,7 @@ The spec is silent on these. Each says what the program does until the owner dec
 
 ## Other rules
 - An approval counts only if the file was due on the day it was given, by the facts as they now stand. So a hold or an extension that ends after it sends the file back to Due. If that hold's row is deleted, or the extension is taken back, the approval counts again.
+- A hold doesn't pass from a file to its own case, or on from a file that's only needed by a held one. A file's reasons give the hold and the case through which it came: each case that the hold names, or else the one that's nearest to it.
 - Only a file that's due can be approved. Any file that isn't signed off or already permanent can be extended or kept permanently.
 - An extension by years adds to the file's own last day, or runs from today if that has passed or isn't known. An extension to a date that has passed is refused. So is one that doesn't outlast the file's periods, holds and extensions whose ends are known.
 - A decided file keeps its row until the tab is opened again. Tabs list the earliest date first, and a file that comes due while the program is open is added at the end.

@@ -40,7 +40,7 @@ You keep three kinds of table, as CSV in UTF-8. sample/ has one of each. Every c
 | `inventory.csv` | town, file, title | The file's town, its number there and its title |
 | | series | One or more of the town's series |
 | | opened, closed, permit_ends | Dates, left blank if they aren't known |
-| | cases | Its related cases, which are files too. `case closes` waits for the last of their `closed` dates. |
+| | cases | Its related cases, which are files too. `case closes` waits for the last of their `closed` dates, and a hold that covers one of them covers this file too. |
 | | needs | Files that must be kept as long as this one is |
 | `holds.csv` | town, files, series | What's held. With no files and no series, it's the whole town. |
 | | reason, released | Why, and the hold's last day, left blank until it's known |
@@ -51,7 +51,7 @@ If a table has mistakes, each is shown with its row, and nothing is loaded. The 
 These hold for any input, whenever the work finishes without a panic.
 
 **Reading the tables,** from the point where they've been split into rows:
-- Every hold reaches each file that it names by number, series or town, and each file that has one of those among its cases. It ends on the day that its row gives. If a hold can't be placed, nothing is loaded.
+- Every hold reaches each file that it names by number, series or town, and each file whose chain of cases leads to one of those, however long it is. It ends on the day that its row gives. If a hold can't be placed, nothing is loaded.
 - As its row is read, a file gets the dates, cases and needs in it, and every period that the town's table has for each of its series. A blank date stays missing, and one that isn't a date is a mistake.
 
 **Dates and lists,** for any files, holds, links and decisions:

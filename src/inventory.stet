@@ -238,6 +238,47 @@ fn Draft.named_by(self, row: HoldRow) -> Set<Size> {
   named
 }
 
+// A file, and the case through which a hold comes to it.
+data Link { file: Size, case: Size }
+
+// Follows the cases out from the files that a hold names. A file gets a link for each named case
+// that it has, or else for the nearest, so that no reason goes round a ring.
+fn Draft.links_from(self, named: Set<Size>) -> List<Link> {
+  claim leave_no_case_unfollowed(@files, named, result)
+
+  var links = List<Link>(), covered = named, queue = named.keys(), next: Size = 0
+  while queue.get(next) is some(case) {
+    invariant next <= queue.size
+    invariant every at: Size {
+      covered.has(at) == is_reached(named, links, at) and covered.has(at) == queue.has(at)
+    }
+
+    invariant every done in queue[..next] {
+      every at in 0..@files.size {
+        if is_filed(@by_case, done, at) { covered.has(at) }
+      }
+    }
+
+    next += 1
+    related = @by_case.get(case) else continue
+    spec before = queue
+    for done, file in related {
+      invariant queue.size >= before.size and every at, each in before { queue[at] == each }
+      invariant every at in before { covered.has(at) }
+      invariant every earlier in related[..done] { covered.has(earlier) }
+      invariant every at: Size {
+        covered.has(at) == is_reached(named, links, at) and covered.has(at) == queue.has(at)
+      }
+
+      if named.has(file) or (covered.has(file) and not named.has(case)) { continue }
+      links.push(Link { file, case })
+      if covered.add(file) { queue.push(file) }
+    }
+  }
+
+  links
+}
+
 fn place_hold(edit files: List<File>, at: Size, hold: Frozen<Hold>) {
   require at < files.size
   claim only_gain_holds(old files, files) and has_hold(files[at], hold.released)
@@ -256,31 +297,24 @@ fn Draft.add_hold(edit self, row: HoldRow) {
 
   hold = Frozen.of(Hold { reason: tidy(row.reason), released: date("released", row.released) })
   named = @named_by(row)
+  links = @links_from(named)
   for at in named {
     invariant only_gain_holds(old @files, @files)
-    invariant every done in named {
-      _rest.has(done)
-        or (has_hold(@files[done], hold.released) and every related, file in @files {
-          if is_filed(@by_case, done, related) {
-            named.has(related) or has_hold(file, hold.released)
-          }
-        })
-    }
+    invariant every done in named { _rest.has(done) or has_hold(@files[done], hold.released) }
 
     place_hold(edit @files, at, hold)
-    spec before = @files
-    cases = @by_case.get(at) else continue
-    for done, related in cases {
-      invariant only_gain_holds(before, @files)
-      invariant every earlier in cases[..done] {
-        named.has(earlier) or (earlier < @files.size and has_hold(@files[earlier], hold.released))
-      }
-
-      if named.has(related) { continue }
-      reason = "{hold.reason} (through case {@files[at].id})"
-      place_hold(edit @files, related, Frozen.of(Hold { reason, released: hold.released }))
-    }
   }
 
-  proof reaches_all_it_covers(row, named, old @files, @files, hold.released)
+  spec before = @files
+  for done, link in links {
+    invariant only_gain_holds(before, @files)
+    invariant every earlier in links[..done] {
+      earlier.file < @files.size and has_hold(@files[earlier.file], hold.released)
+    }
+
+    reason = "{hold.reason} (through case {@files[link.case].id})"
+    place_hold(edit @files, link.file, Frozen.of(Hold { reason, released: hold.released }))
+  }
+
+  proof reaches_all_it_covers(row, named, links, old @files, @files)
 }

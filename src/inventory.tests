@@ -150,3 +150,20 @@ test "damaged rows are read or refused, without a panic" (position: u16, char: C
   if char is some(new) { chars[at] = new } else { chars.truncate(at) }
   _ = mistakes_in(chars.map(each => "{each}").join(""), "Ashby,C-1,P,Audit,")
 }
+
+test "a hold's reasons give each held case that a file names, and never go round a ring" {
+  rows = """
+    Ashby,A,,C,,,,,
+    Ashby,B,,C,,,,,
+    Ashby,C,,C,,,,A;B;C;D,
+    Ashby,D,,C,,,,C,
+    """
+
+  expect read(rows, "Ashby,A;B,,Suit,")[0].files.map(file => file.holds.map(hold => hold.reason))
+    == [
+      ["Suit"],
+      ["Suit"],
+      ["Suit (through case A)", "Suit (through case B)"],
+      ["Suit (through case C)"],
+    ]
+}

@@ -77,6 +77,18 @@ spec fn is_filed<K: Key + Owned>(index: Map<K, List<Size>>, under: K, at: Int) -
   index.get(under) is some(found) and any each in found { each == at }
 }
 
+spec fn is_reached(named: Set<Size>, links: [Link], at: Int) -> Bool {
+  Size.of(at) is some(position) and (named.has(position) or any link in links { link.file == at })
+}
+
+spec fn leave_no_case_unfollowed(files: [File], named: Set<Size>, links: [Link]) -> Bool {
+  every at, file in files {
+    every case in file.cases {
+      if is_reached(named, links, case) { is_reached(named, links, at) }
+    }
+  }
+}
+
 proof fn holds_cover_the_same(row: HoldRow, before: [File], after: [File]) {
   require only_gain_holds(before, after)
   claim every at, file in after { is_named(row, file) == is_named(row, before[at]) }
@@ -87,26 +99,26 @@ proof fn holds_cover_the_same(row: HoldRow, before: [File], after: [File]) {
 proof fn reaches_all_it_covers(
   row: HoldRow,
   named: Set<Size>,
+  links: [Link],
   before: [File],
   after: [File],
-  released: Date?,
 ) {
-  require only_gain_holds(before, after) and released == Date.parse(tidy(row.released))
+  require only_gain_holds(before, after) and leave_no_case_unfollowed(before, named, links)
   require every at, file in before {
     if is_named(row, file) { named.has(at) }
   }
 
   require every at, file in after {
-    if named.has(at) { has_hold(file, released) }
-  }
-
-  require every at, file in before {
-    every case in file.cases {
-      if named.has(case) { has_hold(after[at], released) }
-    }
+    if is_reached(named, links, at) { has_hold(file, Date.parse(tidy(row.released))) }
   }
 
   claim is_in_place(row, after)
 
+  group = range_list(0, before.size).filter(at => is_reached(named, links, at))
+  prove every at: Int {
+    group.has(at) == (0 <= at < before.size and is_reached(named, links, at))
+  }
+
+  prove encloses(row, before, group)
   holds_cover_the_same(row, before, after)
 }
