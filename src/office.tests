@@ -1,6 +1,6 @@
 import system { FakeDisk }
 import ./cells
-import ./helpers { date, write_sample }
+import ./helpers { date, three_files, write_ash, write_sample }
 
 with Fs, Disk, FileInfo, FileControl = FakeDisk.new()
 
@@ -311,4 +311,27 @@ test "replacing a list removes its own sheet, and not one that was signed" {
   _ = office.listed()
   _ = office.listed()
   expect io.list_names("office/lists") == ["Ashby-1.txt", "Ashby-3.txt"]
+}
+
+fn open_folder() -> Office { Office.open("office", date("2027-03-01")) }
+
+fn Office.is_permanent(self, id: Str) -> Bool {
+  @reviews[0].datings[@place_of(id).at].own is :forever
+}
+
+test "a town's lost decisions aren't read as no decisions" {
+  write_ash(three_files)
+  var office = open_folder()
+  office.decide(office.place_of("F1"), :keep_permanently)
+  io.rename("office/decisions", "moved")
+  for _ in 0..2 {
+    expect open_folder() fails cells.Mistakes { lines }
+      and lines.size == 1
+      and lines[0].starts_with("decisions/Ash.json: ")
+  }
+
+  io.rename("moved", "office/decisions")
+  expect open_folder().is_permanent("F1")
+  io.save("office/schedules/Oak.csv", helpers.periods)
+  expect open_folder().reviews.size == 2
 }
