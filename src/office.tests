@@ -335,3 +335,65 @@ test "a town's lost decisions aren't read as no decisions" {
   io.save("office/schedules/Oak.csv", helpers.periods)
   expect open_folder().reviews.size == 2
 }
+
+type Saver = this_program | an_older_program | another_computer | until_a_power_cut(changes: Int)
+
+// Keeps F1 permanently, and returns an office that's open on the folder.
+fn kept_by(saver: Saver) -> Office {
+  write_ash(three_files)
+  var office = open_folder()
+  match saver {
+    :this_program => office.decide(office.place_of("F1"), :keep_permanently)
+    :an_older_program => {
+      io.make_folders("office/decisions")
+      io.save(
+        "office/decisions/Ash.json",
+        `{"decisions":{"f1":[{"on":"2027-01-01","title":"Box","choice":"keep_permanently"}]}}`,
+      )
+      office = open_folder()
+    }
+    :another_computer => {
+      var other = copy office
+      other.decide(other.place_of("F1"), :keep_permanently)
+    }
+    :until_a_power_cut(changes) => {
+      Disk.power_loss_after = changes
+      office.decide(office.place_of("F1"), :keep_permanently) catch _ {}
+      Disk.restart(changes)
+
+      // A first decision that was cut short mustn't look like a loss.
+      office = open_folder()
+      if not office.is_permanent("F1") { office.decide(office.place_of("F1"), :keep_permanently) }
+    }
+  }
+
+  office
+}
+
+type Loss = the_file | the_folder | the_file_in_a_rename
+
+test "however decisions were saved and then lost, nothing loads without them" {
+  savers = [Saver.this_program, :an_older_program, :another_computer]
+    + List.filled_by(20, changes => Saver.until_a_power_cut(changes))
+  var office = kept_by(each(savers))
+  match each(Loss.all) {
+    :the_file => io.remove("office/decisions/Ash.json")
+    :the_folder => io.remove_tree("office/decisions")
+    :the_file_in_a_rename => {
+      io.remove("office/decisions/Ash.json")
+      io.rename("office/schedules/Ash.csv", "office/schedules/ASH.csv")
+    }
+  }
+
+  // A later save mustn't hide the loss.
+  if each(false, true) {
+    office.decide(office.place_of("F2"), :approve) catch _ {}
+  }
+
+  office.reload() catch mistakes {
+    expect mistakes.lines[0].starts_with("decisions/Ash.json: ")
+    return
+  }
+
+  expect office.is_permanent("F1")
+}
