@@ -9,7 +9,6 @@ The spec is silent on these. Each says what the program does until the owner dec
 4. **May a file go on the last day of its period?** No, the day after. The same goes for the day that a hold is released.
 5. **Do periods wait for the end of a calendar or fiscal year?** No. They run from the trigger's own date.
 7. **Is a new file with the number and title of a signed-off one the same file?** Yes. If its periods hadn't run when the town signed, it reads "Signed, keep it", but it never joins the queue until it's retitled, and the files that it needs wait only for its date and not for its approval. The alternative is to let such a signature lapse, which would also bring destroyed files back whenever a table is lengthened.
-8. **Is a missing file in decisions/ a mistake?** No, it's read as a town with no decisions, so if it's lost, files that were kept permanently come due again. The alternative is to refuse to load when lists/ or a record of the towns shows that there was one.
 9. **Should unlikely dates be refused?** No. A placeholder such as 0001-01-01 or 1899-12-30 counts as a real trigger date, and makes its file due. An approval that a wrong clock dated in the future counts too, and outlasts any hold that ends before then. The alternative is an earliest date for the tables, and a warning about the clock.
 10. **Is a series that no file has a mistake in a town's table?** No. So if one of a series' rows has it mistyped, as B-l for B-1, its files go without that period. The alternative is to warn of unused series.
 
@@ -21,7 +20,7 @@ The spec is silent on these. Each says what the program does until the owner dec
 5. Nothing is listed unless I approved it, and nothing that I extended or kept permanently is listed against that decision.
 6. A decision that the screen confirmed is never lost.
 7. A mistake in my tables is shown to me, and never read as permission to destroy.
-8. Undoing another file's decision never silently ends an extension or a permanent keeping.
+8. Neither a missing decisions file nor undoing another file's decision silently ends an extension or a permanent keeping.
 
 ## Other rules
 - An approval counts only if the file was due on the day it was given, by the facts as they now stand. So a hold or an extension that ends after it sends the file back to Due. If that hold's row is deleted, or the extension is taken back, the approval counts again.
@@ -30,7 +29,7 @@ The spec is silent on these. Each says what the program does until the owner dec
 - An extension by years adds to the file's own last day, or runs from today if that has passed or isn't known. An extension to a date that has passed is refused. So is one that doesn't outlast the file's periods, holds and extensions whose ends are known.
 - A decided file keeps its row until the tab is opened again. Tabs list the earliest date first, and a file that comes due while the program is open is added at the end.
 - If the disk reports an error after a change has reached it, the change stands, and the screen warns that it may not survive a power cut. "Not saved" means that the change wasn't made.
-- Nothing is saved over a town's decisions if their file has changed since it was loaded, or can't be read. Reload first.
+- Nothing is saved over a town's decisions if their file has changed since it was loaded, or can't be read. Reload first. If the file goes missing while its decisions are loaded, the next decision saves them all again.
 - For `u`, choosing another row or tab with the mouse counts as a key since the decision, and Ctrl-L and Ctrl-Z don't.
 - A decision that's taken back stays in decisions/, with the date.
 - A period that would end on a day that its month lacks ends on that month's last day. One that would end after 9999 never ends.
@@ -39,7 +38,7 @@ The spec is silent on these. Each says what the program does until the owner dec
 - Towns, file numbers, series and headings are compared without regard to case or spare spaces.
 - In a town's table, a series with a semicolon is a mistake. So are two series that differ only in their kind of space or dash, or in a hidden character.
 - Decisions follow a file's number, and have no effect once that leaves the inventory. Approvals and signatures also need the same title, so a retitled file has to be decided again.
-- To rename a town, rename its files in decisions/ and lists/ too. Decisions that have no town stop loading.
+- Decisions that have no town stop loading, and so does a marker in has-decisions/ whose decisions are missing, whether or not its town still has a table.
 - A town has at most one unsigned list. Replacing it removes its file from lists/ and uses a new number, and the new sheet cancels every list since the town last signed. If it goes out of date, its file stays as written, and every tab says to recall it.
 - A list is signed whole, and that can't be undone. Signing changes no file's date, so a signed-off file that's still in the inventory goes on counting toward the dates of those that it needs.
 - A signed-off file reads "Signed, keep it" while a hold, a period, a decision or another file keeps it, and also if its periods hadn't run on the day of the signature. The program doesn't know whether it has been destroyed yet.

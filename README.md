@@ -45,7 +45,18 @@ You keep three kinds of table, as CSV in UTF-8. sample/ has one of each. Every c
 | `holds.csv` | town, files, series | What's held. With no files and no series, it's the whole town. |
 | | reason, released | Why, and the hold's last day, left blank until it's known |
 
-If a table has mistakes, each is shown with its row, and nothing is loaded. The program writes `decisions/` and `lists/` beside the tables, so back those up with them.
+If a table has mistakes, each is shown with its row, and nothing is loaded. The program writes `decisions/`, `has-decisions/` and `lists/` beside the tables, so back those up with them.
+
+## If decisions are lost, or a town changes
+Once a town has saved decisions, it gets a marker such as `has-decisions/Ash.txt`, and nothing loads without `decisions/Ash.json`. A folder from an earlier version gets its markers when it's first opened. If a marker can't be written, every tab says so. Quit before you do any of these:
+- **To get lost decisions back,** restore the town's file in `decisions/` from your latest backup.
+- **To start a town afresh,** delete its files in `decisions/` and `has-decisions/`. All its approvals, extensions, permanent keepings and signatures are forgotten.
+- **To rename a town,** rename its files in `schedules/`, `decisions/`, `has-decisions/` and `lists/`, and change its name in the inventory and the holds.
+- **To retire a town,** move those files out of the folder, and remove its rows from the inventory and the holds.
+
+## What it can't notice
+- Decisions that are lost together with their marker, or before they had one, as in a folder that this version hasn't opened yet.
+- A decisions file that was replaced by an older copy, or edited by hand, while it's still well formed.
 
 ## What's proved
 These hold for any input, whenever the work finishes without a panic.
@@ -65,10 +76,11 @@ These hold for any input, whenever the work finishes without a panic.
 **Decisions:**
 - A decision that was recorded is always found under its file's number, until it's taken back. A new decision takes none back, and taking back undoes just that file's latest.
 - The screen confirms an approval, an extension or permanent keeping only after a save that includes it has succeeded, and an undo only after a save has succeeded.
-- No save drops or alters a decision that was loaded, except to mark it as taken back, and none changes a signed list. Each comes after a check that the file on the disk hasn't changed. The program writes only through its functions for decisions and lists.
+- No save drops or alters a decision that was loaded, except to mark it as taken back, and none changes a signed list. Each comes after a check that the file on the disk hasn't changed. The program writes only through its functions for decisions, markers and lists.
+- After a save that succeeds, the town has its marker, or a warning is raised.
 
 ## What's only tested
-- **Before the proofs start:** finding the tables and decisions in the folder and giving each town its own; splitting CSV into rows, and a cell at its semicolons; matching names whatever their case and spaces, and refusing series that only look alike; and reading a period such as `7 years`.
+- **Before the proofs start:** finding the tables and decisions in the folder and giving each town its own; marking an older folder, and refusing one whose decisions are missing; splitting CSV into rows, and a cell at its semicolons; matching names whatever their case and spaces, and refusing series that only look alike; and reading a period such as `7 years`.
 - **Between them:** that each row of the inventory is paired with its own file, that the file reaches its town as it was read, and that a hold covers no more than it should.
 - **After they stop:** the words on the printed list, and that it has every file that was chosen; the wording of the reasons; the screen and its keys; that the check before a save notices a change, which it can't if that comes during the save; and that what's saved reads back, through crashes, power cuts and a failing disk.
 - **Refusals:** which decisions are refused, and that good tables and fair decisions are accepted.

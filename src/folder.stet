@@ -47,12 +47,29 @@ pub fn load_towns(folder: Path) -> List<Town> {
   inventory.read_towns(schedules, files, holds)
 }
 
+// Lists one of the folders that the program makes when it first needs them.
+fn names_in(folder: Path, name: Str) -> List<Text> {
+  io.list_names("{folder}/{name}") catch e {
+    if e.reason is :missing { return [] }
+    var mistakes = Mistakes {}
+    mistakes.add("{name}/", "{e.reason}")
+    fail mistakes
+  }
+}
+
 // Returns each town's decisions, in the same order.
 pub fn load_ledgers(folder: Path, towns: [Town]) -> List<Ledger> {
   var mistakes = Mistakes {}, ledgers = List.filled(towns.size, Ledger {})
-  names = io.list_names("{folder}/decisions") catch e {
-    if e.reason is not :missing { mistakes.add("decisions/", "{e.reason}") }
-    List<Text>()
+  names = names_in(folder, "decisions")
+
+  // A marker counts even if it has no table, since its town may have been renamed.
+  for marker in names_in(folder, "has-decisions") {
+    town = town_named_by(marker, ".txt") else continue
+    if names.has("{town}.json") { continue }
+    mistakes.add(
+      "decisions/{town}.json",
+      "it's missing, so restore it from a backup. To start {town} afresh on purpose, or if it's been renamed or retired, delete has-decisions/{marker}",
+    )
   }
 
   for name in names {
@@ -81,6 +98,18 @@ pub fn save_ledger(folder: Path, town: Town, ledger: Ledger) {
   io.save(ledger_path(folder, town), json.encode(ledger))
 }
 
+fn marker_path(folder: Path, town: Town) -> Path { "{folder}/has-decisions/{town.name}.txt" }
+
+// A marker says that a town has saved decisions. It's outside decisions/, so that it outlasts them.
+pub fn save_marker(folder: Path, town: Town) {
+  if io.exists(marker_path(folder, town)) { return }
+  io.make_folders("{folder}/has-decisions")
+  io.save(
+    marker_path(folder, town),
+    "While this file is here, Keep or Destroy won't open without this town's file in decisions/.\n",
+  )
+}
+
 // Says whether this is the ledger that would now be loaded for the town.
 pub fn has_ledger(folder: Path, town: Town, ledger: Ledger) -> Bool {
   saved = io.read(ledger_path(folder, town)) catch io.Error { reason: :missing, .. } {
@@ -90,10 +119,11 @@ pub fn has_ledger(folder: Path, town: Town, ledger: Ledger) -> Bool {
   saved == json.encode(ledger).bytes
 }
 
-// Says whether the town's file holds anything but this ledger. A file that's missing holds nothing.
+// Says whether the town has saved anything but this ledger. A missing file may be saved again from
+// what was loaded, but if nothing was, that would only hide the loss.
 pub fn has_other_ledger(folder: Path, town: Town, ledger: Ledger) -> Bool {
   saved = io.read(ledger_path(folder, town)) catch io.Error { reason: :missing, .. } {
-    return false
+    return ledger == Ledger {} and io.exists(marker_path(folder, town))
   }
 
   (json.decode_saved<Ledger>(saved) catch _ { return true }) != ledger

@@ -50,11 +50,12 @@ test "decisions that can't be read, or have lost their town, aren't taken for no
   expect lost == "decisions/Brook.json: no table in schedules/ has this name"
 }
 
-test "a folder of decisions that can't be opened isn't taken for an empty one" {
+test "a folder of decisions or markers that can't be opened isn't taken for an empty one" {
   write_sample()
-  io.save("office/decisions", "a file in its place")
+  name = each("decisions", "has-decisions")
+  io.save("office/{name}", "a file in its place")
   [mistake] = ledger_mistakes() else panic("it's reported")
-  expect mistake.starts_with("decisions/: ")
+  expect mistake.starts_with("{name}/: ")
 }
 
 test "each of many towns gets back its own decisions and lists" {

@@ -20,6 +20,7 @@ claim never uses files except [
   files.read,
   io.lock,
   folder.save_ledger,
+  folder.save_marker,
   folder.save_list,
   folder.remove_list,
 ]

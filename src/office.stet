@@ -8,7 +8,7 @@ import ./decisions { Choice, Decision, DisposalList, Entry, Ledger, differ_only_
 import ./disposal { Obstacle, is_safe, named_by }
 import ./explain
 import ./folder
-import ./records { File }
+import ./records { File, Town }
 import ./review { Review }
 import ./sheet
 
@@ -18,8 +18,22 @@ pub data Place { town: Size, at: Size }
 // Why something that the officer asked for wasn't done, or can't be relied on.
 pub data Refused { why: Text }
 
-pub type Office { path: Path, pub readonly today: Date, pub readonly reviews: List<Review> }
+pub type Office {
+  path: Path,
+  pub readonly today: Date,
+  pub readonly reviews: List<Review>,
+  pub readonly warning: Text? = none,  // It's set if a town has decisions and no marker.
+}
   claim every review in @reviews { review.today == @today }
+
+// Call this only once the town has saved decisions. Returns a warning if it can't be marked.
+fn mark_as_decided(path: Path, town: Town) -> Text? {
+  folder.save_marker(path, town) catch e {
+    return "Can't write has-decisions/{town.name}.txt: {e.reason}. Until you mend that and reload, a loss of {town.name}'s decisions may go unnoticed."
+  }
+
+  none
+}
 
 pub fn Office.open(path: Path, today: Date) -> Office {
   // Every town that's read is reviewed, with the decisions that were loaded for it.
@@ -34,12 +48,14 @@ pub fn Office.open(path: Path, today: Date) -> Office {
 
   towns = folder.load_towns(path)
   ledgers = folder.load_ledgers(path, towns)
-  var reviews = List<Review>()
+  var reviews = List<Review>(), warning: Text? = none
   for at, town in take towns {
+    // An older version, or a crash after a town's first save, leaves decisions with no marker.
+    if ledgers[at] != Ledger {} { warning = mark_as_decided(path, town) else warning }
     reviews.push(Review.new(Frozen.of(town), ledgers[at], today))
   }
 
-  Office { path, today, reviews }
+  Office { path, today, reviews, warning }
 }
 
 // Reads the folder again, and changes nothing if it has mistakes. Old Places no longer apply.
@@ -59,6 +75,12 @@ fn Office.commit(edit self, town: Size, take ledger: Ledger) {
       and any folder.save_ledger(_, records, saved) returned _ {
         records.name == @reviews[town].town.name and identical(saved, old ledger)
       }
+  }
+
+  // The loss of what was saved will be noticed, or else there's a warning that it may not be.
+  claim if succeeds {
+    @warning is not none
+      or any folder.save_marker(_, marked) returned _ { marked.name == @reviews[town].town.name }
   }
 
   claim if fails and not folder.has_ledger returned true { identical(self, old self) }
@@ -90,10 +112,12 @@ fn Office.commit(edit self, town: Size, take ledger: Ledger) {
 
     if not is_made { fail Refused { why: "Not saved: {e.reason}." } }
     @reviews[town] = Review.new(records, ledger, @today)
+    @warning = mark_as_decided(@path, records.value) else @warning
     fail Refused { why: "The change was made, but may not survive a power cut: {e.reason}." }
   }
 
   @reviews[town] = Review.new(records, ledger, @today)
+  @warning = mark_as_decided(@path, records.value) else @warning
 }
 
 // The file is kept at least through this day, even if an open hold or a missing date hides its end.

@@ -210,6 +210,7 @@ test "a decision doesn't overwrite decisions that were restored while the progra
   var office = open_sample([])
   office.decide(office.place_of("EX-4"), :keep_permanently)
   io.rename("office/decisions/Ashby.json", "backup.json")
+  io.remove("office/has-decisions/Ashby.txt")
   office.reload()
   io.copy_file("backup.json", "office/decisions/Ashby.json")
   expect office.decide(office.place_of("LC-4"), :approve) fails Refused {
@@ -396,4 +397,47 @@ test "however decisions were saved and then lost, nothing loads without them" {
   }
 
   expect office.is_permanent("F1")
+}
+
+test "wherever the disk fails in a first decision, its loss is noticed or I'm warned" {
+  write_ash(three_files)
+  var office = open_folder()
+  Fs.failing_changes = [each(0..20)]
+  office.decide(office.place_of("F1"), :keep_permanently) catch _ {}
+  Fs.failing_changes = []
+  io.remove_tree("office/decisions")
+  if not office.is_permanent("F1") {
+    office.reload()
+  } else if office.warning is none {
+    expect office.reload() fails cells.Mistakes { .. }
+  }
+}
+
+test "a town can be started afresh, renamed or retired, as README.md says" {
+  var office = kept_by(:this_program)
+  match each("afresh", "renamed", "retired") {
+    "afresh" => io.remove("office/decisions/Ash.json")
+    "renamed" => {
+      io.rename("office/schedules/Ash.csv", "office/schedules/Oak.csv")
+      io.save("office/inventory.csv", helpers.file_headings + three_files.replace("Ash", "Oak"))
+      io.rename("office/decisions/Ash.json", "office/decisions/Oak.json")
+    }
+    else => {
+      write_ash("")
+      io.rename("office/schedules/Ash.csv", "office/schedules/Elm.csv")
+      io.remove("office/decisions/Ash.json")
+    }
+  }
+
+  expect office.reload() fails cells.Mistakes {
+    lines: [
+      "decisions/Ash.json: it's missing, so restore it from a backup. To start Ash afresh on purpose, or if it's been renamed or retired, delete has-decisions/Ash.txt",
+    ],
+  }
+
+  io.remove("office/has-decisions/Ash.txt")
+  office.reload()
+  is_renamed = office.reviews[0].town.name == "Oak"
+  expect (office.reviews[0].ledger != Ledger {}) == is_renamed
+  expect io.exists("office/has-decisions/Oak.txt") == is_renamed
 }

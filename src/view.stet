@@ -78,6 +78,7 @@ pub fn show(edit app: App) {
   ui.separator()
   if app.tab is :lists { town_list(edit app) } else { file_list(edit app) }
   recall_line(app)
+  if app.office.warning is some(warning) { ui.text(warning, style: alarm) }
   notice_line(app)
   if ui.is_pressed(:char('/'), help: "find") { (app.dialog, app.typed) = (:find, "") }
   if ui.is_pressed(:char('t')) { app.next_town() }

@@ -354,3 +354,24 @@ test "a hold reaches a file's own case only around a ring" {
   _ = screen.press("r")
   expect screen.statuses() == [:held, :held, :held]
 }
+
+test "while a town's decisions are missing, no list is written" {
+  write_ash(three_files)
+  var screen = open_folder()
+  _ = screen.press("pa" + to_lists)
+  io.remove_tree("office/decisions")
+  expect screen.press(each("r", "w")).contains("decisions/Ash.json: it's missing")
+  expect screen.statuses() == [:permanent, :ready, :due] and not io.exists("office/lists")
+}
+
+test "a folder whose markers can't be written opens with a warning, until they can" {
+  write_ash(three_files)
+  var screen = open_folder()
+  _ = screen.press("p")
+  io.remove_tree("office/has-decisions")
+  Fs.free_bytes = 0
+  screen = open_folder()
+  expect screen.press(right).contains("Can't write has-decisions/Ash.txt")
+  Fs.free_bytes = 1_000_000
+  expect not screen.press("r").contains("Can't write") and io.exists("office/has-decisions/Ash.txt")
+}
