@@ -1,7 +1,7 @@
 // These tests type into the view with no terminal, on a copy of the sample.
 import io
 import system { FakeDisk }
-import ./helpers { chain_of_cases, date, three_files, write_ash, write_sample }
+import ./helpers { ash_row, chain_of_cases, date, three_files, write_ash, write_sample }
 import ./office { Office }
 
 with Fs, Disk, FileInfo, FileControl = FakeDisk.new()
@@ -374,4 +374,65 @@ test "a folder whose markers can't be written opens with a warning, until they c
   expect screen.press(right).contains("Can't write has-decisions/Ash.txt")
   Fs.free_bytes = 1_000_000
   expect not screen.press("r").contains("Can't write") and io.exists("office/has-decisions/Ash.txt")
+}
+
+// Approves a file from whichever tab it's in, and returns the screen with that file selected.
+fn Screen.approve(edit self, id: Str) -> Text {
+  shown = @press("/{id}\ra")
+  _ = @press(escape)
+  shown
+}
+
+// Presses the keys in the Lists tab.
+fn Screen.in_lists(edit self, keys: Str) -> Text {
+  @app.open_tab(:lists)
+  @press(keys)
+}
+
+fn listed_keys(screen: Screen) -> List<Text> {
+  list = screen.app.office.reviews[0].ledger.unsigned_list() else return []
+  list.files.map(entry => entry.key)
+}
+
+test "what a new file with a signed-off number needs waits until that file is listed" {
+  write_ash(three_files)
+  var screen = open_folder("2010-01-07")
+  _ = screen.approve("F1")
+  _ = screen.in_lists("wsy")
+  rows = three_files.replace("F,,2001-01-01,,,", "F,2011-01-01,2012-01-01,,,F2")
+  write_ash(rows)
+  screen = open_folder()
+  expect screen.approve("F2").contains("it can't be listed before F1, which needs it.")
+  expect screen.statuses() == [:signed_kept, :waiting, :due]
+  expect screen.in_lists("w").contains("Ash has no file that's ready")
+
+  write_ash(rows.replace("F1,Box", "F1,Crate"))
+  _ = screen.press("r")
+  expect screen.statuses()[0] == :due and screen.earliest_dates()[0] == "2019-01-02"
+  _ = screen.approve("F1")
+  _ = screen.in_lists("w")
+  expect listed_keys(screen) == ["f1", "f2"]
+}
+
+test "a need passes through a signed file, until one list releases both ends" {
+  write_ash(three_files)
+  var screen = open_folder()
+  _ = screen.approve("F2")
+  _ = screen.in_lists("wsy")
+  write_ash(
+    ash_row("F1", "2001-01-01", needs: "F2")
+      + ash_row("F2", "2002-01-01", needs: "F3")
+      + ash_row("F3", "2003-01-01")
+  )
+  _ = screen.press("r")
+  expect screen.approve("F3").contains("it can't be listed before F2, which needs it.")
+  expect screen.statuses() == [:due, :signed_kept, :waiting]
+  expect screen.in_lists("w").contains("Ash has no file that's ready")
+
+  _ = screen.approve("F1")
+  _ = screen.in_lists("w")
+  expect listed_keys(screen) == ["f1", "f3"]
+  expect screen.statuses() == [:ready, :signed_kept, :ready]
+  expect screen.press("sy").contains("may now be destroyed")
+  expect screen.statuses() == [:signed_off, :signed_off, :signed_off]
 }
