@@ -1,7 +1,7 @@
 // Chooses the files for a town's list, and checks a list again before it's acted on.
 import ./decisions { DisposalList, Entry, Ledger, is_signed_off }
 import ./records { File, Town }
-import ./review { Review, is_free }
+import ./review { Review, is_free, is_spent, is_unneeded }
 
 // The officer approved this very file and hasn't taken that back, and no period, hold or extension
 // of its own ran past the day on which she did.
@@ -22,13 +22,22 @@ spec fn may_go(review: Review, at: Int) -> Bool {
     and not is_signed_off(review.ledger, town.files[at])
 }
 
-// Destroying exactly these files today would break none of the rules.
-pub spec fn is_safe(review: Review, listed: [Int]) -> Bool {
-  every at in listed {
-    may_go(review, at) and every other, file in review.town.files {
-      if file.needs.has(at) { listed.has(other) or is_signed_off(review.ledger, file) }
+// The group has the listed files and all that need them, and none of it is kept once they've gone.
+spec fn goes_with(review: Review, listed: [Int], group: [Int]) -> Bool {
+  town = review.town.value
+  is_unneeded(town, group) and every at, file in town.files {
+    if listed.has(at) {
+      group.has(at)
+    } else {
+      not group.has(at) or is_spent(town, review.ledger, file, review.today)
     }
   }
+}
+
+// Destroying exactly these files today would break none of the rules.
+pub spec fn is_safe(review: Review, listed: [Int]) -> Bool {
+  (every at in listed { may_go(review, at) })
+    and any group: List<Int> { goes_with(review, listed, group) }
 }
 
 proof fn ready_files_may_go(review: Review) {

@@ -1,5 +1,7 @@
 import ./decisions { Ledger, ListState }
-import ./helpers { ashby, date }
+import ./explain
+import ./helpers { ashby, date, years_after }
+import ./records { Hold }
 
 const today = date("2027-01-07")
 const plan = "Ashby,A,Plan,C,,2001-01-01,,,B\n"
@@ -57,4 +59,50 @@ test "a file that's signed off isn't listed again, and a new file with its numbe
   signed = DisposalList { ..survey_list, state: :signed(today) }
   expect ready_files(all_approved(survey, lists: [signed])).is_empty()
   expect all_approved(survey.replace("Survey", "Deed"), lists: [signed]).verdicts == [:ready]
+}
+
+type Standing = undecided | approved | signed | signed_too_soon | signed_and_held
+
+fn list_of(files: [File], positions: [Size], state: ListState) -> DisposalList {
+  entries = positions.map(at => Entry.of(files[at]))
+  DisposalList { number: 1, written: today, files: entries, state }
+}
+
+// Each file needs the next, and in a ring the last needs the first.
+fn chain_of(standings: [Standing], is_ring: Bool) -> Review {
+  var files = List<File>(), ledger = Ledger {}
+  for at, standing in standings {
+    var file = File { id: "{at}", rules: [years_after(1, :closed)], closed: date("2010-01-01") }
+    if is_ring or at + 1 < standings.size { file.needs.push((at + 1) % standings.size) }
+    if standing is :signed_and_held { file.holds.push(Frozen.of(Hold { reason: "Audit" })) }
+    files.push(file)
+    match standing {
+      :undecided => {}
+      :approved => ledger.record(file, :approve, today)
+      :signed_too_soon => ledger.lists.push(list_of(files, [at], :signed(date("2011-01-01"))))
+      else => ledger.lists.push(list_of(files, [at], :signed(date("2011-01-02"))))
+    }
+  }
+
+  Review.new(Frozen.of(Town { name: "Ashby", files }), ledger, today)
+}
+
+test "a list can be signed just if no file that I'd then be told to keep needs anything on it" {
+  standings = [each(Standing.all), each(Standing.all), each(Standing.all), :approved]
+  review = chain_of(standings, is_ring: each(false, true))
+  var signable = Set<Size>()
+  for bits in 1..16 {
+    listed = List.filled_by(4, at => Size(at)).filter(at => ((bits >> at) & 1) == 1)
+    if listed.any(at => standings[at] is not :approved) { continue }
+    list = list_of(review.town.files, listed, :signed(today))
+    ledger = Ledger { ..review.ledger, lists: review.ledger.lists + [list] }
+    after = Review.new(review.town, ledger, today)
+    last = if review.town.files[3].needs.is_empty() { listed[listed.size - 1] } else { 3 }
+    is_harmless =
+      List.filled_by(last + 1, at => explain.status(after, at)).all(status => status is :signed_off)
+    expect (find_obstacle(review, list) is none) == is_harmless
+    if is_harmless { signable.extend(listed) }
+  }
+
+  expect Set.of(ready_files(review)) == signable
 }

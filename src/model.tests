@@ -4,6 +4,7 @@ import io
 import system { FakeDisk }
 import time { Date }
 import ./decisions { Choice }
+import ./explain
 import ./helpers { file_headings, hold_headings }
 import ./office { Office, Place, recall_warning }
 import ./review { Review }
@@ -101,7 +102,7 @@ type File {
   cases: List<Id>,
   needs: List<Id>,
   decided: List<Decided> = [],
-  signed_titles: List<Text> = [],
+  signed_on: Map<Text, Int> = Map(),  // By title.
 }
 
 fn File.of(row: Row) -> File {
@@ -182,7 +183,7 @@ fn Town.ends(self) -> List<Int> {
   ends
 }
 
-fn File.is_gone(self) -> Bool { @signed_titles.has(@title) }
+fn File.is_gone(self) -> Bool { @signed_on.has(@title) }
 
 type Stage = stays | due | approved | gone
 
@@ -193,18 +194,32 @@ fn File.stage(self, end: Int, today: Int) -> Stage {
   if is_approved { :approved } else { :due }
 }
 
-// Returns the most of these files that could be destroyed together.
-fn Town.may_go(self, candidates: [Int], today: Int) -> List<Int> {
-  ends = @ends()
-  var going = candidates.filter(id => @files[id].stage(ends[id], today) is :approved)
+// Whether a file is kept for a reason of its own, which can be that nobody has signed for it.
+fn Town.is_kept(self, id: Int, today: Int) -> Bool {
+  file = @files[id]
+  signed = file.signed_on.get(file.title) else return true
+  @own_ends(id).any(end => today <= end)
+    or file.series.flat_map(series => @period_ends(id, series)).any(end => signed <= end)
+}
+
+// Returns the files that would still be kept if these were signed for.
+fn Town.kept_without(self, going: [Int], today: Int) -> List<Int> {
+  var kept = @ids().filter(id => not going.has(id) and @is_kept(id, today))
   for _ in 0..file_count {
-    for from in @ids() {
-      if going.has(from) or @files[from].is_gone() { continue }
-      for to in @files[from].needs { going.retain(id => id != to) }
+    for from in copy kept {
+      for to in @files[from].needs { kept.push_unique(to) }
     }
   }
 
-  going
+  kept
+}
+
+// Returns the most of these files that could be destroyed together.
+fn Town.may_go(self, candidates: [Int], today: Int) -> List<Int> {
+  ends = @ends()
+  approved = candidates.filter(id => @files[id].stage(ends[id], today) is :approved)
+  kept = @kept_without(approved, today)
+  approved.filter(id => not kept.has(id))
 }
 
 fn Town.must_recall(self, today: Int) -> Bool {
@@ -279,6 +294,7 @@ fn World.compare(self, real: Office) {
   for at, town in @towns {
     review = real.reviews[at]
     (ends, ready) = (town.ends(), town.may_go(town.ids(), @today))
+    kept = town.kept_without([], @today)
     expect review.town.files.size == town.ids().size
     expect (recall_warning(review) is not none) == town.must_recall(@today)
     for id in town.ids() {
@@ -297,6 +313,7 @@ fn World.compare(self, real: Office) {
 
       expect stage == town.files[id].stage(ends[id], @today)
       expect (review.verdicts[found] is :ready) == ready.has(id)
+      expect (explain.status(review, found) is :signed_off) == not kept.has(id)
     }
   }
 }
@@ -409,7 +426,7 @@ fn Town.act(edit self, edit real: Office, action: Action, today: Int) {
       real.sign_list(@name.name, number) catch _ {}
       if @must_recall(today) or @unsigned.is_empty() { return }
       @unanswered.clear()
-      for (id, title) in replace(edit @unsigned, []) { @files[id].signed_titles.push(title) }
+      for (id, title) in replace(edit @unsigned, []) { @files[id].signed_on[title] = today }
     }
   }
 }

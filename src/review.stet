@@ -38,6 +38,24 @@ pub spec fn is_free(town: Town, ledger: Ledger, file: File, day: Date) -> Bool {
     and not is_retained(ledger.standing(file), day)
 }
 
+// Its town has signed for it, its periods had run by then, and nothing of its own keeps it today.
+pub spec fn is_spent(town: Town, ledger: Ledger, file: File, today: Date) -> Bool {
+  is_signed_off(ledger, file)
+    and is_free(town, ledger, file, today)
+    and every list in ledger.lists {
+      if list.state is :signed(on) and list.files.has(Entry.of(file)) {
+        all_periods_have_run(town, file, on)
+      }
+    }
+}
+
+// No file outside the group needs one that's in it, directly or through any chain.
+pub spec fn is_unneeded(town: Town, group: [Int]) -> Bool {
+  every at, file in town.files {
+    group.has(at) or every needed in file.needs { not group.has(needed) }
+  }
+}
+
 pub spec fn are_dated(town: Town, ledger: Ledger, datings: [Dating]) -> Bool {
   datings.size == town.files.size and every at, file in town.files {
     dating = datings[at]
