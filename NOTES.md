@@ -8,13 +8,12 @@ The spec is silent on these. Each says what the program does until the owner dec
 3. **Can links cross towns?** No. Towns sign separately, so one town's list can't count on another's. A link to a file that the town doesn't have is refused. Use a hold in the other town.
 4. **May a file go on the last day of its period?** No, the day after. The same goes for the day that a hold is released.
 5. **Do periods wait for the end of a calendar or fiscal year?** No. They run from the trigger's own date.
-7. **Is a new file with the number and title of a signed-off one the same file?** Yes. If its periods hadn't run when the town signed, it reads "Signed, keep it", but it never joins the queue until it's retitled, and the files that it needs wait only for its date and not for its approval. The alternative is to let such a signature lapse, which would also bring destroyed files back whenever a table is lengthened.
 9. **Should unlikely dates be refused?** No. A placeholder such as 0001-01-01 or 1899-12-30 counts as a real trigger date, and makes its file due. An approval that a wrong clock dated in the future counts too, and outlasts any hold that ends before then. The alternative is an earliest date for the tables, and a warning about the clock.
 10. **Is a series that no file has a mistake in a town's table?** No. So if one of a series' rows has it mistyped, as B-l for B-1, its files go without that period. The alternative is to warn of unused series.
 
 ## Rules that must always hold
 1. A file under a hold is never listed for destruction, and a hold on a case covers every file whose chain of cases leads to it.
-2. A file that's needed by a file still being kept is never listed, however long the chain between them.
+2. A file that's needed by a file still being kept is never listed, however long the chain between them. That includes a file that reads "Signed, keep it", unless the same list releases both.
 3. A file with a missing trigger date stays.
 4. When several periods apply, the one ending latest wins. A file comes due the day after, and no sooner or later.
 5. Nothing is listed unless I approved it, and nothing that I extended or kept permanently is listed against that decision.
@@ -41,5 +40,7 @@ The spec is silent on these. Each says what the program does until the owner dec
 - Decisions that have no town stop loading, and so does a marker in has-decisions/ whose decisions are missing, whether or not its town still has a table.
 - A town has at most one unsigned list. Replacing it removes its file from lists/ and uses a new number, and the new sheet cancels every list since the town last signed. If it goes out of date, its file stays as written, and every tab says to recall it.
 - A list is signed whole, and that can't be undone. Signing changes no file's date, so a signed-off file that's still in the inventory goes on counting toward the dates of those that it needs.
-- A signed-off file reads "Signed, keep it" while a hold, a period, a decision or another file keeps it, and also if its periods hadn't run on the day of the signature. The program doesn't know whether it has been destroyed yet.
+- A signed-off file reads "Signed, keep it" while a hold, a period, a decision or another file keeps it, and also if its periods hadn't run on the day of the signature. That other file may be a signed one that's being kept itself. The program doesn't know whether it has been destroyed yet.
+- Nothing that a "Signed, keep it" file needs is listed or signed for, unless all that keeps it is files on that same list. An approved file names the one that it waits for.
+- A new file with the number and title of a signed-off one is taken for that file, and joins the queue only once it has a new title. A signature never lapses.
 - Only one copy of the program can have a folder open. Today is the computer's local date.

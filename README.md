@@ -25,7 +25,7 @@ Ashby      IN-77       Foundation check, 12 Elm St   2019-04-03 Due
 1. In **Due**, press `a` to approve a file, `e` to extend it or `p` to keep it permanently. Each is saved at once. Straight after a decision, `u` takes that one back and selects its file again. At any other time it takes back the selected file's latest decision.
 2. In **Lists**, choose a town and press `w`. Print the list, such as `lists/Ashby-1.txt`, and send it.
 3. When it comes back signed, press `s` **before you destroy anything**. The tables are read again, and the list is refused if a file on it may no longer go. Then `w` replaces it.
-4. Destroy only what reads "Signed off" after `r`. If a hold or anything else has come to keep a file since, it reads "Signed, keep it".
+4. Destroy only what reads "Signed off" after `r`. If a hold or anything else has come to keep a file since, it reads "Signed, keep it", and the files that it needs wait too.
 
 The arrows change the tab and the row. Enter shows all of a file's reasons, `/` finds files, `t` shows one town, `r` reloads the tables, `?` lists the keys and `q` quits.
 
@@ -66,12 +66,12 @@ These hold for any input, whenever the work finishes without a panic.
 - As its row is read, a file gets the dates, cases and needs in it, and every period that the town's table has for each of its series. A blank date stays missing, and one that isn't a date is a mistake.
 
 **Dates and lists,** for any files, holds, links and decisions:
-- The files that are chosen for a list have no hold in force, have run all their periods, have no missing trigger date, and aren't extended or kept permanently. Each was approved under its present title, after its periods, holds and extensions had ended. Any file that needs one of them is on the list too, or was already signed for.
+- The files that are chosen for a list have no hold in force, have run all their periods, have no missing trigger date, and aren't extended or kept permanently. Each was approved under its present title, after its periods, holds and extensions had ended. Any file that needs one of them, through however long a chain, is on the list too, or else was signed for after its periods had run and has no period, hold or decision that keeps it today.
 - A list is recorded as signed only if all of that is still true of the files that it names. Both writing and signing work from tables that have just been read again. If the check before signing finds an obstacle, that obstacle is real.
 - Writing a list signs nothing, and removes no sheet but that of an unsigned list. The screen releases a list's files only after its signature was accepted and saved.
-- A file's status is "Signed off" only if its periods had run when its town signed, no period, hold or decision keeps it today, and every file that needs it was signed for too.
+- A file's status is "Signed off" only if its periods had run when its town signed, no period, hold or decision keeps it today, and every file that needs it is "Signed off" too.
 - A file's own date is exactly the day after the last of its periods, holds and extensions ends. Its date is never earlier than that of a file that needs it, and is put off only if a file that needs it is kept at least as long.
-- Files that need each other in a ring come due once nothing else keeps them, and are chosen together once they're all approved and no other kept file needs them.
+- Files that need each other in a ring come due once nothing else keeps them, and are chosen together once they're all approved and no other kept file needs them. A signed file in the ring doesn't stop that, if nothing else keeps it.
 
 **Decisions:**
 - A decision that was recorded is always found under its file's number, until it's taken back. A new decision takes none back, and taking back undoes just that file's latest.

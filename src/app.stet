@@ -19,7 +19,7 @@ pub table Tab | title: Str   | if_empty: Str {
 table tab_for(verdict: Verdict) -> Tab {
   :due                    => :due
   :ready or :waits_for(_) => :approved
-  :signed_off             => :signed_off
+  :signed_kept or :signed_needed or :signed_off => :signed_off
   :stays                  => :staying
 }
 

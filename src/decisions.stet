@@ -97,17 +97,42 @@ pub spec fn is_signed_off(ledger: Ledger, file: File) -> Bool {
   any list in ledger.lists { list.state is :signed(_) and list.files.has(Entry.of(file)) }
 }
 
-pub fn Ledger.signed_off(self) -> Set<Entry> {
-  claim every entry: Entry {
-    result.has(entry) == any list in @lists { list.state is :signed(_) and list.files.has(entry) }
+// Returns the day on which each file was first signed for.
+pub fn Ledger.signed_on(self) -> Map<Entry, Date> {
+  claim are_first_signings(@lists, result)
+
+  var days = Map<Entry, Date>()
+  for done, list in @lists {
+    invariant are_first_signings(@lists[..done], days)
+
+    :signed(on) = list.state else continue
+    spec before = days
+    for seen, entry in list.files {
+      invariant every other: Entry {
+        days.get(other)
+          == if list.files[..seen].has(other) {
+            some(min(before.get(other) else on, on))
+          } else {
+            before.get(other)
+          }
+      }
+
+      days[entry] = min(days.get(entry) else on, on)
+    }
   }
 
-  var entries = Set<Entry>()
-  for list in @lists {
-    if list.state is :signed(_) { entries.extend(list.files) }
-  }
+  days
+}
 
-  entries
+spec fn are_first_signings(lists: [DisposalList], days: Map<Entry, Date>) -> Bool {
+  (every entry, day in days {
+    any list in lists { list.state == :signed(day) and list.files.has(entry) }
+  })
+    and every list in lists {
+      if list.state is :signed(on) {
+        every entry in list.files { days.get(entry) is some(day) and day <= on }
+      }
+    }
 }
 
 pub spec fn is_retained(standing: [Decision], day: Date) -> Bool {

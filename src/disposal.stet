@@ -1,5 +1,6 @@
 // Chooses the files for a town's list, and checks a list again before it's acted on.
 import ./decisions { DisposalList, Entry, Ledger, is_signed_off }
+import ./needs { find_keepers }
 import ./records { File, Town }
 import ./review { Review, is_free, is_spent, is_unneeded }
 
@@ -46,11 +47,37 @@ proof fn ready_files_may_go(review: Review) {
   }
 }
 
+// Ready files are safe to list if the rest of some group are signed files that only it keeps.
+proof fn safe_within(review: Review, listed: [Int], group: [Int]) {
+  require every at in listed {
+    0 <= at < review.verdicts.size and review.verdicts[at] is :ready
+  }
+
+  require is_unneeded(review.town.value, group)
+  require every at, verdict in review.verdicts {
+    if listed.has(at) {
+      group.has(at)
+    } else {
+      not group.has(at) or verdict is :signed_needed | :signed_off
+    }
+  }
+
+  claim is_safe(review, listed)
+
+  ready_files_may_go(review)
+  prove goes_with(review, listed, group)
+}
+
+spec fn marked(marks: [Bool]) -> [Int] {
+  claim every at: Int { result.has(at) == (0 <= at < marks.size and marks[at]) }
+
+  range_list(0, marks.size).filter(at => 0 <= at < marks.size and marks[at])
+}
+
 pub fn ready_files(review: Review) -> List<Size> {
   claim is_safe(review, result)
   claim every at, verdict in review.verdicts { result.has(at) == (verdict is :ready) }
 
-  proof ready_files_may_go(review)
   var ready = List<Size>()
   for at, verdict in review.verdicts {
     invariant every other in ready { other < at and review.verdicts[other] is :ready }
@@ -61,6 +88,7 @@ pub fn ready_files(review: Review) -> List<Size> {
     if verdict is :ready { ready.push(at) }
   }
 
+  proof safe_within(review, ready, marked(review.verdicts.map(verdict => verdict.can_go())))
   ready
 }
 
@@ -87,7 +115,22 @@ spec fn is_real(review: Review, list: DisposalList, obstacle: Obstacle) -> Bool 
       and files[by].needs.has(at)
       and list.files.has(Entry.of(files[at]))
       and not list.files.has(Entry.of(files[by]))
-      and not is_signed_off(review.ledger, files[by])
+      and is_kept_despite(review, list, by)
+  }
+}
+
+// The file is on the list, or was signed for and is kept by no more than files that are ready.
+spec fn is_leaving(review: Review, list: DisposalList, at: Int) -> Bool {
+  list.files.has(Entry.of(review.town.files[at]))
+    or review.verdicts[at] is :signed_needed | :signed_off
+}
+
+// This file isn't leaving, or some chain of needs leads to it from one that isn't.
+spec fn is_kept_despite(review: Review, list: DisposalList, kept: Int) -> Bool {
+  every group: List<Int> {
+    if is_unneeded(review.town.value, group) and group.has(kept) {
+      any at in 0..review.town.files.size { group.has(at) and not is_leaving(review, list, at) }
+    }
   }
 }
 
@@ -109,17 +152,34 @@ pub fn find_obstacle(review: Review, list: DisposalList) -> Obstacle? {
   }
 
   named = Set.of(list.files)
+  is_listed = entries.map(entry => named.has(entry))
+
+  // A signed file passes on the needs of any file that the list leaves behind.
+  ranks = List.filled_by(entries.size, at => {
+    if is_listed[at] or review.verdicts[at] is :signed_needed | :signed_off { 0 } else { 1 }
+  })
+
+  links = review.town.files.map(file => file.needs)
+  keepers = find_keepers(links, ranks)
+  prove every group: List<Int> {
+    if is_unneeded(review.town.value, group) { needs.is_closed(links, group) }
+  }
+
   for at, file in review.town.files {
-    if named.has(entries[at]) {
+    if is_listed[at] {
       if review.verdicts[at] is not :ready { return :not_ready(at) }
-    } else if review.verdicts[at] is not :signed_off {
-      if file.needs.first_where(needed => named.has(entries[needed])) is some(needed) {
+    } else if ranks[keepers[at].source] > 0 {
+      if file.needs.first_where(needed => is_listed[needed]) is some(needed) {
+        prove not is_leaving(review, list, keepers[at].source)
         return :needed(file: needed, by: at)
       }
     }
   }
 
-  proof ready_files_may_go(review)
   prove every at in named_by(review, list) { review.verdicts[at] is :ready }
+  spec group =
+    marked(List.filled_by(ranks.size, at => is_listed[at] or ranks[keepers[at].source] == 0))
+  prove is_unneeded(review.town.value, group)
+  proof safe_within(review, named_by(review, list), group)
   none
 }

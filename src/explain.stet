@@ -1,8 +1,8 @@
 // Puts the chain of dates behind a file into words.
 import time { Date }
-import ./decisions { Decision, Entry, is_signed_off }
-import ./records { File, Rule, all_periods_have_run, term_from }
-import ./review { Review, is_free }
+import ./decisions { Decision, Entry }
+import ./records { File, Rule, term_from }
+import ./review { Review, is_spent }
 import ./terms { Term }
 
 // One reason to keep a file. `depth` is above 0 for a reason that belongs to a file that needs it.
@@ -142,40 +142,24 @@ fn Signing.was_too_soon(self, review: Review, at: Size) -> Bool {
   not review.town.scheduled_term(at).is_over(@on)
 }
 
-// A file may still exist after its town has signed, so whatever keeps it now has to show.
-fn is_kept_after_signing(review: Review, at: Size) -> Bool {
-  claim result or is_cleared(review, at)
-
-  for other, file in review.town.files {
-    if file.needs.has(at) and review.verdicts[other] is not :signed_off { return true }
-  }
-
-  not review.datings[at].term.is_over(review.today)
-    or Signing.of(review, at).was_too_soon(review, at)
-}
-
-// Its periods had run when its town signed, nothing of its own keeps it today, and the town has
-// also signed for every file that needs it.
+// Its periods had run when its town signed, nothing of its own keeps it today, and the same
+// goes for every file that needs it.
 spec fn is_cleared(review: Review, at: Int) -> Bool {
   (town, ledger) = (review.town.value, review.ledger)
   file = town.files[at]
-  is_free(town, ledger, file, review.today)
-    and (any list in ledger.lists {
-      list.state is :signed(on)
-        and list.files.has(Entry.of(file))
-        and all_periods_have_run(town, file, on)
-    })
-    and every other in town.files {
-      if other.needs.has(at) { is_signed_off(ledger, other) }
-    }
+  is_spent(town, ledger, file, review.today) and every position, other in town.files {
+    if other.needs.has(at) { review.verdicts[position] is :signed_off }
+  }
 }
 
 pub fn status(review: Review, at: Size) -> Status {
   // This status tells the officer that she may destroy the file.
   claim if result is :signed_off { is_cleared(review, at) }
+  claim (result is :signed_off) == (review.verdicts[at] is :signed_off)
 
   match review.verdicts[at] {
-    :signed_off => if is_kept_after_signing(review, at) { :signed_kept } else { :signed_off }
+    :signed_off => :signed_off
+    :signed_kept | :signed_needed => :signed_kept
     :due => :due
     :ready => :ready
     :waits_for(_) => :waiting
@@ -208,14 +192,23 @@ fn signing_text(review: Review, at: Size) -> Text {
   }
 }
 
+fn waiting_text(review: Review, other: Size) -> Text {
+  id = review.town.files[other].id
+  text = "Approved, but it can't be listed before {id}, which needs it."
+  if review.verdicts[other].is_signed() {
+    "{text} {id} was signed for, but is still being kept."
+  } else {
+    text
+  }
+}
+
 // Says in a sentence what happens to the file next.
 pub fn outlook(review: Review, at: Size) -> Text {
   term = review.datings[at].term
   match review.verdicts[at] {
-    :signed_off => signing_text(review, at)
+    :signed_off | :signed_kept | :signed_needed => signing_text(review, at)
     :ready => "Approved, and ready for {review.town.name}'s list."
-    :waits_for(other) =>
-      "Approved, but it can't be listed before {review.town.files[other].id}, which needs it."
+    :waits_for(other) => waiting_text(review, other)
     :due => if review.ledger.standing(review.town.files[at]).any(each => each.choice is :approve) {
       "Due since {earliest_text(term)}. Its facts changed after it was approved, so decide again."
     } else {

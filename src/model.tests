@@ -308,7 +308,7 @@ fn World.compare(self, real: Office) {
         :stays => :stays
         :due => :due
         :ready | :waits_for(_) => :approved
-        :signed_off => :gone
+        :signed_kept | :signed_needed | :signed_off => :gone
       }
 
       expect stage == town.files[id].stage(ends[id], @today)

@@ -132,7 +132,8 @@ fn objection(review: Review, at: Size, choice: Choice) -> Text? {
     :approve => match review.verdicts[at] {
       :due => none
       :stays => "it isn't due ({explain.status(review, at).label.lower_ascii()})"
-      :ready | :waits_for(_) | :signed_off => "it's already approved"
+      :ready | :waits_for(_) | :signed_kept | :signed_needed | :signed_off =>
+        "it's already approved"
     }
     _ if review.datings[at].own is :forever => "it's already kept permanently"
     :extend(last) if last < review.today => "{last} has passed"
@@ -143,7 +144,7 @@ fn objection(review: Review, at: Size, choice: Choice) -> Text? {
 }
 
 fn Office.refuse_if_signed_off(self, place: Place) {
-  if @reviews[place.town].verdicts[place.at] is :signed_off {
+  if @reviews[place.town].verdicts[place.at].is_signed() {
     fail Refused { why: "{@file(place).id} wasn't changed: its town has signed for it." }
   }
 }

@@ -1,6 +1,6 @@
 import system { FakeDisk }
 import ./cells
-import ./helpers { date, three_files, write_ash, write_sample }
+import ./helpers { ash_row, date, three_files, write_ash, write_sample }
 
 with Fs, Disk, FileInfo, FileControl = FakeDisk.new()
 
@@ -440,4 +440,23 @@ test "a town can be started afresh, renamed or retired, as README.md says" {
   is_renamed = office.reviews[0].town.name == "Oak"
   expect (office.reviews[0].ledger != Ledger {}) == is_renamed
   expect io.exists("office/has-decisions/Oak.txt") == is_renamed
+}
+
+test "a list that's out can't be signed once a signed file that's being kept needs one of its files" {
+  write_ash(three_files)
+  var office = open_folder()
+  office.decide(office.place_of("F2"), :approve)
+  _ = office.write_list("Ash")
+  office.sign_list("Ash", 1)
+  office.decide(office.place_of("F3"), :approve)
+  _ = office.write_list("Ash")
+  office.decide(office.place_of("F1"), :approve)
+  write_ash(
+    ash_row("F1", "2001-01-01", needs: "F2")
+      + ash_row("F2", "2002-01-01", needs: "F3")
+      + ash_row("F3", "2003-01-01")
+  )
+  expect office.sign_list("Ash", 2) fails Refused {
+    why: "Destroy nothing. Recall Ash's list 2: F3 is needed by F2, which isn't on it.",
+  }
 }

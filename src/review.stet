@@ -17,7 +17,14 @@ pub type Verdict =
   | due
   | waits_for(Size)  // It's approved, but this file needs it and can't be listed yet.
   | ready
-  | signed_off  // Its town has signed for its destruction, so it's no longer kept.
+  | signed_kept    // Its town has signed for its destruction, but it's still being kept.
+  | signed_needed  // The same, but all that keeps it is files that are ready.
+  | signed_off     // Its town has signed, and nothing keeps it.
+
+pub fn Verdict.is_signed(self) -> Bool { self is :signed_kept | :signed_needed | :signed_off }
+
+// Nothing would keep the file once the files that are ready had been signed for.
+pub fn Verdict.can_go(self) -> Bool { self is :ready | :signed_needed | :signed_off }
 
 pub type Review {
   pub readonly town: Frozen<Town>,
@@ -29,7 +36,7 @@ pub type Review {
   claim are_dated(@town.value, @ledger, @datings)
   claim are_judged(@town.value, @ledger, @today, @datings, @verdicts)
   claim none_is_overkept(@town.value, @ledger, @datings)
-  claim none_waits_in_vain(@town.value, @verdicts)
+  claim none_waits_in_vain(@town.value, @ledger, @today, @verdicts)
 
 // Nothing about the file itself keeps it on this day.
 pub spec fn is_free(town: Town, ledger: Ledger, file: File, day: Date) -> Bool {
@@ -90,18 +97,18 @@ pub spec fn are_judged(
     and every at, file in town.files {
       term = datings[at].term
       verdict = verdicts[at]
-      is_kept = not is_signed_off(ledger, file)
-      (verdict is not :signed_off) == is_kept
-        and (verdict is :stays) == (is_kept and not term.is_over(today))
+      is_unsigned = not is_signed_off(ledger, file)
+      verdict.is_signed() != is_unsigned
+        and (if verdict is :signed_needed | :signed_off { is_spent(town, ledger, file, today) })
+        and (verdict is :stays) == (is_unsigned and not term.is_over(today))
         and (verdict is :ready | :waits_for(_))
-          == (is_kept and term.is_over(today) and was_approved_when_due(ledger, file, term))
+          == (is_unsigned and term.is_over(today) and was_approved_when_due(ledger, file, term))
         and (every needed in file.needs {
-          if verdicts[needed] is :ready { verdict is :ready | :signed_off }
+          (if verdicts[needed].can_go() { verdict.can_go() })
+            and if verdicts[needed] is :signed_off { verdict is :signed_off }
         })
         and if verdict is :waits_for(other) {
-          other < verdicts.size
-            and town.files[other].needs.has(at)
-            and verdicts[other] is :stays | :due | :waits_for(_)
+          other < verdicts.size and town.files[other].needs.has(at) and not verdicts[other].can_go()
         }
     }
 }
@@ -130,24 +137,22 @@ spec fn is_free_together(town: Town, ledger: Ledger, group: [Int], day: Date) ->
   }
 }
 
-// Some files are all approved, and no other file that's still kept needs any of them. Then they're
-// all ready.
-pub spec fn none_waits_in_vain(town: Town, verdicts: [Verdict]) -> Bool {
-  every group: List<Int> {
-    if is_approved_together(town, verdicts, group) {
-      every at, verdict in verdicts {
-        if group.has(at) { verdict is :ready }
+// Some files are all approved or spent, and no other file needs any of them. Then they can all go.
+pub spec fn none_waits_in_vain(
+  town: Town,
+  ledger: Ledger,
+  today: Date,
+  verdicts: [Verdict],
+) -> Bool {
+  verdicts.size == town.files.size and every group: List<Int> {
+    if is_unneeded(town, group) and every at, file in town.files {
+      if group.has(at) {
+        verdicts[at] is :ready | :waits_for(_) or is_spent(town, ledger, file, today)
       }
-    }
-  }
-}
-
-spec fn is_approved_together(town: Town, verdicts: [Verdict], group: [Int]) -> Bool {
-  verdicts.size == town.files.size and every at, file in town.files {
-    if group.has(at) {
-      verdicts[at] is :ready | :waits_for(_)
-    } else {
-      verdicts[at] is :signed_off or every needed in file.needs { not group.has(needed) }
+    } {
+      every at, verdict in verdicts {
+        if group.has(at) { verdict.can_go() }
+      }
     }
   }
 }
@@ -172,26 +177,56 @@ fn date_files(town: Town, ledger: Ledger) -> List<Dating> {
   })
 }
 
+// How firmly a file is kept. It's kept as firmly as any file that needs it.
+type Grip = spent | approved | kept
+
+fn own_grip(
+  town: Town,
+  ledger: Ledger,
+  today: Date,
+  at: Size,
+  dating: Dating,
+  signed: Date?,
+) -> Grip {
+  require at < town.files.size
+
+  if signed is some(on) {
+    // If its periods hadn't run, it may be a new file with an old number and title.
+    if dating.own.is_over(today) and town.scheduled_term(at).is_over(on) { :spent } else { :kept }
+  } else {
+    if is_approved(ledger, town.files[at], dating.term, today) { :approved } else { :kept }
+  }
+}
+
+table signed_verdict(grip: Grip) -> Verdict {
+  :spent    => :signed_off
+  :approved => :signed_needed
+  :kept     => :signed_kept
+}
+
 fn judge_files(town: Town, ledger: Ledger, today: Date, datings: [Dating]) -> List<Verdict> {
-  require datings.size == town.files.size
+  proved require are_dated(town, ledger, datings)
   claim are_judged(town, ledger, today, datings, result)
-  claim none_waits_in_vain(town, result)
+  claim none_waits_in_vain(town, ledger, today, result)
 
-  approved = List.filled_by(datings.size, at => {
-    is_approved(ledger, town.files[at], datings[at].term, today)
-  })
+  signed_on = ledger.signed_on()
+  signed = town.files.map(file => signed_on.get(Entry.of(file)))
+  grips =
+    List.filled_by(datings.size, at => own_grip(town, ledger, today, at, datings[at], signed[at]))
+  links = town.files.map(file => file.needs)
+  keepers = find_keepers(links, grips.map(grip => Int(grip)))
+  prove every group: List<Int> {
+    if is_unneeded(town, group) { needs.is_closed(links, group) }
+  }
 
-  // A file that isn't approved outranks those that are, and so holds back all that it needs.
-  ranks = approved.map(is_cleared => if is_cleared { 0 } else { 1 })
-  signed_off = ledger.signed_off()
-  gone = town.files.map(file => signed_off.has(Entry.of(file)))
-  live_needs =
-    List.filled_by(gone.size, at => if gone[at] { List<Size>() } else { town.files[at].needs })
-  keepers = find_keepers(live_needs, ranks)
+  prove every at, file in town.files {
+    (grips[at] is :spent) == is_spent(town, ledger, file, today)
+  }
+
   List.filled_by(datings.size, at => {
-    if gone[at] { return Verdict.signed_off }
+    if signed[at] is not none { return signed_verdict(grips[keepers[at].source]) }
     if not datings[at].term.is_over(today) { return :stays }
-    if not approved[at] { return :due }
+    if grips[at] is :kept { return :due }
     if keepers[at].via is some(other) { :waits_for(other) } else { :ready }
   })
 }

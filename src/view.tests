@@ -404,6 +404,8 @@ test "what a new file with a signed-off number needs waits until that file is li
   screen = open_folder()
   expect screen.approve("F2").contains("it can't be listed before F1, which needs it.")
   expect screen.statuses() == [:signed_kept, :waiting, :due]
+  expect explain.outlook(screen.app.office.reviews[0], 1)
+    .ends_with("F1 was signed for, but is still being kept.")
   expect screen.in_lists("w").contains("Ash has no file that's ready")
 
   write_ash(rows.replace("F1,Box", "F1,Crate"))

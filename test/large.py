@@ -1,5 +1,7 @@
 #!/usr/bin/env python3
-"""Decides, lists and signs in a town of 100,000 files, which need each other in one long chain."""
+"""Decides, lists and signs in a town of 100,000 files, which need each other in one long chain.
+
+Then it adds as many again, which name each other as cases in one ring."""
 import json
 import time
 
@@ -38,6 +40,15 @@ timed("scroll", lambda: program.press("\x1b[F", f"F-{HELD}: Hold, not released: 
 timed("write", lambda: program.press("\r\x1b[C\x1b[Cw", "Wrote lists/Ashby-1.txt"))
 timed("sign", lambda: program.press("sy", "may now be destroyed"))
 timed("signed", lambda: program.press("/\r\x1b[C", "Signed off for destruction"))
+
+# A new file needs the chain, through all the signed files. Another chain runs through the cases.
+cases = "".join(f"Ashby,C-{n},,S1,,2001-01-01,,C-{(n + 1) % COUNT},\n" for n in range(COUNT))
+new_file = "Ashby,N-1,New,S1,,2001-01-01,,,F-0\n"
+write("office/inventory.csv", FILE_HEADINGS + "".join(map(row, range(COUNT))) + new_file + cases)
+write("office/holds.csv", HOLD_HEADINGS + f"Ashby,F-{HELD},,Audit,\nAshby,C-0,,Lawsuit,\n")
+timed("reload", lambda: program.press("r", f"Due 1 Approved 0 Staying {2 * COUNT - HELD}"))
+timed("kept", lambda: program.press(f"/F-{HELD - 1}\r", "Signed, keep it"))
+timed("held", lambda: program.press("/C-1\r", "Lawsuit (through case C-2)"))
 program.quit()
 
 with open("office/lists/Ashby-1.txt") as file:
