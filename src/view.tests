@@ -1,6 +1,7 @@
 // These tests type into the view with no terminal, on a copy of the sample.
 import io
 import system { FakeDisk }
+import ./cells
 import ./helpers { ash_row, chain_of_cases, date, three_files, write_ash, write_sample }
 import ./office { Office }
 
@@ -437,4 +438,26 @@ test "a need passes through a signed file, until one list releases both ends" {
   expect screen.statuses() == [:ready, :signed_kept, :ready]
   expect screen.press("sy").contains("may now be destroyed")
   expect screen.statuses() == [:signed_off, :signed_off, :signed_off]
+}
+
+test "a placeholder date stops loading, and its file stays once it's blank" {
+  f2 = ash_row("F2", "2002-01-01")
+  write_ash(ash_row("F1", "1899-12-30") + f2, "Ash,F2,,Audit,0001-01-01")
+  advice = "which is a placeholder. Leave an unknown date blank"
+  closed = "inventory.csv, row 2: closed is \"1899-12-30\", {advice}"
+  released = "holds.csv, row 2: released is \"0001-01-01\", {advice}"
+  expect open_folder() fails cells.Mistakes { lines } and lines == [closed, released]
+
+  write_ash(ash_row("F1", "") + f2, "Ash,F2,,Audit,0001-01-01")
+  expect open_folder() fails cells.Mistakes { lines } and lines == [released]
+
+  write_ash(ash_row("F1", "") + f2, "Ash,F2,,Audit,")
+  expect open_folder().statuses() == [:undated, :held]
+}
+
+test "old dates that aren't placeholders are real" {
+  write_ash(ash_row("F1", "1600-01-01") + ash_row("F2", "1900-01-02"))
+  screen = open_folder()
+  expect screen.statuses() == [:due, :due]
+  expect screen.earliest_dates() == ["1607-01-02", "1907-01-03"]
 }
