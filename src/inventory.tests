@@ -167,3 +167,43 @@ test "a hold's reasons give each held case that a file names, and never go round
       ["Suit (through case C)"],
     ]
 }
+
+const placeholders = [
+  "0000-01-01", "0001-01-01", "1599-12-31", "1899-12-30", "1899-12-31", "1900-01-01",
+]
+
+// Returns the table, row and column of each mistake that says to leave a date blank.
+fn placeholders_in(file_rows: Str, hold_rows: Str) -> List<Text> {
+  mistakes_in(file_rows, hold_rows)
+    .filter(line => line.ends_with("Leave an unknown date blank"))
+    .map(line => "{line.cut_text(" is ").0}")
+}
+
+test "every placeholder is shown, in any date column and whatever else is wrong with its row" {
+  placeholder = each(placeholders)
+  town = each("Ashby", "Nowhere")
+  var dates = List<Text>(), expected = List<Text>()
+  for column in ["opened", "closed", "permit_ends", "released"] {
+    dates.push(each("2001-01-01", " {placeholder} ", "soon"))
+    source = if column == "released" { "holds" } else { "inventory" }
+    if dates[dates.size - 1].contains(placeholder) { expected.push("{source}, row 2: {column}") }
+  }
+
+  expect placeholders_in("{town},A,,P,{dates[..3].join(",")},,", "{town},,,Audit,{dates[3]}")
+    == expected
+}
+
+test "no other day is taken for a placeholder" {
+  for year in [1600, 1753, 1899, 1900, 1904, 1970, 9999] {
+    for day in helpers.date("{year}-01-01").through(helpers.date("{year}-12-31")) {
+      if not placeholders.has("{day}") { expect date("closed", "{day}") == day }
+    }
+  }
+}
+
+test "no year before 1600 is read as real" {
+  day = each("01-01", "06-15", "12-31")
+  for year in 0..1600 {
+    expect date("closed", "{year.zero_pad(4)}-{day}") fails BadRow { .. }
+  }
+}
