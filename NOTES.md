@@ -8,7 +8,6 @@ The spec is silent on these. Each says what the program does until the owner dec
 3. **Can links cross towns?** No. Towns sign separately, so one town's list can't count on another's. A link to a file that the town doesn't have is refused. Use a hold in the other town.
 4. **May a file go on the last day of its period?** No, the day after. The same goes for the day that a hold is released.
 5. **Do periods wait for the end of a calendar or fiscal year?** No. They run from the trigger's own date.
-9. **Should unlikely dates be refused?** No. A placeholder such as 0001-01-01 or 1899-12-30 counts as a real trigger date, and makes its file due. An approval that a wrong clock dated in the future counts too, and outlasts any hold that ends before then. The alternative is an earliest date for the tables, and a warning about the clock.
 10. **Is a series that no file has a mistake in a town's table?** No. So if one of a series' rows has it mistyped, as B-l for B-1, its files go without that period. The alternative is to warn of unused series.
 
 ## Rules that must always hold
@@ -34,6 +33,8 @@ The spec is silent on these. Each says what the program does until the owner dec
 - A period that would end on a day that its month lacks ends on that month's last day. One that would end after 9999 never ends.
 - A file with no series, or one that isn't in its town's table, stays. That isn't a mistake that stops loading.
 - Mistakes that stop loading include a missing holds.csv, a repeated file number, a file that closed before it opened, and a link or a hold that names an unknown file, series or town. So keep a destroyed file's row for as long as a file that's still kept names it. Without its link to a case, that file can come due too soon, or lose a hold.
+- Every bad date in a row is shown, even if the row has another mistake.
+- The computer's clock is trusted, so an approval counts on the day that it gave, even one in the future.
 - Towns, file numbers, series and headings are compared without regard to case or spare spaces.
 - In a town's table, a series with a semicolon is a mistake. So are two series that differ only in their kind of space or dash, or in a hidden character.
 - Decisions follow a file's number, and have no effect once that leaves the inventory. Approvals and signatures also need the same title, so a retitled file has to be decided again.

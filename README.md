@@ -45,7 +45,9 @@ You keep three kinds of table, as CSV in UTF-8. sample/ has one of each. Every c
 | `holds.csv` | town, files, series | What's held. With no files and no series, it's the whole town. |
 | | reason, released | Why, and the hold's last day, left blank until it's known |
 
-If a table has mistakes, each is shown with its row, and nothing is loaded. The program writes `decisions/`, `has-decisions/` and `lists/` beside the tables, so back those up with them.
+If a table has mistakes, each is shown with its row, and nothing is loaded. The placeholders that exports write for an unknown date are mistakes too: any date before 1600-01-01, and 1899-12-30, 1899-12-31 and 1900-01-01. Leave an unknown date blank.
+
+The program writes `decisions/`, `has-decisions/` and `lists/` beside the tables, so back those up with them.
 
 ## If decisions are lost, or a town changes
 Once a town has saved decisions, it gets a marker such as `has-decisions/Ash.txt`, and nothing loads without `decisions/Ash.json`. A folder from an earlier version gets its markers when it's first opened. If a marker can't be written, every tab says so. Quit before you do any of these:
@@ -63,7 +65,7 @@ These hold for any input, whenever the work finishes without a panic.
 
 **Reading the tables,** from the point where they've been split into rows:
 - Every hold reaches each file that it names by number, series or town, and each file whose chain of cases leads to one of those, however long it is. It ends on the day that its row gives. If a hold can't be placed, nothing is loaded.
-- As its row is read, a file gets the dates, cases and needs in it, and every period that the town's table has for each of its series. A blank date stays missing, and one that isn't a date is a mistake.
+- As its row is read, a file gets the dates, cases and needs in it, and every period that the town's table has for each of its series. A blank date stays missing, and one that isn't a date is a mistake. So is a placeholder, there or in a hold. Which dates are placeholders is only tested.
 
 **Dates and lists,** for any files, holds, links and decisions:
 - The files that are chosen for a list have no hold in force, have run all their periods, have no missing trigger date, and aren't extended or kept permanently. Each was approved under its present title, after its periods, holds and extensions had ended. Any file that needs one of them, through however long a chain, is on the list too, or else was signed for after its periods had run and has no period, hold or decision that keeps it today.

@@ -45,16 +45,52 @@ pub fn items(cell: Str) -> List<Text> {
   cell.split(';').map(item => tidy(item)).filter(item => not item.is_empty())
 }
 
+// Exports write these where a date isn't known.
+pub fn is_placeholder(day: Date) -> Bool {
+  day.year < 1600 or (day.year, day.month, day.day) is (1899, 12, 30 | 31) | (1900, 1, 1)
+}
+
 pub fn date(column: Str, cell: Str) -> Date? {
   claim if succeeds { result == Date.parse(tidy(cell)) }
 
-  // A date that's mistyped isn't taken for one that's missing.
-  claim fails == (not tidy(cell).is_empty() and Date.parse(tidy(cell)) is none)
+  // A date that's mistyped isn't taken for one that's missing, nor a placeholder for a real one.
+  claim fails
+    == if Date.parse(tidy(cell)) is some(day) {
+      is_placeholder(day)
+    } else {
+      not tidy(cell).is_empty()
+    }
 
   text = tidy(cell)
   if text.is_empty() { return none }
-  Date.parse(text)
+  day = Date.parse(text)
     else fail BadRow { why: "{column} is \"{text}\", and not a date like 2019-06-30" }
+  if is_placeholder(day) {
+    fail BadRow {
+      why: "{column} is \"{text}\", which is a placeholder. Leave an unknown date blank",
+    }
+  }
+
+  day
+}
+
+// Reading a row stops at its first mistake, so this also adds any others in its `dates`, which are
+// pairs of a column and a cell.
+pub fn Mistakes.add_row(
+  edit self,
+  source: Source,
+  number: Size,
+  first: BadRow,
+  dates: [(Str, Str)],
+) {
+  claim not @lines.is_empty()
+
+  @add_at(source, number, first.why)
+  for (column, cell) in dates {
+    _ = date(column, cell) catch bad {
+      if bad != first { @add_at(source, number, bad.why) }
+    }
+  }
 }
 
 // Returns each row that isn't blank, with its number. Every column has to be there, even if it's

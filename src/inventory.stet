@@ -3,7 +3,7 @@ part inventory_rules
 
 import csv
 import time { Date }
-import ./cells { BadRow, Mistakes, Source, date, items, key, read_rows, tidy }
+import ./cells { BadRow, Mistakes, Source, date, is_placeholder, items, key, read_rows, tidy }
 import ./records { File, Hold, Town }
 import ./schedule { Schedule }
 
@@ -17,6 +17,10 @@ data FileRow is csv.Csv {
   permit_ends: Text,
   cases: Text,
   needs: Text,
+}
+
+fn FileRow.dates(self) -> [(Str, Str); 3] {
+  [("opened", @opened), ("closed", @closed), ("permit_ends", @permit_ends)]
 }
 
 data HoldRow is csv.Csv { town: Text, files: Text, series: Text, reason: Text, released: Text }
@@ -91,7 +95,7 @@ fn Drafts.add_files(edit self, source: Source, rows: [(Size, FileRow)], edit mis
     {
       placed.push((number, row, @named(row.town).add_file(row)))
     } catch bad {
-      mistakes.add_at(source, number, bad.why)
+      mistakes.add_row(source, number, bad, row.dates())
     }
   }
 
@@ -101,7 +105,9 @@ fn Drafts.add_files(edit self, source: Source, rows: [(Size, FileRow)], edit mis
       was_clean and Draft.fill_in never failed and Draft.fill_in.calls.size == done
     }
 
-    @named(row.town).fill_in(at, row) catch bad { mistakes.add_at(source, number, bad.why) }
+    @named(row.town).fill_in(at, row) catch bad {
+      mistakes.add_row(source, number, bad, row.dates())
+    }
   }
 }
 
@@ -115,7 +121,9 @@ fn Drafts.add_holds(edit self, source: Source, rows: [(Size, HoldRow)], edit mis
       (old mistakes).lines.is_empty() and have_in_place(self, rows[..done])
     }
 
-    @named(row.town).add_hold(row) catch bad { mistakes.add_at(source, number, bad.why) }
+    @named(row.town).add_hold(row) catch bad {
+      mistakes.add_row(source, number, bad, [("released", row.released)])
+    }
   }
 }
 
@@ -172,6 +180,12 @@ fn file_under<K: Key + Copy + Owned>(edit index: Map<K, List<Size>>, keys: [K], 
 
 fn Draft.fill_in(edit self, at: Size, row: FileRow) {
   claim if succeeds { has_facts_of(row, @by_number, @files[at]) }
+  claim if succeeds {
+    is_no_placeholder(@files[at].opened)
+      and is_no_placeholder(@files[at].closed)
+      and is_no_placeholder(@files[at].permit_ends)
+  }
+
   claim if succeeds { has_rules_of(row, @schedule, @files[at]) }
   claim every other, file in old @files { other == at or @files[other] == file }
 
@@ -288,7 +302,10 @@ fn place_hold(edit files: List<File>, at: Size, hold: Frozen<Hold>) {
 
 fn Draft.add_hold(edit self, row: HoldRow) {
   claim only_gain_holds(old @files, @files)
-  claim if succeeds { is_in_place(row, @files) }
+  claim if succeeds {
+    is_in_place(row, @files) and is_no_placeholder(Date.parse(tidy(row.released)))
+  }
+
   claim every other: HoldRow {
     if is_in_place(other, old @files) { is_in_place(other, @files) }
   } by {

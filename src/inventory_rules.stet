@@ -9,6 +9,8 @@ spec fn are_links_of(cell: Str, by_number: Map<Text, Size>, positions: [Size]) -
     }
 }
 
+spec fn is_no_placeholder(day: Date?) -> Bool { not (day is some(known) and is_placeholder(known)) }
+
 // A date that's blank stays missing.
 spec fn has_facts_of(row: FileRow, by_number: Map<Text, Size>, file: File) -> Bool {
   file.opened == Date.parse(tidy(row.opened))
