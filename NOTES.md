@@ -1,14 +1,7 @@
 # Notes
 
 ## Open questions about the spec
-The spec is silent on these. Each says what the program does until the owner decides.
-
-1. **When does a file stop "being kept"?** Only when it's on the same list as the file that it needs, or its town has signed for it. Being due isn't enough, since the officer may still extend it.
-2. **Does a link to a case mean that either file needs the other?** No. The link starts a period, and a hold on the case also covers the files that name it. A need is stated in the inventory's `needs` column.
-3. **Can links cross towns?** No. Towns sign separately, so one town's list can't count on another's. A link to a file that the town doesn't have is refused. Use a hold in the other town.
-4. **May a file go on the last day of its period?** No, the day after. The same goes for the day that a hold is released.
-5. **Do periods wait for the end of a calendar or fiscal year?** No. They run from the trigger's own date.
-10. **Is a series that no file has a mistake in a town's table?** No. So if one of a series' rows has it mistyped, as B-l for B-1, its files go without that period. The alternative is to warn of unused series.
+None.
 
 ## Rules that must always hold
 1. A file under a hold is never listed for destruction, and a hold on a case covers every file whose chain of cases leads to it.
@@ -21,6 +14,12 @@ The spec is silent on these. Each says what the program does until the owner dec
 8. Neither a missing decisions file nor undoing another file's decision silently ends an extension or a permanent keeping.
 
 ## Other rules
+- A file is being kept until it's on the same list as the file that it needs, or reads "Signed off". Being due isn't enough, since I may still extend it.
+- A link to a case starts a period and passes on a hold, but doesn't mean that either file needs the other. A need is stated in the inventory's `needs` column.
+- Links can't cross towns, which sign separately. A link to a file that the town doesn't have is refused, so use a hold in the other town.
+- A file may go on the day after its period ends or its hold is released, and not on that day itself.
+- Periods run from the trigger's own date, and don't wait for the end of a calendar or fiscal year.
+- A series in a town's table that no file has isn't a mistake.
 - An approval counts only if the file was due on the day it was given, by the facts as they now stand. So a hold or an extension that ends after it sends the file back to Due. If that hold's row is deleted, or the extension is taken back, the approval counts again.
 - A hold doesn't pass from a file to its own case, or on from a file that's only needed by a held one. A file's reasons give the hold and the case through which it came: each case that the hold names, or else the one that's nearest to it.
 - Only a file that's due can be approved. Any file that isn't signed off or already permanent can be extended or kept permanently.

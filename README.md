@@ -57,8 +57,10 @@ Once a town has saved decisions, it gets a marker such as `has-decisions/Ash.txt
 - **To retire a town,** move those files out of the folder, and remove its rows from the inventory and the holds.
 
 ## What it can't notice
-- Decisions that are lost together with their marker, or before they had one, as in a folder that this version hasn't opened yet.
-- A decisions file that was replaced by an older copy, or edited by hand, while it's still well formed.
+- A mistyped series in a town's table can't always be noticed. If one of a series' rows has B-l for B-1, its files go without that period.
+- A wrong clock can't be noticed, since the computer's date is trusted. One that's ahead makes files due too soon, and an approval given then outlasts any hold that ends before that date. Today's date is at the top of the screen.
+- Lost decisions can't be noticed if their marker is lost too, or if they had none yet, as in a folder that this version has never opened.
+- Nor can a decisions file that was replaced by an older copy or edited by hand, so long as it's still well formed.
 
 ## What's proved
 These hold for any input, whenever the work finishes without a panic.
@@ -84,7 +86,7 @@ These hold for any input, whenever the work finishes without a panic.
 ## What's only tested
 - **Before the proofs start:** finding the tables and decisions in the folder and giving each town its own; marking an older folder, and refusing one whose decisions are missing; splitting CSV into rows, and a cell at its semicolons; matching names whatever their case and spaces, and refusing series that only look alike; and reading a period such as `7 years`.
 - **Between them:** that each row of the inventory is paired with its own file, that the file reaches its town as it was read, and that a hold covers no more than it should.
-- **After they stop:** the words on the printed list, and that it has every file that was chosen; the wording of the reasons; the screen and its keys; that the check before a save notices a change, which it can't if that comes during the save; and that what's saved reads back, through crashes, power cuts and a failing disk.
+- **After they stop:** the words on the printed list, and that it has every file that was chosen; the wording of the reasons; the screen and its keys, including which file `u` acts on; that no file reads "Signed, keep it" without cause; that the check before a save notices a change, which it can't if that comes during the save; and that what's saved reads back, through crashes, power cuts and a failing disk.
 - **Refusals:** which decisions are refused, and that good tables and fair decisions are accepted.
 
-One test compares the whole path from CSV to the printed list with a plain model. It has two towns, periods in days, months and years, every kind of hold, and files that are retitled, removed or put back. Another runs a town of 100,000 files, where a decision takes about 0.1 s.
+One test compares the whole path from CSV to the printed list with a plain model. It has two towns, periods in days, months and years, every kind of hold, and files that are retitled, removed or put back. Another runs a town of 100,000 files, where a decision takes 0.1 to 0.2 s, and a hold around a ring of 100,000 cases.
