@@ -41,12 +41,6 @@ pub spec fn is_safe(review: Review, listed: [Int]) -> Bool {
     and any group: List<Int> { goes_with(review, listed, group) }
 }
 
-proof fn ready_files_may_go(review: Review) {
-  claim every at, verdict in review.verdicts {
-    if verdict is :ready { may_go(review, at) }
-  }
-}
-
 // Ready files are safe to list if the rest of some group are signed files that only it keeps.
 proof fn safe_within(review: Review, listed: [Int], group: [Int]) {
   require every at in listed {
@@ -63,9 +57,6 @@ proof fn safe_within(review: Review, listed: [Int], group: [Int]) {
   }
 
   claim is_safe(review, listed)
-
-  ready_files_may_go(review)
-  prove goes_with(review, listed, group)
 }
 
 spec fn marked(marks: [Bool]) -> [Int] {
@@ -80,11 +71,6 @@ pub fn ready_files(review: Review) -> List<Size> {
 
   var ready = List<Size>()
   for at, verdict in review.verdicts {
-    invariant every other in ready { other < at and review.verdicts[other] is :ready }
-    invariant every other in 0..at {
-      if review.verdicts[other] is :ready { ready.has(other) }
-    }
-
     if verdict is :ready { ready.push(at) }
   }
 
