@@ -81,7 +81,7 @@ These hold for any input, whenever the work finishes without a panic.
 - A decision that was recorded is always found under its file's number, until it's taken back. A new decision takes none back, and taking back undoes just that file's latest.
 - The screen confirms an approval, an extension or permanent keeping only after a save that includes it has succeeded, and an undo only after a save has succeeded.
 - No save drops or alters a decision that was loaded, except to mark it as taken back, and none changes a signed list. Each comes after a check that the file on the disk hasn't changed. The program writes only through its functions for decisions, markers and lists.
-- After a save that succeeds, the town has its marker, or a warning is raised.
+- After a save that succeeds, the step that marks its town has succeeded too, or else a warning is set. What that step writes is only tested.
 
 ## What's only tested
 - **Before the proofs start:** finding the tables and decisions in the folder and giving each town its own; marking an older folder, and refusing one whose decisions are missing; splitting CSV into rows, and a cell at its semicolons; matching names whatever their case and spaces, and refusing series that only look alike; and reading a period such as `7 years`.

@@ -24,7 +24,7 @@ pub type Verdict =
 pub fn Verdict.is_signed(self) -> Bool { self is :signed_kept | :signed_needed | :signed_off }
 
 // Nothing would keep the file once the files that are ready had been signed for.
-pub fn Verdict.can_go(self) -> Bool { self is :ready | :signed_needed | :signed_off }
+pub spec fn Verdict.can_go(self) -> Bool { self is :ready | :signed_needed | :signed_off }
 
 pub type Review {
   pub readonly town: Frozen<Town>,

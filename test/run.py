@@ -1,5 +1,9 @@
 #!/usr/bin/env python3
 """Goes through a day's work in the built program."""
+import os
+import shutil
+import subprocess
+
 from driver import FILE_HEADINGS, HOLD_HEADINGS, Running, write
 
 write("office/schedules/Ashby.csv", "series,title,keep,after\nF,Invoices,7 years,closed\n")
@@ -13,6 +17,8 @@ program = Running("office")
 program.press("\x1b[B", "Due since 2010-01-01.")
 program.press("p", "F-2 is kept permanently.")
 program.press("\x1b[Aa", "F-1 is approved for destruction.")
+program.press("u", "Taken back: F-1 approved for destruction.")
+program.press("a", "F-1 is approved for destruction.")
 program.quit()
 
 program = Running("office")
@@ -24,3 +30,8 @@ program.quit()
 with open("office/lists/Ashby-1.txt") as file:
     sheet = file.read()
 assert "F-1" in sheet and "F-2" not in sheet and "F-3" not in sheet, sheet
+
+shutil.rmtree("office/decisions")
+refused = subprocess.run([os.environ["PROGRAM"], "office"], capture_output=True, text=True)
+assert refused.returncode == 1, refused
+assert refused.stderr.startswith("decisions/Ashby.json: it's missing"), refused
