@@ -41,7 +41,14 @@ pub spec fn is_safe(review: Review, listed: [Int]) -> Bool {
     and any group: List<Int> { goes_with(review, listed, group) }
 }
 
-// Ready files are safe to list if the rest of some group are signed files that only it keeps.
+proof fn ready_files_may_go(review: Review) {
+  claim every at, verdict in review.verdicts {
+    if verdict is :ready { may_go(review, at) }
+  }
+}
+
+// Some ready files are safe to list if every other file that needs them, through any chain, was
+// signed for and has no reason of its own to stay.
 proof fn safe_within(review: Review, listed: [Int], group: [Int]) {
   require every at in listed {
     0 <= at < review.verdicts.size and review.verdicts[at] is :ready
@@ -57,6 +64,10 @@ proof fn safe_within(review: Review, listed: [Int], group: [Int]) {
   }
 
   claim is_safe(review, listed)
+
+  // Each file may go by itself, and this is the group that `is_safe` asks for.
+  ready_files_may_go(review)
+  prove goes_with(review, listed, group)
 }
 
 spec fn marked(marks: [Bool]) -> [Int] {
