@@ -93,8 +93,18 @@ pub fn Ledger.close_list(edit self, state: ListState) {
   if edit @lists.last() is some(last) and last.state is :unsigned { last.state = state }
 }
 
+pub spec fn is_signed_for(ledger: Ledger, entry: Entry) -> Bool {
+  any list in ledger.lists { list.state is :signed(_) and list.files.has(entry) }
+}
+
 pub spec fn is_signed_off(ledger: Ledger, file: File) -> Bool {
-  any list in ledger.lists { list.state is :signed(_) and list.files.has(Entry.of(file)) }
+  is_signed_for(ledger, Entry.of(file))
+}
+
+pub fn Ledger.has_signed_for(self, entry: Entry) -> Bool {
+  claim result == is_signed_for(self, entry)
+
+  @lists.any(list => list.state is :signed(_) and list.files.has(entry))
 }
 
 // Returns the day on which each file was first signed for.

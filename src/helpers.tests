@@ -75,3 +75,7 @@ pub fn write_ash(file_rows: Str, hold_rows: Str = "") {
   io.save("office/inventory.csv", file_headings + file_rows)
   io.save("office/holds.csv", hold_headings + hold_rows)
 }
+
+pub const f1_needs_f2 = ash_row("F1", "2001-01-01", needs: "F2")
+  + ash_row("F2", "2002-01-01")
+  + ash_row("F3", "2003-01-01")

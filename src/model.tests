@@ -183,12 +183,12 @@ fn Town.ends(self) -> List<Int> {
   ends
 }
 
-fn File.is_gone(self) -> Bool { @signed_on.has(@title) }
+fn File.is_signed(self) -> Bool { @signed_on.has(@title) }
 
-type Stage = stays | due | approved | gone
+type Stage = stays | due | approved | signed
 
 fn File.stage(self, end: Int, today: Int) -> Stage {
-  if @is_gone() { return :gone }
+  if @is_signed() { return :signed }
   if today <= end { return :stays }
   is_approved = @decided.any(each => each is :approved(on, title) and end < on and title == @title)
   if is_approved { :approved } else { :due }
@@ -231,7 +231,13 @@ fn Town.must_recall(self, today: Int) -> Bool {
 fn Town.accepts(self, id: Int, decision: Decided, today: Int) -> Bool {
   stage = @files[id].stage(@ends()[id], today)
   :kept_through(last) = decision else return stage is :due
-  stage is not :gone and @own_ends(id).all(end => end < last or end == unknown)
+  @own_ends(id).all(end => end < last or end == unknown)
+}
+
+fn File.can_take_back(self) -> Bool {
+  latest = @decided.last() else return false
+  :approved(_, title) = latest else return true
+  not @is_signed() and not @signed_on.has(title)
 }
 
 // The links and holds that name a file have to go with it.
@@ -308,7 +314,7 @@ fn World.compare(self, real: Office) {
         :stays => :stays
         :due => :due
         :ready | :waits_for(_) => :approved
-        :signed_kept | :signed_needed | :signed_off => :gone
+        :signed_kept | :signed_needed | :signed_off => :signed
       }
 
       expect stage == town.files[id].stage(ends[id], @today)
@@ -418,7 +424,7 @@ fn Town.act(edit self, edit real: Office, action: Action, today: Int) {
     :keep(id) => @decide(edit real, id, :kept_through(forever), today)
     :take_back(id) => if @files[id].is_present {
       _ = real.take_back(@place(real, id)) catch _ {}
-      if not @files[id].is_gone() { _ = @files[id].decided.pop() }
+      if @files[id].can_take_back() { _ = @files[id].decided.pop() }
     }
     :write_list => @write_list(edit real, today)
     :sign_list => {

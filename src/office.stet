@@ -132,20 +132,14 @@ fn objection(review: Review, at: Size, choice: Choice) -> Text? {
     :approve => match review.verdicts[at] {
       :due => none
       :stays => "it isn't due ({explain.status(review, at).label.lower_ascii()})"
-      :ready | :waits_for(_) | :signed_kept | :signed_needed | :signed_off =>
-        "it's already approved"
+      :ready | :waits_for(_) => "it's already approved"
+      :signed_kept | :signed_needed | :signed_off => "its town has signed for it"
     }
     _ if review.datings[at].own is :forever => "it's already kept permanently"
     :extend(last) if last < review.today => "{last} has passed"
     :extend(last) if last_known_day(review, at) is some(end) and last <= end =>
       "it's already kept through {end}"
     :extend(_) | :keep_permanently => none
-  }
-}
-
-fn Office.refuse_if_signed_off(self, place: Place) {
-  if @reviews[place.town].verdicts[place.at].is_signed() {
-    fail Refused { why: "{@file(place).id} wasn't changed: its town has signed for it." }
   }
 }
 
@@ -168,7 +162,6 @@ pub fn Office.decide(edit self, place: Place, choice: Choice) {
       and history_of(saved, decided.key()) == history_of(was, decided.key()) + [made]
   }
 
-  @refuse_if_signed_off(place)
   file = @file(place)
   if objection(@reviews[place.town], place.at, choice) is some(why) {
     fail Refused { why: "{file.id} wasn't changed: {why}." }
@@ -179,12 +172,29 @@ pub fn Office.decide(edit self, place: Place, choice: Choice) {
   @commit(place.town, ledger)
 }
 
+fn objection_to_undo(review: Review, at: Size) -> Text? {
+  file = review.town.files[at]
+  latest = try review.ledger.standing(file).last()
+  if latest.choice is not :approve { return none }
+  if review.verdicts[at].is_signed() { return "its town has signed for it" }
+
+  // A row that was retitled still has the decisions that were made under its old title.
+  if review.ledger.has_signed_for(Entry { key: file.key(), title: latest.title }) {
+    return "its town signed for that approval, under the title \"{latest.title}\""
+  }
+
+  none
+}
+
 // Takes back the latest decision about a file, and returns it.
 pub fn Office.take_back(edit self, place: Place) -> Choice {
   claim if succeeds { Office.commit returned _ }
 
-  @refuse_if_signed_off(place)
   file = @file(place)
+  if objection_to_undo(@reviews[place.town], place.at) is some(why) {
+    fail Refused { why: "{file.id} wasn't changed: {why}." }
+  }
+
   var ledger = @reviews[place.town].ledger
   choice = ledger.take_back(file, @today)
     else fail Refused { why: "{file.id} has no decision to take back." }

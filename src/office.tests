@@ -98,13 +98,16 @@ test "a list with nothing left on it is just withdrawn" {
   expect recall_warning(office.reviews[0]) is none
 }
 
-test "signing covers only the files on the list, and is final for them" {
+test "signing covers only the files on the list, and their approvals are final" {
   var office = open_sample(["EX-4"])
   _ = office.listed()
   office.decide(office.place_of("LC-4"), :approve)
   office.sign_list("Ashby", 1)
   expect office.take_back(office.place_of("EX-4")) fails Refused { .. }
-  expect office.decide(office.place_of("EX-4"), :keep_permanently) fails Refused { .. }
+  expect office.decide(office.place_of("EX-4"), :approve) fails Refused {
+    why: "EX-4 wasn't changed: its town has signed for it.",
+  }
+
   expect office.listed() == ["lc-4"]
   expect io.list_names("office/lists") == ["Ashby-1.txt", "Ashby-2.txt"]
 }

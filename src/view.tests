@@ -2,7 +2,9 @@
 import io
 import system { FakeDisk }
 import ./cells
-import ./helpers { ash_row, chain_of_cases, date, three_files, write_ash, write_sample }
+import ./helpers {
+  ash_row, chain_of_cases, date, f1_needs_f2, three_files, write_ash, write_sample,
+}
 import ./office { Office }
 
 with Fs, Disk, FileInfo, FileControl = FakeDisk.new()
@@ -460,4 +462,47 @@ test "old dates that aren't placeholders are real" {
   screen = open_folder()
   expect screen.statuses() == [:due, :due]
   expect screen.earliest_dates() == ["1607-01-02", "1907-01-03"]
+}
+
+// Ash has signed list 1, with all three of these files. The screen is in Lists.
+fn with_three_signed(rows: Str = three_files) -> Screen {
+  write_ash(rows)
+  var screen = open_folder()
+  expect screen.press("aaa" + to_lists + "wsy").contains("may now be destroyed")
+  screen
+}
+
+// Selects a file by its number, and then presses the keys.
+fn Screen.on_file(edit self, id: Str, keys: Str) -> Text {
+  @app.open_tab(:due)
+  @press("/{id}\r{keys}")
+}
+
+test "a signed file can be kept permanently, until that's taken back" {
+  var screen = with_three_signed(f1_needs_f2)
+  expect screen.on_file("F1", "p").contains("F1 is kept permanently.")
+  expect screen.statuses() == [:signed_kept, :signed_kept, :signed_off]
+  screen = open_folder()
+  expect screen.statuses() == [:signed_kept, :signed_kept, :signed_off]
+  expect screen.on_file("F1", "u").contains("Taken back: F1 kept permanently.")
+  expect screen.statuses() == [:signed_off, :signed_off, :signed_off]
+  expect screen.press("u").contains("F1 wasn't changed: its town has signed for it.")
+  expect screen.decision_counts() == [1, 1, 1]
+}
+
+test "a signed file that's extended is kept through the last day, and no longer" {
+  var screen = with_three_signed(f1_needs_f2)
+  expect screen.on_file("F3", "e1").contains("F3 is extended through 2028-03-01.")
+  expect screen.press("ed2028-01-01\r").contains("it's already kept through 2028-03-01.")
+  expect open_folder("2028-03-01").statuses() == [:signed_off, :signed_off, :signed_kept]
+  expect open_folder("2028-03-02").statuses() == [:signed_off, :signed_off, :signed_off]
+}
+
+test "u on a retitled row doesn't reach the approval that was signed for" {
+  var screen = with_three_signed()
+  write_ash(three_files.replace("F2,Box", "F2,Crate"))
+  _ = screen.press("r")
+  expect screen.on_file("F2", "au").contains("Taken back: F2 approved")
+  expect screen.press("u").contains("its town signed for that approval, under the title \"Box\".")
+  expect screen.decision_counts() == [1, 1, 1]
 }
