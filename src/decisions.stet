@@ -23,9 +23,28 @@ pub data DisposalList {
   state: ListState = :unsigned,
 }
 
-// The decisions are filed under `File.key`. They and the lists have the oldest first, and only the
-// last list can be unsigned.
-pub data Ledger { decisions: Map<Text, List<Decision>> = Map(), lists: List<DisposalList> = [] }
+// A list that a town signed.
+pub data Signing { on: Date, list: Size }
+
+pub data DestroyedFile { entry: Entry, id: Text, series: List<Text>, signing: Signing }
+
+// The record of one destruction. It has all that its sheet says, since the tables may change.
+pub data Certificate {
+  town: Text,
+  number: Size,
+  on: Date,
+  method: Text,
+  witness: Text,
+  files: List<DestroyedFile>,
+}
+
+// The decisions are filed under `File.key`. All three have the oldest first, and only the last list
+// can be unsigned.
+pub data Ledger {
+  decisions: Map<Text, List<Decision>> = Map(),
+  lists: List<DisposalList> = [],
+  certificates: List<Certificate> = [],
+}
 
 pub Ledger is Json { is_saved = true }
 
@@ -34,9 +53,9 @@ pub spec fn history_of(ledger: Ledger, key: Str) -> [Decision] {
   if ledger.decisions.get(key) is some(history) { history } else { [] }
 }
 
-// The lists are the same, and so are the decisions about every other file.
+// The lists and certificates are the same, and so are the decisions about every other file.
 pub spec fn differ_only_in(before: Ledger, after: Ledger, file: File) -> Bool {
-  after.lists == before.lists and every key: Text {
+  after.lists == before.lists and after.certificates == before.certificates and every key: Text {
     key == file.key() or history_of(after, key) == history_of(before, key)
   }
 }
@@ -143,6 +162,18 @@ spec fn are_first_signings(lists: [DisposalList], days: Map<Entry, Date>) -> Boo
         every entry in list.files { days.get(entry) is some(day) and day <= on }
       }
     }
+}
+
+pub spec fn is_certified(certificates: [Certificate], entry: Entry) -> Bool {
+  any certificate in certificates {
+    any file in certificate.files { file.entry == entry }
+  }
+}
+
+pub fn Ledger.certified(self) -> Set<Entry> {
+  claim every entry: Entry { result.has(entry) == is_certified(@certificates, entry) }
+
+  Set.of(@certificates.flat_map(certificate => certificate.files.map(file => file.entry)))
 }
 
 pub spec fn is_retained(standing: [Decision], day: Date) -> Bool {

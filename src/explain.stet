@@ -1,6 +1,6 @@
 // Puts the chain of dates behind a file into words.
 import time { Date }
-import ./decisions { Decision, Entry }
+import ./decisions { Decision, Entry, Signing }
 import ./records { File, Rule, term_from }
 import ./review { Review, is_spent }
 import ./terms { Term }
@@ -106,6 +106,8 @@ pub fn reasons(review: Review, at: Size) -> List<Reason> {
 }
 
 pub table Status | label: Str {
+  destroyed      | "Destroyed"
+  wanted         | "Gone but wanted"
   signed_off     | "Signed off"
   signed_kept    | "Signed, keep it"
   due            | "Due"
@@ -120,9 +122,7 @@ pub table Status | label: Str {
   running        | "Not yet due"
 }
 
-data Signing { on: Date, list: Size }
-
-fn Signing.of(review: Review, at: Size) -> Signing {
+fn signing_of(review: Review, at: Size) -> Signing {
   claim any list in review.ledger.lists {
     list.state == :signed(result.on) and list.files.has(Entry.of(review.town.files[at]))
   }
@@ -138,8 +138,8 @@ fn Signing.of(review: Review, at: Size) -> Signing {
 }
 
 // Its dates or its table have changed since, or it's another file with the same number and title.
-fn Signing.was_too_soon(self, review: Review, at: Size) -> Bool {
-  not review.town.scheduled_term(at).is_over(@on)
+fn was_too_soon(review: Review, at: Size, signing: Signing) -> Bool {
+  not review.town.scheduled_term(at).is_over(signing.on)
 }
 
 // Its periods had run when its town signed, nothing of its own keeps it today, and the same
@@ -155,9 +155,12 @@ spec fn is_cleared(review: Review, at: Int) -> Bool {
 pub fn status(review: Review, at: Size) -> Status {
   // This status tells the officer that she may destroy the file.
   claim if result is :signed_off { is_cleared(review, at) }
-  claim (result is :signed_off) == (review.verdicts[at] is :signed_off)
+  claim (result is :signed_off | :destroyed) == (review.verdicts[at] is :signed_off)
+  claim (result is :destroyed | :wanted) == review.destroyed[at]
 
   match review.verdicts[at] {
+    :signed_off if review.destroyed[at] => :destroyed
+    _ if review.destroyed[at] => :wanted
     :signed_off => :signed_off
     :signed_kept | :signed_needed => :signed_kept
     :due => :due
@@ -181,21 +184,34 @@ fn why_it_stays(review: Review, at: Size) -> Status {
   }
 }
 
+const old_number_advice = "If it's a new file with an old number, give it a new title."
+
 fn signing_text(review: Review, at: Size) -> Text {
-  signing = Signing.of(review, at)
+  signing = signing_of(review, at)
   when = "on {signing.on}, in {review.town.name}'s list {signing.list}"
   if status(review, at) is :signed_off { return "Signed off for destruction {when}." }
-  if signing.was_too_soon(review, at) {
-    "Don't destroy it. It was signed for {when}, but by these dates it wasn't due then. If it's a new file with an old number, give it a new title."
+  if was_too_soon(review, at, signing) {
+    "Don't destroy it. It was signed for {when}, but by these dates it wasn't due then. {old_number_advice}"
   } else {
     "Don't destroy it. It was signed for {when}, but it has to be kept now."
+  }
+}
+
+fn gone_text(review: Review, at: Size) -> Text {
+  if status(review, at) is :destroyed { return "It's gone, and nothing would keep it." }
+  if was_too_soon(review, at, signing_of(review, at)) {
+    "It's gone, but by these dates it wasn't due when it was signed for. {old_number_advice}"
+  } else {
+    "It's gone, but it would have to be kept now."
   }
 }
 
 fn waiting_text(review: Review, other: Size) -> Text {
   id = review.town.files[other].id
   text = "Approved, but it can't be listed before {id}, which needs it."
-  if review.verdicts[other].is_signed() {
+  if review.destroyed[other] {
+    "{text} {id} is gone, but is still wanted."
+  } else if review.verdicts[other].is_signed() {
     "{text} {id} was signed for, but is still being kept."
   } else {
     text
@@ -206,6 +222,7 @@ fn waiting_text(review: Review, other: Size) -> Text {
 pub fn outlook(review: Review, at: Size) -> Text {
   term = review.datings[at].term
   match review.verdicts[at] {
+    :signed_off | :signed_kept | :signed_needed if review.destroyed[at] => gone_text(review, at)
     :signed_off | :signed_kept | :signed_needed => signing_text(review, at)
     :ready => "Approved, and ready for {review.town.name}'s list."
     :waits_for(other) => waiting_text(review, other)

@@ -1,4 +1,4 @@
-import ./decisions { DisposalList, Ledger }
+import ./decisions { Certificate, DestroyedFile, DisposalList, Ledger }
 import ./helpers { ashby, date }
 
 const today = date("2027-01-07")
@@ -97,4 +97,39 @@ test "a signed file is to be kept while it's held or needed, and not once that h
   on = date("2020-01-01")
   ledger = Ledger { lists: [DisposalList { number: 1, written: on, files, state: :signed(on) }] }
   expect status(Review.new(ashby(signed + other, hold), ledger, today), 0) == expected
+}
+
+// Ashby signed for A on 2020-01-01, and it was destroyed that day.
+fn ledger_without_a() -> Ledger {
+  (entry, on) = (Entry { key: "a", title: "" }, date("2020-01-01"))
+  file = DestroyedFile { entry, id: "A", series: ["C"], signing: Signing { on, list: 1 } }
+  Ledger {
+    lists: [DisposalList { number: 1, written: on, files: [entry], state: :signed(on) }],
+    certificates: [
+      Certificate { town: "Ashby", number: 1, on, method: "Fire", witness: "Al", files: [file] },
+    ],
+  }
+}
+
+test "a destroyed file is wanted whenever it would have been kept" {
+  gone = "Ashby,A,,C,,2001-01-01,,,\n"
+  (rows, hold, expected, ending) = each(
+    (gone, "", Status.destroyed, "nothing would keep it."),
+    (gone, "Ashby,,,Audit,2027-01-06", Status.destroyed, "nothing would keep it."),
+    (gone, "Ashby,,,Audit,2027-01-07", Status.wanted, "would have to be kept now."),
+    ("{gone}Ashby,B,,C,,2001-01-01,,,A", "", Status.wanted, "would have to be kept now."),
+    ("Ashby,A,,C,,2019-01-01,,,", "", Status.wanted, "give it a new title."),
+    ("Ashby,A,New,C,,2001-01-01,,,", "", Status.due, "Due since 2003-01-02."),
+  )
+
+  review = Review.new(ashby(rows, hold), ledger_without_a(), today)
+  expect status(review, 0) == expected and outlook(review, 0).ends_with(ending)
+}
+
+test "an approved file that waits for a destroyed one says so" {
+  town = ashby("Ashby,A,,C,,2019-01-01,,,B\nAshby,B,,C,,2001-01-01,,,")
+  var ledger = ledger_without_a()
+  ledger.record(town.files[1], :approve, today)
+  expect outlook(Review.new(town, ledger, today), 1)
+    == "Approved, but it can't be listed before A, which needs it. A is gone, but is still wanted."
 }

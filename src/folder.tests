@@ -84,3 +84,14 @@ test "each of many towns gets back its own decisions and lists" {
   for at, town in towns { save_ledger("office", town, ledgers[at]) }
   expect load_ledgers("office", towns) == ledgers
 }
+
+test "decisions that were saved before there were certificates have nothing destroyed" {
+  write_sample()
+  io.make_folders("office/decisions")
+  io.save(
+    "office/decisions/Ashby.json",
+    `{"decisions":{},"lists":[{"number":1,"written":"2027-01-07","files":[{"key":"ex-4","title":"Photos"}],"state":{"signed":"2027-01-07"}}]}`,
+  )
+  ledger = load_ledgers("office", load_towns("office"))[0]
+  expect ledger.lists[0].state is :signed(_) and ledger.certificates.is_empty()
+}

@@ -128,6 +128,7 @@ fn last_known_day(review: Review, at: Size) -> Date? {
 }
 
 fn objection(review: Review, at: Size, choice: Choice) -> Text? {
+  if review.destroyed[at] { return "it's been destroyed" }
   match choice {
     :approve => match review.verdicts[at] {
       :due => none
@@ -173,14 +174,20 @@ pub fn Office.decide(edit self, place: Place, choice: Choice) {
 }
 
 fn objection_to_undo(review: Review, at: Size) -> Text? {
+  if review.destroyed[at] { return "it's been destroyed" }
   file = review.town.files[at]
   latest = try review.ledger.standing(file).last()
-  if latest.choice is not :approve { return none }
-  if review.verdicts[at].is_signed() { return "its town has signed for it" }
+  is_approval = latest.choice is :approve
+  if is_approval and review.verdicts[at].is_signed() { return "its town has signed for it" }
 
   // A row that was retitled still has the decisions that were made under its old title.
-  if review.ledger.has_signed_for(Entry { key: file.key(), title: latest.title }) {
+  decided = Entry { key: file.key(), title: latest.title }
+  if is_approval and review.ledger.has_signed_for(decided) {
     return "its town signed for that approval, under the title \"{latest.title}\""
+  }
+
+  if review.ledger.certified().has(decided) {
+    return "that decision was about the destroyed file \"{latest.title}\""
   }
 
   none

@@ -1,6 +1,6 @@
 // Puts a town's periods, holds, needs and decisions together, and says where each file stands.
 import time { Date }
-import ./decisions { Entry, Ledger, is_retained, is_signed_off, lengthen }
+import ./decisions { Entry, Ledger, is_certified, is_retained, is_signed_off, lengthen }
 import ./needs { find_keepers }
 import ./records { File, Town, all_periods_have_run, is_held }
 import ./terms { Term }
@@ -32,11 +32,19 @@ pub type Review {
   pub readonly today: Date,
   pub readonly datings: List<Dating>,
   pub readonly verdicts: List<Verdict>,
-} where datings.size == town.files.size and verdicts.size == town.files.size
+  // This is apart from the verdicts, since a destroyed file's row counts for others as it did.
+  pub readonly destroyed: List<Bool>,
+}
+  where datings.size == town.files.size
+    and verdicts.size == town.files.size
+    and destroyed.size == town.files.size
   claim are_dated(@town.value, @ledger, @datings)
   claim are_judged(@town.value, @ledger, @today, @datings, @verdicts)
   claim none_is_overkept(@town.value, @ledger, @datings)
   claim none_waits_in_vain(@town.value, @ledger, @today, @verdicts)
+  claim every at, file in @town.files {
+    @destroyed[at] == is_certified(@ledger.certificates, Entry.of(file))
+  }
 
 // Nothing about the file itself keeps it on this day.
 pub spec fn is_free(town: Town, ledger: Ledger, file: File, day: Date) -> Bool {
@@ -234,5 +242,7 @@ fn judge_files(town: Town, ledger: Ledger, today: Date, datings: [Dating]) -> Li
 pub fn Review.new(town: Frozen<Town>, take ledger: Ledger, today: Date) -> Review {
   datings = date_files(town.value, ledger)
   verdicts = judge_files(town.value, ledger, today, datings)
-  Review { town, ledger, today, datings, verdicts }
+  certified = ledger.certified()
+  destroyed = town.files.map(file => not certified.is_empty() and certified.has(Entry.of(file)))
+  Review { town, ledger, today, datings, verdicts, destroyed }
 }

@@ -44,11 +44,11 @@ const key_guide: [(Str, Str)] = [
 ]
 
 table color_of(status: Status) -> tui.Color {
-  :due or :running or :signed_off    => :usual
-  :ready or :waiting                 => :green
-  :held or :signed_kept              => :red
-  :undated or :unscheduled           => :yellow
-  :permanent or :needed or :extended => :cyan
+  :due or :running or :signed_off or :destroyed => :usual
+  :ready or :waiting                            => :green
+  :held or :signed_kept or :wanted              => :red
+  :undated or :unscheduled                      => :yellow
+  :permanent or :needed or :extended            => :cyan
 }
 
 // Ctrl-L and Ctrl-Z are for the terminal, and leave the screen as it was.
