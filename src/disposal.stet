@@ -70,7 +70,7 @@ proof fn safe_within(review: Review, listed: [Int], group: [Int]) {
   prove goes_with(review, listed, group)
 }
 
-spec fn marked(marks: [Bool]) -> [Int] {
+pub spec fn marked(marks: [Bool]) -> [Int] {
   claim every at: Int { result.has(at) == (0 <= at < marks.size and marks[at]) }
 
   range_list(0, marks.size).filter(at => 0 <= at < marks.size and marks[at])
