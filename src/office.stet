@@ -1,10 +1,15 @@
 // All the towns that the officer serves, as they stand today. Each change is saved before it's
 // shown.
-part office_rules
+part office_destruction, office_rules
 
 import io
 import time { Date }
-import ./decisions { Choice, Decision, DisposalList, Entry, Ledger, differ_only_in, history_of }
+import ./cells
+import ./decisions {
+  Certificate, Choice, Decision, DestroyedFile, DisposalList, Entry, Ledger, differ_only_in,
+  history_of, is_certified, is_signed_for,
+}
+import ./destruction { is_record_of, may_be_certified }
 import ./disposal { Obstacle, is_safe, named_by }
 import ./explain
 import ./folder
@@ -215,8 +220,8 @@ pub fn Office.extension_start(self, place: Place) -> Date {
   if own is :through(end) and @today < end { end } else { @today }
 }
 
-// A hold may have been added since the folder was read, so work on a list starts by reading it
-// again. Returns the town's new position.
+// A hold may have been added since the folder was read, so work on a list or a certificate starts
+// by reading it again. Returns the town's new position.
 fn Office.reload_town(edit self, name: Str) -> Size {
   @reload()
   @reviews.find_where(review => review.town.name == name)
@@ -303,10 +308,14 @@ pub fn Office.write_list(edit self, name: Str) -> DisposalList? {
   list
 }
 
+fn missing_text(id: Str, entry: Entry) -> Text {
+  "the inventory no longer has {id} with the title \"{entry.title}\""
+}
+
 fn obstacle_text(review: Review, obstacle: Obstacle) -> Text {
   files = review.town.files
   match obstacle {
-    :missing(entry) => "the inventory no longer has {entry.key} with the title \"{entry.title}\""
+    :missing(entry) => missing_text(entry.key, entry)
     :not_ready(at) =>
       "{files[at].id} may no longer go ({explain.status(review, at).label.lower_ascii()})"
     :needed(at, by) => "{files[at].id} is needed by {files[by].id}, which isn't on it"

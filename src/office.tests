@@ -1,6 +1,6 @@
 import system { FakeDisk }
 import ./cells
-import ./helpers { ash_row, date, three_files, write_ash, write_sample }
+import ./helpers { ash_row, date, f1_needs_f2, three_files, write_ash, write_sample }
 
 with Fs, Disk, FileInfo, FileControl = FakeDisk.new()
 
@@ -245,7 +245,7 @@ test "decisions whose file has gone are saved again with the next one" {
   expect office.listed() == ["lc-4", "ex-4"]
 }
 
-type Work = approve | keep | take_back | write_list | sign_list | reload
+type Work = approve | keep | take_back | write_list | sign_list | destroy | reload
 type DueFile = Int where 0 <= it < 3
 
 fn Office.attempt(edit self, work: Work, file: DueFile) {
@@ -256,6 +256,7 @@ fn Office.attempt(edit self, work: Work, file: DueFile) {
     :take_back => _ = @take_back(place)
     :write_list => _ = @listed()
     :sign_list => @sign_list("Ashby", @reviews[0].ledger.lists.last()?.number else 0)
+    :destroy => _ = @destroy(@offer_destruction("Ashby", Scope.of(@file(place))))
     :reload => @reload()
   }
 }
@@ -263,9 +264,15 @@ fn Office.attempt(edit self, work: Work, file: DueFile) {
 fn saved_ledger() -> Ledger { Office.open("office", date("2027-03-01")).reviews[0].ledger }
 
 test "two computers that share the folder can't undo each other's saves" (
+  is_signed: Bool,
   steps: List<(Bool, Work, DueFile)>,
 ) {
-  first = open_sample(["EX-4"])
+  var first = open_sample(["EX-4"])
+  if is_signed {
+    _ = first.listed()
+    first.sign_list("Ashby", 1)
+  }
+
   var offices = [first, first], before = saved_ledger()
   for (is_second, work, file) in steps.first_items(12) {
     offices[if is_second { 1 } else { 0 }].attempt(work, file) catch _ {}
@@ -282,6 +289,8 @@ test "two computers that share the folder can't undo each other's saves" (
       expect after.lists.get(at) is some(now) and (was.state is :unsigned or now == was)
     }
 
+    expect after.certificates.first_items(before.certificates.size) == before.certificates
+    expect after.certified().size == after.certificates.sum(each => each.files.size)
     before = after
   }
 }
@@ -461,5 +470,118 @@ test "a list that's out can't be signed once a signed file that's being kept nee
   )
   expect office.sign_list("Ash", 2) fails Refused {
     why: "Destroy nothing. Recall Ash's list 2: F3 is needed by F2, which isn't on it.",
+  }
+}
+
+// Ash has signed list 1, with all three of these files.
+fn with_three_signed(rows: Str = three_files) -> Office {
+  write_ash(rows)
+  var office = open_folder()
+  for at in 0..3 { office.decide(Place { town: 0, at }, :approve) }
+  _ = office.write_list("Ash")
+  office.sign_list("Ash", 1)
+  office
+}
+
+fn Office.offer(edit self, id: Str? = none) -> Offer {
+  scope: Scope = if id is some(one) { Scope.of(@file(@place_of(one))) } else { :whole_town }
+  @offer_destruction("Ash", scope)
+}
+
+fn Office.destroy(edit self, offer: Offer) -> Size {
+  @record_destruction(offer, "Shredded", "Town clerk")
+}
+
+// The files on each certificate that's saved.
+fn certified() -> List<Text> {
+  saved_ledger().certificates.map(each => each.files.map(file => file.id).join(" "))
+}
+
+test "a town's signed files are taken from all its lists, and only once" {
+  var office = with_three_signed()
+  write_ash(three_files + ash_row("F4", "2004-01-01"))
+  office.reload()
+  office.decide(office.place_of("F4"), :approve)
+  _ = office.write_list("Ash")
+  office.sign_list("Ash", 2)
+  offer = office.offer()
+  expect office.destroy(offer) == 1
+  expect office.destroy(offer) fails Refused {
+    why: "Nothing was recorded: F1 reads \"Destroyed\" now.",
+  }
+
+  expect office.offer() fails Refused { why } and why.contains("Ash has no file that reads")
+  expect certified() == ["F1 F2 F3 F4"]
+}
+
+test "nothing is recorded unless the tables still give just the files that were offered" {
+  var office = with_three_signed()
+  held = "Ash,F3,,Audit,\n"
+  write_ash(three_files, held)
+  offer = office.offer()
+  (rows, holds, expected) = each(
+    (three_files, "{held}Ash,F2,,Audit,", "F2 reads \"Signed, keep it\" now"),
+    (three_files, "", "F3 reads \"Signed off\" now, and wasn't offered"),
+    (three_files, "Ash,F1,,Audit,", "F1 reads \"Signed, keep it\" now"),
+    (three_files, "Ash,,,Audit,", "F1 reads \"Signed, keep it\" now"),
+    (
+      three_files.replace("F2,Box", "F2,Crate"),
+      held,
+      "the inventory no longer has F2 with the title \"Box\"",
+    ),
+  )
+
+  write_ash(rows, holds)
+  expect office.destroy(offer) fails Refused { why } and why == "Nothing was recorded: {expected}."
+  expect certified().is_empty()
+}
+
+test "rows that were moved since the offer are still the same files" {
+  var office = with_three_signed()
+  (id, expected) = each((some("F1"), "F1"), (none, "F3 F2 F1"))
+  offer = office.offer(id)
+  write_ash(three_files.lines().reversed().join("\n"))
+  _ = office.destroy(offer)
+  expect certified() == [expected]
+}
+
+test "one file is checked again at both steps" {
+  var office = with_three_signed()
+  offer = office.offer("F2")
+  (rows, holds, expected) = each(
+    (three_files, "Ash,F2,,Audit,", "F2 reads \"Signed, keep it\""),
+    (f1_needs_f2, "", "F2 is needed by F1, which isn't destroyed"),
+    (
+      f1_needs_f2,
+      "Ash,F1,,Audit,",
+      "F2 reads \"Signed, keep it\", and is needed by F1, which isn't destroyed",
+    ),
+    ("", "", "the inventory no longer has F2 with the title \"Box\""),
+  )
+
+  write_ash(rows, holds)
+  message = "Nothing was recorded: {expected}."
+  expect office.destroy(offer) fails Refused { why } and why == message
+  expect office.offer_destruction("Ash", offer.scope) fails Refused { why } and why == message
+  expect certified().is_empty()
+}
+
+test "a decision about a destroyed file stands, even under a new title" {
+  var office = with_three_signed()
+  f1 = office.place_of("F1")
+  office.decide(f1, :extend(date("2027-03-01")))
+  office.move_to(date("2027-03-02"))
+  _ = office.destroy(office.offer())
+  destroyed = "F1 wasn't changed: it's been destroyed."
+  choice = each(Choice.approve, Choice.extend(date("2030-01-01")), Choice.keep_permanently)
+  expect office.decide(f1, choice) fails Refused { why } and why == destroyed
+  expect office.take_back(f1) fails Refused { why } and why == destroyed
+
+  write_ash(three_files.replace("F1,Box", "F1,Crate"))
+  office.reload()
+  office.decide(f1, choice)
+  expect office.take_back(f1) == choice
+  expect office.take_back(f1) fails Refused {
+    why: "F1 wasn't changed: that decision was about the destroyed file \"Box\".",
   }
 }

@@ -1,14 +1,27 @@
 // What may be saved. Every change to a town's ledger is proved to keep to this.
 part of office
 
-// No decision leaves the record or is altered, except that one may be marked as taken back.
+// A town signed for this approval, or the file that the decision was about has been destroyed.
+spec fn is_final(ledger: Ledger, key: Text, decision: Decision) -> Bool {
+  entry = Entry { key, title: decision.title }
+  (decision.choice is :approve and is_signed_for(ledger, entry))
+    or is_certified(ledger.certificates, entry)
+}
+
+// No decision leaves the record or is altered, except that one that isn't final may be marked as
+// taken back. None is added about a destroyed file.
 spec fn keeps_decisions(before: Ledger, after: Ledger) -> Bool {
   every key: Text {
     was = history_of(before, key)
     now = history_of(after, key)
-    was.size <= now.size and every at, decision in was {
-      now[at] == decision
-        or (decision.taken_back is none and Decision { ..now[at], taken_back: none } == decision)
+    was.size <= now.size and every at, decision in now {
+      if at < was.size {
+        decision == was[at]
+          or (Decision { ..decision, taken_back: none } == was[at]
+            and not is_final(before, key, was[at]))
+      } else {
+        not is_certified(before.certificates, Entry { key, title: decision.title })
+      }
     }
   }
 }
@@ -40,9 +53,23 @@ spec fn are_next_lists(review: Review, lists: [DisposalList]) -> Bool {
   }
 }
 
-// A change is to the decisions or to the lists, and never to both.
+// The certificates stay as they are, and gain one whose files may go and are on none of them.
+spec fn are_next_certificates(review: Review, certificates: [Certificate]) -> Bool {
+  before = review.ledger.certificates
+  certificates.last() is some(made)
+    and certificates == before + [made]
+    and (every file in made.files { not is_certified(before, file.entry) })
+    and any taken: List<Int> {
+      may_be_certified(review, taken) and is_record_of(review, taken, made)
+    }
+}
+
+// A change is to just one of the decisions, the lists and the certificates.
 spec fn may_follow(review: Review, ledger: Ledger) -> Bool {
-  (ledger.lists == review.ledger.lists and keeps_decisions(review.ledger, ledger))
-    or (identical(ledger.decisions, review.ledger.decisions)
-      and are_next_lists(review, ledger.lists))
+  same_decisions = identical(ledger.decisions, review.ledger.decisions)
+  same_lists = ledger.lists == review.ledger.lists
+  same_certificates = ledger.certificates == review.ledger.certificates
+  (same_lists and same_certificates and keeps_decisions(review.ledger, ledger))
+    or (same_decisions and same_certificates and are_next_lists(review, ledger.lists))
+    or (same_decisions and same_lists and are_next_certificates(review, ledger.certificates))
 }
