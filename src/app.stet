@@ -163,7 +163,7 @@ pub fn App.write_list(edit self, town: Size) {
   @after_reload((edit current) => {
     list = current.write_list(name)
       else return "The list is withdrawn, and no file is ready for another."
-    "Wrote lists/{folder.list_name(name, list.number)}, with {list.files.size.with_noun("file", "files")}."
+    "Wrote lists/{folder.sheet_name(name, list.number)}, with {list.files.size.with_noun("file", "files")}."
   })
 }
 

@@ -21,9 +21,11 @@ pub fn earliest_text(term: Term) -> Text {
   "{term.first_free_day() else return "never"}"
 }
 
-pub fn name(file: File) -> Text {
-  if file.title.is_empty() { file.id } else { "{file.id} ({file.title})" }
+pub fn titled(id: Str, title: Str) -> Text {
+  if title.is_empty() { id } else { "{id} ({title})" }
 }
+
+pub fn name(file: File) -> Text { titled(file.id, file.title) }
 
 fn start_text(start: Date?) -> Text { "{start else return "date missing"}" }
 

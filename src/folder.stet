@@ -129,21 +129,41 @@ pub fn has_other_ledger(folder: Path, town: Town, ledger: Ledger) -> Bool {
   (json.decode_saved<Ledger>(saved) catch _ { return true }) != ledger
 }
 
-pub fn list_name(town: Str, number: Size) -> Text { "{town}-{number}.txt" }
+pub fn sheet_name(town: Str, number: Size) -> Text { "{town}-{number}.txt" }
 
-// Skips the numbers of lists that are already there, as they would be after decisions were restored
-// from a backup.
-pub fn free_list_number(folder: Path, town: Town, after: Size) -> Size {
+// Skips the numbers of sheets that are already there, as they would be after decisions were
+// restored from a backup.
+fn free_number(sheets: Path, town: Town, after: Size) -> Size {
   var number = after + 1
-  while io.exists("{folder}/lists/{list_name(town.name, number)}") { number += 1 }
+  while io.exists("{sheets}/{sheet_name(town.name, number)}") { number += 1 }
   number
+}
+
+pub fn free_list_number(folder: Path, town: Town, after: Size) -> Size {
+  free_number("{folder}/lists", town, after)
 }
 
 pub fn save_list(folder: Path, town: Town, number: Size, text: Str) {
   io.make_folders("{folder}/lists")
-  io.save("{folder}/lists/{list_name(town.name, number)}", text)
+  io.save("{folder}/lists/{sheet_name(town.name, number)}", text)
 }
 
 pub fn remove_list(folder: Path, town: Town, number: Size) {
-  io.remove("{folder}/lists/{list_name(town.name, number)}")
+  io.remove("{folder}/lists/{sheet_name(town.name, number)}")
+}
+
+pub fn free_certificate_number(folder: Path, town: Town, after: Size) -> Size {
+  free_number("{folder}/certificates", town, after)
+}
+
+// Returns false if a sheet with other words has that name. It may be another certificate, so it
+// stays.
+pub fn save_certificate(folder: Path, town: Town, number: Size, text: Str) -> Bool {
+  claim never uses files except [files.read, io.make_folders, io.save_new]
+
+  io.make_folders("{folder}/certificates")
+  path: Path = "{folder}/certificates/{sheet_name(town.name, number)}"
+  if io.exists(path) { return io.read(path) == text.bytes }
+  io.save_new(path, text)
+  true
 }

@@ -59,7 +59,7 @@ fn town_list(edit app: App) {
 
 fn list_history(review: Review) {
   if review.ledger.unsigned_list() is some(list) {
-    sheet = folder.list_name(review.town.name, list.number)
+    sheet = folder.sheet_name(review.town.name, list.number)
     ui.text(
       "Send lists/{sheet} to the town. When it's signed, press s before you destroy anything."
     )

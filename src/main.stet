@@ -14,8 +14,8 @@ import ./folder
 import ./office { Office }
 import ./view
 
-// The rules about what's saved are on Office.commit and Office.write_list, so nothing may go round
-// those. The officer's own tables are never written.
+// The rules about what's saved are on these functions of Office, so nothing may go round
+// them. The officer's own tables are never written.
 claim never uses files except [
   files.read,
   io.lock,
@@ -23,11 +23,13 @@ claim never uses files except [
   folder.save_marker,
   folder.save_list,
   folder.remove_list,
+  folder.save_certificate,
 ]
 
 claim never uses folder.save_ledger except [Office.commit]
 claim never uses folder.save_list except [Office.write_list]
 claim never uses folder.remove_list except [Office.write_list]
+claim never uses folder.save_certificate except [Office.commit_with_sheet]
 
 // Reviews the files that have come due. FOLDER has inventory.csv, holds.csv and a table for each
 // town in schedules/.

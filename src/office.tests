@@ -488,7 +488,7 @@ fn Office.offer(edit self, id: Str? = none) -> Offer {
   @offer_destruction("Ash", scope)
 }
 
-fn Office.destroy(edit self, offer: Offer) -> Size {
+fn Office.destroy(edit self, offer: Offer) -> Text {
   @record_destruction(offer, "Shredded", "Town clerk")
 }
 
@@ -505,7 +505,7 @@ test "a town's signed files are taken from all its lists, and only once" {
   _ = office.write_list("Ash")
   office.sign_list("Ash", 2)
   offer = office.offer()
-  expect office.destroy(offer) == 1
+  expect office.destroy(offer) == "certificates/Ash-1.txt"
   expect office.destroy(offer) fails Refused {
     why: "Nothing was recorded: F1 reads \"Destroyed\" now.",
   }
@@ -584,4 +584,126 @@ test "a decision about a destroyed file stands, even under a new title" {
   expect office.take_back(f1) fails Refused {
     why: "F1 wasn't changed: that decision was about the destroyed file \"Box\".",
   }
+}
+
+const first_sheet = "office/certificates/Ash-1.txt"
+
+test "a certificate has the day, the method, the witness, its files and room to sign" {
+  var office = with_three_signed(three_files.replace("F2,Box,F", "F2,,F;L"))
+  office.move_to(date("2027-04-05"))
+  method = "Shredded at the county depot, then pulped and baled under the eye of the clerk"
+  _ = office.record_destruction(office.offer(), method, "Town clerk")
+  expect io.read_text(first_sheet) == """
+    CERTIFICATE OF DESTRUCTION 1
+
+    Town:       Ash
+    Destroyed:  2027-04-05
+    Method:     Shredded at the county depot, then pulped and baled under the
+                eye of the clerk
+    Witness:    Town clerk
+
+      1. F1 (Box)
+         Series F, on list 1, signed on 2027-03-01.
+
+      2. F2
+         Series F; L, on list 1, signed on 2027-03-01.
+
+      3. F3 (Box)
+         Series F, on list 1, signed on 2027-03-01.
+
+    Certificate 1 ends here, with 3 files.
+
+    We certify that the files above were destroyed on that day, by that method.
+
+
+    Witness          ____________________________________  Date ________________
+
+
+    Records officer  ____________________________________  Date ________________
+
+    """
+}
+
+test "a number isn't used again after a backup is restored, or a sheet is deleted" {
+  var office = with_three_signed()
+  io.copy_file("office/decisions/Ash.json", "backup.json")
+  _ = office.destroy(office.offer("F1"))
+  first = io.read(first_sheet)
+  io.copy_file("backup.json", "office/decisions/Ash.json")
+  expect office.destroy(office.offer("F2")) == "certificates/Ash-2.txt"
+  expect io.read(first_sheet) == first
+  io.remove_tree("office/certificates")
+  expect office.destroy(office.offer("F3")) == "certificates/Ash-3.txt"
+}
+
+test "a certificate is written again only where no other sheet stands" {
+  var office = with_three_signed()
+  _ = office.destroy(office.offer())
+  expect office.write_certificate(0, 0) == "certificates/Ash-1.txt"
+  io.save(first_sheet, "another")
+  expect office.write_certificate(0, 0) fails Refused { why }
+    and why.contains("certificates/Ash-1.txt has other words")
+  expect io.read_text(first_sheet) == "another"
+}
+
+test "a certificate isn't written again without its record on the disk" {
+  var office = with_three_signed()
+  io.copy_file("office/decisions/Ash.json", "backup.json")
+  _ = office.destroy(office.offer())
+  io.remove(first_sheet)
+  is_restored = each(false, true)
+  io.remove("office/decisions/Ash.json")
+  if is_restored { io.copy_file("backup.json", "office/decisions/Ash.json") }
+  _ = office.write_certificate(0, 0) catch _ {}
+  expect io.exists(first_sheet) == not is_restored and certified().is_empty() == is_restored
+}
+
+test "a town that's renamed gets its old certificate word for word" {
+  var office = with_three_signed()
+  _ = office.destroy(office.offer())
+  io.rename("office/schedules/Ash.csv", "office/schedules/Oak.csv")
+  io.rename("office/decisions/Ash.json", "office/decisions/Oak.json")
+  io.remove("office/has-decisions/Ash.txt")
+  io.save("office/inventory.csv", helpers.file_headings)
+  office.reload()
+  expect office.write_certificate(0, 0) == "certificates/Oak-1.txt"
+  expect io.read("office/certificates/Oak-1.txt") == io.read(first_sheet)
+}
+
+test "a destruction is recorded even if certificates/ can't be opened" {
+  var office = with_three_signed()
+  io.make_folders("office/certificates")
+  Fs.denied = ["office/certificates", first_sheet]
+  expect office.destroy(office.offer()) fails Refused { why }
+    and why.starts_with("The destruction is recorded, but its certificate isn't written")
+  expect certified() == ["F1 F2 F3"]
+}
+
+test "whenever the disk or the power fails, a sheet has its record, and what's confirmed is kept" {
+  var office = with_three_signed()
+  offer = office.offer()
+  (is_power_cut, changes) = (each(false, true), each(0..30))
+  if is_power_cut { Disk.power_loss_after = changes } else { Fs.failing_changes = [changes] }
+  said = office.destroy(offer) catch e {
+    if e is Refused(refused) { refused.why } else { "" }
+  }
+
+  Fs.failing_changes = []
+  Disk.restart(each(0..4))
+
+  is_recorded = not certified().is_empty()
+  if said.starts_with("certificates/") { expect io.exists(first_sheet) }
+  if io.exists(first_sheet) or said.starts_with("The destruction is recorded") {
+    expect is_recorded
+  }
+
+  if said.starts_with("Not saved") { expect not is_recorded }
+
+  // The last choice comes after all of the work.
+  if changes == 29 { expect said == "certificates/Ash-1.txt" }
+
+  // Whatever happened, she can finish the job, and it's recorded once.
+  office = open_folder()
+  _ = if is_recorded { office.write_certificate(0, 0) } else { office.destroy(office.offer()) }
+  expect certified() == ["F1 F2 F3"] and io.read_text(first_sheet).contains("with 3 files")
 }

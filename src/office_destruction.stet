@@ -1,4 +1,4 @@
-// Recording that files were destroyed.
+// Recording that files were destroyed, and writing their certificates.
 part of office
 
 // Which of a town's files are being destroyed. One is named by its entry, since a reload moves it.
@@ -18,6 +18,12 @@ pub data Offer {
 pub type Answer = Text where not cells.appearance(it).is_empty()
 
 fn not_recorded(why: Str) -> Refused { Refused { why: "Nothing was recorded: {why}." } }
+
+fn sheet_failure(why: Str) -> Refused {
+  Refused {
+    why: "The destruction is recorded, but its certificate isn't written: {why}. Once that's mended, press c in Destroyed.",
+  }
+}
 
 fn row_of(review: Review, entry: Entry) -> Size? {
   review.town.files.find_where(file => Entry.of(file) == entry)
@@ -79,9 +85,44 @@ fn change_since(offer: Offer, review: Review, files: [DestroyedFile]) -> Text? {
   "{added.id} reads \"Signed off\" now, and wasn't offered"
 }
 
+// Saves the ledger, and then the sheet of one of its certificates. Returns that sheet's path.
+fn Office.commit_with_sheet(edit self, town: Size, take ledger: Ledger, position: Size) -> Text {
+  proved require town < @reviews.size and may_follow(@reviews[town], ledger)
+  claim if succeeds {
+    Office.commit returned _ and folder.save_certificate returned true
+  }
+
+  // A sheet is written only once its record is safely on the disk.
+  claim before folder.save_certificate(_, records, number, text) {
+    any folder.save_ledger(_, owner, saved) returned _ {
+      owner.name == records.name and any certificate in saved.certificates {
+        certificate.number == number and last sheet.certificate_text(certificate) returned text
+      }
+    }
+  }
+
+  records = @reviews[town].town
+  certificate = ledger.certificates[position]
+  @commit(town, ledger) catch refused {
+    fail Refused { why: "{refused.why} No certificate was written." }
+  }
+
+  name = "certificates/{folder.sheet_name(records.name, certificate.number)}"
+  text = sheet.certificate_text(certificate)
+  is_saved = folder.save_certificate(@path, records.value, certificate.number, text) catch e {
+    fail sheet_failure("{e.reason}")
+  }
+
+  if not is_saved {
+    fail sheet_failure("{name} has other words, so move it away")
+  }
+
+  name
+}
+
 // Records that the files that were offered have been destroyed, if the tables still give just
-// those. Returns the number of their certificate.
-pub fn Office.record_destruction(edit self, offer: Offer, method: Answer, witness: Answer) -> Size {
+// those. Returns the path of their certificate.
+pub fn Office.record_destruction(edit self, offer: Offer, method: Answer, witness: Answer) -> Text {
   claim before Office.commit(office, _, _) {
     last Office.open returned fresh and identical(office, fresh)
   }
@@ -100,12 +141,23 @@ pub fn Office.record_destruction(edit self, offer: Offer, method: Answer, witnes
   town = @reload_town(offer.town)
   review = @reviews[town]
   taken = files_in(review, offer.scope)
-  number = (review.ledger.certificates.last()?.number else 0) + 1
+  latest = review.ledger.certificates.last()?.number else 0
+
+  // Trouble with certificates/ mustn't stop the record. It's reported when the sheet is written.
+  number = folder.free_certificate_number(@path, review.town.value, latest) catch _ { latest + 1 }
   certificate = destruction.certify(review, taken, number, method, witness)
   if change_since(offer, review, certificate.files) is some(why) { fail not_recorded(why) }
 
   var ledger = review.ledger
   ledger.certificates.push(certificate)
-  @commit(town, ledger)
-  number
+  @commit_with_sheet(town, ledger, ledger.certificates.size - 1)
+}
+
+// The record is saved again first, since it may have gone from the disk or never have been synced.
+pub fn Office.write_certificate(edit self, town: Size, position: Size) -> Text {
+  claim before Office.commit(office, changed, saved) {
+    changed < office.reviews.size and identical(saved, office.reviews[changed].ledger)
+  }
+
+  @commit_with_sheet(town, @reviews[town].ledger, position)
 }

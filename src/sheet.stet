@@ -1,7 +1,8 @@
-// The list that a town receives to sign, as plain text to print.
+// The list that a town receives to sign, and the certificate of destruction, as plain text to
+// print.
 import unicode
 import unicode/wrapping
-import ./decisions { DisposalList }
+import ./decisions { Certificate, DisposalList }
 import ./disposal { is_safe }
 import ./explain
 import ./review { Review }
@@ -54,6 +55,12 @@ fn add_replaced(edit page: Text, lists: [DisposalList]) {
   page.add("\n")
 }
 
+fn add_signature_lines(edit page: Text, signers: [Str]) {
+  for signer in signers {
+    page.add("\n\n{signer.pad_end(16)} {"_".repeat(36)}  Date {"_".repeat(16)}\n")
+  }
+}
+
 pub fn text(review: Review, number: Size, listed: [Size]) -> Text {
   proved require is_safe(review, listed)
   claim before add_file(_, _, at, _) { listed.has(at) }
@@ -70,9 +77,30 @@ pub fn text(review: Review, number: Size, listed: [Size]) -> Text {
     "On behalf of {town}, I authorize the destruction of the files above. Some files may need others, so if any has to stay, I will return the whole list unsigned.",
   )
 
-  for signer in ["For the town", "Records officer"] {
-    page.add("\n\n{signer.pad_end(16)} {"_".repeat(36)}  Date {"_".repeat(16)}\n")
+  add_signature_lines(edit page, ["For the town", "Records officer"])
+  page
+}
+
+// Old certificates are written again from their records, so new wording would alter those too.
+pub fn certificate_text(certificate: Certificate) -> Text {
+  Certificate { town, number, on, method, witness, files } = certificate
+  var page = "CERTIFICATE OF DESTRUCTION {number}\n\nTown:       {town}\nDestroyed:  {on}\n"
+  add_wrapped(edit page, "Method:     ", method)
+  add_wrapped(edit page, "Witness:    ", witness)
+  page.add("\n")
+  for done, file in files {
+    lead = "{done + 1}. ".pad_start(5)
+    add_wrapped(edit page, lead, explain.titled(file.id, file.entry.title))
+    add_wrapped(
+      edit page,
+      " ".repeat(lead.size),
+      "Series {file.series.join("; ")}, on list {file.signing.list}, signed on {file.signing.on}.",
+    )
+    page.add("\n")
   }
 
+  page.add("Certificate {number} ends here, with {files.size.with_noun("file", "files")}.\n\n")
+  page.add("We certify that the files above were destroyed on that day, by that method.\n")
+  add_signature_lines(edit page, ["Witness", "Records officer"])
   page
 }
