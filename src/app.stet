@@ -2,17 +2,18 @@
 import time { Date }
 import unicode
 import ./cells { Mistakes }
-import ./decisions { Choice }
+import ./decisions { Certificate, Choice, DestroyedFile, Entry }
 import ./folder
 import ./office { Office, Place, Refused, recall_warning }
 import ./records { File }
-import ./review { Verdict }
+import ./review { Review, Verdict }
 
 pub table Tab | title: Str   | if_empty: Str {
   due         | "Due"        | "Nothing is waiting for a decision."
   approved    | "Approved"   | "Nothing is approved."
   staying     | "Staying"    | "Nothing is staying."
-  signed_off  | "Signed off" | "No town has signed a list yet."
+  signed_off  | "Signed off" | "No signed file is waiting to be destroyed."
+  destroyed   | "Destroyed"  | "Nothing has been destroyed."
   lists       | "Lists"      | ""  // This has a row for each town, and not for each file.
 }
 
@@ -23,10 +24,15 @@ table tab_for(verdict: Verdict) -> Tab {
   :stays                  => :staying
 }
 
+// A destroyed file's position: which town, which of its certificates and which line of that. `at`
+// is its position among the town's files, if the inventory still has it under the same title.
+pub data Gone { town: Size, certificate: Size, line: Size, at: Size? }
+
 pub type Dialog =
   | help
   | find
   | reasons(Place)
+  | record(Gone)
   | extend(Place)
   | extend_to_date(Place)
   | mistakes(List<Text>)
@@ -39,6 +45,7 @@ pub type App {
   pub readonly office: Office,
   pub readonly tab: Tab = :due,
   pub readonly rows: List<Place> = [],
+  pub readonly destroyed_rows: List<Gone> = [],   // Destroyed has these in place of `rows`.
   pub readonly recalls: Map<Size, Text> = Map(),  // By town, for lists that are out of date.
   pub selected_town: Size = 0,
   pub readonly selected: Size = 0,
@@ -57,9 +64,19 @@ pub fn App.new(take office: Office) -> App {
   app
 }
 
-pub fn App.count(self, tab: Tab) -> Int { @counts.get(tab) else 0 }
+pub fn App.count(self, tab: Tab) -> Int {
+  if tab is :destroyed { @destroyed_rows.size } else { @counts.get(tab) else 0 }
+}
 
 pub fn App.current(self) -> Place? { @rows.get(@selected) }
+
+pub fn App.certificate(self, gone: Gone) -> read Certificate {
+  @office.reviews[gone.town].ledger.certificates[gone.certificate]
+}
+
+pub fn App.destroyed_file(self, gone: Gone) -> read DestroyedFile {
+  @certificate(gone).files[gone.line]
+}
 
 pub fn App.select(edit self, row: Size) {
   if row != @selected { (@selected, @just_decided) = (row, none) }
@@ -71,14 +88,24 @@ fn matches(file: File, search_key: Str) -> Bool {
     or file.rules.any(rule => unicode.name_key(rule.series) == search_key)
 }
 
+fn matches_record(file: DestroyedFile, search_key: Str) -> Bool {
+  file.entry.key.contains(search_key)
+    or unicode.name_key(file.entry.title).contains(search_key)
+    or file.series.any(series => unicode.name_key(series) == search_key)
+}
+
 pub fn App.is_filtered(self) -> Bool { not @search.is_empty() or @only_town is not none }
+
+fn App.shows_town(self, review: Review) -> Bool {
+  @only_town is none or @only_town == review.town.name
+}
 
 pub fn App.find(edit self, search: Str) {
   (@search, @dialog) = (cells.tidy(search), none)
   @open_tab(@tab)
 
   // The officer needn't know which tab her file is in.
-  if @rows.is_empty() and Tab.all.first_where(tab => @count(tab) > 0) is some(tab) {
+  if @count(@tab) == 0 and Tab.all.first_where(tab => @count(tab) > 0) is some(tab) {
     @open_tab(tab)
   }
 }
@@ -96,6 +123,35 @@ pub fn App.show_all(edit self) {
   @open_tab(@tab)
 }
 
+// Returns the town's destroyed files that match, with its latest certificate first.
+fn destroyed_in(review: Review, town: Size, search_key: Str) -> List<Gone> {
+  var positions = Map<Entry, Size>(), found = List<Gone>()
+  for at, file in review.town.files {
+    if review.destroyed[at] { positions[Entry.of(file)] = at }
+  }
+
+  for certificate, record in reverse review.ledger.certificates {
+    for line, file in record.files {
+      if not search_key.is_empty() and not matches_record(file, search_key) { continue }
+      found.push(Gone { town, certificate, line, at: positions.get(file.entry) })
+    }
+  }
+
+  found
+}
+
+// Neither a decision nor the date changes these, so they're found only when a tab is opened.
+fn App.find_destroyed(self) -> List<Gone> {
+  search_key = unicode.name_key(@search)
+  var found = List<Gone>()
+  for town, review in @office.reviews {
+    if @shows_town(review) { found.append(destroyed_in(review, town, search_key)) }
+  }
+
+  found.sort_by_int(gone => -@certificate(gone).on.day_number())
+  found
+}
+
 // Sorts the files that pass the filter into tabs, and returns those of the tab that's open.
 fn App.recount(edit self) -> List<Place> {
   search_key = unicode.name_key(@search)
@@ -104,8 +160,9 @@ fn App.recount(edit self) -> List<Place> {
   @recalls = Map()
   for town, review in @office.reviews {
     if recall_warning(review) is some(warning) { @recalls[town] = warning }
-    if @only_town is some(name) and name != review.town.name { continue }
+    if not @shows_town(review) { continue }
     for at, verdict in review.verdicts {
+      if review.destroyed[at] { continue }
       if not search_key.is_empty() and not matches(review.town.files[at], search_key) { continue }
       tab = tab_for(verdict)
       @counts.increment(tab)
@@ -126,6 +183,7 @@ fn App.add_missing_rows(edit self) {
 
 pub fn App.open_tab(edit self, tab: Tab) {
   (@tab, @rows, @selected, @just_decided) = (tab, [], 0, none)
+  @destroyed_rows = @find_destroyed()
   @add_missing_rows()
 }
 
@@ -187,6 +245,18 @@ pub fn App.sign_list(edit self, town: Size, number: Size) {
     current.sign_list(name, number)
     "The files on {name}'s list {number} may now be destroyed."
   })
+}
+
+pub fn App.write_certificate(edit self, gone: Gone) {
+  sheet = @office.write_certificate(gone.town, gone.certificate) catch refused {
+    return @refuse(refused.why)
+  }
+
+  @notice = :done("Wrote {sheet} again.")
+}
+
+pub fn App.refuse_change(edit self, gone: Gone) {
+  @refuse("{@destroyed_file(gone).id} wasn't changed: it's been destroyed.")
 }
 
 // The rows stay put, so that a key that's pressed at midnight can't land on another file.

@@ -1,6 +1,6 @@
 // Puts the chain of dates behind a file into words.
 import time { Date }
-import ./decisions { Decision, Entry, Signing }
+import ./decisions { Certificate, Decision, DestroyedFile, Entry, Signing }
 import ./records { File, Rule, term_from }
 import ./review { Review, is_spent }
 import ./terms { Term }
@@ -197,6 +197,13 @@ fn signing_text(review: Review, at: Size) -> Text {
   } else {
     "Don't destroy it. It was signed for {when}, but it has to be kept now."
   }
+}
+
+pub fn destruction_text(certificate: Certificate, file: DestroyedFile) -> Text {
+  Certificate { town, number, on, method, witness, .. } = certificate
+  "Destroyed on {on}, in {town}'s certificate {number}.\n"
+    + "Method: {method}. Witness: {witness}.\n"
+    + "It was signed for on {file.signing.on}, in list {file.signing.list}."
 }
 
 fn gone_text(review: Review, at: Size) -> Text {

@@ -1,10 +1,10 @@
 // What the screen shows, and what each key does. The view runs again after every key, so it changes
 // the state only inside a handler.
-part lists_view
+part destroyed_view, lists_view
 
 import extra/term_ui as ui
 import extra/tui { Style }
-import ./app { App, Tab }
+import ./app { App, Gone, Tab }
 import ./decisions { DisposalList }
 import ./explain { Reason, Status }
 import ./folder
@@ -36,6 +36,7 @@ const key_guide: [(Str, Str)] = [
   ("u", "Undo the decision just made, or this file's last"),
   ("w", "In Lists: write the town's list to sign"),
   ("s", "In Lists: record that the town has signed"),
+  ("c", "In Destroyed: write the certificate again"),
   ("/", "Find files by number, title or series"),
   ("t", "Show one town at a time"),
   ("Esc", "Show all files again"),
@@ -76,7 +77,12 @@ pub fn show(edit app: App) {
 
   tab_bar(edit app)
   ui.separator()
-  if app.tab is :lists { town_list(edit app) } else { file_list(edit app) }
+  match app.tab {
+    :due | :approved | :staying | :signed_off => file_list(edit app)
+    :destroyed => destroyed_list(edit app)
+    :lists => town_list(edit app)
+  }
+
   recall_line(app)
   if app.office.warning is some(warning) { ui.text(warning, style: alarm) }
   notice_line(app)
@@ -92,6 +98,7 @@ pub fn show(edit app: App) {
     :help => help_dialog(edit app)
     :find => find_dialog(edit app)
     :reasons(place) => reasons_dialog(edit app, place)
+    :record(gone) => record_dialog(edit app, gone)
     :extend(place) => extend_dialog(edit app, place)
     :extend_to_date(place) => date_dialog(edit app, place)
     :mistakes(lines) => mistakes_dialog(edit app, lines)
@@ -121,14 +128,13 @@ fn tab_bar(edit app: App) {
   if chosen != Int(app.tab) { app.open_tab(Tab.all[chosen]) }
 }
 
+fn empty_tab(app: App) {
+  ui.label(if app.is_filtered() { "Nothing here matches." } else { app.tab.if_empty }, style: muted)
+  ui.spacer()
+}
+
 fn file_list(edit app: App) {
-  if app.rows.is_empty() {
-    ui.label(
-      if app.is_filtered() { "Nothing here matches." } else { app.tab.if_empty },
-      style: muted,
-    )
-    return ui.spacer()
-  }
+  if app.rows.is_empty() { return empty_tab(app) }
 
   chosen = ui.table_list(app.tab.name, file_columns, app.rows.size, app.selected, (row, column) => {
     file_cell(app, app.rows[row], column)
@@ -151,11 +157,12 @@ fn file_cell(app: App, place: Place, column: Size) {
     1 => ui.label(review.town.files[place.at].id)
     2 => ui.label(review.town.files[place.at].title)
     3 => ui.label(explain.earliest_text(review.datings[place.at].term))
-    else => {
-      status = explain.status(review, place.at)
-      ui.label(status.label, style: Style { color: color_of(status) })
-    }
+    else => status_label(explain.status(review, place.at))
   }
+}
+
+fn status_label(status: Status) {
+  ui.label(status.label, style: Style { color: color_of(status) })
 }
 
 fn reasons_heading(review: Review, at: Size) {
@@ -164,17 +171,31 @@ fn reasons_heading(review: Review, at: Size) {
   ui.label("  Keep through  Because", style: muted)
 }
 
-// The reasons that set the date come first, so they're the last to be cut off.
 fn reasons_panel(review: Review, at: Size) {
   ui.panel(explain.name(review.town.files[at]), height: :percent(40), padding: (1, 0), () => {
-    reasons_heading(review, at)
-    reasons = explain.reasons(review, at)
-    for reason in reasons.first_items(reasons_in_panel) {
-      reason_row(reason, review.datings[at].term)
-    }
-
-    if reasons.size > reasons_in_panel { ui.label("  Enter shows the rest.", style: muted) }
+    first_reasons(review, at)
   })
+}
+
+// The reasons that set the date come first, so they're the last to be cut off.
+fn first_reasons(review: Review, at: Size) {
+  reasons_heading(review, at)
+  reasons = explain.reasons(review, at)
+  for reason in reasons.first_items(reasons_in_panel) {
+    reason_row(reason, review.datings[at].term)
+  }
+
+  if reasons.size > reasons_in_panel { ui.label("  Enter shows the rest.", style: muted) }
+}
+
+fn all_reasons(review: Review, at: Size) {
+  reasons_heading(review, at)
+  reasons = explain.reasons(review, at)
+  ui.scroll_list(
+    "all reasons",
+    reasons.size,
+    row => reason_row(reasons[row], review.datings[at].term),
+  )
 }
 
 fn reason_row(reason: Reason, ruling: Term) {
@@ -196,12 +217,7 @@ fn reasons_dialog(edit app: App, place: Place) {
   review = app.office.reviews[place.town]
   ui.dialog("reasons", review.town.name, width: :percent(96), height: :percent(90), () => {
     ui.text(explain.name(review.town.files[place.at]))
-    reasons_heading(review, place.at)
-    reasons = explain.reasons(review, place.at)
-    ui.scroll_list("all reasons", reasons.size, row => {
-      reason_row(reasons[row], review.datings[place.at].term)
-    })
-
+    all_reasons(review, place.at)
     if ui.is_pressed(:escape, help: "close") or ui.is_pressed(:enter) { app.dialog = none }
     ui.key_help()
   })

@@ -5,7 +5,7 @@ import ./cells
 import ./helpers {
   ash_row, chain_of_cases, date, f1_needs_f2, three_files, write_ash, write_sample,
 }
-import ./office { Office }
+import ./office { Office, Scope }
 
 with Fs, Disk, FileInfo, FileControl = FakeDisk.new()
 
@@ -124,7 +124,7 @@ test "a reload that finds mistakes shows them, and keeps the old tables" {
   expect screen.press(escape).contains("Due 10")
 }
 
-const to_lists = "\x1b[C\x1b[C\x1b[C\x1b[C"
+const to_lists = "\x1b[C\x1b[C\x1b[C\x1b[C\x1b[C"
 const left = "\x1b[D"
 
 test "a list is written, and then signed only after y" {
@@ -136,7 +136,8 @@ test "a list is written, and then signed only after y" {
   expect screen.press("\r" + escape).contains("Signed off 0")
   expect screen.press("sy").contains("The files on Ashby's list 1 may now be destroyed.")
   expect screen.press(down + "w").contains("Brookfield has no file that's ready to be listed.")
-  expect screen.press(left).contains("Signed off for destruction on 2027-03-01, in Ashby's list 1.")
+  expect screen.press(left + left)
+    .contains("Signed off for destruction on 2027-03-01, in Ashby's list 1.")
 }
 
 test "a list that has gone out of date is flagged until it's replaced" {
@@ -210,7 +211,7 @@ test "no keys, on a screen of any size, list a file that has to stay" (
 
 fn with_ex_4_signed() -> Screen {
   var screen = open_sample()
-  expect screen.press("a" + to_lists + "wsy" + left).contains("Signed off for destruction")
+  expect screen.press("a" + to_lists + "wsy" + left + left).contains("Signed off for destruction")
   screen
 }
 
@@ -505,4 +506,97 @@ test "u on a retitled row doesn't reach the approval that was signed for" {
   expect screen.on_file("F2", "au").contains("Taken back: F2 approved")
   expect screen.press("u").contains("its town signed for that approval, under the title \"Box\".")
   expect screen.decision_counts() == [1, 1, 1]
+}
+
+// Records a destruction without the keys, for one of Ash's files or for all that are signed off.
+fn destroy(day: Str = "2027-03-01", at: Size? = none) {
+  var office = Office.open("office", date(day))
+  scope: Scope = if at is some(one) {
+    Scope.of(office.reviews[0].town.files[one])
+  } else {
+    :whole_town
+  }
+
+  _ = office.record_destruction(office.offer_destruction("Ash", scope), "Shredded", "Town clerk")
+}
+
+const to_destroyed = "\x1b[C\x1b[C\x1b[C\x1b[C"
+
+fn Screen.destroyed_ids(self) -> Text {
+  @app.destroyed_rows.map(gone => @app.destroyed_file(gone).id).join(" ")
+}
+
+test "Destroyed has the newest first, and each file's reasons give its record" {
+  _ = with_three_signed()
+  destroy("2027-03-05", at: 1)
+  destroy("2027-03-05", at: 2)
+  destroy("2027-03-02", at: 0)
+  var screen = open_folder("2027-03-09")
+  shown = screen.press(to_destroyed + down)
+  expect screen.destroyed_ids() == "F3 F2 F1"
+    and shown.contains("Signed off 0   Destroyed 3   Lists")
+  expect shown.contains("2027-03-05 Destroyed") and shown.contains("2027-03-02 Destroyed")
+  for reasons in [shown, screen.press("\r")] {
+    expect reasons.contains("Destroyed on 2027-03-05, in Ash's certificate 1.")
+    expect reasons.contains("Method: Shredded. Witness: Town clerk.")
+    expect reasons.contains("It was signed for on 2027-03-01, in list 1.")
+    expect not reasons.contains("It's gone")
+  }
+}
+
+test "/ and t work on destroyed files that have left the inventory" {
+  _ = with_three_signed(three_files.replace("F2,Box,F", "F2,Deeds,L"))
+  destroy()
+  write_ash("")
+  io.save("office/schedules/Oak.csv", helpers.periods)
+  var screen = open_folder()
+  _ = screen.press("/{each("f2", "DEED", "l")}\r")
+  expect screen.app.tab == :destroyed and screen.destroyed_ids() == "F2"
+  expect screen.press(escape + "t").contains("Destroyed 3")
+  expect screen.press("t").contains("Destroyed 0") and screen.press("").contains("Nothing here")
+}
+
+test "a destroyed file that's wanted says why, keeps others, and can't be changed" {
+  _ = with_three_signed()
+  destroy()
+  write_ash(
+    three_files.replace("2001-01-01,,,", "2001-01-01,,,X2")
+      + ash_row("X1", "2001-01-01", cases: "F1")
+      + ash_row("X2", "2001-01-01"),
+    "Ash,F1,,Lawsuit,",
+  )
+  var screen = open_folder()
+  expect screen.statuses() == [:wanted, :destroyed, :destroyed, :held, :needed]
+  for shown in [screen.on_file("F1", ""), screen.press("\r")] {
+    expect shown.contains("certificate 1") and shown.contains("Hold, not released: Lawsuit")
+  }
+
+  expect screen.press(escape).contains("2027-03-01 Gone but wanted")
+  saved = io.read("office/decisions/Ash.json")
+  expect screen.press(each("a", "e", "p", "u", "d"))
+    .contains("F1 wasn't changed: it's been destroyed.")
+  expect screen.app.dialog is none and io.read("office/decisions/Ash.json") == saved
+}
+
+test "a new file with a destroyed one's number and title gets advice" {
+  _ = with_three_signed()
+  destroy()
+  write_ash(ash_row("F1", "2026-01-01"))
+  var screen = open_folder()
+  shown = screen.on_file("F1", "")
+  expect shown.contains("Gone but wanted") and shown.contains("new file with an old number")
+}
+
+test "a record outlasts its row, and c writes its certificate again" {
+  _ = with_three_signed()
+  destroy()
+  sheet = io.read("office/certificates/Ash-1.txt")
+  write_ash(ash_row("F2", "2002-01-01").replace("Box", "Crate") + ash_row("F3", "2003-01-01"))
+  io.remove("office/certificates/Ash-1.txt")
+  var screen = open_folder("2031-05-05")
+  expect screen.press("").contains("Due since 2009-01-02.") and screen.ids() == "F2"
+  shown = screen.press(to_destroyed)
+  expect screen.destroyed_ids() == "F1 F2 F3" and not shown.contains("Crate")
+  expect screen.on_file("F1", "c").contains("Wrote certificates/Ash-1.txt again.")
+  expect screen.destroyed_ids() == "F1" and io.read("office/certificates/Ash-1.txt") == sheet
 }

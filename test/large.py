@@ -37,7 +37,7 @@ timed("approve", lambda: program.press("a", f"Due 0 Approved {HELD} Staying {COU
 timed("find", lambda: program.press("/F-99999\r", "Needed by F-99998"))
 timed("explain", lambda: program.press("\r", "escape close"))
 timed("scroll", lambda: program.press("\x1b[F", f"F-{HELD}: Hold, not released: Audit"))
-timed("write", lambda: program.press("\r\x1b[C\x1b[Cw", "Wrote lists/Ashby-1.txt"))
+timed("write", lambda: program.press("\r\x1b[C\x1b[C\x1b[Cw", "Wrote lists/Ashby-1.txt"))
 timed("sign", lambda: program.press("sy", "may now be destroyed"))
 timed("signed", lambda: program.press("/\r\x1b[C", "Signed off for destruction"))
 

@@ -23,7 +23,7 @@ program.quit()
 
 program = Running("office")
 program.press("\x1b[C", "Due 0 Approved 1 Staying 2")
-program.press("\x1b[C" * 3 + "w", "Wrote lists/Ashby-1.txt, with 1 file.")
+program.press("\x1b[C" * 4 + "w", "Wrote lists/Ashby-1.txt, with 1 file.")
 program.press("sy", "may now be destroyed")
 program.quit()
 
