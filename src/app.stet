@@ -4,7 +4,7 @@ import unicode
 import ./cells { Mistakes }
 import ./decisions { Certificate, Choice, DestroyedFile, Entry }
 import ./folder
-import ./office { Office, Place, Refused, recall_warning }
+import ./office { Answer, Offer, Office, Place, Refused, Scope, recall_warning }
 import ./records { File }
 import ./review { Review, Verdict }
 
@@ -28,6 +28,9 @@ table tab_for(verdict: Verdict) -> Tab {
 // is its position among the town's files, if the inventory still has it under the same title.
 pub data Gone { town: Size, certificate: Size, line: Size, at: Size? }
 
+// What's being asked while a destruction is recorded, with the answers so far.
+pub type Step = method | witness(method: Answer) | confirm(method: Answer, witness: Answer)
+
 pub type Dialog =
   | help
   | find
@@ -38,6 +41,7 @@ pub type Dialog =
   | mistakes(List<Text>)
   | replace_list(town: Size)
   | sign_list(town: Size)
+  | recording(Frozen<Offer>, Step)
 
 pub type Notice = done(Text) | problem(Text)
 
@@ -187,12 +191,12 @@ pub fn App.open_tab(edit self, tab: Tab) {
   @add_missing_rows()
 }
 
-// Runs work that reads the folder again, and shows the message that it returns, or else its
+// Runs work that reads the folder again, and shows any message that it returns, or else its
 // failure.
-fn App.after_reload(edit self, work: fn(edit Office) -> Text fails Mistakes | Refused) {
+fn App.after_reload(edit self, work: fn(edit Office) -> Text? fails Mistakes | Refused) {
   @dialog = none
   {
-    @notice = :done(work(edit @office))
+    @notice = work(edit @office).map(text => Notice.done(text))
   } catch e {
     match e {
       Mistakes(mistakes) => @dialog = :mistakes(mistakes.lines)
@@ -244,6 +248,57 @@ pub fn App.sign_list(edit self, town: Size, number: Size) {
   @after_reload((edit current) => {
     current.sign_list(name, number)
     "The files on {name}'s list {number} may now be destroyed."
+  })
+}
+
+// Like `after_reload`, but the selection stays on the file that's being destroyed, so that the next
+// key is about the same one. Once that has left the tab, the row below it is selected.
+fn App.after_recheck(
+  edit self,
+  name: Str,
+  scope: Scope,
+  work: fn(edit Office) -> Text? fails Mistakes | Refused,
+) {
+  was_selected = @selected
+  @after_reload(work)
+  if @dialog is some(:mistakes(_)) { @refuse("Nothing was recorded: the tables have mistakes.") }
+
+  :one_file(_, entry) = scope else return
+  found = @rows.find_where(place => {
+    @office.reviews[place.town].town.name == name and Entry.of(@office.file(place)) == entry
+  })
+
+  @selected = found else min(was_selected, max(@rows.size - 1, 0))
+}
+
+pub fn App.ask_to_record(edit self, town: Size, scope: Scope) {
+  name = @office.reviews[town].town.name
+  var offer: Offer? = none
+  @after_recheck(name, scope, (edit current) => {
+    offer = current.offer_destruction(name, scope)
+    none
+  })
+
+  (@dialog, @typed) = (:recording(Frozen.of(offer else return), :method), "")
+}
+
+pub fn App.give_method(edit self, offer: Frozen<Offer>) {
+  method = Answer.of(cells.tidy(@typed)) else return @refuse("The method can't be blank.")
+  (@dialog, @typed) = (:recording(offer, :witness(method)), "")
+}
+
+pub fn App.give_witness(edit self, offer: Frozen<Offer>, method: Answer) {
+  witness = Answer.of(cells.tidy(@typed)) else return @refuse("The witness can't be blank.")
+  @dialog = :recording(offer, :confirm(method, witness))
+}
+
+pub fn App.record_destruction(edit self, offer: Offer, method: Answer, witness: Answer) {
+  // The screen confirms only a destruction that was saved.
+  claim if @notice is some(:done(_)) { Office.record_destruction returned _ }
+
+  @after_recheck(offer.town, offer.scope, (edit current) => {
+    sheet = current.record_destruction(offer, method, witness)
+    "Recorded {offer.files.size.with_noun("file", "files")} as destroyed, and wrote {sheet}."
   })
 }
 

@@ -55,6 +55,7 @@ fn town_list(edit app: App) {
 
   if ui.is_pressed(:char('w'), help: "write the list") { app.ask_to_write_list(town) }
   if ui.is_pressed(:char('s'), help: "it's signed") { app.ask_to_sign_list(town) }
+  if ui.is_pressed(:char('d'), help: "destroyed") { app.ask_to_record(town, :whole_town) }
 }
 
 fn list_history(review: Review) {

@@ -1,14 +1,16 @@
 // What the screen shows, and what each key does. The view runs again after every key, so it changes
 // the state only inside a handler.
-part destroyed_view, lists_view
+part destroyed_view, lists_view, recording_view
 
+import unicode
 import extra/term_ui as ui
 import extra/tui { Style }
-import ./app { App, Gone, Tab }
+import unicode/wrapping
+import ./app { App, Gone, Step, Tab }
 import ./decisions { DisposalList }
 import ./explain { Reason, Status }
 import ./folder
-import ./office { Place }
+import ./office { Offer, Place, Scope }
 import ./review { Review }
 import ./terms { Term }
 
@@ -31,11 +33,13 @@ const key_guide: [(Str, Str)] = [
   ("← →  ↑ ↓", "Change the tab, and choose a row"),
   ("Enter", "Show all of a file's reasons"),
   ("a", "Approve the file's destruction"),
-  ("e", "Extend its period"),
-  ("p", "Keep it permanently"),
+  ("e", "Extend its period, even if it's signed off"),
+  ("p", "Keep it permanently, even if it's signed off"),
   ("u", "Undo the decision just made, or this file's last"),
   ("w", "In Lists: write the town's list to sign"),
   ("s", "In Lists: record that the town has signed"),
+  ("d", "In Lists: record the town's files as destroyed"),
+  ("", "In Signed off: record this file as destroyed"),
   ("c", "In Destroyed: write the certificate again"),
   ("/", "Find files by number, title or series"),
   ("t", "Show one town at a time"),
@@ -104,6 +108,7 @@ pub fn show(edit app: App) {
     :mistakes(lines) => mistakes_dialog(edit app, lines)
     :replace_list(town) => replace_dialog(edit app, town)
     :sign_list(town) => sign_dialog(edit app, town)
+    :recording(offer, step) => recording_dialog(edit app, offer, step)
   }
 }
 
@@ -143,7 +148,17 @@ fn file_list(edit app: App) {
   app.select(chosen)
   place = app.current() else return
   reasons_panel(app.office.reviews[place.town], place.at)
-  if ui.is_pressed(:char('a'), help: "approve") { app.decide(place, :approve) }
+
+  // The last line has room for only one of these keys, and a signed file can't be approved.
+  is_signed = app.tab is :signed_off
+  if ui.is_pressed(:char('a'), help: if is_signed { "" } else { "approve" }) {
+    app.decide(place, :approve)
+  }
+
+  if is_signed and ui.is_pressed(:char('d'), help: "gone") {
+    app.ask_to_record(place.town, Scope.of(app.office.file(place)))
+  }
+
   if ui.is_pressed(:char('e'), help: "extend") { app.dialog = :extend(place) }
   if ui.is_pressed(:char('p'), help: "permanent") { app.decide(place, :keep_permanently) }
   if ui.is_pressed(:char('u'), help: "undo") { app.undo() }

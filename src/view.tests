@@ -485,6 +485,8 @@ test "a signed file can be kept permanently, until that's taken back" {
   expect screen.statuses() == [:signed_kept, :signed_kept, :signed_off]
   screen = open_folder()
   expect screen.statuses() == [:signed_kept, :signed_kept, :signed_off]
+  expect screen.in_lists("d").contains("Record 1 file of Ash's")
+  _ = screen.press(escape)
   expect screen.on_file("F1", "u").contains("Taken back: F1 kept permanently.")
   expect screen.statuses() == [:signed_off, :signed_off, :signed_off]
   expect screen.press("u").contains("F1 wasn't changed: its town has signed for it.")
@@ -599,4 +601,158 @@ test "a record outlasts its row, and c writes its certificate again" {
   expect screen.destroyed_ids() == "F1 F2 F3" and not shown.contains("Crate")
   expect screen.on_file("F1", "c").contains("Wrote certificates/Ash-1.txt again.")
   expect screen.destroyed_ids() == "F1" and io.read("office/certificates/Ash-1.txt") == sheet
+}
+
+const answers = "Shredded\rTown clerk\r"
+const record = "{answers}y"
+
+fn certificate(number: Int) -> Text { io.read_text("office/certificates/Ash-{number}.txt") }
+
+fn files_on(number: Int) -> Text {
+  certificate(number)
+    .lines()
+    .filter(line => line.ends_with("(Box)"))
+    .filter_map(line => line.words().get(1))
+    .join(" ")
+}
+
+fn has_no_record() -> Bool {
+  not io.exists("office/certificates") and open_folder().app.count(:destroyed) == 0
+}
+
+test "d in Lists records the town's signed files, after a method, a witness and y" {
+  var screen = with_three_signed()
+  expect screen.press("d").contains("Record 3 files of Ash's as destroyed today.")
+  expect screen.press("\r").contains("The method can't be blank.")
+  blank = each("   ", "\u{a0}\u{200b}")
+  expect screen.press("Shredded\r{blank}\r").contains("The witness can't be blank.")
+  expect not screen.press("y" + escape).contains("Record a destruction") and has_no_record()
+
+  shown = screen.press("d" + record)
+  expect shown.contains("Recorded 3 files as destroyed, and wrote certificates/Ash-1.txt.")
+  expect shown.contains("Signed off 0   Destroyed 3")
+  screen = open_folder()
+  expect screen.press("").contains("Signed off 0   Destroyed 3")
+  sheet = certificate(1)
+  expect sheet.contains("Destroyed:  2027-03-01\nMethod:     Shredded\nWitness:    Town clerk\n")
+  expect sheet.count("Series F, on list 1,") == 3
+
+  saved = io.read("office/decisions/Ash.json")
+  expect screen.in_lists("d").contains("Ash has no file that reads \"Signed off\".")
+  expect screen.app.dialog is none and io.read("office/decisions/Ash.json") == saved
+  expect io.list_names("office/certificates") == ["Ash-1.txt"] and certificate(1) == sheet
+}
+
+test "Esc cancels at any step, and Enter doesn't confirm" {
+  var screen = with_three_signed()
+  typed = each("", "Fire", "Fire\r", "Fire\rAl", "Fire\rAl\r", "Fire\rAl\r\r")
+  expect screen.press("d{typed}").contains("Record a destruction")
+  _ = screen.press(escape + "y")
+  expect screen.app.dialog is none and has_no_record()
+  _ = screen.press("d" + record)
+  expect certificate(1).contains("Method:     Shredded\n")
+}
+
+test "d in Lists takes the whole town whatever the search, and no other town" {
+  var screen = with_three_signed()
+  io.save("office/schedules/Oak.csv", helpers.periods)
+  _ = screen.press("r/F2\r")
+  expect screen.in_lists(down + "d").contains("Oak has no file that reads")
+  expect screen.press(up + "d" + record).contains("Recorded 3 files")
+}
+
+test "files that have come to be kept are named and left out, until they're released" {
+  var screen = with_three_signed(f1_needs_f2)
+  write_ash(f1_needs_f2, "Ash,F1,,Lawsuit,")
+  shown = screen.press("d")
+  expect shown.contains("Record 1 file of") and shown.contains("F1, F2")
+  expect shown.contains("2 files read \"Signed, keep it\", and are left out:")
+  _ = screen.press(record)
+  first = certificate(1)
+  write_ash(f1_needs_f2, "Ash,F1,,Lawsuit,2020-06-30")
+  _ = screen.press("d" + record)
+  expect files_on(1) == "F3" and files_on(2) == "F1 F2" and certificate(1) == first
+}
+
+test "as many files are named as fit, and the rest are counted" {
+  names: List<Text> = ["F1", "F2", "F3", "F4", "F5", "F6", "F7"]
+  expect names_that_fit(names, 15, 2) == ["F1, F2, F3, F4,", "F5, F6, F7"]
+  expect names_that_fit(names, 11, 2) == ["F1, F2, F3", "and 4 more"]
+  expect names_that_fit(names, 11, each(0, 1)).is_empty()
+}
+
+test "a hold or a mistake that comes before y stops the record" {
+  var screen = with_three_signed()
+  _ = screen.press("d" + answers)
+  is_mistake = each(false, true)
+  write_ash(three_files, if is_mistake { "Ash,F-2,,Lawsuit," } else { "Ash,F2,,Lawsuit," })
+  shown = screen.press("y")
+  expect shown.contains("Nothing was recorded")
+  if is_mistake {
+    expect shown.contains("files names F-2")
+    expect screen.press(escape + "d").contains("files names F-2")
+    write_ash(three_files)
+  } else {
+    expect shown.contains("F2 reads \"Signed, keep it\" now.")
+    expect screen.statuses() == [:signed_off, :signed_kept, :signed_off]
+  }
+
+  expect has_no_record()
+}
+
+test "d in Signed off records one file, once all that need it are destroyed" {
+  var screen = with_three_signed(f1_needs_f2)
+  shown = screen.press(left + left + down + "d")
+  expect shown.contains("F2 is needed by F1, which isn't destroyed.") and screen.app.dialog is none
+  expect screen.press(up + "d").contains("Record Ash's file F1 (Box) as destroyed today.")
+  _ = screen.press(record + "d" + record)
+  expect files_on(1) == "F1" and files_on(2) == "F2" and screen.ids() == "F3"
+  expect screen.statuses() == [:destroyed, :destroyed, :signed_off]
+}
+
+test "files that need each other go only from Lists" {
+  var screen = with_three_signed(f1_needs_f2.replace("2002-01-01,,,", "2002-01-01,,,F1"))
+  expect screen.on_file("F1", "d").contains("F1 is needed by F2")
+  expect screen.on_file("F2", "d").contains("F2 is needed by F1")
+  expect screen.in_lists("d").contains("Record 3 files")
+}
+
+test "the selection stays on its file when d is canceled or refused, though the rows move" {
+  var screen = with_three_signed()
+  _ = screen.press(left + left + down + down)
+  write_ash(
+    three_files.replace("2003-01-01", "2000-01-01"),
+    each("", "Ash,F3,,Audit,", "Ash,F9,,Audit,"),
+  )
+  expect screen.press("d" + escape + "p").contains("F3 is kept permanently.")
+}
+
+test "d does nothing on a file that isn't signed for" {
+  write_ash(three_files)
+  var screen = open_folder()
+  _ = screen.press("ap" + right.repeat(each(0..3)) + "d")
+  expect screen.app.dialog is none and has_no_record()
+}
+
+test "a record stands without its certificate, which c writes later" {
+  var screen = with_three_signed()
+  io.save("office/certificates", "a file in its place")
+  shown = screen.press("d" + record)
+  expect shown.contains("The destruction is recorded, but its certificate isn't written")
+  expect screen.statuses() == [:destroyed, :destroyed, :destroyed]
+  expect screen.on_file("F2", "c").contains("its certificate isn't written")
+  io.remove("office/certificates")
+  _ = screen.press("c")
+  expect files_on(1) == "F1 F2 F3"
+}
+
+test "every tab's keys fit on the last line, and ? has d and c" {
+  var screen = with_three_signed()
+  _ = screen.on_file("F1", "d" + record + escape)
+  (tab, key) = each((Tab.signed_off, "d "), (Tab.destroyed, "c write"), (Tab.lists, "d destroyed"))
+  screen.app.open_tab(tab)
+  last = screen.press("").lines()[23]
+  expect last.contains("{key}") and last.contains("q quit")
+  shown = screen.press("?")
+  expect shown.contains("this file as destroyed") and shown.contains("the certificate again")
 }
