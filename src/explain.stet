@@ -1,6 +1,7 @@
 // Puts the chain of dates behind a file into words.
 import time { Date }
 import ./decisions { Certificate, Decision, DestroyedFile, Entry, Signing }
+import ./needs { find_keepers }
 import ./records { File, Rule, term_from }
 import ./review { Review, is_spent }
 import ./terms { Term }
@@ -206,13 +207,27 @@ pub fn destruction_text(certificate: Certificate, file: DestroyedFile) -> Text {
     + "It was signed for on {file.signing.on}, in list {file.signing.list}."
 }
 
+// Returns a file that isn't signed for, and needs this one through some chain.
+fn unsigned_needer(review: Review, at: Size) -> Size? {
+  ranks = review.verdicts.map(verdict => if verdict.is_signed() { 0 } else { 1 })
+  source = find_keepers(review.town.files.map(file => file.needs), ranks)[at].source
+  if ranks[source] > 0 { source } else { none }
+}
+
 fn gone_text(review: Review, at: Size) -> Text {
   if status(review, at) is :destroyed { return "It's gone, and nothing would keep it." }
   if was_too_soon(review, at, signing_of(review, at)) {
-    "It's gone, but by these dates it wasn't due when it was signed for. {old_number_advice}"
-  } else {
-    "It's gone, but it would have to be kept now."
+    return "It's gone, but by these dates it wasn't due when it was signed for. {old_number_advice}"
   }
+
+  if not review.datings[at].term.is_over(review.today) {
+    return "It's gone, but it would have to be kept now."
+  }
+
+  // Every date in its reasons has passed, so they don't show what would keep it.
+  other = unsigned_needer(review, at)
+    else return "It's gone, but a file that needs it wasn't due when that was signed for."
+  "It's gone, but it's needed by {review.town.files[other].id}, which isn't signed for."
 }
 
 fn waiting_text(review: Review, other: Size) -> Text {

@@ -117,7 +117,8 @@ test "a destroyed file is wanted whenever it would have been kept" {
     (gone, "", Status.destroyed, "nothing would keep it."),
     (gone, "Ashby,,,Audit,2027-01-06", Status.destroyed, "nothing would keep it."),
     (gone, "Ashby,,,Audit,2027-01-07", Status.wanted, "would have to be kept now."),
-    ("{gone}Ashby,B,,C,,2001-01-01,,,A", "", Status.wanted, "would have to be kept now."),
+    ("{gone}Ashby,B,,C,,2001-01-01,,,A", "", Status.wanted, "by B, which isn't signed for."),
+    ("{gone}Ashby,B,,C,,2026-01-01,,,A", "", Status.wanted, "would have to be kept now."),
     ("Ashby,A,,C,,2019-01-01,,,", "", Status.wanted, "give it a new title."),
     ("Ashby,A,New,C,,2001-01-01,,,", "", Status.due, "Due since 2003-01-02."),
   )
@@ -132,4 +133,16 @@ test "an approved file that waits for a destroyed one says so" {
   ledger.record(town.files[1], :approve, today)
   expect outlook(Review.new(town, ledger, today), 1)
     == "Approved, but it can't be listed before A, which needs it. A is gone, but is still wanted."
+}
+
+test "a destroyed file that no date keeps names the file at the end of its chain" {
+  var ledger = ledger_without_a()
+  ledger.lists[0].files.push(Entry { key: "b", title: "" })
+  (rows, ending) = each(
+    ("Ashby,B,,C,,2001-01-01,,,A\nAshby,C,,C,,2001-01-01,,,B", "by C, which isn't signed for."),
+    ("Ashby,B,,C,,2019-01-01,,,A", "needs it wasn't due when that was signed for."),
+  )
+
+  review = Review.new(ashby("Ashby,A,,C,,2001-01-01,,,\n{rows}"), ledger, today)
+  expect outlook(review, 0).ends_with(ending)
 }
