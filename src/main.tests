@@ -1,7 +1,8 @@
 // These tests run the real main on a simulated machine, where today is 2027-03-01.
 import extra/tui
 import server/scenarios {
-  HostProcess, becomes_true, move_clock, wait, power_loss, run_command, start_command, write_file,
+  HostProcess, becomes_true, move_clock, wait, power_loss, read_file, run_command, start_command,
+  write_file,
 }
 import ./helpers { sample_files }
 
@@ -105,5 +106,43 @@ test "a file comes due while the program is left open" with scenarios {
     move_clock(24h)
     wait(1m)
     expect shows(running, "2027-03-02") and shows(running, "Due 11 ")
+  })
+}
+
+// EX-4 is signed for, and only y is left to record its destruction.
+fn about_to_record() -> HostProcess {
+  running = start()
+  running.type_text("a{"\x1b[C".repeat(5)}wsydShredded\rTown clerk\r")
+  expect shows(running, "Record it?")
+  running
+}
+
+test "a destruction that was confirmed survives any crash, and no sheet lacks its record"
+    with scenarios {
+  with_sample(() => {
+    first = about_to_record()
+    var was_confirmed = false
+    simulate(() => {
+      first.type_text("y")
+      was_confirmed = shows(first, "Recorded 1 file")
+    })
+
+    power_loss()
+    has_sheet = read_file("office/certificates/Ashby-1.txt") is not none
+    second = start()
+    expect has_sheet or not was_confirmed
+    expect shows(second, "Signed off 0   Destroyed 1")
+      or not has_sheet and shows(second, "Signed off 1   Destroyed 0")
+  })
+}
+
+test "a record is dated today, even straight after the computer wakes" with scenarios {
+  with_sample(() => {
+    running = about_to_record()
+    move_clock(72h)
+    running.type_text("y")
+    expect shows(running, "Recorded 1 file")
+    expect read_file("office/certificates/Ashby-1.txt") is some(sheet)
+      and sheet.contains("Destroyed:  2027-03-04")
   })
 }
