@@ -1,13 +1,15 @@
 // Compares the office, from its CSV files to the sheets that it writes, with a plain model of the
 // spec. The model has its own calendar, in which a day is a number such as 20270301.
+import arrays
 import io
 import system { FakeDisk }
 import time { Date }
 import ./decisions { Choice }
 import ./explain
 import ./helpers { file_headings, hold_headings }
-import ./office { Office, Place, recall_warning }
+import ./office { Office, Place, Scope, recall_warning }
 import ./review { Review }
+import ./sheet
 import ./terms { Term }
 
 with Fs, Disk, FileInfo, FileControl = FakeDisk.new()
@@ -90,7 +92,7 @@ type Row {
   needs: Id?,
 }
 
-type Decided = approved(on: Int, title: Text) | kept_through(Int)
+type Decided = approved(on: Int, title: Text) | kept_through(Int, title: Text)
 
 type File {
   title: Text = "Box",
@@ -103,6 +105,7 @@ type File {
   needs: List<Id>,
   decided: List<Decided> = [],
   signed_on: Map<Text, Int> = Map(),  // By title.
+  destroyed: List<Text> = [],         // The titles under which it was destroyed.
 }
 
 fn File.of(row: Row) -> File {
@@ -126,6 +129,7 @@ type Town {
   unsigned: List<(Int, Text)> = [],  // The number and title of each file on the list that's out.
   // The numbers of the lists that the town may have, and hasn't signed.
   unanswered: List<Int> = [],
+  certificates: List<Text> = [],  // Each sheet, as it was first written.
 }
 
 fn Town.ids(self) -> List<Int> {
@@ -169,7 +173,7 @@ fn Town.own_ends(self, id: Int) -> List<Int> {
   file = @files[id]
   file.series.flat_map(series => @period_ends(id, series))
     + @hold_ends(id)
-    + file.decided.filter_map(each => if each is :kept_through(day) { day } else { none })
+    + file.decided.filter_map(each => if each is :kept_through(day, _) { day } else { none })
 }
 
 fn Town.ends(self) -> List<Int> {
@@ -184,6 +188,8 @@ fn Town.ends(self) -> List<Int> {
 }
 
 fn File.is_signed(self) -> Bool { @signed_on.has(@title) }
+
+fn File.is_destroyed(self) -> Bool { @destroyed.has(@title) }
 
 type Stage = stays | due | approved | signed
 
@@ -229,15 +235,32 @@ fn Town.must_recall(self, today: Int) -> Bool {
 }
 
 fn Town.accepts(self, id: Int, decision: Decided, today: Int) -> Bool {
+  if @files[id].is_destroyed() { return false }
   stage = @files[id].stage(@ends()[id], today)
-  :kept_through(last) = decision else return stage is :due
+  :kept_through(last, _) = decision else return stage is :due
   @own_ends(id).all(end => end < last or end == unknown)
 }
 
 fn File.can_take_back(self) -> Bool {
-  latest = @decided.last() else return false
-  :approved(_, title) = latest else return true
-  not @is_signed() and not @signed_on.has(title)
+  not @is_destroyed() and match @decided.last() else return false {
+    :approved(_, title) => not @is_signed() and not @signed_on.has(title)
+    :kept_through(_, title) => not @destroyed.has(title)
+  }
+}
+
+// Looks along chains of up to `steps` needs.
+fn Town.is_needed_by(self, id: Int, other: Int, steps: Int) -> Bool {
+  steps > 0 and @files[other].needs.any(next => next == id or @is_needed_by(id, next, steps - 1))
+}
+
+// Returns the files that d takes, for the town or for one file.
+fn Town.may_destroy(self, only: Id?, today: Int) -> List<Int> {
+  kept = @kept_without([], today)
+  remaining = @ids().filter(id => not @files[id].is_destroyed())
+  signed_off = remaining.filter(id => not kept.has(id))
+  one = only else return signed_off
+  is_needed = remaining.any(other => other != one and @is_needed_by(one, other, file_count))
+  signed_off.filter(id => id == one and not is_needed)
 }
 
 // The links and holds that name a file have to go with it.
@@ -319,8 +342,12 @@ fn World.compare(self, real: Office) {
 
       expect stage == town.files[id].stage(ends[id], @today)
       expect (review.verdicts[found] is :ready) == ready.has(id)
-      expect (explain.status(review, found) is :signed_off) == not kept.has(id)
+      status = explain.status(review, found)
+      expect (status is :signed_off | :destroyed) == not kept.has(id)
+      expect (status is :destroyed | :wanted) == town.files[id].is_destroyed()
     }
+
+    expect review.ledger.certificates.map(each => sheet.certificate_text(each)) == town.certificates
   }
 }
 
@@ -343,6 +370,7 @@ type Action =
   | take_back(Id)
   | write_list
   | sign_list
+  | destroy(Id?)
 
 // What she does to a town's rows in the tables.
 type Edit =
@@ -389,7 +417,11 @@ fn Town.decide(edit self, edit real: Office, id: Int, decision: Decided, today: 
   if not @files[id].is_present { return }
   choice: Choice = match decision {
     :approved(_, _) => :approve
-    :kept_through(last) => if last == forever { :keep_permanently } else { :extend(as_date(last)) }
+    :kept_through(last, _) => if last == forever {
+      :keep_permanently
+    } else {
+      :extend(as_date(last))
+    }
   }
 
   var is_accepted = true
@@ -398,20 +430,45 @@ fn Town.decide(edit self, edit real: Office, id: Int, decision: Decided, today: 
   if is_accepted { @files[id].decided.push(decision) }
 }
 
+fn files_on(page: Str) -> List<Text> {
+  page.lines().filter_map(line => line.cut_text(". F").1).map(rest => "{rest}").sorted()
+}
+
+fn Town.destroy(edit self, edit real: Office, only: Id?, today: Int) {
+  if only is some(id) and not @files[id].is_present { return }
+  scope: Scope = if only is some(id) { Scope.of(real.file(@place(real, id))) } else { :whole_town }
+  taken = @may_destroy(only, today)
+  _ = real.record_destruction(real.offer_destruction(@name.name, scope), "Fire", "Al") catch _ {}
+  path: Path = "office/certificates/{@name}-{@certificates.size + 1}.txt"
+  expect io.exists(path) == not taken.is_empty()
+  if taken.is_empty() { return }
+
+  page = io.read_text(path)
+  expect files_on(page) == taken.map(id => "{id} ({@files[id].title})")
+  expect page.contains("Destroyed:  {as_date(today)}")
+  for id in taken {
+    edit file = @files[id]
+    expect page.cut_text(". F{id}").1?.lines().get(1) is some(line)
+      and line.ends_with("signed on {as_date(file.signed_on[file.title])}.")
+    file.destroyed.push(file.title)
+  }
+
+  @certificates.push(page)
+}
+
 fn Town.write_list(edit self, edit real: Office, today: Int) {
   @unsigned = @may_go(@ids(), today).map(id => (id, @files[id].title))
   list = real.write_list(@name.name) catch _ { none }
-  sheet = if list is some(written) {
+  page = if list is some(written) {
     io.read_text("office/lists/{@name}-{written.number}.txt")
   } else {
     ""
   }
 
-  printed = sheet.lines().filter_map(line => line.cut_text(". F").1).map(rest => "{rest}")
-  expect printed.sorted() == @unsigned.map(((id, title)) => "{id} ({title})")
+  expect files_on(page) == @unsigned.map(((id, title)) => "{id} ({title})")
 
   written = list else return
-  replaced = sheet.cut_text("This replaces").1?.cut_text("which").0 else ""
+  replaced = page.cut_text("This replaces").1?.cut_text("which").0 else ""
   expect replaced.words().filter_map(word => word.trim_suffix(",").to_int()) == @unanswered
   @unanswered.push(written.number)
 }
@@ -420,13 +477,15 @@ fn Town.act(edit self, edit real: Office, action: Action, today: Int) {
   match action {
     :approve(id) => @decide(edit real, id, :approved(today, @files[id].title), today)
     :approve_all => for id in 0..file_count { @act(edit real, :approve(id), today) }
-    :extend(id, span) => @decide(edit real, id, :kept_through(span.after(today)), today)
-    :keep(id) => @decide(edit real, id, :kept_through(forever), today)
+    :extend(id, span) =>
+      @decide(edit real, id, :kept_through(span.after(today), @files[id].title), today)
+    :keep(id) => @decide(edit real, id, :kept_through(forever, @files[id].title), today)
     :take_back(id) => if @files[id].is_present {
       _ = real.take_back(@place(real, id)) catch _ {}
       if @files[id].can_take_back() { _ = @files[id].decided.pop() }
     }
     :write_list => @write_list(edit real, today)
+    :destroy(only) => @destroy(edit real, only, today)
     :sign_list => {
       number = real.reviews[Int(@name)].ledger.unsigned_list()?.number else 0
       real.sign_list(@name.name, number) catch _ {}
@@ -458,8 +517,7 @@ fn in_each_town(actions: [Action]) -> List<Step> {
   actions.flat_map(action => TownName.all.map(town => Step.act(town, action)))
 }
 
-test "the office agrees with a plain model" (rows: [[Row; file_count]; 2], steps: List<Step>) {
-  set_time_limit(120s)
+fn compare_steps(rows: [[Row; file_count]; 2], steps: [Step]) {
   io.make_folders("office/schedules")
   io.save("office/schedules/ashby.csv", ashby_periods)
   io.save("office/schedules/brook.csv", brook_periods)
@@ -467,7 +525,34 @@ test "the office agrees with a plain model" (rows: [[Row; file_count]; 2], steps
   var world = World { towns }
   world.write_tables()
   var real = Office.open("office", as_date(world.today))
+  for step in steps { world.take_step(edit real, step) }
+}
+
+test "the office agrees with a plain model" (rows: [[Row; file_count]; 2], steps: List<Step>) {
+  set_time_limit(120s)
   start = in_each_town([:approve_all, :write_list])
   finish = in_each_town([:sign_list, :approve_all, :write_list, :write_list, :write_list])
-  for step in start + steps.first_items(25) + finish { world.take_step(edit real, step) }
+  compare_steps(rows, start + steps.first_items(25) + finish)
+}
+
+// Few generated rows are ever signed for, so here they all are, and only their links vary.
+test "it agrees once files are signed for and destroyed" (
+  links: [(Id?, Id?); file_count],
+  first: Id,
+  steps: List<Step>,
+) {
+  set_time_limit(120s)
+  rows = arrays.map(links, ((case, needs)) => Row {
+    series: :c,
+    second_series: none,
+    lacks_opened: false,
+    closed: :long_ago,
+    permit_ends: :missing,
+    case,
+    second_case: none,
+    needs,
+  })
+
+  start = in_each_town([:approve_all, :write_list, :sign_list, :destroy(first)])
+  compare_steps([rows, rows], start + steps.first_items(25) + in_each_town([:destroy(none)]))
 }
