@@ -1,8 +1,9 @@
 #!/usr/bin/env python3
-"""Decides, lists and signs in a town of 100,000 files, which need each other in one long chain.
+"""Decides, lists, signs and destroys in a town of 100,000 files, which form one chain of needs.
 
 Then it adds as many again, which name each other as cases in one ring."""
 import json
+import os
 import time
 
 from driver import FILE_HEADINGS, HOLD_HEADINGS, Running, write
@@ -14,6 +15,11 @@ HELD = 90_000  # The hold keeps this file, and every one after it in the chain.
 def row(n):
     needs = f"F-{n + 1}" if n + 1 < COUNT else ""
     return f"Ashby,F-{n},Box {n},S{n % 500},,{2010 - n % 20}-06-30,,,{needs}\n"
+
+
+def files_on(path):
+    with open(path) as file:
+        return [line.split()[1] for line in file if line.split() and line.split()[0][:-1].isdigit()]
 
 
 def timed(what, action):
@@ -49,8 +55,23 @@ write("office/holds.csv", HOLD_HEADINGS + f"Ashby,F-{HELD},,Audit,\nAshby,C-0,,L
 timed("reload", lambda: program.press("r", f"Due 1 Approved 0 Staying {2 * COUNT - HELD}"))
 timed("kept", lambda: program.press(f"/F-{HELD - 1}\r", "Signed, keep it"))
 timed("held", lambda: program.press("/C-1\r", "Lawsuit (through case C-2)"))
+
+# The new file needs only the second half of the chain, so the first half can be destroyed.
+half = HELD // 2
+inventory = FILE_HEADINGS + "".join(map(row, range(COUNT)))
+write("office/inventory.csv", inventory + new_file.replace("F-0", f"F-{half}") + cases)
+timed("one refused", lambda: program.press(f"r/F-{half - 1}\rd", "which isn't destroyed"))
+timed("offer one", lambda: program.press("/F-0\rd", "file F-0 (Box 0) as destroyed"))
+timed("record one", lambda: program.press("Fire\rAl\ry", "wrote certificates/Ashby-1.txt"))
+timed("offer", lambda: program.press("/\r\x1b[C\x1b[Cd", f"F-{half}, F-{half + 1},"))
+timed("type", lambda: program.press("Shredded\rTown clerk\r", "Record it?"))
+timed("record", lambda: program.press("y", f"Signed off {HELD - half} Destroyed {half} Lists"))
+os.remove("office/certificates/Ashby-2.txt")
+timed("again", lambda: program.press("\x1b[Dc", "Wrote certificates/Ashby-2.txt again."))
+write("office/inventory.csv", inventory + new_file + cases)
+timed("wanted", lambda: program.press("r", "it's needed by N-1"))
+timed("move", lambda: program.press("\x1b[B", "F-2 (Box 2)"))
 program.quit()
 
-with open("office/lists/Ashby-1.txt") as file:
-    listed = [line.split()[1] for line in file if line.split() and line.split()[0][:-1].isdigit()]
-assert listed == [f"F-{n}" for n in range(HELD)]
+assert files_on("office/lists/Ashby-1.txt") == [f"F-{n}" for n in range(HELD)]
+assert files_on("office/certificates/Ashby-2.txt") == [f"F-{n}" for n in range(1, half)]

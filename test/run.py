@@ -25,7 +25,22 @@ program = Running("office")
 program.press("\x1b[C", "Due 0 Approved 1 Staying 2")
 program.press("\x1b[C" * 4 + "w", "Wrote lists/Ashby-1.txt, with 1 file.")
 program.press("sy", "may now be destroyed")
+program.press("d", "Record 1 file of Ashby's")
+program.press("Shredded\rTown clerk\ry", "wrote certificates/Ashby-1.txt.")
 program.quit()
+
+with open("office/certificates/Ashby-1.txt") as file:
+    certificate = file.read()
+assert "F-1 (Invoices)" in certificate and "with 1 file." in certificate, certificate
+
+shutil.rmtree("office/certificates")
+program = Running("office")
+program.press("/F-1\r", "Method: Shredded. Witness: Town clerk.")
+program.press("c", "Wrote certificates/Ashby-1.txt again.")
+program.quit()
+
+with open("office/certificates/Ashby-1.txt") as file:
+    assert file.read() == certificate
 
 with open("office/lists/Ashby-1.txt") as file:
     sheet = file.read()
