@@ -84,6 +84,12 @@ pub fn Ledger.record(edit self, file: File, choice: Choice, today: Date) {
   @decisions.get_or_insert(file.key(), []).push(Decision { on: today, title: file.title, choice })
 }
 
+// Returns the decision that `take_back` would take back.
+pub fn Ledger.latest(self, file: File) -> read Decision? {
+  history = try @decisions.get(file.key())
+  history.last_where(each => each.taken_back is none)
+}
+
 // Takes back the latest decision that still stands, and returns it.
 pub fn Ledger.take_back(edit self, file: File, today: Date) -> Choice? {
   spec before = history_of(old self, file.key())

@@ -181,7 +181,7 @@ pub fn Office.decide(edit self, place: Place, choice: Choice) {
 fn objection_to_undo(review: Review, at: Size) -> Text? {
   if review.destroyed[at] { return "it's been destroyed" }
   file = review.town.files[at]
-  latest = try review.ledger.standing(file).last()
+  latest = try review.ledger.latest(file)
   is_approval = latest.choice is :approve
   if is_approval and review.verdicts[at].is_signed() { return "its town has signed for it" }
 
@@ -201,6 +201,11 @@ fn objection_to_undo(review: Review, at: Size) -> Text? {
 // Takes back the latest decision about a file, and returns it.
 pub fn Office.take_back(edit self, place: Place) -> Choice {
   claim if succeeds { Office.commit returned _ }
+  claim before Office.commit(office, town, saved) {
+    town == place.town and differ_only_in(office.reviews[town].ledger, saved, office.file(place))
+  }
+
+  claim if (old self).reviews[place.town].destroyed[place.at] { Office.commit never called }
 
   file = @file(place)
   if objection_to_undo(@reviews[place.town], place.at) is some(why) {

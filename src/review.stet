@@ -246,3 +246,45 @@ pub fn Review.new(town: Frozen<Town>, take ledger: Ledger, today: Date) -> Revie
   destroyed = town.files.map(file => not certified.is_empty() and certified.has(Entry.of(file)))
   Review { town, ledger, today, datings, verdicts, destroyed }
 }
+
+// Recording a destruction changes no file's date, and no verdict.
+pub proof fn certificates_change_nothing_else(
+  town: Frozen<Town>,
+  before: Ledger,
+  after: Ledger,
+  today: Date,
+) {
+  require identical(before.decisions, after.decisions) and before.lists == after.lists
+
+  claim if Review.new(town, before, today) returns was {
+    if Review.new(town, after, today) returns now {
+      was.datings == now.datings and was.verdicts == now.verdicts
+    }
+  }
+
+  dates_ignore_certificates(town.value, before, after)
+  if date_files(town.value, before) returns datings {
+    verdicts_ignore_certificates(town.value, before, after, today, datings)
+  }
+}
+
+proof fn dates_ignore_certificates(town: Town, before: Ledger, after: Ledger) {
+  require identical(before.decisions, after.decisions)
+  claim if date_files(town, before) returns was {
+    if date_files(town, after) returns now { was == now }
+  }
+}
+
+proof fn verdicts_ignore_certificates(
+  town: Town,
+  before: Ledger,
+  after: Ledger,
+  today: Date,
+  datings: [Dating],
+) {
+  require identical(before.decisions, after.decisions) and before.lists == after.lists
+  require are_dated(town, before, datings) and are_dated(town, after, datings)
+  claim if judge_files(town, before, today, datings) returns was {
+    if judge_files(town, after, today, datings) returns now { was == now }
+  }
+}
