@@ -1,13 +1,13 @@
 # Keep or Destroy
 
-A records disposal queue for an officer who serves several towns. It works out each file's earliest destruction date from closing events, linked cases and holds, and shows the chain of dates behind it. You approve destruction, extend the period or keep the file permanently, and each town gets a list to sign.
+A records disposal queue for an officer who serves several towns. It works out each file's earliest destruction date from closing events, linked cases and holds, and shows the chain of dates behind it. You approve destruction, extend the period or keep the file permanently, and each town gets a list to sign. Then you record each destruction, and get a certificate for it.
 
     stet build
     cp -r sample tmp/office
     tmp/main tmp/office
 
 ```
- Due 10   Approved 0   Staying 10   Signed off 0   Lists
+ Due 10   Approved 0   Staying 10   Signed off 0   Destroyed 0   Lists
 Town       File        Title                         Earliest   Status
 Ashby      BP-104      Garage, 12 Elm St             2019-04-03 Due
 Ashby      IN-77       Foundation check, 12 Elm St   2019-04-03 Due
@@ -25,7 +25,11 @@ Ashby      IN-77       Foundation check, 12 Elm St   2019-04-03 Due
 1. In **Due**, press `a` to approve a file, `e` to extend it or `p` to keep it permanently. Each is saved at once. Straight after a decision, `u` takes that one back and selects its file again. At any other time it takes back the selected file's latest decision.
 2. In **Lists**, choose a town and press `w`. Print the list, such as `lists/Ashby-1.txt`, and send it.
 3. When it comes back signed, press `s` **before you destroy anything**. The tables are read again, and the list is refused if a file on it may no longer go. Then `w` replaces it.
-4. Destroy only what reads "Signed off" after `r`. If a hold or anything else has come to keep a file since, it reads "Signed, keep it", and the files that it needs wait too.
+4. Destroy only what reads "Signed off" after `r`. If a hold or anything else has come to keep a file since, it reads "Signed, keep it", and the files that it needs wait too. If the town changes its mind, press `e` or `p` on the file in **Signed off**. `u` takes that back, but never the approval that was signed for.
+5. Press `d` as the files are destroyed. In **Lists** it takes all of the town's files that read "Signed off", and names those that are left out. In **Signed off** it takes one file, once all that need it are destroyed. Type the method and the witness, and press `y`. The tables are read again at `d` and at `y`, and nothing is recorded if the files have changed. **A record can't be undone.**
+6. Print the certificate, such as `certificates/Ashby-1.txt`, and sign it with the witness.
+
+**Destroyed** keeps each file as it was recorded, even once its row has left the inventory. There `c` writes the file's certificate again, as you'll need to if the screen said that it wasn't written. A file reads "Gone but wanted" if something would now keep it, and its reasons say what.
 
 The arrows change the tab and the row. Enter shows all of a file's reasons, `/` finds files, `t` shows one town, `r` reloads the tables, `?` lists the keys and `q` quits.
 
@@ -47,20 +51,20 @@ You keep three kinds of table, as CSV in UTF-8. sample/ has one of each. Every c
 
 If a table has mistakes, each is shown with its row, and nothing is loaded. The placeholders that exports write for an unknown date are mistakes too: any date before 1600-01-01, and 1899-12-30, 1899-12-31 and 1900-01-01. Leave an unknown date blank.
 
-The program writes `decisions/`, `has-decisions/` and `lists/` beside the tables, so back those up with them.
+The program writes `decisions/`, `has-decisions/`, `lists/` and `certificates/` beside the tables, so back those up with them. The record of each destruction is in `decisions/`.
 
 ## If decisions are lost, or a town changes
 Once a town has saved decisions, it gets a marker such as `has-decisions/Ash.txt`, and nothing loads without `decisions/Ash.json`. A folder from an earlier version gets its markers when it's first opened. If a marker can't be written, every tab says so. Quit before you do any of these:
 - **To get lost decisions back,** restore the town's file in `decisions/` from your latest backup.
-- **To start a town afresh,** delete its files in `decisions/` and `has-decisions/`. All its approvals, extensions, permanent keepings and signatures are forgotten.
-- **To rename a town,** rename its files in `schedules/`, `decisions/`, `has-decisions/` and `lists/`, and change its name in the inventory and the holds.
+- **To start a town afresh,** delete its files in `decisions/` and `has-decisions/`. All its approvals, extensions, permanent keepings, signatures and destructions are forgotten.
+- **To rename a town,** rename its files in `schedules/`, `decisions/`, `has-decisions/`, `lists/` and `certificates/`, and change its name in the inventory and the holds.
 - **To retire a town,** move those files out of the folder, and remove its rows from the inventory and the holds.
 
 ## What it can't notice
 - A mistyped series in a town's table can't always be noticed. If one of a series' rows has B-l for B-1, its files go without that period.
 - A wrong clock can't be noticed, since the computer's date is trusted. One that's ahead makes files due too soon, and an approval given then outlasts any hold that ends before that date. Today's date is at the top of the screen.
 - Lost decisions can't be noticed if their marker is lost too, or if they had none yet, as in a folder that this version has never opened.
-- Nor can a decisions file that was replaced by an older copy or edited by hand, so long as it's still well formed.
+- Nor can a decisions file that was replaced by an older copy or edited by hand, so long as it's still well formed. After you restore one, look in `certificates/` for destructions that it lacks, since their files will seem not to be destroyed.
 
 ## What's proved
 These hold for any input, whenever the work finishes without a panic.
@@ -73,20 +77,27 @@ These hold for any input, whenever the work finishes without a panic.
 - The files that are chosen for a list have no hold in force, have run all their periods, have no missing trigger date, and aren't extended or kept permanently. Each was approved under its present title, after its periods, holds and extensions had ended. Any file that needs one of them, through however long a chain, is on the list too, or else was signed for after its periods had run and has no period, hold or decision that keeps it today.
 - A list is recorded as signed only if all of that is still true of the files that it names. Both writing and signing work from tables that have just been read again. If the check before signing finds an obstacle, that obstacle is real.
 - Writing a list signs nothing, and removes no sheet but that of an unsigned list. The screen releases a list's files only after its signature was accepted and saved.
-- A file's status is "Signed off" only if its periods had run when its town signed, no period, hold or decision keeps it today, and every file that needs it is "Signed off" too.
+- A file's status is "Signed off" only if its periods had run when its town signed, no period, hold or decision keeps it today, and every file that needs it is "Signed off" or "Destroyed".
 - A file's own date is exactly the day after the last of its periods, holds and extensions ends. Its date is never earlier than that of a file that needs it, and is put off only if a file that needs it is kept at least as long.
 - Files that need each other in a ring come due once nothing else keeps them, and are chosen together once they're all approved and no other kept file needs them. A signed file in the ring doesn't stop that, if nothing else keeps it.
 
 **Decisions:**
 - A decision that was recorded is always found under its file's number, until it's taken back. A new decision takes none back, and taking back undoes just that file's latest.
 - The screen confirms an approval, an extension or permanent keeping only after a save that includes it has succeeded, and an undo only after a save has succeeded.
-- No save drops or alters a decision that was loaded, except to mark it as taken back, and none changes a signed list. Each comes after a check that the file on the disk hasn't changed. The program writes only through its functions for decisions, markers and lists.
+- No save drops or alters a decision that was loaded, except to mark it as taken back, and none changes a signed list or takes back an approval that was signed for. Each comes after a check that the file on the disk hasn't changed. The program writes only through its functions for decisions, markers, lists and certificates.
 - After a save that succeeds, the step that marks its town has succeeded too, or else a warning is set. What that step writes is only tested.
+
+**Destructions:**
+- A file is put on a certificate only if it reads "Signed off" by tables that have just been read again, and every file that needs it, through any chain, is destroyed or on that certificate. The record has exactly the files that were offered, with the method and the witness that it was given.
+- No save drops or alters a record that was loaded, or certifies a file that one already has. None adds or takes back a decision under a destroyed file's number and title.
+- A row reads "Destroyed" or "Gone but wanted" exactly when a record has its number and title. A record changes no file's date, and nothing about where a row stands except whether it's destroyed.
+- The screen confirms a destruction only after its record was saved. A sheet is written only from a record that has just been saved, and only by a call that can't replace a file.
 
 ## What's only tested
 - **Before the proofs start:** finding the tables and decisions in the folder and giving each town its own; marking an older folder, and refusing one whose decisions are missing; splitting CSV into rows, and a cell at its semicolons; matching names whatever their case and spaces, and refusing series that only look alike; and reading a period such as `7 years`.
 - **Between them:** that each row of the inventory is paired with its own file, that the file reaches its town as it was read, and that a hold covers no more than it should.
 - **After they stop:** the words on the printed list, and that it has every file that was chosen; the wording of the reasons; the screen and its keys, including which file `u` acts on; that no file reads "Signed, keep it" without cause; that the check before a save notices a change, which it can't if that comes during the save; and that what's saved reads back, through crashes, power cuts and a failing disk.
-- **Refusals:** which decisions are refused, and that good tables and fair decisions are accepted.
+- **Certificates:** their numbers, dates and words, including each file's series and list; that `c` gives the same words; and the Destroyed tab's order, search and reasons.
+- **Refusals:** which decisions are refused, which file a refused `d` names, and that good tables, fair decisions and fair destructions are accepted.
 
-One test compares the whole path from CSV to the printed list with a plain model. It has two towns, periods in days, months and years, every kind of hold, and files that are retitled, removed or put back. Another runs a town of 100,000 files, where a decision takes 0.1 to 0.2 s, and a hold around a ring of 100,000 cases.
+One test compares the whole path from CSV to the printed list and certificate with a plain model. It has two towns, periods in days, months and years, every kind of hold, and files that are retitled, removed or put back. Another runs a town of 100,000 files, where a decision takes 0.1 to 0.2 s and recording 45,000 as destroyed takes about a second, and a hold around a ring of 100,000 cases.
