@@ -91,7 +91,7 @@ These hold for any input, whenever the work finishes without a panic.
 - A file is put on a certificate only if it reads "Signed off" by tables that have just been read again, and every file that needs it, through any chain, is destroyed or on that certificate. The record has exactly the files that were offered, with the method and the witness that it was given.
 - No save drops or alters a record that was loaded, or certifies a file that one already has. None adds or takes back a decision under a destroyed file's number and title.
 - A row reads "Destroyed" or "Gone but wanted" exactly when a record has its number and title. A record changes no file's date, and nothing about where a row stands except whether it's destroyed.
-- The screen confirms a destruction only after its record was saved. A sheet is written only from a record that has just been saved, and only by a call that can't replace a file.
+- The screen confirms a destruction only after its record was saved. A certificate is written only from a record that has just been saved, and only by a call that refuses to replace a file.
 
 ## What's only tested
 - **Before the proofs start:** finding the tables and decisions in the folder and giving each town its own; marking an older folder, and refusing one whose decisions are missing; splitting CSV into rows, and a cell at its semicolons; matching names whatever their case and spaces, and refusing series that only look alike; and reading a period such as `7 years`.

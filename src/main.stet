@@ -14,8 +14,8 @@ import ./folder
 import ./office { Office }
 import ./view
 
-// The rules about what's saved are on these functions of Office, so nothing may go round
-// them. The officer's own tables are never written.
+// The rules about what's saved are on the functions of Office that are named below, so nothing may
+// go round them. The officer's own tables are never written.
 claim never uses files except [
   files.read,
   io.lock,
