@@ -1,6 +1,5 @@
 // Compares the office, from its CSV files to the sheets that it writes, with a plain model of the
 // spec. The model has its own calendar, in which a day is a number such as 20270301.
-import arrays
 import io
 import system { FakeDisk }
 import time { Date }
@@ -542,17 +541,19 @@ test "it agrees once files are signed for and destroyed" (
   steps: List<Step>,
 ) {
   set_time_limit(120s)
-  rows = arrays.map(links, ((case, needs)) => Row {
+  due = Row {
     series: :c,
     second_series: none,
     lacks_opened: false,
     closed: :long_ago,
     permit_ends: :missing,
-    case,
+    case: none,
     second_case: none,
-    needs,
-  })
+    needs: none,
+  }
 
+  var rows = [due; file_count]
+  for id, (case, needs) in links { rows[id] = Row { ..due, case, needs } }
   start = in_each_town([:approve_all, :write_list, :sign_list, :destroy(first)])
   compare_steps([rows, rows], start + steps.first_items(25) + in_each_town([:destroy(none)]))
 }
