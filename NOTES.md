@@ -17,6 +17,8 @@ None.
 11. Recording a destruction changes no other file's date or status.
 12. A certificate never overwrites another, and is never written without its record.
 13. The approval that a town signed for is never taken back, and no decision is made or taken back on a destroyed file.
+14. A struck file is never released by the list that it was struck from, and is listed again only after a new approval.
+15. A signature and its strikes are saved together or not at all.
 
 ## Other rules
 - A file is being kept until it's on the same list as the file that it needs, or reads "Signed off" or "Destroyed". Being due isn't enough, since I may still extend it.
@@ -45,7 +47,10 @@ None.
 - Decisions follow a file's number, and have no effect once that leaves the inventory. Approvals and signatures also need the same title, so a retitled file has to be decided again.
 - Decisions that have no town stop loading, and so does a marker in has-decisions/ whose decisions are missing, whether or not its town still has a table.
 - A town has at most one unsigned list. Replacing it removes its file from lists/ and uses a new number, and the new sheet cancels every list since the town last signed. If it goes out of date, its file stays as written, and every tab says to recall it.
-- A list is signed whole, and that can't be undone. Signing changes no file's date, so a signed-off file that's still in the inventory goes on counting toward the dates of those that it needs. So does a destroyed one, with its holds and cases.
+- A list is signed for all its files but those that are struck, and neither a signature nor a strike can be undone. Signing changes no file's date, so a signed-off file that's still in the inventory goes on counting toward the dates of those that it needs. So does a destroyed one, with its holds and cases.
+- A struck file is still being kept, so a signature is refused if it would release a file that a struck one needs (rule 2). Strike that file too, or write a new list.
+- A strike takes back every approval under the file's number, whatever its title, except one that an earlier list was signed for. Extensions and permanent keepings stand, and `u` still takes those back.
+- A file's reasons give every strike under its number, even once it's approved or signed for again, with the old title if it has been retitled.
 - A signed-off file reads "Signed, keep it" while a hold, a period, a decision or another file keeps it, and also if its periods hadn't run on the day of the signature. That other file may be a signed one that's being kept itself. Once it's destroyed, it reads "Gone but wanted" instead, and keeps other files just the same.
 - Nothing that a "Signed, keep it" file needs is listed or signed for, unless all that keeps it is files on that same list. An approved file names the one that it waits for.
 - A new file with the number and title of a signed-off or destroyed one is taken for that file, and joins the queue only once it has a new title. A signature never lapses.
