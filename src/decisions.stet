@@ -16,11 +16,23 @@ pub fn Entry.of(file: File) -> Entry { Entry { key: file.key(), title: file.titl
 
 pub type ListState = unsigned | withdrawn(on: Date) | signed(on: Date)
 
+// A file that the town crosses out moves from `files` to `struck`, so a signature covers `files`.
 pub data DisposalList {
   number: Size,
   written: Date,
   files: List<Entry>,
   state: ListState = :unsigned,
+  struck: List<Entry> = [],
+}
+
+// The list as it's signed, with the files that have these keys crossed out.
+pub fn DisposalList.signed_without(self, keys: Set<Text>, on: Date) -> DisposalList {
+  DisposalList {
+    ..self,
+    files: @files.filter(entry => not keys.has(entry.key)),
+    struck: @files.filter(entry => keys.has(entry.key)),
+    state: :signed(on),
+  }
 }
 
 // A list that a town signed.
@@ -180,6 +192,20 @@ pub fn Ledger.certified(self) -> Set<Entry> {
   claim every entry: Entry { result.has(entry) == is_certified(@certificates, entry) }
 
   Set.of(@certificates.flat_map(certificate => certificate.files.map(file => file.entry)))
+}
+
+// Takes back every approval under these files' numbers, whatever its title. One that was signed for
+// stays, since it's about an earlier file with that number.
+pub fn Ledger.cancel_approvals(edit self, struck: [Entry], today: Date) {
+  (signed, certified) = (@signed_on(), @certified())
+  for file in struck {
+    edit history = @decisions.get(file.key) else continue
+    for edit decision in history {
+      entry = Entry { key: file.key, title: decision.title }
+      if signed.has(entry) or certified.has(entry) { continue }
+      if decision.choice is :approve and decision.taken_back is none { decision.taken_back = today }
+    }
+  }
 }
 
 pub spec fn is_retained(standing: [Decision], day: Date) -> Bool {

@@ -85,7 +85,7 @@ test "each of many towns gets back its own decisions and lists" {
   expect load_ledgers("office", towns) == ledgers
 }
 
-test "decisions that were saved before there were certificates have nothing destroyed" {
+test "decisions that were saved before certificates and strikes have nothing destroyed or struck" {
   write_sample()
   io.make_folders("office/decisions")
   io.save(
@@ -94,4 +94,5 @@ test "decisions that were saved before there were certificates have nothing dest
   )
   ledger = load_ledgers("office", load_towns("office"))[0]
   expect ledger.lists[0].state is :signed(_) and ledger.certificates.is_empty()
+  expect ledger.lists[0].files.size == 1 and ledger.lists[0].struck.is_empty()
 }

@@ -1,6 +1,6 @@
 // All the towns that the officer serves, as they stand today. Each change is saved before it's
 // shown.
-part office_destruction, office_rules
+part office_destruction, office_rules, office_strikes
 
 import io
 import time { Date }
@@ -276,7 +276,7 @@ pub fn Office.write_list(edit self, name: Str) -> DisposalList? {
     }
   }
 
-  // Only `sign_list` records a signature.
+  // Writing a list records no signature.
   claim before Office.commit(office, changed, saved) {
     changed < office.reviews.size and every list in saved.lists {
       if list.state is :signed(_) { office.reviews[changed].ledger.lists.has(list) }
@@ -338,6 +338,11 @@ pub fn recall_warning(review: Review) -> Text? {
   "Recall {review.town.name}'s list {list.number}: {obstacle_text(review, obstacle)}."
 }
 
+fn waiting_list(review: Review, number: Size) -> read DisposalList {
+  if review.ledger.unsigned_list() is some(list) and list.number == number { return list }
+  fail Refused { why: "{review.town.name}'s list {number} isn't waiting for a signature." }
+}
+
 // Records that the town has signed this list, if every file on it may still be destroyed.
 pub fn Office.sign_list(edit self, name: Str, number: Size) {
   claim before Office.commit(office, _, _) {
@@ -356,10 +361,7 @@ pub fn Office.sign_list(edit self, name: Str, number: Size) {
 
   at = @reload_town(name)
   review = @reviews[at]
-  if review.ledger.unsigned_list()?.number != number {
-    fail Refused { why: "{name}'s list {number} isn't waiting for a signature." }
-  }
-
+  _ = waiting_list(review, number)
   if recall_warning(review) is some(warning) { fail Refused { why: "Destroy nothing. {warning}" } }
   var ledger = review.ledger
   ledger.close_list(:signed(@today))

@@ -245,17 +245,19 @@ test "decisions whose file has gone are saved again with the next one" {
   expect office.listed() == ["lc-4", "ex-4"]
 }
 
-type Work = approve | keep | take_back | write_list | sign_list | destroy | reload
+type Work = approve | keep | take_back | write_list | sign_list | strike | destroy | reload
 type DueFile = Int where 0 <= it < 3
 
 fn Office.attempt(edit self, work: Work, file: DueFile) {
   place = @place_of(["EX-4", "LC-4", "AP-2016"][file])
+  number = @reviews[0].ledger.lists.last()?.number else 0
   match work {
     :approve => @decide(place, :approve)
     :keep => @decide(place, :keep_permanently)
     :take_back => _ = @take_back(place)
     :write_list => _ = @listed()
-    :sign_list => @sign_list("Ashby", @reviews[0].ledger.lists.last()?.number else 0)
+    :sign_list => @sign_list("Ashby", number)
+    :strike => @sign_with_strikes("Ashby", number, [@file(place).id])
     :destroy => _ = @destroy(@offer_destruction("Ashby", Scope.of(@file(place))))
     :reload => @reload()
   }
@@ -473,12 +475,17 @@ test "a list that's out can't be signed once a signed file that's being kept nee
   }
 }
 
-// Ash has signed list 1, with all three of these files.
-fn with_three_signed(rows: Str = three_files) -> Office {
+// Ash's list 1 has all three of these files, and waits for its signature.
+fn with_three_listed(rows: Str = three_files) -> Office {
   write_ash(rows)
   var office = open_folder()
   for at in 0..3 { office.decide(Place { town: 0, at }, :approve) }
   _ = office.write_list("Ash")
+  office
+}
+
+fn with_three_signed(rows: Str = three_files) -> Office {
+  var office = with_three_listed(rows)
   office.sign_list("Ash", 1)
   office
 }
@@ -706,4 +713,87 @@ test "whenever the disk or the power fails, a sheet has its record, and what's c
   office = open_folder()
   _ = if is_recorded { office.write_certificate(0, 0) } else { office.destroy(office.offer()) }
   expect certified() == ["F1 F2 F3"] and io.read_text(first_sheet).contains("with 3 files")
+}
+
+fn Office.strike(edit self, typed: Str, number: Size = 1) {
+  @sign_with_strikes("Ash", number, cells.items(typed))
+}
+
+fn saved_verdicts() -> List<review.Verdict> { open_folder().reviews[0].verdicts }
+
+test "a struck file that needs another on the list stops the signature, unless that's struck too" {
+  var office = with_three_listed(f1_needs_f2)
+  if each(false, true) { write_ash(f1_needs_f2.replace("F1,Box", "F1,Crate")) }
+  before = saved_ledger()
+  expect office.strike("F1") fails Refused {
+    why: "Destroy nothing. Ash's list 1 still waits: F2 is needed by F1, which is struck.",
+  }
+
+  expect saved_ledger() == before
+  office.strike("F1;F2")
+  expect saved_verdicts() == [:due, :due, :signed_off]
+}
+
+test "a file may be struck though one that's signed for needs it" {
+  var office = with_three_listed(f1_needs_f2)
+  office.strike("F2")
+  expect saved_verdicts() == [:signed_off, :due, :signed_off]
+}
+
+test "no approval from before a strike counts again, whatever is taken back or retitled" {
+  var office = with_three_listed()
+  f2 = office.place_of("F2")
+
+  // F2 gets a second approval after an extension, and a third under another title.
+  office.decide(f2, :extend(date("2027-03-01")))
+  office.move_to(date("2027-03-02"))
+  office.decide(f2, :approve)
+  write_ash(three_files.replace("F2,Box", "F2,Crate"))
+  office.reload()
+  office.decide(f2, :approve)
+
+  office.strike("F2")
+  expect office.reviews[0].verdicts == [:signed_off, :due, :signed_off]
+  write_ash(three_files)
+  office.reload()
+  expect office.take_back(f2) == :extend(date("2027-03-01"))
+  expect saved_verdicts() == [:signed_off, :due, :signed_off]
+}
+
+test "a strike leaves the approval that was signed for under an earlier title" {
+  var office = with_three_signed()
+  write_ash(three_files.replace("Box", "Crate"))
+  office.reload()
+  for at in 0..3 { office.decide(Place { town: 0, at }, :approve) }
+  _ = office.write_list("Ash")
+  office.strike("F2", 2)
+  expect saved_verdicts() == [:signed_off, :due, :signed_off]
+  expect saved_ledger().decisions["f2"].map(each => each.taken_back) == [none, office.today]
+}
+
+test "strikes are checked against the list that's on the disk" {
+  var office = with_three_listed(), other = open_folder()
+  other.decide(other.place_of("F2"), :keep_permanently)
+  _ = other.write_list("Ash")
+  expect office.strike("F1") fails Refused { why: "Ash's list 1 isn't waiting for a signature." }
+  expect office.strike("F2", 2) fails Refused { why: "F2 isn't on list 2." }
+  expect saved_verdicts() == [:ready, :stays, :ready]
+}
+
+test "whenever the disk or the power fails, a signature has its strikes or isn't there" {
+  var office = with_three_listed()
+  before = saved_ledger()
+  (is_power_cut, changes) = (each(false, true), each(0..16))
+  if is_power_cut { Disk.power_loss_after = changes } else { Fs.failing_changes = [changes] }
+  var is_confirmed = true
+  office.strike("F2") catch _ { is_confirmed = false }
+  Fs.failing_changes = []
+  Disk.restart(each(0..4))
+
+  // The last choice comes after all of the work.
+  if changes == 15 { expect is_confirmed }
+  if is_confirmed or saved_ledger() != before {
+    expect saved_verdicts() == [:signed_off, :due, :signed_off]
+    expect saved_ledger().lists[0].struck == [Entry { key: "f2", title: "Box" }]
+  }
 }
