@@ -200,6 +200,19 @@ fn signing_text(review: Review, at: Size) -> Text {
   }
 }
 
+// Says which lists the file was struck from, if any. Like a decision, a strike follows its number.
+pub fn strikes_text(review: Review, at: Size) -> Text? {
+  file = Entry.of(review.town.files[at])
+  strikes = review.ledger.lists.filter_map(list => {
+    :signed(on) = list.state else return none
+    struck = try list.struck.first_where(entry => entry.key == file.key)
+    old_title = if struck == file { "" } else { ", under the title \"{struck.title}\"" }
+    "from list {list.number} on {on}{old_title}"
+  })
+
+  if strikes.is_empty() { none } else { "It was struck {strikes.join(", and ")}." }
+}
+
 pub fn destruction_text(certificate: Certificate, file: DestroyedFile) -> Text {
   Certificate { town, number, on, method, witness, .. } = certificate
   "Destroyed on {on}, in {town}'s certificate {number}.\n"

@@ -24,7 +24,14 @@ fn list_summary(list: DisposalList) -> Text {
     :signed(on) => "signed {on}"
   }
 
-  "No. {list.number}, {list.files.size.with_noun("file", "files")}, {state}"
+  written = list.files.size + list.struck.size
+  files = if list.struck.is_empty() {
+    written.with_noun("file", "files")
+  } else {
+    "{list.struck.size} of {written} struck"
+  }
+
+  "No. {list.number}, {files}, {state}"
 }
 
 fn town_cell(app: App, town: Size, column: Size) {

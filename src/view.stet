@@ -183,6 +183,7 @@ fn status_label(status: Status) {
 fn reasons_heading(review: Review, at: Size) {
   color = color_of(explain.status(review, at))
   ui.text(explain.outlook(review, at), style: Style { bold: true, color })
+  if explain.strikes_text(review, at) is some(strikes) { ui.text(strikes) }
   ui.label("  Keep through  Because", style: muted)
 }
 

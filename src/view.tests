@@ -465,11 +465,17 @@ test "old dates that aren't placeholders are real" {
   expect screen.earliest_dates() == ["1607-01-02", "1907-01-03"]
 }
 
-// Ash has signed list 1, with all three of these files. The screen is in Lists.
-fn with_three_signed(rows: Str = three_files) -> Screen {
+// Ash's list 1 has all three of these files, and waits for its signature. The screen is in Lists.
+fn with_three_listed(rows: Str = three_files) -> Screen {
   write_ash(rows)
   var screen = open_folder()
-  expect screen.press("aaa" + to_lists + "wsy").contains("may now be destroyed")
+  expect screen.press("aaa" + to_lists + "w").contains("Wrote lists/Ash-1.txt, with 3 files.")
+  screen
+}
+
+fn with_three_signed(rows: Str = three_files) -> Screen {
+  var screen = with_three_listed(rows)
+  expect screen.press("sy").contains("may now be destroyed")
   screen
 }
 
@@ -755,4 +761,26 @@ test "every tab's keys fit on the last line, and ? has d and c" {
   expect last.contains("{key}") and last.contains("q quit")
   shown = screen.press("?")
   expect shown.contains("this file as destroyed") and shown.contains("the certificate again")
+}
+
+test "a file's reasons give each strike, and Lists counts them" {
+  _ = with_three_listed()
+  var office = Office.open("office", date("2027-03-02"))
+  office.sign_with_strikes("Ash", 1, ["F2", "F3"])
+  office.move_to(date("2027-03-03"))
+  for at in 1..3 { office.decide(Place { town: 0, at }, :approve) }
+  _ = office.write_list("Ash")
+  office.sign_with_strikes("Ash", 2, ["F2"])
+  write_ash(three_files.replace("F3,Box", "F3,Crate"))
+
+  var screen = open_folder("2027-03-09")
+  shown = screen.in_lists("")
+  expect shown.contains("Written 2027-03-01: No. 1, 2 of 3 struck, signed 2027-03-02")
+  expect shown.count("No. 2, 1 of 2 struck, signed 2027-03-03") == 2
+  expect not screen.on_file("F1", "").contains("struck")
+  expect screen.on_file("F3", "")
+    .contains("It was struck from list 1 on 2027-03-02, under the title \"Box\".")
+  for reasons in [screen.on_file("F2", ""), screen.press("\r")] {
+    expect reasons.contains("struck from list 1 on 2027-03-02, and from list 2 on 2027-03-03.")
+  }
 }
