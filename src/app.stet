@@ -4,7 +4,7 @@ import unicode
 import ./cells { Mistakes }
 import ./decisions { Certificate, Choice, DestroyedFile, Entry }
 import ./folder
-import ./office { Answer, Offer, Office, Place, Refused, Scope, recall_warning }
+import ./office { Answer, Offer, Office, Place, Refused, Scope, keys_to_strike, recall_warning }
 import ./records { File }
 import ./review { Review, Verdict }
 
@@ -41,6 +41,8 @@ pub type Dialog =
   | mistakes(List<Text>)
   | replace_list(town: Size)
   | sign_list(town: Size)
+  | ask_for_strikes(town: Size)
+  | confirm_strikes(town: Size, ids: List<Text>)
   | recording(Frozen<Offer>, Step)
 
 pub type Notice = done(Text) | problem(Text)
@@ -229,13 +231,14 @@ pub fn App.write_list(edit self, town: Size) {
   })
 }
 
-pub fn App.ask_to_sign_list(edit self, town: Size) {
+// Opens a dialog about the town's signature, if it has a list that waits for one.
+pub fn App.ask_about_signature(edit self, town: Size, take dialog: Dialog) {
   review = @office.reviews[town]
   if review.ledger.unsigned_list() is none {
     return @refuse("{review.town.name} has no list that's waiting for a signature.")
   }
 
-  @dialog = :sign_list(town)
+  (@dialog, @typed) = (dialog, "")
 }
 
 pub fn App.sign_list(edit self, town: Size, number: Size) {
@@ -248,6 +251,26 @@ pub fn App.sign_list(edit self, town: Size, number: Size) {
   @after_reload((edit current) => {
     current.sign_list(name, number)
     "The files on {name}'s list {number} may now be destroyed."
+  })
+}
+
+pub fn App.give_strikes(edit self, town: Size) {
+  list = @office.reviews[town].ledger.unsigned_list() else panic("the dialog is about a list")
+  ids = Map.of(cells.items(@typed), id => (cells.key(id), id)).values()  // A repeat counts once.
+  _ = keys_to_strike(list, ids) catch refused { return @refuse(refused.why) }
+  @dialog = :confirm_strikes(town, ids)
+}
+
+pub fn App.sign_with_strikes(edit self, town: Size, number: Size, ids: [Text]) {
+  // The screen releases files for destruction only if the signature was accepted.
+  claim if @notice is some(:done(_)) and @dialog is none {
+    Office.sign_with_strikes(number: number, ids: ids) returned _
+  }
+
+  name = @office.reviews[town].town.name
+  @after_reload((edit current) => {
+    current.sign_with_strikes(name, number, ids)
+    "{name}'s list {number} is signed, with {ids.size.with_noun("file", "files")} struck. The rest may now be destroyed."
   })
 }
 

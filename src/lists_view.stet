@@ -61,7 +61,14 @@ fn town_list(edit app: App) {
   })
 
   if ui.is_pressed(:char('w'), help: "write the list") { app.ask_to_write_list(town) }
-  if ui.is_pressed(:char('s'), help: "it's signed") { app.ask_to_sign_list(town) }
+  if ui.is_pressed(:char('s'), help: "it's signed") {
+    app.ask_about_signature(town, :sign_list(town))
+  }
+
+  if ui.is_pressed(:char('x'), help: "strike") {
+    app.ask_about_signature(town, :ask_for_strikes(town))
+  }
+
   if ui.is_pressed(:char('d'), help: "destroyed") { app.ask_to_record(town, :whole_town) }
 }
 
@@ -69,7 +76,7 @@ fn list_history(review: Review) {
   if review.ledger.unsigned_list() is some(list) {
     sheet = folder.sheet_name(review.town.name, list.number)
     ui.text(
-      "Send lists/{sheet} to the town. When it's signed, press s before you destroy anything."
+      "Send lists/{sheet} to the town. When it's signed, press s before you destroy anything, or x if files are crossed out."
     )
   } else {
     ui.text("Press w to write a list of the files that are ready.")
@@ -107,4 +114,26 @@ fn sign_dialog(edit app: App, town: Size) {
   number = unsigned_number(app, town)
   question = "Has {app.office.reviews[town].town.name} signed list {number}? Its files are checked once more, and then released for destruction. This can't be undone."
   if confirm(edit app, "Record a signature", question) { app.sign_list(town, number) }
+}
+
+fn strikes_dialog(edit app: App, town: Size) {
+  name = app.office.reviews[town].town.name
+  ui.dialog("strikes", "Strike files", width: :percent(85), () => {
+    ui.text("Which files has {name} struck from list {unsigned_number(app, town)}?")
+    if question(edit app, "Numbers", "Separated by semicolons") { app.give_strikes(town) }
+    if ui.is_pressed(:escape, help: "cancel") { app.dialog = none }
+    ui.key_help()
+  })
+}
+
+// The room for the numbers, which leaves the question in view however many there are.
+const struck_columns = 56
+const struck_rows = 6
+
+fn confirm_strikes_dialog(edit app: App, town: Size, ids: [Text]) {
+  number = unsigned_number(app, town)
+  question = "Has {app.office.reviews[town].town.name} signed list {number}, with {ids.size.with_noun("file", "files")} struck?\n"
+    + "{names_that_fit(ids, struck_columns, struck_rows).join("\n")}\n"
+    + "The rest are checked once more, and then released for destruction. This can't be undone."
+  if confirm(edit app, "Record a signature", question) { app.sign_with_strikes(town, number, ids) }
 }

@@ -181,7 +181,10 @@ pub fn Office.decide(edit self, place: Place, choice: Choice) {
 fn objection_to_undo(review: Review, at: Size) -> Text? {
   if review.destroyed[at] { return "it's been destroyed" }
   file = review.town.files[at]
-  latest = try review.ledger.latest(file)
+  latest = review.ledger.latest(file) else {
+    return if explain.strikes_text(review, at) is none { none } else { "a strike can't be undone" }
+  }
+
   is_approval = latest.choice is :approve
   if is_approval and review.verdicts[at].is_signed() { return "its town has signed for it" }
 

@@ -38,6 +38,7 @@ const key_guide: [(Str, Str)] = [
   ("u", "Undo the decision just made, or this file's last"),
   ("w", "In Lists: write the town's list to sign"),
   ("s", "In Lists: record that the town has signed"),
+  ("x", "In Lists: the same, with some files struck out"),
   ("d", "In Lists: record the town's files as destroyed"),
   ("", "In Signed off: record this file as destroyed"),
   ("c", "In Destroyed: write the certificate again"),
@@ -108,6 +109,8 @@ pub fn show(edit app: App) {
     :mistakes(lines) => mistakes_dialog(edit app, lines)
     :replace_list(town) => replace_dialog(edit app, town)
     :sign_list(town) => sign_dialog(edit app, town)
+    :ask_for_strikes(town) => strikes_dialog(edit app, town)
+    :confirm_strikes(town, ids) => confirm_strikes_dialog(edit app, town, ids)
     :recording(offer, step) => recording_dialog(edit app, offer, step)
   }
 }

@@ -784,3 +784,133 @@ test "a file's reasons give each strike, and Lists counts them" {
     expect reasons.contains("struck from list 1 on 2027-03-02, and from list 2 on 2027-03-03.")
   }
 }
+
+fn Screen.strike(edit self, numbers: Str) -> Text { @in_lists("x{numbers}\ry") }
+
+test "x signs for the rest of a list, and sends the struck file back to Due" {
+  var screen = with_three_listed()
+  sheet = io.read("office/lists/Ash-1.txt")
+  expect screen.press("xF2\r").contains("Has Ash signed list 1, with 1 file struck?")
+  expect screen.press("y").contains("Ash's list 1 is signed, with 1 file struck.")
+  if each(false, true) { screen = open_folder() }
+
+  expect screen.statuses() == [:signed_off, :due, :signed_off]
+  expect screen.in_lists("").contains("No. 1, 1 of 3 struck, signed 2027-03-01")
+  expect screen.press("w").contains("Ash has no file that's ready")
+  expect io.read("office/lists/Ash-1.txt") == sheet
+  shown = screen.on_file("F2", "")
+  expect shown.contains("Due since 2009-01-02. ") and not shown.contains("Its facts changed")
+  expect shown.contains("It was struck from list 1 on 2027-03-01.")
+}
+
+test "d leaves a struck file off the certificate" {
+  var screen = with_three_listed()
+  _ = screen.strike("F2")
+  shown = screen.press("d")
+  expect shown.contains("Record 2 files of Ash's") and shown.contains("No file is left out.")
+  _ = screen.press(record)
+  expect files_on(1) == "F1 F3" and certificate(1).count("on list 1,") == 2
+}
+
+test "u can't undo a strike, and a new approval puts the file on a later list" {
+  var screen = with_three_listed()
+  _ = screen.strike("F2")
+  expect screen.on_file("F2", "au").contains("Taken back: F2 approved")
+  expect screen.statuses()[1] == :due
+  expect screen.press("u").contains("F2 wasn't changed: a strike can't be undone.")
+  expect screen.statuses()[1] == :due
+
+  _ = screen.approve("F2")
+  expect screen.in_lists("w").contains("Wrote lists/Ash-2.txt") and listed_keys(screen) == ["f2"]
+  expect not io.read_text("office/lists/Ash-2.txt").contains("This replaces")
+  _ = screen.press("sy")
+  expect screen.on_file("F2", "")
+    .contains("Signed off for destruction on 2027-03-01, in Ash's list 2.")
+}
+
+test "struck numbers are compared as in the tables, and a repeat counts once" {
+  var screen = with_three_listed()
+  expect screen.strike(" f3 ;F1; f1").contains("with 2 files struck")
+  expect screen.statuses() == [:due, :signed_off, :due]
+  expect screen.press("").contains("No. 1, 2 of 3 struck")
+}
+
+test "an answer has to name some of the list's files, and not all" {
+  var screen = with_three_listed()
+  write_ash(three_files + ash_row("F4", "2004-01-01"))
+  _ = screen.press("r")
+  _ = screen.approve("F4")
+  (typed, why) = each(
+    ("", "Type the number of each file that was struck."),
+    (";", "Type the number of each file that was struck."),
+    ("F9", "F9 isn't on list 1."),
+    ("F1;F4", "F4 isn't on list 1."),
+    ("F1;F2;F3", "That strikes every file on list 1, and leaves none to sign for."),
+  )
+
+  expect screen.in_lists("x{typed}\r").contains(why)
+  expect screen.press("y").contains("Which files has Ash struck from list 1?")
+  expect screen.press(escape).contains("No. 1, 3 files, not yet signed")
+  expect screen.statuses() == [:ready, :ready, :ready, :ready]
+  _ = screen.press("sy")
+  expect screen.statuses() == [:signed_off, :signed_off, :signed_off, :ready]
+  expect screen.press("x").contains("Ash has no list that's waiting") and screen.app.dialog is none
+}
+
+test "Esc cancels a strike at either step, and Enter doesn't confirm it" {
+  var screen = with_three_listed()
+  _ = screen.press("x" + each("F1", "F1\r", "F1\r\r") + escape + "y")
+  expect screen.app.dialog is none and open_folder().statuses() == [:ready, :ready, :ready]
+  _ = screen.strike("F2")
+  expect screen.statuses() == [:signed_off, :due, :signed_off]
+}
+
+test "a new hold stops the signature, unless its file is struck" {
+  var screen = with_three_listed()
+  write_ash(three_files, "Ash,F2,,Audit,")
+  expect screen.strike("F3")
+    .contains("Destroy nothing. Ash's list 1 still waits: F2 may no longer go (on hold).")
+  expect screen.statuses() == [:ready, :held, :ready]
+  _ = screen.strike("F2")
+  expect screen.statuses() == [:signed_off, :held, :signed_off]
+  write_ash(three_files)
+  _ = screen.press("r")
+  expect screen.statuses() == [:signed_off, :due, :signed_off]
+}
+
+test "striking a file that I've since kept ends the recall, and u leaves it due" {
+  var screen = with_three_listed()
+  (keys, status) = each(("p", Status.permanent), ("e1", Status.extended))
+  expect screen.on_file("F2", keys).contains("Recall Ash's list 1")
+  expect not screen.strike("F2").contains("Recall")
+  expect screen.statuses() == [:signed_off, status, :signed_off]
+  _ = screen.on_file("F2", "u")
+  expect screen.statuses() == [:signed_off, :due, :signed_off]
+}
+
+test "a file that's removed or retitled can be struck, and is due once it's back" {
+  var screen = with_three_listed()
+  f2 = ash_row("F2", "2002-01-01")
+  write_ash(three_files.replace(f2, each("", f2.replace("Box", "Crate"))))
+  if each(false, true) { _ = screen.press("r") }
+  expect screen.strike("F2").contains("Signed off 2")
+  write_ash(three_files)
+  _ = screen.press("r")
+  expect screen.statuses() == [:signed_off, :due, :signed_off]
+}
+
+test "nothing is struck or signed while the tables have a mistake" {
+  var screen = with_three_listed()
+  write_ash(three_files, "Ash,F-1,,Audit,")
+  expect screen.strike("F2").contains("files names F-1")
+  write_ash(three_files)
+  expect open_folder().statuses() == [:ready, :ready, :ready]
+}
+
+test "x is in the keys' help, and acts on the selected town alone" {
+  var screen = with_three_listed()
+  io.save("office/schedules/Oak.csv", helpers.periods)
+  expect screen.press("r" + down + "x").contains("Oak has no list that's waiting")
+  expect screen.press("").lines()[23].contains("x strike")
+  expect screen.press("?").contains("with some files struck out")
+}
