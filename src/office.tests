@@ -49,9 +49,11 @@ test "a town's list has its approved files, their dates and room to sign" {
 
     List 1 ends here, with 2 files.
 
-    On behalf of Ashby, I authorize the destruction of the files above. Some
-    files may need others, so if any has to stay, I will return the whole list
-    unsigned.
+    The town may cross files out and sign for the rest. Any file that a
+    crossed-out one needs has to stay too.
+
+    On behalf of Ashby, I authorize the destruction of the files above that
+    aren't crossed out.
 
 
     For the town     ____________________________________  Date ________________

@@ -74,7 +74,14 @@ pub fn text(review: Review, number: Size, listed: [Size]) -> Text {
   add_wrapped(
     edit page,
     "",
-    "On behalf of {town}, I authorize the destruction of the files above. Some files may need others, so if any has to stay, I will return the whole list unsigned.",
+    "The town may cross files out and sign for the rest. Any file that a crossed-out one needs has to stay too.",
+  )
+
+  page.add("\n")
+  add_wrapped(
+    edit page,
+    "",
+    "On behalf of {town}, I authorize the destruction of the files above that aren't crossed out.",
   )
 
   add_signature_lines(edit page, ["For the town", "Records officer"])
