@@ -51,7 +51,10 @@ fn run_on_screen(edit app: App, local: zone.Zone) -> ui.Ending {
       // A record's date can't be mended, so it doesn't wait for the timer after midnight or a
       // sleep.
       ui.intercept_keys(_ => {
-        if app.dialog is some(:recording(_, _)) { app.set_date(today(local)) }
+        if app.dialog is some(:recording(_, _) | :confirm_strikes(_, _)) {
+          app.set_date(today(local))
+        }
+
         false
       })
 

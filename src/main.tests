@@ -146,3 +146,36 @@ test "a record is dated today, even straight after the computer wakes" with scen
       and sheet.contains("Destroyed:  2027-03-04")
   })
 }
+
+// EX-4 and BP-104 are on list 1, and only y is left to strike EX-4.
+fn about_to_strike() -> HostProcess {
+  running = start()
+  running.type_text("aa{"\x1b[C".repeat(5)}wxEX-4\r")
+  expect shows(running, "with 1 file struck?")
+  running
+}
+
+test "a signature and its strikes survive any crash together, or neither does" with scenarios {
+  with_sample(() => {
+    first = about_to_strike()
+    var was_confirmed = false
+    simulate(() => {
+      first.type_text("y")
+      was_confirmed = shows(first, "The rest may now be destroyed.")
+    })
+
+    power_loss()
+    second = start()
+    expect shows(second, "Due 9   Approved 0   Staying 10   Signed off 1")
+      or not was_confirmed and shows(second, "Due 8   Approved 2   Staying 10   Signed off 0")
+  })
+}
+
+test "a strike is dated today, even straight after the computer wakes" with scenarios {
+  with_sample(() => {
+    running = about_to_strike()
+    move_clock(72h)
+    running.type_text("y")
+    expect shows(running, "1 of 2 struck, signed 2027-03-04")
+  })
+}
