@@ -105,6 +105,7 @@ type File {
   decided: List<Decided> = [],
   signed_on: Map<Text, Int> = Map(),  // By title.
   destroyed: List<Text> = [],         // The titles under which it was destroyed.
+  strikes: List<(Int, Int)> = [],     // Each list that it was struck from, and the day.
 }
 
 fn File.of(row: Row) -> File {
@@ -227,11 +228,13 @@ fn Town.may_go(self, candidates: [Int], today: Int) -> List<Int> {
   approved.filter(id => not kept.has(id))
 }
 
-fn Town.must_recall(self, today: Int) -> Bool {
-  listed = @unsigned.map(((id, _)) => id)
-  @unsigned.any(((id, title)) => not @files[id].is_present or @files[id].title != title)
-    or @may_go(listed, today) != listed
+fn Town.may_sign_for(self, entries: [(Int, Text)], today: Int) -> Bool {
+  listed = entries.map(((id, _)) => id)
+  entries.all(((id, title)) => @files[id].is_present and @files[id].title == title)
+    and @may_go(listed, today) == listed
 }
+
+fn Town.must_recall(self, today: Int) -> Bool { not @may_sign_for(@unsigned, today) }
 
 fn Town.accepts(self, id: Int, decision: Decided, today: Int) -> Bool {
   if @files[id].is_destroyed() { return false }
@@ -344,6 +347,11 @@ fn World.compare(self, real: Office) {
       status = explain.status(review, found)
       expect (status is :signed_off | :destroyed) == not kept.has(id)
       expect (status is :destroyed | :wanted) == town.files[id].is_destroyed()
+      strikes = explain.strikes_text(review, found) else ""
+      expect strikes.count("from list") == town.files[id].strikes.size
+      for (list, day) in town.files[id].strikes {
+        expect strikes.contains("from list {list} on {as_date(day)}")
+      }
     }
 
     expect review.ledger.certificates.map(each => sheet.certificate_text(each)) == town.certificates
@@ -369,6 +377,7 @@ type Action =
   | take_back(Id)
   | write_list
   | sign_list
+  | strike(Id, Id?)
   | destroy(Id?)
 
 // What she does to a town's rows in the tables.
@@ -472,6 +481,38 @@ fn Town.write_list(edit self, edit real: Office, today: Int) {
   @unanswered.push(written.number)
 }
 
+fn Town.waiting_number(self, real: Office) -> Size {
+  real.reviews[Int(@name)].ledger.unsigned_list()?.number else 0
+}
+
+fn Town.sign_for(edit self, entries: [(Int, Text)], today: Int) {
+  for (id, title) in entries { @files[id].signed_on[title] = today }
+  (@unsigned, @unanswered) = ([], [])
+}
+
+fn Town.strike(edit self, edit real: Office, struck: [Id], today: Int) {
+  number = @waiting_number(real)
+  rest = @unsigned.filter(((id, _)) => not struck.any(each => each == id))
+  var is_accepted = true
+  real.sign_with_strikes(@name.name, number, struck.map(id => "F{id}")) catch _ {
+    is_accepted = false
+  }
+
+  are_listed = struck.all(id => @unsigned.any(((listed, _)) => listed == id))
+  expect is_accepted == (are_listed and not rest.is_empty() and @may_sign_for(rest, today))
+  if not is_accepted { return }
+
+  @sign_for(rest, today)
+  for id in Set.of(struck) {
+    edit file = @files[id]
+    file.strikes.push((number, today))
+    file.decided.retain(
+      each => each is not :approved(_, _)
+        or each is :approved(_, title) and file.signed_on.has(title)
+    )
+  }
+}
+
 fn Town.act(edit self, edit real: Office, action: Action, today: Int) {
   match action {
     :approve(id) => @decide(edit real, id, :approved(today, @files[id].title), today)
@@ -486,12 +527,11 @@ fn Town.act(edit self, edit real: Office, action: Action, today: Int) {
     :write_list => @write_list(edit real, today)
     :destroy(only) => @destroy(edit real, only, today)
     :sign_list => {
-      number = real.reviews[Int(@name)].ledger.unsigned_list()?.number else 0
-      real.sign_list(@name.name, number) catch _ {}
+      real.sign_list(@name.name, @waiting_number(real)) catch _ {}
       if @must_recall(today) or @unsigned.is_empty() { return }
-      @unanswered.clear()
-      for (id, title) in replace(edit @unsigned, []) { @files[id].signed_on[title] = today }
+      @sign_for(@unsigned, today)
     }
+    :strike(first, second) => @strike(edit real, [first, second else first], today)
   }
 }
 
@@ -534,13 +574,8 @@ test "the office agrees with a plain model" (rows: [[Row; file_count]; 2], steps
   compare_steps(rows, start + steps.first_items(25) + finish)
 }
 
-// Few generated rows are ever signed for, so here they all are, and only their links vary.
-test "it agrees once files are signed for and destroyed" (
-  links: [(Id?, Id?); file_count],
-  first: Id,
-  steps: List<Step>,
-) {
-  set_time_limit(120s)
+// Few generated rows are ever signed for, so these are all due, and only their links vary.
+fn due_rows(links: [(Id?, Id?); file_count]) -> [[Row; file_count]; 2] {
   due = Row {
     series: :c,
     second_series: none,
@@ -554,6 +589,30 @@ test "it agrees once files are signed for and destroyed" (
 
   var rows = [due; file_count]
   for id, (case, needs) in links { rows[id] = Row { ..due, case, needs } }
+  [rows, rows]
+}
+
+test "it agrees once files are signed for and destroyed" (
+  links: [(Id?, Id?); file_count],
+  first: Id,
+  steps: List<Step>,
+) {
+  set_time_limit(120s)
   start = in_each_town([:approve_all, :write_list, :sign_list, :destroy(first)])
-  compare_steps([rows, rows], start + steps.first_items(25) + in_each_town([:destroy(none)]))
+  compare_steps(due_rows(links), start + steps.first_items(25) + in_each_town([:destroy(none)]))
+}
+
+test "it agrees when files are struck, whatever comes before and after" (
+  links: [(Id?, Id?); file_count],
+  struck: (Id, Id?),
+  before: List<Step>,
+  after: List<Step>,
+) {
+  set_time_limit(120s)
+  steps = in_each_town([:approve_all, :write_list])
+    + before.first_items(4)
+    + in_each_town([:strike(struck.0, struck.1)])
+    + after.first_items(12)
+    + in_each_town([:take_back(struck.0), :write_list, :approve_all, :write_list, :sign_list])
+  compare_steps(due_rows(links), steps + in_each_town([:destroy(none)]))
 }
