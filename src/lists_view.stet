@@ -28,7 +28,7 @@ fn list_summary(list: DisposalList) -> Text {
   files = if list.struck.is_empty() {
     written.with_noun("file", "files")
   } else {
-    "{list.struck.size} of {written} struck"
+    "{list.struck.size.with_commas()} of {written.with_commas()} struck"
   }
 
   "No. {list.number}, {files}, {state}"

@@ -1,9 +1,11 @@
 #!/usr/bin/env python3
 """Decides, lists, signs and destroys in a town of 100,000 files, which form one chain of needs.
 
-Then it adds as many again, which name each other as cases in one ring."""
+Then it adds as many again, which name each other as cases in one ring. Last, in a copy of the
+folder from before the signature, it strikes all but one of the list's files."""
 import json
 import os
+import shutil
 import time
 
 from driver import FILE_HEADINGS, HOLD_HEADINGS, Running, write
@@ -44,6 +46,7 @@ timed("find", lambda: program.press("/F-99999\r", "Needed by F-99998"))
 timed("explain", lambda: program.press("\r", "escape close"))
 timed("scroll", lambda: program.press("\x1b[F", f"F-{HELD}: Hold, not released: Audit"))
 timed("write", lambda: program.press("\r\x1b[C\x1b[C\x1b[Cw", "Wrote lists/Ashby-1.txt"))
+shutil.copytree("office", "unsigned")
 timed("sign", lambda: program.press("sy", "may now be destroyed"))
 timed("signed", lambda: program.press("/\r\x1b[C", "Signed off for destruction"))
 
@@ -75,3 +78,13 @@ program.quit()
 
 assert files_on("office/lists/Ashby-1.txt") == [f"F-{n}" for n in range(HELD)]
 assert files_on("office/certificates/Ashby-2.txt") == [f"F-{n}" for n in range(1, half)]
+
+program = Running("unsigned")
+program.press("\x1b[C" * 5 + "xF-0\r", "with 1 file struck?")
+timed("strike refused", lambda: program.press("y", "F-1 is needed by F-0, which is struck."))
+paste = "\x1b[200~" + ";".join(f"F-{n}" for n in range(1, HELD)) + "\x1b[201~"
+timed("paste", lambda: program.press(f"x{paste}\r", f"with {HELD - 1:,} files struck?"))
+timed("strike", lambda: program.press("y", f"Due {HELD - 1} Approved 0 Staying {COUNT - HELD} Signed off 1"))
+program.press("\x0c", f"{HELD - 1:,} of {HELD:,} struck")
+timed("struck", lambda: program.press(f"/F-{HELD - 1}\r", "It was struck from list 1"))
+program.quit()
