@@ -194,13 +194,59 @@ pub fn Ledger.certified(self) -> Set<Entry> {
   Set.of(@certificates.flat_map(certificate => certificate.files.map(file => file.entry)))
 }
 
+// A town signed for this approval, or the file that the decision was about has been destroyed.
+pub spec fn is_final(ledger: Ledger, key: Text, decision: Decision) -> Bool {
+  entry = Entry { key, title: decision.title }
+  (decision.choice is :approve and is_signed_for(ledger, entry))
+    or is_certified(ledger.certificates, entry)
+}
+
+pub spec fn is_open_approval(ledger: Ledger, key: Text, decision: Decision) -> Bool {
+  decision.choice is :approve
+    and decision.taken_back is none
+    and not is_final(ledger, key, decision)
+}
+
+spec fn once_struck(ledger: Ledger, key: Text, decision: Decision, today: Date) -> Decision {
+  if is_open_approval(ledger, key, decision) {
+    Decision { ..decision, taken_back: today }
+  } else {
+    decision
+  }
+}
+
+// The open approvals under these files' numbers are taken back, and no other decision changes.
+pub spec fn cancels_approvals(before: Ledger, after: Ledger, struck: [Entry], today: Date) -> Bool {
+  every key: Text {
+    was = history_of(before, key)
+    now = history_of(after, key)
+    if struck.any(file => file.key == key) {
+      now.size == was.size
+        and every at, decision in was { now[at] == once_struck(before, key, decision, today) }
+    } else {
+      now == was
+    }
+  }
+}
+
 // Takes back every approval under these files' numbers, whatever its title. One that was signed for
 // stays, since it's about an earlier file with that number.
 pub fn Ledger.cancel_approvals(edit self, struck: [Entry], today: Date) {
+  claim @lists == old @lists and @certificates == old @certificates
+  claim cancels_approvals(old self, self, struck, today)
+
   (signed, certified) = (@signed_on(), @certified())
-  for file in struck {
+  prove every entry: Entry { signed.has(entry) == is_signed_for(old self, entry) }
+  for done, file in struck {
+    invariant cancels_approvals(old self, self, struck[..done], today)
+
     edit history = @decisions.get(file.key) else continue
-    for edit decision in history {
+    spec was = history
+    for seen, edit decision in history {
+      invariant history.size == was.size and every at, each in was {
+        history[at] == if at < seen { once_struck(old self, file.key, each, today) } else { each }
+      }
+
       entry = Entry { key: file.key, title: decision.title }
       if signed.has(entry) or certified.has(entry) { continue }
       if decision.choice is :approve and decision.taken_back is none { decision.taken_back = today }

@@ -7,7 +7,7 @@ import time { Date }
 import ./cells
 import ./decisions {
   Certificate, Choice, Decision, DestroyedFile, DisposalList, Entry, Ledger, differ_only_in,
-  history_of, is_certified, is_signed_for,
+  cancels_approvals, history_of, is_certified, is_final, is_open_approval,
 }
 import ./destruction { is_record_of, may_be_certified }
 import ./disposal { Obstacle, is_safe, named_by }
@@ -368,5 +368,6 @@ pub fn Office.sign_list(edit self, name: Str, number: Size) {
   if recall_warning(review) is some(warning) { fail Refused { why: "Destroy nothing. {warning}" } }
   var ledger = review.ledger
   ledger.close_list(:signed(@today))
+  prove are_next_lists(review, ledger.lists)
   @commit(at, ledger)
 }

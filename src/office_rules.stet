@@ -1,13 +1,6 @@
 // What may be saved. Every change to a town's ledger is proved to keep to this.
 part of office
 
-// A town signed for this approval, or the file that the decision was about has been destroyed.
-spec fn is_final(ledger: Ledger, key: Text, decision: Decision) -> Bool {
-  entry = Entry { key, title: decision.title }
-  (decision.choice is :approve and is_signed_for(ledger, entry))
-    or is_certified(ledger.certificates, entry)
-}
-
 // No decision leaves the record or is altered, except that one that isn't final may be marked as
 // taken back. None is added about a destroyed file.
 spec fn keeps_decisions(before: Ledger, after: Ledger) -> Bool {
@@ -38,6 +31,7 @@ spec fn may_become(review: Review, was: DisposalList, now: DisposalList) -> Bool
 spec fn is_new_list(review: Review, list: DisposalList) -> Bool {
   files = review.town.files
   list.state is :unsigned
+    and list.struck.is_empty()
     and (every at, file in files {
       if review.verdicts[at] is :ready { list.files.has(Entry.of(file)) }
     })
@@ -64,7 +58,34 @@ spec fn are_next_certificates(review: Review, certificates: [Certificate]) -> Bo
     }
 }
 
-// A change is to just one of the decisions, the lists and the certificates.
+// Each file that was on the list is either signed for or struck, and no number is both.
+spec fn is_split(was: DisposalList, now: DisposalList) -> Bool {
+  (every entry: Entry {
+    was.files.has(entry) == (now.files.has(entry) or now.struck.has(entry))
+  })
+    and every signed in now.files {
+      every struck in now.struck { signed.key != struck.key }
+    }
+}
+
+// The waiting list is signed today for files that may go while the struck ones stay, and those lose
+// their approvals in the same save.
+spec fn signs_with_strikes(review: Review, ledger: Ledger) -> Bool {
+  before = review.ledger.lists
+  before.last() is some(was)
+    and was.state is :unsigned
+    and ledger.lists.last() is some(now)
+    and ledger.lists == before.with_item_at(before.size - 1, now)
+    and now
+      == DisposalList { ..was, files: now.files, struck: now.struck, state: :signed(review.today) }
+    and is_split(was, now)
+    and is_safe(review, named_by(review, now))
+    and cancels_approvals(review.ledger, ledger, now.struck, review.today)
+    and keeps_decisions(review.ledger, ledger)
+}
+
+// A change is to just one of the decisions, the lists and the certificates, unless it's a signature
+// with strikes.
 spec fn may_follow(review: Review, ledger: Ledger) -> Bool {
   same_decisions = identical(ledger.decisions, review.ledger.decisions)
   same_lists = ledger.lists == review.ledger.lists
@@ -72,4 +93,5 @@ spec fn may_follow(review: Review, ledger: Ledger) -> Bool {
   (same_lists and same_certificates and keeps_decisions(review.ledger, ledger))
     or (same_decisions and same_certificates and are_next_lists(review, ledger.lists))
     or (same_decisions and same_lists and are_next_certificates(review, ledger.certificates))
+    or (same_certificates and signs_with_strikes(review, ledger))
 }

@@ -1,8 +1,23 @@
 // Recording a signature on a list from which the town has struck some files.
 part of office
 
+spec fn names_key(ids: [Text], key: Text) -> Bool {
+  any id in ids { cells.key(id) == key }
+}
+
 // Returns the keys of the files to strike, if these numbers are some of the list's and not all.
 pub fn keys_to_strike(list: DisposalList, ids: [Text]) -> Set<Text> {
+  claim if succeeds {
+    every key: Text { result.has(key) == names_key(ids, key) }
+  }
+
+  claim succeeds
+    == (ids.size > 0
+      and (every id in ids {
+        any entry in list.files { entry.key == cells.key(id) }
+      })
+      and any entry in list.files { not names_key(ids, entry.key) })
+
   if ids.is_empty() {
     fail Refused { why: "Type the number of each file that was struck." }
   }
@@ -34,6 +49,24 @@ fn strike_obstacle_text(review: Review, keys: Set<Text>, obstacle: Obstacle) -> 
 // Records that the town has signed this list for all but the files with these numbers, if the rest
 // may be destroyed while those stay.
 pub fn Office.sign_with_strikes(edit self, name: Str, number: Size, ids: [Text]) {
+  claim before Office.commit(office, _, _) {
+    last Office.open returned fresh and identical(office, fresh)
+  }
+
+  // One save has the signature, and strikes just the files that were named.
+  claim Office.commit.calls.size <= 1
+  claim before Office.commit(office, town, ledger) {
+    town < office.reviews.size
+      and office.reviews[town].town.name == name
+      and signs_with_strikes(office.reviews[town], ledger)
+      and ledger.lists.last() is some(list)
+      and list.number == number
+      and (every entry in list.files { not names_key(ids, entry.key) })
+      and every entry in list.struck { names_key(ids, entry.key) }
+  }
+
+  claim if succeeds { Office.commit returned _ }
+
   at = @reload_town(name)
   review = @reviews[at]
   list = waiting_list(review, number)
@@ -46,6 +79,43 @@ pub fn Office.sign_with_strikes(edit self, name: Str, number: Size, ids: [Text])
 
   var ledger = review.ledger
   ledger.cancel_approvals(signed.struck, @today)
+  prove is_split(list, signed)
+  prove is_safe(review, named_by(review, signed))
+  spec struck = signed.struck
   ledger.lists[ledger.lists.size - 1] = signed
+  prove cancels_approvals(review.ledger, ledger, struck, review.today)
+  prove keeps_decisions(review.ledger, ledger)
+  prove signs_with_strikes(review, ledger)
   @commit(at, ledger)
+}
+
+// Of the first `count` decisions under this key, none is an approval that could still be used.
+spec fn has_no_old_approval(ledger: Ledger, key: Text, count: Int) -> Bool {
+  history = history_of(ledger, key)
+  count <= history.size
+    and every at, decision in history { at >= count or not is_open_approval(ledger, key, decision) }
+}
+
+// These three say that a struck file is listed again only after a new approval: a strike leaves it
+// no old one, no later save brings one back, and until it gets a new one it isn't ready.
+pub proof fn a_strike_ends_old_approvals(review: Review, ledger: Ledger) {
+  require signs_with_strikes(review, ledger) and ledger.certificates == review.ledger.certificates
+  claim if ledger.lists.last() is some(list) {
+    every entry in list.struck {
+      has_no_old_approval(ledger, entry.key, history_of(ledger, entry.key).size)
+    }
+  }
+}
+
+pub proof fn no_save_revives_an_approval(review: Review, ledger: Ledger, key: Text, count: Int) {
+  require may_follow(review, ledger) and has_no_old_approval(review.ledger, key, count)
+  claim has_no_old_approval(ledger, key, count)
+}
+
+pub proof fn only_a_new_approval_lists_it(review: Review, at: Size, count: Int) {
+  require at < review.verdicts.size and review.verdicts[at] is :ready and not review.destroyed[at]
+  require has_no_old_approval(review.ledger, review.town.files[at].key(), count)
+  claim any position, decision in history_of(review.ledger, review.town.files[at].key()) {
+    position >= count and decision.choice is :approve and decision.taken_back is none
+  }
 }
