@@ -65,8 +65,10 @@ proof fn safe_within(review: Review, listed: [Int], group: [Int]) {
 
   claim is_safe(review, listed)
 
-  // Each file may go by itself, and this is the group that `is_safe` asks for.
+  // Each file may go by itself.
   ready_files_may_go(review)
+
+  // This is the group that `is_safe` asks for.
   prove goes_with(review, listed, group)
 }
 

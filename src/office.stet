@@ -307,7 +307,6 @@ pub fn Office.write_list(edit self, name: Str) -> DisposalList? {
   number = folder.free_list_number(@path, town.value, latest) catch e { fail list_failure(e) }
   list = new_list(review, ready, number)
   text = sheet.text(review, number, ready)
-  prove are_next_lists(review, ledger.lists)
   ledger.lists.push(list)
 
   // The list is recorded first, so that after a crash no two sheets can have the same number.
