@@ -25,6 +25,8 @@ Ashby      IN-77       Foundation check, 12 Elm St   2019-04-03 Due
 1. In **Due**, press `a` to approve a file, `e` to extend it or `p` to keep it permanently. Each is saved at once. Straight after a decision, `u` takes that one back and selects its file again. At any other time it takes back the selected file's latest decision.
 2. In **Lists**, choose a town and press `w`. Print the list, such as `lists/Ashby-1.txt`, and send it.
 3. When it comes back signed, press `s` **before you destroy anything**. The tables are read again, and the list is refused if a file on it may no longer go. Then `w` replaces it.
+   - If the town has crossed files out, press `x` instead. Type their numbers, separated by semicolons, then Enter and `y`. The rest are checked as for `s` and signed for. It's refused if a struck file needs one of the rest, so strike that one too.
+   - A struck file goes back to **Due** unless something else keeps it, and needs a new approval for a later list. Its reasons give the list and the day. The sheet stays as it was sent. **A strike can't be undone.**
 4. Destroy only what reads "Signed off" after `r`. If a hold or anything else has come to keep a file since, it reads "Signed, keep it", and the files that it needs wait too. If the town changes its mind, press `e` or `p` on the file in **Signed off**. `u` takes that back, but never the approval that was signed for.
 5. Press `d` as the files are destroyed. In **Lists** it takes all of the town's files that read "Signed off", and names those that are left out. In **Signed off** it takes one file, once all that need it are destroyed. Type the method and the witness, and press `y`. The tables are read again at `d` and at `y`, and nothing is recorded if the files have changed. **A record can't be undone.**
 6. Print the certificate, such as `certificates/Ashby-1.txt`, and sign it with the witness.
@@ -56,7 +58,7 @@ The program writes `decisions/`, `has-decisions/`, `lists/` and `certificates/` 
 ## If decisions are lost, or a town changes
 Once a town has saved decisions, it gets a marker such as `has-decisions/Ash.txt`, and nothing loads without `decisions/Ash.json`. A folder from an earlier version gets its markers when it's first opened. If a marker can't be written, every tab says so. Quit before you do any of these:
 - **To get lost decisions back,** restore the town's file in `decisions/` from your latest backup.
-- **To start a town afresh,** delete its files in `decisions/` and `has-decisions/`. All its approvals, extensions, permanent keepings, signatures and destructions are forgotten.
+- **To start a town afresh,** delete its files in `decisions/` and `has-decisions/`. All its approvals, extensions, permanent keepings, signatures, strikes and destructions are forgotten.
 - **To rename a town,** rename its files in `schedules/`, `decisions/`, `has-decisions/`, `lists/` and `certificates/`, and change its name in the inventory and the holds.
 - **To retire a town,** move those files out of the folder, and remove its rows from the inventory and the holds.
 
@@ -75,11 +77,17 @@ These hold for any input, whenever the work finishes without a panic.
 
 **Dates and lists,** for any files, holds, links and decisions:
 - The files that are chosen for a list have no hold in force, have run all their periods, have no missing trigger date, and aren't extended or kept permanently. Each was approved under its present title, after its periods, holds and extensions had ended. Any file that needs one of them, through however long a chain, is on the list too, or else was signed for after its periods had run and has no period, hold or decision that keeps it today.
-- A list is recorded as signed only if all of that is still true of the files that it names. Both writing and signing work from tables that have just been read again. If the check before signing finds an obstacle, that obstacle is real.
+- A list is recorded as signed only if all of that is still true of the files that it names, apart from any that are struck. Both writing and signing work from tables that have just been read again. If the check before signing finds an obstacle, that obstacle is real.
 - Writing a list signs nothing, and removes no sheet but that of an unsigned list. The screen releases a list's files only after its signature was accepted and saved.
 - A file's status is "Signed off" only if its periods had run when its town signed, no period, hold or decision keeps it today, and every file that needs it is "Signed off" or "Destroyed".
 - A file's own date is exactly the day after the last of its periods, holds and extensions ends. Its date is never earlier than that of a file that needs it, and is put off only if a file that needs it is kept at least as long.
 - Files that need each other in a ring come due once nothing else keeps them, and are chosen together once they're all approved and no other kept file needs them. A signed file in the ring doesn't stop that, if nothing else keeps it.
+
+**Strikes:**
+- A signature and its strikes are in one save, which comes from tables that have just been read again. It strikes exactly the list's files whose numbers were given, and signs for the rest only if they may go while the struck ones stay. The screen confirms it only after that save.
+- The signed list doesn't cover a struck file, and no later save changes that list.
+- That save takes back every approval under a struck file's number, except those of an earlier file that was signed for or destroyed, and changes no other decision. No later save brings one back, and a file with that number that isn't destroyed is ready for a list only by a newer approval.
+- The numbers are accepted exactly when there's at least one, all are on the list, and a file is left to sign for. Splitting what you type into numbers is only tested.
 
 **Decisions:**
 - A decision that was recorded is always found under its file's number, until it's taken back. A new decision takes none back, and taking back undoes just that file's latest.
@@ -98,6 +106,7 @@ These hold for any input, whenever the work finishes without a panic.
 - **Between them:** that each row of the inventory is paired with its own file, that the file reaches its town as it was read, and that a hold covers no more than it should.
 - **After they stop:** the words on the printed list, and that it has every file that was chosen; the wording of the reasons; the screen and its keys, including which file `u` acts on; that no file reads "Signed, keep it" without cause; that the check before a save notices a change, which it can't if that comes during the save; and that what's saved reads back, through crashes, power cuts and a failing disk.
 - **Certificates:** their numbers, dates and words, including each file's series and list; that `c` gives the same words; and the Destroyed tab's order, search and reasons.
-- **Refusals:** which decisions are refused, which file a refused `d` names, and that good tables, fair decisions and fair destructions are accepted.
+- **Strikes:** what the reasons and Lists say of them, and that the sheet is left as it was.
+- **Refusals:** which decisions are refused, which file a refused `d` names, and that good tables, fair decisions, fair strikes and fair destructions are accepted.
 
-One test compares the whole path from CSV to the printed list and certificate with a plain model. It has two towns, periods in days, months and years, every kind of hold, and files that are retitled, removed or put back. Another runs a town of 100,000 files, where a decision takes 0.1 to 0.2 s and recording 45,000 as destroyed takes about a second, and a hold around a ring of 100,000 cases.
+One test compares the whole path from CSV to the printed list and certificate with a plain model. It has two towns, periods in days, months and years, every kind of hold, and files that are struck, retitled, removed or put back. Another runs a town of 100,000 files, where a decision takes 0.1 to 0.2 s, striking 89,999 about half a second and recording 45,000 as destroyed about a second, and a hold around a ring of 100,000 cases.
