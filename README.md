@@ -69,42 +69,50 @@ Once a town has saved decisions, it gets a marker such as `has-decisions/Ash.txt
 - Nor can a decisions file that was replaced by an older copy or edited by hand, so long as it's still well formed. After you restore one, look in `certificates/` for destructions that it lacks, since their files will seem not to be destroyed.
 
 ## What's proved
-These hold for any input, whenever the work finishes without a panic.
+These hold for any input, unless the program stops on an internal error. "Today" is the date at the top of the screen, which can lag for a minute after midnight or a sleep.
 
 **Reading the tables,** from the point where they've been split into rows:
-- Every hold reaches each file that it names by number, series or town, and each file whose chain of cases leads to one of those, however long it is. It ends on the day that its row gives. If a hold can't be placed, nothing is loaded.
-- As its row is read, a file gets the dates, cases and needs in it, and every period that the town's table has for each of its series. A blank date stays missing, and one that isn't a date is a mistake. So is a placeholder, there or in a hold. Which dates are placeholders is only tested.
+- Every hold reaches each file that it names by number, series or town, and each file whose chain of cases leads to one of those, however long it is. It ends on the day that its row gives.
+- If a hold names an unknown town, nothing is loaded. The same goes for an unknown file or series, but that's only tested.
+- A file gets the dates, cases and needs in its row, and every period that the town's table has for each of its series.
+- A blank date stays missing. A placeholder, or text that isn't a date, is never used as a file's date or a hold's. Which dates are placeholders is only tested.
 
 **Dates and lists,** for any files, holds, links and decisions:
-- The files that are chosen for a list have no hold in force, have run all their periods, have no missing trigger date, and aren't extended or kept permanently. Each was approved under its present title, after its periods, holds and extensions had ended. Any file that needs one of them, through however long a chain, is on the list too, or else was signed for after its periods had run and has no period, hold or decision that keeps it today.
-- A list is recorded as signed only if all of that is still true of the files that it names, apart from any that are struck. Both writing and signing work from tables that have just been read again. If the check before signing finds an obstacle, that obstacle is real.
-- Writing a list signs nothing, and removes no sheet but that of an unsigned list. The screen releases a list's files only after its signature was accepted and saved.
+- The files that are chosen for a list have no hold in force, have run all their periods, have no missing trigger date, and aren't extended or kept permanently. Each was approved under its present title, after its periods, holds and extensions had ended.
+- Any file that needs a listed one, through however long a chain, is on the list too, or was already signed for. In that case its periods had run by the signature, and no period, hold or decision keeps it today.
+- A list is recorded as signed only if the two rules above still hold for its files, apart from any that are struck. That covers the files that are still in the inventory under the same title. That a removed or retitled file stops the signature is only tested.
+- Both writing and signing work from tables that have just been read again. When the check before signing finds a file that may not go, it's right.
+- Writing a list signs nothing, and deletes no sheet but that of an unsigned list. That it never writes over an older sheet is only tested.
+- The screen releases a list's files only after its signature was accepted and saved.
 - A file's status is "Signed off" only if its periods had run when its town signed, no period, hold or decision keeps it today, and every file that needs it is "Signed off" or "Destroyed".
-- A file's own date is exactly the day after the last of its periods, holds and extensions ends. Its date is never earlier than that of a file that needs it, and is put off only if a file that needs it is kept at least as long.
+- A file's earliest date is exactly the day after the last of its periods, holds and extensions ends, unless a file that needs it is kept longer. Then it's the latest date of the files that need it.
 - Files that need each other in a ring come due once nothing else keeps them, and are chosen together once they're all approved and no other kept file needs them. A signed file in the ring doesn't stop that, if nothing else keeps it.
 
 **Strikes:**
-- A signature and its strikes are in one save, which comes from tables that have just been read again. It strikes exactly the list's files whose numbers were given, and signs for the rest only if they may go while the struck ones stay. The screen confirms it only after that save.
-- The signed list doesn't cover a struck file, and no later save changes that list.
-- That save takes back every approval under a struck file's number, except those of an earlier file that was signed for or destroyed, and changes no other decision. No later save brings one back, and a file with that number that isn't destroyed is ready for a list only by a newer approval.
-- The numbers are accepted exactly when there's at least one, all are on the list, and a file is left to sign for. Splitting what you type into numbers is only tested.
+- A signature and its strikes are in one save, from tables that have just been read again. It strikes exactly the list's files whose numbers were given, and signs for the rest only if they may go while the struck ones stay. The screen confirms it only after that save.
+- The signature doesn't cover a struck file, and no later save changes that list.
+- A strike takes back every approval under the file's number, and changes no other decision. Only the approvals of an earlier file with that number stay, if it was signed for or destroyed.
+- No later save brings such an approval back, so a struck file needs a new one before it's listed again.
+- The numbers that you type pass their check exactly when there's at least one, all are on the list, and a file is left to sign for. Splitting them at the semicolons is only tested.
 
 **Decisions:**
 - A decision that was recorded is always found under its file's number, until it's taken back. A new decision takes none back, and taking back undoes just that file's latest.
 - The screen confirms an approval, an extension or permanent keeping only after a save that includes it has succeeded, and an undo only after a save has succeeded.
-- No save drops or alters a decision that was loaded, except to mark it as taken back, and none changes a signed list or takes back an approval that was signed for. Each comes after a check that the file on the disk hasn't changed. The program writes only through its functions for decisions, markers, lists and certificates.
-- After a save that succeeds, the step that marks its town has succeeded too, or else a warning is set. What that step writes is only tested.
+- No save drops or alters a decision that was loaded, except to mark it as taken back. None changes a signed list, or takes back an approval that was signed for.
+- Each save comes after a check that the decisions on the disk haven't changed.
+- Only the code that saves decisions, markers, lists and certificates writes to the disk.
+- After a save succeeds, the program makes the town's marker in `has-decisions/`, or else has a warning for you. That the marker reaches the disk, and the warning the screen, is only tested.
 
 **Destructions:**
 - A file is put on a certificate only if it reads "Signed off" by tables that have just been read again, and every file that needs it, through any chain, is destroyed or on that certificate. The record has exactly the files that were offered, with the method and the witness that it was given.
 - No save drops or alters a record that was loaded, or certifies a file that one already has. None adds or takes back a decision under a destroyed file's number and title.
-- A row reads "Destroyed" or "Gone but wanted" exactly when a record has its number and title. A record changes no file's date, and nothing about where a row stands except whether it's destroyed.
-- The screen confirms a destruction only after its record was saved. A certificate is written only from a record that has just been saved, and only by a call that refuses to replace a file.
+- A row reads "Destroyed" or "Gone but wanted" exactly when a record has its number and title. A record changes no file's date or status, except to mark its own files as destroyed.
+- The screen confirms a destruction only after its record was saved. A certificate is written only from a record that has just been saved, and never over another file.
 
 ## What's only tested
 - **Before the proofs start:** finding the tables and decisions in the folder and giving each town its own; marking an older folder, and refusing one whose decisions are missing; splitting CSV into rows, and a cell at its semicolons; matching names whatever their case and spaces, and refusing series that only look alike; and reading a period such as `7 years`.
-- **Between them:** that each row of the inventory is paired with its own file, that the file reaches its town as it was read, and that a hold covers no more than it should.
-- **After they stop:** the words on the printed list, and that it has every file that was chosen; the wording of the reasons; the screen and its keys, including which file `u` acts on; that no file reads "Signed, keep it" without cause; that the check before a save notices a change, which it can't if that comes during the save; and that what's saved reads back, through crashes, power cuts and a failing disk.
+- **Between them:** that each row of the inventory is paired with its own file, that the file reaches its town as it was read, that a mistake in a town's table or the inventory stops loading, and that a hold covers no more than it should.
+- **After they stop:** the words on the printed list, and that it has every file that was chosen; the wording of the reasons; the screen and its keys, including which file `u` acts on and the last day of an extension by years; that no file reads "Signed, keep it" without cause; that the check before a save notices a change, which it can't if that comes during the save; and that what's saved reads back, through crashes, power cuts and a failing disk.
 - **Certificates:** their numbers, dates and words, including each file's series and list; that `c` gives the same words; and the Destroyed tab's order, search and reasons.
 - **Strikes:** what the reasons and Lists say of them, and that the sheet is left as it was.
 - **Refusals:** which decisions are refused, which file a refused `d` names, and that good tables, fair decisions, fair strikes and fair destructions are accepted.
