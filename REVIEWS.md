@@ -35,3 +35,39 @@ I saw each of these. They follow the notes or the tables as written, so they are
 10. **The town can't always tell what a struck file needs.** The sheet says that such files have to stay, but shows a need only if it sets a date. If F1 needs F2 and the town crosses out F1, I have to record F2 as struck too. If those are the whole list, `x` refuses both answers, and `w` lists F1 again unless I take its approval back.
 11. **Only a town's latest six lists show** on a screen of 24 rows, so older ones' counts of strikes can't be seen.
 12. **In Lists, the selected town may not be the one I expect.** After `t`, the top line can say Bay while `w` writes Ash's list. If a reload finds a new town, the selection can move to another one.
+
+## 2027-01-07, at e9cf86f
+A second look at the same code, so the findings above still stand, and the numbers go on from theirs. Two small bugs, both in refusing a table. Neither loses data or releases a file.
+
+**Tried,** in the built program on a pseudo-terminal:
+- 60 random offices of three towns, with shuffled rows and columns and mixed spellings, against a model written apart from the code. Every list and certificate had the right files, 1,476 in all.
+- What's said about mistakes, and what the screen shows after a reload fails.
+- Keys that follow a refusal, a record or a reload, clicks behind a dialog, and screens down to 40 by 12.
+- 15 odd town names, odd paths to the folder, time zones, one office inside another, two towns that share a table by a link, and a folder replaced or a town removed while open.
+- 40 kills while approving, a closed terminal and a write that ran out of room. No confirmed approval was lost.
+- 300 towns, and 12 lists of 100,000 files (58 MB of decisions). No step that I timed took 1.5 s.
+
+### Bugs
+2. **One broken row hides the mistakes below it, and has good holds reported as mistakes.**
+   - Input: an inventory of F1 to F5. F2's title is `Garage, 12 Elm St` and F4's is `Shed, 4 Elm St`, both without quotes, and F5 closed on `2005-13-01`. holds.csv has `Ash,F3,,Lawsuit,`. Start the program, or press `r`.
+   - Right answer: rows 3, 5 and 6 of the inventory are shown, since README.md says "If a table has mistakes, each is shown with its row". The hold isn't, since F3 is there.
+   - What it did: it showed only the first of the three, and didn't say that it had stopped reading. Then it said "holds.csv, row 2: files names F3, which isn't among Ash's files", under "Mend these and reload". That's false, and invites me to remove a good hold. A need on F3 is reported in the same way. So is the hold if one of the inventory's headings is misspelled, and a hold on a series whose only row says `7 yrs`.
+3. **Two extra columns with the same heading stop loading.**
+   - Input: a good inventory.csv with two more columns, both called `Notes`. The same goes for holds.csv with `Notes` and `notes`, or with two headings that are just a space.
+   - Right answer: it loads, as it does with `Notes` and `Box`. README.md says that other columns "are ignored".
+   - What it did: it loaded nothing, and said "two columns have the same name, on line 1", without saying which.
+
+### For the owner to decide
+I saw each of these. They follow README.md and NOTES.md as written, so they aren't counted as bugs.
+
+**I could destroy a file that has to stay:**
+
+13. **A failed reload leaves no lasting warning.** F1 is signed for. Add a good hold on it, and a second hold with a mistyped number. `r` shows the mistake, but after Esc the screen is as before, and F1 reads "Signed off". `d` refuses, though by then the file may be shredded. Should every tab warn until a reload succeeds?
+14. **`d` says "No file is left out" when a signed file has been retitled or removed.** List 1 is signed for F1, F2 and F3. Correct F2's title and put a hold on it. `d` in Lists offers 2 files with those words, and F2's reasons no longer mention the signature. The signed sheet still has F2. If its row is removed instead, it's in no tab and on no certificate. Should `d` name such files?
+15. **A table that has lost its last rows loads with no warning.** Cut an unreleased hold off the end of holds.csv, and `w` lists its file on the approval from before the hold. Cut off the row of a permanent file that needs F1, and `w` lists F1 in the same way. "What it can't notice" in README.md doesn't have this. Should a hold that vanishes unreleased be shown?
+16. **A permit may end before its file was opened.** A file opened on 2025-03-01, with `2006-03-01` typed for `2026-03-01`, is listed as "Due since 2012-03-02". The sheet doesn't show when it was opened. The same slip in `closed` is a mistake. Should this be one?
+
+**A permanent keeping can be lost or refused:**
+
+17. **`u` can end a permanent keeping that I didn't mean to touch.** Record F1 by `d` in Signed off, and press `u` to take that back. The selection has moved to F2, which was kept permanently, so F2 now reads "Signed off". The screen does say so. But if `d` on a permanent file is refused and I type on, as in `Burned`, the `u` ends the keeping and the `r` clears the message. Should `u` ask first, unless the decision was just made?
+18. **`p` is refused while a date is 9999-12-31.** A file whose permit ends then reads "Permanent", and `p` says "it's already kept permanently". Once the real end is filled in, the file can be due. Should `p` be recorded anyway?
