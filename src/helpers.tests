@@ -50,7 +50,11 @@ pub fn write_sample() {
   }
 }
 
-// The row of a file in the town of Ash. F files are kept for 7 years after closing, and L for 1.
+// F files are kept for 7 years after closing, L for 1, and P for 6 after the permit ends.
+pub const ash_periods =
+  "series,title,keep,after\nF,,7 years,closed\nL,,1 year,closed\nP,,6 years,permit ends"
+
+// The row of a file in the town of Ash.
 pub fn ash_row(id: Str, closed: Str, needs: Str = "", cases: Str = "", series: Str = "F") -> Text {
   "Ash,{id},Box,{series},,{closed},,{cases},{needs}\n"
 }
@@ -68,10 +72,7 @@ pub fn chain_of_cases(cases_of_c1: Str = "") -> Text {
 // Writes Ash's tables to the folder "office".
 pub fn write_ash(file_rows: Str, hold_rows: Str = "") {
   io.make_folders("office/schedules")
-  io.save(
-    "office/schedules/Ash.csv",
-    "series,title,keep,after\nF,,7 years,closed\nL,,1 year,closed",
-  )
+  io.save("office/schedules/Ash.csv", ash_periods)
   io.save("office/inventory.csv", file_headings + file_rows)
   io.save("office/holds.csv", hold_headings + hold_rows)
 }

@@ -914,3 +914,22 @@ test "x is in the keys' help, and acts on the selected town alone" {
   expect screen.press("").lines()[23].contains("x strike")
   expect screen.press("?").contains("with some files struck out")
 }
+
+// Returns the mistakes that stop a fresh start.
+fn mistakes_at_start(today: Str = "2027-03-01") -> List<Text> {
+  _ = open_folder(today) catch mistakes { return mistakes.lines }
+  []
+}
+
+test "a permit can't end before its file was opened" {
+  write_ash("Ash,P1,Box,P,2025-03-01,,{each("2006-03-01", "2025-02-28")},,")
+  expect mistakes_at_start() == ["inventory.csv, row 2: P1's permit ends before it was opened"]
+}
+
+test "a permit may end on the day that its file was opened, or with that day blank" {
+  write_ash("Ash,P1,Box,P,2025-03-01,,2025-03-01,,")
+  expect open_folder().earliest_dates() == ["2031-03-02"]
+  write_ash("Ash,P1,Box,P,,,2006-03-01,,")
+  var screen = open_folder()
+  expect screen.press("").contains("Due since 2012-03-02.")
+}
