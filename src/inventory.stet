@@ -4,7 +4,7 @@ part inventory_rules
 import csv
 import time { Date }
 import ./cells { BadRow, Mistakes, Source, date, is_placeholder, items, key, read_rows, tidy }
-import ./records { File, Hold, Town }
+import ./records { File, Hold, Town, Trigger }
 import ./schedule { Schedule }
 
 data FileRow is csv.Csv {
@@ -41,6 +41,8 @@ type Draft {
       and every at in file.needs { at < @files.size }
   }
 
+  claim every file in @files { starts_nothing_early(file) }
+
   // A file is found under each of its series, and under each of its cases.
   claim every at, file in @files {
     (every rule in file.rules { is_filed(@by_series, key(rule.series), at) })
@@ -61,6 +63,12 @@ pub fn read_towns(schedules: [(Text, Source)], inventory: Source, holds: Source)
           key(town.name) == key(numbered.1.town) and is_in_place(numbered.1, town.files)
         }
       }
+    }
+  }
+
+  claim if succeeds {
+    every town in result {
+      every file in town.files { starts_nothing_early(file) }
     }
   }
 

@@ -20,6 +20,23 @@ spec fn has_facts_of(row: FileRow, by_number: Map<Text, Size>, file: File) -> Bo
     and are_links_of(row.needs, by_number, file.needs)
 }
 
+// A case has dates of its own, and may have closed before the file was opened.
+spec fn own_start(file: File, trigger: Trigger) -> Date? {
+  match trigger {
+    :opened => file.opened
+    :closed => file.closed
+    :permit_ends => file.permit_ends
+    :case_closes => none
+  }
+}
+
+// No period can start from a date of the file's own that's before its opening.
+spec fn starts_nothing_early(file: File) -> Bool {
+  every trigger: Trigger {
+    if file.opened is some(opened) and own_start(file, trigger) is some(start) { opened <= start }
+  }
+}
+
 spec fn has_rules_of(row: FileRow, schedule: Schedule, file: File) -> Bool {
   every name in items(row.series) {
     every rule in schedule.rules_for(name) { file.rules.has(rule) }
