@@ -39,7 +39,7 @@ None.
 - On a signed file, `u` takes back only an extension or a permanent keeping. On a retitled row, it stops at an approval that was signed for under the old title, and at any decision about a destroyed file.
 - A period that would end on a day that its month lacks ends on that month's last day. One that would end after 9999 never ends.
 - A file with no series, or one that isn't in its town's table, stays. That isn't a mistake that stops loading.
-- Mistakes that stop loading include a missing holds.csv, a repeated file number, a file that closed before it opened, and a link or a hold that names an unknown file, series or town. So keep a destroyed file's row for as long as a file that's still kept names it. Without its link to a case, that file can come due too soon, or lose a hold.
+- Mistakes that stop loading include a missing holds.csv, a repeated file number, a file that closed or whose permit ends before it opened, and a link or a hold that names an unknown file, series or town. So keep a destroyed file's row for as long as a file that's still kept names it. Without its link to a case, that file can come due too soon, or lose a hold.
 - Every bad date in a row is shown, even if the row has another mistake.
 - The computer's clock is trusted, so an approval counts on the day that it gave, even one in the future.
 - Towns, file numbers, series and headings are compared without regard to case or spare spaces.

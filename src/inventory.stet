@@ -212,6 +212,10 @@ fn Draft.fill_in(edit self, at: Size, row: FileRow) {
     fail BadRow { why: "{file.id} was closed before it was opened" }
   }
 
+  if file.opened is some(opened) and file.permit_ends is some(ends) and ends < opened {
+    fail BadRow { why: "{file.id}'s permit ends before it was opened" }
+  }
+
   file_under(edit @by_series, series.map(name => key(name)), at)
   file_under(edit @by_case, file.cases, at)
   @files[at] = file
