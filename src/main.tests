@@ -4,7 +4,7 @@ import server/scenarios {
   HostProcess, becomes_true, move_clock, wait, power_loss, read_file, run_command, start_command,
   write_file,
 }
-import ./helpers { sample_files }
+import ./helpers { sample_files, three_files }
 
 fn with_sample(scene: fn()) {
   scenarios.run(main, autostart: false, () => {
@@ -177,5 +177,31 @@ test "a strike is dated today, even straight after the computer wakes" with scen
     move_clock(72h)
     running.type_text("y")
     expect shows(running, "1 of 2 struck, signed 2027-03-04")
+  })
+}
+
+const to_lists = "\x1b[C\x1b[C\x1b[C\x1b[C\x1b[C"
+
+fn with_ash(rows: Str, scene: fn()) {
+  scenarios.run(main, autostart: false, () => {
+    write_file("office/schedules/Ash.csv", helpers.ash_periods)
+    write_file("office/inventory.csv", helpers.file_headings + rows)
+    write_file("office/holds.csv", helpers.hold_headings)
+    scene()
+  })
+}
+
+test "a signature is dated today, even straight after the computer wakes" with scenarios {
+  with_ash(three_files, () => {
+    running = start()
+    running.type_text("aaa{to_lists}w")
+    expect shows(running, "Wrote lists/Ash-1.txt, with 3 files.")
+    move_clock(72h)
+    running.type_text("sy")
+    expect shows(running, "No. 1, 3 files, signed 2027-03-04") and shows(running, "   2027-03-04\n")
+    running.type_text("dShredded\rTown clerk\ry")
+    expect shows(running, "Recorded 3 files")
+    expect read_file("office/certificates/Ash-1.txt") is some(sheet)
+      and sheet.count("signed on 2027-03-04.") == 3
   })
 }
