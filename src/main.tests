@@ -205,3 +205,36 @@ test "a signature is dated today, even straight after the computer wakes" with s
       and sheet.count("signed on 2027-03-04.") == 3
   })
 }
+
+// Each way to save something: the keys that lead up to it, and the one that saves.
+table Save        | first_keys: Str                           | last_key: Str {
+  approval        | ""                                        | "a"
+  keeping         | ""                                        | "p"
+  extension       | "e"                                       | "1"
+  dated_extension | "ed2050-01-01"                            | "\r"
+  undo            | "p"                                       | "u"
+  list            | "a{to_lists}"                             | "w"
+  second_list     | "a{to_lists}ww"                           | "y"
+  withdrawal      | "a{to_lists}w/F1\ru{"\x1b[C".repeat(4)}w" | "y"
+  signature       | "a{to_lists}ws"                           | "y"
+  strike          | "aa{to_lists}wxF1\r"                      | "y"
+  destruction     | "a{to_lists}wsydFire\rAl\r"               | "y"
+}
+
+fn saved_decisions() -> Text { read_file("office/decisions/Ash.json") else "" }
+
+test "whatever is saved bears the computer's date at its key, as does the screen" with scenarios {
+  save = each(Save.all)
+  (jump, day) = each((24h, "2027-03-02"), (-24h, "2027-02-28"))
+  with_ash(three_files, () => {
+    running = start()
+    running.type_text(save.first_keys)
+    wait(1s)
+    before = saved_decisions()
+    move_clock(jump)
+    running.type_text(save.last_key)
+    expect shows(running, "   {day}\n")
+    expect saved_decisions().contains(day)
+    expect saved_decisions().count("2027-03-01") == before.count("2027-03-01")
+  })
+}
