@@ -19,6 +19,7 @@ None.
 13. The approval that a town signed for is never taken back, and no decision is made or taken back on a destroyed file.
 14. A struck file is never released by the list that it was struck from, and is listed again only after a new approval.
 15. A signature and its strikes are saved together or not at all.
+16. What's saved bears the computer's date at the key that saves it.
 
 ## Other rules
 - A file is being kept until it's on the same list as the file that it needs, or reads "Signed off" or "Destroyed". Being due isn't enough, since I may still extend it.
@@ -61,4 +62,4 @@ None.
 - `c` never replaces a sheet that has other words, since that may be another certificate. Move it away first. `c` also saves the town's decisions again before it writes, and writes nothing if it can't.
 - A certificate keeps the name that its town had on the day. Its file in certificates/ takes the town's present name.
 - Destroyed has the latest day first, and within a day and a town, the latest certificate. A search there goes by the number, title and series that were recorded. A file with no row reads "Destroyed".
-- Only one copy of the program can have a folder open. Today is the computer's local date.
+- Only one copy of the program can have a folder open. Today is the computer's local date, in the time zone that it had when the program started.

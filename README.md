@@ -69,7 +69,7 @@ Once a town has saved decisions, it gets a marker such as `has-decisions/Ash.txt
 - Nor can a decisions file that was replaced by an older copy or edited by hand, so long as it's still well formed. After you restore one, look in `certificates/` for destructions that it lacks, since their files will seem not to be destroyed.
 
 ## What's proved
-These hold for any input, unless the program stops on an internal error. "Today" is the date at the top of the screen, which can lag for a minute after midnight or a sleep.
+These hold for any input, unless the program stops on an internal error. "Today" is the date at the top of the screen. That it's the computer's date at every key, even just after midnight or a sleep, is only tested.
 
 **Reading the tables,** from the point where they've been split into rows:
 - Every hold reaches each file that it names by number, series or town, and each file whose chain of cases leads to one of those, however long it is. It ends on the day that its row gives.

@@ -48,13 +48,9 @@ fn today(local: zone.Zone) -> time.Date { local.to_local(Clock.now()).date }
 fn run_on_screen(edit app: App, local: zone.Zone) -> ui.Ending {
   (ending, received) = terminal.full_screen(time_to_stop, screen => with ScreenIo = screen.io() {
     ui.run_without_undo((edit provider) => with ui.View = edit provider {
-      // A record's date can't be mended, so it doesn't wait for the timer after midnight or a
-      // sleep.
+      // Any key may save something, and can't wait for the timer after midnight or a sleep.
       ui.intercept_keys(_ => {
-        if app.dialog is some(:recording(_, _) | :confirm_strikes(_, _)) {
-          app.set_date(today(local))
-        }
-
+        app.set_date(today(local))
         false
       })
 

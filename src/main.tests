@@ -235,6 +235,21 @@ test "whatever is saved bears the computer's date at its key, as does the screen
     running.type_text(save.last_key)
     expect shows(running, "   {day}\n")
     expect saved_decisions().contains(day)
-    expect saved_decisions().count("2027-03-01") == before.count("2027-03-01")
+
+    // A record repeats the day of its file's signature.
+    repeats = if save is :destruction { 1 } else { 0 }
+    expect saved_decisions().count("2027-03-01") == before.count("2027-03-01") + repeats
+  })
+}
+
+test "the first key after midnight doesn't decide a file that wasn't on the screen" with scenarios {
+  with_ash(helpers.ash_row("F1", "2020-03-01"), () => {
+    running = start()
+    expect shows(running, "Nothing is waiting for a decision.")
+    move_clock(24h)
+    running.type_text(each("a", "p"))
+    expect shows(running, "Due since 2027-03-02.") and saved_decisions().is_empty()
+    running.type_text("a")
+    expect shows(running, "F1 is approved")
   })
 }
