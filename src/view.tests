@@ -933,3 +933,43 @@ test "a permit may end on the day that its file was opened, or with that day bla
   var screen = open_folder()
   expect screen.press("").contains("Due since 2012-03-02.")
 }
+
+// All three files are signed for, and F2 and F3 are kept permanently. F1 is selected in Signed off.
+fn with_two_signed_and_kept() -> Screen {
+  var screen = with_three_signed()
+  _ = screen.press(left + left + down + "pp" + up + up)
+  expect screen.statuses() == [:signed_off, :signed_kept, :signed_kept]
+  screen
+}
+
+test "u straight after a record says that it can't be undone, and ends no keeping" {
+  var screen = with_two_signed_and_kept()
+  shown = screen.press("d" + record + "u")
+  expect screen.statuses() == [:destroyed, :signed_kept, :signed_kept]
+  expect shown.contains("A record can't be undone.") and screen.app.dialog is none
+}
+
+test "a word that's typed after a refused d ends no keeping, but u and y do" {
+  var screen = with_two_signed_and_kept()
+  expect screen.press(down + "d").contains("Nothing was recorded")
+  _ = screen.press("Burned" + escape)
+  screen = open_folder()
+  expect screen.statuses() == [:signed_off, :signed_kept, :signed_kept]
+  expect screen.on_file("F2", "u").contains("Ash's file F2 (Box) was kept permanently.")
+  expect screen.press("y").contains("Taken back: F2 kept permanently.")
+  expect screen.statuses() == [:signed_off, :signed_off, :signed_kept]
+}
+
+test "u asks before it ends an extension, but not straight after a decision or for an approval" {
+  write_ash(three_files)
+  var screen = open_folder()
+  _ = screen.press("pu")
+  expect screen.statuses() == [:due, :due, :due]
+  expect screen.press("e2" + up + "u").contains("F1 (Box) was extended through 2029-03-01.")
+  _ = screen.press("a")
+  expect screen.statuses() == [:extended, :due, :due] and screen.app.dialog is none
+  _ = screen.press("uy")
+  expect screen.statuses() == [:due, :due, :due]
+  expect screen.press(down + "a" + up + "u").contains("Taken back: F2 approved")
+  expect screen.statuses() == [:due, :due, :due] and screen.app.dialog is none
+}
