@@ -376,8 +376,24 @@ pub fn App.extend_to_typed_date(edit self, place: Place) {
   @decide(place, :extend(last))
 }
 
+spec fn has_keeping_to_undo(office: Office, place: Place) -> Bool {
+  office.reviews.get(place.town) is some(review)
+    and review.town.files.get(place.at) is some(file)
+    and review.ledger.latest(file) is some(decision)
+    and decision.choice is not :approve
+}
+
 // The selection goes back first, so that if the save fails, another try is about the same file.
 pub fn App.undo(edit self) {
+  // By itself, u takes back only an approval, or the decision that the last key made.
+  claim before Office.take_back(office, place) {
+    if (old @just_decided) is some(row) {
+      (old @rows).get(row) == place
+    } else {
+      not has_keeping_to_undo(office, place)
+    }
+  }
+
   if @just_decided.take() is some(row) { @selected = row }
   @take_back(@rows[@selected])
 }

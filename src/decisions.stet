@@ -106,6 +106,7 @@ pub fn Ledger.latest(self, file: File) -> read Decision? {
 pub fn Ledger.take_back(edit self, file: File, today: Date) -> Choice? {
   spec before = history_of(old self, file.key())
   claim differ_only_in(old self, self, file)
+  claim result == (old self).latest(file)?.choice
   claim if before.find_last_where(each => each.taken_back is none) is some(at) {
     result == before[at].choice
       and history_of(self, file.key())

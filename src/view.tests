@@ -2,6 +2,7 @@
 import io
 import system { FakeDisk }
 import ./cells
+import ./decisions
 import ./helpers {
   ash_row, chain_of_cases, date, f1_needs_f2, three_files, write_ash, write_sample,
 }
@@ -972,4 +973,68 @@ test "u asks before it ends an extension, but not straight after a decision or f
   expect screen.statuses() == [:due, :due, :due]
   expect screen.press(down + "a" + up + "u").contains("Taken back: F2 approved")
   expect screen.statuses() == [:due, :due, :due] and screen.app.dialog is none
+}
+
+// Each extension and permanent keeping that stands, with its file's number.
+fn Screen.keepings(self) -> List<(Text, decisions.Decision)> {
+  review = @app.office.reviews[0]
+  review.town.files.flat_map(file => {
+    kept = review.ledger.standing(file).filter(decision => decision.choice is not :approve)
+    kept.map(decision => (file.id, decision))
+  })
+}
+
+// u is there four times, so that it often comes straight after each of the others.
+const stray_keys = [
+  "u",
+  "u",
+  "u",
+  "u",
+  "y",
+  "y",
+  "a",
+  "p",
+  "e",
+  "1",
+  "d",
+  "r",
+  "w",
+  "s",
+  "t",
+  "B",
+  "\r",
+  escape,
+  up,
+  down,
+  left,
+  right,
+  "dFire\rAl\ry",
+]
+
+test "whatever is typed, a keeping ends only by u straight after it, or by y once it's named" (
+  is_signed: Bool,
+  choices: List<u8>,
+) {
+  var screen = if is_signed { with_three_signed() } else { with_three_listed() }
+  screen.app.open_tab(if is_signed { :signed_off } else { :approved })
+  var shown = screen.press(down + "e1p" + up + up), just_made = List<(Text, decisions.Decision)>()
+  for choice in choices.first_items(30) {
+    key = stray_keys[choice % stray_keys.size]
+    (before, question) = (screen.keepings(), shown)
+    shown = screen.press(key)
+    after = screen.keepings()
+    for (id, decision) in before.filter(each => not after.has(each)) {
+      words = if decision.choice is :extend(last) {
+        "extended through {last}"
+      } else {
+        "kept permanently"
+      }
+
+      expect (key == "u" and just_made == [(id, decision)])
+        or (key == "y" and question.contains("{id} (Box) was {words}."))
+      expect shown.contains("Taken back: {id} {words}.")
+    }
+
+    just_made = after.filter(each => not before.has(each))
+  }
 }
