@@ -11,7 +11,7 @@ None.
 5. Nothing is listed unless I approved it, and nothing that I extended or kept permanently is listed against that decision.
 6. A decision that the screen confirmed is never lost.
 7. A mistake in my tables is shown to me, and never read as permission to destroy.
-8. Neither a missing decisions file nor undoing another file's decision silently ends an extension or a permanent keeping.
+8. Neither a missing decisions file, a stray `u` nor undoing another file's decision silently ends an extension or a permanent keeping.
 9. A file is certified only if it reads "Signed off" by tables that were just read, and every file that needs it is destroyed or on that certificate.
 10. A confirmed destruction is never lost, altered or recorded twice.
 11. Recording a destruction changes no other file's date or status.
@@ -35,7 +35,8 @@ None.
 - A decided file keeps its row until the tab is opened again. Tabs list the earliest date first, apart from Destroyed, and a file that comes due while the program is open is added at the end.
 - If the disk reports an error after a change has reached it, the change stands, and the screen warns that it may not survive a power cut. "Not saved" means that the change wasn't made.
 - Nothing is saved over a town's decisions if their file has changed since it was loaded, or can't be read. Reload first. If the file goes missing while its decisions are loaded, the next decision saves them all again.
-- For `u`, choosing another row or tab with the mouse counts as a key since the decision, and Ctrl-L and Ctrl-Z don't.
+- For `u`, choosing another row or tab with the mouse counts as a key since the decision or the record, and Ctrl-L and Ctrl-Z don't. Nor do those two cancel its question, and Ctrl-C still quits there.
+- `u` asks about an extension even if it has run out. It doesn't ask about a decision that it would refuse to take back.
 - A decision that's taken back stays in decisions/, with the date.
 - On a signed file, `u` takes back only an extension or a permanent keeping. On a retitled row, it stops at an approval that was signed for under the old title, and at any decision about a destroyed file.
 - A period that would end on a day that its month lacks ends on that month's last day. One that would end after 9999 never ends.

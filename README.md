@@ -22,13 +22,13 @@ Ashby      IN-77       Foundation check, 12 Elm St   2019-04-03 Due
 ```
 
 ## A day's work
-1. In **Due**, press `a` to approve a file, `e` to extend it or `p` to keep it permanently. Each is saved at once. Straight after a decision, `u` takes that one back and selects its file again. At any other time it takes back the selected file's latest decision.
+1. In **Due**, press `a` to approve a file, `e` to extend it or `p` to keep it permanently. Each is saved at once. Straight after a decision, `u` takes that one back and selects its file again. At any other time it takes back the selected file's latest decision. If that's an extension or a permanent keeping, it names it and asks for `y`, and any other key just cancels.
 2. In **Lists**, choose a town and press `w`. Print the list, such as `lists/Ashby-1.txt`, and send it.
 3. When it comes back signed, press `s` **before you destroy anything**. The tables are read again, and the list is refused if a file on it may no longer go. Then `w` replaces it.
    - If the town has crossed files out, press `x` instead. Type their numbers, separated by semicolons, then Enter and `y`. The rest are checked as for `s` and signed for. It's refused if a struck file needs one of the rest, so strike that one too.
    - A struck file goes back to **Due** unless something else keeps it, and needs a new approval for a later list. Its reasons give the list and the day. The sheet stays as it was sent. **A strike can't be undone.**
 4. Destroy only what reads "Signed off" after `r`. If a hold or anything else has come to keep a file since, it reads "Signed, keep it", and the files that it needs wait too. If the town changes its mind, press `e` or `p` on the file in **Signed off**. `u` takes that back, but never the approval that was signed for.
-5. Press `d` as the files are destroyed. In **Lists** it takes all of the town's files that read "Signed off", and names those that are left out. In **Signed off** it takes one file, once all that need it are destroyed. Type the method and the witness, and press `y`. The tables are read again at `d` and at `y`, and nothing is recorded if the files have changed. **A record can't be undone.**
+5. Press `d` as the files are destroyed. In **Lists** it takes all of the town's files that read "Signed off", and names those that are left out. In **Signed off** it takes one file, once all that need it are destroyed. Type the method and the witness, and press `y`. The tables are read again at `d` and at `y`, and nothing is recorded if the files have changed. **A record can't be undone,** and `u` straight after one says so.
 6. Print the certificate, such as `certificates/Ashby-1.txt`, and sign it with the witness.
 
 **Destroyed** keeps each file as it was recorded, even once its row has left the inventory. There `c` writes the file's certificate again, as you'll need to if the screen said that it wasn't written. A file reads "Gone but wanted" if something would now keep it, and its reasons say what.

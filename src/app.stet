@@ -38,6 +38,7 @@ pub type Dialog =
   | record(Gone)
   | extend(Place)
   | extend_to_date(Place)
+  | confirm_undo(Place, Choice)
   | mistakes(List<Text>)
   | replace_list(town: Size)
   | sign_list(town: Size)
@@ -47,6 +48,9 @@ pub type Dialog =
 
 pub type Notice = done(Text) | problem(Text)
 
+// What a key can do that changes the meaning of a u straight after it.
+pub type Act = decided(row: Size) | recorded
+
 pub type App {
   pub readonly office: Office,
   pub readonly tab: Tab = :due,
@@ -55,7 +59,7 @@ pub type App {
   pub readonly recalls: Map<Size, Text> = Map(),  // By town, for lists that are out of date.
   pub selected_town: Size = 0,
   pub readonly selected: Size = 0,
-  pub just_decided: Size? = none,  // The row that the last key made a decision about.
+  pub last_act: Act? = none,  // It lasts until the next key.
   pub dialog: Dialog? = none,
   pub typed: Text = "",  // What's in the input of the dialog that's open.
   pub readonly search: Text = "",
@@ -85,7 +89,7 @@ pub fn App.destroyed_file(self, gone: Gone) -> read DestroyedFile {
 }
 
 pub fn App.select(edit self, row: Size) {
-  if row != @selected { (@selected, @just_decided) = (row, none) }
+  if row != @selected { (@selected, @last_act) = (row, none) }
 }
 
 fn matches(file: File, search_key: Str) -> Bool {
@@ -188,7 +192,7 @@ fn App.add_missing_rows(edit self) {
 }
 
 pub fn App.open_tab(edit self, tab: Tab) {
-  (@tab, @rows, @selected, @just_decided) = (tab, [], 0, none)
+  (@tab, @rows, @selected, @last_act) = (tab, [], 0, none)
   @destroyed_rows = @find_destroyed()
   @add_missing_rows()
 }
@@ -323,6 +327,9 @@ pub fn App.record_destruction(edit self, offer: Offer, method: Answer, witness: 
     sheet = current.record_destruction(offer, method, witness)
     "Recorded {offer.files.size.with_noun("file", "files")} as destroyed, and wrote {sheet}."
   })
+
+  // The record can stand after a failure, as when its certificate couldn't be written.
+  if @office.has_recorded(offer) { @last_act = :recorded }
 }
 
 pub fn App.write_certificate(edit self, gone: Gone) {
@@ -344,7 +351,7 @@ pub fn App.set_date(edit self, today: Date) {
   @add_missing_rows()
 }
 
-fn choice_text(choice: Choice) -> Text {
+pub fn choice_text(choice: Choice) -> Text {
   match choice {
     :approve => "approved for destruction"
     :extend(last) => "extended through {last}"
@@ -361,7 +368,7 @@ pub fn App.decide(edit self, place: Place, choice: Choice) {
   @office.decide(place, choice) catch refused { return @show_failure(refused) }
   @notice = :done("{@office.file(place).id} is {choice_text(choice)}.")
   _ = @recount()
-  @just_decided = @selected
+  @last_act = :decided(@selected)
   if @selected + 1 < @rows.size { @selected += 1 }
 }
 
@@ -383,24 +390,36 @@ spec fn has_keeping_to_undo(office: Office, place: Place) -> Bool {
     and decision.choice is not :approve
 }
 
-// The selection goes back first, so that if the save fails, another try is about the same file.
 pub fn App.undo(edit self) {
   // By itself, u takes back only an approval, or the decision that the last key made.
   claim before Office.take_back(office, place) {
-    if (old @just_decided) is some(row) {
+    if (old @last_act) is some(:decided(row)) {
       (old @rows).get(row) == place
     } else {
       not has_keeping_to_undo(office, place)
     }
   }
 
-  if @just_decided.take() is some(row) { @selected = row }
-  @take_back(@rows[@selected])
+  match @last_act.take() else return @undo_selected() {
+    :recorded => @refuse("A record can't be undone.")
+    :decided(row) => {
+      // The selection goes back first, so that if the save fails, another try is about this file.
+      @selected = row
+      @take_back(@rows[row])
+    }
+  }
 }
 
-fn App.take_back(edit self, place: Place) {
+fn App.undo_selected(edit self) {
+  place = @rows[@selected]
+  choice = @office.choice_to_undo(place) catch refused { return @refuse(refused.why) }
+  if choice is :approve { @take_back(place) } else { @dialog = :confirm_undo(place, choice) }
+}
+
+pub fn App.take_back(edit self, place: Place) {
   claim if @notice is some(:done(_)) { Office.take_back(place: place) returned _ }
 
+  @dialog = none
   choice = @office.take_back(place) catch refused { return @show_failure(refused) }
   @notice = :done("Taken back: {@office.file(place).id} {choice_text(choice)}.")
   _ = @recount()

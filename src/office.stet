@@ -201,6 +201,17 @@ fn objection_to_undo(review: Review, at: Size) -> Text? {
   none
 }
 
+// Returns the latest decision about a file, if it may be taken back.
+pub fn Office.choice_to_undo(self, place: Place) -> Choice {
+  (review, file) = (@reviews[place.town], @file(place))
+  if objection_to_undo(review, place.at) is some(why) {
+    fail Refused { why: "{file.id} wasn't changed: {why}." }
+  }
+
+  review.ledger.latest(file)?.choice
+    else fail Refused { why: "{file.id} has no decision to take back." }
+}
+
 // Takes back the latest decision about a file, and returns it.
 pub fn Office.take_back(edit self, place: Place) -> Choice {
   claim if succeeds { Office.commit returned _ }
@@ -210,14 +221,9 @@ pub fn Office.take_back(edit self, place: Place) -> Choice {
 
   claim if (old self).reviews[place.town].destroyed[place.at] { Office.commit never called }
 
-  file = @file(place)
-  if objection_to_undo(@reviews[place.town], place.at) is some(why) {
-    fail Refused { why: "{file.id} wasn't changed: {why}." }
-  }
-
+  choice = @choice_to_undo(place)
   var ledger = @reviews[place.town].ledger
-  choice = ledger.take_back(file, @today)
-    else fail Refused { why: "{file.id} has no decision to take back." }
+  _ = ledger.take_back(@file(place), @today)
   @commit(place.town, ledger)
   choice
 }

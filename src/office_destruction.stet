@@ -153,6 +153,12 @@ pub fn Office.record_destruction(edit self, offer: Offer, method: Answer, witnes
   @commit_with_sheet(town, ledger, ledger.certificates.size - 1)
 }
 
+pub fn Office.has_recorded(self, offer: Offer) -> Bool {
+  review = @reviews.first_where(each => each.town.name == offer.town) else return false
+  latest = review.ledger.certificates.last() else return false
+  latest.files.any(file => offer.files.has(file.entry))
+}
+
 // The record is saved again first, since it may have gone from the disk or never have been synced.
 pub fn Office.write_certificate(edit self, town: Size, position: Size) -> Text {
   claim before Office.commit(office, changed, saved) {

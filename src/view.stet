@@ -6,8 +6,8 @@ import unicode
 import extra/term_ui as ui
 import extra/tui { Style }
 import unicode/wrapping
-import ./app { App, Gone, Step, Tab }
-import ./decisions { DisposalList }
+import ./app { App, Gone, Step, Tab, choice_text }
+import ./decisions { Choice, DisposalList }
 import ./explain { Reason, Status }
 import ./folder
 import ./office { Offer, Place, Scope }
@@ -57,10 +57,11 @@ table color_of(status: Status) -> tui.Color {
   :permanent or :needed or :extended            => :cyan
 }
 
-// Ctrl-L and Ctrl-Z are for the terminal, and leave the screen as it was.
-fn ends_quick_undo(event: tui.Event) -> Bool {
+// Ctrl-C, Ctrl-L and Ctrl-Z are for the terminal, and don't count.
+fn is_key_other_than(char: Char, event: tui.Event) -> Bool {
   match event {
-    :key(:char('u'), :plain) | :key(:char('l' | 'z'), :ctrl) => false
+    :key(:char('c' | 'l' | 'z'), :ctrl) => false
+    :key(:char(pressed), :plain) => pressed != char
     :key(_, _) => true
     else => false
   }
@@ -70,9 +71,12 @@ pub fn show(edit app: App) {
   // A notice lasts until the next key, though not one such as Ctrl-L, which only redraws.
   ui.intercept_keys(event => {
     if event is :key(_, :plain) { app.notice = none }
-    if ends_quick_undo(event) { app.just_decided = none }
+    if is_key_other_than('u', event) { app.last_act = none }
     false
   })
+
+  // A record may be made in Lists, or leave its tab with no row to press u on.
+  if app.last_act is some(:recorded) and ui.is_pressed(:char('u')) { app.undo() }
 
   ui.row(() => {
     ui.label(" Keep or Destroy", style: strong)
@@ -106,6 +110,7 @@ pub fn show(edit app: App) {
     :record(gone) => record_dialog(edit app, gone)
     :extend(place) => extend_dialog(edit app, place)
     :extend_to_date(place) => date_dialog(edit app, place)
+    :confirm_undo(place, choice) => undo_dialog(edit app, place, choice)
     :mistakes(lines) => mistakes_dialog(edit app, lines)
     :replace_list(town) => replace_dialog(edit app, town)
     :sign_list(town) => sign_dialog(edit app, town)
@@ -267,6 +272,23 @@ fn date_dialog(edit app: App, place: Place) {
     }
 
     if ui.is_pressed(:escape, help: "cancel") { app.dialog = none }
+    ui.key_help()
+  })
+}
+
+// The u may have been a slip, or part of a word, so no key but y does anything here.
+fn undo_dialog(edit app: App, place: Place, choice: Choice) {
+  ui.intercept_keys(event => {
+    is_canceled = is_key_other_than('y', event)
+    if is_canceled { app.dialog = none }
+    is_canceled
+  })
+
+  town = app.office.reviews[place.town].town.name
+  ui.dialog("undo", "Take back a decision", width: :percent(85), () => {
+    ui.text("{town}'s file {explain.name(app.office.file(place))} was {choice_text(choice)}.")
+    ui.text("Take that back? Any key but y cancels.", style: strong)
+    if ui.is_pressed(:char('y'), help: "yes") { app.take_back(place) }
     ui.key_help()
   })
 }

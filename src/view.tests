@@ -73,7 +73,7 @@ test "keeping a file permanently keeps what it needs, until that's taken back" {
   expect screen.press(down + "p").contains("never      Needed")
   expect screen.press("a").contains("IN-77 wasn't changed: it isn't due (needed).")
   expect screen.press("u").contains("IN-77 has no decision to take back.")
-  shown = screen.press(up + "u")
+  shown = screen.press(up + "uy")
   expect shown.contains("Taken back: BP-104 kept permanently.") and shown.contains("Due 10")
 }
 
@@ -281,7 +281,7 @@ test "u straight after a decision takes back that one, and not the next row's" {
   expect open_folder().statuses() == [:due, :permanent, :due]
   expect screen.press("u").contains("F1 has no decision to take back.")
   expect screen.statuses() == [:due, :permanent, :due]
-  _ = screen.press(down + "u")
+  _ = screen.press(down + "uy")
   expect screen.statuses() == [:due, :due, :due]
 }
 
@@ -316,6 +316,8 @@ test "u acts on the file that the last key decided, or else on the selected one"
   for press in [each(Press.all), each(Press.all), :undo, :undo] {
     selected = screen.app.selected
     var expected = screen.decision_counts()
+    review = screen.app.office.reviews[0]
+    latest = review.town.files.map(file => review.ledger.latest(file)?.choice)
     Fs.free_bytes = if press is :undo_on_a_full_disk { 0 } else { 1_000_000 }
     _ = screen.press(press.keys)
     is_made = press.is_decision and screen.app.notice is some(:done(_))
@@ -323,6 +325,9 @@ test "u acts on the file that the last key decided, or else on the selected one"
     if press is :undo | :undo_on_a_full_disk {
       target = just_decided else selected
       expect screen.app.selected == target
+      is_keeping = latest[target] is some(choice) and choice is not :approve
+      expect (screen.app.dialog is not none) == (just_decided is none and is_keeping)
+      if screen.app.dialog is not none { _ = screen.press("y") }
       if press is :undo and expected[target] > 0 { expected[target] -= 1 }
     }
 
@@ -494,7 +499,7 @@ test "a signed file can be kept permanently, until that's taken back" {
   expect screen.statuses() == [:signed_kept, :signed_kept, :signed_off]
   expect screen.in_lists("d").contains("Record 1 file of Ash's")
   _ = screen.press(escape)
-  expect screen.on_file("F1", "u").contains("Taken back: F1 kept permanently.")
+  expect screen.on_file("F1", "uy").contains("Taken back: F1 kept permanently.")
   expect screen.statuses() == [:signed_off, :signed_off, :signed_off]
   expect screen.press("u").contains("F1 wasn't changed: its town has signed for it.")
   expect screen.decision_counts() == [1, 1, 1]
@@ -885,7 +890,7 @@ test "striking a file that I've since kept ends the recall, and u leaves it due"
   expect screen.on_file("F2", keys).contains("Recall Ash's list 1")
   expect not screen.strike("F2").contains("Recall")
   expect screen.statuses() == [:signed_off, status, :signed_off]
-  _ = screen.on_file("F2", "u")
+  _ = screen.on_file("F2", "uy")
   expect screen.statuses() == [:signed_off, :due, :signed_off]
 }
 
@@ -1037,4 +1042,52 @@ test "whatever is typed, a keeping ends only by u straight after it, or by y onc
 
     just_made = after.filter(each => not before.has(each))
   }
+}
+
+test "u says so after any record, even in Lists, in an empty tab or with no certificate" {
+  var screen = with_three_signed()
+  if each(false, true) { io.save("office/certificates", "a file in its place") }
+  if each(false, true) { _ = screen.on_file("F1", "") }
+  _ = screen.press("d" + record + each("", "\x0c"))
+  saved = io.read("office/decisions/Ash.json")
+  expect screen.press("u").contains("A record can't be undone.")
+  expect io.read("office/decisions/Ash.json") == saved
+}
+
+test "u doesn't speak of a record that was refused, or that came before another key" {
+  var screen = with_two_signed_and_kept()
+  _ = screen.press("d" + answers)
+  is_refused = each(false, true)
+  if is_refused { write_ash(three_files, "Ash,F1,,Audit,") }
+  shown = screen.press(if is_refused { "yu" } else { "y{down}u" })
+  expect shown.contains(if is_refused { "has signed for it" } else { "F3 (Box) was kept" })
+}
+
+test "any key but y cancels u's question, and does nothing else" {
+  write_ash(three_files)
+  var screen = open_folder()
+  before = screen.press("p" + up)
+  _ = screen.press("u\x0c")
+  expect screen.app.dialog is not none
+  key = each(
+    "a",
+    "e",
+    "p",
+    "u",
+    "n",
+    "Y",
+    "q",
+    "r",
+    "t",
+    "/",
+    "?",
+    "\r",
+    "\t",
+    "\x19",
+    escape,
+    down,
+    right,
+  )
+  expect screen.press(key) == before and not screen.session.has_quit()
+  expect screen.press("y") == before
 }
