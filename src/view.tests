@@ -1091,3 +1091,42 @@ test "any key but y cancels u's question, and does nothing else" {
   expect screen.press(key) == before and not screen.session.has_quit()
   expect screen.press("y") == before
 }
+
+const broken_row = "a row has a different number of cells than the header"
+
+test "every broken row is shown, and no good hold or need is called wrong" {
+  rows = f1_needs_f2.replace("F2,Box", "F2,Garage, 12 Elm St")
+    + ash_row("F4", "2004-01-01").replace("Box", "Shed, 4 Elm St")
+    + ash_row("F5", "2005-13-01")
+  write_ash(rows, "Ash,F3,,Lawsuit,")
+  expect mistakes_at_start() == [
+    "inventory.csv, row 3: {broken_row}",
+    "inventory.csv, row 5: {broken_row}",
+    "inventory.csv, row 6: closed is \"2005-13-01\", and not a date like 2019-06-30",
+  ]
+
+  write_ash(rows.replace(", ", " at ").replace("-13-", "-12-"), "Ash,F33,,Lawsuit,")
+  expect mistakes_at_start() == ["holds.csv, row 2: files names F33, which isn't among Ash's files"]
+}
+
+test "a bad heading, period or quote is just one mistake, whatever is held or kept" {
+  write_ash(three_files, "Ash,F3,F,Lawsuit,")
+  var office = Office.open("office", date("2027-03-01"))
+  office.decide(Place { town: 0, at: 1 }, :keep_permanently)
+  unchecked = "The rest of the table wasn't checked"
+  (name, good, bad, mistake) = each(
+    ("inventory.csv", "closed", "closd", ": there's no column called closed. {unchecked}"),
+    ("inventory.csv", "F1,Box", "F1,\"Box", ", row 2: a quote isn't closed. {unchecked}"),
+    (
+      "schedules/Ash.csv",
+      "7 years",
+      "7 yrs",
+      ", row 2: keep is \"7 yrs\", and not a length like 7 years, 6 months or 90 days, or permanent",
+    ),
+  )
+
+  top: Path = "office"
+  path = top.inside(name) else panic("the name is plain")
+  io.save(path, io.read_text(path).replace(good, bad))
+  expect mistakes_at_start() == ["{name}{mistake}"]
+}
