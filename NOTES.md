@@ -20,6 +20,7 @@ None.
 14. A struck file is never released by the list that it was struck from, and is listed again only after a new approval.
 15. A signature and its strikes are saved together or not at all.
 16. What's saved bears the computer's date at the key that saves it.
+17. A file or series that's in my tables is never reported as missing.
 
 ## Other rules
 - A file is being kept until it's on the same list as the file that it needs, or reads "Signed off" or "Destroyed". Being due isn't enough, since I may still extend it.
@@ -42,7 +43,9 @@ None.
 - A period that would end on a day that its month lacks ends on that month's last day. One that would end after 9999 never ends.
 - A file with no series, or one that isn't in its town's table, stays. That isn't a mistake that stops loading.
 - Mistakes that stop loading include a missing holds.csv, a repeated file number, a file that closed or whose permit ends before it opened, and a link or a hold that names an unknown file, series or town. So keep a destroyed file's row for as long as a file that's still kept names it. Without its link to a case, that file can come due too soon, or lose a hold.
-- Every bad date in a row is shown, even if the row has another mistake.
+- Every bad date in a row is shown, even if the row has another mistake, so long as the row can be split into its cells.
+- Reading goes on after a row with the wrong number of cells or a stray quote. It stops, and says so, at a bad heading, an open quote or a CR with no LF. After any of those, or if a table's file can't be read, nothing is called missing from that table, and the other tables are still checked.
+- A row that can be split has its number or series even if it's a mistake, as with a misspelled town or `7 yrs`. Other names are still called missing then. A row whose number is blank stands for no file.
 - The computer's clock is trusted, so an approval counts on the day that it gave, even one in the future.
 - Towns, file numbers, series and headings are compared without regard to case or spare spaces.
 - In a town's table, a series with a semicolon is a mistake. So are two series that differ only in their kind of space or dash, or in a hidden character.

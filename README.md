@@ -51,7 +51,9 @@ You keep three kinds of table, as CSV in UTF-8. sample/ has one of each. Every c
 | `holds.csv` | town, files, series | What's held. With no files and no series, it's the whole town. |
 | | reason, released | Why, and the hold's last day, left blank until it's known |
 
-If a table has mistakes, each is shown with its row, and nothing is loaded. The placeholders that exports write for an unknown date are mistakes too: any date before 1600-01-01, and 1899-12-30, 1899-12-31 and 1900-01-01. Leave an unknown date blank.
+If a table has mistakes, each is shown with its row, and nothing is loaded. Where the rest of a table can't be read, as after a quote that's never closed, the mistake says that it wasn't checked. While part of a table can't be read, nothing is called missing from it, so mending one mistake may bring up others.
+
+A file can't close, nor its permit end, before it was opened. The placeholders that exports write for an unknown date are mistakes too: any date before 1600-01-01, and 1899-12-30, 1899-12-31 and 1900-01-01. Leave an unknown date blank.
 
 The program writes `decisions/`, `has-decisions/`, `lists/` and `certificates/` beside the tables, so back those up with them. The record of each destruction is in `decisions/`.
 

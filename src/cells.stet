@@ -1,11 +1,12 @@
 // Reads the rows and cells of a table that a person typed, and collects the mistakes in it.
 import csv
 import printf
+import system
 import time { Date }
 import unicode
 
-// A table in CSV. Messages call it by `name`.
-pub data Source { name: Text, text: Text }
+// A table in CSV. Messages call it by `name`. If its file couldn't be read, `failure` says why.
+pub data Source { name: Text, text: Text, failure: Text? = none }
 
 // What's wrong with one row.
 pub data BadRow { why: Text }
@@ -93,23 +94,100 @@ pub fn Mistakes.add_row(
   }
 }
 
-// Returns each row that isn't blank, with its number. Every column has to be there, even if it's
+// The names that a table may have in rows that had mistakes, and so mustn't be said to lack.
+pub data Unread { is_any_name: Bool = false, keys: Set<Text> = Set() }
+
+pub fn Unread.add(edit self, cell: Str) { @keys.extend(items(cell).map(name => key(name))) }
+
+pub fn Unread.may_have(self, name: Str) -> Bool { @is_any_name or @keys.has(key(name)) }
+
+// A table's rows that aren't blank, with their numbers. It's partial if some couldn't be read.
+pub data Rows<T> { numbered: List<(Size, T)>, is_partial: Bool }
+
+const unchecked = "The rest of the table wasn't checked"
+
+pub fn read_rows<T: csv.Csv + Owned>(source: Source, edit mistakes: Mistakes) -> Rows<T> {
+  claim if result.is_partial { not mistakes.lines.is_empty() }
+
+  var numbered = List<(Size, T)>(), found = Mistakes {}
+  if reader_for<T>(source, edit found) is some(reader) {
+    numbered = split_rows<T>(source, reader, edit found)
+  }
+
+  mistakes.lines.extend(found.lines)
+  Rows { numbered, is_partial: not found.lines.is_empty() }
+}
+
+// Returns a reader that knows the table's columns. Every column has to be there, even if it's
 // empty, since a misspelled heading would otherwise hide a hold or a need.
-pub fn read_rows<T: csv.Csv + Owned>(source: Source, edit mistakes: Mistakes) -> List<(Size, T)> {
-  var rows = List<(Size, T)>()
-  {
-    var reader = csv.named_reader(source.text, ',')
-    reader.rename_columns(name => key(name).replace(" ", "_"))
-    missing = csv.column_names<T>().filter(name => not reader.names.has(name))
-    for name in missing { mistakes.add(source.name, "there's no column called {name}") }
-    while missing.is_empty() and reader.next() {
-      if reader.row.any(cell => not cell.is_blank()) {
-        rows.push((reader.row_number, reader.decode<T>()))
+fn reader_for<T: csv.Csv>(source: Source, edit mistakes: Mistakes) -> csv.LineReader? {
+  if source.failure is some(why) {
+    mistakes.add(source.name, why)
+    return none
+  }
+
+  names = headings(source) catch e {
+    mistakes.add(source.name, "{e}. {unchecked}")
+    return none
+  }
+
+  missing = csv.column_names<T>().filter(name => not names.has(name))
+  for at, name in missing {
+    ending = if at + 1 == missing.size { ". {unchecked}" } else { "" }
+    mistakes.add(source.name, "there's no column called {name}{ending}")
+  }
+
+  if not missing.is_empty() { return none }
+
+  // Only a LineReader goes on after a broken row. It can't rename columns, so it's told their
+  // names.
+  var reader = csv.named_line_reader_with(csv.Options { max_row_bytes: system.no_limit }), line = ""
+  csv.add_exact_row(edit line, names, ',')
+  _ = reader.add_line(line)
+  reader
+}
+
+fn headings(source: Source) -> List<Text> {
+  var reader = csv.named_reader(source.text, ',')
+  reader.rename_columns(name => key(name).replace(" ", "_"))
+  reader.names
+}
+
+fn split_rows<T: csv.Csv + Owned>(
+  source: Source,
+  take reader: csv.LineReader,
+  edit mistakes: Mistakes,
+) -> List<(Size, T)> {
+  var rows = List<(Size, T)>(), number: Size = 0, is_past_headings = false
+  for line in source.text.trim_prefix("\u{feff}").lines() {
+    is_in_quotes = reader.is_mid_row()
+    if not is_in_quotes { number += 1 }
+    match reader.add_line(line) {
+      :need_input => {}
+      :row if not is_past_headings => is_past_headings = true
+      :row => if reader.row.any(cell => not cell.is_blank()) {
+        row = reader.decode<T>() catch e { panic("every column is there, and is text: {e}") }
+        rows.push((number, row))
       }
+      :invalid(kind) if loses_place(kind, is_in_quotes) is some(cause) => {
+        mistakes.add_at(source, number, "{cause.message()}. {unchecked}")
+        return rows
+      }
+      :invalid(kind) => mistakes.add_at(source, number, "{kind.message()}")
     }
-  } catch e {
-    mistakes.add(source.name, "{e}")
+  }
+
+  if reader.end() is :invalid(kind) {
+    mistakes.add_at(source, number, "{kind.message()}. {unchecked}")
   }
 
   rows
+}
+
+// Says why there's no telling where the next row starts, if that's so. A quote that's left open
+// takes in the rows below it, and then seems to be closed by one of their quotes.
+table loses_place(kind: csv.ErrorKind, has_several_lines: Bool) -> csv.ErrorKind? {
+  :bare_cr                         | _    => :bare_cr
+  :bare_quote or :text_after_quote | true => :unclosed_quote
+  _                                | _    => none
 }

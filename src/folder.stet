@@ -6,10 +6,10 @@ import ./decisions { Ledger }
 import ./inventory
 import ./records { Town }
 
-fn read_source(path: Path, name: Str, edit mistakes: Mistakes) -> Source {
+fn read_source(path: Path, name: Str) -> Source {
   text = io.read_text(path) catch e {
-    mistakes.add(name, if e.reason is :not_utf8 { "save it as CSV in UTF-8" } else { "{e.reason}" })
-    ""
+    failure = if e.reason is :not_utf8 { "save it as CSV in UTF-8" } else { "{e.reason}" }
+    return Source { name, text: "", failure }
   }
 
   Source { name, text }
@@ -31,19 +31,18 @@ pub fn load_towns(folder: Path) -> List<Town> {
 
   for name in names {
     town = town_named_by(name, ".csv") else continue
-    source = read_source("{folder}/schedules/{name}", "schedules/{name}", edit mistakes)
-    schedules.push((town, source))
+    schedules.push((town, read_source("{folder}/schedules/{name}", "schedules/{name}")))
   }
 
   if schedules.is_empty() {
     mistakes.add("schedules/", "it has no table, such as Ashby.csv")
+    fail mistakes
   }
 
-  files = read_source("{folder}/inventory.csv", "inventory.csv", edit mistakes)
+  files = read_source("{folder}/inventory.csv", "inventory.csv")
 
   // A missing file doesn't mean that there are no holds, since it may have been moved or misnamed.
-  holds = read_source("{folder}/holds.csv", "holds.csv", edit mistakes)
-  if not mistakes.lines.is_empty() { fail mistakes }
+  holds = read_source("{folder}/holds.csv", "holds.csv")
   inventory.read_towns(schedules, files, holds)
 }
 

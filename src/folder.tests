@@ -35,6 +35,12 @@ test "a town can't have two tables" {
   expect mistakes() == ["schedules/ashby.CSV: ashby has two tables"]
 }
 
+test "a series that's in just one of a town's two tables isn't called missing" {
+  helpers.write_ash(helpers.three_files, "Ash,,F;M,Audit,")
+  io.save("office/schedules/ash.csv", helpers.periods)
+  expect mistakes() == ["schedules/ash.csv: ash has two tables"]
+}
+
 fn ledger_mistakes() -> List<Text> {
   _ = load_ledgers("office", load_towns("office")) catch found { return found.lines }
   []

@@ -3,7 +3,9 @@ part inventory_rules
 
 import csv
 import time { Date }
-import ./cells { BadRow, Mistakes, Source, date, is_placeholder, items, key, read_rows, tidy }
+import ./cells {
+  BadRow, Mistakes, Source, Unread, date, is_placeholder, items, key, read_rows, tidy,
+}
 import ./records { File, Hold, Town, Trigger }
 import ./schedule { Schedule }
 
@@ -58,7 +60,7 @@ pub fn read_towns(schedules: [(Text, Source)], inventory: Source, holds: Source)
   // No hold is skipped, and none misses a file that it covers.
   claim if succeeds {
     any read_rows<HoldRow>(source, _) returned rows {
-      source == holds and every numbered in rows {
+      source == holds and every numbered in rows.numbered {
         any town in result {
           key(town.name) == key(numbered.1.town) and is_in_place(numbered.1, town.files)
         }
@@ -74,52 +76,76 @@ pub fn read_towns(schedules: [(Text, Source)], inventory: Source, holds: Source)
 
   var drafts = Drafts {}, mistakes = Mistakes {}
   for (name, source) in schedules {
-    if drafts.by_name.has(key(name)) { mistakes.add(source.name, "{name} has two tables") }
-    schedule = Schedule.read(source, edit mistakes)
+    is_second = drafts.by_name.has(key(name))
+    if is_second { mistakes.add(source.name, "{name} has two tables") }
+    var schedule = Schedule.read(source, edit mistakes)
+    if is_second { schedule.mark_as_partial() }
     drafts.by_name[key(name)] = Draft { name, schedule }
   }
 
-  drafts.add_files(inventory, read_rows<FileRow>(inventory, edit mistakes), edit mistakes)
-  drafts.add_holds(holds, read_rows<HoldRow>(holds, edit mistakes), edit mistakes)
+  files = read_rows<FileRow>(inventory, edit mistakes)
+  var unread = Unread { is_any_name: files.is_partial }
+  drafts.add_files(inventory, files.numbered, edit unread, edit mistakes)
+  drafts.add_holds(holds, read_rows<HoldRow>(holds, edit mistakes).numbered, unread, edit mistakes)
   if not mistakes.lines.is_empty() { fail mistakes }
   drafts.by_name.map((_, draft) => Town { name: draft.name, files: draft.files })
 }
 
-fn Drafts.add_files(edit self, source: Source, rows: [(Size, FileRow)], edit mistakes: Mistakes) {
-  // Unless a mistake is reported, as many files are filled in as there are rows.
+fn Drafts.add_files(
+  edit self,
+  source: Source,
+  rows: [(Size, FileRow)],
+  edit unread: Unread,
+  edit mistakes: Mistakes,
+) {
+  proved require unread == Unread {} or not mistakes.lines.is_empty()
+
+  // Unless a mistake is reported, as many files are filled in as there are rows, with every link.
   claim if mistakes.lines.is_empty() {
     (old mistakes).lines.is_empty()
       and Draft.fill_in never failed
       and Draft.fill_in.calls.size == rows.size
+      and every Draft.fill_in(unread: passed) returned _ { passed == Unread {} }
   }
 
   // A link may point to a later row, so every file gets its position first.
   var placed = List<(Size, FileRow, Size)>()
   for done, (number, row) in rows {
     invariant if mistakes.lines.is_empty() {
-      (old mistakes).lines.is_empty() and placed.size == done
+      (old mistakes).lines.is_empty() and unread == Unread {} and placed.size == done
     }
 
     {
       placed.push((number, row, @named(row.town).add_file(row)))
     } catch bad {
       mistakes.add_row(source, number, bad, row.dates())
+      is_repeat = @by_name.get(key(row.town))?.by_number.has(key(row.file)) else false
+      if not is_repeat { unread.add(row.file) }
     }
   }
 
   spec was_clean = mistakes.lines.is_empty()
   for done, (number, row, at) in placed {
     invariant if mistakes.lines.is_empty() {
-      was_clean and Draft.fill_in never failed and Draft.fill_in.calls.size == done
+      was_clean
+        and Draft.fill_in never failed
+        and Draft.fill_in.calls.size == done
+        and every Draft.fill_in(unread: passed) returned _ { passed == Unread {} }
     }
 
-    @named(row.town).fill_in(at, row) catch bad {
+    @named(row.town).fill_in(at, row, unread) catch bad {
       mistakes.add_row(source, number, bad, row.dates())
     }
   }
 }
 
-fn Drafts.add_holds(edit self, source: Source, rows: [(Size, HoldRow)], edit mistakes: Mistakes) {
+fn Drafts.add_holds(
+  edit self,
+  source: Source,
+  rows: [(Size, HoldRow)],
+  unread: Unread,
+  edit mistakes: Mistakes,
+) {
   claim if mistakes.lines.is_empty() {
     (old mistakes).lines.is_empty() and have_in_place(self, rows)
   }
@@ -129,7 +155,7 @@ fn Drafts.add_holds(edit self, source: Source, rows: [(Size, HoldRow)], edit mis
       (old mistakes).lines.is_empty() and have_in_place(self, rows[..done])
     }
 
-    @named(row.town).add_hold(row) catch bad {
+    @named(row.town).add_hold(row, unread) catch bad {
       mistakes.add_row(source, number, bad, [("released", row.released)])
     }
   }
@@ -154,24 +180,31 @@ fn Draft.add_file(edit self, row: FileRow) -> Size {
   at
 }
 
-fn Draft.positions(self, column: Str, cell: Str) -> List<Size> {
-  claim if succeeds { are_links_of(cell, @by_number, result) }
-  claim if succeeds { result.is_empty() == items(cell).is_empty() }
+// Leaves out a file that may be in a row with a mistake, since nothing will be loaded then.
+fn Draft.positions(self, column: Str, cell: Str, unread: Unread) -> List<Size> {
+  claim if succeeds { are_links_of(cell, @by_number, unread, result) }
+  claim fails == any id in items(cell) { not @by_number.has(key(id)) and not unread.may_have(id) }
 
   var found = Set<Size>()
   ids = items(cell)
   for done, id in ids {
     invariant every earlier in ids[..done] {
-      @by_number.get(key(earlier)) is some(at) and found.has(at)
+      if @by_number.get(key(earlier)) is some(at) {
+        found.has(at)
+      } else {
+        unread.may_have(earlier)
+      }
     }
 
     invariant every at in found {
       any earlier in ids[..done] { @by_number.get(key(earlier)) == at }
     }
 
-    at = @by_number.get(key(id))
-      else fail BadRow { why: "{column} names {id}, which isn't among {@name}'s files" }
-    found.add(at)
+    if @by_number.get(key(id)) is some(at) {
+      found.add(at)
+    } else if not unread.may_have(id) {
+      fail BadRow { why: "{column} names {id}, which isn't among {@name}'s files" }
+    }
   }
 
   found.keys()
@@ -186,8 +219,8 @@ fn file_under<K: Key + Copy + Owned>(edit index: Map<K, List<Size>>, keys: [K], 
   for under in keys { index.get_or_insert(under, []).push(at) }
 }
 
-fn Draft.fill_in(edit self, at: Size, row: FileRow) {
-  claim if succeeds { has_facts_of(row, @by_number, @files[at]) }
+fn Draft.fill_in(edit self, at: Size, row: FileRow, unread: Unread) {
+  claim if succeeds and unread == Unread {} { has_facts_of(row, @by_number, @files[at]) }
   claim if succeeds {
     is_no_placeholder(@files[at].opened)
       and is_no_placeholder(@files[at].closed)
@@ -204,8 +237,8 @@ fn Draft.fill_in(edit self, at: Size, row: FileRow) {
     opened: date("opened", row.opened),
     closed: date("closed", row.closed),
     permit_ends: date("permit_ends", row.permit_ends),
-    cases: @positions("cases", row.cases),
-    needs: @positions("needs", row.needs),
+    cases: @positions("cases", row.cases, unread),
+    needs: @positions("needs", row.needs, unread),
   }
 
   if file.opened is some(opened) and file.closed is some(closed) and closed < opened {
@@ -221,16 +254,16 @@ fn Draft.fill_in(edit self, at: Size, row: FileRow) {
   @files[at] = file
 }
 
-fn Draft.named_by(self, row: HoldRow) -> Set<Size> {
+fn Draft.named_by(self, row: HoldRow, unread: Unread) -> Set<Size> {
   claim if succeeds {
     every at, file in @files {
       if is_named(row, file) { result.has(at) }
     }
   }
 
-  var named = Set.of(@positions("files", row.files))
+  var named = Set.of(@positions("files", row.files, unread))
   series = items(row.series)
-  if named.is_empty() and series.is_empty() {
+  if items(row.files).is_empty() and series.is_empty() {
     for at in 0..@files.size {
       invariant every earlier in 0..at { named.has(earlier) }
 
@@ -251,7 +284,7 @@ fn Draft.named_by(self, row: HoldRow) -> Set<Size> {
       }
     }
 
-    if not @schedule.has(name) { fail BadRow { why: "{name} isn't in {@name}'s table" } }
+    if @schedule.lacks(name) { fail BadRow { why: "{name} isn't in {@name}'s table" } }
     if @by_series.get(key(name)) is some(members) { named.extend(members) }
   }
 
@@ -312,7 +345,7 @@ fn place_hold(edit files: List<File>, at: Size, hold: Frozen<Hold>) {
   files[at].holds.push(hold)
 }
 
-fn Draft.add_hold(edit self, row: HoldRow) {
+fn Draft.add_hold(edit self, row: HoldRow, unread: Unread) {
   claim only_gain_holds(old @files, @files)
   claim if succeeds {
     is_in_place(row, @files) and is_no_placeholder(Date.parse(tidy(row.released)))
@@ -325,7 +358,7 @@ fn Draft.add_hold(edit self, row: HoldRow) {
   }
 
   hold = Frozen.of(Hold { reason: tidy(row.reason), released: date("released", row.released) })
-  named = @named_by(row)
+  named = @named_by(row, unread)
   links = @links_from(named)
   for at in named {
     invariant only_gain_holds(old @files, @files)

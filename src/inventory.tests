@@ -207,3 +207,19 @@ test "no year before 1600 is read as real" {
     expect date("closed", "{year.zero_pad(4)}-{day}") fails BadRow { .. }
   }
 }
+
+test "a name that's in no row is still called missing, beside one that's in a bad row" {
+  expect mistakes_in("Ashy,B,,P,,,,,", "Ashby,B;Z,,x,\nAshby,B,Q,x,") == [
+    "inventory, row 2: the town \"Ashy\" has no table in schedules/",
+    "holds, row 2: files names Z, which isn't among Ashby's files",
+    "holds, row 3: Q isn't in Ashby's table",
+  ]
+}
+
+test "a link that can't be checked hides none of its row's other mistakes" {
+  expect mistakes_in("Ashby,A,,P,2020-01-01,2002-01-01,,B,\nAshby,B", "Ashby,B,Q,x,") == [
+    "inventory, row 3: a row has a different number of cells than the header",
+    "inventory, row 2: A was closed before it was opened",
+    "holds, row 2: Q isn't in Ashby's table",
+  ]
+}

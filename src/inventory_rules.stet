@@ -1,9 +1,17 @@
 // What the rows of the inventory and the holds mean, for the claims about reading them.
 part of inventory
 
-// These are the positions of the files that the cell names, and of no others.
-spec fn are_links_of(cell: Str, by_number: Map<Text, Size>, positions: [Size]) -> Bool {
-  (every id in items(cell) { by_number.get(key(id)) is some(at) and positions.has(at) })
+// These are the positions of the files that the cell names, and of no others. Only a file that may
+// be in an unread row can be without one.
+spec fn are_links_of(
+  cell: Str,
+  by_number: Map<Text, Size>,
+  unread: Unread,
+  positions: [Size],
+) -> Bool {
+  (every id in items(cell) {
+    if by_number.get(key(id)) is some(at) { positions.has(at) } else { unread.may_have(id) }
+  })
     and every at in positions {
       any id in items(cell) { by_number.get(key(id)) == at }
     }
@@ -16,8 +24,8 @@ spec fn has_facts_of(row: FileRow, by_number: Map<Text, Size>, file: File) -> Bo
   file.opened == Date.parse(tidy(row.opened))
     and file.closed == Date.parse(tidy(row.closed))
     and file.permit_ends == Date.parse(tidy(row.permit_ends))
-    and are_links_of(row.cases, by_number, file.cases)
-    and are_links_of(row.needs, by_number, file.needs)
+    and are_links_of(row.cases, by_number, Unread {}, file.cases)
+    and are_links_of(row.needs, by_number, Unread {}, file.needs)
 }
 
 // A case has dates of its own, and may have closed before the file was opened.

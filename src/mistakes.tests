@@ -134,6 +134,14 @@ test "every bad row is shown by its number, and no good one is" (tables: [Spoili
 // Drawn tables have many slips, and one can hide a false report that another would cause.
 test "a slip that's alone is shown alone" {
   var tables = [Spoiling { slips: [Slip.nothing; row_count], broken: none }; 3]
-  tables[each(0..3)].slips[each(0..row_count)] = each(Slip.all)
+  edit spoiled = tables[each(0..3)]
+  at: Position = each(0, 1, 2, 3)
+  if each(false, true) {
+    spoiled.slips[at] = each(Slip.all)
+  } else {
+    spoiled.broken =
+      each(Break.bad_heading, :repeated_heading, :not_utf8, :open_quote(at), :lone_cr(at))
+  }
+
   check_places(tables[0], tables[1], tables[2])
 }

@@ -1,12 +1,12 @@
 // Reads a town's table of how long each series of files must be kept.
 import csv
-import ./cells { BadRow, Mistakes, Source, key, tidy }
+import ./cells { BadRow, Mistakes, Rows, Source, Unread, key, tidy }
 import ./records { Period, Rule, Trigger }
 import ./terms { Length, Unit }
 
 data Row is csv.Csv { series: Text, title: Text, keep: Text, after: Text }
 
-pub type Schedule { by_series: Map<Text, List<Frozen<Rule>>> }
+pub type Schedule { by_series: Map<Text, List<Frozen<Rule>>>, unread: Unread }
   claim every series, rules in @by_series {
     rules.size > 0 and every rule in rules { key(rule.series) == series }
   }
@@ -22,12 +22,13 @@ pub fn Schedule.read(source: Source, edit mistakes: Mistakes) -> Schedule {
   claim any cells.read_rows<Row>(read, _) returned rows {
     read == source
       and if mistakes.lines.is_empty() {
-        every numbered in rows { has_row(result.by_series, numbered.1) }
+        every numbered in rows.numbered { has_row(result.by_series, numbered.1) }
       }
   }
 
   var by_series = Map<Text, List<Frozen<Rule>>>(), by_appearance = Map<Text, Text>()
-  rows = cells.read_rows<Row>(source, edit mistakes)
+  Rows { numbered: rows, is_partial } = cells.read_rows<Row>(source, edit mistakes)
+  var unread = Unread { is_any_name: is_partial }
   for done, (number, row) in rows {
     invariant if mistakes.lines.is_empty() {
       every numbered in rows[..done] { has_row(by_series, numbered.1) }
@@ -35,6 +36,7 @@ pub fn Schedule.read(source: Source, edit mistakes: Mistakes) -> Schedule {
 
     rule = read_rule(row) catch bad {
       mistakes.add_at(source, number, bad.why)
+      unread.add(row.series)
       continue
     }
 
@@ -48,10 +50,15 @@ pub fn Schedule.read(source: Source, edit mistakes: Mistakes) -> Schedule {
     by_series.get_or_insert(series, []).push(Frozen.of(rule))
   }
 
-  Schedule { by_series }
+  Schedule { by_series, unread }
 }
 
-pub fn Schedule.has(self, series: Str) -> Bool { @by_series.has(key(series)) }
+pub fn Schedule.lacks(self, series: Str) -> Bool {
+  not @by_series.has(key(series)) and not @unread.may_have(series)
+}
+
+// Call this if some of the town's series are in another table.
+pub fn Schedule.mark_as_partial(edit self) { @unread.is_any_name = true }
 
 // A series that isn't in the table gets a rule that keeps its files until it is.
 pub fn Schedule.rules_for(self, series: Str) -> List<Frozen<Rule>> {

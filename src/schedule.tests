@@ -47,7 +47,8 @@ test "every bad row is reported" {
 }
 
 test "a missing column or a broken row is a mistake" {
-  expect read("series,title,keep\n").1 == ["Ashby.csv: there's no column called after"]
+  expect read("series,title,keep\n").1
+    == ["Ashby.csv: there's no column called after. The rest of the table wasn't checked"]
   expect not read(each("", headings + "A,T,1 day", headings + "A,\"T,1 day,closed")).1.is_empty()
 }
 
