@@ -1130,3 +1130,40 @@ test "a bad heading, period or quote is just one mistake, whatever is held or ke
   io.save(path, io.read_text(path).replace(good, bad))
   expect mistakes_at_start() == ["{name}{mistake}"]
 }
+
+fn lost_row(file: Str, decision: Str) -> Text {
+  "inventory.csv: Ash no longer has {file}, which is {decision}. Put its row back. If the row really has to go, take that decision back first"
+}
+
+test "a new number doesn't end a permanent keeping, which can be moved as README.md says" {
+  charter = ash_row("007", "2001-01-01").replace("Box", "Charter")
+  renumbered = charter.replace("007", "7")
+  write_ash(charter)
+  var screen = open_folder()
+  _ = screen.press("p")
+  write_ash(renumbered)
+  mistake = lost_row("007 (Charter)", "kept permanently")
+  expect screen.press("r").contains("007 (Charter)") and screen.app.dialog == :mistakes([mistake])
+  _ = screen.press(escape)
+  expect screen.in_lists("w").contains("007 (Charter)") and not io.exists("office/lists")
+  expect mistakes_at_start() == [mistake]
+
+  write_ash(renumbered + charter)
+  screen = open_folder()
+  expect screen.statuses() == [:due, :permanent]
+  _ = screen.press("p")
+  expect screen.on_file("007", "uy").contains("Taken back: 007 kept permanently.")
+  write_ash(renumbered)
+  expect open_folder().statuses() == [:permanent]
+}
+
+test "an extension needs its row through its last day, and an approval doesn't" {
+  write_ash(three_files)
+  var screen = open_folder()
+  _ = screen.press("ed2027-03-01\ra")
+  write_ash(ash_row("F1", "2001-01-01") + ash_row("F3", "2003-01-01"))
+  expect open_folder().statuses() == [:extended, :due]
+  write_ash(ash_row("F3", "2003-01-01"))
+  expect mistakes_at_start() == [lost_row("F1 (Box)", "extended through 2027-03-01")]
+  expect open_folder("2027-03-02").statuses() == [:due]
+}
