@@ -3,6 +3,7 @@
 import io
 import system { FakeDisk }
 import time { Date }
+import ./cells { Mistakes }
 import ./decisions { Choice }
 import ./explain
 import ./helpers { file_headings, hold_headings }
@@ -535,8 +536,30 @@ fn Town.act(edit self, edit real: Office, action: Action, today: Int) {
   }
 }
 
+// Nothing loads without the row of a file that a decision keeps, so she puts it straight back.
+fn World.lose_kept_row(self, edit real: Office, name: TownName, id: Id, title: Text) {
+  var without = copy self
+  without.towns[Int(name)].remove(id)
+  without.write_tables()
+  expect real.reload() fails Mistakes { lines }
+    and lines.size == 1
+    and lines[0].contains("{name} no longer has F{id} ({title})")
+  @write_tables()
+}
+
+// Returns the title under which the file was last extended or kept, if that lasts through today.
+fn File.kept_as(self, today: Int) -> Text? {
+  titles = @decided.filter_map(each => {
+    if each is :kept_through(last, title) and today <= last { title } else { none }
+  })
+
+  titles.last()
+}
+
 fn World.take_step(edit self, edit real: Office, step: Step) {
   match step {
+    :change(town, :remove(id)) if @towns[Int(town)].files[id].kept_as(@today) is some(title) =>
+      @lose_kept_row(edit real, town, id, title)
     :act(town, action) => @towns[Int(town)].act(edit real, action, @today)
     :change(town, change) => @towns[Int(town)].change(change, @today)
     :reverse_rows => @is_reversed = not @is_reversed
@@ -615,4 +638,13 @@ test "it agrees when files are struck, whatever comes before and after" (
     + after.first_items(12)
     + in_each_town([:take_back(struck.0), :write_list, :approve_all, :write_list, :sign_list])
   compare_steps(due_rows(links), steps + in_each_town([:destroy(none)]))
+}
+
+// Drawn steps seldom remove the very file that they've decided.
+test "it agrees on which decisions may lose their rows" {
+  decisions = [Action.approve(0), :extend(0, :a_day), :keep(0), :take_back(0)]
+  between = each(Step.wait(:a_day), :wait(:a_month), :change(:ashby, :retitle(0)))
+  steps = [Step.act(:ashby, each(decisions)), between, :act(:ashby, each(decisions))]
+  removals = TownName.all.map(town => Step.change(town, :remove(0)))
+  compare_steps(due_rows([(none, none); file_count]), steps + removals)
 }

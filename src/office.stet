@@ -7,7 +7,7 @@ import time { Date }
 import ./cells
 import ./decisions {
   Certificate, Choice, Decision, DestroyedFile, DisposalList, Entry, Ledger, differ_only_in,
-  cancels_approvals, history_of, is_certified, is_final, is_open_approval,
+  cancels_approvals, history_of, is_certified, is_final, is_open_approval, is_retained,
 }
 import ./destruction { is_record_of, may_be_certified }
 import ./disposal { Obstacle, is_safe, named_by }
@@ -40,6 +40,14 @@ fn mark_as_decided(path: Path, town: Town) -> Text? {
   none
 }
 
+spec fn has_all_it_keeps(town: Town, ledger: Ledger, today: Date) -> Bool {
+  every kept: File {
+    if is_retained(ledger.standing(kept), today) {
+      any file in town.files { file.key() == kept.key() }
+    }
+  }
+}
+
 pub fn Office.open(path: Path, today: Date) -> Office {
   // Every town that's read is reviewed, with the decisions that were loaded for it.
   claim if succeeds {
@@ -49,6 +57,11 @@ pub fn Office.open(path: Path, today: Date) -> Office {
       and every at, review in result.reviews {
         identical(review.town.value, read[at]) and identical(review.ledger, loaded[at])
       }
+  }
+
+  // No file that a decision keeps has dropped out of the inventory.
+  claim if succeeds {
+    every review in result.reviews { has_all_it_keeps(review.town.value, review.ledger, today) }
   }
 
   towns = folder.load_towns(path)
