@@ -57,6 +57,15 @@ A file can't close, nor its permit end, before it was opened. The placeholders t
 
 The program writes `decisions/`, `has-decisions/`, `lists/` and `certificates/` beside the tables, so back those up with them. The record of each destruction is in `decisions/`.
 
+## If a kept file's number changes
+A file that's kept permanently, or extended through today or later, has to keep its row. If its town's inventory no longer has its number, as when a spreadsheet turns `007` into `7`, that's a mistake, and nothing is loaded until you put the row back. To renumber it on purpose:
+1. Have both rows in the inventory, the old number and the new, and press `r`.
+2. Make the same decision about the new one, by `p` or `e`.
+3. Select the old one, and press `u` and `y` for each extension or keeping that it has.
+4. Remove the old row, change any holds, cases and needs that name it, and press `r`.
+
+If the file really has to leave the inventory, do just the last two. Any other decision may lose its row.
+
 ## If decisions are lost, or a town changes
 Once a town has saved decisions, it gets a marker such as `has-decisions/Ash.txt`, and nothing loads without `decisions/Ash.json`. A folder from an earlier version gets its markers when it's first opened. If a marker can't be written, every tab says so. Quit before you do any of these:
 - **To get lost decisions back,** restore the town's file in `decisions/` from your latest backup.
@@ -66,6 +75,8 @@ Once a town has saved decisions, it gets a marker such as `has-decisions/Ash.txt
 
 ## What it can't notice
 - A mistyped series in a town's table can't always be noticed. If one of a series' rows has B-l for B-1, its files go without that period.
+- A number that has passed to another file can't be noticed. An extension or a permanent keeping stays with the number, so it keeps that other file, and not the one that you meant.
+- Nor can a mistyped date that's still in order, such as 2016 for 2026 on a file that was opened in 2015.
 - A wrong clock can't be noticed, since the computer's date is trusted. One that's ahead makes files due too soon, and an approval given then outlasts any hold that ends before that date. Today's date is at the top of the screen.
 - Lost decisions can't be noticed if their marker is lost too, or if they had none yet, as in a folder that this version has never opened.
 - Nor can a decisions file that was replaced by an older copy or edited by hand, so long as it's still well formed. After you restore one, look in `certificates/` for destructions that it lacks, since their files will seem not to be destroyed.

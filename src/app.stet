@@ -3,6 +3,7 @@ import time { Date }
 import unicode
 import ./cells { Mistakes }
 import ./decisions { Certificate, Choice, DestroyedFile, Entry }
+import ./explain { choice_text }
 import ./folder
 import ./office { Answer, Offer, Office, Place, Refused, Scope, keys_to_strike, recall_warning }
 import ./records { File }
@@ -349,14 +350,6 @@ pub fn App.set_date(edit self, today: Date) {
   if today == @office.today { return }
   @office.move_to(today)
   @add_missing_rows()
-}
-
-pub fn choice_text(choice: Choice) -> Text {
-  match choice {
-    :approve => "approved for destruction"
-    :extend(last) => "extended through {last}"
-    :keep_permanently => "kept permanently"
-  }
 }
 
 // The file keeps its row until the tab is opened again, so that a slip is easy to take back.

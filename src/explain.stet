@@ -1,6 +1,6 @@
 // Puts the chain of dates behind a file into words.
 import time { Date }
-import ./decisions { Certificate, Decision, DestroyedFile, Entry, Signing }
+import ./decisions { Certificate, Choice, Decision, DestroyedFile, Entry, Signing }
 import ./needs { find_keepers }
 import ./records { File, Rule, term_from }
 import ./review { Review, is_spent }
@@ -27,6 +27,14 @@ pub fn titled(id: Str, title: Str) -> Text {
 }
 
 pub fn name(file: File) -> Text { titled(file.id, file.title) }
+
+pub fn choice_text(choice: Choice) -> Text {
+  match choice {
+    :approve => "approved for destruction"
+    :extend(last) => "extended through {last}"
+    :keep_permanently => "kept permanently"
+  }
+}
 
 fn start_text(start: Date?) -> Text { "{start else return "date missing"}" }
 

@@ -4,15 +4,16 @@ part office_destruction, office_rules, office_strikes
 
 import io
 import time { Date }
-import ./cells
+import ./cells { Mistakes }
 import ./decisions {
   Certificate, Choice, Decision, DestroyedFile, DisposalList, Entry, Ledger, differ_only_in,
-  cancels_approvals, history_of, is_certified, is_final, is_open_approval, is_retained,
+  cancels_approvals, history_of, is_certified, is_final, is_open_approval,
 }
 import ./destruction { is_record_of, may_be_certified }
 import ./disposal { Obstacle, is_safe, named_by }
 import ./explain
 import ./folder
+import ./keepings { has_all_it_keeps }
 import ./records { File, Town }
 import ./review { Review }
 import ./sheet
@@ -40,14 +41,6 @@ fn mark_as_decided(path: Path, town: Town) -> Text? {
   none
 }
 
-spec fn has_all_it_keeps(town: Town, ledger: Ledger, today: Date) -> Bool {
-  every kept: File {
-    if is_retained(ledger.standing(kept), today) {
-      any file in town.files { file.key() == kept.key() }
-    }
-  }
-}
-
 pub fn Office.open(path: Path, today: Date) -> Office {
   // Every town that's read is reviewed, with the decisions that were loaded for it.
   claim if succeeds {
@@ -66,6 +59,9 @@ pub fn Office.open(path: Path, today: Date) -> Office {
 
   towns = folder.load_towns(path)
   ledgers = folder.load_ledgers(path, towns)
+  lines = keepings.lost_rows(towns, ledgers, today)
+  if not lines.is_empty() { fail Mistakes { lines } }
+
   var reviews = List<Review>(), warning: Text? = none
   for at, town in take towns {
     // An older version, or a crash after a town's first save, leaves decisions with no marker.

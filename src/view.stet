@@ -6,9 +6,9 @@ import unicode
 import extra/term_ui as ui
 import extra/tui { Style }
 import unicode/wrapping
-import ./app { App, Gone, Step, Tab, choice_text }
+import ./app { App, Gone, Step, Tab }
 import ./decisions { Choice, DisposalList }
-import ./explain { Reason, Status }
+import ./explain { Reason, Status, choice_text }
 import ./folder
 import ./office { Offer, Place, Scope }
 import ./review { Review }
