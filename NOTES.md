@@ -50,7 +50,7 @@ None.
 - Towns, file numbers, series and headings are compared without regard to case or spare spaces.
 - In a town's table, a series with a semicolon is a mistake. So are two series that differ only in their kind of space or dash, or in a hidden character.
 - Decisions follow a file's number, and have no effect once that leaves the inventory, though an extension or a permanent keeping that's in force stops loading then. Approvals and signatures also need the same title, so a retitled file has to be decided again.
-- A kept file that has lost its row is one mistake, which gives the latest decision that keeps it. Its number is shown in capitals, since decisions are saved without regard to case.
+- A kept file that has lost its row is one mistake, which gives the latest decision that keeps it. It's shown before any mistakes in the tables. Its number is shown in capitals, since decisions are saved without regard to case.
 - Decisions that have no town stop loading, and so does a marker in has-decisions/ whose decisions are missing, whether or not its town still has a table.
 - A town has at most one unsigned list. Replacing it removes its file from lists/ and uses a new number, and the new sheet cancels every list since the town last signed. If it goes out of date, its file stays as written, and every tab says to recall it.
 - A list is signed for all its files but those that are struck, and neither a signature nor a strike can be undone. Signing changes no file's date, so a signed-off file that's still in the inventory goes on counting toward the dates of those that it needs. So does a destroyed one, with its holds and cases.

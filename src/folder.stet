@@ -3,7 +3,7 @@ import io
 import json
 import ./cells { Mistakes, Source }
 import ./decisions { Ledger }
-import ./inventory
+import ./inventory { BadTables }
 import ./records { Town }
 
 fn read_source(path: Path, name: Str) -> Source {
@@ -23,10 +23,9 @@ fn town_named_by(file_name: Str, extension: Str) -> Text? {
 }
 
 pub fn load_towns(folder: Path) -> List<Town> {
-  var mistakes = Mistakes {}, schedules = List<(Text, Source)>()
+  var schedules = List<(Text, Source)>()
   names = io.list_names("{folder}/schedules") catch e {
-    mistakes.add("schedules/", "{e.reason}")
-    fail mistakes
+    fail BadTables { lines: ["schedules/: {e.reason}"] }
   }
 
   for name in names {
@@ -35,8 +34,7 @@ pub fn load_towns(folder: Path) -> List<Town> {
   }
 
   if schedules.is_empty() {
-    mistakes.add("schedules/", "it has no table, such as Ashby.csv")
-    fail mistakes
+    fail BadTables { lines: ["schedules/: it has no table, such as Ashby.csv"] }
   }
 
   files = read_source("{folder}/inventory.csv", "inventory.csv")

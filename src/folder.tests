@@ -42,7 +42,8 @@ test "a series that's in just one of a town's two tables isn't called missing" {
 }
 
 fn ledger_mistakes() -> List<Text> {
-  _ = load_ledgers("office", load_towns("office")) catch found { return found.lines }
+  towns = load_towns("office")
+  _ = load_ledgers("office", towns) catch found { return found.lines }
   []
 }
 

@@ -54,6 +54,10 @@ type Draft {
 type Drafts { by_name: Map<Text, Draft> = Map() }
   claim every town, draft in @by_name { key(draft.name) == town }
 
+// The mistakes in the tables. The towns have the files that could be read, and are only for finding
+// more mistakes.
+pub data BadTables { lines: List<Text>, towns: List<Town> = [], unread: Unread = Unread {} }
+
 // `schedules` has each town's name and table. One mistake refuses everything, since a row that was
 // skipped could be the hold or the need that protects a file.
 pub fn read_towns(schedules: [(Text, Source)], inventory: Source, holds: Source) -> List<Town> {
@@ -87,8 +91,9 @@ pub fn read_towns(schedules: [(Text, Source)], inventory: Source, holds: Source)
   var unread = Unread { is_any_name: files.is_partial }
   drafts.add_files(inventory, files.numbered, edit unread, edit mistakes)
   drafts.add_holds(holds, read_rows<HoldRow>(holds, edit mistakes).numbered, unread, edit mistakes)
-  if not mistakes.lines.is_empty() { fail mistakes }
-  drafts.by_name.map((_, draft) => Town { name: draft.name, files: draft.files })
+  towns = drafts.by_name.map((_, draft) => Town { name: draft.name, files: draft.files })
+  if not mistakes.lines.is_empty() { fail BadTables { lines: mistakes.lines, towns, unread } }
+  towns
 }
 
 fn Drafts.add_files(

@@ -141,7 +141,7 @@ test "a table of holds that's broken isn't read as having fewer" {
     [("Ashby", Source { name: "table", text: periods })],
     Source { name: "inventory", text: file_headings + "Ashby,P-1,,P,,,,,\nAshby,P-2,,P,,,,," },
     Source { name: "holds", text },
-  ) fails Mistakes { .. }
+  ) fails BadTables { .. }
 }
 
 test "damaged rows are read or refused, without a panic" (position: u16, char: Char?) {

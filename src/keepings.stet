@@ -1,7 +1,7 @@
 // Finds the extensions and permanent keepings whose files have left the inventory. Such a file may
 // be there under a new number, where nothing would keep it.
 import time { Date }
-import ./cells { Mistakes }
+import ./cells { Mistakes, Unread }
 import ./decisions { Decision, Ledger, history_of, is_retained }
 import ./explain
 import ./records { File, Town }
@@ -52,30 +52,32 @@ spec fn is_in_force(keeping: Keeping, ledger: Ledger, today: Date) -> Bool {
   history_of(ledger, keeping.key).has(keeping.decision) and keeps(keeping.decision, today)
 }
 
-fn without_rows(town: Town, ledger: Ledger, today: Date) -> List<Keeping> {
-  claim if result.is_empty() { has_all_it_keeps(town, ledger, today) }
+fn without_rows(town: Town, unread: Unread, ledger: Ledger, today: Date) -> List<Keeping> {
+  claim if result.is_empty() and unread == Unread {} { has_all_it_keeps(town, ledger, today) }
 
-  // No file that's there is called missing, nor one that nothing keeps.
+  // No file that's there, or may be, is called missing, nor one that nothing keeps.
   claim every keeping in result {
-    is_in_force(keeping, ledger, today) and every file in town.files { file.key() != keeping.key }
+    is_in_force(keeping, ledger, today)
+      and not unread.may_have(keeping.key)
+      and every file in town.files { file.key() != keeping.key }
   }
 
   found = keepings_in(ledger, today)
   if found.is_empty() { return [] }
   present = Set.of(town.files.map(file => file.key()))
-  found.filter(keeping => not present.has(keeping.key))
+  found.filter(keeping => not present.has(keeping.key) and not unread.may_have(keeping.key))
 }
 
 // Returns a mistake for each. `ledgers` has each town's decisions, in the same order.
-pub fn lost_rows(towns: [Town], ledgers: [Ledger], today: Date) -> List<Text> {
+pub fn lost_rows(towns: [Town], unread: Unread, ledgers: [Ledger], today: Date) -> List<Text> {
   require ledgers.size == towns.size
-  claim if result.is_empty() {
+  claim if result.is_empty() and unread == Unread {} {
     every at, town in towns { has_all_it_keeps(town, ledgers[at], today) }
   }
 
   var mistakes = Mistakes {}
   for at, town in towns {
-    for keeping in without_rows(town, ledgers[at], today) {
+    for keeping in without_rows(town, unread, ledgers[at], today) {
       Keeping { key, decision } = keeping
 
       // A decision has only its file's key, which is in lower case.

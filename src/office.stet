@@ -4,7 +4,7 @@ part office_destruction, office_rules, office_strikes
 
 import io
 import time { Date }
-import ./cells { Mistakes }
+import ./cells { Mistakes, Unread }
 import ./decisions {
   Certificate, Choice, Decision, DestroyedFile, DisposalList, Entry, Ledger, differ_only_in,
   cancels_approvals, history_of, is_certified, is_final, is_open_approval,
@@ -13,6 +13,7 @@ import ./destruction { is_record_of, may_be_certified }
 import ./disposal { Obstacle, is_safe, named_by }
 import ./explain
 import ./folder
+import ./inventory { BadTables }
 import ./keepings { has_all_it_keeps }
 import ./records { File, Town }
 import ./review { Review }
@@ -41,6 +42,14 @@ fn mark_as_decided(path: Path, town: Town) -> Text? {
   none
 }
 
+// A new number may also leave a hold or a need without its file. Shown alone, that mistake would
+// invite changing the hold, when it's the row that has to come back.
+fn with_lost_rows(path: Path, bad: BadTables, today: Date) -> Mistakes {
+  // Mistakes in the decisions are shown once the tables have none.
+  ledgers = folder.load_ledgers(path, bad.towns) catch _ { return Mistakes { lines: bad.lines } }
+  Mistakes { lines: keepings.lost_rows(bad.towns, bad.unread, ledgers, today) + bad.lines }
+}
+
 pub fn Office.open(path: Path, today: Date) -> Office {
   // Every town that's read is reviewed, with the decisions that were loaded for it.
   claim if succeeds {
@@ -57,9 +66,9 @@ pub fn Office.open(path: Path, today: Date) -> Office {
     every review in result.reviews { has_all_it_keeps(review.town.value, review.ledger, today) }
   }
 
-  towns = folder.load_towns(path)
+  towns = folder.load_towns(path) catch bad { fail with_lost_rows(path, bad, today) }
   ledgers = folder.load_ledgers(path, towns)
-  lines = keepings.lost_rows(towns, ledgers, today)
+  lines = keepings.lost_rows(towns, Unread {}, ledgers, today)
   if not lines.is_empty() { fail Mistakes { lines } }
 
   var reviews = List<Review>(), warning: Text? = none

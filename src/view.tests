@@ -1167,3 +1167,17 @@ test "an extension needs its row through its last day, and an approval doesn't" 
   expect mistakes_at_start() == [lost_row("F1 (Box)", "extended through 2027-03-01")]
   expect open_folder("2027-03-02").statuses() == [:due]
 }
+
+test "a kept file's lost row is shown beside other mistakes, unless it may be in one of them" {
+  write_ash(three_files)
+  var screen = open_folder()
+  _ = screen.press("p")
+  write_ash(three_files.replace("F1", "G1"), "Ash,F1,,Audit,")
+  expect mistakes_at_start() == [
+    lost_row("F1 (Box)", "kept permanently"),
+    "holds.csv, row 2: files names F1, which isn't among Ash's files",
+  ]
+
+  write_ash(three_files.replace("Ash,F1", each("Ahs,F1", "Ash,F1;X", "Ash,F1,", "Ash,\"F1")))
+  expect mistakes_at_start() is [mistake] and mistake.starts_with("inventory.csv, row 2: ")
+}
