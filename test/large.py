@@ -1,11 +1,13 @@
 #!/usr/bin/env python3
 """Decides, lists, signs and destroys in a town of 100,000 files, which form one chain of needs.
 
-Then it adds as many again, which name each other as cases in one ring. Last, in a copy of the
-folder from before the signature, it strikes all but one of the list's files."""
+Then it adds as many again, which name each other as cases in one ring. Next, in a copy of the
+folder from before the signature, it strikes all but one of the list's files. Last, it keeps every
+file permanently, and then renumbers or breaks every row."""
 import json
 import os
 import shutil
+import subprocess
 import time
 
 from driver import FILE_HEADINGS, HOLD_HEADINGS, Running, write
@@ -88,3 +90,33 @@ timed("strike", lambda: program.press("y", f"Due {HELD - 1} Approved 0 Staying {
 program.press("\x0c", f"{HELD - 1:,} of {HELD:,} struck")
 timed("struck", lambda: program.press(f"/F-{HELD - 1}\r", "It was struck from list 1"))
 program.quit()
+
+
+def mistakes_with(rows):
+    write("office/inventory.csv", FILE_HEADINGS + rows)
+    refused = subprocess.run([os.environ["PROGRAM"], "office"], capture_output=True, text=True)
+    assert refused.returncode == 1, refused.returncode
+    return refused.stderr.splitlines()[:-1]
+
+
+keepings = {
+    f"f-{n}": [{"on": "2025-01-01", "title": f"Box {n}", "choice": "keep_permanently"}] for n in range(COUNT)
+}
+write("office/decisions/Ashby.json", json.dumps({"decisions": keepings}))
+write("office/holds.csv", HOLD_HEADINGS + f"Ashby,F-{HELD},,Audit,\n")
+write("office/inventory.csv", inventory)
+program = timed("open kept", lambda: Running("office"))
+timed("ask", lambda: program.press("/F-0\ru", "F-0 (Box 0) was kept permanently."))
+timed("take back", lambda: program.press("y", "Taken back: F-0 kept permanently."))
+rows = inventory.removeprefix(FILE_HEADINGS)
+write("office/inventory.csv", FILE_HEADINGS + rows.replace("F-", "G-"))
+timed("reload renumbered", lambda: program.press("r", "Ashby no longer has F-1 (Box 1)"))
+program.press("\r", "? keys")
+program.quit()
+
+lines = timed("renumbered", lambda: mistakes_with(rows.replace("F-", "G-")))
+assert len(lines) == COUNT and sum("no longer has" in line for line in lines) == COUNT - 1
+lines = timed("broken", lambda: mistakes_with(rows.replace("Box", "Box,")))
+assert [line.split(":")[0] for line in lines] == [f"inventory.csv, row {n + 2}" for n in range(COUNT)]
+lines = timed("open quote", lambda: mistakes_with(rows.replace("Box", '"Box', 1)))
+assert len(lines) == 1 and lines[0].endswith("wasn't checked"), lines[:3]
