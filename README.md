@@ -88,6 +88,7 @@ These hold for any input, unless the program stops on an internal error. "Today"
 - Every hold reaches each file that it names by number, series or town, and each file whose chain of cases leads to one of those, however long it is. It ends on the day that its row gives.
 - If a hold names an unknown town, nothing is loaded. The same goes for an unknown file or series, but that's only tested.
 - A file gets the dates, cases and needs in its row, and every period that the town's table has for each of its series.
+- No file that's loaded closed, or has a permit that ends, before it was opened.
 - A blank date stays missing. A placeholder, or text that isn't a date, is never used as a file's date or a hold's. Which dates are placeholders is only tested.
 
 **Dates and lists,** for any files, holds, links and decisions:
@@ -111,6 +112,8 @@ These hold for any input, unless the program stops on an internal error. "Today"
 **Decisions:**
 - A decision that was recorded is always found under its file's number, until it's taken back. A new decision takes none back, and taking back undoes just that file's latest.
 - The screen confirms an approval, an extension or permanent keeping only after a save that includes it has succeeded, and an undo only after a save has succeeded.
+- Nothing is loaded unless every file that's kept permanently, or extended through today or later, has its number in its town's inventory. The wording of that mistake, and that no other decision stops loading, are only tested.
+- By itself, `u` takes back only an approval, or else acts on the row that was just decided. That any other key ends "just decided", and that the question needs `y`, are only tested.
 - No save drops or alters a decision that was loaded, except to mark it as taken back. None changes a signed list, or takes back an approval that was signed for.
 - Each save comes after a check that the decisions on the disk haven't changed.
 - Only the code that saves decisions, markers, lists and certificates writes to the disk.
@@ -125,6 +128,7 @@ These hold for any input, unless the program stops on an internal error. "Today"
 ## What's only tested
 - **Before the proofs start:** finding the tables and decisions in the folder and giving each town its own; marking an older folder, and refusing one whose decisions are missing; splitting CSV into rows, and a cell at its semicolons; matching names whatever their case and spaces, and refusing series that only look alike; and reading a period such as `7 years`.
 - **Between them:** that each row of the inventory is paired with its own file, that the file reaches its town as it was read, that a mistake in a town's table or the inventory stops loading, and that a hold covers no more than it should.
+- **Mistakes:** that every bad row is shown with its number, that an unchecked part is said to be, and that nothing in the tables is called missing.
 - **After they stop:** the words on the printed list, and that it has every file that was chosen; the wording of the reasons; the screen and its keys, including which file `u` acts on and the last day of an extension by years; that no file reads "Signed, keep it" without cause; that the check before a save notices a change, which it can't if that comes during the save; and that what's saved reads back, through crashes, power cuts and a failing disk.
 - **Certificates:** their numbers, dates and words, including each file's series and list; that `c` gives the same words; and the Destroyed tab's order, search and reasons.
 - **Strikes:** what the reasons and Lists say of them, and that the sheet is left as it was.
