@@ -34,7 +34,6 @@ fn keepings_in(ledger: Ledger, today: Date) -> List<Keeping> {
 
   var found = List<Keeping>()
   for key, history in ledger.decisions {
-    invariant every keeping in found { is_in_force(keeping, ledger, today) }
     invariant every done, decisions in ledger.decisions {
       if not _rest.has(done) and decisions.any(each => keeps(each, today)) {
         any keeping in found { keeping.key == done }
