@@ -80,3 +80,11 @@ pub fn write_ash(file_rows: Str, hold_rows: Str = "") {
 pub const f1_needs_f2 = ash_row("F1", "2001-01-01", needs: "F2")
   + ash_row("F2", "2002-01-01")
   + ash_row("F3", "2003-01-01")
+
+// Gives F1 the title "File F1", and so on, in place of "Box".
+pub fn with_own_titles(rows: Str) -> Text {
+  rows
+    .replace("F1,Box", "F1,File F1")
+    .replace("F2,Box", "F2,File F2")
+    .replace("F3,Box", "F3,File F3")
+}

@@ -4,7 +4,7 @@ import system { FakeDisk }
 import ./cells
 import ./decisions
 import ./helpers {
-  ash_row, chain_of_cases, date, f1_needs_f2, three_files, write_ash, write_sample,
+  ash_row, chain_of_cases, date, f1_needs_f2, three_files, with_own_titles, write_ash, write_sample,
 }
 import ./office { Office, Scope }
 
@@ -1180,4 +1180,121 @@ test "a kept file's lost row is shown beside other mistakes, unless it may be in
 
   write_ash(three_files.replace("Ash,F1", each("Ahs,F1", "Ash,F1;X", "Ash,F1,", "Ash,\"F1")))
   expect mistakes_at_start() is [mistake] and mistake.starts_with("inventory.csv, row 2: ")
+}
+
+test "at a question about a list, Enter does nothing and n cancels" {
+  var screen = with_three_listed(with_own_titles(three_files))
+  question = screen.press(each("w", "s", "xF2\r"))
+  expect question.contains("y yes  n no") and screen.press("\r") == question
+  expect screen.press("n").contains("No. 1, 3 files, not yet signed") and screen.app.dialog is none
+}
+
+test "n is text as a method or a witness, and cancels only at the last question" {
+  var screen = with_three_signed(with_own_titles(three_files))
+  shown = screen.press("dn\rn\r")
+  expect shown.contains("Method: n ") and shown.contains("Witness: n ")
+  expect shown.contains("Record it?") and shown.contains("y yes  escape cancel")
+  expect not screen.press("n").contains("Record it?") and has_no_record()
+}
+
+test "a does nothing among the keys, the reasons or the mistakes, and Enter or Esc closes them" {
+  rows = with_own_titles(three_files)
+  write_ash(rows)
+  var screen = open_folder()
+  write_ash(rows, "Ash,F9,,Audit,")
+  (key, words) = each(("?", "Approve the file's"), ("\r", "F1 (File F1)"), ("r", "files names F9"))
+  shown = screen.press(key)
+  expect shown.contains(words) and shown.contains("escape close") and screen.press("a") == shown
+  _ = screen.press(each("\r", escape))
+  expect screen.app.dialog is none and screen.statuses() == [:due, :due, :due]
+}
+
+test "a search goes by part of a number or a title, or a whole series, whether or not it's destroyed" {
+  write_ash(["1", "2", "3"].map(id => ash_row(id, "200{id}-01-01", series: "AB")).join(""))
+  io.save("office/schedules/Ash.csv", "series,title,keep,after\nAB,Invoices,7 years,closed")
+  var screen = open_folder()
+  _ = screen.press("a" + to_lists + "wsyd" + record + right)
+  for search in ["ab", "OX"] {
+    expect screen.press("/{search}\r")
+      .contains("Due 2   Approved 0   Staying 0   Signed off 0   Destroyed 1")
+  }
+
+  for search in ["a", "invoices"] {
+    expect screen.press("/{search}\r").contains("Nothing here matches.")
+    expect Tab.all.all(tab => screen.app.count(tab) == 0)
+  }
+
+  _ = screen.press("/1\r")
+  expect screen.app.tab == :destroyed and screen.destroyed_ids() == "1"
+}
+
+test "a lost row is one mistake, with its latest keeping and its number in capitals" {
+  charter = ash_row("bp-7", "2001-01-01").replace("Box", "Charter")
+  write_ash(charter)
+  var screen = open_folder()
+  _ = screen.press("e1p")
+  expect screen.decision_counts() == [2]
+  write_ash(charter.replace("bp-7", "bp-8"), "Ash,bp-7,,Audit,")
+  expect mistakes_at_start() == [
+    lost_row("BP-7 (Charter)", "kept permanently"),
+    "holds.csv, row 2: files names bp-7, which isn't among Ash's files",
+  ]
+}
+
+test "u asks about an extension that has run out, and Ctrl-L leaves it asking" {
+  write_ash(with_own_titles(three_files))
+  var screen = open_folder()
+  _ = screen.press("ed2027-03-01\r")
+  screen = open_folder("2027-03-02")
+  expect screen.statuses()[0] == :due
+  question = screen.on_file("F1", "u")
+  expect question.contains("F1 (File F1) was extended through 2027-03-01.")
+  expect question.contains("Take that back?") and screen.press("\x0c") == question
+  expect screen.press("y").contains("Due since 2008-01-02.")
+}
+
+test "a retitled file stops the signature, with or without strikes, until it's struck itself" {
+  rows = with_own_titles(three_files)
+  var screen = with_three_listed(rows)
+  write_ash(rows.replace("File F3", "Deeds"))
+  why = "the inventory no longer has f3 with the title \"File F3\"."
+  _ = screen.press("sy")
+  expect screen.app.notice == :problem("Destroy nothing. Recall Ash's list 1: {why}")
+  _ = screen.strike("F2")
+  expect screen.app.notice == :problem("Destroy nothing. Ash's list 1 still waits: {why}")
+  expect screen.strike("F3").contains("No. 1, 1 of 3 struck")
+  expect screen.statuses() == [:signed_off, :signed_off, :due]
+}
+
+test "neither d nor c writes over a sheet that has other words" {
+  var screen = with_three_signed(with_own_titles(three_files))
+  io.make_folders("office/certificates")
+  io.save("office/certificates/Ash-1.txt", "other words")
+  expect screen.press("d" + record)
+    .contains("Recorded 3 files as destroyed, and wrote certificates/Ash-2.txt.")
+  sheet = certificate(2)
+  io.save("office/certificates/Ash-2.txt", "altered")
+  _ = screen.press(left + "c")
+  expect screen.app.notice is some(:problem(why)) and why.contains("Ash-2.txt has other words")
+  io.remove("office/certificates/Ash-2.txt")
+  expect screen.press("c").contains("Wrote certificates/Ash-2.txt again.")
+  expect certificate(2) == sheet and certificate(1) == "other words"
+}
+
+// An earlier version wrote these files, for the keys and the day in the test below.
+const saved_files: [(Str, [u8])] = embed "../test/saved_folder/"
+
+test "a day's work saves the same bytes as ever" {
+  write_ash(with_own_titles(f1_needs_f2))
+  var screen = open_folder("2027-01-07")
+  expect screen.press("aaa" + to_lists + "wsy" + left + left + "d" + record)
+    .contains("Recorded 1 file")
+  var found = List<(Text, List<u8>)>()
+  for part in ["certificates", "decisions", "has-decisions", "lists"] {
+    for name in io.list_names("office/{part}") {
+      found.push(("{part}/{name}", io.read("office/{part}/{name}")))
+    }
+  }
+
+  expect found == saved_files.map(((name, contents)) => ("{name}", copy contents))
 }
