@@ -1,4 +1,4 @@
-// Recording a signature on a list from which the town has struck some files.
+// Recording a town's signature on its list, and any files that it has struck.
 part of office
 
 spec fn names_key(ids: [Text], key: Text) -> Bool {
@@ -35,6 +35,37 @@ pub fn keys_to_strike(list: DisposalList, ids: [Text]) -> Set<Text> {
   }
 
   keys
+}
+
+fn waiting_list(review: Review, number: Size) -> read DisposalList {
+  if review.ledger.unsigned_list() is some(list) and list.number == number { return list }
+  fail Refused { why: "{review.town.name}'s list {number} isn't waiting for a signature." }
+}
+
+// Records that the town has signed this list, if every file on it may still be destroyed.
+pub fn Office.sign_list(edit self, name: Str, number: Size) {
+  claim before Office.commit(office, _, _) {
+    last Office.open returned fresh and identical(office, fresh)
+  }
+
+  claim before Office.commit(office, town, ledger) {
+    town < office.reviews.size
+      and office.reviews[town].town.name == name
+      and ledger.lists.last() is some(list)
+      and list.number == number
+      and list.state is :signed(_)
+  }
+
+  claim if succeeds { Office.commit returned _ }
+
+  at = @reload_town(name)
+  review = @reviews[at]
+  _ = waiting_list(review, number)
+  if recall_warning(review) is some(warning) { fail Refused { why: "Destroy nothing. {warning}" } }
+  var ledger = review.ledger
+  ledger.close_list(:signed(@today))
+  prove are_next_lists(review, ledger.lists)
+  @commit(at, ledger)
 }
 
 fn strike_obstacle_text(review: Review, keys: Set<Text>, obstacle: Obstacle) -> Text {
