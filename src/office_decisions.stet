@@ -35,11 +35,11 @@ pub fn Office.decide(edit self, place: Place, choice: Choice) {
   }
 
   // It adds that decision, and takes none back.
-  claim before Office.commit(office, town, saved) {
+  claim before Office.commit(office, town_at, saved) {
     decided = office.file(place)
     was = office.reviews[place.town].ledger
     made = Decision { on: office.today, title: decided.title, choice }
-    town == place.town
+    town_at == place.town
       and differ_only_in(was, saved, decided)
       and history_of(saved, decided.key()) == history_of(was, decided.key()) + [made]
   }
@@ -97,8 +97,9 @@ pub fn Office.choice_to_undo(self, place: Place) -> Choice {
 // Takes back the latest decision about a file, and returns it.
 pub fn Office.take_back(edit self, place: Place) -> Choice {
   claim if succeeds { Office.commit returned _ }
-  claim before Office.commit(office, town, saved) {
-    town == place.town and differ_only_in(office.reviews[town].ledger, saved, office.file(place))
+  claim before Office.commit(office, town_at, saved) {
+    town_at == place.town
+      and differ_only_in(office.reviews[town_at].ledger, saved, office.file(place))
   }
 
   claim if (old self).reviews[place.town].destroyed[place.at] { Office.commit never called }

@@ -19,7 +19,7 @@ pub type Answer = Text where not cells.appearance(it).is_empty()
 
 fn not_recorded(why: Str) -> Refused { Refused { why: "Nothing was recorded: {why}." } }
 
-fn sheet_failure(why: Str) -> Refused {
+fn certificate_not_written(why: Str) -> Refused {
   Refused {
     why: "The destruction is recorded, but its certificate isn't written: {why}. Once that's mended, press c in Destroyed.",
   }
@@ -52,8 +52,8 @@ fn files_in(review: Review, scope: Scope) -> List<Size> {
 pub fn Office.offer_destruction(edit self, name: Str, scope: Scope) -> Offer {
   claim Office.commit never called
 
-  town = @reload_town(name)
-  review = @reviews[town]
+  town_at = @reload_town(name)
+  review = @reviews[town_at]
   rows = review.town.files
   files = Map.of(files_in(review, scope), at => (Entry.of(rows[at]), rows[at].id))
   if files.is_empty() {
@@ -86,35 +86,35 @@ fn change_since(offer: Offer, review: Review, files: [DestroyedFile]) -> Text? {
 }
 
 // Saves the ledger, and then the sheet of one of its certificates. Returns that sheet's path.
-fn Office.commit_with_sheet(edit self, town: Size, take ledger: Ledger, position: Size) -> Text {
-  proved require town < @reviews.size and may_follow(@reviews[town], ledger)
+fn Office.commit_with_sheet(edit self, town_at: Size, take ledger: Ledger, position: Size) -> Text {
+  proved require town_at < @reviews.size and may_follow(@reviews[town_at], ledger)
   claim if succeeds {
     Office.commit returned _ and folder.save_certificate returned true
   }
 
   // A sheet is written only once its record is safely on the disk.
-  claim before folder.save_certificate(_, records, number, text) {
+  claim before folder.save_certificate(_, issuer, number, text) {
     any folder.save_ledger(_, owner, saved) returned _ {
-      owner.name == records.name and any certificate in saved.certificates {
+      owner.name == issuer.name and any certificate in saved.certificates {
         certificate.number == number and last sheet.certificate_text(certificate) returned text
       }
     }
   }
 
-  records = @reviews[town].town
+  town = @reviews[town_at].town
   certificate = ledger.certificates[position]
-  @commit(town, ledger) catch refused {
+  @commit(town_at, ledger) catch refused {
     fail Refused { why: "{refused.why} No certificate was written." }
   }
 
-  name = "certificates/{folder.sheet_name(records.name, certificate.number)}"
+  name = "certificates/{folder.sheet_name(town.name, certificate.number)}"
   text = sheet.certificate_text(certificate)
-  is_saved = folder.save_certificate(@path, records.value, certificate.number, text) catch e {
-    fail sheet_failure("{e.reason}")
+  is_saved = folder.save_certificate(@path, town.value, certificate.number, text) catch e {
+    fail certificate_not_written("{e.reason}")
   }
 
   if not is_saved {
-    fail sheet_failure("{name} has other words, so move it away")
+    fail certificate_not_written("{name} has other words, so move it away")
   }
 
   name
@@ -127,9 +127,9 @@ pub fn Office.record_destruction(edit self, offer: Offer, method: Answer, witnes
     last Office.open returned fresh and identical(office, fresh)
   }
 
-  claim before Office.commit(office, town, saved) {
-    town < office.reviews.size
-      and office.reviews[town].town.name == offer.town
+  claim before Office.commit(office, town_at, saved) {
+    town_at < office.reviews.size
+      and office.reviews[town_at].town.name == offer.town
       and saved.certificates.last() is some(made)
       and made.method == method
       and made.witness == witness
@@ -138,8 +138,8 @@ pub fn Office.record_destruction(edit self, offer: Offer, method: Answer, witnes
 
   claim if succeeds { Office.commit returned _ }
 
-  town = @reload_town(offer.town)
-  review = @reviews[town]
+  town_at = @reload_town(offer.town)
+  review = @reviews[town_at]
   taken = files_in(review, offer.scope)
   latest = review.ledger.certificates.last()?.number else 0
 
@@ -150,7 +150,7 @@ pub fn Office.record_destruction(edit self, offer: Offer, method: Answer, witnes
 
   var ledger = review.ledger
   ledger.certificates.push(certificate)
-  @commit_with_sheet(town, ledger, ledger.certificates.size - 1)
+  @commit_with_sheet(town_at, ledger, ledger.certificates.size - 1)
 }
 
 pub fn Office.has_recorded(self, offer: Offer) -> Bool {
@@ -160,10 +160,10 @@ pub fn Office.has_recorded(self, offer: Offer) -> Bool {
 }
 
 // The record is saved again first, since it may have gone from the disk or never have been synced.
-pub fn Office.write_certificate(edit self, town: Size, position: Size) -> Text {
+pub fn Office.write_certificate(edit self, town_at: Size, position: Size) -> Text {
   claim before Office.commit(office, changed, saved) {
     changed < office.reviews.size and identical(saved, office.reviews[changed].ledger)
   }
 
-  @commit_with_sheet(town, @reviews[town].ledger, position)
+  @commit_with_sheet(town_at, @reviews[town_at].ledger, position)
 }

@@ -1,12 +1,12 @@
 // Writing a town's list, and saying when one that's out has to be recalled.
 part of office
 
-fn list_failure(error: io.Error) -> Refused {
+fn list_not_written(error: io.Error) -> Refused {
   Refused { why: "The list wasn't written: {error.reason}. Write it again once that's mended." }
 }
 
-// While a list is being recorded, the old sheet has gone and the new one isn't written yet.
-fn record_failure(refused: Refused) -> Refused {
+// While a list is being saved, the old sheet has gone and the new one isn't written yet.
+fn list_not_saved(refused: Refused) -> Refused {
   Refused { why: "There's no sheet to send. {refused.why} Write it again once that's mended." }
 }
 
@@ -35,9 +35,9 @@ pub fn Office.write_list(edit self, name: Str) -> DisposalList? {
   }
 
   // The only sheet that's removed is that of the town's unsigned list.
-  claim before folder.remove_list(_, records, removed) {
+  claim before folder.remove_list(_, owner, removed) {
     last Office.open returned fresh and any each in fresh.reviews {
-      each.town.name == records.name
+      each.town.name == owner.name
         and each.ledger.lists.last() is some(list)
         and list.state is :unsigned
         and list.number == removed
@@ -51,32 +51,32 @@ pub fn Office.write_list(edit self, name: Str) -> DisposalList? {
     }
   }
 
-  at = @reload_town(name)
-  review = @reviews[at]
+  town_at = @reload_town(name)
+  review = @reviews[town_at]
   town = review.town
   ready = disposal.ready_files(review)
   var ledger = review.ledger
   if review.ledger.unsigned_list() is some(earlier) {
-    folder.remove_list(@path, town.value, earlier.number) catch e { fail list_failure(e) }
+    folder.remove_list(@path, town.value, earlier.number) catch e { fail list_not_written(e) }
     ledger.close_list(:withdrawn(@today))
   } else if ready.is_empty() {
     fail Refused { why: "{name} has no file that's ready to be listed." }
   }
 
   if ready.is_empty() {
-    @commit(at, ledger) catch e { fail record_failure(e) }
+    @commit(town_at, ledger) catch e { fail list_not_saved(e) }
     return none
   }
 
   latest = ledger.lists.last()?.number else 0
-  number = folder.free_list_number(@path, town.value, latest) catch e { fail list_failure(e) }
+  number = folder.free_list_number(@path, town.value, latest) catch e { fail list_not_written(e) }
   list = new_list(review, ready, number)
   text = sheet.text(review, number, ready)
   ledger.lists.push(list)
 
-  // The list is recorded first, so that after a crash no two sheets can have the same number.
-  @commit(at, ledger) catch e { fail record_failure(e) }
-  folder.save_list(@path, town.value, number, text) catch e { fail list_failure(e) }
+  // The list is saved first, so that after a crash no two sheets can have the same number.
+  @commit(town_at, ledger) catch e { fail list_not_saved(e) }
+  folder.save_list(@path, town.value, number, text) catch e { fail list_not_written(e) }
   list
 }
 

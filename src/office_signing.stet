@@ -48,9 +48,9 @@ pub fn Office.sign_list(edit self, name: Str, number: Size) {
     last Office.open returned fresh and identical(office, fresh)
   }
 
-  claim before Office.commit(office, town, ledger) {
-    town < office.reviews.size
-      and office.reviews[town].town.name == name
+  claim before Office.commit(office, town_at, ledger) {
+    town_at < office.reviews.size
+      and office.reviews[town_at].town.name == name
       and ledger.lists.last() is some(list)
       and list.number == number
       and list.state is :signed(_)
@@ -58,14 +58,14 @@ pub fn Office.sign_list(edit self, name: Str, number: Size) {
 
   claim if succeeds { Office.commit returned _ }
 
-  at = @reload_town(name)
-  review = @reviews[at]
+  town_at = @reload_town(name)
+  review = @reviews[town_at]
   _ = waiting_list(review, number)
   if recall_warning(review) is some(warning) { fail Refused { why: "Destroy nothing. {warning}" } }
   var ledger = review.ledger
   ledger.close_list(:signed(@today))
   prove are_next_lists(review, ledger.lists)
-  @commit(at, ledger)
+  @commit(town_at, ledger)
 }
 
 fn strike_obstacle_text(review: Review, keys: Set<Text>, obstacle: Obstacle) -> Text {
@@ -86,10 +86,10 @@ pub fn Office.sign_with_strikes(edit self, name: Str, number: Size, ids: [Text])
 
   // One save has the signature, and strikes just the files that were named.
   claim Office.commit.calls.size <= 1
-  claim before Office.commit(office, town, ledger) {
-    town < office.reviews.size
-      and office.reviews[town].town.name == name
-      and signs_with_strikes(office.reviews[town], ledger)
+  claim before Office.commit(office, town_at, ledger) {
+    town_at < office.reviews.size
+      and office.reviews[town_at].town.name == name
+      and signs_with_strikes(office.reviews[town_at], ledger)
       and ledger.lists.last() is some(list)
       and list.number == number
       and (every entry in list.files { not names_key(ids, entry.key) })
@@ -98,8 +98,8 @@ pub fn Office.sign_with_strikes(edit self, name: Str, number: Size, ids: [Text])
 
   claim if succeeds { Office.commit returned _ }
 
-  at = @reload_town(name)
-  review = @reviews[at]
+  town_at = @reload_town(name)
+  review = @reviews[town_at]
   list = waiting_list(review, number)
   keys = keys_to_strike(list, ids)
   signed = list.signed_without(keys, @today)
@@ -117,7 +117,7 @@ pub fn Office.sign_with_strikes(edit self, name: Str, number: Size, ids: [Text])
   prove cancels_approvals(review.ledger, ledger, struck, review.today)
   prove keeps_decisions(review.ledger, ledger)
   prove signs_with_strikes(review, ledger)
-  @commit(at, ledger)
+  @commit(town_at, ledger)
 }
 
 // Of the first `count` decisions under this key, none is an approval that could still be used.
