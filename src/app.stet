@@ -42,9 +42,8 @@ pub type Dialog =
   | confirm_undo(Place, Choice)
   | mistakes(List<Text>)
   | replace_list(town: Size)
-  | sign_list(town: Size)
   | ask_for_strikes(town: Size)
-  | confirm_strikes(town: Size, ids: List<Text>)
+  | sign_list(town: Size, struck: List<Text>)
   | recording(Frozen<Offer>, Step)
 
 pub type Notice = done(Text) | problem(Text)
@@ -246,36 +245,27 @@ pub fn App.ask_about_signature(edit self, town: Size, take dialog: Dialog) {
   (@dialog, @typed) = (dialog, "")
 }
 
-pub fn App.sign_list(edit self, town: Size, number: Size) {
-  // The screen releases files for destruction only if the signature was accepted.
-  claim if @notice is some(:done(_)) and @dialog is none {
-    Office.sign_list(number: number) returned _
-  }
-
-  name = @office.reviews[town].town.name
-  @after_reload((edit current) => {
-    current.sign_list(name, number)
-    "The files on {name}'s list {number} may now be destroyed."
-  })
-}
-
 pub fn App.give_strikes(edit self, town: Size) {
   list = @office.reviews[town].ledger.unsigned_list() else panic("the dialog is about a list")
   ids = Map.of(cells.items(@typed), id => (cells.key(id), id)).values()  // A repeat counts once.
   _ = keys_to_strike(list, ids) catch refused { return @refuse(refused.why) }
-  @dialog = :confirm_strikes(town, ids)
+  @dialog = :sign_list(town, ids)
 }
 
-pub fn App.sign_with_strikes(edit self, town: Size, number: Size, ids: [Text]) {
+pub fn App.sign_list(edit self, town: Size, number: Size, struck: [Text]) {
   // The screen releases files for destruction only if the signature was accepted.
   claim if @notice is some(:done(_)) and @dialog is none {
-    Office.sign_with_strikes(number: number, ids: ids) returned _
+    Office.sign_list(number: number, struck: struck) returned _
   }
 
   name = @office.reviews[town].town.name
   @after_reload((edit current) => {
-    current.sign_with_strikes(name, number, ids)
-    "{name}'s list {number} is signed, with {ids.size.with_noun("file", "files")} struck. The rest may now be destroyed."
+    current.sign_list(name, number, struck)
+    if struck.is_empty() {
+      return "The files on {name}'s list {number} may now be destroyed."
+    }
+
+    "{name}'s list {number} is signed, with {struck.size.with_noun("file", "files")} struck. The rest may now be destroyed."
   })
 }
 

@@ -62,7 +62,7 @@ fn town_list(edit app: App) {
 
   if ui.is_pressed(:char('w'), help: "write the list") { app.ask_to_write_list(town) }
   if ui.is_pressed(:char('s'), help: "it's signed") {
-    app.ask_about_signature(town, :sign_list(town))
+    app.ask_about_signature(town, :sign_list(town, []))
   }
 
   if ui.is_pressed(:char('x'), help: "strike") {
@@ -110,12 +110,6 @@ fn replace_dialog(edit app: App, town: Size) {
   if confirm(edit app, "Replace the list", question) { app.write_list(town) }
 }
 
-fn sign_dialog(edit app: App, town: Size) {
-  number = unsigned_number(app, town)
-  question = "Has {app.office.reviews[town].town.name} signed list {number}? Its files are checked once more, and then released for destruction. This can't be undone."
-  if confirm(edit app, "Record a signature", question) { app.sign_list(town, number) }
-}
-
 fn strikes_dialog(edit app: App, town: Size) {
   name = app.office.reviews[town].town.name
   ui.dialog("strikes", "Strike files", width: :percent(85), () => {
@@ -130,10 +124,17 @@ fn strikes_dialog(edit app: App, town: Size) {
 const struck_columns = 56
 const struck_rows = 6
 
-fn confirm_strikes_dialog(edit app: App, town: Size, ids: [Text]) {
+fn sign_dialog(edit app: App, town: Size, struck: [Text]) {
   number = unsigned_number(app, town)
-  question = "Has {app.office.reviews[town].town.name} signed list {number}, with {ids.size.with_noun("file", "files")} struck?\n"
-    + "{names_that_fit(ids, struck_columns, struck_rows).join("\n")}\n"
-    + "The rest are checked once more, and then released for destruction. This can't be undone."
-  if confirm(edit app, "Record a signature", question) { app.sign_with_strikes(town, number, ids) }
+  opening = "Has {app.office.reviews[town].town.name} signed list {number}"
+  ending = "checked once more, and then released for destruction. This can't be undone."
+  question = if struck.is_empty() {
+    "{opening}? Its files are {ending}"
+  } else {
+    "{opening}, with {struck.size.with_noun("file", "files")} struck?\n"
+      + "{names_that_fit(struck, struck_columns, struck_rows).join("\n")}\n"
+      + "The rest are {ending}"
+  }
+
+  if confirm(edit app, "Record a signature", question) { app.sign_list(town, number, struck) }
 }

@@ -495,9 +495,7 @@ fn Town.strike(edit self, edit real: Office, struck: [Id], today: Int) {
   number = @waiting_number(real)
   rest = @unsigned.filter(((id, _)) => not struck.any(each => each == id))
   var is_accepted = true
-  real.sign_with_strikes(@name.name, number, struck.map(id => "F{id}")) catch _ {
-    is_accepted = false
-  }
+  real.sign_list(@name.name, number, struck.map(id => "F{id}")) catch _ { is_accepted = false }
 
   are_listed = struck.all(id => @unsigned.any(((listed, _)) => listed == id))
   expect is_accepted == (are_listed and not rest.is_empty() and @may_sign_for(rest, today))

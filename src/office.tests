@@ -259,7 +259,7 @@ fn Office.attempt(edit self, work: Work, file: DueFile) {
     :take_back => _ = @take_back(place)
     :write_list => _ = @listed()
     :sign_list => @sign_list("Ashby", number)
-    :strike => @sign_with_strikes("Ashby", number, [@file(place).id])
+    :strike => @sign_list("Ashby", number, [@file(place).id])
     :destroy => _ = @destroy(@offer_destruction("Ashby", Scope.of(@file(place))))
     :reload => @reload()
   }
@@ -718,7 +718,7 @@ test "whenever the disk or the power fails, a sheet has its record, and what's c
 }
 
 fn Office.strike(edit self, typed: Str, number: Size = 1) {
-  @sign_with_strikes("Ash", number, cells.items(typed))
+  @sign_list("Ash", number, cells.items(typed))
 }
 
 fn saved_verdicts() -> List<review.Verdict> { open_folder().reviews[0].verdicts }

@@ -94,6 +94,10 @@ fn obstacle_text(review: Review, obstacle: Obstacle) -> Text {
   }
 }
 
+fn recall_text(review: Review, list: DisposalList, obstacle: Obstacle) -> Text {
+  "Recall {review.town.name}'s list {list.number}: {obstacle_text(review, obstacle)}."
+}
+
 // Says why a town's unsigned list must no longer be acted on, if that's so.
 pub fn recall_warning(review: Review) -> Text? {
   claim if result is none and review.ledger.lists.last() is some(list) and list.state is :unsigned {
@@ -101,6 +105,5 @@ pub fn recall_warning(review: Review) -> Text? {
   }
 
   list = try review.ledger.unsigned_list()
-  obstacle = try disposal.find_obstacle(review, list)
-  "Recall {review.town.name}'s list {list.number}: {obstacle_text(review, obstacle)}."
+  recall_text(review, list, try disposal.find_obstacle(review, list))
 }

@@ -42,8 +42,32 @@ fn waiting_list(review: Review, number: Size) -> read DisposalList {
   fail Refused { why: "{review.town.name}'s list {number} isn't waiting for a signature." }
 }
 
-// Records that the town has signed this list, if every file on it may still be destroyed.
-pub fn Office.sign_list(edit self, name: Str, number: Size) {
+// Says why a list wasn't signed. With strikes it isn't recalled, since other strikes may mend it.
+fn refusal_to_sign(
+  review: Review,
+  signed: DisposalList,
+  has_strikes: Bool,
+  obstacle: Obstacle,
+) -> Text {
+  if not has_strikes { return recall_text(review, signed, obstacle) }
+  files = review.town.files
+  why = match obstacle {
+    :needed(at, by) if is_struck(signed, files[by]) =>
+      "{files[at].id} is needed by {files[by].id}, which is struck"
+    else => obstacle_text(review, obstacle)
+  }
+
+  "{review.town.name}'s list {signed.number} still waits: {why}."
+}
+
+fn is_struck(list: DisposalList, file: File) -> Bool {
+  key = file.key()
+  list.struck.any(entry => entry.key == key)
+}
+
+// Records that the town has signed this list, for all but the files with the `struck` numbers. It's
+// refused unless the rest may be destroyed while those stay.
+pub fn Office.sign_list(edit self, name: Str, number: Size, struck: [Text] = []) {
   claim before Office.commit(office, _, _) {
     last Office.open returned fresh and identical(office, fresh)
   }
@@ -56,44 +80,18 @@ pub fn Office.sign_list(edit self, name: Str, number: Size) {
       and list.state is :signed(_)
   }
 
-  claim if succeeds { Office.commit returned _ }
-
-  town_at = @reload_town(name)
-  review = @reviews[town_at]
-  _ = waiting_list(review, number)
-  if recall_warning(review) is some(warning) { fail Refused { why: "Destroy nothing. {warning}" } }
-  var ledger = review.ledger
-  ledger.close_list(:signed(@today))
-  prove are_next_lists(review, ledger.lists)
-  @commit(town_at, ledger)
-}
-
-fn strike_obstacle_text(review: Review, keys: Set<Text>, obstacle: Obstacle) -> Text {
-  files = review.town.files
-  if obstacle is :needed(at, by) and keys.has(files[by].key()) {
-    "{files[at].id} is needed by {files[by].id}, which is struck"
-  } else {
-    obstacle_text(review, obstacle)
-  }
-}
-
-// Records that the town has signed this list for all but the files with these numbers, if the rest
-// may be destroyed while those stay.
-pub fn Office.sign_with_strikes(edit self, name: Str, number: Size, ids: [Text]) {
-  claim before Office.commit(office, _, _) {
-    last Office.open returned fresh and identical(office, fresh)
-  }
-
   // One save has the signature, and strikes just the files that were named.
   claim Office.commit.calls.size <= 1
   claim before Office.commit(office, town_at, ledger) {
     town_at < office.reviews.size
-      and office.reviews[town_at].town.name == name
-      and signs_with_strikes(office.reviews[town_at], ledger)
-      and ledger.lists.last() is some(list)
-      and list.number == number
-      and (every entry in list.files { not names_key(ids, entry.key) })
-      and every entry in list.struck { names_key(ids, entry.key) }
+      and if struck.size == 0 {
+        are_next_lists(office.reviews[town_at], ledger.lists)
+      } else {
+        signs_with_strikes(office.reviews[town_at], ledger)
+          and ledger.lists.last() is some(list)
+          and (every entry in list.files { not names_key(struck, entry.key) })
+          and every entry in list.struck { names_key(struck, entry.key) }
+      }
   }
 
   claim if succeeds { Office.commit returned _ }
@@ -101,22 +99,32 @@ pub fn Office.sign_with_strikes(edit self, name: Str, number: Size, ids: [Text])
   town_at = @reload_town(name)
   review = @reviews[town_at]
   list = waiting_list(review, number)
-  keys = keys_to_strike(list, ids)
-  signed = list.signed_without(keys, @today)
+  has_strikes = not struck.is_empty()
+  signed = if has_strikes {
+    list.signed_without(keys_to_strike(list, struck), @today)
+  } else {
+    DisposalList { ..list, state: :signed(@today) }
+  }
+
   if disposal.find_obstacle(review, signed) is some(obstacle) {
-    why = strike_obstacle_text(review, keys, obstacle)
-    fail Refused { why: "Destroy nothing. {name}'s list {number} still waits: {why}." }
+    fail Refused {
+      why: "Destroy nothing. {refusal_to_sign(review, signed, has_strikes, obstacle)}",
+    }
   }
 
   var ledger = review.ledger
-  ledger.cancel_approvals(signed.struck, @today)
-  prove is_split(list, signed)
+  if has_strikes { ledger.cancel_approvals(signed.struck, @today) }
+  prove if has_strikes { is_split(list, signed) }
   prove is_safe(review, named_by(review, signed))
-  spec struck = signed.struck
+  spec entries = signed.struck
   ledger.lists[ledger.lists.size - 1] = signed
-  prove cancels_approvals(review.ledger, ledger, struck, review.today)
-  prove keeps_decisions(review.ledger, ledger)
-  prove signs_with_strikes(review, ledger)
+  prove if has_strikes {
+    cancels_approvals(review.ledger, ledger, entries, review.today)
+  }
+
+  prove if has_strikes { keeps_decisions(review.ledger, ledger) }
+  prove if has_strikes { signs_with_strikes(review, ledger) }
+  prove if not has_strikes { are_next_lists(review, ledger.lists) }
   @commit(town_at, ledger)
 }
 

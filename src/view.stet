@@ -113,9 +113,8 @@ pub fn show(edit app: App) {
     :confirm_undo(place, choice) => undo_dialog(edit app, place, choice)
     :mistakes(lines) => mistakes_dialog(edit app, lines)
     :replace_list(town) => replace_dialog(edit app, town)
-    :sign_list(town) => sign_dialog(edit app, town)
     :ask_for_strikes(town) => strikes_dialog(edit app, town)
-    :confirm_strikes(town, ids) => confirm_strikes_dialog(edit app, town, ids)
+    :sign_list(town, struck) => sign_dialog(edit app, town, struck)
     :recording(offer, step) => recording_dialog(edit app, offer, step)
   }
 }

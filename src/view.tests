@@ -772,11 +772,11 @@ test "every tab's keys fit on the last line, and ? has d and c" {
 test "a file's reasons give each strike, and Lists counts them" {
   _ = with_three_listed()
   var office = Office.open("office", date("2027-03-02"))
-  office.sign_with_strikes("Ash", 1, ["F2", "F3"])
+  office.sign_list("Ash", 1, ["F2", "F3"])
   office.move_to(date("2027-03-03"))
   for at in 1..3 { office.decide(Place { town: 0, at }, :approve) }
   _ = office.write_list("Ash")
-  office.sign_with_strikes("Ash", 2, ["F2"])
+  office.sign_list("Ash", 2, ["F2"])
   write_ash(three_files.replace("F3,Box", "F3,Crate"))
 
   var screen = open_folder("2027-03-09")
