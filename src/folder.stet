@@ -3,7 +3,7 @@ import io
 import json
 import ./cells { Mistakes, Source }
 import ./decisions { Ledger }
-import ./inventory { BadTables }
+import ./tables { BadTables }
 import ./records { Town }
 
 fn read_source(path: Path, name: Str) -> Source {
@@ -41,7 +41,7 @@ pub fn load_towns(folder: Path) -> List<Town> {
 
   // A missing file doesn't mean that there are no holds, since it may have been moved or misnamed.
   holds = read_source("{folder}/holds.csv", "holds.csv")
-  inventory.read_towns(schedules, files, holds)
+  tables.read_towns(schedules, files, holds)
 }
 
 // Lists one of the folders that the program makes when it first needs them.

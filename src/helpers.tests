@@ -2,7 +2,7 @@
 import io
 import time { Date }
 import ./cells { Source }
-import ./inventory
+import ./tables
 import ./records { Period, Rule, Town, Trigger }
 import ./terms { Length }
 
@@ -30,7 +30,7 @@ pub const hold_headings = "town,files,series,reason,released\n"
 
 // Reads rows for the town of Ashby, whose table is `periods`.
 pub fn ashby(file_rows: Str, hold_rows: Str = "") -> Frozen<Town> {
-  towns = inventory.read_towns(
+  towns = tables.read_towns(
     [("Ashby", Source { name: "table", text: periods })],
     Source { name: "inventory", text: file_headings + file_rows },
     Source { name: "holds", text: hold_headings + hold_rows },

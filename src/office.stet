@@ -13,7 +13,7 @@ import ./destruction { is_record_of, may_be_certified }
 import ./disposal { Obstacle, is_safe, named_by }
 import ./explain
 import ./folder
-import ./inventory { BadTables }
+import ./tables { BadTables }
 import ./keepings { has_all_it_keeps }
 import ./records { File, Town }
 import ./review { Review }
