@@ -94,20 +94,23 @@ pub fn Mistakes.add_row(
   }
 }
 
-// The names that a table may have in rows that had mistakes, and so mustn't be said to lack.
+// The names that a table may have in rows that weren't read, and so mustn't be said to lack. A row
+// with a mistake adds its own. If a row couldn't even be split, the table may have any name.
 pub data Unread { is_any_name: Bool = false, keys: Set<Text> = Set() }
+
+pub fn Unread.any_name() -> Unread { Unread { is_any_name: true } }
 
 pub fn Unread.add(edit self, cell: Str) { @keys.extend(items(cell).map(name => key(name))) }
 
 pub fn Unread.may_have(self, name: Str) -> Bool { @is_any_name or @keys.has(key(name)) }
 
-// A table's rows that aren't blank, with their numbers. It's partial if some couldn't be read.
-pub data Rows<T> { numbered: List<(Size, T)>, is_partial: Bool }
+// A table's rows that aren't blank, with their numbers, and what it may have besides.
+pub data Rows<T> { numbered: List<(Size, T)>, unread: Unread }
 
 const unchecked = "The rest of the table wasn't checked"
 
 pub fn read_rows<T: csv.Csv + Owned>(source: Source, edit mistakes: Mistakes) -> Rows<T> {
-  claim if result.is_partial { not mistakes.lines.is_empty() }
+  claim if mistakes.lines.is_empty() { result.unread == Unread {} }
 
   var numbered = List<(Size, T)>(), found = Mistakes {}
   if reader_for<T>(source, edit found) is some(reader) {
@@ -115,7 +118,7 @@ pub fn read_rows<T: csv.Csv + Owned>(source: Source, edit mistakes: Mistakes) ->
   }
 
   mistakes.lines.extend(found.lines)
-  Rows { numbered, is_partial: not found.lines.is_empty() }
+  Rows { numbered, unread: if found.lines.is_empty() { Unread {} } else { Unread.any_name() } }
 }
 
 // Returns a reader that knows the table's columns. Every column has to be there, even if it's

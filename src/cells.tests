@@ -26,7 +26,7 @@ test "going on after a broken row changes nothing about which tables are read, o
   var mistakes = Mistakes {}
   rows = read_rows<Pair>(Source { name: "table", text }, edit mistakes)
   found = rows.numbered.map(((number, pair)) => (number, tidy(pair.a), tidy(pair.b)))
-  expect strictly(text) == if rows.is_partial { none } else { some(found) }
+  expect strictly(text) == if rows.unread == Unread {} { some(found) } else { none }
 }
 
 test "a row may be of any length, and a heading may have any characters" {

@@ -45,8 +45,10 @@ fn Drafts.add_files(
       placed.push((number, row, @named(row.town).add_file(row)))
     } catch bad {
       mistakes.add_row(source, number, bad, row.dates())
-      is_repeat = @by_name.get(key(row.town))?.by_number.has(key(row.file)) else false
-      if not is_repeat { unread.add(row.file) }
+
+      // A repeated number has been read already. The towns share `unread`, so adding it there would
+      // only hide that another town lacks it.
+      if not @has_number(row) { unread.add(row.file) }
     }
   }
 
@@ -63,6 +65,10 @@ fn Drafts.add_files(
       mistakes.add_row(source, number, bad, row.dates())
     }
   }
+}
+
+fn Drafts.has_number(self, row: FileRow) -> Bool {
+  @by_name.get(key(row.town)) is some(draft) and draft.by_number.has(key(row.file))
 }
 
 fn Draft.add_file(edit self, row: FileRow) -> Size {

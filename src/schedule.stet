@@ -6,7 +6,7 @@ import ./terms { Length, Unit }
 
 data Row is csv.Csv { series: Text, title: Text, keep: Text, after: Text }
 
-pub type Schedule { by_series: Map<Text, List<Frozen<Rule>>>, unread: Unread }
+pub type Schedule { by_series: Map<Text, List<Frozen<Rule>>>, pub unread: Unread }
   claim every series, rules in @by_series {
     rules.size > 0 and every rule in rules { key(rule.series) == series }
   }
@@ -27,8 +27,8 @@ pub fn Schedule.read(source: Source, edit mistakes: Mistakes) -> Schedule {
   }
 
   var by_series = Map<Text, List<Frozen<Rule>>>(), by_appearance = Map<Text, Text>()
-  Rows { numbered: rows, is_partial } = cells.read_rows<Row>(source, edit mistakes)
-  var unread = Unread { is_any_name: is_partial }
+  Rows { numbered: rows, unread: unsplit } = cells.read_rows<Row>(source, edit mistakes)
+  var unread = unsplit
   for done, (number, row) in rows {
     invariant if mistakes.lines.is_empty() {
       every numbered in rows[..done] { has_row(by_series, numbered.1) }
@@ -56,9 +56,6 @@ pub fn Schedule.read(source: Source, edit mistakes: Mistakes) -> Schedule {
 pub fn Schedule.lacks(self, series: Str) -> Bool {
   not @by_series.has(key(series)) and not @unread.may_have(series)
 }
-
-// Call this if some of the town's series are in another table.
-pub fn Schedule.mark_as_partial(edit self) { @unread.is_any_name = true }
 
 // A series that isn't in the table gets a rule that keeps its files until it is.
 pub fn Schedule.rules_for(self, series: Str) -> List<Frozen<Rule>> {

@@ -65,12 +65,14 @@ pub fn read_towns(schedules: [(Text, Source)], inventory: Source, holds: Source)
     is_second = drafts.by_name.has(key(name))
     if is_second { mistakes.add(source.name, "{name} has two tables") }
     var schedule = Schedule.read(source, edit mistakes)
-    if is_second { schedule.mark_as_partial() }
+
+    // This table takes the place of the first, which may have had any series.
+    if is_second { schedule.unread = Unread.any_name() }
     drafts.by_name[key(name)] = Draft { name, schedule }
   }
 
   files = read_rows<FileRow>(inventory, edit mistakes)
-  var unread = Unread { is_any_name: files.is_partial }
+  var unread = files.unread
   drafts.add_files(inventory, files.numbered, edit unread, edit mistakes)
   drafts.add_holds(holds, read_rows<HoldRow>(holds, edit mistakes).numbered, unread, edit mistakes)
   towns = drafts.by_name.map((_, draft) => Town { name: draft.name, files: draft.files })

@@ -223,3 +223,10 @@ test "a link that can't be checked hides none of its row's other mistakes" {
     "holds, row 2: Q isn't in Ashby's table",
   ]
 }
+
+test "a number that one town repeats is still called missing from another" {
+  expect mistakes_in("Ashby,A,,P,,,,,\nAshby,A,,P,,,,,", "Brook,A,,x,") == [
+    "inventory, row 3: Ashby already has a file A",
+    "holds, row 2: files names A, which isn't among Brook's files",
+  ]
+}
