@@ -1,9 +1,9 @@
 // Where things are kept in the officer's folder, and how they're read and written.
 import io
 import json
-import ./cells { Mistakes, Source }
+import ./cells { Mistakes, Source, Unread }
 import ./decisions { Ledger }
-import ./tables { BadTables }
+import ./tables { Tables }
 import ./records { Town }
 
 fn read_source(path: Path, name: Str) -> Source {
@@ -22,10 +22,13 @@ fn town_named_by(file_name: Str, extension: Str) -> Text? {
   file_name[..file_name.size - extension.size]
 }
 
-pub fn load_towns(folder: Path) -> List<Town> {
+// Fails only if there's no town. Any other mistakes are in the result.
+pub fn load_tables(folder: Path) -> Tables {
+  claim if succeeds and result.mistakes.lines.is_empty() { result.unread == Unread {} }
+
   var schedules = List<(Text, Source)>()
   names = io.list_names("{folder}/schedules") catch e {
-    fail BadTables { lines: ["schedules/: {e.reason}"] }
+    fail Mistakes { lines: ["schedules/: {e.reason}"] }
   }
 
   for name in names {
@@ -34,14 +37,14 @@ pub fn load_towns(folder: Path) -> List<Town> {
   }
 
   if schedules.is_empty() {
-    fail BadTables { lines: ["schedules/: it has no table, such as Ashby.csv"] }
+    fail Mistakes { lines: ["schedules/: it has no table, such as Ashby.csv"] }
   }
 
   files = read_source("{folder}/inventory.csv", "inventory.csv")
 
   // A missing file doesn't mean that there are no holds, since it may have been moved or misnamed.
   holds = read_source("{folder}/holds.csv", "holds.csv")
-  tables.read_towns(schedules, files, holds)
+  Tables.read(schedules, files, holds)
 }
 
 // Lists one of the folders that the program makes when it first needs them.

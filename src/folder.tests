@@ -3,10 +3,7 @@ import ./helpers { write_sample }
 
 with Fs, Disk, FileInfo, FileControl = FakeDisk.new()
 
-fn mistakes() -> List<Text> {
-  _ = load_towns("office") catch found { return found.lines }
-  []
-}
+fn mistakes() -> List<Text> { load_tables("office").mistakes.lines }
 
 test "each table in schedules/ is a town, and a spreadsheet's lock files aren't" {
   write_sample()
@@ -14,7 +11,8 @@ test "each table in schedules/ is a town, and a spreadsheet's lock files aren't"
     io.save("office/schedules/{name}", "junk")
   }
 
-  expect load_towns("office").map(town => town.name) == ["Ashby", "Brookfield"]
+  expect load_tables("office").towns.map(town => town.name) == ["Ashby", "Brookfield"]
+  expect mistakes().is_empty()
 }
 
 test "a missing holds.csv isn't read as no holds" {
@@ -42,7 +40,7 @@ test "a series that's in just one of a town's two tables isn't called missing" {
 }
 
 fn ledger_mistakes() -> List<Text> {
-  towns = load_towns("office")
+  towns = load_tables("office").towns
   _ = load_ledgers("office", towns) catch found { return found.lines }
   []
 }
@@ -71,7 +69,7 @@ test "each of many towns gets back its own decisions and lists" {
     io.save("office/schedules/{name}.csv", helpers.periods)
   }
 
-  towns = load_towns("office")
+  towns = load_tables("office").towns
   today = helpers.date("2027-03-01")
   ledgers = towns.map(town => {
     file = records.File { id: "Ä-1", title: town.name }
@@ -99,7 +97,7 @@ test "decisions that were saved before certificates and strikes have nothing des
     "office/decisions/Ashby.json",
     `{"decisions":{},"lists":[{"number":1,"written":"2027-01-07","files":[{"key":"ex-4","title":"Photos"}],"state":{"signed":"2027-01-07"}}]}`,
   )
-  ledger = load_ledgers("office", load_towns("office"))[0]
+  ledger = load_ledgers("office", load_tables("office").towns)[0]
   expect ledger.lists[0].state is :signed(_) and ledger.certificates.is_empty()
   expect ledger.lists[0].files.size == 1 and ledger.lists[0].struck.is_empty()
 }

@@ -2,7 +2,7 @@
 import io
 import time { Date }
 import ./cells { Source }
-import ./tables
+import ./tables { Tables }
 import ./records { Period, Rule, Town, Trigger }
 import ./terms { Length }
 
@@ -30,13 +30,14 @@ pub const hold_headings = "town,files,series,reason,released\n"
 
 // Reads rows for the town of Ashby, whose table is `periods`.
 pub fn ashby(file_rows: Str, hold_rows: Str = "") -> Frozen<Town> {
-  towns = tables.read_towns(
+  tables = Tables.read(
     [("Ashby", Source { name: "table", text: periods })],
     Source { name: "inventory", text: file_headings + file_rows },
     Source { name: "holds", text: hold_headings + hold_rows },
   )
 
-  Frozen.of(towns[0])
+  expect tables.mistakes.lines.is_empty()
+  Frozen.of(tables.towns[0])
 }
 
 pub const sample_files: [(Str, [u8])] = embed "../sample/"

@@ -29,6 +29,7 @@ fn Drafts.add_files(
   // Unless a mistake is reported, as many files are filled in as there are rows, with every link.
   claim if mistakes.lines.is_empty() {
     (old mistakes).lines.is_empty()
+      and unread == Unread {}
       and Draft.fill_in never failed
       and Draft.fill_in.calls.size == rows.size
       and every Draft.fill_in(unread: passed) returned _ { passed == Unread {} }

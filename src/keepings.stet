@@ -5,6 +5,7 @@ import ./cells { Mistakes, Unread }
 import ./decisions { Decision, Ledger, history_of, is_retained }
 import ./explain
 import ./records { File, Town }
+import ./tables { Tables }
 
 pub spec fn has_all_it_keeps(town: Town, ledger: Ledger, today: Date) -> Bool {
   opaque
@@ -68,15 +69,15 @@ fn without_rows(town: Town, unread: Unread, ledger: Ledger, today: Date) -> List
 }
 
 // Returns a mistake for each. `ledgers` has each town's decisions, in the same order.
-pub fn lost_rows(towns: [Town], unread: Unread, ledgers: [Ledger], today: Date) -> List<Text> {
-  require ledgers.size == towns.size
-  claim if result.is_empty() and unread == Unread {} {
-    every at, town in towns { has_all_it_keeps(town, ledgers[at], today) }
+pub fn lost_rows(tables: Tables, ledgers: [Ledger], today: Date) -> Mistakes {
+  require ledgers.size == tables.towns.size
+  claim if result.lines.is_empty() and tables.unread == Unread {} {
+    every at, town in tables.towns { has_all_it_keeps(town, ledgers[at], today) }
   }
 
   var mistakes = Mistakes {}
-  for at, town in towns {
-    for keeping in without_rows(town, unread, ledgers[at], today) {
+  for at, town in tables.towns {
+    for keeping in without_rows(town, tables.unread, ledgers[at], today) {
       Keeping { key, decision } = keeping
 
       // A decision has only its file's key, which is in lower case.
@@ -88,5 +89,5 @@ pub fn lost_rows(towns: [Town], unread: Unread, ledgers: [Ledger], today: Date) 
     }
   }
 
-  mistakes.lines
+  mistakes
 }

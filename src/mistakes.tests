@@ -108,14 +108,10 @@ fn spoil(
 }
 
 fn places_shown() -> List<Text> {
-  _ = folder.load_towns("office") catch mistakes {
-    return mistakes.lines.map(line => {
-      rest = if line.ends_with("The rest of the table wasn't checked") { "…" } else { "" }
-      "{line.cut(':').0}{rest}"
-    })
-  }
-
-  []
+  folder.load_tables("office").mistakes.lines.map(line => {
+    rest = if line.ends_with("The rest of the table wasn't checked") { "…" } else { "" }
+    "{line.cut(':').0}{rest}"
+  })
 }
 
 fn check_places(periods: Spoiling, files: Spoiling, holds: Spoiling) {

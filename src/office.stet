@@ -4,7 +4,7 @@ part office_decisions, office_destruction, office_lists, office_rules, office_sa
 
 import io
 import time { Date }
-import ./cells { Mistakes, Unread }
+import ./cells { Mistakes }
 import ./decisions {
   Certificate, Choice, Decision, DestroyedFile, DisposalList, Entry, Ledger, differ_only_in,
   cancels_approvals, history_of, is_certified, is_final, is_open_approval,
@@ -13,7 +13,6 @@ import ./destruction { is_record_of, may_be_certified }
 import ./disposal { Obstacle, is_safe, named_by }
 import ./explain
 import ./folder
-import ./tables { BadTables }
 import ./keepings { has_all_it_keeps }
 import ./records { File, Town }
 import ./review { Review }
@@ -33,22 +32,17 @@ pub type Office {
 }
   claim every review in @reviews { review.today == @today }
 
-// A new number may also leave a hold or a need without its file. Shown alone, that mistake would
-// invite changing the hold, when it's the row that has to come back.
-fn with_lost_rows(path: Path, bad: BadTables, today: Date) -> Mistakes {
-  // Mistakes in the decisions are shown once the tables have none.
-  ledgers = folder.load_ledgers(path, bad.towns) catch _ { return Mistakes { lines: bad.lines } }
-  Mistakes { lines: keepings.lost_rows(bad.towns, bad.unread, ledgers, today) + bad.lines }
-}
-
+// One mistake refuses everything, since a row that was skipped could be the hold or the need that
+// protects a file.
 pub fn Office.open(path: Path, today: Date) -> Office {
-  // Every town that's read is reviewed, with the decisions that were loaded for it.
+  // The tables have no mistake, and every town in them is reviewed with its own decisions.
   claim if succeeds {
-    last folder.load_towns returned read
+    last folder.load_tables returned read
+      and read.mistakes.lines.is_empty()
       and last folder.load_ledgers returned loaded
-      and result.reviews.size == read.size
+      and result.reviews.size == read.towns.size
       and every at, review in result.reviews {
-        identical(review.town.value, read[at]) and identical(review.ledger, loaded[at])
+        identical(review.town.value, read.towns[at]) and identical(review.ledger, loaded[at])
       }
   }
 
@@ -57,13 +51,20 @@ pub fn Office.open(path: Path, today: Date) -> Office {
     every review in result.reviews { has_all_it_keeps(review.town.value, review.ledger, today) }
   }
 
-  towns = folder.load_towns(path) catch bad { fail with_lost_rows(path, bad, today) }
-  ledgers = folder.load_ledgers(path, towns)
-  lines = keepings.lost_rows(towns, Unread {}, ledgers, today)
-  if not lines.is_empty() { fail Mistakes { lines } }
+  tables = folder.load_tables(path)
+  ledgers = folder.load_ledgers(path, tables.towns) catch in_decisions {
+    // Mistakes in the decisions are shown once the tables have none.
+    fail if tables.mistakes.lines.is_empty() { in_decisions } else { tables.mistakes }
+  }
+
+  // Lost rows come first. A new number may also leave a hold or a need without its file, and that
+  // mistake alone would invite changing the hold, when it's the row that has to come back.
+  var mistakes = keepings.lost_rows(tables, ledgers, today)
+  mistakes.lines.extend(tables.mistakes.lines)
+  if not mistakes.lines.is_empty() { fail mistakes }
 
   var reviews = List<Review>(), warning: Text? = none
-  for at, town in take towns {
+  for at, town in take tables.towns {
     // An older version, or a crash after a town's first save, leaves decisions with no marker.
     if ledgers[at] != Ledger {} { warning = mark_as_decided(path, town) else warning }
     reviews.push(Review.new(Frozen.of(town), ledgers[at], today))

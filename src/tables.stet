@@ -36,29 +36,28 @@ type Draft {
 type Drafts { by_name: Map<Text, Draft> = Map() }
   claim every town, draft in @by_name { key(draft.name) == town }
 
-// The mistakes in the tables. The towns have the files that could be read, and are only for finding
-// more mistakes.
-pub data BadTables { lines: List<Text>, towns: List<Town> = [], unread: Unread = Unread {} }
+// What the tables say. If they have mistakes, the towns have just the files that could be read, and
+// are only for finding more mistakes. `unread` has the numbers that they may lack for that reason.
+pub data Tables { towns: List<Town>, unread: Unread, mistakes: Mistakes }
 
-// `schedules` has each town's name and table. One mistake refuses everything, since a row that was
-// skipped could be the hold or the need that protects a file.
-pub fn read_towns(schedules: [(Text, Source)], inventory: Source, holds: Source) -> List<Town> {
+// `schedules` has each town's name and table.
+pub fn Tables.read(schedules: [(Text, Source)], inventory: Source, holds: Source) -> Tables {
   // No hold is skipped, and none misses a file that it covers.
-  claim if succeeds {
+  claim if result.mistakes.lines.is_empty() {
     any read_rows<HoldRow>(source, _) returned rows {
       source == holds and every numbered in rows.numbered {
-        any town in result {
+        any town in result.towns {
           key(town.name) == key(numbered.1.town) and is_in_place(numbered.1, town.files)
         }
       }
     }
   }
 
-  claim if succeeds {
-    every town in result {
-      every file in town.files { starts_nothing_early(file) }
-    }
+  claim every town in result.towns {
+    every file in town.files { starts_nothing_early(file) }
   }
+
+  claim if result.mistakes.lines.is_empty() { result.unread == Unread {} }
 
   var drafts = Drafts {}, mistakes = Mistakes {}
   for (name, source) in schedules {
@@ -76,8 +75,7 @@ pub fn read_towns(schedules: [(Text, Source)], inventory: Source, holds: Source)
   drafts.add_files(inventory, files.numbered, edit unread, edit mistakes)
   drafts.add_holds(holds, read_rows<HoldRow>(holds, edit mistakes).numbered, unread, edit mistakes)
   towns = drafts.by_name.map((_, draft) => Town { name: draft.name, files: draft.files })
-  if not mistakes.lines.is_empty() { fail BadTables { lines: mistakes.lines, towns, unread } }
-  towns
+  Tables { towns, unread, mistakes }
 }
 
 fn Drafts.named(self, town: Str) -> edit Draft fails BadRow {

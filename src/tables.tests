@@ -9,18 +9,23 @@ const files = """
   Brook,P-1,Mill Rd,P,,,,,
   """
 
-fn read(file_rows: Str, hold_rows: Str = "") -> List<Town> {
+fn read_tables(file_rows: Str, hold_rows: Str) -> Tables {
   schedule = Source { name: "table", text: periods }
-  read_towns(
+  Tables.read(
     [("Ashby", schedule), ("Brook", schedule)],
     Source { name: "inventory", text: file_headings + file_rows },
     Source { name: "holds", text: hold_headings + hold_rows },
   )
 }
 
+fn read(file_rows: Str, hold_rows: Str = "") -> List<Town> {
+  tables = read_tables(file_rows, hold_rows)
+  expect tables.mistakes.lines.is_empty()
+  tables.towns
+}
+
 fn mistakes_in(file_rows: Str, hold_rows: Str = "") -> List<Text> {
-  _ = read(file_rows, hold_rows) catch mistakes { return mistakes.lines }
-  []
+  read_tables(file_rows, hold_rows).mistakes.lines
 }
 
 fn held_by(hold_rows: Str, file_rows: Str = files) -> List<Text> {
@@ -137,11 +142,13 @@ test "a table of holds that's broken isn't read as having fewer" {
     "town,files,series,reason,released\nAshby,P-1,,Audit,2019-02-30",
   )
 
-  expect read_towns(
+  tables = Tables.read(
     [("Ashby", Source { name: "table", text: periods })],
     Source { name: "inventory", text: file_headings + "Ashby,P-1,,P,,,,,\nAshby,P-2,,P,,,,," },
     Source { name: "holds", text },
-  ) fails BadTables { .. }
+  )
+
+  expect not tables.mistakes.lines.is_empty()
 }
 
 test "damaged rows are read or refused, without a panic" (position: u16, char: Char?) {
