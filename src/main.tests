@@ -5,6 +5,7 @@ import server/scenarios {
   write_file,
 }
 import ./helpers { sample_files, three_files }
+import ./screen_helpers { to_lists }
 
 fn with_sample(scene: fn()) {
   scenarios.run(main, autostart: false, () => {
@@ -179,8 +180,6 @@ test "a strike is dated today, even straight after the computer wakes" with scen
     expect shows(running, "1 of 2 struck, signed 2027-03-04")
   })
 }
-
-const to_lists = "\x1b[C\x1b[C\x1b[C\x1b[C\x1b[C"
 
 fn with_ash(rows: Str, scene: fn()) {
   scenarios.run(main, autostart: false, () => {

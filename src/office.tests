@@ -1,33 +1,16 @@
 import system { FakeDisk }
-import ./cells
-import ./helpers { ash_row, date, f1_needs_f2, three_files, write_ash, write_sample }
+import ./helpers { ash_row, date, f1_needs_f2, three_files, write_ash }
+import ./office_helpers {
+  add_hold, certificate, certified, confirm, destroy, listed, offer_of, open_folder, open_sample,
+  place_of, saved_ledger, with_three_listed, with_three_signed,
+}
+import ./review { Verdict }
 
 with Fs, Disk, FileInfo, FileControl = FakeDisk.new()
 
-fn Office.place_of(self, id: Str) -> Place {
-  at = @reviews[0].town.files.find_where(file => file.id == id) else panic("Ashby has {id}")
-  Place { town: 0, at }
-}
-
-fn open_sample(approved: [Str]) -> Office {
-  write_sample()
-  var office = Office.open("office", date("2027-03-01"))
-  for id in approved { office.decide(office.place_of(id), :approve) }
-  office
-}
-
-fn Office.listed(edit self) -> List<Text> {
-  list = @write_list("Ashby") else return []
-  list.files.map(entry => entry.key)
-}
-
-fn hold(id: Str) {
-  io.append_lines("office/holds.csv", "Ashby,{id},,Lawsuit,\n")
-}
-
 test "a town's list has its approved files, their dates and room to sign" {
   var office = open_sample(["IN-77", "BP-104"])
-  expect office.listed() == ["bp-104", "in-77"]
+  expect listed(edit office) == ["bp-104", "in-77"]
   expect io.read_text("office/lists/Ashby-1.txt") == """
     RECORDS DESTRUCTION LIST 1
 
@@ -66,27 +49,27 @@ test "a town's list has its approved files, their dates and room to sign" {
 
 test "a hold that was added since the last reload keeps a file off the list" {
   var office = open_sample(["IN-77", "BP-104", "AP-2016"])
-  hold("BP-104")
-  expect office.listed() == ["ap-2016"]
+  add_hold("BP-104")
+  expect listed(edit office) == ["ap-2016"]
 }
 
 test "no list is written or signed while the tables have a mistake" {
   var office = open_sample(["AP-2016"])
-  _ = office.listed()
-  hold("AP2016")
-  expect office.listed() fails cells.Mistakes { .. }
-  expect office.sign_list("Ashby", 1) fails cells.Mistakes { .. }
+  _ = listed(edit office)
+  add_hold("AP2016")
+  expect listed(edit office) fails Mistakes { .. }
+  expect office.sign_list("Ashby", 1) fails Mistakes { .. }
 }
 
 test "a hold that comes while a list is out stops it from being signed" {
   var office = open_sample(["AP-2016", "EX-4"])
-  _ = office.listed()
-  hold("EX-4")
+  _ = listed(edit office)
+  add_hold("EX-4")
   expect office.sign_list("Ashby", 1) fails Refused {
     why: "Destroy nothing. Recall Ashby's list 1: EX-4 may no longer go (on hold).",
   }
 
-  expect office.listed() == ["ap-2016"] and io.list_names("office/lists") == ["Ashby-2.txt"]
+  expect listed(edit office) == ["ap-2016"] and io.list_names("office/lists") == ["Ashby-2.txt"]
   expect io.read_text("office/lists/Ashby-2.txt").contains("This replaces list 1")
   expect office.sign_list("Ashby", 1) fails Refused { .. }
   office.sign_list("Ashby", 2)
@@ -94,23 +77,23 @@ test "a hold that comes while a list is out stops it from being signed" {
 
 test "a list with nothing left on it is just withdrawn" {
   var office = open_sample(["EX-4"])
-  _ = office.listed()
-  _ = office.take_back(office.place_of("EX-4"))
-  expect office.listed().is_empty() and io.list_names("office/lists").is_empty()
+  _ = listed(edit office)
+  _ = office.take_back(place_of(office, "EX-4"))
+  expect listed(edit office).is_empty() and io.list_names("office/lists").is_empty()
   expect recall_warning(office.reviews[0]) is none
 }
 
 test "signing covers only the files on the list, and their approvals are final" {
   var office = open_sample(["EX-4"])
-  _ = office.listed()
-  office.decide(office.place_of("LC-4"), :approve)
+  _ = listed(edit office)
+  office.decide(place_of(office, "LC-4"), :approve)
   office.sign_list("Ashby", 1)
-  expect office.take_back(office.place_of("EX-4")) fails Refused { .. }
-  expect office.decide(office.place_of("EX-4"), :approve) fails Refused {
+  expect office.take_back(place_of(office, "EX-4")) fails Refused { .. }
+  expect office.decide(place_of(office, "EX-4"), :approve) fails Refused {
     why: "EX-4 wasn't changed: its town has signed for it.",
   }
 
-  expect office.listed() == ["lc-4"]
+  expect listed(edit office) == ["lc-4"]
   expect io.list_names("office/lists") == ["Ashby-1.txt", "Ashby-2.txt"]
 }
 
@@ -123,13 +106,13 @@ test "a list that the decisions don't know of isn't written over" {
 
 test "whenever the power fails, a sheet on the disk is the list that's recorded" {
   var office = open_sample(["EX-4"])
-  _ = office.listed()
-  office.decide(office.place_of("LC-4"), :approve)
+  _ = listed(edit office)
+  office.decide(place_of(office, "LC-4"), :approve)
   Disk.power_loss_after = each(0..24)
-  _ = office.listed() catch _ {}
+  _ = listed(edit office) catch _ {}
   Disk.restart(each(0..4))
 
-  again = Office.open("office", date("2027-03-01"))
+  again = open_folder()
   list = again.reviews[0].ledger.unsigned_list() else panic("the old list or the new one is there")
   expect list.files.size == list.number
   sheets = io.list_names("office/lists").filter(name => name.ends_with(".txt"))
@@ -138,11 +121,11 @@ test "whenever the power fails, a sheet on the disk is the list that's recorded"
 
 test "a recall names the file that has changed in the inventory" {
   var office = open_sample(["AP-2016"])
-  _ = office.listed()
+  _ = listed(edit office)
   before = io.read_text("office/inventory.csv")
   io.save("office/inventory.csv", before + "Ashby,AU-1,Audit,F-1,,2001-01-01,,,AP-2016\n")
   office.reload()
-  office.decide(office.place_of("AU-1"), :approve)
+  office.decide(place_of(office, "AU-1"), :approve)
   expect recall_warning(office.reviews[0])
     == "Recall Ashby's list 1: AP-2016 is needed by AU-1, which isn't on it."
 
@@ -153,20 +136,20 @@ test "a recall names the file that has changed in the inventory" {
 }
 
 test "an extension that adds nothing is refused, even if the file has no end yet" {
-  var office = open_sample([])
-  hold("EX-4")
-  hold("AP-2025")
+  var office = open_sample()
+  add_hold("EX-4")
+  add_hold("AP-2025")
   office.reload()
-  office.decide(office.place_of("EX-4"), :extend(date("2030-01-01")))
+  office.decide(place_of(office, "EX-4"), :extend(date("2030-01-01")))
   expect office.decide(
-    office.place_of("EX-4"),
+    place_of(office, "EX-4"),
     :extend(date(each("2029-01-01", "2030-01-01"))),
   ) fails Refused { why: "EX-4 wasn't changed: it's already kept through 2030-01-01." }
-  expect office.decide(office.place_of("AP-2025"), :extend(date("2030-01-01"))) fails Refused {
+  expect office.decide(place_of(office, "AP-2025"), :extend(date("2030-01-01"))) fails Refused {
     why: "AP-2025 wasn't changed: it's already kept through 2032-12-31.",
   }
 
-  office.decide(office.place_of("EX-4"), :extend(date("2030-01-02")))
+  office.decide(place_of(office, "EX-4"), :extend(date("2030-01-02")))
 }
 
 test "no list is written or signed for a town that has left the tables" {
@@ -184,47 +167,47 @@ test "an approval that's reported as not saved doesn't get its file listed" {
   var office = open_sample(["EX-4"])
   Fs.syncs_before_failure = each(0..4)
   var is_denied = false
-  office.decide(office.place_of("LC-4"), :approve) catch e {
+  office.decide(place_of(office, "LC-4"), :approve) catch e {
     is_denied = e.why.starts_with("Not saved")
   }
 
   Fs.syncs_before_failure = none
-  expect office.reviews[0].verdicts[office.place_of("LC-4").at]
+  expect office.reviews[0].verdicts[place_of(office, "LC-4").at]
     == if is_denied { :due } else { :ready }
-  expect office.listed() == if is_denied { ["ex-4"] } else { ["lc-4", "ex-4"] }
+  expect listed(edit office) == if is_denied { ["ex-4"] } else { ["lc-4", "ex-4"] }
 }
 
 test "a failed save that can't be read back isn't reported as made or as not made" {
   var office = open_sample(["EX-4"])
   Disk.power_loss_after = 2
-  expect office.decide(office.place_of("LC-4"), :approve) fails Refused { why }
+  expect office.decide(place_of(office, "LC-4"), :approve) fails Refused { why }
     and why.starts_with("It may not have been saved")
 }
 
 test "a sheet cancels the list that the town has, even if the one between was never sent" {
   var office = open_sample(["AP-2016", "EX-4"])
-  _ = office.listed()
-  hold("EX-4")
-  _ = office.listed()
-  _ = office.listed()
+  _ = listed(edit office)
+  add_hold("EX-4")
+  _ = listed(edit office)
+  _ = listed(edit office)
   expect io.read_text("office/lists/Ashby-3.txt")
     .contains("This replaces lists 1, 2, which must not be acted on.")
 }
 
 test "a decision doesn't overwrite decisions that were restored while the program was open" {
-  var office = open_sample([])
-  office.decide(office.place_of("EX-4"), :keep_permanently)
+  var office = open_sample()
+  office.decide(place_of(office, "EX-4"), :keep_permanently)
   io.rename("office/decisions/Ashby.json", "backup.json")
   io.remove("office/has-decisions/Ashby.txt")
   office.reload()
   io.copy_file("backup.json", "office/decisions/Ashby.json")
-  expect office.decide(office.place_of("LC-4"), :approve) fails Refused {
+  expect office.decide(place_of(office, "LC-4"), :approve) fails Refused {
     why: "Not saved: decisions/Ashby.json has changed since it was loaded. Reload first.",
   }
 
   office.reload()
-  expect office.reviews[0].verdicts[office.place_of("EX-4").at] is :stays
-  office.decide(office.place_of("LC-4"), :approve)
+  expect office.reviews[0].verdicts[place_of(office, "EX-4").at] is :stays
+  office.decide(place_of(office, "LC-4"), :approve)
 }
 
 test "decisions that can't be read aren't written over" {
@@ -235,37 +218,38 @@ test "decisions that can't be read aren't written over" {
     io.save("office/decisions/Ashby.json", `{"newer":1}`)
   }
 
-  expect office.decide(office.place_of("LC-4"), :approve) fails Refused { why }
+  expect office.decide(place_of(office, "LC-4"), :approve) fails Refused { why }
     and why.starts_with("Not saved")
 }
 
 test "decisions whose file has gone are saved again with the next one" {
   var office = open_sample(["EX-4"])
   io.remove_tree("office/decisions")
-  office.decide(office.place_of("LC-4"), :approve)
+  office.decide(place_of(office, "LC-4"), :approve)
   office.reload()
-  expect office.listed() == ["lc-4", "ex-4"]
+  expect listed(edit office) == ["lc-4", "ex-4"]
 }
 
 type Work = approve | keep | take_back | write_list | sign_list | strike | destroy | reload
 type DueFile = Int where 0 <= it < 3
 
 fn Office.attempt(edit self, work: Work, file: DueFile) {
-  place = @place_of(["EX-4", "LC-4", "AP-2016"][file])
+  place = place_of(self, ["EX-4", "LC-4", "AP-2016"][file])
   number = @reviews[0].ledger.lists.last()?.number else 0
   match work {
     :approve => @decide(place, :approve)
     :keep => @decide(place, :keep_permanently)
     :take_back => _ = @take_back(place)
-    :write_list => _ = @listed()
+    :write_list => _ = listed(edit self)
     :sign_list => @sign_list("Ashby", number)
     :strike => @sign_list("Ashby", number, [@file(place).id])
-    :destroy => _ = @destroy(@offer_destruction("Ashby", Scope.of(@file(place))))
+    :destroy => {
+      offer = @offer_destruction("Ashby", Scope.of(@file(place)))
+      _ = confirm(edit self, offer)
+    }
     :reload => @reload()
   }
 }
-
-fn saved_ledger() -> Ledger { Office.open("office", date("2027-03-01")).reviews[0].ledger }
 
 test "two computers that share the folder can't undo each other's saves" (
   is_signed: Bool,
@@ -273,7 +257,7 @@ test "two computers that share the folder can't undo each other's saves" (
 ) {
   var first = open_sample(["EX-4"])
   if is_signed {
-    _ = first.listed()
+    _ = listed(edit first)
     first.sign_list("Ashby", 1)
   }
 
@@ -302,17 +286,17 @@ test "two computers that share the folder can't undo each other's saves" (
 test "a list that's recorded without its sheet isn't reported as made" {
   var office = open_sample(["EX-4"])
   Fs.syncs_before_failure = 2
-  expect office.listed() fails Refused { why } and why.contains("Write it again")
+  expect listed(edit office) fails Refused { why } and why.contains("Write it again")
   expect office.reviews[0].ledger.lists.size == 1 and not io.exists("office/lists/Ashby-1.txt")
 }
 
 test "wherever the disk fails, a list is left with its sheet or I'm told to write it again" {
   var office = open_sample(["EX-4"])
-  if each(false, true) { _ = office.listed() }
-  if each(false, true) { _ = office.take_back(office.place_of("EX-4")) }
+  if each(false, true) { _ = listed(edit office) }
+  if each(false, true) { _ = office.take_back(place_of(office, "EX-4")) }
   Fs.failing_changes = [each(0..20)]
   var why = ""
-  _ = office.listed() catch Refused(refused) { why = refused.why }
+  _ = listed(edit office) catch Refused(refused) { why = refused.why }
   Fs.failing_changes = []
 
   if saved_ledger().unsigned_list() is some(list) {
@@ -322,27 +306,25 @@ test "wherever the disk fails, a list is left with its sheet or I'm told to writ
 
 test "replacing a list removes its own sheet, and not one that was signed" {
   var office = open_sample(["EX-4"])
-  _ = office.listed()
+  _ = listed(edit office)
   office.sign_list("Ashby", 1)
-  office.decide(office.place_of("LC-4"), :approve)
-  _ = office.listed()
-  _ = office.listed()
+  office.decide(place_of(office, "LC-4"), :approve)
+  _ = listed(edit office)
+  _ = listed(edit office)
   expect io.list_names("office/lists") == ["Ashby-1.txt", "Ashby-3.txt"]
 }
 
-fn open_folder() -> Office { Office.open("office", date("2027-03-01")) }
-
 fn Office.is_permanent(self, id: Str) -> Bool {
-  @reviews[0].datings[@place_of(id).at].own is :forever
+  @reviews[0].datings[place_of(self, id).at].own is :forever
 }
 
 test "a town's lost decisions aren't read as no decisions" {
   write_ash(three_files)
   var office = open_folder()
-  office.decide(office.place_of("F1"), :keep_permanently)
+  office.decide(place_of(office, "F1"), :keep_permanently)
   io.rename("office/decisions", "moved")
   for _ in 0..2 {
-    expect open_folder() fails cells.Mistakes { lines }
+    expect open_folder() fails Mistakes { lines }
       and lines.size == 1
       and lines[0].starts_with("decisions/Ash.json: ")
   }
@@ -360,7 +342,7 @@ fn kept_by(saver: Saver) -> Office {
   write_ash(three_files)
   var office = open_folder()
   match saver {
-    :this_program => office.decide(office.place_of("F1"), :keep_permanently)
+    :this_program => office.decide(place_of(office, "F1"), :keep_permanently)
     :an_older_program => {
       io.make_folders("office/decisions")
       io.save(
@@ -371,16 +353,16 @@ fn kept_by(saver: Saver) -> Office {
     }
     :another_computer => {
       var other = copy office
-      other.decide(other.place_of("F1"), :keep_permanently)
+      other.decide(place_of(other, "F1"), :keep_permanently)
     }
     :until_a_power_cut(changes) => {
       Disk.power_loss_after = changes
-      office.decide(office.place_of("F1"), :keep_permanently) catch _ {}
+      office.decide(place_of(office, "F1"), :keep_permanently) catch _ {}
       Disk.restart(changes)
 
       // A first decision that was cut short mustn't look like a loss.
       office = open_folder()
-      if not office.is_permanent("F1") { office.decide(office.place_of("F1"), :keep_permanently) }
+      if not office.is_permanent("F1") { office.decide(place_of(office, "F1"), :keep_permanently) }
     }
   }
 
@@ -404,7 +386,7 @@ test "however decisions were saved and then lost, nothing loads without them" {
 
   // A later save mustn't hide the loss.
   if each(false, true) {
-    office.decide(office.place_of("F2"), :approve) catch _ {}
+    office.decide(place_of(office, "F2"), :approve) catch _ {}
   }
 
   office.reload() catch mistakes {
@@ -419,13 +401,13 @@ test "wherever the disk fails in a first decision, its loss is noticed or I'm wa
   write_ash(three_files)
   var office = open_folder()
   Fs.failing_changes = [each(0..20)]
-  office.decide(office.place_of("F1"), :keep_permanently) catch _ {}
+  office.decide(place_of(office, "F1"), :keep_permanently) catch _ {}
   Fs.failing_changes = []
   io.remove_tree("office/decisions")
   if not office.is_permanent("F1") {
     office.reload()
   } else if office.warning is none {
-    expect office.reload() fails cells.Mistakes { .. }
+    expect office.reload() fails Mistakes { .. }
   }
 }
 
@@ -445,7 +427,7 @@ test "a town can be started afresh, renamed or retired, as README.md says" {
     }
   }
 
-  expect office.reload() fails cells.Mistakes {
+  expect office.reload() fails Mistakes {
     lines: [
       "decisions/Ash.json: it's missing, so restore it from a backup. To start Ash afresh on purpose, or if it's been renamed or retired, delete has-decisions/Ash.txt",
     ],
@@ -461,12 +443,12 @@ test "a town can be started afresh, renamed or retired, as README.md says" {
 test "a list that's out can't be signed once a signed file that's being kept needs one of its files" {
   write_ash(three_files)
   var office = open_folder()
-  office.decide(office.place_of("F2"), :approve)
+  office.decide(place_of(office, "F2"), :approve)
   _ = office.write_list("Ash")
   office.sign_list("Ash", 1)
-  office.decide(office.place_of("F3"), :approve)
+  office.decide(place_of(office, "F3"), :approve)
   _ = office.write_list("Ash")
-  office.decide(office.place_of("F1"), :approve)
+  office.decide(place_of(office, "F1"), :approve)
   write_ash(
     ash_row("F1", "2001-01-01", needs: "F2")
       + ash_row("F2", "2002-01-01", needs: "F3")
@@ -477,49 +459,20 @@ test "a list that's out can't be signed once a signed file that's being kept nee
   }
 }
 
-// Ash's list 1 has all three of these files, and waits for its signature.
-fn with_three_listed(rows: Str = three_files) -> Office {
-  write_ash(rows)
-  var office = open_folder()
-  for at in 0..3 { office.decide(Place { town: 0, at }, :approve) }
-  _ = office.write_list("Ash")
-  office
-}
-
-fn with_three_signed(rows: Str = three_files) -> Office {
-  var office = with_three_listed(rows)
-  office.sign_list("Ash", 1)
-  office
-}
-
-fn Office.offer(edit self, id: Str? = none) -> Offer {
-  scope: Scope = if id is some(one) { Scope.of(@file(@place_of(one))) } else { :whole_town }
-  @offer_destruction("Ash", scope)
-}
-
-fn Office.destroy(edit self, offer: Offer) -> Text {
-  @record_destruction(offer, "Shredded", "Town clerk")
-}
-
-// The files on each certificate that's saved.
-fn certified() -> List<Text> {
-  saved_ledger().certificates.map(each => each.files.map(file => file.id).join(" "))
-}
-
 test "a town's signed files are taken from all its lists, and only once" {
   var office = with_three_signed()
   write_ash(three_files + ash_row("F4", "2004-01-01"))
   office.reload()
-  office.decide(office.place_of("F4"), :approve)
+  office.decide(place_of(office, "F4"), :approve)
   _ = office.write_list("Ash")
   office.sign_list("Ash", 2)
-  offer = office.offer()
-  expect office.destroy(offer) == "certificates/Ash-1.txt"
-  expect office.destroy(offer) fails Refused {
+  offer = offer_of(edit office)
+  expect confirm(edit office, offer) == "certificates/Ash-1.txt"
+  expect confirm(edit office, offer) fails Refused {
     why: "Nothing was recorded: F1 reads \"Destroyed\" now.",
   }
 
-  expect office.offer() fails Refused { why } and why.contains("Ash has no file that reads")
+  expect offer_of(edit office) fails Refused { why } and why.contains("Ash has no file that reads")
   expect certified() == ["F1 F2 F3 F4"]
 }
 
@@ -527,7 +480,7 @@ test "nothing is recorded unless the tables still give just the files that were 
   var office = with_three_signed()
   held = "Ash,F3,,Audit,\n"
   write_ash(three_files, held)
-  offer = office.offer()
+  offer = offer_of(edit office)
   (rows, holds, expected) = each(
     (three_files, "{held}Ash,F2,,Audit,", "F2 reads \"Signed, keep it\" now"),
     (three_files, "", "F3 reads \"Signed off\" now, and wasn't offered"),
@@ -541,22 +494,23 @@ test "nothing is recorded unless the tables still give just the files that were 
   )
 
   write_ash(rows, holds)
-  expect office.destroy(offer) fails Refused { why } and why == "Nothing was recorded: {expected}."
+  expect confirm(edit office, offer) fails Refused { why }
+    and why == "Nothing was recorded: {expected}."
   expect certified().is_empty()
 }
 
 test "rows that were moved since the offer are still the same files" {
   var office = with_three_signed()
   (id, expected) = each((some("F1"), "F1"), (none, "F3 F2 F1"))
-  offer = office.offer(id)
+  offer = offer_of(edit office, id)
   write_ash(three_files.lines().reversed().join("\n"))
-  _ = office.destroy(offer)
+  _ = confirm(edit office, offer)
   expect certified() == [expected]
 }
 
 test "one file is checked again at both steps" {
   var office = with_three_signed()
-  offer = office.offer("F2")
+  offer = offer_of(edit office, "F2")
   (rows, holds, expected) = each(
     (three_files, "Ash,F2,,Audit,", "F2 reads \"Signed, keep it\""),
     (f1_needs_f2, "", "F2 is needed by F1, which isn't destroyed"),
@@ -570,17 +524,17 @@ test "one file is checked again at both steps" {
 
   write_ash(rows, holds)
   message = "Nothing was recorded: {expected}."
-  expect office.destroy(offer) fails Refused { why } and why == message
+  expect confirm(edit office, offer) fails Refused { why } and why == message
   expect office.offer_destruction("Ash", offer.scope) fails Refused { why } and why == message
   expect certified().is_empty()
 }
 
 test "a decision about a destroyed file stands, even under a new title" {
   var office = with_three_signed()
-  f1 = office.place_of("F1")
+  f1 = place_of(office, "F1")
   office.decide(f1, :extend(date("2027-03-01")))
   office.move_to(date("2027-03-02"))
-  _ = office.destroy(office.offer())
+  _ = destroy(edit office)
   destroyed = "F1 wasn't changed: it's been destroyed."
   choice = each(Choice.approve, Choice.extend(date("2030-01-01")), Choice.keep_permanently)
   expect office.decide(f1, choice) fails Refused { why } and why == destroyed
@@ -601,7 +555,8 @@ test "a certificate has the day, the method, the witness, its files and room to 
   var office = with_three_signed(three_files.replace("F2,Box,F", "F2,,F;L"))
   office.move_to(date("2027-04-05"))
   method = "Shredded at the county depot, then pulped and baled under the eye of the clerk"
-  _ = office.record_destruction(office.offer(), method, "Town clerk")
+  offer = offer_of(edit office)
+  _ = office.record_destruction(offer, method, "Town clerk")
   expect io.read_text(first_sheet) == """
     CERTIFICATE OF DESTRUCTION 1
 
@@ -636,18 +591,18 @@ test "a certificate has the day, the method, the witness, its files and room to 
 test "a number isn't used again after a backup is restored, or a sheet is deleted" {
   var office = with_three_signed()
   io.copy_file("office/decisions/Ash.json", "backup.json")
-  _ = office.destroy(office.offer("F1"))
+  _ = destroy(edit office, "F1")
   first = io.read(first_sheet)
   io.copy_file("backup.json", "office/decisions/Ash.json")
-  expect office.destroy(office.offer("F2")) == "certificates/Ash-2.txt"
+  expect destroy(edit office, "F2") == "certificates/Ash-2.txt"
   expect io.read(first_sheet) == first
   io.remove_tree("office/certificates")
-  expect office.destroy(office.offer("F3")) == "certificates/Ash-3.txt"
+  expect destroy(edit office, "F3") == "certificates/Ash-3.txt"
 }
 
 test "a certificate is written again only where no other sheet stands" {
   var office = with_three_signed()
-  _ = office.destroy(office.offer())
+  _ = destroy(edit office)
   expect office.write_certificate(0, 0) == "certificates/Ash-1.txt"
   io.save(first_sheet, "another")
   expect office.write_certificate(0, 0) fails Refused { why }
@@ -658,7 +613,7 @@ test "a certificate is written again only where no other sheet stands" {
 test "a certificate isn't written again without its record on the disk" {
   var office = with_three_signed()
   io.copy_file("office/decisions/Ash.json", "backup.json")
-  _ = office.destroy(office.offer())
+  _ = destroy(edit office)
   io.remove(first_sheet)
   is_restored = each(false, true)
   io.remove("office/decisions/Ash.json")
@@ -669,7 +624,7 @@ test "a certificate isn't written again without its record on the disk" {
 
 test "a town that's renamed gets its old certificate word for word" {
   var office = with_three_signed()
-  _ = office.destroy(office.offer())
+  _ = destroy(edit office)
   io.rename("office/schedules/Ash.csv", "office/schedules/Oak.csv")
   io.rename("office/decisions/Ash.json", "office/decisions/Oak.json")
   io.remove("office/has-decisions/Ash.txt")
@@ -683,17 +638,17 @@ test "a destruction is recorded even if certificates/ can't be opened" {
   var office = with_three_signed()
   io.make_folders("office/certificates")
   Fs.denied = ["office/certificates", first_sheet]
-  expect office.destroy(office.offer()) fails Refused { why }
+  expect destroy(edit office) fails Refused { why }
     and why.starts_with("The destruction is recorded, but its certificate isn't written")
   expect certified() == ["F1 F2 F3"]
 }
 
 test "whenever the disk or the power fails, a sheet has its record, and what's confirmed is kept" {
   var office = with_three_signed()
-  offer = office.offer()
+  offer = offer_of(edit office)
   (is_power_cut, changes) = (each(false, true), each(0..30))
   if is_power_cut { Disk.power_loss_after = changes } else { Fs.failing_changes = [changes] }
-  said = office.destroy(offer) catch e {
+  said = confirm(edit office, offer) catch e {
     if e is Refused(refused) { refused.why } else { "" }
   }
 
@@ -713,7 +668,7 @@ test "whenever the disk or the power fails, a sheet has its record, and what's c
 
   // Whatever happened, she can finish the job, and it's recorded once.
   office = open_folder()
-  _ = if is_recorded { office.write_certificate(0, 0) } else { office.destroy(office.offer()) }
+  _ = if is_recorded { office.write_certificate(0, 0) } else { destroy(edit office) }
   expect certified() == ["F1 F2 F3"] and io.read_text(first_sheet).contains("with 3 files")
 }
 
@@ -721,7 +676,7 @@ fn Office.strike(edit self, typed: Str, number: Size = 1) {
   @sign_list("Ash", number, cells.items(typed))
 }
 
-fn saved_verdicts() -> List<review.Verdict> { open_folder().reviews[0].verdicts }
+fn saved_verdicts() -> List<Verdict> { open_folder().reviews[0].verdicts }
 
 test "a struck file that needs another on the list stops the signature, unless that's struck too" {
   var office = with_three_listed(f1_needs_f2)
@@ -744,7 +699,7 @@ test "a file may be struck though one that's signed for needs it" {
 
 test "no approval from before a strike counts again, whatever is taken back or retitled" {
   var office = with_three_listed()
-  f2 = office.place_of("F2")
+  f2 = place_of(office, "F2")
 
   // F2 gets a second approval after an extension, and a third under another title.
   office.decide(f2, :extend(date("2027-03-01")))
@@ -775,7 +730,7 @@ test "a strike leaves the approval that was signed for under an earlier title" {
 
 test "strikes are checked against the list that's on the disk" {
   var office = with_three_listed(), other = open_folder()
-  other.decide(other.place_of("F2"), :keep_permanently)
+  other.decide(place_of(other, "F2"), :keep_permanently)
   _ = other.write_list("Ash")
   expect office.strike("F1") fails Refused { why: "Ash's list 1 isn't waiting for a signature." }
   expect office.strike("F2", 2) fails Refused { why: "F2 isn't on list 2." }

@@ -2,42 +2,21 @@
 import io
 import system { FakeDisk }
 import ./cells
-import ./decisions
 import ./helpers {
-  ash_row, chain_of_cases, date, f1_needs_f2, three_files, with_own_titles, write_ash, write_sample,
+  ash_row, chain_of_cases, date, f1_needs_f2, three_files, with_own_titles, write_ash,
 }
-import ./office { Office, Scope }
+import ./office_helpers {
+  add_hold, certificate, destroy, files_on, has_no_record, listed, mistakes_at_start, open_folder,
+  open_sample, with_three_listed, with_three_signed,
+}
+import ./screen_helpers {
+  Screen, answers, down, escape, left, record, right, to_destroyed, to_lists, up,
+}
 
 with Fs, Disk, FileInfo, FileControl = FakeDisk.new()
 
-const up = "\x1b[A"
-const down = "\x1b[B"
-const right = "\x1b[C"
-const escape = "\x1b"
-
-type Screen { app: App, session: ui.Session }
-
-fn open_folder(today: Str = "2027-03-01") -> Screen {
-  app = App.new(Office.open("office", date(today)))
-  Screen { app, session: ui.Session.new((80, 24)) }
-}
-
-fn open_sample() -> Screen {
-  write_sample()
-  open_folder()
-}
-
-// Types the keys, and returns what the screen then shows.
-fn Screen.press(edit self, keys: Str) -> Text {
-  @session.send_keys(keys, uses_alt: false)
-  edit app = @app
-  @session.render((edit provider) => with ui.View = edit provider { show(edit app) }).text()
-}
-
-fn Screen.ids(self) -> Text { @app.rows.map(place => @app.office.file(place).id).join(" ") }
-
 test "the queue has the files that are due, the longest overdue first" {
-  var screen = open_sample()
+  var screen = Screen(open_sample())
   expect screen.ids() == "EX-4 BP-104 IN-77 C-2019 AP-2016 L-33 K-12 CE-5 CP-5 LC-4"
   shown = screen.press("")
   expect shown.contains("Due 10") and shown.contains("Staying 10")
@@ -45,21 +24,21 @@ test "the queue has the files that are due, the longest overdue first" {
 }
 
 test "the reasons follow the selection, and Enter shows them in full" {
-  var screen = open_sample()
+  var screen = Screen(open_sample())
   expect screen.press(down + down).contains("▶ 2019-04-02    Needed by BP-104")
   expect screen.press("\r").contains("escape close")
   expect not screen.press(escape).contains("escape close")
 }
 
 test "the files that stay have their own tab" {
-  var screen = open_sample()
+  var screen = Screen(open_sample())
   expect screen.press(right).contains("Nothing is approved.")
   expect screen.press(right).contains("It comes due on 2030-05-01.")
   expect screen.ids() == "K-20 AP-2025 BP-131 BP-150 IN-90 LC-9 EX-9 AP-2017 M-1 CM-1998"
 }
 
 test "a decided file keeps its row, and the selection moves on" {
-  var screen = open_sample()
+  var screen = Screen(open_sample())
   shown = screen.press("a")
   expect shown.contains("2018-10-24 Approved") and shown.contains("Due 9   Approved 1")
   expect shown.contains("EX-4 is approved for destruction.") and screen.app.selected == 1
@@ -69,7 +48,7 @@ test "a decided file keeps its row, and the selection moves on" {
 }
 
 test "keeping a file permanently keeps what it needs, until that's taken back" {
-  var screen = open_sample()
+  var screen = Screen(open_sample())
   expect screen.press(down + "p").contains("never      Needed")
   expect screen.press("a").contains("IN-77 wasn't changed: it isn't due (needed).")
   expect screen.press("u").contains("IN-77 has no decision to take back.")
@@ -78,7 +57,7 @@ test "keeping a file permanently keeps what it needs, until that's taken back" {
 }
 
 test "an extension is a number of years, which add up, or a date" {
-  var screen = open_sample()
+  var screen = Screen(open_sample())
   expect screen.press("e2").contains("EX-4 is extended through 2029-03-01.")
   expect screen.press(up + "e1").contains("EX-4 is extended through 2030-03-01.")
   expect screen.press(up + "ed2029-12-31\r").contains("it's already kept through 2030-03-01.")
@@ -88,19 +67,19 @@ test "an extension is a number of years, which add up, or a date" {
 }
 
 test "no key in a dialog decides a file" {
-  var screen = open_sample()
+  var screen = Screen(open_sample())
   expect screen.press(each("e", "ed", "\r") + "ap" + escape).contains("Due 10")
 }
 
 test "a decision that can't be saved isn't shown as made" {
-  var screen = open_sample()
+  var screen = Screen(open_sample())
   Fs.free_bytes = 0
   shown = screen.press("p")
   expect shown.contains("Not saved") and shown.contains("Due 10") and screen.app.selected == 0
 }
 
 test "after a save that fails late, the screen shows what's on the disk" {
-  var screen = open_sample()
+  var screen = Screen(open_sample())
   _ = screen.press("a")
   (keys, counts) = each(("a", "Due 8   Approved 2"), (up + "u", "Due 10   Approved 0"))
   Fs.syncs_before_failure = 2
@@ -109,27 +88,22 @@ test "after a save that fails late, the screen shows what's on the disk" {
   expect screen.press("r").contains(counts)
 }
 
-fn add_row(table_name: Str, row: Str) { io.append_lines("office/{table_name}.csv", "{row}\n") }
-
 test "a new hold takes an approved file back when the tables are reloaded" {
-  var screen = open_sample()
+  var screen = Screen(open_sample())
   _ = screen.press("a")
-  add_row("holds", "Ashby,LC-4,,New appeal,")
+  add_hold("LC-4")
   expect screen.press("r").contains("Due 8   Approved 0   Staying 12")
 }
 
 test "a reload that finds mistakes shows them, and keeps the old tables" {
-  var screen = open_sample()
-  add_row("holds", "Ashby,LC4,,New appeal,")
+  var screen = Screen(open_sample())
+  add_hold("LC4")
   expect screen.press("r").contains("holds.csv, row 5: files names LC4")
   expect screen.press(escape).contains("Due 10")
 }
 
-const to_lists = "\x1b[C\x1b[C\x1b[C\x1b[C\x1b[C"
-const left = "\x1b[D"
-
 test "a list is written, and then signed only after y" {
-  var screen = open_sample()
+  var screen = Screen(open_sample())
   _ = screen.press("a")
   expect screen.press(to_lists + "s").contains("Ashby has no list that's waiting")
   expect screen.press("w").contains("Wrote lists/Ashby-1.txt, with 1 file.")
@@ -142,9 +116,9 @@ test "a list is written, and then signed only after y" {
 }
 
 test "a list that has gone out of date is flagged until it's replaced" {
-  var screen = open_sample()
+  var screen = Screen(open_sample())
   _ = screen.press("aa" + to_lists + "w")
-  add_row("holds", "Ashby,EX-4,,New appeal,")
+  add_hold("EX-4")
   warning = "Recall Ashby's list 1: EX-4 may no longer go (on hold)."
   expect screen.press("r" + left).contains(warning)
   expect screen.press(right + "sy").contains("Destroy nothing.")
@@ -154,7 +128,7 @@ test "a list that has gone out of date is flagged until it's replaced" {
 }
 
 test "a search finds a file by number, title or series, in whichever tab it is" {
-  var screen = open_sample()
+  var screen = Screen(open_sample())
   _ = screen.press("/elm st\r")
   expect screen.ids() == "BP-104 IN-77"
   _ = screen.press("/f-1\r")
@@ -165,7 +139,7 @@ test "a search finds a file by number, title or series, in whichever tab it is" 
 }
 
 test "t goes through the towns" {
-  var screen = open_sample()
+  var screen = Screen(open_sample())
   _ = screen.press("t")
   expect screen.ids() == "EX-4 BP-104 IN-77 AP-2016 LC-4"
   expect screen.press("t").contains("Brookfield (Esc shows all)")
@@ -173,7 +147,7 @@ test "t goes through the towns" {
 }
 
 test "the keys fit on the last line, and ? has the rest" {
-  var screen = open_sample()
+  var screen = Screen(open_sample())
   expect screen.press("").lines()[23].contains("a approve") and screen.press("").contains("q quit")
   expect screen.press("?").contains("Reload the tables")
 }
@@ -183,7 +157,7 @@ test "no keys, on a screen of any size, list a file that has to stay" (
   columns: u8,
   rows: u8,
 ) {
-  var screen = open_sample()
+  var screen = Screen(open_sample())
   screen.session.resize((Int(columns), Int(rows)))
   _ = screen.press("")
   for choice in choices.first_items(30) {
@@ -211,14 +185,14 @@ test "no keys, on a screen of any size, list a file that has to stay" (
 }
 
 fn with_ex_4_signed() -> Screen {
-  var screen = open_sample()
+  var screen = Screen(open_sample())
   expect screen.press("a" + to_lists + "wsy" + left + left).contains("Signed off for destruction")
   screen
 }
 
 test "a hold that comes after the signature says to keep the file" {
   var screen = with_ex_4_signed()
-  add_row("holds", "Ashby,EX-4,,New appeal,")
+  add_hold("EX-4")
   shown = screen.press("r")
   expect shown.contains("Signed, keep it") and shown.contains("Don't destroy it.")
   expect not shown.contains("Signed off for destruction")
@@ -233,7 +207,7 @@ test "a new file with the number and title of a destroyed one isn't cleared by i
 }
 
 test "a file that comes due overnight joins the queue" {
-  var screen = open_sample()
+  var screen = Screen(open_sample())
   _ = screen.press("/K-\r")
   screen.app.set_date(date("2030-05-01"))
   expect screen.press("").contains("Due 2 ") and screen.ids() == "K-12 K-20"
@@ -241,7 +215,7 @@ test "a file that comes due overnight joins the queue" {
 
 test "whatever the date becomes, a tab has all its files, and no row moves" {
   tab = each(Tab.all)
-  var screen = open_sample()
+  var screen = Screen(open_sample())
   _ = screen.press("aa")
   screen.app.open_tab(tab)
   _ = screen.press(down)
@@ -254,7 +228,7 @@ test "whatever the date becomes, a tab has all its files, and no row moves" {
 }
 
 test "an approval isn't shown as taken back if that can't be saved" {
-  var screen = open_sample()
+  var screen = Screen(open_sample())
   _ = screen.press("a" + up)
   Fs.free_bytes = 0
   shown = screen.press("u")
@@ -263,22 +237,16 @@ test "an approval isn't shown as taken back if that can't be saved" {
 
 test "each digit extends a file by that many years" {
   years = each(1..10)
-  var screen = open_sample()
+  var screen = Screen(open_sample())
   expect screen.press("e{years}").contains("EX-4 is extended through {2027 + years}-03-01.")
-}
-
-// In the order of the inventory, whichever tab is open.
-fn Screen.statuses(self) -> List<Status> {
-  review = @app.office.reviews[0]
-  List.filled_by(review.verdicts.size, at => explain.status(review, at))
 }
 
 test "u straight after a decision takes back that one, and not the next row's" {
   write_ash(three_files)
-  var screen = open_folder()
+  var screen = Screen(open_folder())
   expect screen.press(down + "p" + up + up + "au").contains("Taken back: F1 approved")
   expect screen.statuses() == [:due, :permanent, :due] and screen.app.selected == 0
-  expect open_folder().statuses() == [:due, :permanent, :due]
+  expect Screen(open_folder()).statuses() == [:due, :permanent, :due]
   expect screen.press("u").contains("F1 has no decision to take back.")
   expect screen.statuses() == [:due, :permanent, :due]
   _ = screen.press(down + "uy")
@@ -302,14 +270,9 @@ table Press           | keys: Str        | is_decision: Bool {
   redraw              | "\x0c"           | false
 }
 
-fn Screen.decision_counts(self) -> List<Int> {
-  review = @app.office.reviews[0]
-  review.town.files.map(file => review.ledger.standing(file).size)
-}
-
 test "u acts on the file that the last key decided, or else on the selected one" {
   write_ash(three_files)
-  var screen = open_folder(), just_decided: Size? = none
+  var screen = Screen(open_folder()), just_decided: Size? = none
 
   // The rows below have decisions to lose.
   _ = screen.press(down + "e1p" + up + up)
@@ -339,13 +302,9 @@ test "u acts on the file that the last key decided, or else on the selected one"
   }
 }
 
-fn Screen.earliest_dates(self) -> List<Text> {
-  @app.office.reviews[0].datings.map(dating => explain.earliest_text(dating.term))
-}
-
 test "a hold passes along a chain of cases, and says which case it came through" {
   write_ash(chain_of_cases(), "Ash,C1,,Lawsuit,")
-  var screen = open_folder()
+  var screen = Screen(open_folder())
   expect screen.statuses() == [:held, :held, :held]
   expect screen.press("/X1\r").contains("Hold, not released: Lawsuit (through case C2)")
 
@@ -357,7 +316,7 @@ test "a hold passes along a chain of cases, and says which case it came through"
 
 test "a hold reaches a file's own case only around a ring" {
   write_ash(chain_of_cases(), "Ash,C2,,Lawsuit,")
-  var screen = open_folder()
+  var screen = Screen(open_folder())
   expect screen.statuses() == [:due, :held, :held] and screen.earliest_dates()[0] == "2002-01-02"
 
   write_ash(chain_of_cases(cases_of_c1: "X1"), "Ash,C2,,Lawsuit,")
@@ -367,7 +326,7 @@ test "a hold reaches a file's own case only around a ring" {
 
 test "while a town's decisions are missing, no list is written" {
   write_ash(three_files)
-  var screen = open_folder()
+  var screen = Screen(open_folder())
   _ = screen.press("pa" + to_lists)
   io.remove_tree("office/decisions")
   expect screen.press(each("r", "w")).contains("decisions/Ash.json: it's missing")
@@ -376,42 +335,24 @@ test "while a town's decisions are missing, no list is written" {
 
 test "a folder whose markers can't be written opens with a warning, until they can" {
   write_ash(three_files)
-  var screen = open_folder()
+  var screen = Screen(open_folder())
   _ = screen.press("p")
   io.remove_tree("office/has-decisions")
   Fs.free_bytes = 0
-  screen = open_folder()
+  screen = Screen(open_folder())
   expect screen.press(right).contains("Can't write has-decisions/Ash.txt")
   Fs.free_bytes = 1_000_000
   expect not screen.press("r").contains("Can't write") and io.exists("office/has-decisions/Ash.txt")
 }
 
-// Approves a file from whichever tab it's in, and returns the screen with that file selected.
-fn Screen.approve(edit self, id: Str) -> Text {
-  shown = @press("/{id}\ra")
-  _ = @press(escape)
-  shown
-}
-
-// Presses the keys in the Lists tab.
-fn Screen.in_lists(edit self, keys: Str) -> Text {
-  @app.open_tab(:lists)
-  @press(keys)
-}
-
-fn listed_keys(screen: Screen) -> List<Text> {
-  list = screen.app.office.reviews[0].ledger.unsigned_list() else return []
-  list.files.map(entry => entry.key)
-}
-
 test "what a new file with a signed-off number needs waits until that file is listed" {
   write_ash(three_files)
-  var screen = open_folder("2010-01-07")
+  var screen = Screen(open_folder("2010-01-07"))
   _ = screen.approve("F1")
   _ = screen.in_lists("wsy")
   rows = three_files.replace("F,,2001-01-01,,,", "F,2011-01-01,2012-01-01,,,F2")
   write_ash(rows)
-  screen = open_folder()
+  screen = Screen(open_folder())
   expect screen.approve("F2").contains("it can't be listed before F1, which needs it.")
   expect screen.statuses() == [:signed_kept, :waiting, :due]
   expect explain.outlook(screen.app.office.reviews[0], 1)
@@ -423,12 +364,12 @@ test "what a new file with a signed-off number needs waits until that file is li
   expect screen.statuses()[0] == :due and screen.earliest_dates()[0] == "2019-01-02"
   _ = screen.approve("F1")
   _ = screen.in_lists("w")
-  expect listed_keys(screen) == ["f1", "f2"]
+  expect screen.listed_keys() == ["f1", "f2"]
 }
 
 test "a need passes through a signed file, until one list releases both ends" {
   write_ash(three_files)
-  var screen = open_folder()
+  var screen = Screen(open_folder())
   _ = screen.approve("F2")
   _ = screen.in_lists("wsy")
   write_ash(
@@ -443,7 +384,7 @@ test "a need passes through a signed file, until one list releases both ends" {
 
   _ = screen.approve("F1")
   _ = screen.in_lists("w")
-  expect listed_keys(screen) == ["f1", "f3"]
+  expect screen.listed_keys() == ["f1", "f3"]
   expect screen.statuses() == [:ready, :signed_kept, :ready]
   expect screen.press("sy").contains("may now be destroyed")
   expect screen.statuses() == [:signed_off, :signed_off, :signed_off]
@@ -461,41 +402,21 @@ test "a placeholder date stops loading, and its file stays once it's blank" {
   expect open_folder() fails cells.Mistakes { lines } and lines == [released]
 
   write_ash(ash_row("F1", "") + f2, "Ash,F2,,Audit,")
-  expect open_folder().statuses() == [:undated, :held]
+  expect Screen(open_folder()).statuses() == [:undated, :held]
 }
 
 test "old dates that aren't placeholders are real" {
   write_ash(ash_row("F1", "1600-01-01") + ash_row("F2", "1900-01-02"))
-  screen = open_folder()
+  screen = Screen(open_folder())
   expect screen.statuses() == [:due, :due]
   expect screen.earliest_dates() == ["1607-01-02", "1907-01-03"]
 }
 
-// Ash's list 1 has all three of these files, and waits for its signature. The screen is in Lists.
-fn with_three_listed(rows: Str = three_files) -> Screen {
-  write_ash(rows)
-  var screen = open_folder()
-  expect screen.press("aaa" + to_lists + "w").contains("Wrote lists/Ash-1.txt, with 3 files.")
-  screen
-}
-
-fn with_three_signed(rows: Str = three_files) -> Screen {
-  var screen = with_three_listed(rows)
-  expect screen.press("sy").contains("may now be destroyed")
-  screen
-}
-
-// Selects a file by its number, and then presses the keys.
-fn Screen.on_file(edit self, id: Str, keys: Str) -> Text {
-  @app.open_tab(:due)
-  @press("/{id}\r{keys}")
-}
-
 test "a signed file can be kept permanently, until that's taken back" {
-  var screen = with_three_signed(f1_needs_f2)
+  var screen = Screen(with_three_signed(f1_needs_f2), :lists)
   expect screen.on_file("F1", "p").contains("F1 is kept permanently.")
   expect screen.statuses() == [:signed_kept, :signed_kept, :signed_off]
-  screen = open_folder()
+  screen = Screen(open_folder())
   expect screen.statuses() == [:signed_kept, :signed_kept, :signed_off]
   expect screen.in_lists("d").contains("Record 1 file of Ash's")
   _ = screen.press(escape)
@@ -506,15 +427,15 @@ test "a signed file can be kept permanently, until that's taken back" {
 }
 
 test "a signed file that's extended is kept through the last day, and no longer" {
-  var screen = with_three_signed(f1_needs_f2)
+  var screen = Screen(with_three_signed(f1_needs_f2), :lists)
   expect screen.on_file("F3", "e1").contains("F3 is extended through 2028-03-01.")
   expect screen.press("ed2028-01-01\r").contains("it's already kept through 2028-03-01.")
-  expect open_folder("2028-03-01").statuses() == [:signed_off, :signed_off, :signed_kept]
-  expect open_folder("2028-03-02").statuses() == [:signed_off, :signed_off, :signed_off]
+  expect Screen(open_folder("2028-03-01")).statuses() == [:signed_off, :signed_off, :signed_kept]
+  expect Screen(open_folder("2028-03-02")).statuses() == [:signed_off, :signed_off, :signed_off]
 }
 
 test "u on a retitled row doesn't reach the approval that was signed for" {
-  var screen = with_three_signed()
+  var screen = Screen(with_three_signed(), :lists)
   write_ash(three_files.replace("F2,Box", "F2,Crate"))
   _ = screen.press("r")
   expect screen.on_file("F2", "au").contains("Taken back: F2 approved")
@@ -523,29 +444,17 @@ test "u on a retitled row doesn't reach the approval that was signed for" {
 }
 
 // Records a destruction without the keys, for one of Ash's files or for all that are signed off.
-fn destroy(day: Str = "2027-03-01", at: Size? = none) {
-  var office = Office.open("office", date(day))
-  scope: Scope = if at is some(one) {
-    Scope.of(office.reviews[0].town.files[one])
-  } else {
-    :whole_town
-  }
-
-  _ = office.record_destruction(office.offer_destruction("Ash", scope), "Shredded", "Town clerk")
-}
-
-const to_destroyed = "\x1b[C\x1b[C\x1b[C\x1b[C"
-
-fn Screen.destroyed_ids(self) -> Text {
-  @app.destroyed_rows.map(gone => @app.destroyed_file(gone).id).join(" ")
+fn destroy_on(day: Str, id: Str? = none) {
+  var office = open_folder(day)
+  _ = destroy(edit office, id)
 }
 
 test "Destroyed has the newest first, and each file's reasons give its record" {
   _ = with_three_signed()
-  destroy("2027-03-05", at: 1)
-  destroy("2027-03-05", at: 2)
-  destroy("2027-03-02", at: 0)
-  var screen = open_folder("2027-03-09")
+  destroy_on("2027-03-05", "F2")
+  destroy_on("2027-03-05", "F3")
+  destroy_on("2027-03-02", "F1")
+  var screen = Screen(open_folder("2027-03-09"))
   shown = screen.press(to_destroyed + down)
   expect screen.destroyed_ids() == "F3 F2 F1"
     and shown.contains("Signed off 0   Destroyed 3   Lists")
@@ -560,10 +469,10 @@ test "Destroyed has the newest first, and each file's reasons give its record" {
 
 test "/ and t work on destroyed files that have left the inventory" {
   _ = with_three_signed(three_files.replace("F2,Box,F", "F2,Deeds,L"))
-  destroy()
+  destroy_on("2027-03-01")
   write_ash("")
   io.save("office/schedules/Oak.csv", helpers.periods)
-  var screen = open_folder()
+  var screen = Screen(open_folder())
   _ = screen.press("/{each("f2", "DEED", "l")}\r")
   expect screen.app.tab == :destroyed and screen.destroyed_ids() == "F2"
   expect screen.press(escape + "t").contains("Destroyed 3")
@@ -572,14 +481,14 @@ test "/ and t work on destroyed files that have left the inventory" {
 
 test "a destroyed file that's wanted says why, keeps others, and can't be changed" {
   _ = with_three_signed()
-  destroy()
+  destroy_on("2027-03-01")
   write_ash(
     three_files.replace("2001-01-01,,,", "2001-01-01,,,X2")
       + ash_row("X1", "2001-01-01", cases: "F1")
       + ash_row("X2", "2001-01-01"),
     "Ash,F1,,Lawsuit,",
   )
-  var screen = open_folder()
+  var screen = Screen(open_folder())
   expect screen.statuses() == [:wanted, :destroyed, :destroyed, :held, :needed]
   for shown in [screen.on_file("F1", ""), screen.press("\r")] {
     expect shown.contains("certificate 1") and shown.contains("Hold, not released: Lawsuit")
@@ -594,20 +503,20 @@ test "a destroyed file that's wanted says why, keeps others, and can't be change
 
 test "a new file with a destroyed one's number and title gets advice" {
   _ = with_three_signed()
-  destroy()
+  destroy_on("2027-03-01")
   write_ash(ash_row("F1", "2026-01-01"))
-  var screen = open_folder()
+  var screen = Screen(open_folder())
   shown = screen.on_file("F1", "")
   expect shown.contains("Gone but wanted") and shown.contains("new file with an old number")
 }
 
 test "a record outlasts its row, and c writes its certificate again" {
   _ = with_three_signed()
-  destroy()
+  destroy_on("2027-03-01")
   sheet = io.read("office/certificates/Ash-1.txt")
   write_ash(ash_row("F2", "2002-01-01").replace("Box", "Crate") + ash_row("F3", "2003-01-01"))
   io.remove("office/certificates/Ash-1.txt")
-  var screen = open_folder("2031-05-05")
+  var screen = Screen(open_folder("2031-05-05"))
   expect screen.press("").contains("Due since 2009-01-02.") and screen.ids() == "F2"
   shown = screen.press(to_destroyed)
   expect screen.destroyed_ids() == "F1 F2 F3" and not shown.contains("Crate")
@@ -615,25 +524,8 @@ test "a record outlasts its row, and c writes its certificate again" {
   expect screen.destroyed_ids() == "F1" and io.read("office/certificates/Ash-1.txt") == sheet
 }
 
-const answers = "Shredded\rTown clerk\r"
-const record = "{answers}y"
-
-fn certificate(number: Int) -> Text { io.read_text("office/certificates/Ash-{number}.txt") }
-
-fn files_on(number: Int) -> Text {
-  certificate(number)
-    .lines()
-    .filter(line => line.ends_with("(Box)"))
-    .filter_map(line => line.words().get(1))
-    .join(" ")
-}
-
-fn has_no_record() -> Bool {
-  not io.exists("office/certificates") and open_folder().app.count(:destroyed) == 0
-}
-
 test "d in Lists records the town's signed files, after a method, a witness and y" {
-  var screen = with_three_signed()
+  var screen = Screen(with_three_signed(), :lists)
   expect screen.press("d").contains("Record 3 files of Ash's as destroyed today.")
   expect screen.press("\r").contains("The method can't be blank.")
   blank = each("   ", "\u{a0}\u{200b}")
@@ -643,7 +535,7 @@ test "d in Lists records the town's signed files, after a method, a witness and 
   shown = screen.press("d" + record)
   expect shown.contains("Recorded 3 files as destroyed, and wrote certificates/Ash-1.txt.")
   expect shown.contains("Signed off 0   Destroyed 3")
-  screen = open_folder()
+  screen = Screen(open_folder())
   expect screen.press("").contains("Signed off 0   Destroyed 3")
   sheet = certificate(1)
   expect sheet.contains("Destroyed:  2027-03-01\nMethod:     Shredded\nWitness:    Town clerk\n")
@@ -656,7 +548,7 @@ test "d in Lists records the town's signed files, after a method, a witness and 
 }
 
 test "Esc cancels at any step, and Enter doesn't confirm" {
-  var screen = with_three_signed()
+  var screen = Screen(with_three_signed(), :lists)
   typed = each("", "Fire", "Fire\r", "Fire\rAl", "Fire\rAl\r", "Fire\rAl\r\r")
   expect screen.press("d{typed}").contains("Record a destruction")
   _ = screen.press(escape + "y")
@@ -666,7 +558,7 @@ test "Esc cancels at any step, and Enter doesn't confirm" {
 }
 
 test "d in Lists takes the whole town whatever the search, and no other town" {
-  var screen = with_three_signed()
+  var screen = Screen(with_three_signed(), :lists)
   io.save("office/schedules/Oak.csv", helpers.periods)
   _ = screen.press("r/F2\r")
   expect screen.in_lists(down + "d").contains("Oak has no file that reads")
@@ -674,7 +566,7 @@ test "d in Lists takes the whole town whatever the search, and no other town" {
 }
 
 test "files that have come to be kept are named and left out, until they're released" {
-  var screen = with_three_signed(f1_needs_f2)
+  var screen = Screen(with_three_signed(f1_needs_f2), :lists)
   write_ash(f1_needs_f2, "Ash,F1,,Lawsuit,")
   shown = screen.press("d")
   expect shown.contains("Record 1 file of") and shown.contains("F1, F2")
@@ -694,7 +586,7 @@ test "as many files are named as fit, and the rest are counted" {
 }
 
 test "a hold or a mistake that comes before y stops the record" {
-  var screen = with_three_signed()
+  var screen = Screen(with_three_signed(), :lists)
   _ = screen.press("d" + answers)
   is_mistake = each(false, true)
   write_ash(three_files, if is_mistake { "Ash,F-2,,Lawsuit," } else { "Ash,F2,,Lawsuit," })
@@ -713,7 +605,7 @@ test "a hold or a mistake that comes before y stops the record" {
 }
 
 test "d in Signed off records one file, once all that need it are destroyed" {
-  var screen = with_three_signed(f1_needs_f2)
+  var screen = Screen(with_three_signed(f1_needs_f2), :lists)
   shown = screen.press(left + left + down + "d")
   expect shown.contains("F2 is needed by F1, which isn't destroyed.") and screen.app.dialog is none
   expect screen.press(up + "d").contains("Record Ash's file F1 (Box) as destroyed today.")
@@ -723,14 +615,15 @@ test "d in Signed off records one file, once all that need it are destroyed" {
 }
 
 test "files that need each other go only from Lists" {
-  var screen = with_three_signed(f1_needs_f2.replace("2002-01-01,,,", "2002-01-01,,,F1"))
+  var screen =
+    Screen(with_three_signed(f1_needs_f2.replace("2002-01-01,,,", "2002-01-01,,,F1")), :lists)
   expect screen.on_file("F1", "d").contains("F1 is needed by F2")
   expect screen.on_file("F2", "d").contains("F2 is needed by F1")
   expect screen.in_lists("d").contains("Record 3 files")
 }
 
 test "the selection stays on its file when d is canceled or refused, though the rows move" {
-  var screen = with_three_signed()
+  var screen = Screen(with_three_signed(), :lists)
   _ = screen.press(left + left + down + down)
   write_ash(
     three_files.replace("2003-01-01", "2000-01-01"),
@@ -741,13 +634,13 @@ test "the selection stays on its file when d is canceled or refused, though the 
 
 test "d does nothing on a file that isn't signed for" {
   write_ash(three_files)
-  var screen = open_folder()
+  var screen = Screen(open_folder())
   _ = screen.press("ap" + right.repeat(each(0..3)) + "d")
   expect screen.app.dialog is none and has_no_record()
 }
 
 test "a record stands without its certificate, which c writes later" {
-  var screen = with_three_signed()
+  var screen = Screen(with_three_signed(), :lists)
   io.save("office/certificates", "a file in its place")
   shown = screen.press("d" + record)
   expect shown.contains("The destruction is recorded, but its certificate isn't written")
@@ -759,7 +652,7 @@ test "a record stands without its certificate, which c writes later" {
 }
 
 test "every tab's keys fit on the last line, and ? has d and c" {
-  var screen = with_three_signed()
+  var screen = Screen(with_three_signed(), :lists)
   _ = screen.on_file("F1", "d" + record + escape)
   (tab, key) = each((Tab.signed_off, "d "), (Tab.destroyed, "c write"), (Tab.lists, "d destroyed"))
   screen.app.open_tab(tab)
@@ -771,7 +664,7 @@ test "every tab's keys fit on the last line, and ? has d and c" {
 
 test "a file's reasons give each strike, and Lists counts them" {
   _ = with_three_listed()
-  var office = Office.open("office", date("2027-03-02"))
+  var office = open_folder("2027-03-02")
   office.sign_list("Ash", 1, ["F2", "F3"])
   office.move_to(date("2027-03-03"))
   for at in 1..3 { office.decide(Place { town: 0, at }, :approve) }
@@ -779,7 +672,7 @@ test "a file's reasons give each strike, and Lists counts them" {
   office.sign_list("Ash", 2, ["F2"])
   write_ash(three_files.replace("F3,Box", "F3,Crate"))
 
-  var screen = open_folder("2027-03-09")
+  var screen = Screen(open_folder("2027-03-09"))
   shown = screen.in_lists("")
   expect shown.contains("Written 2027-03-01: No. 1, 2 of 3 struck, signed 2027-03-02")
   expect shown.count("No. 2, 1 of 2 struck, signed 2027-03-03") == 2
@@ -791,14 +684,12 @@ test "a file's reasons give each strike, and Lists counts them" {
   }
 }
 
-fn Screen.strike(edit self, numbers: Str) -> Text { @in_lists("x{numbers}\ry") }
-
 test "x signs for the rest of a list, and sends the struck file back to Due" {
-  var screen = with_three_listed()
+  var screen = Screen(with_three_listed(), :lists)
   sheet = io.read("office/lists/Ash-1.txt")
   expect screen.press("xF2\r").contains("Has Ash signed list 1, with 1 file struck?")
   expect screen.press("y").contains("Ash's list 1 is signed, with 1 file struck.")
-  if each(false, true) { screen = open_folder() }
+  if each(false, true) { screen = Screen(open_folder()) }
 
   expect screen.statuses() == [:signed_off, :due, :signed_off]
   expect screen.in_lists("").contains("No. 1, 1 of 3 struck, signed 2027-03-01")
@@ -810,7 +701,7 @@ test "x signs for the rest of a list, and sends the struck file back to Due" {
 }
 
 test "d leaves a struck file off the certificate" {
-  var screen = with_three_listed()
+  var screen = Screen(with_three_listed(), :lists)
   _ = screen.strike("F2")
   shown = screen.press("d")
   expect shown.contains("Record 2 files of Ash's") and shown.contains("No file is left out.")
@@ -819,7 +710,7 @@ test "d leaves a struck file off the certificate" {
 }
 
 test "u can't undo a strike, and a new approval puts the file on a later list" {
-  var screen = with_three_listed()
+  var screen = Screen(with_three_listed(), :lists)
   _ = screen.strike("F2")
   expect screen.on_file("F2", "au").contains("Taken back: F2 approved")
   expect screen.statuses()[1] == :due
@@ -827,7 +718,7 @@ test "u can't undo a strike, and a new approval puts the file on a later list" {
   expect screen.statuses()[1] == :due
 
   _ = screen.approve("F2")
-  expect screen.in_lists("w").contains("Wrote lists/Ash-2.txt") and listed_keys(screen) == ["f2"]
+  expect screen.in_lists("w").contains("Wrote lists/Ash-2.txt") and screen.listed_keys() == ["f2"]
   expect not io.read_text("office/lists/Ash-2.txt").contains("This replaces")
   _ = screen.press("sy")
   expect screen.on_file("F2", "")
@@ -835,14 +726,14 @@ test "u can't undo a strike, and a new approval puts the file on a later list" {
 }
 
 test "struck numbers are compared as in the tables, and a repeat counts once" {
-  var screen = with_three_listed()
+  var screen = Screen(with_three_listed(), :lists)
   expect screen.strike(" f3 ;F1; f1").contains("with 2 files struck")
   expect screen.statuses() == [:due, :signed_off, :due]
   expect screen.press("").contains("No. 1, 2 of 3 struck")
 }
 
 test "an answer has to name some of the list's files, and not all" {
-  var screen = with_three_listed()
+  var screen = Screen(with_three_listed(), :lists)
   write_ash(three_files + ash_row("F4", "2004-01-01"))
   _ = screen.press("r")
   _ = screen.approve("F4")
@@ -864,15 +755,15 @@ test "an answer has to name some of the list's files, and not all" {
 }
 
 test "Esc cancels a strike at either step, and Enter doesn't confirm it" {
-  var screen = with_three_listed()
+  var screen = Screen(with_three_listed(), :lists)
   _ = screen.press("x" + each("F1", "F1\r", "F1\r\r") + escape + "y")
-  expect screen.app.dialog is none and open_folder().statuses() == [:ready, :ready, :ready]
+  expect screen.app.dialog is none and Screen(open_folder()).statuses() == [:ready, :ready, :ready]
   _ = screen.strike("F2")
   expect screen.statuses() == [:signed_off, :due, :signed_off]
 }
 
 test "a new hold stops the signature, unless its file is struck" {
-  var screen = with_three_listed()
+  var screen = Screen(with_three_listed(), :lists)
   write_ash(three_files, "Ash,F2,,Audit,")
   expect screen.strike("F3")
     .contains("Destroy nothing. Ash's list 1 still waits: F2 may no longer go (on hold).")
@@ -885,7 +776,7 @@ test "a new hold stops the signature, unless its file is struck" {
 }
 
 test "striking a file that I've since kept ends the recall, and u leaves it due" {
-  var screen = with_three_listed()
+  var screen = Screen(with_three_listed(), :lists)
   (keys, status) = each(("p", Status.permanent), ("e1", Status.extended))
   expect screen.on_file("F2", keys).contains("Recall Ash's list 1")
   expect not screen.strike("F2").contains("Recall")
@@ -895,7 +786,7 @@ test "striking a file that I've since kept ends the recall, and u leaves it due"
 }
 
 test "a file that's removed or retitled can be struck, and is due once it's back" {
-  var screen = with_three_listed()
+  var screen = Screen(with_three_listed(), :lists)
   f2 = ash_row("F2", "2002-01-01")
   write_ash(three_files.replace(f2, each("", f2.replace("Box", "Crate"))))
   if each(false, true) { _ = screen.press("r") }
@@ -906,25 +797,19 @@ test "a file that's removed or retitled can be struck, and is due once it's back
 }
 
 test "nothing is struck or signed while the tables have a mistake" {
-  var screen = with_three_listed()
+  var screen = Screen(with_three_listed(), :lists)
   write_ash(three_files, "Ash,F-1,,Audit,")
   expect screen.strike("F2").contains("files names F-1")
   write_ash(three_files)
-  expect open_folder().statuses() == [:ready, :ready, :ready]
+  expect Screen(open_folder()).statuses() == [:ready, :ready, :ready]
 }
 
 test "x is in the keys' help, and acts on the selected town alone" {
-  var screen = with_three_listed()
+  var screen = Screen(with_three_listed(), :lists)
   io.save("office/schedules/Oak.csv", helpers.periods)
   expect screen.press("r" + down + "x").contains("Oak has no list that's waiting")
   expect screen.press("").lines()[23].contains("x strike")
   expect screen.press("?").contains("with some files struck out")
-}
-
-// Returns the mistakes that stop a fresh start.
-fn mistakes_at_start(today: Str = "2027-03-01") -> List<Text> {
-  _ = open_folder(today) catch mistakes { return mistakes.lines }
-  []
 }
 
 test "a permit can't end before its file was opened" {
@@ -934,15 +819,15 @@ test "a permit can't end before its file was opened" {
 
 test "a permit may end on the day that its file was opened, or with that day blank" {
   write_ash("Ash,P1,Box,P,2025-03-01,,2025-03-01,,")
-  expect open_folder().earliest_dates() == ["2031-03-02"]
+  expect Screen(open_folder()).earliest_dates() == ["2031-03-02"]
   write_ash("Ash,P1,Box,P,,,2006-03-01,,")
-  var screen = open_folder()
+  var screen = Screen(open_folder())
   expect screen.press("").contains("Due since 2012-03-02.")
 }
 
 // All three files are signed for, and F2 and F3 are kept permanently. F1 is selected in Signed off.
 fn with_two_signed_and_kept() -> Screen {
-  var screen = with_three_signed()
+  var screen = Screen(with_three_signed(), :lists)
   _ = screen.press(left + left + down + "pp" + up + up)
   expect screen.statuses() == [:signed_off, :signed_kept, :signed_kept]
   screen
@@ -959,7 +844,7 @@ test "a word that's typed after a refused d ends no keeping, but u and y do" {
   var screen = with_two_signed_and_kept()
   expect screen.press(down + "d").contains("Nothing was recorded")
   _ = screen.press("Burned" + escape)
-  screen = open_folder()
+  screen = Screen(open_folder())
   expect screen.statuses() == [:signed_off, :signed_kept, :signed_kept]
   expect screen.on_file("F2", "u").contains("Ash's file F2 (Box) was kept permanently.")
   expect screen.press("y").contains("Taken back: F2 kept permanently.")
@@ -968,7 +853,7 @@ test "a word that's typed after a refused d ends no keeping, but u and y do" {
 
 test "u asks before it ends an extension, but not straight after a decision or for an approval" {
   write_ash(three_files)
-  var screen = open_folder()
+  var screen = Screen(open_folder())
   _ = screen.press("pu")
   expect screen.statuses() == [:due, :due, :due]
   expect screen.press("e2" + up + "u").contains("F1 (Box) was extended through 2029-03-01.")
@@ -1020,7 +905,7 @@ test "whatever is typed, a keeping ends only by u straight after it, or by y onc
   is_signed: Bool,
   choices: List<u8>,
 ) {
-  var screen = if is_signed { with_three_signed() } else { with_three_listed() }
+  var screen = Screen(if is_signed { with_three_signed() } else { with_three_listed() })
   screen.app.open_tab(if is_signed { :signed_off } else { :approved })
   var shown = screen.press(down + "e1p" + up + up), just_made = List<(Text, decisions.Decision)>()
   for choice in choices.first_items(30) {
@@ -1045,7 +930,7 @@ test "whatever is typed, a keeping ends only by u straight after it, or by y onc
 }
 
 test "u says so after any record, even in Lists, in an empty tab or with no certificate" {
-  var screen = with_three_signed()
+  var screen = Screen(with_three_signed(), :lists)
   if each(false, true) { io.save("office/certificates", "a file in its place") }
   if each(false, true) { _ = screen.on_file("F1", "") }
   _ = screen.press("d" + record + each("", "\x0c"))
@@ -1065,7 +950,7 @@ test "u doesn't speak of a record that was refused, or that came before another 
 
 test "any key but y cancels u's question, and does nothing else" {
   write_ash(three_files)
-  var screen = open_folder()
+  var screen = Screen(open_folder())
   before = screen.press("p" + up)
   _ = screen.press("u\x0c")
   expect screen.app.dialog is not none
@@ -1111,7 +996,7 @@ test "every broken row is shown, and no good hold or need is called wrong" {
 
 test "a bad heading, period or quote is just one mistake, whatever is held or kept" {
   write_ash(three_files, "Ash,F3,F,Lawsuit,")
-  var office = Office.open("office", date("2027-03-01"))
+  var office = open_folder()
   office.decide(Place { town: 0, at: 1 }, :keep_permanently)
   unchecked = "The rest of the table wasn't checked"
   (name, good, bad, mistake) = each(
@@ -1139,7 +1024,7 @@ test "a new number doesn't end a permanent keeping, which can be moved as README
   charter = ash_row("007", "2001-01-01").replace("Box", "Charter")
   renumbered = charter.replace("007", "7")
   write_ash(charter)
-  var screen = open_folder()
+  var screen = Screen(open_folder())
   _ = screen.press("p")
   write_ash(renumbered)
   mistake = lost_row("007 (Charter)", "kept permanently")
@@ -1149,28 +1034,28 @@ test "a new number doesn't end a permanent keeping, which can be moved as README
   expect mistakes_at_start() == [mistake]
 
   write_ash(renumbered + charter)
-  screen = open_folder()
+  screen = Screen(open_folder())
   expect screen.statuses() == [:due, :permanent]
   _ = screen.press("p")
   expect screen.on_file("007", "uy").contains("Taken back: 007 kept permanently.")
   write_ash(renumbered)
-  expect open_folder().statuses() == [:permanent]
+  expect Screen(open_folder()).statuses() == [:permanent]
 }
 
 test "an extension needs its row through its last day, and an approval doesn't" {
   write_ash(three_files)
-  var screen = open_folder()
+  var screen = Screen(open_folder())
   _ = screen.press("ed2027-03-01\ra")
   write_ash(ash_row("F1", "2001-01-01") + ash_row("F3", "2003-01-01"))
-  expect open_folder().statuses() == [:extended, :due]
+  expect Screen(open_folder()).statuses() == [:extended, :due]
   write_ash(ash_row("F3", "2003-01-01"))
   expect mistakes_at_start() == [lost_row("F1 (Box)", "extended through 2027-03-01")]
-  expect open_folder("2027-03-02").statuses() == [:due]
+  expect Screen(open_folder("2027-03-02")).statuses() == [:due]
 }
 
 test "a kept file's lost row is shown beside other mistakes, unless it may be in one of them" {
   write_ash(three_files)
-  var screen = open_folder()
+  var screen = Screen(open_folder())
   _ = screen.press("p")
   write_ash(three_files.replace("F1", "G1"), "Ash,F1,,Audit,")
   expect mistakes_at_start() == [
@@ -1183,14 +1068,14 @@ test "a kept file's lost row is shown beside other mistakes, unless it may be in
 }
 
 test "at a question about a list, Enter does nothing and n cancels" {
-  var screen = with_three_listed(with_own_titles(three_files))
+  var screen = Screen(with_three_listed(with_own_titles(three_files)), :lists)
   question = screen.press(each("w", "s", "xF2\r"))
   expect question.contains("y yes  n no") and screen.press("\r") == question
   expect screen.press("n").contains("No. 1, 3 files, not yet signed") and screen.app.dialog is none
 }
 
 test "n is text as a method or a witness, and cancels only at the last question" {
-  var screen = with_three_signed(with_own_titles(three_files))
+  var screen = Screen(with_three_signed(with_own_titles(three_files)), :lists)
   shown = screen.press("dn\rn\r")
   expect shown.contains("Method: n ") and shown.contains("Witness: n ")
   expect shown.contains("Record it?") and shown.contains("y yes  escape cancel")
@@ -1200,7 +1085,7 @@ test "n is text as a method or a witness, and cancels only at the last question"
 test "a does nothing among the keys, the reasons or the mistakes, and Enter or Esc closes them" {
   rows = with_own_titles(three_files)
   write_ash(rows)
-  var screen = open_folder()
+  var screen = Screen(open_folder())
   write_ash(rows, "Ash,F9,,Audit,")
   (key, words) = each(("?", "Approve the file's"), ("\r", "F1 (File F1)"), ("r", "files names F9"))
   shown = screen.press(key)
@@ -1212,7 +1097,7 @@ test "a does nothing among the keys, the reasons or the mistakes, and Enter or E
 test "a search goes by part of a number or a title, or a whole series, whether or not it's destroyed" {
   write_ash(["1", "2", "3"].map(id => ash_row(id, "200{id}-01-01", series: "AB")).join(""))
   io.save("office/schedules/Ash.csv", "series,title,keep,after\nAB,Invoices,7 years,closed")
-  var screen = open_folder()
+  var screen = Screen(open_folder())
   _ = screen.press("a" + to_lists + "wsyd" + record + right)
   for search in ["ab", "OX"] {
     expect screen.press("/{search}\r")
@@ -1231,7 +1116,7 @@ test "a search goes by part of a number or a title, or a whole series, whether o
 test "a lost row is one mistake, with its latest keeping and its number in capitals" {
   charter = ash_row("bp-7", "2001-01-01").replace("Box", "Charter")
   write_ash(charter)
-  var screen = open_folder()
+  var screen = Screen(open_folder())
   _ = screen.press("e1p")
   expect screen.decision_counts() == [2]
   write_ash(charter.replace("bp-7", "bp-8"), "Ash,bp-7,,Audit,")
@@ -1243,9 +1128,9 @@ test "a lost row is one mistake, with its latest keeping and its number in capit
 
 test "u asks about an extension that has run out, and Ctrl-L leaves it asking" {
   write_ash(with_own_titles(three_files))
-  var screen = open_folder()
+  var screen = Screen(open_folder())
   _ = screen.press("ed2027-03-01\r")
-  screen = open_folder("2027-03-02")
+  screen = Screen(open_folder("2027-03-02"))
   expect screen.statuses()[0] == :due
   question = screen.on_file("F1", "u")
   expect question.contains("F1 (File F1) was extended through 2027-03-01.")
@@ -1255,7 +1140,7 @@ test "u asks about an extension that has run out, and Ctrl-L leaves it asking" {
 
 test "a retitled file stops the signature, with or without strikes, until it's struck itself" {
   rows = with_own_titles(three_files)
-  var screen = with_three_listed(rows)
+  var screen = Screen(with_three_listed(rows), :lists)
   write_ash(rows.replace("File F3", "Deeds"))
   why = "the inventory no longer has f3 with the title \"File F3\"."
   _ = screen.press("sy")
@@ -1267,7 +1152,7 @@ test "a retitled file stops the signature, with or without strikes, until it's s
 }
 
 test "neither d nor c writes over a sheet that has other words" {
-  var screen = with_three_signed(with_own_titles(three_files))
+  var screen = Screen(with_three_signed(with_own_titles(three_files)), :lists)
   io.make_folders("office/certificates")
   io.save("office/certificates/Ash-1.txt", "other words")
   expect screen.press("d" + record)
@@ -1286,7 +1171,7 @@ const saved_files: [(Str, [u8])] = embed "../test/saved_folder/"
 
 test "a day's work saves the same bytes as ever" {
   write_ash(with_own_titles(f1_needs_f2))
-  var screen = open_folder("2027-01-07")
+  var screen = Screen(open_folder("2027-01-07"))
   expect screen.press("aaa" + to_lists + "wsy" + left + left + "d" + record)
     .contains("Recorded 1 file")
   var found = List<(Text, List<u8>)>()
