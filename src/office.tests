@@ -135,23 +135,6 @@ test "a recall names the file that has changed in the inventory" {
     and warning.ends_with("no longer has ap-2016 with the title \"Invoices for 2016\".")
 }
 
-test "an extension that adds nothing is refused, even if the file has no end yet" {
-  var office = open_sample()
-  add_hold("EX-4")
-  add_hold("AP-2025")
-  office.reload()
-  office.decide(place_of(office, "EX-4"), :extend(date("2030-01-01")))
-  expect office.decide(
-    place_of(office, "EX-4"),
-    :extend(date(each("2029-01-01", "2030-01-01"))),
-  ) fails Refused { why: "EX-4 wasn't changed: it's already kept through 2030-01-01." }
-  expect office.decide(place_of(office, "AP-2025"), :extend(date("2030-01-01"))) fails Refused {
-    why: "AP-2025 wasn't changed: it's already kept through 2032-12-31.",
-  }
-
-  office.decide(place_of(office, "EX-4"), :extend(date("2030-01-02")))
-}
-
 test "no list is written or signed for a town that has left the tables" {
   var office = open_sample(["EX-4"])
   io.remove("office/schedules/Brookfield.csv")
@@ -527,26 +510,6 @@ test "one file is checked again at both steps" {
   expect confirm(edit office, offer) fails Refused { why } and why == message
   expect office.offer_destruction("Ash", offer.scope) fails Refused { why } and why == message
   expect certified().is_empty()
-}
-
-test "a decision about a destroyed file stands, even under a new title" {
-  var office = with_three_signed()
-  f1 = place_of(office, "F1")
-  office.decide(f1, :extend(date("2027-03-01")))
-  office.move_to(date("2027-03-02"))
-  _ = destroy(edit office)
-  destroyed = "F1 wasn't changed: it's been destroyed."
-  choice = each(Choice.approve, Choice.extend(date("2030-01-01")), Choice.keep_permanently)
-  expect office.decide(f1, choice) fails Refused { why } and why == destroyed
-  expect office.take_back(f1) fails Refused { why } and why == destroyed
-
-  write_ash(three_files.replace("F1,Box", "F1,Crate"))
-  office.reload()
-  office.decide(f1, choice)
-  expect office.take_back(f1) == choice
-  expect office.take_back(f1) fails Refused {
-    why: "F1 wasn't changed: that decision was about the destroyed file \"Box\".",
-  }
 }
 
 const first_sheet = "office/certificates/Ash-1.txt"

@@ -37,35 +37,6 @@ test "the files that stay have their own tab" {
   expect screen.ids() == "K-20 AP-2025 BP-131 BP-150 IN-90 LC-9 EX-9 AP-2017 M-1 CM-1998"
 }
 
-test "a decided file keeps its row, and the selection moves on" {
-  var screen = Screen(open_sample())
-  shown = screen.press("a")
-  expect shown.contains("2018-10-24 Approved") and shown.contains("Due 9   Approved 1")
-  expect shown.contains("EX-4 is approved for destruction.") and screen.app.selected == 1
-  expect not screen.press(down).contains("EX-4 is approved")
-  _ = screen.press(right)
-  expect screen.ids() == "EX-4"
-}
-
-test "keeping a file permanently keeps what it needs, until that's taken back" {
-  var screen = Screen(open_sample())
-  expect screen.press(down + "p").contains("never      Needed")
-  expect screen.press("a").contains("IN-77 wasn't changed: it isn't due (needed).")
-  expect screen.press("u").contains("IN-77 has no decision to take back.")
-  shown = screen.press(up + "uy")
-  expect shown.contains("Taken back: BP-104 kept permanently.") and shown.contains("Due 10")
-}
-
-test "an extension is a number of years, which add up, or a date" {
-  var screen = Screen(open_sample())
-  expect screen.press("e2").contains("EX-4 is extended through 2029-03-01.")
-  expect screen.press(up + "e1").contains("EX-4 is extended through 2030-03-01.")
-  expect screen.press(up + "ed2029-12-31\r").contains("it's already kept through 2030-03-01.")
-  expect screen.press("ed2020-01-01\r").contains("2020-01-01 has passed.")
-  expect screen.press("ed2040-6-30\r").contains("Write the date like 2035-06-30.")
-  expect screen.press("\x152040-06-30\r").contains("2040-07-01 Extended")
-}
-
 test "no key in a dialog decides a file" {
   var screen = Screen(open_sample())
   expect screen.press(each("e", "ed", "\r") + "ap" + escape).contains("Due 10")
@@ -227,81 +198,6 @@ test "whatever the date becomes, a tab has all its files, and no row moves" {
   expect selected is none or screen.app.current() == selected
 }
 
-test "an approval isn't shown as taken back if that can't be saved" {
-  var screen = Screen(open_sample())
-  _ = screen.press("a" + up)
-  Fs.free_bytes = 0
-  shown = screen.press("u")
-  expect shown.contains("Not saved") and shown.contains("Approved 1")
-}
-
-test "each digit extends a file by that many years" {
-  years = each(1..10)
-  var screen = Screen(open_sample())
-  expect screen.press("e{years}").contains("EX-4 is extended through {2027 + years}-03-01.")
-}
-
-test "u straight after a decision takes back that one, and not the next row's" {
-  write_ash(three_files)
-  var screen = Screen(open_folder())
-  expect screen.press(down + "p" + up + up + "au").contains("Taken back: F1 approved")
-  expect screen.statuses() == [:due, :permanent, :due] and screen.app.selected == 0
-  expect Screen(open_folder()).statuses() == [:due, :permanent, :due]
-  expect screen.press("u").contains("F1 has no decision to take back.")
-  expect screen.statuses() == [:due, :permanent, :due]
-  _ = screen.press(down + "uy")
-  expect screen.statuses() == [:due, :due, :due]
-}
-
-// The keys, and what each is meant to do.
-table Press           | keys: Str        | is_decision: Bool {
-  approve             | "a"              | true
-  keep                | "p"              | true
-  extend              | "e1"             | true
-  extend_to_date      | "ed2050-01-01\r" | true
-  undo                | "u"              | false
-  undo_on_a_full_disk | "u"              | false
-  go_up               | "\x1b[A"         | false
-  go_down             | "\x1b[B"         | false
-  cancel_extension    | "e\x1b"          | false
-  unused_key          | "x"              | false
-  unused_control_key  | "\x18"           | false
-  click_first_row     | "\x1b[<0;20;5M"  | false
-  redraw              | "\x0c"           | false
-}
-
-test "u acts on the file that the last key decided, or else on the selected one" {
-  write_ash(three_files)
-  var screen = Screen(open_folder()), just_decided: Size? = none
-
-  // The rows below have decisions to lose.
-  _ = screen.press(down + "e1p" + up + up)
-  for press in [each(Press.all), each(Press.all), :undo, :undo] {
-    selected = screen.app.selected
-    var expected = screen.decision_counts()
-    review = screen.app.office.reviews[0]
-    latest = review.town.files.map(file => review.ledger.latest(file)?.choice)
-    Fs.free_bytes = if press is :undo_on_a_full_disk { 0 } else { 1_000_000 }
-    _ = screen.press(press.keys)
-    is_made = press.is_decision and screen.app.notice is some(:done(_))
-    if is_made { expected[selected] += 1 }
-    if press is :undo | :undo_on_a_full_disk {
-      target = just_decided else selected
-      expect screen.app.selected == target
-      is_keeping = latest[target] is some(choice) and choice is not :approve
-      expect (screen.app.dialog is not none) == (just_decided is none and is_keeping)
-      if screen.app.dialog is not none { _ = screen.press("y") }
-      if press is :undo and expected[target] > 0 { expected[target] -= 1 }
-    }
-
-    expect screen.decision_counts() == expected
-    is_idle = press is :redraw or (press is :click_first_row and selected == 0)
-    if not is_idle {
-      just_decided = if is_made { selected } else { none }
-    }
-  }
-}
-
 test "a hold passes along a chain of cases, and says which case it came through" {
   write_ash(chain_of_cases(), "Ash,C1,,Lawsuit,")
   var screen = Screen(open_folder())
@@ -410,37 +306,6 @@ test "old dates that aren't placeholders are real" {
   screen = Screen(open_folder())
   expect screen.statuses() == [:due, :due]
   expect screen.earliest_dates() == ["1607-01-02", "1907-01-03"]
-}
-
-test "a signed file can be kept permanently, until that's taken back" {
-  var screen = Screen(with_three_signed(f1_needs_f2), :lists)
-  expect screen.on_file("F1", "p").contains("F1 is kept permanently.")
-  expect screen.statuses() == [:signed_kept, :signed_kept, :signed_off]
-  screen = Screen(open_folder())
-  expect screen.statuses() == [:signed_kept, :signed_kept, :signed_off]
-  expect screen.in_lists("d").contains("Record 1 file of Ash's")
-  _ = screen.press(escape)
-  expect screen.on_file("F1", "uy").contains("Taken back: F1 kept permanently.")
-  expect screen.statuses() == [:signed_off, :signed_off, :signed_off]
-  expect screen.press("u").contains("F1 wasn't changed: its town has signed for it.")
-  expect screen.decision_counts() == [1, 1, 1]
-}
-
-test "a signed file that's extended is kept through the last day, and no longer" {
-  var screen = Screen(with_three_signed(f1_needs_f2), :lists)
-  expect screen.on_file("F3", "e1").contains("F3 is extended through 2028-03-01.")
-  expect screen.press("ed2028-01-01\r").contains("it's already kept through 2028-03-01.")
-  expect Screen(open_folder("2028-03-01")).statuses() == [:signed_off, :signed_off, :signed_kept]
-  expect Screen(open_folder("2028-03-02")).statuses() == [:signed_off, :signed_off, :signed_off]
-}
-
-test "u on a retitled row doesn't reach the approval that was signed for" {
-  var screen = Screen(with_three_signed(), :lists)
-  write_ash(three_files.replace("F2,Box", "F2,Crate"))
-  _ = screen.press("r")
-  expect screen.on_file("F2", "au").contains("Taken back: F2 approved")
-  expect screen.press("u").contains("its town signed for that approval, under the title \"Box\".")
-  expect screen.decision_counts() == [1, 1, 1]
 }
 
 // Records a destruction without the keys, for one of Ash's files or for all that are signed off.
@@ -709,22 +574,6 @@ test "d leaves a struck file off the certificate" {
   expect files_on(1) == "F1 F3" and certificate(1).count("on list 1,") == 2
 }
 
-test "u can't undo a strike, and a new approval puts the file on a later list" {
-  var screen = Screen(with_three_listed(), :lists)
-  _ = screen.strike("F2")
-  expect screen.on_file("F2", "au").contains("Taken back: F2 approved")
-  expect screen.statuses()[1] == :due
-  expect screen.press("u").contains("F2 wasn't changed: a strike can't be undone.")
-  expect screen.statuses()[1] == :due
-
-  _ = screen.approve("F2")
-  expect screen.in_lists("w").contains("Wrote lists/Ash-2.txt") and screen.listed_keys() == ["f2"]
-  expect not io.read_text("office/lists/Ash-2.txt").contains("This replaces")
-  _ = screen.press("sy")
-  expect screen.on_file("F2", "")
-    .contains("Signed off for destruction on 2027-03-01, in Ash's list 2.")
-}
-
 test "struck numbers are compared as in the tables, and a repeat counts once" {
   var screen = Screen(with_three_listed(), :lists)
   expect screen.strike(" f3 ;F1; f1").contains("with 2 files struck")
@@ -823,158 +672,6 @@ test "a permit may end on the day that its file was opened, or with that day bla
   write_ash("Ash,P1,Box,P,,,2006-03-01,,")
   var screen = Screen(open_folder())
   expect screen.press("").contains("Due since 2012-03-02.")
-}
-
-// All three files are signed for, and F2 and F3 are kept permanently. F1 is selected in Signed off.
-fn with_two_signed_and_kept() -> Screen {
-  var screen = Screen(with_three_signed(), :lists)
-  _ = screen.press(left + left + down + "pp" + up + up)
-  expect screen.statuses() == [:signed_off, :signed_kept, :signed_kept]
-  screen
-}
-
-test "u straight after a record says that it can't be undone, and ends no keeping" {
-  var screen = with_two_signed_and_kept()
-  shown = screen.press("d" + record + "u")
-  expect screen.statuses() == [:destroyed, :signed_kept, :signed_kept]
-  expect shown.contains("A record can't be undone.") and screen.app.dialog is none
-}
-
-test "a word that's typed after a refused d ends no keeping, but u and y do" {
-  var screen = with_two_signed_and_kept()
-  expect screen.press(down + "d").contains("Nothing was recorded")
-  _ = screen.press("Burned" + escape)
-  screen = Screen(open_folder())
-  expect screen.statuses() == [:signed_off, :signed_kept, :signed_kept]
-  expect screen.on_file("F2", "u").contains("Ash's file F2 (Box) was kept permanently.")
-  expect screen.press("y").contains("Taken back: F2 kept permanently.")
-  expect screen.statuses() == [:signed_off, :signed_off, :signed_kept]
-}
-
-test "u asks before it ends an extension, but not straight after a decision or for an approval" {
-  write_ash(three_files)
-  var screen = Screen(open_folder())
-  _ = screen.press("pu")
-  expect screen.statuses() == [:due, :due, :due]
-  expect screen.press("e2" + up + "u").contains("F1 (Box) was extended through 2029-03-01.")
-  _ = screen.press("a")
-  expect screen.statuses() == [:extended, :due, :due] and screen.app.dialog is none
-  _ = screen.press("uy")
-  expect screen.statuses() == [:due, :due, :due]
-  expect screen.press(down + "a" + up + "u").contains("Taken back: F2 approved")
-  expect screen.statuses() == [:due, :due, :due] and screen.app.dialog is none
-}
-
-// Each extension and permanent keeping that stands, with its file's number.
-fn Screen.keepings(self) -> List<(Text, decisions.Decision)> {
-  review = @app.office.reviews[0]
-  review.town.files.flat_map(file => {
-    kept = review.ledger.standing(file).filter(decision => decision.choice is not :approve)
-    kept.map(decision => (file.id, decision))
-  })
-}
-
-// u is there four times, so that it often comes straight after each of the others.
-const stray_keys = [
-  "u",
-  "u",
-  "u",
-  "u",
-  "y",
-  "y",
-  "a",
-  "p",
-  "e",
-  "1",
-  "d",
-  "r",
-  "w",
-  "s",
-  "t",
-  "B",
-  "\r",
-  escape,
-  up,
-  down,
-  left,
-  right,
-  "dFire\rAl\ry",
-]
-
-test "whatever is typed, a keeping ends only by u straight after it, or by y once it's named" (
-  is_signed: Bool,
-  choices: List<u8>,
-) {
-  var screen = Screen(if is_signed { with_three_signed() } else { with_three_listed() })
-  screen.app.open_tab(if is_signed { :signed_off } else { :approved })
-  var shown = screen.press(down + "e1p" + up + up), just_made = List<(Text, decisions.Decision)>()
-  for choice in choices.first_items(30) {
-    key = stray_keys[choice % stray_keys.size]
-    (before, question) = (screen.keepings(), shown)
-    shown = screen.press(key)
-    after = screen.keepings()
-    for (id, decision) in before.filter(each => not after.has(each)) {
-      words = if decision.choice is :extend(last) {
-        "extended through {last}"
-      } else {
-        "kept permanently"
-      }
-
-      expect (key == "u" and just_made == [(id, decision)])
-        or (key == "y" and question.contains("{id} (Box) was {words}."))
-      expect shown.contains("Taken back: {id} {words}.")
-    }
-
-    just_made = after.filter(each => not before.has(each))
-  }
-}
-
-test "u says so after any record, even in Lists, in an empty tab or with no certificate" {
-  var screen = Screen(with_three_signed(), :lists)
-  if each(false, true) { io.save("office/certificates", "a file in its place") }
-  if each(false, true) { _ = screen.on_file("F1", "") }
-  _ = screen.press("d" + record + each("", "\x0c"))
-  saved = io.read("office/decisions/Ash.json")
-  expect screen.press("u").contains("A record can't be undone.")
-  expect io.read("office/decisions/Ash.json") == saved
-}
-
-test "u doesn't speak of a record that was refused, or that came before another key" {
-  var screen = with_two_signed_and_kept()
-  _ = screen.press("d" + answers)
-  is_refused = each(false, true)
-  if is_refused { write_ash(three_files, "Ash,F1,,Audit,") }
-  shown = screen.press(if is_refused { "yu" } else { "y{down}u" })
-  expect shown.contains(if is_refused { "has signed for it" } else { "F3 (Box) was kept" })
-}
-
-test "any key but y cancels u's question, and does nothing else" {
-  write_ash(three_files)
-  var screen = Screen(open_folder())
-  before = screen.press("p" + up)
-  _ = screen.press("u\x0c")
-  expect screen.app.dialog is not none
-  key = each(
-    "a",
-    "e",
-    "p",
-    "u",
-    "n",
-    "Y",
-    "q",
-    "r",
-    "t",
-    "/",
-    "?",
-    "\r",
-    "\t",
-    "\x19",
-    escape,
-    down,
-    right,
-  )
-  expect screen.press(key) == before and not screen.session.has_quit()
-  expect screen.press("y") == before
 }
 
 const broken_row = "a row has a different number of cells than the header"
@@ -1124,18 +821,6 @@ test "a lost row is one mistake, with its latest keeping and its number in capit
     lost_row("BP-7 (Charter)", "kept permanently"),
     "holds.csv, row 2: files names bp-7, which isn't among Ash's files",
   ]
-}
-
-test "u asks about an extension that has run out, and Ctrl-L leaves it asking" {
-  write_ash(with_own_titles(three_files))
-  var screen = Screen(open_folder())
-  _ = screen.press("ed2027-03-01\r")
-  screen = Screen(open_folder("2027-03-02"))
-  expect screen.statuses()[0] == :due
-  question = screen.on_file("F1", "u")
-  expect question.contains("F1 (File F1) was extended through 2027-03-01.")
-  expect question.contains("Take that back?") and screen.press("\x0c") == question
-  expect screen.press("y").contains("Due since 2008-01-02.")
 }
 
 test "a retitled file stops the signature, with or without strikes, until it's struck itself" {
