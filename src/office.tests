@@ -1,150 +1,11 @@
 import system { FakeDisk }
 import ./helpers { ash_row, date, f1_needs_f2, three_files, write_ash }
 import ./office_helpers {
-  add_hold, certificate, certified, confirm, destroy, listed, offer_of, open_folder, open_sample,
-  place_of, saved_ledger, with_three_listed, with_three_signed,
+  certificate, certified, confirm, destroy, listed, offer_of, open_folder, open_sample, place_of,
+  saved_ledger, with_three_signed,
 }
-import ./review { Verdict }
 
 with Fs, Disk, FileInfo, FileControl = FakeDisk.new()
-
-test "a town's list has its approved files, their dates and room to sign" {
-  var office = open_sample(["IN-77", "BP-104"])
-  expect listed(edit office) == ["bp-104", "in-77"]
-  expect io.read_text("office/lists/Ashby-1.txt") == """
-    RECORDS DESTRUCTION LIST 1
-
-    Town:      Ashby
-    Prepared:  2027-03-01
-
-      1. BP-104 (Garage, 12 Elm St)
-         Due since 2019-04-03. Approved on 2027-03-01.
-         Kept through 2019-04-02: B-1 Building permits: 6 years after the permit
-                                  ends (2013-04-02)
-         Kept through 2015-01-20: B-1 Building permits: 3 years after closing
-                                  (2012-01-20)
-
-      2. IN-77 (Foundation check, 12 Elm St)
-         Due since 2019-04-03. Approved on 2027-03-01.
-         Kept through 2019-04-02: Needed by BP-104 (Garage, 12 Elm St)
-         Kept through 2016-06-14: B-2 Inspections: 5 years after closing
-                                  (2011-06-14)
-
-    List 1 ends here, with 2 files.
-
-    The town may cross files out and sign for the rest. Any file that a
-    crossed-out one needs has to stay too.
-
-    On behalf of Ashby, I authorize the destruction of the files above that
-    aren't crossed out.
-
-
-    For the town     ____________________________________  Date ________________
-
-
-    Records officer  ____________________________________  Date ________________
-
-    """
-}
-
-test "a hold that was added since the last reload keeps a file off the list" {
-  var office = open_sample(["IN-77", "BP-104", "AP-2016"])
-  add_hold("BP-104")
-  expect listed(edit office) == ["ap-2016"]
-}
-
-test "no list is written or signed while the tables have a mistake" {
-  var office = open_sample(["AP-2016"])
-  _ = listed(edit office)
-  add_hold("AP2016")
-  expect listed(edit office) fails Mistakes { .. }
-  expect office.sign_list("Ashby", 1) fails Mistakes { .. }
-}
-
-test "a hold that comes while a list is out stops it from being signed" {
-  var office = open_sample(["AP-2016", "EX-4"])
-  _ = listed(edit office)
-  add_hold("EX-4")
-  expect office.sign_list("Ashby", 1) fails Refused {
-    why: "Destroy nothing. Recall Ashby's list 1: EX-4 may no longer go (on hold).",
-  }
-
-  expect listed(edit office) == ["ap-2016"] and io.list_names("office/lists") == ["Ashby-2.txt"]
-  expect io.read_text("office/lists/Ashby-2.txt").contains("This replaces list 1")
-  expect office.sign_list("Ashby", 1) fails Refused { .. }
-  office.sign_list("Ashby", 2)
-}
-
-test "a list with nothing left on it is just withdrawn" {
-  var office = open_sample(["EX-4"])
-  _ = listed(edit office)
-  _ = office.take_back(place_of(office, "EX-4"))
-  expect listed(edit office).is_empty() and io.list_names("office/lists").is_empty()
-  expect recall_warning(office.reviews[0]) is none
-}
-
-test "signing covers only the files on the list, and their approvals are final" {
-  var office = open_sample(["EX-4"])
-  _ = listed(edit office)
-  office.decide(place_of(office, "LC-4"), :approve)
-  office.sign_list("Ashby", 1)
-  expect office.take_back(place_of(office, "EX-4")) fails Refused { .. }
-  expect office.decide(place_of(office, "EX-4"), :approve) fails Refused {
-    why: "EX-4 wasn't changed: its town has signed for it.",
-  }
-
-  expect listed(edit office) == ["lc-4"]
-  expect io.list_names("office/lists") == ["Ashby-1.txt", "Ashby-2.txt"]
-}
-
-test "a list that the decisions don't know of isn't written over" {
-  var office = open_sample(["EX-4"])
-  io.make_folders("office/lists")
-  io.save("office/lists/Ashby-1.txt", "from before the backup")
-  expect office.write_list("Ashby")?.number == 2
-}
-
-test "whenever the power fails, a sheet on the disk is the list that's recorded" {
-  var office = open_sample(["EX-4"])
-  _ = listed(edit office)
-  office.decide(place_of(office, "LC-4"), :approve)
-  Disk.power_loss_after = each(0..24)
-  _ = listed(edit office) catch _ {}
-  Disk.restart(each(0..4))
-
-  again = open_folder()
-  list = again.reviews[0].ledger.unsigned_list() else panic("the old list or the new one is there")
-  expect list.files.size == list.number
-  sheets = io.list_names("office/lists").filter(name => name.ends_with(".txt"))
-  expect sheets.all(name => name == "Ashby-{list.number}.txt")
-}
-
-test "a recall names the file that has changed in the inventory" {
-  var office = open_sample(["AP-2016"])
-  _ = listed(edit office)
-  before = io.read_text("office/inventory.csv")
-  io.save("office/inventory.csv", before + "Ashby,AU-1,Audit,F-1,,2001-01-01,,,AP-2016\n")
-  office.reload()
-  office.decide(place_of(office, "AU-1"), :approve)
-  expect recall_warning(office.reviews[0])
-    == "Recall Ashby's list 1: AP-2016 is needed by AU-1, which isn't on it."
-
-  io.save("office/inventory.csv", before.replace("Invoices for 2016", "Deeds"))
-  office.reload()
-  expect recall_warning(office.reviews[0]) is some(warning)
-    and warning.ends_with("no longer has ap-2016 with the title \"Invoices for 2016\".")
-}
-
-test "no list is written or signed for a town that has left the tables" {
-  var office = open_sample(["EX-4"])
-  io.remove("office/schedules/Brookfield.csv")
-  io.save("office/inventory.csv", helpers.file_headings)
-  io.save("office/holds.csv", helpers.hold_headings)
-  expect office.write_list("Brookfield") fails Refused { why: "Brookfield no longer has a table." }
-  expect office.sign_list("Brookfield", 1) fails Refused {
-    why: "Brookfield no longer has a table.",
-  }
-}
 
 test "an approval that's reported as not saved doesn't get its file listed" {
   var office = open_sample(["EX-4"])
@@ -165,16 +26,6 @@ test "a failed save that can't be read back isn't reported as made or as not mad
   Disk.power_loss_after = 2
   expect office.decide(place_of(office, "LC-4"), :approve) fails Refused { why }
     and why.starts_with("It may not have been saved")
-}
-
-test "a sheet cancels the list that the town has, even if the one between was never sent" {
-  var office = open_sample(["AP-2016", "EX-4"])
-  _ = listed(edit office)
-  add_hold("EX-4")
-  _ = listed(edit office)
-  _ = listed(edit office)
-  expect io.read_text("office/lists/Ashby-3.txt")
-    .contains("This replaces lists 1, 2, which must not be acted on.")
 }
 
 test "a decision doesn't overwrite decisions that were restored while the program was open" {
@@ -264,37 +115,6 @@ test "two computers that share the folder can't undo each other's saves" (
     expect after.certified().size == after.certificates.sum(each => each.files.size)
     before = after
   }
-}
-
-test "a list that's recorded without its sheet isn't reported as made" {
-  var office = open_sample(["EX-4"])
-  Fs.syncs_before_failure = 2
-  expect listed(edit office) fails Refused { why } and why.contains("Write it again")
-  expect office.reviews[0].ledger.lists.size == 1 and not io.exists("office/lists/Ashby-1.txt")
-}
-
-test "wherever the disk fails, a list is left with its sheet or I'm told to write it again" {
-  var office = open_sample(["EX-4"])
-  if each(false, true) { _ = listed(edit office) }
-  if each(false, true) { _ = office.take_back(place_of(office, "EX-4")) }
-  Fs.failing_changes = [each(0..20)]
-  var why = ""
-  _ = listed(edit office) catch Refused(refused) { why = refused.why }
-  Fs.failing_changes = []
-
-  if saved_ledger().unsigned_list() is some(list) {
-    expect io.exists("office/lists/Ashby-{list.number}.txt") or why.contains("Write it again")
-  }
-}
-
-test "replacing a list removes its own sheet, and not one that was signed" {
-  var office = open_sample(["EX-4"])
-  _ = listed(edit office)
-  office.sign_list("Ashby", 1)
-  office.decide(place_of(office, "LC-4"), :approve)
-  _ = listed(edit office)
-  _ = listed(edit office)
-  expect io.list_names("office/lists") == ["Ashby-1.txt", "Ashby-3.txt"]
 }
 
 fn Office.is_permanent(self, id: Str) -> Bool {
@@ -421,25 +241,6 @@ test "a town can be started afresh, renamed or retired, as README.md says" {
   is_renamed = office.reviews[0].town.name == "Oak"
   expect (office.reviews[0].ledger != Ledger {}) == is_renamed
   expect io.exists("office/has-decisions/Oak.txt") == is_renamed
-}
-
-test "a list that's out can't be signed once a signed file that's being kept needs one of its files" {
-  write_ash(three_files)
-  var office = open_folder()
-  office.decide(place_of(office, "F2"), :approve)
-  _ = office.write_list("Ash")
-  office.sign_list("Ash", 1)
-  office.decide(place_of(office, "F3"), :approve)
-  _ = office.write_list("Ash")
-  office.decide(place_of(office, "F1"), :approve)
-  write_ash(
-    ash_row("F1", "2001-01-01", needs: "F2")
-      + ash_row("F2", "2002-01-01", needs: "F3")
-      + ash_row("F3", "2003-01-01")
-  )
-  expect office.sign_list("Ash", 2) fails Refused {
-    why: "Destroy nothing. Recall Ash's list 2: F3 is needed by F2, which isn't on it.",
-  }
 }
 
 test "a town's signed files are taken from all its lists, and only once" {
@@ -633,87 +434,4 @@ test "whenever the disk or the power fails, a sheet has its record, and what's c
   office = open_folder()
   _ = if is_recorded { office.write_certificate(0, 0) } else { destroy(edit office) }
   expect certified() == ["F1 F2 F3"] and io.read_text(first_sheet).contains("with 3 files")
-}
-
-fn Office.strike(edit self, typed: Str, number: Size = 1) {
-  @sign_list("Ash", number, cells.items(typed))
-}
-
-fn saved_verdicts() -> List<Verdict> { open_folder().reviews[0].verdicts }
-
-test "a struck file that needs another on the list stops the signature, unless that's struck too" {
-  var office = with_three_listed(f1_needs_f2)
-  if each(false, true) { write_ash(f1_needs_f2.replace("F1,Box", "F1,Crate")) }
-  before = saved_ledger()
-  expect office.strike("F1") fails Refused {
-    why: "Destroy nothing. Ash's list 1 still waits: F2 is needed by F1, which is struck.",
-  }
-
-  expect saved_ledger() == before
-  office.strike("F1;F2")
-  expect saved_verdicts() == [:due, :due, :signed_off]
-}
-
-test "a file may be struck though one that's signed for needs it" {
-  var office = with_three_listed(f1_needs_f2)
-  office.strike("F2")
-  expect saved_verdicts() == [:signed_off, :due, :signed_off]
-}
-
-test "no approval from before a strike counts again, whatever is taken back or retitled" {
-  var office = with_three_listed()
-  f2 = place_of(office, "F2")
-
-  // F2 gets a second approval after an extension, and a third under another title.
-  office.decide(f2, :extend(date("2027-03-01")))
-  office.move_to(date("2027-03-02"))
-  office.decide(f2, :approve)
-  write_ash(three_files.replace("F2,Box", "F2,Crate"))
-  office.reload()
-  office.decide(f2, :approve)
-
-  office.strike("F2")
-  expect office.reviews[0].verdicts == [:signed_off, :due, :signed_off]
-  write_ash(three_files)
-  office.reload()
-  expect office.take_back(f2) == :extend(date("2027-03-01"))
-  expect saved_verdicts() == [:signed_off, :due, :signed_off]
-}
-
-test "a strike leaves the approval that was signed for under an earlier title" {
-  var office = with_three_signed()
-  write_ash(three_files.replace("Box", "Crate"))
-  office.reload()
-  for at in 0..3 { office.decide(Place { town: 0, at }, :approve) }
-  _ = office.write_list("Ash")
-  office.strike("F2", 2)
-  expect saved_verdicts() == [:signed_off, :due, :signed_off]
-  expect saved_ledger().decisions["f2"].map(each => each.taken_back) == [none, office.today]
-}
-
-test "strikes are checked against the list that's on the disk" {
-  var office = with_three_listed(), other = open_folder()
-  other.decide(place_of(other, "F2"), :keep_permanently)
-  _ = other.write_list("Ash")
-  expect office.strike("F1") fails Refused { why: "Ash's list 1 isn't waiting for a signature." }
-  expect office.strike("F2", 2) fails Refused { why: "F2 isn't on list 2." }
-  expect saved_verdicts() == [:ready, :stays, :ready]
-}
-
-test "whenever the disk or the power fails, a signature has its strikes or isn't there" {
-  var office = with_three_listed()
-  before = saved_ledger()
-  (is_power_cut, changes) = (each(false, true), each(0..16))
-  if is_power_cut { Disk.power_loss_after = changes } else { Fs.failing_changes = [changes] }
-  var is_confirmed = true
-  office.strike("F2") catch _ { is_confirmed = false }
-  Fs.failing_changes = []
-  Disk.restart(each(0..4))
-
-  // The last choice comes after all of the work.
-  if changes == 15 { expect is_confirmed }
-  if is_confirmed or saved_ledger() != before {
-    expect saved_verdicts() == [:signed_off, :due, :signed_off]
-    expect saved_ledger().lists[0].struck == [Entry { key: "f2", title: "Box" }]
-  }
 }

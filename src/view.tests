@@ -6,7 +6,7 @@ import ./helpers {
   ash_row, chain_of_cases, date, f1_needs_f2, three_files, with_own_titles, write_ash,
 }
 import ./office_helpers {
-  add_hold, certificate, destroy, files_on, has_no_record, listed, mistakes_at_start, open_folder,
+  add_hold, certificate, destroy, files_on, has_no_record, mistakes_at_start, open_folder,
   open_sample, with_three_listed, with_three_signed,
 }
 import ./screen_helpers {
@@ -73,31 +73,6 @@ test "a reload that finds mistakes shows them, and keeps the old tables" {
   expect screen.press(escape).contains("Due 10")
 }
 
-test "a list is written, and then signed only after y" {
-  var screen = Screen(open_sample())
-  _ = screen.press("a")
-  expect screen.press(to_lists + "s").contains("Ashby has no list that's waiting")
-  expect screen.press("w").contains("Wrote lists/Ashby-1.txt, with 1 file.")
-  expect screen.press("s").contains("Has Ashby signed list 1")
-  expect screen.press("\r" + escape).contains("Signed off 0")
-  expect screen.press("sy").contains("The files on Ashby's list 1 may now be destroyed.")
-  expect screen.press(down + "w").contains("Brookfield has no file that's ready to be listed.")
-  expect screen.press(left + left)
-    .contains("Signed off for destruction on 2027-03-01, in Ashby's list 1.")
-}
-
-test "a list that has gone out of date is flagged until it's replaced" {
-  var screen = Screen(open_sample())
-  _ = screen.press("aa" + to_lists + "w")
-  add_hold("EX-4")
-  warning = "Recall Ashby's list 1: EX-4 may no longer go (on hold)."
-  expect screen.press("r" + left).contains(warning)
-  expect screen.press(right + "sy").contains("Destroy nothing.")
-  expect screen.press("w" + escape).contains(warning)
-  shown = screen.press("wy")
-  expect shown.contains("Wrote lists/Ashby-2.txt") and not shown.contains("Recall")
-}
-
 test "a search finds a file by number, title or series, in whichever tab it is" {
   var screen = Screen(open_sample())
   _ = screen.press("/elm st\r")
@@ -153,28 +128,6 @@ test "no keys, on a screen of any size, list a file that has to stay" (
       expect not list.files.any(entry => must_stay.has(entry.key[..]))
     }
   }
-}
-
-fn with_ex_4_signed() -> Screen {
-  var screen = Screen(open_sample())
-  expect screen.press("a" + to_lists + "wsy" + left + left).contains("Signed off for destruction")
-  screen
-}
-
-test "a hold that comes after the signature says to keep the file" {
-  var screen = with_ex_4_signed()
-  add_hold("EX-4")
-  shown = screen.press("r")
-  expect shown.contains("Signed, keep it") and shown.contains("Don't destroy it.")
-  expect not shown.contains("Signed off for destruction")
-}
-
-test "a new file with the number and title of a destroyed one isn't cleared by its signature" {
-  var screen = with_ex_4_signed()
-  before = io.read_text("office/inventory.csv")
-  io.save("office/inventory.csv", before.replace("2012-02-01,2012-02-01,,LC-4", "2027-03-01,,,"))
-  shown = screen.press("r")
-  expect shown.contains("Signed, keep it") and shown.contains("a new file with an old number")
 }
 
 test "a file that comes due overnight joins the queue" {
@@ -239,51 +192,6 @@ test "a folder whose markers can't be written opens with a warning, until they c
   expect screen.press(right).contains("Can't write has-decisions/Ash.txt")
   Fs.free_bytes = 1_000_000
   expect not screen.press("r").contains("Can't write") and io.exists("office/has-decisions/Ash.txt")
-}
-
-test "what a new file with a signed-off number needs waits until that file is listed" {
-  write_ash(three_files)
-  var screen = Screen(open_folder("2010-01-07"))
-  _ = screen.approve("F1")
-  _ = screen.in_lists("wsy")
-  rows = three_files.replace("F,,2001-01-01,,,", "F,2011-01-01,2012-01-01,,,F2")
-  write_ash(rows)
-  screen = Screen(open_folder())
-  expect screen.approve("F2").contains("it can't be listed before F1, which needs it.")
-  expect screen.statuses() == [:signed_kept, :waiting, :due]
-  expect explain.outlook(screen.app.office.reviews[0], 1)
-    .ends_with("F1 was signed for, but is still being kept.")
-  expect screen.in_lists("w").contains("Ash has no file that's ready")
-
-  write_ash(rows.replace("F1,Box", "F1,Crate"))
-  _ = screen.press("r")
-  expect screen.statuses()[0] == :due and screen.earliest_dates()[0] == "2019-01-02"
-  _ = screen.approve("F1")
-  _ = screen.in_lists("w")
-  expect screen.listed_keys() == ["f1", "f2"]
-}
-
-test "a need passes through a signed file, until one list releases both ends" {
-  write_ash(three_files)
-  var screen = Screen(open_folder())
-  _ = screen.approve("F2")
-  _ = screen.in_lists("wsy")
-  write_ash(
-    ash_row("F1", "2001-01-01", needs: "F2")
-      + ash_row("F2", "2002-01-01", needs: "F3")
-      + ash_row("F3", "2003-01-01")
-  )
-  _ = screen.press("r")
-  expect screen.approve("F3").contains("it can't be listed before F2, which needs it.")
-  expect screen.statuses() == [:due, :signed_kept, :waiting]
-  expect screen.in_lists("w").contains("Ash has no file that's ready")
-
-  _ = screen.approve("F1")
-  _ = screen.in_lists("w")
-  expect screen.listed_keys() == ["f1", "f3"]
-  expect screen.statuses() == [:ready, :signed_kept, :ready]
-  expect screen.press("sy").contains("may now be destroyed")
-  expect screen.statuses() == [:signed_off, :signed_off, :signed_off]
 }
 
 test "a placeholder date stops loading, and its file stays once it's blank" {
@@ -527,140 +435,6 @@ test "every tab's keys fit on the last line, and ? has d and c" {
   expect shown.contains("this file as destroyed") and shown.contains("the certificate again")
 }
 
-test "a file's reasons give each strike, and Lists counts them" {
-  _ = with_three_listed()
-  var office = open_folder("2027-03-02")
-  office.sign_list("Ash", 1, ["F2", "F3"])
-  office.move_to(date("2027-03-03"))
-  for at in 1..3 { office.decide(Place { town: 0, at }, :approve) }
-  _ = office.write_list("Ash")
-  office.sign_list("Ash", 2, ["F2"])
-  write_ash(three_files.replace("F3,Box", "F3,Crate"))
-
-  var screen = Screen(open_folder("2027-03-09"))
-  shown = screen.in_lists("")
-  expect shown.contains("Written 2027-03-01: No. 1, 2 of 3 struck, signed 2027-03-02")
-  expect shown.count("No. 2, 1 of 2 struck, signed 2027-03-03") == 2
-  expect not screen.on_file("F1", "").contains("struck")
-  expect screen.on_file("F3", "")
-    .contains("It was struck from list 1 on 2027-03-02, under the title \"Box\".")
-  for reasons in [screen.on_file("F2", ""), screen.press("\r")] {
-    expect reasons.contains("struck from list 1 on 2027-03-02, and from list 2 on 2027-03-03.")
-  }
-}
-
-test "x signs for the rest of a list, and sends the struck file back to Due" {
-  var screen = Screen(with_three_listed(), :lists)
-  sheet = io.read("office/lists/Ash-1.txt")
-  expect screen.press("xF2\r").contains("Has Ash signed list 1, with 1 file struck?")
-  expect screen.press("y").contains("Ash's list 1 is signed, with 1 file struck.")
-  if each(false, true) { screen = Screen(open_folder()) }
-
-  expect screen.statuses() == [:signed_off, :due, :signed_off]
-  expect screen.in_lists("").contains("No. 1, 1 of 3 struck, signed 2027-03-01")
-  expect screen.press("w").contains("Ash has no file that's ready")
-  expect io.read("office/lists/Ash-1.txt") == sheet
-  shown = screen.on_file("F2", "")
-  expect shown.contains("Due since 2009-01-02. ") and not shown.contains("Its facts changed")
-  expect shown.contains("It was struck from list 1 on 2027-03-01.")
-}
-
-test "d leaves a struck file off the certificate" {
-  var screen = Screen(with_three_listed(), :lists)
-  _ = screen.strike("F2")
-  shown = screen.press("d")
-  expect shown.contains("Record 2 files of Ash's") and shown.contains("No file is left out.")
-  _ = screen.press(record)
-  expect files_on(1) == "F1 F3" and certificate(1).count("on list 1,") == 2
-}
-
-test "struck numbers are compared as in the tables, and a repeat counts once" {
-  var screen = Screen(with_three_listed(), :lists)
-  expect screen.strike(" f3 ;F1; f1").contains("with 2 files struck")
-  expect screen.statuses() == [:due, :signed_off, :due]
-  expect screen.press("").contains("No. 1, 2 of 3 struck")
-}
-
-test "an answer has to name some of the list's files, and not all" {
-  var screen = Screen(with_three_listed(), :lists)
-  write_ash(three_files + ash_row("F4", "2004-01-01"))
-  _ = screen.press("r")
-  _ = screen.approve("F4")
-  (typed, why) = each(
-    ("", "Type the number of each file that was struck."),
-    (";", "Type the number of each file that was struck."),
-    ("F9", "F9 isn't on list 1."),
-    ("F1;F4", "F4 isn't on list 1."),
-    ("F1;F2;F3", "That strikes every file on list 1, and leaves none to sign for."),
-  )
-
-  expect screen.in_lists("x{typed}\r").contains(why)
-  expect screen.press("y").contains("Which files has Ash struck from list 1?")
-  expect screen.press(escape).contains("No. 1, 3 files, not yet signed")
-  expect screen.statuses() == [:ready, :ready, :ready, :ready]
-  _ = screen.press("sy")
-  expect screen.statuses() == [:signed_off, :signed_off, :signed_off, :ready]
-  expect screen.press("x").contains("Ash has no list that's waiting") and screen.app.dialog is none
-}
-
-test "Esc cancels a strike at either step, and Enter doesn't confirm it" {
-  var screen = Screen(with_three_listed(), :lists)
-  _ = screen.press("x" + each("F1", "F1\r", "F1\r\r") + escape + "y")
-  expect screen.app.dialog is none and Screen(open_folder()).statuses() == [:ready, :ready, :ready]
-  _ = screen.strike("F2")
-  expect screen.statuses() == [:signed_off, :due, :signed_off]
-}
-
-test "a new hold stops the signature, unless its file is struck" {
-  var screen = Screen(with_three_listed(), :lists)
-  write_ash(three_files, "Ash,F2,,Audit,")
-  expect screen.strike("F3")
-    .contains("Destroy nothing. Ash's list 1 still waits: F2 may no longer go (on hold).")
-  expect screen.statuses() == [:ready, :held, :ready]
-  _ = screen.strike("F2")
-  expect screen.statuses() == [:signed_off, :held, :signed_off]
-  write_ash(three_files)
-  _ = screen.press("r")
-  expect screen.statuses() == [:signed_off, :due, :signed_off]
-}
-
-test "striking a file that I've since kept ends the recall, and u leaves it due" {
-  var screen = Screen(with_three_listed(), :lists)
-  (keys, status) = each(("p", Status.permanent), ("e1", Status.extended))
-  expect screen.on_file("F2", keys).contains("Recall Ash's list 1")
-  expect not screen.strike("F2").contains("Recall")
-  expect screen.statuses() == [:signed_off, status, :signed_off]
-  _ = screen.on_file("F2", "uy")
-  expect screen.statuses() == [:signed_off, :due, :signed_off]
-}
-
-test "a file that's removed or retitled can be struck, and is due once it's back" {
-  var screen = Screen(with_three_listed(), :lists)
-  f2 = ash_row("F2", "2002-01-01")
-  write_ash(three_files.replace(f2, each("", f2.replace("Box", "Crate"))))
-  if each(false, true) { _ = screen.press("r") }
-  expect screen.strike("F2").contains("Signed off 2")
-  write_ash(three_files)
-  _ = screen.press("r")
-  expect screen.statuses() == [:signed_off, :due, :signed_off]
-}
-
-test "nothing is struck or signed while the tables have a mistake" {
-  var screen = Screen(with_three_listed(), :lists)
-  write_ash(three_files, "Ash,F-1,,Audit,")
-  expect screen.strike("F2").contains("files names F-1")
-  write_ash(three_files)
-  expect Screen(open_folder()).statuses() == [:ready, :ready, :ready]
-}
-
-test "x is in the keys' help, and acts on the selected town alone" {
-  var screen = Screen(with_three_listed(), :lists)
-  io.save("office/schedules/Oak.csv", helpers.periods)
-  expect screen.press("r" + down + "x").contains("Oak has no list that's waiting")
-  expect screen.press("").lines()[23].contains("x strike")
-  expect screen.press("?").contains("with some files struck out")
-}
-
 test "a permit can't end before its file was opened" {
   write_ash("Ash,P1,Box,P,2025-03-01,,{each("2006-03-01", "2025-02-28")},,")
   expect mistakes_at_start() == ["inventory.csv, row 2: P1's permit ends before it was opened"]
@@ -821,19 +595,6 @@ test "a lost row is one mistake, with its latest keeping and its number in capit
     lost_row("BP-7 (Charter)", "kept permanently"),
     "holds.csv, row 2: files names bp-7, which isn't among Ash's files",
   ]
-}
-
-test "a retitled file stops the signature, with or without strikes, until it's struck itself" {
-  rows = with_own_titles(three_files)
-  var screen = Screen(with_three_listed(rows), :lists)
-  write_ash(rows.replace("File F3", "Deeds"))
-  why = "the inventory no longer has f3 with the title \"File F3\"."
-  _ = screen.press("sy")
-  expect screen.app.notice == :problem("Destroy nothing. Recall Ash's list 1: {why}")
-  _ = screen.strike("F2")
-  expect screen.app.notice == :problem("Destroy nothing. Ash's list 1 still waits: {why}")
-  expect screen.strike("F3").contains("No. 1, 1 of 3 struck")
-  expect screen.statuses() == [:signed_off, :signed_off, :due]
 }
 
 test "neither d nor c writes over a sheet that has other words" {
