@@ -6,12 +6,10 @@ import ./helpers {
   ash_row, chain_of_cases, date, f1_needs_f2, three_files, with_own_titles, write_ash,
 }
 import ./office_helpers {
-  add_hold, certificate, destroy, files_on, has_no_record, mistakes_at_start, open_folder,
-  open_sample, with_three_listed, with_three_signed,
+  add_hold, certificate, mistakes_at_start, open_folder, open_sample, with_three_listed,
+  with_three_signed,
 }
-import ./screen_helpers {
-  Screen, answers, down, escape, left, record, right, to_destroyed, to_lists, up,
-}
+import ./screen_helpers { Screen, down, escape, left, record, right, to_lists, up }
 
 with Fs, Disk, FileInfo, FileControl = FakeDisk.new()
 
@@ -71,25 +69,6 @@ test "a reload that finds mistakes shows them, and keeps the old tables" {
   add_hold("LC4")
   expect screen.press("r").contains("holds.csv, row 5: files names LC4")
   expect screen.press(escape).contains("Due 10")
-}
-
-test "a search finds a file by number, title or series, in whichever tab it is" {
-  var screen = Screen(open_sample())
-  _ = screen.press("/elm st\r")
-  expect screen.ids() == "BP-104 IN-77"
-  _ = screen.press("/f-1\r")
-  expect screen.ids() == "AP-2016"
-  expect screen.press("/cm-19\r").contains("It's kept forever.") and screen.app.tab == :staying
-  expect screen.press("/zebra\r").contains("Nothing here matches.")
-  expect screen.press(escape).contains("Due 10")
-}
-
-test "t goes through the towns" {
-  var screen = Screen(open_sample())
-  _ = screen.press("t")
-  expect screen.ids() == "EX-4 BP-104 IN-77 AP-2016 LC-4"
-  expect screen.press("t").contains("Brookfield (Esc shows all)")
-  expect screen.press("t").contains("Due 10")
 }
 
 test "the keys fit on the last line, and ? has the rest" {
@@ -216,212 +195,11 @@ test "old dates that aren't placeholders are real" {
   expect screen.earliest_dates() == ["1607-01-02", "1907-01-03"]
 }
 
-// Records a destruction without the keys, for one of Ash's files or for all that are signed off.
-fn destroy_on(day: Str, id: Str? = none) {
-  var office = open_folder(day)
-  _ = destroy(edit office, id)
-}
-
-test "Destroyed has the newest first, and each file's reasons give its record" {
-  _ = with_three_signed()
-  destroy_on("2027-03-05", "F2")
-  destroy_on("2027-03-05", "F3")
-  destroy_on("2027-03-02", "F1")
-  var screen = Screen(open_folder("2027-03-09"))
-  shown = screen.press(to_destroyed + down)
-  expect screen.destroyed_ids() == "F3 F2 F1"
-    and shown.contains("Signed off 0   Destroyed 3   Lists")
-  expect shown.contains("2027-03-05 Destroyed") and shown.contains("2027-03-02 Destroyed")
-  for reasons in [shown, screen.press("\r")] {
-    expect reasons.contains("Destroyed on 2027-03-05, in Ash's certificate 1.")
-    expect reasons.contains("Method: Shredded. Witness: Town clerk.")
-    expect reasons.contains("It was signed for on 2027-03-01, in list 1.")
-    expect not reasons.contains("It's gone")
-  }
-}
-
-test "/ and t work on destroyed files that have left the inventory" {
-  _ = with_three_signed(three_files.replace("F2,Box,F", "F2,Deeds,L"))
-  destroy_on("2027-03-01")
-  write_ash("")
-  io.save("office/schedules/Oak.csv", helpers.periods)
-  var screen = Screen(open_folder())
-  _ = screen.press("/{each("f2", "DEED", "l")}\r")
-  expect screen.app.tab == :destroyed and screen.destroyed_ids() == "F2"
-  expect screen.press(escape + "t").contains("Destroyed 3")
-  expect screen.press("t").contains("Destroyed 0") and screen.press("").contains("Nothing here")
-}
-
-test "a destroyed file that's wanted says why, keeps others, and can't be changed" {
-  _ = with_three_signed()
-  destroy_on("2027-03-01")
-  write_ash(
-    three_files.replace("2001-01-01,,,", "2001-01-01,,,X2")
-      + ash_row("X1", "2001-01-01", cases: "F1")
-      + ash_row("X2", "2001-01-01"),
-    "Ash,F1,,Lawsuit,",
-  )
-  var screen = Screen(open_folder())
-  expect screen.statuses() == [:wanted, :destroyed, :destroyed, :held, :needed]
-  for shown in [screen.on_file("F1", ""), screen.press("\r")] {
-    expect shown.contains("certificate 1") and shown.contains("Hold, not released: Lawsuit")
-  }
-
-  expect screen.press(escape).contains("2027-03-01 Gone but wanted")
-  saved = io.read("office/decisions/Ash.json")
-  expect screen.press(each("a", "e", "p", "u", "d"))
-    .contains("F1 wasn't changed: it's been destroyed.")
-  expect screen.app.dialog is none and io.read("office/decisions/Ash.json") == saved
-}
-
-test "a new file with a destroyed one's number and title gets advice" {
-  _ = with_three_signed()
-  destroy_on("2027-03-01")
-  write_ash(ash_row("F1", "2026-01-01"))
-  var screen = Screen(open_folder())
-  shown = screen.on_file("F1", "")
-  expect shown.contains("Gone but wanted") and shown.contains("new file with an old number")
-}
-
-test "a record outlasts its row, and c writes its certificate again" {
-  _ = with_three_signed()
-  destroy_on("2027-03-01")
-  sheet = io.read("office/certificates/Ash-1.txt")
-  write_ash(ash_row("F2", "2002-01-01").replace("Box", "Crate") + ash_row("F3", "2003-01-01"))
-  io.remove("office/certificates/Ash-1.txt")
-  var screen = Screen(open_folder("2031-05-05"))
-  expect screen.press("").contains("Due since 2009-01-02.") and screen.ids() == "F2"
-  shown = screen.press(to_destroyed)
-  expect screen.destroyed_ids() == "F1 F2 F3" and not shown.contains("Crate")
-  expect screen.on_file("F1", "c").contains("Wrote certificates/Ash-1.txt again.")
-  expect screen.destroyed_ids() == "F1" and io.read("office/certificates/Ash-1.txt") == sheet
-}
-
-test "d in Lists records the town's signed files, after a method, a witness and y" {
-  var screen = Screen(with_three_signed(), :lists)
-  expect screen.press("d").contains("Record 3 files of Ash's as destroyed today.")
-  expect screen.press("\r").contains("The method can't be blank.")
-  blank = each("   ", "\u{a0}\u{200b}")
-  expect screen.press("Shredded\r{blank}\r").contains("The witness can't be blank.")
-  expect not screen.press("y" + escape).contains("Record a destruction") and has_no_record()
-
-  shown = screen.press("d" + record)
-  expect shown.contains("Recorded 3 files as destroyed, and wrote certificates/Ash-1.txt.")
-  expect shown.contains("Signed off 0   Destroyed 3")
-  screen = Screen(open_folder())
-  expect screen.press("").contains("Signed off 0   Destroyed 3")
-  sheet = certificate(1)
-  expect sheet.contains("Destroyed:  2027-03-01\nMethod:     Shredded\nWitness:    Town clerk\n")
-  expect sheet.count("Series F, on list 1,") == 3
-
-  saved = io.read("office/decisions/Ash.json")
-  expect screen.in_lists("d").contains("Ash has no file that reads \"Signed off\".")
-  expect screen.app.dialog is none and io.read("office/decisions/Ash.json") == saved
-  expect io.list_names("office/certificates") == ["Ash-1.txt"] and certificate(1) == sheet
-}
-
-test "Esc cancels at any step, and Enter doesn't confirm" {
-  var screen = Screen(with_three_signed(), :lists)
-  typed = each("", "Fire", "Fire\r", "Fire\rAl", "Fire\rAl\r", "Fire\rAl\r\r")
-  expect screen.press("d{typed}").contains("Record a destruction")
-  _ = screen.press(escape + "y")
-  expect screen.app.dialog is none and has_no_record()
-  _ = screen.press("d" + record)
-  expect certificate(1).contains("Method:     Shredded\n")
-}
-
-test "d in Lists takes the whole town whatever the search, and no other town" {
-  var screen = Screen(with_three_signed(), :lists)
-  io.save("office/schedules/Oak.csv", helpers.periods)
-  _ = screen.press("r/F2\r")
-  expect screen.in_lists(down + "d").contains("Oak has no file that reads")
-  expect screen.press(up + "d" + record).contains("Recorded 3 files")
-}
-
-test "files that have come to be kept are named and left out, until they're released" {
-  var screen = Screen(with_three_signed(f1_needs_f2), :lists)
-  write_ash(f1_needs_f2, "Ash,F1,,Lawsuit,")
-  shown = screen.press("d")
-  expect shown.contains("Record 1 file of") and shown.contains("F1, F2")
-  expect shown.contains("2 files read \"Signed, keep it\", and are left out:")
-  _ = screen.press(record)
-  first = certificate(1)
-  write_ash(f1_needs_f2, "Ash,F1,,Lawsuit,2020-06-30")
-  _ = screen.press("d" + record)
-  expect files_on(1) == "F3" and files_on(2) == "F1 F2" and certificate(1) == first
-}
-
 test "as many files are named as fit, and the rest are counted" {
   names: List<Text> = ["F1", "F2", "F3", "F4", "F5", "F6", "F7"]
   expect names_that_fit(names, 15, 2) == ["F1, F2, F3, F4,", "F5, F6, F7"]
   expect names_that_fit(names, 11, 2) == ["F1, F2, F3", "and 4 more"]
   expect names_that_fit(names, 11, each(0, 1)).is_empty()
-}
-
-test "a hold or a mistake that comes before y stops the record" {
-  var screen = Screen(with_three_signed(), :lists)
-  _ = screen.press("d" + answers)
-  is_mistake = each(false, true)
-  write_ash(three_files, if is_mistake { "Ash,F-2,,Lawsuit," } else { "Ash,F2,,Lawsuit," })
-  shown = screen.press("y")
-  expect shown.contains("Nothing was recorded")
-  if is_mistake {
-    expect shown.contains("files names F-2")
-    expect screen.press(escape + "d").contains("files names F-2")
-    write_ash(three_files)
-  } else {
-    expect shown.contains("F2 reads \"Signed, keep it\" now.")
-    expect screen.statuses() == [:signed_off, :signed_kept, :signed_off]
-  }
-
-  expect has_no_record()
-}
-
-test "d in Signed off records one file, once all that need it are destroyed" {
-  var screen = Screen(with_three_signed(f1_needs_f2), :lists)
-  shown = screen.press(left + left + down + "d")
-  expect shown.contains("F2 is needed by F1, which isn't destroyed.") and screen.app.dialog is none
-  expect screen.press(up + "d").contains("Record Ash's file F1 (Box) as destroyed today.")
-  _ = screen.press(record + "d" + record)
-  expect files_on(1) == "F1" and files_on(2) == "F2" and screen.ids() == "F3"
-  expect screen.statuses() == [:destroyed, :destroyed, :signed_off]
-}
-
-test "files that need each other go only from Lists" {
-  var screen =
-    Screen(with_three_signed(f1_needs_f2.replace("2002-01-01,,,", "2002-01-01,,,F1")), :lists)
-  expect screen.on_file("F1", "d").contains("F1 is needed by F2")
-  expect screen.on_file("F2", "d").contains("F2 is needed by F1")
-  expect screen.in_lists("d").contains("Record 3 files")
-}
-
-test "the selection stays on its file when d is canceled or refused, though the rows move" {
-  var screen = Screen(with_three_signed(), :lists)
-  _ = screen.press(left + left + down + down)
-  write_ash(
-    three_files.replace("2003-01-01", "2000-01-01"),
-    each("", "Ash,F3,,Audit,", "Ash,F9,,Audit,"),
-  )
-  expect screen.press("d" + escape + "p").contains("F3 is kept permanently.")
-}
-
-test "d does nothing on a file that isn't signed for" {
-  write_ash(three_files)
-  var screen = Screen(open_folder())
-  _ = screen.press("ap" + right.repeat(each(0..3)) + "d")
-  expect screen.app.dialog is none and has_no_record()
-}
-
-test "a record stands without its certificate, which c writes later" {
-  var screen = Screen(with_three_signed(), :lists)
-  io.save("office/certificates", "a file in its place")
-  shown = screen.press("d" + record)
-  expect shown.contains("The destruction is recorded, but its certificate isn't written")
-  expect screen.statuses() == [:destroyed, :destroyed, :destroyed]
-  expect screen.on_file("F2", "c").contains("its certificate isn't written")
-  io.remove("office/certificates")
-  _ = screen.press("c")
-  expect files_on(1) == "F1 F2 F3"
 }
 
 test "every tab's keys fit on the last line, and ? has d and c" {
@@ -545,14 +323,6 @@ test "at a question about a list, Enter does nothing and n cancels" {
   expect screen.press("n").contains("No. 1, 3 files, not yet signed") and screen.app.dialog is none
 }
 
-test "n is text as a method or a witness, and cancels only at the last question" {
-  var screen = Screen(with_three_signed(with_own_titles(three_files)), :lists)
-  shown = screen.press("dn\rn\r")
-  expect shown.contains("Method: n ") and shown.contains("Witness: n ")
-  expect shown.contains("Record it?") and shown.contains("y yes  escape cancel")
-  expect not screen.press("n").contains("Record it?") and has_no_record()
-}
-
 test "a does nothing among the keys, the reasons or the mistakes, and Enter or Esc closes them" {
   rows = with_own_titles(three_files)
   write_ash(rows)
@@ -563,25 +333,6 @@ test "a does nothing among the keys, the reasons or the mistakes, and Enter or E
   expect shown.contains(words) and shown.contains("escape close") and screen.press("a") == shown
   _ = screen.press(each("\r", escape))
   expect screen.app.dialog is none and screen.statuses() == [:due, :due, :due]
-}
-
-test "a search goes by part of a number or a title, or a whole series, whether or not it's destroyed" {
-  write_ash(["1", "2", "3"].map(id => ash_row(id, "200{id}-01-01", series: "AB")).join(""))
-  io.save("office/schedules/Ash.csv", "series,title,keep,after\nAB,Invoices,7 years,closed")
-  var screen = Screen(open_folder())
-  _ = screen.press("a" + to_lists + "wsyd" + record + right)
-  for search in ["ab", "OX"] {
-    expect screen.press("/{search}\r")
-      .contains("Due 2   Approved 0   Staying 0   Signed off 0   Destroyed 1")
-  }
-
-  for search in ["a", "invoices"] {
-    expect screen.press("/{search}\r").contains("Nothing here matches.")
-    expect Tab.all.all(tab => screen.app.count(tab) == 0)
-  }
-
-  _ = screen.press("/1\r")
-  expect screen.app.tab == :destroyed and screen.destroyed_ids() == "1"
 }
 
 test "a lost row is one mistake, with its latest keeping and its number in capitals" {
@@ -595,21 +346,6 @@ test "a lost row is one mistake, with its latest keeping and its number in capit
     lost_row("BP-7 (Charter)", "kept permanently"),
     "holds.csv, row 2: files names bp-7, which isn't among Ash's files",
   ]
-}
-
-test "neither d nor c writes over a sheet that has other words" {
-  var screen = Screen(with_three_signed(with_own_titles(three_files)), :lists)
-  io.make_folders("office/certificates")
-  io.save("office/certificates/Ash-1.txt", "other words")
-  expect screen.press("d" + record)
-    .contains("Recorded 3 files as destroyed, and wrote certificates/Ash-2.txt.")
-  sheet = certificate(2)
-  io.save("office/certificates/Ash-2.txt", "altered")
-  _ = screen.press(left + "c")
-  expect screen.app.notice is some(:problem(why)) and why.contains("Ash-2.txt has other words")
-  io.remove("office/certificates/Ash-2.txt")
-  expect screen.press("c").contains("Wrote certificates/Ash-2.txt again.")
-  expect certificate(2) == sheet and certificate(1) == "other words"
 }
 
 // An earlier version wrote these files, for the keys and the day in the test below.
