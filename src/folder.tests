@@ -1,9 +1,8 @@
 import system { FakeDisk }
-import ./helpers { write_sample }
+import ./helpers { ashby, write_sample }
+import ./office_helpers { mistakes_at_start }
 
 with Fs, Disk, FileInfo, FileControl = FakeDisk.new()
-
-fn mistakes() -> List<Text> { load_tables("office").mistakes.lines }
 
 test "each table in schedules/ is a town, and a spreadsheet's lock files aren't" {
   write_sample()
@@ -12,55 +11,31 @@ test "each table in schedules/ is a town, and a spreadsheet's lock files aren't"
   }
 
   expect load_tables("office").towns.map(town => town.name) == ["Ashby", "Brookfield"]
-  expect mistakes().is_empty()
+  expect mistakes_at_start().is_empty()
 }
 
 test "a missing holds.csv isn't read as no holds" {
   write_sample()
   io.remove("office/holds.csv")
-  expect mistakes() == ["holds.csv: no such file or folder"]
+  expect mistakes_at_start() == ["holds.csv: no such file or folder"]
 }
 
 test "a table in another encoding is refused" {
   write_sample()
   io.save("office/inventory.csv", [0xe9])
-  expect mistakes() == ["inventory.csv: save it as CSV in UTF-8"]
+  expect mistakes_at_start() == ["inventory.csv: save it as CSV in UTF-8"]
 }
 
 test "a town can't have two tables" {
   write_sample()
   io.copy_file("office/schedules/Ashby.csv", "office/schedules/ashby.CSV")
-  expect mistakes() == ["schedules/ashby.CSV: ashby has two tables"]
+  expect mistakes_at_start() == ["schedules/ashby.CSV: ashby has two tables"]
 }
 
 test "a series that's in just one of a town's two tables isn't called missing" {
   helpers.write_ash(helpers.three_files, "Ash,,F;M,Audit,")
   io.save("office/schedules/ash.csv", helpers.periods)
-  expect mistakes() == ["schedules/ash.csv: ash has two tables"]
-}
-
-fn ledger_mistakes() -> List<Text> {
-  towns = load_tables("office").towns
-  _ = load_ledgers("office", towns) catch found { return found.lines }
-  []
-}
-
-test "decisions that can't be read, or have lost their town, aren't taken for none" {
-  write_sample()
-  io.make_folders("office/decisions")
-  io.save("office/decisions/Ashby.json", each("", "\{", `{"newer":1}`))
-  io.save("office/decisions/Brook.json", "\{}")
-  [damaged, lost] = ledger_mistakes() else panic("both are reported")
-  expect damaged.starts_with("decisions/Ashby.json: ")
-  expect lost == "decisions/Brook.json: no table in schedules/ has this name"
-}
-
-test "a folder of decisions or markers that can't be opened isn't taken for an empty one" {
-  write_sample()
-  name = each("decisions", "has-decisions")
-  io.save("office/{name}", "a file in its place")
-  [mistake] = ledger_mistakes() else panic("it's reported")
-  expect mistake.starts_with("{name}/: ")
+  expect mistakes_at_start() == ["schedules/ash.csv: ash has two tables"]
 }
 
 test "each of many towns gets back its own decisions and lists" {

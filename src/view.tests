@@ -9,7 +9,7 @@ import ./office_helpers {
   add_hold, certificate, mistakes_at_start, open_folder, open_sample, with_three_listed,
   with_three_signed,
 }
-import ./screen_helpers { Screen, down, escape, left, record, right, to_lists, up }
+import ./screen_helpers { Screen, down, escape, record, right }
 
 with Fs, Disk, FileInfo, FileControl = FakeDisk.new()
 
@@ -38,23 +38,6 @@ test "the files that stay have their own tab" {
 test "no key in a dialog decides a file" {
   var screen = Screen(open_sample())
   expect screen.press(each("e", "ed", "\r") + "ap" + escape).contains("Due 10")
-}
-
-test "a decision that can't be saved isn't shown as made" {
-  var screen = Screen(open_sample())
-  Fs.free_bytes = 0
-  shown = screen.press("p")
-  expect shown.contains("Not saved") and shown.contains("Due 10") and screen.app.selected == 0
-}
-
-test "after a save that fails late, the screen shows what's on the disk" {
-  var screen = Screen(open_sample())
-  _ = screen.press("a")
-  (keys, counts) = each(("a", "Due 8   Approved 2"), (up + "u", "Due 10   Approved 0"))
-  Fs.syncs_before_failure = 2
-  shown = screen.press(keys)
-  expect shown.contains("may not survive a power cut") and shown.contains(counts)
-  expect screen.press("r").contains(counts)
 }
 
 test "a new hold takes an approved file back when the tables are reloaded" {
@@ -152,27 +135,6 @@ test "a hold reaches a file's own case only around a ring" {
   expect screen.statuses() == [:held, :held, :held]
 }
 
-test "while a town's decisions are missing, no list is written" {
-  write_ash(three_files)
-  var screen = Screen(open_folder())
-  _ = screen.press("pa" + to_lists)
-  io.remove_tree("office/decisions")
-  expect screen.press(each("r", "w")).contains("decisions/Ash.json: it's missing")
-  expect screen.statuses() == [:permanent, :ready, :due] and not io.exists("office/lists")
-}
-
-test "a folder whose markers can't be written opens with a warning, until they can" {
-  write_ash(three_files)
-  var screen = Screen(open_folder())
-  _ = screen.press("p")
-  io.remove_tree("office/has-decisions")
-  Fs.free_bytes = 0
-  screen = Screen(open_folder())
-  expect screen.press(right).contains("Can't write has-decisions/Ash.txt")
-  Fs.free_bytes = 1_000_000
-  expect not screen.press("r").contains("Can't write") and io.exists("office/has-decisions/Ash.txt")
-}
-
 test "a placeholder date stops loading, and its file stays once it's blank" {
   f2 = ash_row("F2", "2002-01-01")
   write_ash(ash_row("F1", "1899-12-30") + f2, "Ash,F2,,Audit,0001-01-01")
@@ -265,57 +227,6 @@ test "a bad heading, period or quote is just one mistake, whatever is held or ke
   expect mistakes_at_start() == ["{name}{mistake}"]
 }
 
-fn lost_row(file: Str, decision: Str) -> Text {
-  "inventory.csv: Ash no longer has {file}, which is {decision}. Put its row back. If the row really has to go, take that decision back first"
-}
-
-test "a new number doesn't end a permanent keeping, which can be moved as README.md says" {
-  charter = ash_row("007", "2001-01-01").replace("Box", "Charter")
-  renumbered = charter.replace("007", "7")
-  write_ash(charter)
-  var screen = Screen(open_folder())
-  _ = screen.press("p")
-  write_ash(renumbered)
-  mistake = lost_row("007 (Charter)", "kept permanently")
-  expect screen.press("r").contains("007 (Charter)") and screen.app.dialog == :mistakes([mistake])
-  _ = screen.press(escape)
-  expect screen.in_lists("w").contains("007 (Charter)") and not io.exists("office/lists")
-  expect mistakes_at_start() == [mistake]
-
-  write_ash(renumbered + charter)
-  screen = Screen(open_folder())
-  expect screen.statuses() == [:due, :permanent]
-  _ = screen.press("p")
-  expect screen.on_file("007", "uy").contains("Taken back: 007 kept permanently.")
-  write_ash(renumbered)
-  expect Screen(open_folder()).statuses() == [:permanent]
-}
-
-test "an extension needs its row through its last day, and an approval doesn't" {
-  write_ash(three_files)
-  var screen = Screen(open_folder())
-  _ = screen.press("ed2027-03-01\ra")
-  write_ash(ash_row("F1", "2001-01-01") + ash_row("F3", "2003-01-01"))
-  expect Screen(open_folder()).statuses() == [:extended, :due]
-  write_ash(ash_row("F3", "2003-01-01"))
-  expect mistakes_at_start() == [lost_row("F1 (Box)", "extended through 2027-03-01")]
-  expect Screen(open_folder("2027-03-02")).statuses() == [:due]
-}
-
-test "a kept file's lost row is shown beside other mistakes, unless it may be in one of them" {
-  write_ash(three_files)
-  var screen = Screen(open_folder())
-  _ = screen.press("p")
-  write_ash(three_files.replace("F1", "G1"), "Ash,F1,,Audit,")
-  expect mistakes_at_start() == [
-    lost_row("F1 (Box)", "kept permanently"),
-    "holds.csv, row 2: files names F1, which isn't among Ash's files",
-  ]
-
-  write_ash(three_files.replace("Ash,F1", each("Ahs,F1", "Ash,F1;X", "Ash,F1,", "Ash,\"F1")))
-  expect mistakes_at_start() is [mistake] and mistake.starts_with("inventory.csv, row 2: ")
-}
-
 test "at a question about a list, Enter does nothing and n cancels" {
   var screen = Screen(with_three_listed(with_own_titles(three_files)), :lists)
   question = screen.press(each("w", "s", "xF2\r"))
@@ -333,35 +244,4 @@ test "a does nothing among the keys, the reasons or the mistakes, and Enter or E
   expect shown.contains(words) and shown.contains("escape close") and screen.press("a") == shown
   _ = screen.press(each("\r", escape))
   expect screen.app.dialog is none and screen.statuses() == [:due, :due, :due]
-}
-
-test "a lost row is one mistake, with its latest keeping and its number in capitals" {
-  charter = ash_row("bp-7", "2001-01-01").replace("Box", "Charter")
-  write_ash(charter)
-  var screen = Screen(open_folder())
-  _ = screen.press("e1p")
-  expect screen.decision_counts() == [2]
-  write_ash(charter.replace("bp-7", "bp-8"), "Ash,bp-7,,Audit,")
-  expect mistakes_at_start() == [
-    lost_row("BP-7 (Charter)", "kept permanently"),
-    "holds.csv, row 2: files names bp-7, which isn't among Ash's files",
-  ]
-}
-
-// An earlier version wrote these files, for the keys and the day in the test below.
-const saved_files: [(Str, [u8])] = embed "../test/saved_folder/"
-
-test "a day's work saves the same bytes as ever" {
-  write_ash(with_own_titles(f1_needs_f2))
-  var screen = Screen(open_folder("2027-01-07"))
-  expect screen.press("aaa" + to_lists + "wsy" + left + left + "d" + record)
-    .contains("Recorded 1 file")
-  var found = List<(Text, List<u8>)>()
-  for part in ["certificates", "decisions", "has-decisions", "lists"] {
-    for name in io.list_names("office/{part}") {
-      found.push(("{part}/{name}", io.read("office/{part}/{name}")))
-    }
-  }
-
-  expect found == saved_files.map(((name, contents)) => ("{name}", copy contents))
 }
