@@ -1,5 +1,5 @@
 import system { FakeDisk }
-import ./helpers { ashby, write_sample }
+import ./helpers { write_sample }
 import ./office_helpers { mistakes_at_start }
 
 with Fs, Disk, FileInfo, FileControl = FakeDisk.new()
@@ -12,30 +12,6 @@ test "each table in schedules/ is a town, and a spreadsheet's lock files aren't"
 
   expect load_tables("office").towns.map(town => town.name) == ["Ashby", "Brookfield"]
   expect mistakes_at_start().is_empty()
-}
-
-test "a missing holds.csv isn't read as no holds" {
-  write_sample()
-  io.remove("office/holds.csv")
-  expect mistakes_at_start() == ["holds.csv: no such file or folder"]
-}
-
-test "a table in another encoding is refused" {
-  write_sample()
-  io.save("office/inventory.csv", [0xe9])
-  expect mistakes_at_start() == ["inventory.csv: save it as CSV in UTF-8"]
-}
-
-test "a town can't have two tables" {
-  write_sample()
-  io.copy_file("office/schedules/Ashby.csv", "office/schedules/ashby.CSV")
-  expect mistakes_at_start() == ["schedules/ashby.CSV: ashby has two tables"]
-}
-
-test "a series that's in just one of a town's two tables isn't called missing" {
-  helpers.write_ash(helpers.three_files, "Ash,,F;M,Audit,")
-  io.save("office/schedules/ash.csv", helpers.periods)
-  expect mistakes_at_start() == ["schedules/ash.csv: ash has two tables"]
 }
 
 test "each of many towns gets back its own decisions and lists" {

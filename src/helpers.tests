@@ -89,3 +89,21 @@ pub fn with_own_titles(rows: Str) -> Text {
     .replace("F2,Box", "F2,File F2")
     .replace("F3,Box", "F3,File F3")
 }
+
+pub const two_town_periods =
+  "series,title,keep,after\nP,Permits,5 years,permit ends\nC,Cases,2 years,closed"
+
+pub const two_town_files = """
+  Ashby,P-1,Elm St,P; C,2001-01-01,2002-02-02,2003-03-03,c-1,P-2;C-1
+  ashby ,P-2,Oak St,p,,,,,
+  Ashby,C-1,Appeal,C,,,,,
+  Brook,P-1,Mill Rd,P,,,,,
+  """
+
+// Writes the tables of Ashby and Brook to the folder "office".
+pub fn write_two_towns(file_rows: Str, hold_rows: Str = "") {
+  io.make_folders("office/schedules")
+  for town in ["Ashby", "Brook"] { io.save("office/schedules/{town}.csv", two_town_periods) }
+  io.save("office/inventory.csv", file_headings + file_rows)
+  io.save("office/holds.csv", hold_headings + hold_rows)
+}

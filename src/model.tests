@@ -412,7 +412,7 @@ fn Town.change(edit self, change: Edit, today: Int) {
   }
 }
 
-// A hold on a file or a series that the town lacks is a mistake, which inventory.tests covers.
+// A hold on a file or a series that the town lacks is a mistake, which mistakes.tests covers.
 fn Town.add_hold(edit self, files: [Id], series: [Series]) {
   if files.any(id => not @files[id].is_present) or (@name is :brook and series.has(:m)) { return }
   @holds.push(Hold { files, series })
