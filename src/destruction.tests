@@ -1,5 +1,5 @@
 import ./decisions { DisposalList }
-import ./helpers { ashby, date, years_after }
+import ./helpers { ashby, chain_of, date }
 import ./records { Hold, Town }
 
 const today = date("2027-01-07")
@@ -43,20 +43,19 @@ test "the record has each file's number, title and series, and the list that was
 
 type Fate = unsigned | signed | held | destroyed | destroyed_and_held
 
-// Each file needs the next, and in a ring the last needs the first.
-fn chain_of(fates: [Fate], is_ring: Bool) -> Review {
-  var files = List<File>(), ledger = Ledger {}
+fn review_of(fates: [Fate], is_ring: Bool) -> Review {
+  var files = chain_of(fates.size, is_ring), ledger = Ledger {}
   for at, fate in fates {
-    var file = File { id: "{at}", rules: [years_after(1, :closed)], closed: date("2010-01-01") }
+    file = File { ..files[at], needs: [] }
     if fate is not :unsigned { ledger.lists.push(signed_list(at + 1, "2020-01-01", [file])) }
     if fate is :destroyed | :destroyed_and_held {
       alone = Review.new(Frozen.of(Town { name: "Ashby", files: [file] }), ledger, today)
       ledger.certificates.push(certify(alone, signed_off_files(alone), at + 1, "Fire", "Al"))
     }
 
-    if is_ring or at + 1 < fates.size { file.needs.push((at + 1) % fates.size) }
-    if fate is :held | :destroyed_and_held { file.holds.push(Frozen.of(Hold { reason: "Audit" })) }
-    files.push(file)
+    if fate is :held | :destroyed_and_held {
+      files[at].holds.push(Frozen.of(Hold { reason: "Audit" }))
+    }
   }
 
   Review.new(Frozen.of(Town { name: "Ashby", files }), ledger, today)
@@ -65,7 +64,7 @@ fn chain_of(fates: [Fate], is_ring: Bool) -> Review {
 test "a file goes with its town if nothing behind it is kept, and alone if all of that is gone" {
   fates = [each(Fate.all), each(Fate.all), each(Fate.all)]
   is_ring = each(false, true)
-  review = chain_of(fates, is_ring)
+  review = review_of(fates, is_ring)
   for at, fate in fates {
     behind = [0, 1, 2].filter(other => other < at or (is_ring and other > at))
     is_clear = behind.all(other => fates[other] is :signed | :destroyed)
@@ -82,5 +81,5 @@ test "a file goes with its town if nothing behind it is kept, and alone if all o
 }
 
 test "a file that needs itself doesn't wait for itself" {
-  expect remaining_needer(chain_of([:signed], is_ring: true), 0) is none
+  expect remaining_needer(review_of([:signed], is_ring: true), 0) is none
 }

@@ -1,6 +1,6 @@
 import ./decisions { Ledger, ListState }
 import ./explain
-import ./helpers { ashby, date, years_after }
+import ./helpers { ashby, chain_of, date }
 import ./records { Hold }
 
 const today = date("2027-01-07")
@@ -68,17 +68,13 @@ fn list_of(files: [File], positions: [Size], state: ListState) -> DisposalList {
   DisposalList { number: 1, written: today, files: entries, state }
 }
 
-// Each file needs the next, and in a ring the last needs the first.
-fn chain_of(standings: [Standing], is_ring: Bool) -> Review {
-  var files = List<File>(), ledger = Ledger {}
+fn review_of(standings: [Standing], is_ring: Bool) -> Review {
+  var files = chain_of(standings.size, is_ring), ledger = Ledger {}
   for at, standing in standings {
-    var file = File { id: "{at}", rules: [years_after(1, :closed)], closed: date("2010-01-01") }
-    if is_ring or at + 1 < standings.size { file.needs.push((at + 1) % standings.size) }
-    if standing is :signed_and_held { file.holds.push(Frozen.of(Hold { reason: "Audit" })) }
-    files.push(file)
+    if standing is :signed_and_held { files[at].holds.push(Frozen.of(Hold { reason: "Audit" })) }
     match standing {
       :undecided => {}
-      :approved => ledger.record(file, :approve, today)
+      :approved => ledger.record(files[at], :approve, today)
       :signed_too_soon => ledger.lists.push(list_of(files, [at], :signed(date("2011-01-01"))))
       else => ledger.lists.push(list_of(files, [at], :signed(date("2011-01-02"))))
     }
@@ -89,7 +85,7 @@ fn chain_of(standings: [Standing], is_ring: Bool) -> Review {
 
 test "a list can be signed just if no file that I'd then be told to keep needs anything on it" {
   standings = [each(Standing.all), each(Standing.all), each(Standing.all), :approved]
-  review = chain_of(standings, is_ring: each(false, true))
+  review = review_of(standings, is_ring: each(false, true))
   var signable = Set<Size>()
   for bits in 1..16 {
     listed = List.filled_by(4, at => Size(at)).filter(at => ((bits >> at) & 1) == 1)

@@ -3,7 +3,7 @@ import io
 import time { Date }
 import ./cells { Source }
 import ./tables { Tables }
-import ./records { Period, Rule, Town, Trigger }
+import ./records { File, Period, Rule, Town, Trigger }
 import ./terms { Length }
 
 pub fn date(text: Str) -> Date { Date.parse(text) else panic("{text} isn't a date") }
@@ -14,6 +14,16 @@ pub fn years_after(count: Size, trigger: Trigger) -> Frozen<Rule> {
 
 pub fn rule_for(period: Period) -> Frozen<Rule> {
   Frozen.of(Rule { series: "S-1", title: "Sample", period })
+}
+
+// Each of these files needs the next, and in a ring the last needs the first. Their periods end on
+// 2011-01-01.
+pub fn chain_of(count: Size, is_ring: Bool) -> List<File> {
+  List.filled_by(count, at => {
+    var file = File { id: "{at}", rules: [years_after(1, :closed)], closed: date("2010-01-01") }
+    if is_ring or at + 1 < count { file.needs.push((at + 1) % count) }
+    file
+  })
 }
 
 pub const periods = """

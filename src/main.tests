@@ -28,6 +28,50 @@ fn start() -> HostProcess {
   running
 }
 
+fn with_ash(rows: Str, scene: fn()) {
+  scenarios.run(main, autostart: false, () => {
+    write_file("office/schedules/Ash.csv", helpers.ash_periods)
+    write_file("office/inventory.csv", helpers.file_headings + rows)
+    write_file("office/holds.csv", helpers.hold_headings)
+    scene()
+  })
+}
+
+// EX-4 is signed for, and only y is left to record its destruction.
+fn about_to_record() -> HostProcess {
+  running = start()
+  running.type_text("a{"\x1b[C".repeat(5)}wsydShredded\rTown clerk\r")
+  expect shows(running, "Record it?")
+  running
+}
+
+// EX-4 and BP-104 are on list 1, and only y is left to strike EX-4.
+fn about_to_strike() -> HostProcess {
+  running = start()
+  running.type_text("aa{"\x1b[C".repeat(5)}wxEX-4\r")
+  expect shows(running, "with 1 file struck?")
+  running
+}
+
+// Each way to save something: the keys that lead up to it, and the one that saves.
+table Save        | first_keys: Str                           | last_key: Str {
+  approval        | ""                                        | "a"
+  keeping         | ""                                        | "p"
+  extension       | "e"                                       | "1"
+  dated_extension | "ed2050-01-01"                            | "\r"
+  undo            | "p"                                       | "u"
+  list            | "a{to_lists}"                             | "w"
+  second_list     | "a{to_lists}ww"                           | "y"
+  withdrawal      | "a{to_lists}w/F1\ru{"\x1b[C".repeat(4)}w" | "y"
+  signature       | "a{to_lists}ws"                           | "y"
+  strike          | "aa{to_lists}wxF1\r"                      | "y"
+  destruction     | "a{to_lists}wsydFire\rAl\r"               | "y"
+}
+
+fn saved_decisions() -> Text { read_file("office/decisions/Ash.json") else "" }
+
+// Starting and stopping.
+
 test "q quits, and Ctrl-C isn't a success" with scenarios {
   with_sample(() => {
     for (key, code) in [("q", 0), ("\x03", 130)] {
@@ -81,6 +125,8 @@ test "a second copy is refused, and can't lose the first one's decisions" with s
   })
 }
 
+// Crashes.
+
 test "a decision that was confirmed survives any crash" with scenarios {
   with_sample(() => {
     first = start()
@@ -99,23 +145,20 @@ test "a decision that was confirmed survives any crash" with scenarios {
   })
 }
 
-test "a file comes due while the program is left open" with scenarios {
+test "a signature and its strikes survive any crash together, or neither does" with scenarios {
   with_sample(() => {
-    write_file("office/holds.csv", "{helpers.hold_headings}Brookfield,,,Audit,2027-03-01")
-    running = start()
-    expect shows(running, "Due 6 ")
-    move_clock(24h)
-    wait(1m)
-    expect shows(running, "2027-03-02") and shows(running, "Due 11 ")
-  })
-}
+    first = about_to_strike()
+    var was_confirmed = false
+    simulate(() => {
+      first.type_text("y")
+      was_confirmed = shows(first, "The rest may now be destroyed.")
+    })
 
-// EX-4 is signed for, and only y is left to record its destruction.
-fn about_to_record() -> HostProcess {
-  running = start()
-  running.type_text("a{"\x1b[C".repeat(5)}wsydShredded\rTown clerk\r")
-  expect shows(running, "Record it?")
-  running
+    power_loss()
+    second = start()
+    expect shows(second, "Due 9   Approved 0   Staying 10   Signed off 1")
+      or not was_confirmed and shows(second, "Due 8   Approved 2   Staying 10   Signed off 0")
+  })
 }
 
 test "a destruction that was confirmed survives any crash, and no sheet lacks its record"
@@ -137,6 +180,19 @@ test "a destruction that was confirmed survives any crash, and no sheet lacks it
   })
 }
 
+// The computer's date.
+
+test "a file comes due while the program is left open" with scenarios {
+  with_sample(() => {
+    write_file("office/holds.csv", "{helpers.hold_headings}Brookfield,,,Audit,2027-03-01")
+    running = start()
+    expect shows(running, "Due 6 ")
+    move_clock(24h)
+    wait(1m)
+    expect shows(running, "2027-03-02") and shows(running, "Due 11 ")
+  })
+}
+
 test "a record is dated today, even straight after the computer wakes" with scenarios {
   with_sample(() => {
     running = about_to_record()
@@ -148,45 +204,12 @@ test "a record is dated today, even straight after the computer wakes" with scen
   })
 }
 
-// EX-4 and BP-104 are on list 1, and only y is left to strike EX-4.
-fn about_to_strike() -> HostProcess {
-  running = start()
-  running.type_text("aa{"\x1b[C".repeat(5)}wxEX-4\r")
-  expect shows(running, "with 1 file struck?")
-  running
-}
-
-test "a signature and its strikes survive any crash together, or neither does" with scenarios {
-  with_sample(() => {
-    first = about_to_strike()
-    var was_confirmed = false
-    simulate(() => {
-      first.type_text("y")
-      was_confirmed = shows(first, "The rest may now be destroyed.")
-    })
-
-    power_loss()
-    second = start()
-    expect shows(second, "Due 9   Approved 0   Staying 10   Signed off 1")
-      or not was_confirmed and shows(second, "Due 8   Approved 2   Staying 10   Signed off 0")
-  })
-}
-
 test "a strike is dated today, even straight after the computer wakes" with scenarios {
   with_sample(() => {
     running = about_to_strike()
     move_clock(72h)
     running.type_text("y")
     expect shows(running, "1 of 2 struck, signed 2027-03-04")
-  })
-}
-
-fn with_ash(rows: Str, scene: fn()) {
-  scenarios.run(main, autostart: false, () => {
-    write_file("office/schedules/Ash.csv", helpers.ash_periods)
-    write_file("office/inventory.csv", helpers.file_headings + rows)
-    write_file("office/holds.csv", helpers.hold_headings)
-    scene()
   })
 }
 
@@ -204,23 +227,6 @@ test "a signature is dated today, even straight after the computer wakes" with s
       and sheet.count("signed on 2027-03-04.") == 3
   })
 }
-
-// Each way to save something: the keys that lead up to it, and the one that saves.
-table Save        | first_keys: Str                           | last_key: Str {
-  approval        | ""                                        | "a"
-  keeping         | ""                                        | "p"
-  extension       | "e"                                       | "1"
-  dated_extension | "ed2050-01-01"                            | "\r"
-  undo            | "p"                                       | "u"
-  list            | "a{to_lists}"                             | "w"
-  second_list     | "a{to_lists}ww"                           | "y"
-  withdrawal      | "a{to_lists}w/F1\ru{"\x1b[C".repeat(4)}w" | "y"
-  signature       | "a{to_lists}ws"                           | "y"
-  strike          | "aa{to_lists}wxF1\r"                      | "y"
-  destruction     | "a{to_lists}wsydFire\rAl\r"               | "y"
-}
-
-fn saved_decisions() -> Text { read_file("office/decisions/Ash.json") else "" }
 
 test "whatever is saved bears the computer's date at its key, as does the screen" with scenarios {
   save = each(Save.all)
