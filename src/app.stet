@@ -36,7 +36,7 @@ pub type Dialog =
   | help
   | find
   | reasons(Place)
-  | record(Gone)
+  | destroyed_reasons(Gone)
   | extend(Place)
   | extend_to_date(Place)
   | confirm_undo(Place, Choice)

@@ -25,7 +25,7 @@ fn destroyed_list(edit app: App) {
   })
 
   if ui.is_pressed(:char('c'), help: "write its certificate") { app.write_certificate(gone) }
-  if ui.is_pressed(:enter, help: "why") { app.dialog = :record(gone) }
+  if ui.is_pressed(:enter, help: "why") { app.dialog = :destroyed_reasons(gone) }
   for key in "aepud".chars {
     if ui.is_pressed(:char(key)) { app.refuse_change(gone) }
   }
@@ -56,13 +56,12 @@ fn record_text(app: App, gone: Gone) {
   ui.text(explain.destruction_text(app.certificate(gone), app.destroyed_file(gone)))
 }
 
-fn record_dialog(edit app: App, gone: Gone) {
+fn destroyed_reasons_dialog(edit app: App, gone: Gone) {
   review = app.office.reviews[gone.town]
   ui.dialog("record", review.town.name, width: :percent(96), height: :percent(90), () => {
     ui.text(destroyed_name(app, gone))
     record_text(app, gone)
     if wanted_row(app, gone) is some(at) { all_reasons(review, at) } else { ui.spacer() }
-    if ui.is_pressed(:escape, help: "close") or ui.is_pressed(:enter) { app.dialog = none }
-    ui.key_help()
+    close_keys(edit app)
   })
 }

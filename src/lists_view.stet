@@ -87,19 +87,6 @@ fn list_history(review: Review) {
   }
 }
 
-// Returns true when the answer is yes.
-fn confirm(edit app: App, title: Str, question: Str) -> Bool {
-  var is_confirmed = false
-  ui.dialog("confirm", title, width: :fixed(60), () => {
-    ui.text(question)
-    is_confirmed = ui.is_pressed(:char('y'), help: "yes")
-    if ui.is_pressed(:char('n'), help: "no") or ui.is_pressed(:escape) { app.dialog = none }
-    ui.key_help()
-  })
-
-  is_confirmed
-}
-
 fn unsigned_number(app: App, town: Size) -> Size {
   app.office.reviews[town].ledger.unsigned_list()?.number else panic("the dialog is about a list")
 }
@@ -114,9 +101,8 @@ fn strikes_dialog(edit app: App, town: Size) {
   name = app.office.reviews[town].town.name
   ui.dialog("strikes", "Strike files", width: :percent(85), () => {
     ui.text("Which files has {name} struck from list {unsigned_number(app, town)}?")
-    if question(edit app, "Numbers", "Separated by semicolons") { app.give_strikes(town) }
-    if ui.is_pressed(:escape, help: "cancel") { app.dialog = none }
-    ui.key_help()
+    if labeled_input(edit app, "Numbers", "Separated by semicolons") { app.give_strikes(town) }
+    cancel_keys(edit app)
   })
 }
 

@@ -1,7 +1,7 @@
 // Recording that files were destroyed: which files d takes, and what it asks.
 import io
 import system { FakeDisk }
-import ./helpers { ash_row, f1_needs_f2, three_files, with_own_titles, write_ash }
+import ./helpers { ash_row, f1_needs_f2, three_files, write_ash }
 import ./office { Refused }
 import ./office_helpers {
   certificate, certified, confirm, files_on, has_no_record, offer_of, open_folder, place_of,
@@ -42,14 +42,6 @@ test "Esc cancels at any step, and Enter doesn't confirm" {
   expect screen.app.dialog is none and has_no_record()
   _ = screen.press("d" + record)
   expect certificate(1).contains("Method:     Shredded\n")
-}
-
-test "n is text as a method or a witness, and cancels only at the last question" {
-  var screen = Screen(with_three_signed(with_own_titles(three_files)), :lists)
-  shown = screen.press("dn\rn\r")
-  expect shown.contains("Method: n ") and shown.contains("Witness: n ")
-  expect shown.contains("Record it?") and shown.contains("y yes  escape cancel")
-  expect not screen.press("n").contains("Record it?") and has_no_record()
 }
 
 test "d in Lists takes the whole town whatever the search, and no other town" {

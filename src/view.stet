@@ -1,6 +1,6 @@
 // What the screen shows, and what each key does. The view runs again after every key, so it changes
 // the state only inside a handler.
-part destroyed_view, lists_view, recording_view
+part destroyed_view, dialogs, lists_view, recording_view
 
 import unicode
 import extra/term_ui as ui
@@ -107,7 +107,7 @@ pub fn show(edit app: App) {
     :help => help_dialog(edit app)
     :find => find_dialog(edit app)
     :reasons(place) => reasons_dialog(edit app, place)
-    :record(gone) => record_dialog(edit app, gone)
+    :destroyed_reasons(gone) => destroyed_reasons_dialog(edit app, gone)
     :extend(place) => extend_dialog(edit app, place)
     :extend_to_date(place) => date_dialog(edit app, place)
     :confirm_undo(place, choice) => undo_dialog(edit app, place, choice)
@@ -241,8 +241,7 @@ fn reasons_dialog(edit app: App, place: Place) {
   ui.dialog("reasons", review.town.name, width: :percent(96), height: :percent(90), () => {
     ui.text(explain.name(review.town.files[place.at]))
     all_reasons(review, place.at)
-    if ui.is_pressed(:escape, help: "close") or ui.is_pressed(:enter) { app.dialog = none }
-    ui.key_help()
+    close_keys(edit app)
   })
 }
 
@@ -259,8 +258,7 @@ fn extend_dialog(edit app: App, place: Place) {
       (app.dialog, app.typed) = (:extend_to_date(place), "")
     }
 
-    if ui.is_pressed(:escape, help: "cancel") { app.dialog = none }
-    ui.key_help()
+    cancel_keys(edit app)
   })
 }
 
@@ -270,8 +268,7 @@ fn date_dialog(edit app: App, place: Place) {
       app.extend_to_typed_date(place)
     }
 
-    if ui.is_pressed(:escape, help: "cancel") { app.dialog = none }
-    ui.key_help()
+    cancel_keys(edit app)
   })
 }
 
@@ -304,8 +301,7 @@ fn mistakes_dialog(edit app: App, lines: [Text]) {
         style: strong,
       )
       ui.scroll_list("lines", lines.size, at => ui.text(lines[at]))
-      if ui.is_pressed(:escape, help: "close") or ui.is_pressed(:enter) { app.dialog = none }
-      ui.key_help()
+      close_keys(edit app)
     },
   )
 }
@@ -316,8 +312,7 @@ fn find_dialog(edit app: App) {
       app.find(app.typed)
     }
 
-    if ui.is_pressed(:escape, help: "cancel") { app.dialog = none }
-    ui.key_help()
+    cancel_keys(edit app)
   })
 }
 
@@ -330,7 +325,6 @@ fn help_dialog(edit app: App) {
       })
     }
 
-    if ui.is_pressed(:escape, help: "close") or ui.is_pressed(:enter) { app.dialog = none }
-    ui.key_help()
+    close_keys(edit app)
   })
 }

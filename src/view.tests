@@ -1,9 +1,7 @@
 // These tests type into the view with no terminal, on a copy of the sample.
 import system { FakeDisk }
-import ./helpers { date, three_files, with_own_titles, write_ash }
-import ./office_helpers {
-  certificate, open_folder, open_sample, with_three_listed, with_three_signed,
-}
+import ./helpers { date }
+import ./office_helpers { certificate, open_sample, with_three_signed }
 import ./screen_helpers { Screen, down, escape, record, right }
 
 with Fs, Disk, FileInfo, FileControl = FakeDisk.new()
@@ -28,11 +26,6 @@ test "the files that stay have their own tab" {
   expect screen.press(right).contains("Nothing is approved.")
   expect screen.press(right).contains("It comes due on 2030-05-01.")
   expect screen.ids() == "K-20 AP-2025 BP-131 BP-150 IN-90 LC-9 EX-9 AP-2017 M-1 CM-1998"
-}
-
-test "no key in a dialog decides a file" {
-  var screen = Screen(open_sample())
-  expect screen.press(each("e", "ed", "\r") + "ap" + escape).contains("Due 10")
 }
 
 test "the keys fit on the last line, and ? has the rest" {
@@ -94,13 +87,6 @@ test "whatever the date becomes, a tab has all its files, and no row moves" {
   expect selected is none or screen.app.current() == selected
 }
 
-test "as many files are named as fit, and the rest are counted" {
-  names: List<Text> = ["F1", "F2", "F3", "F4", "F5", "F6", "F7"]
-  expect names_that_fit(names, 15, 2) == ["F1, F2, F3, F4,", "F5, F6, F7"]
-  expect names_that_fit(names, 11, 2) == ["F1, F2, F3", "and 4 more"]
-  expect names_that_fit(names, 11, each(0, 1)).is_empty()
-}
-
 test "every tab's keys fit on the last line, and ? has d and c" {
   var screen = Screen(with_three_signed(), :lists)
   _ = screen.on_file("F1", "d" + record + escape)
@@ -110,23 +96,4 @@ test "every tab's keys fit on the last line, and ? has d and c" {
   expect last.contains("{key}") and last.contains("q quit")
   shown = screen.press("?")
   expect shown.contains("this file as destroyed") and shown.contains("the certificate again")
-}
-
-test "at a question about a list, Enter does nothing and n cancels" {
-  var screen = Screen(with_three_listed(with_own_titles(three_files)), :lists)
-  question = screen.press(each("w", "s", "xF2\r"))
-  expect question.contains("y yes  n no") and screen.press("\r") == question
-  expect screen.press("n").contains("No. 1, 3 files, not yet signed") and screen.app.dialog is none
-}
-
-test "a does nothing among the keys, the reasons or the mistakes, and Enter or Esc closes them" {
-  rows = with_own_titles(three_files)
-  write_ash(rows)
-  var screen = Screen(open_folder())
-  write_ash(rows, "Ash,F9,,Audit,")
-  (key, words) = each(("?", "Approve the file's"), ("\r", "F1 (File F1)"), ("r", "files names F9"))
-  shown = screen.press(key)
-  expect shown.contains(words) and shown.contains("escape close") and screen.press("a") == shown
-  _ = screen.press(each("\r", escape))
-  expect screen.app.dialog is none and screen.statuses() == [:due, :due, :due]
 }
