@@ -1,4 +1,6 @@
 // The state of the interface, and what the officer can do with it.
+part app_undo
+
 import time { Date }
 import unicode
 import ./cells { Mistakes }
@@ -48,9 +50,6 @@ pub type Dialog =
 
 pub type Notice = done(Text) | problem(Text)
 
-// What a key can do that changes the meaning of a u straight after it.
-pub type Act = decided(row: Size) | recorded
-
 pub type App {
   pub readonly office: Office,
   pub readonly tab: Tab = :due,
@@ -59,13 +58,13 @@ pub type App {
   pub readonly recalls: Map<Size, Text> = Map(),  // By town, for lists that are out of date.
   pub selected_town: Size = 0,
   pub readonly selected: Size = 0,
-  pub last_act: Act? = none,  // It lasts until the next key.
   pub dialog: Dialog? = none,
   pub typed: Text = "",  // What's in the input of the dialog that's open.
   pub readonly search: Text = "",
   pub readonly only_town: Text? = none,
   pub notice: Notice? = none,
   counts: Map<Tab, Int> = Map(),
+  last_act: Act? = none,
 }
 
 pub fn App.new(take office: Office) -> App {
@@ -80,6 +79,10 @@ pub fn App.count(self, tab: Tab) -> Int {
 
 pub fn App.current(self) -> Place? { @rows.get(@selected) }
 
+pub fn App.current_gone(self) -> Gone? {
+  if @tab is :destroyed { @destroyed_rows.get(@selected) } else { none }
+}
+
 pub fn App.certificate(self, gone: Gone) -> read Certificate {
   @office.reviews[gone.town].ledger.certificates[gone.certificate]
 }
@@ -89,7 +92,8 @@ pub fn App.destroyed_file(self, gone: Gone) -> read DestroyedFile {
 }
 
 pub fn App.select(edit self, row: Size) {
-  if row != @selected { (@selected, @last_act) = (row, none) }
+  if row != @selected { @forget_last_act() }
+  @selected = row
 }
 
 fn matches(file: File, search_key: Str) -> Bool {
@@ -192,7 +196,8 @@ fn App.add_missing_rows(edit self) {
 }
 
 pub fn App.open_tab(edit self, tab: Tab) {
-  (@tab, @rows, @selected, @last_act) = (tab, [], 0, none)
+  (@tab, @rows, @selected) = (tab, [], 0)
+  @forget_last_act()
   @destroyed_rows = @find_destroyed()
   @add_missing_rows()
 }
@@ -319,8 +324,7 @@ pub fn App.record_destruction(edit self, offer: Offer, method: Answer, witness: 
     "Recorded {offer.files.size.with_noun("file", "files")} as destroyed, and wrote {sheet}."
   })
 
-  // The record can stand after a failure, as when its certificate couldn't be written.
-  if @office.has_recorded(offer) { @last_act = :recorded }
+  @remember_record(offer)
 }
 
 pub fn App.write_certificate(edit self, gone: Gone) {
@@ -351,7 +355,7 @@ pub fn App.decide(edit self, place: Place, choice: Choice) {
   @office.decide(place, choice) catch refused { return @show_failure(refused) }
   @notice = :done("{@office.file(place).id} is {choice_text(choice)}.")
   _ = @recount()
-  @last_act = :decided(@selected)
+  @remember_decision()
   if @selected + 1 < @rows.size { @selected += 1 }
 }
 
@@ -364,48 +368,6 @@ pub fn App.extend_by_years(edit self, place: Place, years: Int) {
 pub fn App.extend_to_typed_date(edit self, place: Place) {
   last = Date.parse(@typed.trim()) else return @refuse("Write the date like 2035-06-30.")
   @decide(place, :extend(last))
-}
-
-spec fn has_keeping_to_undo(office: Office, place: Place) -> Bool {
-  office.reviews.get(place.town) is some(review)
-    and review.town.files.get(place.at) is some(file)
-    and review.ledger.latest(file) is some(decision)
-    and decision.choice is not :approve
-}
-
-pub fn App.undo(edit self) {
-  // By itself, u takes back only an approval, or the decision that the last key made.
-  claim before Office.take_back(office, place) {
-    if (old @last_act) is some(:decided(row)) {
-      (old @rows).get(row) == place
-    } else {
-      not has_keeping_to_undo(office, place)
-    }
-  }
-
-  match @last_act.take() else return @undo_selected() {
-    :recorded => @refuse("A record can't be undone.")
-    :decided(row) => {
-      // The selection goes back first, so that if the save fails, another try is about this file.
-      @selected = row
-      @take_back(@rows[row])
-    }
-  }
-}
-
-fn App.undo_selected(edit self) {
-  place = @rows[@selected]
-  choice = @office.choice_to_undo(place) catch refused { return @refuse(refused.why) }
-  if choice is :approve { @take_back(place) } else { @dialog = :confirm_undo(place, choice) }
-}
-
-pub fn App.take_back(edit self, place: Place) {
-  claim if @notice is some(:done(_)) { Office.take_back(place: place) returned _ }
-
-  @dialog = none
-  choice = @office.take_back(place) catch refused { return @show_failure(refused) }
-  @notice = :done("Taken back: {@office.file(place).id} {choice_text(choice)}.")
-  _ = @recount()
 }
 
 // A change whose save failed late has still been made, so the counts may have changed.

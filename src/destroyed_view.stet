@@ -25,8 +25,7 @@ fn destroyed_list(edit app: App) {
   })
 
   if ui.is_pressed(:char('c'), help: "write its certificate") { app.write_certificate(gone) }
-  if ui.is_pressed(:enter, help: "why") { app.dialog = :destroyed_reasons(gone) }
-  for key in "aepud".chars {
+  for key in "aepd".chars {
     if ui.is_pressed(:char(key)) { app.refuse_change(gone) }
   }
 }

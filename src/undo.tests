@@ -225,6 +225,13 @@ test "u straight after a record says that it can't be undone, and ends no keepin
   expect shown.contains("A record can't be undone.") and screen.app.dialog is none
 }
 
+test "the last line doesn't offer u straight after a record, or in Destroyed" {
+  var screen = with_two_signed_and_kept()
+  expect not screen.press("d" + record).contains("u undo")
+  expect screen.press(down).contains("p permanent  u undo  enter why")
+  expect not screen.press(right).contains("u undo")
+}
+
 test "u says so after any record, even in Lists, in an empty tab or with no certificate" {
   var screen = Screen(with_three_signed(), :lists)
   if each(false, true) { io.save("office/certificates", "a file in its place") }

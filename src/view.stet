@@ -1,12 +1,12 @@
 // What the screen shows, and what each key does. The view runs again after every key, so it changes
 // the state only inside a handler.
-part destroyed_view, dialogs, lists_view, recording_view
+part destroyed_view, dialogs, lists_view, recording_view, undo_view
 
 import unicode
 import extra/term_ui as ui
 import extra/tui { Style }
 import unicode/wrapping
-import ./app { App, Gone, Step, Tab }
+import ./app { App, Dialog, Gone, Step, Tab }
 import ./decisions { Choice, DisposalList }
 import ./explain { Reason, Status, choice_text }
 import ./folder
@@ -57,26 +57,12 @@ table color_of(status: Status) -> tui.Color {
   :permanent or :needed or :extended            => :cyan
 }
 
-// Ctrl-C, Ctrl-L and Ctrl-Z are for the terminal, and don't count.
-fn is_key_other_than(char: Char, event: tui.Event) -> Bool {
-  match event {
-    :key(:char('c' | 'l' | 'z'), :ctrl) => false
-    :key(:char(pressed), :plain) => pressed != char
-    :key(_, _) => true
-    else => false
-  }
-}
-
 pub fn show(edit app: App) {
   // A notice lasts until the next key, though not one such as Ctrl-L, which only redraws.
   ui.intercept_keys(event => {
     if event is :key(_, :plain) { app.notice = none }
-    if is_key_other_than('u', event) { app.last_act = none }
     false
   })
-
-  // A record may be made in Lists, or leave its tab with no row to press u on.
-  if app.last_act is some(:recorded) and ui.is_pressed(:char('u')) { app.undo() }
 
   ui.row(() => {
     ui.label(" Keep or Destroy", style: strong)
@@ -92,6 +78,9 @@ pub fn show(edit app: App) {
     :lists => town_list(edit app)
   }
 
+  // The last line lists the keys in the order of these calls.
+  undo_key(edit app)
+  reasons_key(edit app)
   recall_line(app)
   if app.office.warning is some(warning) { ui.text(warning, style: alarm) }
   notice_line(app)
@@ -168,8 +157,6 @@ fn file_list(edit app: App) {
 
   if ui.is_pressed(:char('e'), help: "extend") { app.dialog = :extend(place) }
   if ui.is_pressed(:char('p'), help: "permanent") { app.decide(place, :keep_permanently) }
-  if ui.is_pressed(:char('u'), help: "undo") { app.undo() }
-  if ui.is_pressed(:enter, help: "why") { app.dialog = :reasons(place) }
 }
 
 fn file_cell(app: App, place: Place, column: Size) {
@@ -236,6 +223,13 @@ fn reason_row(reason: Reason, ruling: Term) {
   })
 }
 
+fn reasons_key(edit app: App) {
+  dialog = app.current().map(place => Dialog.reasons(place))
+    else app.current_gone().map(gone => Dialog.destroyed_reasons(gone))
+    else return
+  if ui.is_pressed(:enter, help: "why") { app.dialog = dialog }
+}
+
 fn reasons_dialog(edit app: App, place: Place) {
   review = app.office.reviews[place.town]
   ui.dialog("reasons", review.town.name, width: :percent(96), height: :percent(90), () => {
@@ -269,23 +263,6 @@ fn date_dialog(edit app: App, place: Place) {
     }
 
     cancel_keys(edit app)
-  })
-}
-
-// The u may have been a slip, or part of a word, so no key but y does anything here.
-fn undo_dialog(edit app: App, place: Place, choice: Choice) {
-  ui.intercept_keys(event => {
-    is_canceled = is_key_other_than('y', event)
-    if is_canceled { app.dialog = none }
-    is_canceled
-  })
-
-  town = app.office.reviews[place.town].town.name
-  ui.dialog("undo", "Take back a decision", width: :percent(85), () => {
-    ui.text("{town}'s file {explain.name(app.office.file(place))} was {choice_text(choice)}.")
-    ui.text("Take that back? Any key but y cancels.", style: strong)
-    if ui.is_pressed(:char('y'), help: "yes") { app.take_back(place) }
-    ui.key_help()
   })
 }
 
