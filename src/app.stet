@@ -8,7 +8,6 @@ import ./decisions { Certificate, Choice, DestroyedFile, Entry }
 import ./explain { choice_text }
 import ./folder
 import ./office { Answer, Offer, Office, Place, Refused, Scope, keys_to_strike, recall_warning }
-import ./records { File }
 import ./review { Review, Verdict }
 
 pub table Tab | title: Str   | if_empty: Str {
@@ -96,16 +95,12 @@ pub fn App.select(edit self, row: Size) {
   @selected = row
 }
 
-fn matches(file: File, search_key: Str) -> Bool {
-  file.key().contains(search_key)
-    or unicode.name_key(file.title).contains(search_key)
-    or file.rules.any(rule => unicode.name_key(rule.series) == search_key)
-}
-
-fn matches_record(file: DestroyedFile, search_key: Str) -> Bool {
-  file.entry.key.contains(search_key)
-    or unicode.name_key(file.entry.title).contains(search_key)
-    or file.series.any(series => unicode.name_key(series) == search_key)
+// The one rule for a search, whether a file is in the inventory or on a certificate. It finds part
+// of a number or a title, but only the whole of a series.
+fn matches<T>(search_key: Str, key: Str, title: Str, series: [T], name_of: fn(T) -> Str) -> Bool {
+  key.contains(search_key)
+    or unicode.name_key(title).contains(search_key)
+    or series.any(each => unicode.name_key(name_of(each)) == search_key)
 }
 
 pub fn App.is_filtered(self) -> Bool { not @search.is_empty() or @only_town is not none }
@@ -146,7 +141,9 @@ fn destroyed_in(review: Review, town: Size, search_key: Str) -> List<Gone> {
 
   for certificate, record in reverse review.ledger.certificates {
     for line, file in record.files {
-      if not search_key.is_empty() and not matches_record(file, search_key) { continue }
+      is_shown = search_key.is_empty()
+        or matches(search_key, file.entry.key, file.entry.title, file.series, name => name)
+      if not is_shown { continue }
       found.push(Gone { town, certificate, line, at: positions.get(file.entry) })
     }
   }
@@ -177,7 +174,10 @@ fn App.recount(edit self) -> List<Place> {
     if not @shows_town(review) { continue }
     for at, verdict in review.verdicts {
       if review.destroyed[at] { continue }
-      if not search_key.is_empty() and not matches(review.town.files[at], search_key) { continue }
+      file = review.town.files[at]
+      is_shown = search_key.is_empty()
+        or matches(search_key, file.key(), file.title, file.rules, rule => rule.series)
+      if not is_shown { continue }
       tab = tab_for(verdict)
       @counts.increment(tab)
       if tab == @tab { places.push(Place { town, at }) }
