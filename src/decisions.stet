@@ -145,42 +145,56 @@ pub fn Ledger.has_signed_for(self, entry: Entry) -> Bool {
   @lists.any(list => list.state is :signed(_) and list.files.has(entry))
 }
 
-// Returns the day on which each file was first signed for.
-pub fn Ledger.signed_on(self) -> Map<Entry, Date> {
+// Says which list signed for each file, and when. No save puts a file on two signed lists, but if
+// it's on two anyway, the earlier day counts.
+pub fn Ledger.signings(self) -> Map<Entry, Signing> {
   claim are_first_signings(@lists, result)
 
-  var days = Map<Entry, Date>()
+  var found = Map<Entry, Signing>()
   for done, list in @lists {
-    invariant are_first_signings(@lists[..done], days)
+    invariant are_first_signings(@lists[..done], found)
 
     :signed(on) = list.state else continue
-    spec before = days
+    signing = Signing { on, list: list.number }
+    spec before = found
     for seen, entry in list.files {
       invariant every other: Entry {
-        days.get(other)
+        found.get(other)
           == if list.files[..seen].has(other) {
-            some(min(before.get(other) else on, on))
+            some(earlier(before.get(other), signing))
           } else {
             before.get(other)
           }
       }
 
-      days[entry] = min(days.get(entry) else on, on)
+      found[entry] = earlier(found.get(entry), signing)
     }
   }
 
-  days
+  found
 }
 
-spec fn are_first_signings(lists: [DisposalList], days: Map<Entry, Date>) -> Bool {
-  (every entry, day in days {
-    any list in lists { list.state == :signed(day) and list.files.has(entry) }
+fn earlier(known: Signing?, next: Signing) -> Signing {
+  if known is some(first) and first.on <= next.on { first } else { next }
+}
+
+// One of the lists signed for the file just as `signing` says, and none did sooner. If there's no
+// signing, none did at all.
+pub spec fn is_first_signing(lists: [DisposalList], entry: Entry, signing: Signing?) -> Bool {
+  (if signing is some(first) {
+    any list in lists {
+      list.number == first.list and list.state == :signed(first.on) and list.files.has(entry)
+    }
   })
     and every list in lists {
-      if list.state is :signed(on) {
-        every entry in list.files { days.get(entry) is some(day) and day <= on }
+      if list.state is :signed(on) and list.files.has(entry) {
+        signing is some(first) and first.on <= on
       }
     }
+}
+
+spec fn are_first_signings(lists: [DisposalList], found: Map<Entry, Signing>) -> Bool {
+  every entry: Entry { is_first_signing(lists, entry, found.get(entry)) }
 }
 
 pub spec fn is_certified(certificates: [Certificate], entry: Entry) -> Bool {
@@ -236,7 +250,7 @@ pub fn Ledger.cancel_approvals(edit self, struck: [Entry], today: Date) {
   claim @lists == old @lists and @certificates == old @certificates
   claim cancels_approvals(old self, self, struck, today)
 
-  (signed, certified) = (@signed_on(), @certified())
+  (signed, certified) = (@signings(), @certified())
   prove every entry: Entry { signed.has(entry) == is_signed_for(old self, entry) }
   for done, file in struck {
     invariant cancels_approvals(old self, self, struck[..done], today)

@@ -1,6 +1,6 @@
 // Chooses the files that may be recorded as destroyed, and makes the record of them.
 import ./cells
-import ./decisions { Certificate, DestroyedFile, Entry, Ledger, Signing }
+import ./decisions { Certificate, DestroyedFile, Entry }
 import ./disposal { marked }
 import ./explain
 import ./needs { find_keepers }
@@ -68,16 +68,6 @@ pub fn remaining_needer(review: Review, at: Size) -> Size? {
   none
 }
 
-fn signings(ledger: Ledger) -> Map<Entry, Signing> {
-  var found = Map<Entry, Signing>()
-  for list in ledger.lists {
-    :signed(on) = list.state else continue
-    for entry in list.files { found[entry] = Signing { on, list: list.number } }
-  }
-
-  found
-}
-
 // A series has a rule for each of its periods.
 fn series_of(file: File) -> List<Text> {
   var series = file.rules.map(rule => rule.series)
@@ -105,12 +95,14 @@ pub fn certify(
   proved require may_be_certified(review, taken)
   claim is_record_of(review, taken, result)
 
-  signed = signings(review.ledger)
   files = taken.map(at => {
     file = review.town.files[at]
-    entry = Entry.of(file)
-    signing = signed.get(entry) else panic("a file that's signed off is on a signed list")
-    DestroyedFile { entry, id: file.id, series: series_of(file), signing }
+    DestroyedFile {
+      entry: Entry.of(file),
+      id: file.id,
+      series: series_of(file),
+      signing: review.signing(at),
+    }
   })
 
   Certificate { town: review.town.name, number, on: review.today, method, witness, files }

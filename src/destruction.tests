@@ -1,4 +1,4 @@
-import ./decisions { DisposalList }
+import ./decisions { DisposalList, Ledger, Signing }
 import ./helpers { ashby, chain_of, date }
 import ./records { Hold, Town }
 

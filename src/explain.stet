@@ -133,21 +133,6 @@ pub table Status | label: Str {
   running        | "Not yet due"
 }
 
-fn signing_of(review: Review, at: Size) -> Signing {
-  claim any list in review.ledger.lists {
-    list.state == :signed(result.on) and list.files.has(Entry.of(review.town.files[at]))
-  }
-
-  entry = Entry.of(review.town.files[at])
-  for list in review.ledger.lists {
-    if list.state is :signed(on) and list.files.has(entry) {
-      return Signing { on, list: list.number }
-    }
-  }
-
-  panic("a file that's signed off is on a signed list")
-}
-
 // Its dates or its table have changed since, or it's another file with the same number and title.
 fn was_too_soon(review: Review, at: Size, signing: Signing) -> Bool {
   not review.town.scheduled_term(at).is_over(signing.on)
@@ -198,7 +183,7 @@ fn why_it_stays(review: Review, at: Size) -> Status {
 const old_number_advice = "If it's a new file with an old number, give it a new title."
 
 fn signing_text(review: Review, at: Size) -> Text {
-  signing = signing_of(review, at)
+  signing = review.signing(at)
   when = "on {signing.on}, in {review.town.name}'s list {signing.list}"
   if status(review, at) is :signed_off { return "Signed off for destruction {when}." }
   if was_too_soon(review, at, signing) {
@@ -237,7 +222,7 @@ fn unsigned_needer(review: Review, at: Size) -> Size? {
 
 fn gone_text(review: Review, at: Size) -> Text {
   if status(review, at) is :destroyed { return "It's gone, and nothing would keep it." }
-  if was_too_soon(review, at, signing_of(review, at)) {
+  if was_too_soon(review, at, review.signing(at)) {
     return "It's gone, but by these dates it wasn't due when it was signed for. {old_number_advice}"
   }
 

@@ -1,6 +1,8 @@
 // Puts a town's periods, holds, needs and decisions together, and says where each file stands.
 import time { Date }
-import ./decisions { Entry, Ledger, is_certified, is_retained, is_signed_off, lengthen }
+import ./decisions {
+  Entry, Ledger, Signing, is_certified, is_first_signing, is_retained, is_signed_off, lengthen,
+}
 import ./needs { find_keepers }
 import ./records { File, Town, all_periods_have_run, is_held }
 import ./terms { Term }
@@ -31,14 +33,17 @@ pub type Review {
   pub readonly ledger: Ledger,
   pub readonly today: Date,
   pub readonly datings: List<Dating>,
+  pub readonly signings: List<Signing?>,
   pub readonly verdicts: List<Verdict>,
   // This is apart from the verdicts, since a destroyed file's row counts for others as it did.
   pub readonly destroyed: List<Bool>,
 }
   where datings.size == town.files.size
+    and signings.size == town.files.size
     and verdicts.size == town.files.size
     and destroyed.size == town.files.size
   claim are_dated(@town.value, @ledger, @datings)
+  claim are_signings(@town.value, @ledger, @signings)
   claim are_judged(@town.value, @ledger, @today, @datings, @verdicts)
   claim none_is_overkept(@town.value, @ledger, @datings)
   claim none_waits_in_vain(@town.value, @ledger, @today, @verdicts)
@@ -83,6 +88,12 @@ pub spec fn are_dated(town: Town, ledger: Ledger, datings: [Dating]) -> Bool {
       } else {
         dating.term == dating.own
       }
+  }
+}
+
+pub spec fn are_signings(town: Town, ledger: Ledger, signings: [Signing?]) -> Bool {
+  signings.size == town.files.size and every at, file in town.files {
+    is_first_signing(ledger.lists, Entry.of(file), signings[at])
   }
 }
 
@@ -185,6 +196,13 @@ fn date_files(town: Town, ledger: Ledger) -> List<Dating> {
   })
 }
 
+fn signings_of(town: Town, ledger: Ledger) -> List<Signing?> {
+  claim are_signings(town, ledger, result)
+
+  by_entry = ledger.signings()
+  town.files.map(file => by_entry.get(Entry.of(file)))
+}
+
 // How firmly a file is kept. It's kept as firmly as any file that needs it.
 type Grip = spent | approved | kept
 
@@ -194,11 +212,11 @@ fn own_grip(
   today: Date,
   at: Size,
   dating: Dating,
-  signed: Date?,
+  signing: Signing?,
 ) -> Grip {
   require at < town.files.size
 
-  if signed is some(on) {
+  if signing?.on is some(on) {
     // If its periods hadn't run, it may be a new file with an old number and title.
     if dating.own.is_over(today) and town.scheduled_term(at).is_over(on) { :spent } else { :kept }
   } else {
@@ -212,15 +230,19 @@ table signed_verdict(grip: Grip) -> Verdict {
   :kept     => :signed_kept
 }
 
-fn judge_files(town: Town, ledger: Ledger, today: Date, datings: [Dating]) -> List<Verdict> {
-  proved require are_dated(town, ledger, datings)
+fn judge_files(
+  town: Town,
+  ledger: Ledger,
+  today: Date,
+  datings: [Dating],
+  signings: [Signing?],
+) -> List<Verdict> {
+  proved require are_dated(town, ledger, datings) and are_signings(town, ledger, signings)
   claim are_judged(town, ledger, today, datings, result)
   claim none_waits_in_vain(town, ledger, today, result)
 
-  signed_on = ledger.signed_on()
-  signed = town.files.map(file => signed_on.get(Entry.of(file)))
   grips =
-    List.filled_by(datings.size, at => own_grip(town, ledger, today, at, datings[at], signed[at]))
+    List.filled_by(datings.size, at => own_grip(town, ledger, today, at, datings[at], signings[at]))
   links = town.files.map(file => file.needs)
   keepers = find_keepers(links, grips.map(grip => Int(grip)))
   prove every group: List<Int> {
@@ -232,7 +254,7 @@ fn judge_files(town: Town, ledger: Ledger, today: Date, datings: [Dating]) -> Li
   }
 
   List.filled_by(datings.size, at => {
-    if signed[at] is not none { return signed_verdict(grips[keepers[at].source]) }
+    if signings[at] is not none { return signed_verdict(grips[keepers[at].source]) }
     if not datings[at].term.is_over(today) { return :stays }
     if grips[at] is :kept { return :due }
     if keepers[at].via is some(other) { :waits_for(other) } else { :ready }
@@ -241,10 +263,19 @@ fn judge_files(town: Town, ledger: Ledger, today: Date, datings: [Dating]) -> Li
 
 pub fn Review.new(town: Frozen<Town>, take ledger: Ledger, today: Date) -> Review {
   datings = date_files(town.value, ledger)
-  verdicts = judge_files(town.value, ledger, today, datings)
+  signings = signings_of(town.value, ledger)
+  verdicts = judge_files(town.value, ledger, today, datings, signings)
   certified = ledger.certified()
   destroyed = town.files.map(file => not certified.is_empty() and certified.has(Entry.of(file)))
-  Review { town, ledger, today, datings, verdicts, destroyed }
+  Review { town, ledger, today, datings, signings, verdicts, destroyed }
+}
+
+// Which list signed for this file, and when. Call this only if its verdict is a signed one.
+pub fn Review.signing(self, at: Size) -> Signing {
+  require at < @signings.size
+  claim is_first_signing(@ledger.lists, Entry.of(@town.files[at]), result)
+
+  @signings[at] else panic("a file that's signed off is on a signed list")
 }
 
 // Recording a destruction changes no file's date, and no verdict.
@@ -263,8 +294,11 @@ pub proof fn certificates_change_nothing_else(
   }
 
   dates_ignore_certificates(town.value, before, after)
+  signings_ignore_certificates(town.value, before, after)
   if date_files(town.value, before) returns datings {
-    verdicts_ignore_certificates(town.value, before, after, today, datings)
+    if signings_of(town.value, before) returns signings {
+      verdicts_ignore_certificates(town.value, before, after, today, datings, signings)
+    }
   }
 }
 
@@ -275,16 +309,25 @@ proof fn dates_ignore_certificates(town: Town, before: Ledger, after: Ledger) {
   }
 }
 
+proof fn signings_ignore_certificates(town: Town, before: Ledger, after: Ledger) {
+  require before.lists == after.lists
+  claim if signings_of(town, before) returns was {
+    if signings_of(town, after) returns now { was == now }
+  }
+}
+
 proof fn verdicts_ignore_certificates(
   town: Town,
   before: Ledger,
   after: Ledger,
   today: Date,
   datings: [Dating],
+  signings: [Signing?],
 ) {
   require identical(before.decisions, after.decisions) and before.lists == after.lists
   require are_dated(town, before, datings) and are_dated(town, after, datings)
-  claim if judge_files(town, before, today, datings) returns was {
-    if judge_files(town, after, today, datings) returns now { was == now }
+  require are_signings(town, before, signings) and are_signings(town, after, signings)
+  claim if judge_files(town, before, today, datings, signings) returns was {
+    if judge_files(town, after, today, datings, signings) returns now { was == now }
   }
 }
