@@ -1,9 +1,8 @@
 // Chooses the files that may be recorded as destroyed, and makes the record of them.
 import ./cells
 import ./decisions { Certificate, DestroyedFile, Entry }
-import ./disposal { marked }
 import ./explain
-import ./needs { find_keepers }
+import ./needs { marked, marked_needer }
 import ./records { File }
 import ./review { Review, is_unneeded }
 
@@ -58,14 +57,9 @@ pub fn remaining_needer(review: Review, at: Size) -> Size? {
   require at < review.destroyed.size
   claim if result is none { leaves_no_needer(review, [at]) }
 
-  ranks = List.filled_by(review.destroyed.size, other => {
-    if other == at or review.destroyed[other] { 0 } else { 1 }
-  })
-
-  keepers = find_keepers(review.town.files.map(file => file.needs), ranks)
-  if ranks[keepers[at].source] > 0 { return keepers[at].source }
-  prove is_gone_with(review, [at], marked(keepers.map(keeper => ranks[keeper.source] == 0)))
-  none
+  remains =
+    List.filled_by(review.destroyed.size, other => other != at and not review.destroyed[other])
+  marked_needer(review.town.files.map(file => file.needs), remains, at)
 }
 
 // A series has a rule for each of its periods.

@@ -1,6 +1,6 @@
 // Chooses the files for a town's list, and checks a list again before it's acted on.
 import ./decisions { DisposalList, Entry, Ledger, is_signed_off }
-import ./needs { find_keepers }
+import ./needs { find_keepers, marked }
 import ./records { File, Town }
 import ./review { Review, is_free, is_spent, is_unneeded }
 
@@ -70,12 +70,6 @@ proof fn safe_within(review: Review, listed: [Int], group: [Int]) {
 
   // This is the group that `is_safe` asks for.
   prove goes_with(review, listed, group)
-}
-
-pub spec fn marked(marks: [Bool]) -> [Int] {
-  claim every at: Int { result.has(at) == (0 <= at < marks.size and marks[at]) }
-
-  range_list(0, marks.size).filter(at => 0 <= at < marks.size and marks[at])
 }
 
 pub fn ready_files(review: Review) -> List<Size> {
@@ -153,7 +147,8 @@ pub fn find_obstacle(review: Review, list: DisposalList) -> Obstacle? {
   named = Set.of(list.files)
   is_listed = entries.map(entry => named.has(entry))
 
-  // A signed file passes on the needs of any file that the list leaves behind.
+  // A signed file passes on the needs of any file that the list leaves behind. The ranks work as in
+  // `needs.marked_needer`, but for all the files at once.
   ranks = List.filled_by(entries.size, at => {
     if is_listed[at] or review.verdicts[at] is :signed_needed | :signed_off { 0 } else { 1 }
   })

@@ -1,7 +1,7 @@
 // Puts the chain of dates behind a file into words.
 import time { Date }
 import ./decisions { Certificate, Choice, Decision, DestroyedFile, Entry, Signing }
-import ./needs { find_keepers }
+import ./needs { marked_needer }
 import ./records { File, Rule, term_from }
 import ./review { Review, is_spent }
 import ./terms { Term }
@@ -213,11 +213,10 @@ pub fn destruction_text(certificate: Certificate, file: DestroyedFile) -> Text {
     + "It was signed for on {file.signing.on}, in list {file.signing.list}."
 }
 
-// Returns a file that isn't signed for, and needs this one through some chain.
+// Returns a file that isn't signed for, and needs this signed one through some chain.
 fn unsigned_needer(review: Review, at: Size) -> Size? {
-  ranks = review.verdicts.map(verdict => if verdict.is_signed() { 0 } else { 1 })
-  source = find_keepers(review.town.files.map(file => file.needs), ranks)[at].source
-  if ranks[source] > 0 { source } else { none }
+  are_unsigned = review.verdicts.map(verdict => not verdict.is_signed())
+  marked_needer(review.town.files.map(file => file.needs), are_unsigned, at)
 }
 
 fn gone_text(review: Review, at: Size) -> Text {

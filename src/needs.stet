@@ -96,3 +96,42 @@ pub fn find_keepers(needs: [List<Size>], ranks: [Int]) -> List<Keeper> {
 
   keepers
 }
+
+// Returns a marked file that is this one, or needs it through some chain.
+pub fn marked_needer(needs: [List<Size>], marks: [Bool], at: Size) -> Size? {
+  require marks.size == needs.size and at < needs.size
+  proved require links_fit(needs)
+  claim if result is some(found) {
+    found < marks.size and marks[found] and every group: List<Int> {
+      if is_closed(needs, group) and group.has(at) { group.has(found) }
+    }
+  } else {
+    any group: List<Int> { is_unmarked_around(needs, marks, at, group) }
+  }
+
+  // A file's source has the highest rank among itself and all that need it. So if the marked files
+  // outrank the rest, the source is marked whenever any of those is.
+  ranks = marks.map(is_marked => if is_marked { 1 } else { 0 })
+  keepers = find_keepers(needs, ranks)
+  if marks[keepers[at].source] { return keepers[at].source }
+  prove is_unmarked_around(
+    needs,
+    marks,
+    at,
+    marked(keepers.map(keeper => not marks[keeper.source])),
+  )
+  none
+}
+
+// The group has this file and all that need it, and none of it is marked.
+pub spec fn is_unmarked_around(needs: [List<Size>], marks: [Bool], at: Int, group: [Int]) -> Bool {
+  is_closed(needs, group)
+    and group.has(at)
+    and every other, is_marked in marks { not (is_marked and group.has(other)) }
+}
+
+pub spec fn marked(marks: [Bool]) -> [Int] {
+  claim every at: Int { result.has(at) == (0 <= at < marks.size and marks[at]) }
+
+  range_list(0, marks.size).filter(at => 0 <= at < marks.size and marks[at])
+}

@@ -13,6 +13,12 @@ test "files that need each other wait for the last of them" {
   expect sources([[0]], [4]) == [0]
 }
 
+test "a marked needer is found through unmarked files, and never among those that are needed" {
+  chain: List<List<Size>> = [[1], [2], []]
+  expect marked_needer(chain, [true, false, false], 2) == 0
+  expect marked_needer(chain, [false, false, true], 1) is none
+}
+
 type Position = Int where 0 <= it < 6
 
 test "each file gets the highest rank that can reach it" (
