@@ -33,7 +33,7 @@ fn destroyed_list(edit app: App) {
 // Returns the file's position in its town, if it reads "Gone but wanted".
 fn wanted_row(app: App, gone: Gone) -> Size? {
   at = try gone.at
-  if explain.status(app.office.reviews[gone.town], at) is :wanted { at } else { none }
+  if app.office.reviews[gone.town].status(at) is :wanted { at } else { none }
 }
 
 fn destroyed_name(app: App, gone: Gone) -> Text {

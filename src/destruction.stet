@@ -46,7 +46,7 @@ pub fn signed_off_files(review: Review) -> List<Size> {
 pub fn kept_files(review: Review) -> List<Text> {
   var ids = List<Text>()
   for at, file in review.town.files {
-    if explain.status(review, at) is :signed_kept { ids.push(file.id) }
+    if review.status(at) is :signed_kept { ids.push(file.id) }
   }
 
   ids

@@ -1,5 +1,4 @@
 import ./decisions { Ledger, ListState }
-import ./explain
 import ./helpers { ashby, chain_of, date }
 import ./records { Hold }
 
@@ -95,7 +94,7 @@ test "a list can be signed just if no file that I'd then be told to keep needs a
     after = Review.new(review.town, ledger, today)
     last = if review.town.files[3].needs.is_empty() { listed[listed.size - 1] } else { 3 }
     is_harmless =
-      List.filled_by(last + 1, at => explain.status(after, at)).all(status => status is :signed_off)
+      List.filled_by(last + 1, at => after.status(at)).all(status => status is :signed_off)
     expect (find_obstacle(review, list) is none) == is_harmless
     if is_harmless { signable.extend(listed) }
   }

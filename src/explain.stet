@@ -3,7 +3,7 @@ import time { Date }
 import ./decisions { Certificate, Choice, Decision, DestroyedFile, Entry, Signing }
 import ./needs { marked_needer }
 import ./records { File, Rule, term_from }
-import ./review { Review, is_spent }
+import ./review { Review }
 import ./terms { Term }
 
 // One reason to keep a file. `depth` is above 0 for a reason that belongs to a file that needs it.
@@ -116,68 +116,9 @@ pub fn reasons(review: Review, at: Size) -> List<Reason> {
   chain_from(review, kept_for else return others) + others
 }
 
-pub table Status | label: Str {
-  destroyed      | "Destroyed"
-  wanted         | "Gone but wanted"
-  signed_off     | "Signed off"
-  signed_kept    | "Signed, keep it"
-  due            | "Due"
-  ready          | "Approved"
-  waiting        | "Approved, waits"
-  held           | "On hold"
-  permanent      | "Permanent"
-  undated        | "Date missing"
-  unscheduled    | "No period"
-  needed         | "Needed"
-  extended       | "Extended"
-  running        | "Not yet due"
-}
-
 // Its dates or its table have changed since, or it's another file with the same number and title.
 fn was_too_soon(review: Review, at: Size, signing: Signing) -> Bool {
   not review.town.scheduled_term(at).is_over(signing.on)
-}
-
-// Its periods had run when its town signed, nothing of its own keeps it today, and the same
-// goes for every file that needs it.
-spec fn is_cleared(review: Review, at: Int) -> Bool {
-  (town, ledger) = (review.town.value, review.ledger)
-  file = town.files[at]
-  is_spent(town, ledger, file, review.today) and every position, other in town.files {
-    if other.needs.has(at) { review.verdicts[position] is :signed_off }
-  }
-}
-
-pub fn status(review: Review, at: Size) -> Status {
-  // This status tells the officer that she may destroy the file.
-  claim if result is :signed_off { is_cleared(review, at) }
-  claim (result is :signed_off | :destroyed) == (review.verdicts[at] is :signed_off)
-  claim (result is :destroyed | :wanted) == review.destroyed[at]
-
-  match review.verdicts[at] {
-    :signed_off if review.destroyed[at] => :destroyed
-    _ if review.destroyed[at] => :wanted
-    :signed_off => :signed_off
-    :signed_kept | :signed_needed => :signed_kept
-    :due => :due
-    :ready => :ready
-    :waits_for(_) => :waiting
-    :stays => why_it_stays(review, at)
-  }
-}
-
-fn why_it_stays(review: Review, at: Size) -> Status {
-  file = review.town.files[at]
-  own = review.datings[at].own
-  if file.holds.any(hold => not hold.term().is_over(review.today)) { return :held }
-  if own.is_over(review.today) { return :needed }
-  match own {
-    :forever => :permanent
-    :undated if file.rules.is_empty() or file.rules.any(rule => rule.period is :unlisted) =>
-      :unscheduled
-    :undated => :undated
-    :through(_) => if own == review.town.required_term(at) { :running } else { :extended }
-  }
 }
 
 const old_number_advice = "If it's a new file with an old number, give it a new title."
@@ -185,7 +126,7 @@ const old_number_advice = "If it's a new file with an old number, give it a new 
 fn signing_text(review: Review, at: Size) -> Text {
   signing = review.signing(at)
   when = "on {signing.on}, in {review.town.name}'s list {signing.list}"
-  if status(review, at) is :signed_off { return "Signed off for destruction {when}." }
+  if review.status(at) is :signed_off { return "Signed off for destruction {when}." }
   if was_too_soon(review, at, signing) {
     "Don't destroy it. It was signed for {when}, but by these dates it wasn't due then. {old_number_advice}"
   } else {
@@ -220,7 +161,7 @@ fn unsigned_needer(review: Review, at: Size) -> Size? {
 }
 
 fn gone_text(review: Review, at: Size) -> Text {
-  if status(review, at) is :destroyed { return "It's gone, and nothing would keep it." }
+  if review.status(at) is :destroyed { return "It's gone, and nothing would keep it." }
   if was_too_soon(review, at, review.signing(at)) {
     return "It's gone, but by these dates it wasn't due when it was signed for. {old_number_advice}"
   }

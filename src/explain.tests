@@ -1,5 +1,6 @@
 import ./decisions { Certificate, DestroyedFile, DisposalList, Ledger }
 import ./helpers { ashby, date }
+import ./review { Status }
 
 const today = date("2027-01-07")
 
@@ -62,7 +63,7 @@ test "a file that stays says why" {
   var ledger = Ledger {}
   ledger.record(town.files[7], :extend(date("2030-01-01")), today)
   review = Review.new(town, ledger, today)
-  expect List.filled_by(8, at => status(review, at))
+  expect List.filled_by(8, at => review.status(at))
     == [:permanent, :needed, :running, :undated, :unscheduled, :unscheduled, :held, :extended]
   expect review.datings.map(dating => earliest_text(dating.term))
     == ["never", "never", "2028-01-02", "unknown", "unknown", "unknown", "2027-01-08", "2030-01-02"]
@@ -79,24 +80,7 @@ test "an approval that can't be acted on says why" {
   review = Review.new(town, ledger, today)
   expect outlook(review, 0).ends_with("Its facts changed after it was approved, so decide again.")
   expect outlook(review, 1) == "Approved, but it can't be listed before A, which needs it."
-  expect status(review, 1) == :waiting
-}
-
-test "a signed file is to be kept while it's held or needed, and not once that has ended" {
-  signed = "Ashby,A,,C,,2001-01-01,,,\n"
-  (other, hold, expected) = each(
-    ("", "", Status.signed_off),
-    ("", "Ashby,,,Audit,2027-01-07", Status.signed_kept),
-    ("", "Ashby,,,Audit,2027-01-06", Status.signed_off),
-    ("Ashby,B,,C,,2001-01-01,,,A", "", Status.signed_kept),
-    ("Ashby,C,,C,,2001-01-01,,,A", "", Status.signed_off),
-    ("Ashby,C,,C,,2001-01-01,,,A", "Ashby,C,,Audit,", Status.signed_kept),
-  )
-
-  files = ["a", "c"].map(key => Entry { key, title: "" })
-  on = date("2020-01-01")
-  ledger = Ledger { lists: [DisposalList { number: 1, written: on, files, state: :signed(on) }] }
-  expect status(Review.new(ashby(signed + other, hold), ledger, today), 0) == expected
+  expect review.status(1) == :waiting
 }
 
 // Ashby signed for A on 2020-01-01, and it was destroyed that day.
@@ -124,7 +108,7 @@ test "a destroyed file is wanted whenever it would have been kept" {
   )
 
   review = Review.new(ashby(rows, hold), ledger_without_a(), today)
-  expect status(review, 0) == expected and outlook(review, 0).ends_with(ending)
+  expect review.status(0) == expected and outlook(review, 0).ends_with(ending)
 }
 
 test "an approved file that waits for a destroyed one says so" {

@@ -345,7 +345,7 @@ fn World.compare(self, real: Office) {
 
       expect stage == town.files[id].stage(ends[id], @today)
       expect (review.verdicts[found] is :ready) == ready.has(id)
-      status = explain.status(review, found)
+      status = review.status(found)
       expect (status is :signed_off | :destroyed) == not kept.has(id)
       expect (status is :destroyed | :wanted) == town.files[id].is_destroyed()
       strikes = explain.strikes_text(review, found) else ""

@@ -13,7 +13,7 @@ fn objection(review: Review, at: Size, choice: Choice) -> Text? {
   match choice {
     :approve => match review.verdicts[at] {
       :due => none
-      :stays => "it isn't due ({explain.status(review, at).label.lower_ascii()})"
+      :stays => "it isn't due ({review.status(at).label.lower_ascii()})"
       :ready | :waits_for(_) => "it's already approved"
       :signed_kept | :signed_needed | :signed_off => "its town has signed for it"
     }

@@ -30,7 +30,7 @@ fn row_of(review: Review, entry: Entry) -> Size? {
 }
 
 fn reading_text(review: Review, at: Size) -> Text {
-  "{review.town.files[at].id} reads \"{explain.status(review, at).label}\""
+  "{review.town.files[at].id} reads \"{review.status(at).label}\""
 }
 
 fn files_in(review: Review, scope: Scope) -> List<Size> {
@@ -38,7 +38,7 @@ fn files_in(review: Review, scope: Scope) -> List<Size> {
 
   :one_file(id, entry) = scope else return destruction.signed_off_files(review)
   at = row_of(review, entry) else fail not_recorded(missing_text(id, entry))
-  is_signed_off = explain.status(review, at) is :signed_off
+  is_signed_off = review.status(at) is :signed_off
   if destruction.remaining_needer(review, at) is some(other) {
     subject = if is_signed_off { id } else { "{reading_text(review, at)}, and" }
     fail not_recorded("{subject} is needed by {review.town.files[other].id}, which isn't destroyed")

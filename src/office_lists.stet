@@ -88,8 +88,7 @@ fn obstacle_text(review: Review, obstacle: Obstacle) -> Text {
   files = review.town.files
   match obstacle {
     :missing(entry) => missing_text(entry.key, entry)
-    :not_ready(at) =>
-      "{files[at].id} may no longer go ({explain.status(review, at).label.lower_ascii()})"
+    :not_ready(at) => "{files[at].id} may no longer go ({review.status(at).label.lower_ascii()})"
     :needed(at, by) => "{files[at].id} is needed by {files[by].id}, which isn't on it"
   }
 }

@@ -1,4 +1,6 @@
 // Puts a town's periods, holds, needs and decisions together, and says where each file stands.
+part review_status
+
 import time { Date }
 import ./decisions {
   Entry, Ledger, Signing, is_certified, is_first_signing, is_retained, is_signed_off, lengthen,

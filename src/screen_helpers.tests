@@ -1,9 +1,10 @@
 // What the tests share to type into the view, with no terminal.
 import extra/term_ui as ui
 import ./app { App, Tab }
-import ./explain { Status }
 import ./office { Office }
+import ./review { Status }
 import ./view
+import ./explain
 
 pub const up = "\x1b[A"
 pub const down = "\x1b[B"
@@ -64,7 +65,7 @@ pub fn Screen.destroyed_ids(self) -> Text {
 // In the order of the inventory, whichever tab is open.
 pub fn Screen.statuses(self) -> List<Status> {
   review = @app.office.reviews[0]
-  List.filled_by(review.verdicts.size, at => explain.status(review, at))
+  List.filled_by(review.verdicts.size, at => review.status(at))
 }
 
 pub fn Screen.earliest_dates(self) -> List<Text> {

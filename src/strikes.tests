@@ -3,13 +3,12 @@ import io
 import system { FakeDisk }
 import ./cells
 import ./decisions { Entry }
-import ./explain { Status }
 import ./helpers { ash_row, date, f1_needs_f2, three_files, write_ash }
 import ./office { Office, Place, Refused }
 import ./office_helpers {
   certificate, files_on, open_folder, place_of, saved_ledger, with_three_listed, with_three_signed,
 }
-import ./review { Verdict }
+import ./review { Status, Verdict }
 import ./screen_helpers { Screen, down, escape, left, record }
 
 with Fs, Disk, FileInfo, FileControl = FakeDisk.new()

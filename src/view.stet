@@ -8,10 +8,10 @@ import extra/tui { Style }
 import unicode/wrapping
 import ./app { App, Dialog, Gone, Step, Tab }
 import ./decisions { Choice, DisposalList }
-import ./explain { Reason, Status, choice_text }
+import ./explain { Reason, choice_text }
 import ./folder
 import ./office { Offer, Place, Scope }
-import ./review { Review }
+import ./review { Review, Status }
 import ./terms { Term }
 
 // Laying out a chain of thousands for a small panel would slow every key.
@@ -166,7 +166,7 @@ fn file_cell(app: App, place: Place, column: Size) {
     1 => ui.label(review.town.files[place.at].id)
     2 => ui.label(review.town.files[place.at].title)
     3 => ui.label(explain.earliest_text(review.datings[place.at].term))
-    else => status_label(explain.status(review, place.at))
+    else => status_label(review.status(place.at))
   }
 }
 
@@ -175,7 +175,7 @@ fn status_label(status: Status) {
 }
 
 fn reasons_heading(review: Review, at: Size) {
-  color = color_of(explain.status(review, at))
+  color = color_of(review.status(at))
   ui.text(explain.outlook(review, at), style: Style { bold: true, color })
   if explain.strikes_text(review, at) is some(strikes) { ui.text(strikes) }
   ui.label("  Keep through  Because", style: muted)
