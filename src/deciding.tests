@@ -1,6 +1,7 @@
 // Approving a file, extending it and keeping it permanently. undo.tests has taking those back.
+import io
 import system { FakeDisk }
-import ./helpers { date, f1_needs_f2 }
+import ./helpers { ash_row, date, f1_needs_f2, write_ash }
 import ./office { Refused }
 import ./office_helpers { add_hold, open_folder, open_sample, place_of, with_three_signed }
 import ./screen_helpers { Screen, down, escape, right, up }
@@ -57,6 +58,18 @@ test "an extension that adds nothing is refused, even if the file has no end yet
   }
 
   office.decide(place_of(office, "EX-4"), :extend(date("2030-01-02")))
+}
+
+test "an extension has to outlast a released hold, and a closed case while another is open" {
+  rows =
+    ash_row("E1", "", cases: "C1;C2", series: "E") + ash_row("C1", "2026-01-01") + ash_row("C2", "")
+  (hold, end) = each(("", "2029-01-01"), ("Ash,E1,,Audit,2030-06-30", "2030-06-30"))
+  write_ash(rows, hold)
+  io.save("office/schedules/Ash.csv", helpers.periods)
+  var office = open_folder()
+  expect office.decide(place_of(office, "E1"), :extend(date(end))) fails Refused { why }
+    and why == "E1 wasn't changed: it's already kept through {end}."
+  office.decide(place_of(office, "E1"), :extend(date("2030-07-01")))
 }
 
 test "a signed file can be kept permanently, until that's taken back" {

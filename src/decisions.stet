@@ -145,6 +145,12 @@ pub fn Ledger.has_signed_for(self, entry: Entry) -> Bool {
   @lists.any(list => list.state is :signed(_) and list.files.has(entry))
 }
 
+// Like a decision, a strike follows a file's number.
+pub fn Ledger.was_struck(self, file: File) -> Bool {
+  key = file.key()
+  @lists.any(list => list.state is :signed(_) and list.struck.any(entry => entry.key == key))
+}
+
 // Says which list signed for each file, and when. No save puts a file on two signed lists, but if
 // it's on two anyway, the earlier day counts.
 pub fn Ledger.signings(self) -> Map<Entry, Signing> {

@@ -1,4 +1,5 @@
-// Puts the chain of dates behind a file into words.
+// Puts a file's dates, status and history into words. What may be done with it is decided
+// elsewhere.
 import time { Date }
 import ./decisions { Certificate, Choice, Decision, DestroyedFile, Entry, Signing }
 import ./needs { marked_needer }

@@ -3,9 +3,12 @@ part of office
 
 // The file is kept at least through this day, even if an open hold or a missing date hides its end.
 fn last_known_day(review: Review, at: Size) -> Date? {
-  explain.own_reasons(review, at)
-    .filter_map(reason => if reason.term is :through(last) { last } else { none })
-    .max()
+  file = review.town.files[at]
+  ends = file.rules.flat_map(rule => review.town.known_ends(at, rule.period))
+    + file.holds.filter_map(hold => hold.released)
+    + review.ledger.standing(file)
+      .filter_map(decision => if decision.choice is :extend(last) { last } else { none })
+  ends.max()
 }
 
 fn objection(review: Review, at: Size, choice: Choice) -> Text? {
@@ -64,7 +67,7 @@ fn objection_to_undo(review: Review, at: Size) -> Text? {
   if review.destroyed[at] { return "it's been destroyed" }
   file = review.town.files[at]
   latest = review.ledger.latest(file) else {
-    return if explain.strikes_text(review, at) is none { none } else { "a strike can't be undone" }
+    return if review.ledger.was_struck(file) { "a strike can't be undone" } else { none }
   }
 
   is_approval = latest.choice is :approve

@@ -90,6 +90,18 @@ pub fn Town.period_term(self, at: Size, period: Period) -> Term {
   }
 }
 
+// Returns the days through which a period is known to run. Unlike `period_term`, it has one for
+// each case that has closed, even while another is open.
+pub fn Town.known_ends(self, at: Size, period: Period) -> List<Date> {
+  terms: List<Term> = if period is :after(length, :case_closes) {
+    @files[at].cases.map(case => term_from(@files[case].closed, length))
+  } else {
+    [@period_term(at, period)]
+  }
+
+  terms.filter_map(term => if term is :through(last) { last } else { none })
+}
+
 pub spec fn all_periods_have_run(town: Town, file: File, day: Date) -> Bool {
   file.rules.size > 0 and every rule in file.rules { has_run(town, file, rule.period, day) }
 }
