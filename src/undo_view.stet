@@ -11,12 +11,12 @@ fn is_key_other_than(char: Char, event: tui.Event) -> Bool {
   }
 }
 
-fn undo_key(edit app: App) {
-  ui.intercept_keys(event => {
-    if is_key_other_than('u', event) { app.forget_last_act() }
-    false
-  })
+// `show` passes every event here. A handler of its own would run the view once more for each key.
+fn watch_for_other_keys(edit app: App, event: tui.Event) {
+  if is_key_other_than('u', event) { app.forget_last_act() }
+}
 
+fn undo_key(edit app: App) {
   // After a record, even one that leaves no row, and on a destroyed file, u only refuses.
   only_refuses = app.has_just_recorded() or app.current_gone() is not none
   if not only_refuses and app.current() is none { return }

@@ -61,6 +61,7 @@ pub fn show(edit app: App) {
   // A notice lasts until the next key, though not one such as Ctrl-L, which only redraws.
   ui.intercept_keys(event => {
     if event is :key(_, :plain) { app.notice = none }
+    watch_for_other_keys(edit app, event)
     false
   })
 
