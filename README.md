@@ -36,7 +36,7 @@ Ashby      IN-77       Foundation check, 12 Elm St   2019-04-03 Due
 The arrows change the tab and the row. Enter shows all of a file's reasons, `/` finds files, `t` shows one town, `r` reloads the tables, `?` lists the keys and `q` quits.
 
 ## The folder
-You keep three kinds of table, as CSV in UTF-8. sample/ has one of each. Every column below has to be there, in any order, and others are ignored. Dates are like 2019-06-30, and in the inventory and the holds, semicolons separate several values in a cell.
+You keep three kinds of table, as CSV in UTF-8. sample/ has one of each. Every column below has to be there, in any order. Others are ignored, so long as no two have the same heading. Dates are like 2019-06-30, and in the inventory and the holds, semicolons separate several values in a cell.
 
 | Table | Column | What it has |
 |-|-|-|
@@ -73,13 +73,26 @@ Once a town has saved decisions, it gets a marker such as `has-decisions/Ash.txt
 - **To rename a town,** rename its files in `schedules/`, `decisions/`, `has-decisions/`, `lists/` and `certificates/`, and change its name in the inventory and the holds.
 - **To retire a town,** move those files out of the folder, and remove its rows from the inventory and the holds.
 
-## What it can't notice
-- A mistyped series in a town's table can't always be noticed. If one of a series' rows has B-l for B-1, its files go without that period.
-- A number that has passed to another file can't be noticed. An extension or a permanent keeping stays with the number, so it keeps that other file, and not the one that you meant.
-- Nor can a mistyped date that's still in order, such as 2016 for 2026 on a file that was opened in 2015.
-- A wrong clock can't be noticed, since the computer's date is trusted. One that's ahead makes files due too soon, and an approval given then outlasts any hold that ends before that date. Today's date is at the top of the screen.
-- Lost decisions can't be noticed if their marker is lost too, or if they had none yet, as in a folder that this version has never opened.
-- Nor can a decisions file that was replaced by an older copy or edited by hand, so long as it's still well formed. After you restore one, look in `certificates/` for destructions that it lacks, since their files will seem not to be destroyed.
+## Known limits
+**A file that should stay can be listed or destroyed in these ways:**
+- After a reload fails, the screen shows the old tables with no lasting warning, so a file that you've just held may still read "Signed off". Destroy nothing until `r` succeeds.
+- `d` says "No file is left out" even if a signed file has been retitled or removed. That file is still on the signed sheet, and may be held, so go by the screen.
+- A table that has lost its last rows loads with no warning, and their holds and needs are gone.
+- Ditto marks (`"`) in two rows of holds.csv join them into one, and the second hold is lost.
+- A mistyped series isn't a mistake. With B-l for B-1 in a town's table, its files go without that period. A case with a mistyped series stays, but a hold on the series misses it and the files that name it.
+- Other placeholders, such as 1753-01-01 and 1970-01-01, are taken as real dates. They make a file due, or release a hold. So can a mistyped date that's still in order.
+- `p` is refused while a date of 9999-12-31 makes a file read "Permanent". Press it once the real date is in, or the file can come due.
+- Decisions that are restored from an older backup, or edited by hand, load with no warning. A strike that they lack is forgotten, so `s` releases the struck file, and `w` deletes the signed sheet and lists the file again. After a restore, check the signed lists and `certificates/` against the screen.
+- Lost decisions go unnoticed if their marker is lost too, or was never made.
+- If a number passes to another file, its extension or permanent keeping goes with it, and not with the file that you meant.
+- The computer's clock is trusted. One that's ahead makes files due too soon, and an approval given then outlasts any hold that ends before that date.
+
+**The record can mislead, or the work can get stuck, in these:**
+- If you correct a destroyed file's title, even in its capitals, it reads "Due" again and can go on a second certificate.
+- If a period is lengthened past the day of a signature, that file and those that it needs read "Signed, keep it" for good. They can't be approved or recorded under their titles.
+- A list shows a need only if it sets a date, so a town may strike a file and not one that it needs. You then have to strike both. If that's the whole list, take back the first one's approval and write a new list.
+- In Lists, the keys act on the selected town, which may not be the one that `t` shows, and may change when a reload finds a new town. Only its latest six lists fit on a screen of 24 rows.
+- Two columns with the same heading stop loading, even if they're extra ones, and the mistake doesn't say which.
 
 ## What's proved
 These hold for any input, unless the program stops on an internal error. "Today" is the date at the top of the screen. That it's the computer's date at every key, even just after midnight or a sleep, is only tested.
