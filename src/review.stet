@@ -296,7 +296,6 @@ pub proof fn certificates_change_nothing_else(
   }
 
   dates_ignore_certificates(town.value, before, after)
-  signings_ignore_certificates(town.value, before, after)
   if date_files(town.value, before) returns datings {
     if signings_of(town.value, before) returns signings {
       verdicts_ignore_certificates(town.value, before, after, today, datings, signings)
@@ -308,13 +307,6 @@ proof fn dates_ignore_certificates(town: Town, before: Ledger, after: Ledger) {
   require identical(before.decisions, after.decisions)
   claim if date_files(town, before) returns was {
     if date_files(town, after) returns now { was == now }
-  }
-}
-
-proof fn signings_ignore_certificates(town: Town, before: Ledger, after: Ledger) {
-  require before.lists == after.lists
-  claim if signings_of(town, before) returns was {
-    if signings_of(town, after) returns now { was == now }
   }
 }
 
