@@ -119,9 +119,9 @@ These rules hold for any input, unless the program stops on an internal error. T
 
 - Every hold reaches each file that it names, and each file whose chain of cases leads to one of those. A file gets the dates, links and periods that its row gives, and a blank date stays missing.
 - A file's earliest date is the day after the last of its periods, holds and extensions ends, unless a file that needs it is kept longer.
-- A file is chosen for a list only if you approved it when it was due, nothing of its own keeps it, and every file that needs it is on that list or was signed for and has no reason of its own to stay. The same is true of the files that a signature releases, by tables that were just read again.
+- A file is chosen for a list only if you approved it after its periods, holds and extensions had ended, nothing of its own keeps it today, and every file that needs it is on that list or was signed for and has no reason of its own to stay. A signature is recorded only if that's still true, by tables that were just read again, of each file in the inventory that it releases.
 - A signature and its strikes are in one save, and a struck file needs a new approval before it's listed again.
-- A file is certified only if it reads "Signed off" by tables that were just read again, and every file that needs it is destroyed or on that certificate. No file is recorded twice under one number and title, and no certificate is written without its record or over another file.
+- A file is certified only if it reads "Signed off" by tables that were just read again, and every file that needs it is destroyed or on that certificate. No file goes on a second certificate under the same number and title, and no certificate is written without its record or over another file.
 - The screen confirms a decision, a signature or a destruction only after it's saved. No save drops a decision that was loaded, or changes a signed list or a record.
 - Nothing loads while a file that's kept permanently, or extended through today, has no row.
 
