@@ -2,7 +2,7 @@
 import io
 import system { FakeDisk }
 import ./helpers { ash_row, three_files, write_ash }
-import ./office_helpers { certificate, destroy, open_folder, with_three_signed }
+import ./office_helpers { destroy, open_folder, with_three_signed }
 import ./screen_helpers { Screen, down, escape, to_destroyed }
 
 with Fs, Disk, FileInfo, FileControl = FakeDisk.new()

@@ -3,8 +3,8 @@
 import io
 import system { FakeDisk }
 import ./helpers {
-  ash_row, ashby, date, f1_needs_f2, file_headings, hold_headings, three_files, two_town_files,
-  write_ash, write_sample, write_two_towns,
+  ash_row, f1_needs_f2, file_headings, hold_headings, three_files, two_town_files, write_ash,
+  write_sample, write_two_towns,
 }
 import ./office { Place }
 import ./office_helpers { add_hold, mistakes_at_start, open_folder, open_sample }

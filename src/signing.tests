@@ -4,9 +4,7 @@ import system { FakeDisk }
 import ./explain
 import ./helpers { ash_row, three_files, with_own_titles, write_ash }
 import ./office { Refused }
-import ./office_helpers {
-  add_hold, destroy, listed, open_folder, open_sample, place_of, with_three_listed,
-}
+import ./office_helpers { add_hold, listed, open_folder, open_sample, place_of, with_three_listed }
 import ./screen_helpers { Screen, down, escape, left, to_lists }
 
 with Fs, Disk, FileInfo, FileControl = FakeDisk.new()

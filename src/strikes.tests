@@ -9,7 +9,7 @@ import ./office_helpers {
   certificate, files_on, open_folder, place_of, saved_ledger, with_three_listed, with_three_signed,
 }
 import ./review { Status, Verdict }
-import ./screen_helpers { Screen, down, escape, left, record }
+import ./screen_helpers { Screen, down, escape, record }
 
 with Fs, Disk, FileInfo, FileControl = FakeDisk.new()
 

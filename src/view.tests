@@ -1,7 +1,7 @@
-// These tests type into the view with no terminal, on a copy of the sample.
+// The tabs, their rows and the keys that are shown.
 import system { FakeDisk }
 import ./helpers { date }
-import ./office_helpers { certificate, open_sample, with_three_signed }
+import ./office_helpers { open_sample, with_three_signed }
 import ./screen_helpers { Screen, down, escape, record, right }
 
 with Fs, Disk, FileInfo, FileControl = FakeDisk.new()
